@@ -1,0 +1,3 @@
+// A read-only store of DNS zones, for many domains whose records look alike.
+
+pub module
