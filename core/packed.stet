@@ -1,0 +1,17 @@
+// A list of byte strings, laid end to end in one allocation.
+
+pub type Packed { bytes: List<u8> = [], ends: List<Size> = [] }
+
+pub fn Packed.new() -> Packed { Packed {} }
+
+pub inline fn Packed.count(self) -> Size { @ends.size }
+
+pub inline fn Packed.item(self, index: Int) -> [u8] {
+  start = if index == 0 { 0 } else { @ends[index - 1] }
+  @bytes[start..@ends[index]]
+}
+
+pub fn Packed.push(edit self, item: [u8]) {
+  @bytes.extend(item)
+  @ends.push(@bytes.size)
+}

@@ -1,0 +1,44 @@
+// Writes and reads the store's numbers and strings. A number is a LEB128 varint, and a string is
+// its size and then its bytes.
+//
+// The readers are only for bytes that this package wrote, so they panic where those run out.
+import leb128
+
+pub inline fn put_number(edit out: List<u8>, number: Int) { leb128.put(edit out, u64(number)) }
+
+pub inline fn put_string(edit out: List<u8>, string: [u8]) {
+  put_number(edit out, string.size)
+  out.extend(string)
+}
+
+// How many bytes put_number writes.
+pub fn number_size(number: Int) -> Int { max(1, u64(number).bit_width().ceil_div(7)) }
+
+// How many bytes put_string writes.
+pub fn string_size(string: [u8]) -> Int { number_size(string.size) + string.size }
+
+pub type Reader { bytes: [u8], at: Int = 0 }
+
+pub fn Reader.new(bytes: [u8]) -> Reader { Reader { bytes } }
+
+pub inline fn Reader.is_at_end(self) -> Bool { @at >= @bytes.size }
+
+pub inline fn Reader.number(edit self) -> Size {
+  first = @bytes[@at]
+  if first < 128 {
+    @at += 1
+    return first
+  }
+
+  Size(leb128.read(@bytes, edit @at) else panic("a stored number is complete"))
+}
+
+pub inline fn Reader.next_bytes(edit self, size: Size) -> [u8] {
+  @at += size
+  @bytes[@at - size..@at]
+}
+
+pub inline fn Reader.string(edit self) -> [u8] {
+  size = @number()
+  @next_bytes(size)
+}
