@@ -1,3 +1,75 @@
 // A read-only store of DNS zones, for many domains whose records look alike.
+//
+// Wherever a name is asked for, its ASCII case and a final dot make no difference.
 
 pub module
+
+import ./core/corpus { Corpus }
+import ./core/dictionary { Dictionary }
+import ./core/directory { Directory }
+import ./core/names
+import ./core/record
+import ./core/rows
+import ./core/wire
+
+pub type Record = record.Record
+
+// Why a domain wasn't added. Each case has the name as it was supplied.
+pub type Refusal = bad_name(Text) | duplicate(Text)
+
+Refusal is Shown {
+  fn text(self) -> Text {
+    match self {
+      :bad_name(domain) => "the domain \"{domain}\" is empty or has an empty label"
+      :duplicate(domain) => "the domain \"{domain}\" has already been added"
+    }
+  }
+}
+
+// Collects the domains for a Store.
+pub type Builder { corpus: Corpus }
+
+pub fn Builder.new() -> Builder { Builder { corpus: Corpus.new() } }
+
+// Adds a domain with all of its records. A refusal changes nothing.
+pub fn Builder.add(edit self, domain: Str, records: [Record]) fails Refusal {
+  name = names.canonical(domain)
+  if not names.is_well_formed(name) { fail :bad_name(domain) }
+  if @corpus.has(name) { fail :duplicate(domain) }
+  @corpus.add(name, records)
+}
+
+pub fn Builder.finish(take self) -> Store {
+  (strings, tokens) = dictionary.choose(@corpus)
+  var domains = directory.Writer.new(), row = List<u8>()
+  for zone in @corpus.zones_by_name() {
+    row.clear()
+    rows.put_outright(@corpus.records(zone), tokens, edit row)
+    domains.add(@corpus.domain(zone), row)
+  }
+
+  Store { domains: domains.finish(), dictionary: strings }
+}
+
+pub type Store { domains: Directory, dictionary: Dictionary }
+
+// Every domain, in lower case with no final dot, and in alphabetical order.
+pub fn Store.domains(self) -> List<Text> {
+  @names_at(List.filled_by(@domains.size, position => Size(position)))
+}
+
+// A domain's records exactly as they were supplied, or none if it isn't in the store.
+pub fn Store.records(self, domain: Str) -> List<Record>? {
+  name = names.canonical(domain)
+  row = (try @domains.find(name)).value
+  var records = List<Record>()
+  rows.each_record(row, name, @dictionary, view => records.push(view.owned()))
+  records
+}
+
+fn Store.names_at(self, positions: [Size]) -> List<Text> {
+  var found = List<Text>()
+  found.reserve(positions.size)
+  @domains.each_key(positions, key => found.push(wire.text(key)))
+  found
+}

@@ -42,3 +42,7 @@ pub inline fn Reader.string(edit self) -> [u8] {
   size = @number()
   @next_bytes(size)
 }
+
+pub inline fn Reader.rest(self) -> [u8] { @bytes[@at..] }
+
+pub inline fn text(stored: [u8]) -> Str { stored.utf8() else panic("stored text is UTF-8") }

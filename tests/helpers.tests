@@ -1,0 +1,19 @@
+import zones { Builder, Record, Store }
+
+pub data Zone { domain: Text, records: List<Record> }
+
+// Reads a line such as "www CNAME example.com.".
+pub fn record(line: Str) -> Record {
+  [name, kind, value] = line.split_n(' ', 3) else panic("a record has three fields")
+  Record { name, ttl: 3600, kind, value }
+}
+
+pub fn zone(domain: Str, lines: List<Text>) -> Zone {
+  Zone { domain, records: lines.map(line => record(line)) }
+}
+
+pub fn store_of(supplied: [Zone]) -> Store {
+  var builder = Builder.new()
+  for one in supplied { builder.add(one.domain, one.records) }
+  builder.finish()
+}

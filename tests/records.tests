@@ -1,0 +1,53 @@
+import zones { Builder, Record }
+import ./helpers { Zone, record, store_of, zone }
+
+test "any records come back exactly as they were supplied" (supplied: List<List<Record>>) {
+  all = List.filled_by(supplied.size, n => Zone { domain: "{n}", records: supplied[n] })
+  store = store_of(all)
+  for one in all { expect store.records(one.domain) == one.records }
+}
+
+test "order, repeats, case, spacing and odd text are kept" {
+  odd = zone("a.com", [
+    "WWW.A.com. cname A.COM",
+    "@ MX 10   mail.a.com. ",
+    "@ MX 10   mail.a.com. ",
+    "a.com.a.com. TXT a.coma.com=a.com== media.com",
+    "@ TXT ",
+    "  ",
+    "ÿ TXT \0 ÿ 日本語",
+    "big TXT " + "word ".repeat(20_000),
+  ])
+
+  longest_ttl = Zone {
+    domain: "b.com",
+    records: [Record { ..record("@ A 1"), ttl: 4_294_967_295 }],
+  }
+
+  store = store_of([odd, longest_ttl])
+  expect store.records("a.com") == odd.records
+  expect store.records("b.com") == longest_ttl.records
+}
+
+test "a domain is found however it's spelled, and listed in one spelling" {
+  store = store_of([zone("Shop.Example.", ["@ A 192.0.2.1"]), zone("bare.example", [])])
+  expect store.records(each("shop.example", "SHOP.example.")) == [record("@ A 192.0.2.1")]
+  expect store.domains() == ["bare.example", "shop.example"]
+}
+
+test "a domain with no records differs from one that isn't there" {
+  store = store_of([zone("bare.example", [])])
+  expect store.records("bare.example") is some(records) and records.is_empty()
+  expect store.records(each("", "example", "www.bare.example", "bare.exampl")) is none
+  expect store_of([]).records("bare.example") is none
+}
+
+test "a refused domain changes nothing" {
+  var builder = Builder.new()
+  builder.add("a.com", [record("@ A 192.0.2.1")])
+  expect builder.add("A.com.", [record("@ A 192.0.2.2")]) fails :duplicate("A.com.")
+  expect builder.add(each("", ".", "a..com", ".com", "b.com.."), []) fails :bad_name(_)
+  store = builder.finish()
+  expect store.domains() == ["a.com"]
+  expect store.records("a.com") == [record("@ A 192.0.2.1")]
+}
