@@ -5,12 +5,12 @@
 pub module
 
 import ./core/corpus { Corpus }
-import ./core/dictionary { Dictionary }
-import ./core/directory { Directory }
+import ./core/dictionary
+import ./core/directory
 import ./core/names
 import ./core/record
 import ./core/rows
-import ./core/wire
+import ./core/zone_table { ZoneTable }
 
 pub type Record = record.Record
 
@@ -48,28 +48,35 @@ pub fn Builder.finish(take self) -> Store {
     domains.add(@corpus.domain(zone), row)
   }
 
-  Store { domains: domains.finish(), dictionary: strings }
+  Store { table: ZoneTable { domains: domains.finish(), dictionary: strings } }
 }
 
-pub type Store { domains: Directory, dictionary: Dictionary }
+pub type Store { table: ZoneTable }
 
 // Every domain, in lower case with no final dot, and in alphabetical order.
 pub fn Store.domains(self) -> List<Text> {
-  @names_at(List.filled_by(@domains.size, position => Size(position)))
+  @table.domains_at(List.filled_by(@table.domains.size, position => Size(position)))
 }
 
 // A domain's records exactly as they were supplied, or none if it isn't in the store.
 pub fn Store.records(self, domain: Str) -> List<Record>? {
   name = names.canonical(domain)
-  row = (try @domains.find(name)).value
+  zone = try @table.find(name)
   var records = List<Record>()
-  rows.each_record(row, name, @dictionary, view => records.push(view.owned()))
+  @table.each_record(zone, view => records.push(view.owned()))
   records
 }
 
-fn Store.names_at(self, positions: [Size]) -> List<Text> {
-  var found = List<Text>()
-  found.reserve(positions.size)
-  @domains.each_key(positions, key => found.push(wire.text(key)))
-  found
+// The records of one name, such as "www.example.com", exactly as they were supplied. They come from
+// the longest domain that the name is within, and the result is none if there isn't one.
+pub fn Store.lookup(self, name: Str) -> List<Record>? {
+  wanted = names.canonical(name)
+  zone = try @table.closest(wanted)
+  var records = List<Record>(), owner = ""
+  @table.each_record(zone, view => {
+    names.complete(view.name, zone.domain, edit owner)
+    if owner == wanted { records.push(view.owned()) }
+  })
+
+  records
 }

@@ -5,3 +5,27 @@ pub fn canonical(name: Str) -> Text { name.trim_suffix(".").lower_ascii() }
 
 // Whether a canonical name has no empty label.
 pub fn is_well_formed(name: Str) -> Bool { name.split('.').all(label => not label.is_empty()) }
+
+// Whether a canonical name is the domain or a name under it.
+pub fn is_within(name: Str, domain: Str) -> Bool {
+  before = name.strip_suffix(domain) else return false
+  before.is_empty() or before.ends_with(".")
+}
+
+// A canonical name without its first label.
+pub fn parent(name: Str) -> Str? { name.cut('.').1 }
+
+// Sets `out` to the canonical form of a name that's written in a domain's zone. As in a zone file,
+// "@" is the domain, and a name with no final dot is relative to it. But many exports leave the dot
+// off complete names, so one that already ends in the domain is taken as it is.
+pub fn complete(name: Str, domain: Str, edit out: Text) {
+  out.clear()
+  if name.is_empty() or name == "@" {
+    out.add(domain)
+    return
+  }
+
+  out.add(name.trim_suffix("."))
+  out.lower_from(0)
+  if not name.ends_with(".") and not is_within(out, domain) { out.add(".{domain}") }
+}

@@ -1,0 +1,38 @@
+// Every domain's row, with what's needed to read one.
+import ./dictionary { Dictionary }
+import ./directory { Directory }
+import ./names
+import ./record { View }
+import ./rows
+import ./wire
+
+pub data ZoneTable { domains: Directory, dictionary: Dictionary }
+
+// One domain in the table. Its position is its rank among the domains' names.
+pub data Zone { domain: Str, position: Size, row: [u8] }
+
+pub fn ZoneTable.find(self, domain: Str) -> Zone? {
+  entry = try @domains.find(domain)
+  Zone { domain, position: entry.position, row: entry.value }
+}
+
+// The zone that answers for a canonical name, which is that of the longest domain that it's within.
+pub fn ZoneTable.closest(self, name: Str) -> Zone? {
+  var candidate = name
+  loop {
+    if @find(candidate) is some(zone) { return zone }
+    candidate = try names.parent(candidate)
+  }
+}
+
+pub fn ZoneTable.each_record(self, zone: Zone, visit: fn(View)) {
+  rows.each_record(zone.row, zone.domain, @dictionary, visit)
+}
+
+// The positions have to be in rising order.
+pub fn ZoneTable.domains_at(self, positions: [Size]) -> List<Text> {
+  var found = List<Text>()
+  found.reserve(positions.size)
+  @domains.each_key(positions, key => found.push(wire.text(key)))
+  found
+}
