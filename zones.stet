@@ -8,6 +8,7 @@ import ./core/corpus { Corpus }
 import ./core/dictionary
 import ./core/directory
 import ./core/names
+import ./core/packed { Packed }
 import ./core/record
 import ./core/rows
 import ./core/zone_table { ZoneTable }
@@ -48,7 +49,8 @@ pub fn Builder.finish(take self) -> Store {
     domains.add(@corpus.domain(zone), row)
   }
 
-  Store { table: ZoneTable { domains: domains.finish(), dictionary: strings } }
+  shared = rows.Shared { strings, definitions: Packed.new() }
+  Store { table: ZoneTable { domains: domains.finish(), shared } }
 }
 
 pub type Store { table: ZoneTable }

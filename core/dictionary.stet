@@ -7,6 +7,8 @@ import ./corpus { Corpus, Parts, StringId }
 import ./packed { Packed }
 import ./wire { Reader, number_size, put_number, string_size }
 
+pub const empty_token: u8 = 1
+
 pub type Dictionary { strings: Packed }
 
 // The token for each string of a corpus.

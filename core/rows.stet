@@ -1,32 +1,138 @@
-// A row is all that's stored for one domain: a token for each part of each of its records.
+// A row is all that's stored for one domain. It starts with a number, which is 0 if the records
+// follow outright, as a token for each of their parts. Otherwise it's one more than the number of a
+// template, and is followed by a token for each of the template's blanks, and then by edits:
+//
+//   number 2k, number n   keep k lines, and jump to line n
+//   number 2k + 1, record keep k lines, and add the record
+//
+// A template's definition is how many blanks it has, and then each line as a string. A line is like
+// a record, but has the token 0 and a number for each blank.
 import ./corpus { Parts }
 import ./dictionary { Dictionary, Tokens }
+import ./packed { Packed }
 import ./pattern
 import ./record { View }
-import ./wire { Reader, text }
+import ./template { Difference, Template }
+import ./wire { Reader, put_number, put_string, text }
+
+const blank_token: u8 = 0
+
+pub fn definition(template: Template, tokens: Tokens) -> List<u8> {
+  var out = List<u8>(), bytes = List<u8>()
+  put_number(edit out, template.blank_count)
+  for line in template.lines {
+    bytes.clear()
+    for slot in line {
+      match slot {
+        :fixed(id) => tokens.put(id, edit bytes)
+        :blank(blank) => {
+          bytes.push(blank_token)
+          put_number(edit bytes, blank)
+        }
+      }
+    }
+
+    put_string(edit out, bytes)
+  }
+
+  out
+}
 
 pub fn put_outright(records: [Parts], tokens: Tokens, edit out: List<u8>) {
+  put_number(edit out, 0)
   for record in records { tokens.put_record(record, edit out) }
 }
 
-// Visits a row's records in the order that they were supplied.
-pub fn each_record(row: [u8], domain: Str, dictionary: Dictionary, visit: fn(View)) {
-  var reader = Reader(row), buffer = List<u8>()
-  buffer.reserve(256)
-  while not reader.is_at_end() {
-    read_record(edit reader, domain, dictionary, edit buffer, visit)
+pub fn put_templated(
+  number: Size,
+  difference: Difference,
+  records: [Parts],
+  tokens: Tokens,
+  edit out: List<u8>,
+) {
+  put_number(edit out, number + 1)
+  for value in difference.values {
+    if value is some(id) { tokens.put(id, edit out) } else { out.push(dictionary.empty_token) }
+  }
+
+  for one in difference.edits {
+    match one.change {
+      :jump(line) => {
+        put_number(edit out, 2 * one.kept)
+        put_number(edit out, line)
+      }
+      :add(index) => {
+        put_number(edit out, 2 * one.kept + 1)
+        tokens.put_record(records[index], edit out)
+      }
+    }
   }
 }
 
-// The record's name and value are put together in the buffer.
-inline fn read_record(
-  edit reader: Reader,
+// What all the rows have in common. A template's number is the position of its definition.
+pub data Shared { strings: Dictionary, definitions: Packed }
+
+// Visits a row's records in the order that they were supplied.
+pub fn Shared.each_record(self, row: [u8], domain: Str, visit: fn(View)) {
+  var reader = Reader(row), buffer = List<u8>(), values = List<[u8]>()
+  buffer.reserve(256)
+  number = Size.of(reader.number() - 1) else {
+    while not reader.is_at_end() {
+      @read_record(edit reader, values, domain, edit buffer, visit)
+    }
+
+    return
+  }
+
+  var lines = Reader(@definitions.item(number))
+  for _ in 0..lines.number() { values.push(@strings.read(edit reader)) }
+  top = lines.rest()
+
+  var next = 0
+  while not reader.is_at_end() {
+    code = reader.number()
+    for _ in 0..code / 2 { @read_line(edit lines, values, domain, edit buffer, visit) }
+    next += code / 2
+    if code % 2 == 1 {
+      @read_record(edit reader, values, domain, edit buffer, visit)
+      continue
+    }
+
+    target = reader.number()
+    if target < next {
+      lines = Reader(top)
+      next = 0
+    }
+
+    for _ in next..target { _ = lines.string() }
+    next = target
+  }
+
+  while not lines.is_at_end() { @read_line(edit lines, values, domain, edit buffer, visit) }
+}
+
+inline fn Shared.read_line(
+  self,
+  edit lines: Reader,
+  values: [[u8]],
   domain: Str,
-  dictionary: Dictionary,
   edit buffer: List<u8>,
   visit: fn(View),
 ) {
-  var head = Reader(dictionary.read(edit reader))
+  var line = Reader(lines.string())
+  @read_record(edit line, values, domain, edit buffer, visit)
+}
+
+// The record's name and value are put together in the buffer.
+inline fn Shared.read_record(
+  self,
+  edit reader: Reader,
+  values: [[u8]],
+  domain: Str,
+  edit buffer: List<u8>,
+  visit: fn(View),
+) {
+  var head = Reader(@read_part(edit reader, values))
   piece_count = head.number()
   ttl = u32(head.number())
   kind = head.string()
@@ -35,9 +141,15 @@ inline fn read_record(
   pattern.expand(head.rest(), domain, edit buffer)
   name_size = buffer.size
   for _ in 0..piece_count {
-    pattern.expand(dictionary.read(edit reader), domain, edit buffer)
+    pattern.expand(@read_part(edit reader, values), domain, edit buffer)
   }
 
   name = text(buffer[..name_size])
   visit(View { name, ttl, kind: text(kind), value: text(buffer[name_size..]) })
+}
+
+inline fn Shared.read_part(self, edit reader: Reader, values: [[u8]]) -> [u8] {
+  if reader.rest()[0] != blank_token { return @strings.read(edit reader) }
+  _ = reader.number()
+  values[reader.number()]
 }

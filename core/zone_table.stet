@@ -1,12 +1,11 @@
 // Every domain's row, with what's needed to read one.
-import ./dictionary { Dictionary }
 import ./directory { Directory }
 import ./names
 import ./record { View }
-import ./rows
+import ./rows { Shared }
 import ./wire
 
-pub data ZoneTable { domains: Directory, dictionary: Dictionary }
+pub data ZoneTable { domains: Directory, shared: Shared }
 
 // One domain in the table. Its position is its rank among the domains' names.
 pub data Zone { domain: Str, position: Size, row: [u8] }
@@ -26,7 +25,7 @@ pub fn ZoneTable.closest(self, name: Str) -> Zone? {
 }
 
 pub fn ZoneTable.each_record(self, zone: Zone, visit: fn(View)) {
-  rows.each_record(zone.row, zone.domain, @dictionary, visit)
+  @shared.each_record(zone.row, zone.domain, visit)
 }
 
 // The positions have to be in rising order.
