@@ -46,6 +46,8 @@ pub fn choose(corpus: Corpus) -> (Dictionary, Tokens) {
   (Dictionary { strings }, Tokens { by_id })
 }
 
+pub inline fn Tokens.size_of(self, id: StringId) -> Size { @by_id.item(id).size }
+
 pub inline fn Tokens.put(self, id: StringId, edit out: List<u8>) {
   token = @by_id.item(id)
   if token.size == 1 { out.push(token[0]) } else { out.extend(token) }
