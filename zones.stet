@@ -5,10 +5,7 @@
 pub module
 
 import ./core/corpus { Corpus }
-import ./core/dictionary
-import ./core/directory
 import ./core/names
-import ./core/packed { Packed }
 import ./core/record
 import ./core/rows
 import ./core/zone_table { ZoneTable }
@@ -40,18 +37,8 @@ pub fn Builder.add(edit self, domain: Str, records: [Record]) fails Refusal {
   @corpus.add(name, records)
 }
 
-pub fn Builder.finish(take self) -> Store {
-  (strings, tokens) = dictionary.choose(@corpus)
-  var domains = directory.Writer.new(), row = List<u8>()
-  for zone in @corpus.zones_by_name() {
-    row.clear()
-    rows.put_outright(@corpus.records(zone), tokens, edit row)
-    domains.add(@corpus.domain(zone), row)
-  }
-
-  shared = rows.Shared { strings, definitions: Packed.new() }
-  Store { table: ZoneTable { domains: domains.finish(), shared } }
-}
+// Discovers the templates, and packs the domains.
+pub fn Builder.finish(take self) -> Store { Store { table: ZoneTable.new(@corpus) } }
 
 pub type Store { table: ZoneTable }
 
@@ -81,4 +68,14 @@ pub fn Store.lookup(self, name: Str) -> List<Record>? {
   })
 
   records
+}
+
+// How a domain's records are stored. `bytes` leaves out its name, and whatever it shares with other
+// domains.
+pub data Footprint { template: Size?, bytes: Size }
+
+pub fn Store.footprint(self, domain: Str) -> Footprint? {
+  name = names.canonical(domain)
+  zone = try @table.find(name)
+  Footprint { template: rows.template_of(zone.row), bytes: zone.row.size }
 }

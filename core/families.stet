@@ -1,8 +1,6 @@
 // Sorts zones into families that look alike, and drafts a template for a family.
 //
-// A zone's features are the heads that occur more than once, and the pieces that are very popular,
-// such as a hosting plan's name servers. A family has the same features in the same records,
-// though maybe in another order.
+// A family's zones have the same features in the same records, though maybe in another order.
 import splitmix
 import ./corpus { Corpus, Parts, StringId }
 import ./dictionary { Tokens }
@@ -17,31 +15,42 @@ const sample_size = 32
 // About what it takes to replace one of a template's lines, besides the new record.
 const edit_bytes = 3
 
+// Which strings count as features. The coarse grain has only the popular heads, so its templates
+// are broad, with many blanks. The fine one has every head that's repeated, and the popular pieces,
+// such as a hosting plan's name servers.
+pub type Grain = coarse | fine
+
 // `at` is the part's position in its record.
-pub inline fn is_feature(zones: Corpus, at: Int, id: StringId) -> Bool {
-  zones.occurrences(id) >= if at == 0 { 2 } else { max(zones.zone_count() / 64, 8) }
+pub inline fn Grain.is_feature(self, zones: Corpus, at: Int, id: StringId) -> Bool {
+  is_popular = zones.occurrences(id) >= max(zones.zone_count() / 64, 8)
+  match self {
+    :coarse => at == 0 and is_popular
+    :fine => is_popular or (at == 0 and zones.occurrences(id) > 1)
+  }
 }
 
-// Whether the record could be of any use as a template's line.
-pub inline fn is_common(zones: Corpus, record: Parts) -> Bool { is_feature(zones, 0, record[0]) }
+// Whether the record could be a template's line.
+pub inline fn Grain.is_common(self, zones: Corpus, record: Parts) -> Bool {
+  @is_feature(zones, 0, record[0])
+}
 
 // A hash of a record's features. A collision can only make a template worse, and never wrong.
-fn signature(zones: Corpus, record: Parts) -> u64 {
+fn Grain.signature(self, zones: Corpus, record: Parts) -> u64 {
   var hash: u64 = 0
   for at, id in record {
-    hash = splitmix.mix(hash +% if is_feature(zones, at, id) { u64(id) + 2 } else { 1 })
+    hash = splitmix.mix(hash +% if @is_feature(zones, at, id) { u64(id) + 2 } else { 1 })
   }
 
   hash
 }
 
 // Every zone is in one family. The largest families come first.
-pub fn group(zones: Corpus) -> List<Family> {
+pub fn group(zones: Corpus, grain: Grain) -> List<Family> {
   var by_hash = Map<u64, Family>()
   for zone in 0..zones.zone_count() {
     var hash: u64 = 0
     for record in zones.records(zone) {
-      if is_common(zones, record) { hash = hash +% signature(zones, record) }
+      if grain.is_common(zones, record) { hash = hash +% grain.signature(zones, record) }
     }
 
     by_hash.get_or_insert(hash, []).push(zone)
@@ -53,13 +62,13 @@ pub fn group(zones: Corpus) -> List<Family> {
 }
 
 // The template has the family's common records, in their usual order.
-pub fn draft(zones: Corpus, tokens: Tokens, family: Family) -> Template {
+pub fn draft(zones: Corpus, tokens: Tokens, family: Family, grain: Grain) -> Template {
   count = min(family.size, sample_size)
   sample = List.filled_by(count, n => {
-    zones.records(family[n * family.size / count]).filter(record => is_common(zones, record))
+    zones.records(family[n * family.size / count]).filter(record => grain.is_common(zones, record))
   })
 
-  signatures = sample.map(records => records.map(record => signature(zones, record)))
+  signatures = sample.map(records => records.map(record => grain.signature(zones, record)))
   usual = signatures.find(commonest(signatures)) else panic("the commonest is one of them")
 
   // Sorted by signature, the zones' records correspond.
@@ -78,7 +87,7 @@ pub fn draft(zones: Corpus, tokens: Tokens, family: Family) -> Template {
 
     miss_bytes = edit_bytes + record.sum(id => tokens.size_of(id))
     lines.push(List.filled_by(record.size, at => {
-      blanks.cheapest_slot(peers.map(peer => peer[at]), miss_bytes, zones, tokens)
+      blanks.cheapest_slot(at, peers.map(peer => peer[at]), miss_bytes, zones, tokens)
     }))
   }
 
@@ -102,6 +111,7 @@ type Blanks {
 // `miss_bytes` for each zone that has something else.
 fn Blanks.cheapest_slot(
   edit self,
+  at: Int,
   take column: Column,
   miss_bytes: Int,
   zones: Corpus,
@@ -110,7 +120,10 @@ fn Blanks.cheapest_slot(
   blank_bytes = column.sum(id => tokens.size_of(id))
   value = commonest(column)
   misses = column.count(id => id != value)
-  if zones.occurrences(value) > 1 and misses * miss_bytes < blank_bytes { return :fixed(value) }
+
+  // Zones outside the family are unlikely to have a rare value, so the family has to pay for it.
+  price = if Grain.fine.is_feature(zones, at, value) { 0 } else { tokens.size_of(value) }
+  if price + misses * miss_bytes < blank_bytes { return :fixed(value) }
 
   if @by_value.get(value) is some(blank) {
     if differences(column, @columns[blank]) * miss_bytes < blank_bytes { return :blank(blank) }

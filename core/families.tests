@@ -21,7 +21,7 @@ fn corpus_of(supplied: Supplied) -> Corpus {
 fn drafted(supplied: Supplied) -> List<Text> {
   zones = corpus_of(supplied)
   (_, tokens) = dictionary.choose(zones)
-  draft(zones, tokens, group(zones)[0]).lines.map(
+  draft(zones, tokens, group(zones, :fine)[0], :fine).lines.map(
     line => line[1..]
       .map(slot => match slot {
         :fixed(id) => zones.string(id).utf8_lossy()
@@ -40,12 +40,13 @@ test "a family ignores order, rare values and rare records" {
     ["ftp 9", "www 10"],
   ])
 
-  expect group(zones) == [[1, 2, 3], [0], [4]]
+  expect group(zones, :fine) == [[1, 2, 3], [0], [4]]
 }
 
-test "popular values tell families apart" {
+test "popular values tell only fine families apart" {
   zones = corpus_of(List.filled_by(20, n => ["@ plan-{n % 2}", "www {n}"]))
-  expect group(zones).map(family => family.size) == [10, 10]
+  expect group(zones, :fine).map(family => family.size) == [10, 10]
+  expect group(zones, :coarse).map(family => family.size) == [20]
 }
 
 test "what varies is a blank, and what varies together is one blank" {

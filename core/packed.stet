@@ -1,5 +1,8 @@
 // A list of byte strings, laid end to end in one allocation.
 
+// What an item takes besides its own bytes.
+pub const bytes_per_item = 8
+
 pub type Packed { bytes: List<u8> = [], ends: List<Size> = [] }
 
 pub fn Packed.new() -> Packed { Packed {} }

@@ -38,9 +38,36 @@ pub fn definition(template: Template, tokens: Tokens) -> List<u8> {
   out
 }
 
-pub fn put_outright(records: [Parts], tokens: Tokens, edit out: List<u8>) {
+pub fn outright(records: [Parts], tokens: Tokens) -> List<u8> {
+  var out = List<u8>()
+  out.reserve(64)
   put_number(edit out, 0)
   for record in records { tokens.put_record(record, edit out) }
+  out
+}
+
+pub fn outright_size(records: [Parts], tokens: Tokens) -> Int {
+  tested claim result == outright(records, tokens).size
+
+  1 + records.sum(record => record.sum(id => tokens.size_of(id)))
+}
+
+// The row to store for a zone, given the template that was chosen for it.
+pub fn row(records: [Parts], choice: Size?, templates: [Template], tokens: Tokens) -> List<u8> {
+  // A template is applied only when it takes less room than storing the records outright.
+  claim result == outright(records, tokens) or result.size < outright(records, tokens).size
+
+  plain = outright(records, tokens)
+  number = choice else return plain
+  var difference = Difference {}, templated = List<u8>()
+  templates[number].fit(records, edit difference)
+  put_templated(number, difference, records, tokens, edit templated)
+  if templated.size < plain.size { templated } else { plain }
+}
+
+pub fn template_of(row: [u8]) -> Size? {
+  var reader = Reader(row)
+  Size.of(reader.number() - 1)
 }
 
 pub fn put_templated(

@@ -1,6 +1,10 @@
 // Every domain's row, with what's needed to read one.
+import ./corpus { Corpus }
+import ./dictionary
 import ./directory { Directory }
+import ./discovery
 import ./names
+import ./packed { Packed }
 import ./record { View }
 import ./rows { Shared }
 import ./wire
@@ -9,6 +13,19 @@ pub data ZoneTable { domains: Directory, shared: Shared }
 
 // One domain in the table. Its position is its rank among the domains' names.
 pub data Zone { domain: Str, position: Size, row: [u8] }
+
+pub fn ZoneTable.new(zones: Corpus) -> ZoneTable {
+  (strings, tokens) = dictionary.choose(zones)
+  plan = discovery.discover(zones, tokens)
+  var definitions = Packed.new(), domains = directory.Writer.new()
+  for template in plan.templates { definitions.push(rows.definition(template, tokens)) }
+  for zone in zones.zones_by_name() {
+    row = rows.row(zones.records(zone), plan.choices[zone], plan.templates, tokens)
+    domains.add(zones.domain(zone), row)
+  }
+
+  ZoneTable { domains: domains.finish(), shared: Shared { strings, definitions } }
+}
 
 pub fn ZoneTable.find(self, domain: Str) -> Zone? {
   entry = try @domains.find(domain)

@@ -1,0 +1,78 @@
+import zones { Footprint }
+import ./fleet { FleetSize, fleet }
+import ./helpers { Zone, record, store_of, zone }
+
+test "a fleet's records come back exactly as they were supplied" (seed: u64, size: FleetSize) {
+  hosted = fleet(seed, size)
+  store = store_of(hosted)
+  for one in hosted { expect store.records(one.domain) == one.records }
+}
+
+fn on_plan(domain: Str, address: Str) -> Zone {
+  zone(domain, [
+    "@ NS ns1.host.net.",
+    "@ NS ns2.host.net.",
+    "@ A {address}",
+    "www CNAME {domain}.",
+    "mail A {address}",
+    "@ MX 10 mail.{domain}.",
+  ])
+}
+
+fn lookalikes(count: Size) -> List<Zone> {
+  List.filled_by(count, n => on_plan("d{n}.com", "192.0.2.{n % 50}"))
+}
+
+test "lookalike domains share a template, and a row is its number and one value" {
+  hosted = lookalikes(1000)
+  store = store_of(hosted)
+  for one in hosted {
+    expect store.footprint(one.domain) == Footprint { template: 0, bytes: 2 }
+  }
+
+  expect store.footprint("absent.com") is none
+}
+
+test "a domain with an addition, a removal or an override keeps the template" {
+  var hosted = lookalikes(1000)
+  hosted[1].records.push(record("shop CNAME shops.example."))
+  _ = hosted[2].records.remove(3)
+  hosted[3].records[0].value = "ns.elsewhere.org."
+  store = store_of(hosted)
+  for one in hosted {
+    expect store.footprint(one.domain)?.template == 0
+    expect store.records(one.domain) == one.records
+  }
+}
+
+test "a domain that's like no other is stored outright" {
+  store = store_of(lookalikes(100) + [zone("odd.org", ["@ NS ns1.host.net.", "x TXT odd"])])
+  expect store.footprint("odd.org") is some(odd) and odd.template is none
+}
+
+test "a template that would cost more than it saves isn't kept" {
+  store = store_of(lookalikes(each(1, 2)))
+  expect store.footprint("d0.com") is some(first) and first.template is none
+}
+
+test "domains that all differ a little still find a template" {
+  var hosted = lookalikes(40)
+  for n, edit one in hosted {
+    one.records.extend([n, n + 1].map(k => record("extra{k} TXT x")))
+  }
+
+  store = store_of(hosted)
+  expect hosted.all(one => store.footprint(one.domain)?.template is not none)
+}
+
+test "domains that each have another mix of the same options find a template" {
+  var hosted = lookalikes(64)
+  for n, edit one in hosted {
+    for option in 0..6 {
+      if (n >> option) % 2 == 1 { one.records.push(record("option{option} TXT on")) }
+    }
+  }
+
+  store = store_of(hosted)
+  expect hosted.all(one => store.footprint(one.domain)?.template is not none)
+}
