@@ -52,7 +52,7 @@ pub fn Store.records(self, domain: Str) -> List<Record>? {
   name = names.canonical(domain)
   zone = try @table.find(name)
   var records = List<Record>()
-  @table.each_record(zone, view => records.push(view.owned()))
+  @table.each_record(zone, (_, _) => true, view => records.push(view.owned()))
   records
 }
 
@@ -62,10 +62,14 @@ pub fn Store.lookup(self, name: Str) -> List<Record>? {
   wanted = names.canonical(name)
   zone = try @table.closest(wanted)
   var records = List<Record>(), owner = ""
-  @table.each_record(zone, view => {
-    names.complete(view.name, zone.domain, edit owner)
-    if owner == wanted { records.push(view.owned()) }
-  })
+  @table.each_record(
+    zone,
+    (written, _) => {
+      names.complete(written, zone.domain, edit owner)
+      owner == wanted
+    },
+    view => records.push(view.owned()),
+  )
 
   records
 }

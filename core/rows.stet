@@ -99,84 +99,89 @@ pub fn put_templated(
 // What all the rows have in common. A template's number is the position of its definition.
 pub data Shared { strings: Dictionary, definitions: Packed }
 
-// Visits a row's records in the order that they were supplied.
-pub fn Shared.each_record(self, row: [u8], domain: Str, visit: fn(View)) {
-  var reader = Reader(row), buffer = List<u8>(), values = List<[u8]>()
+// Visits some of a row's records, in the order that they were supplied. `wants` is given each
+// record's name and kind, and the value isn't put together unless it says yes.
+pub fn Shared.each_record(
+  self,
+  row: [u8],
+  domain: Str,
+  wants: fn(Str, Str) -> Bool,
+  visit: fn(View),
+) {
+  var buffer = List<u8>()
   buffer.reserve(256)
-  number = Size.of(reader.number() - 1) else {
-    while not reader.is_at_end() {
-      @read_record(edit reader, values, domain, edit buffer, visit)
+  @walk(row, (edit reader, values) => {
+    var head = Reader(@read_part(edit reader, values))
+    piece_count = head.number()
+    ttl = u32(head.number())
+    kind = text(head.string())
+
+    buffer.clear()
+    pattern.expand(head.rest(), domain, edit buffer)
+    name_size = buffer.size
+    is_wanted = wants(text(buffer), kind)
+    for _ in 0..piece_count {
+      piece = @read_part(edit reader, values)
+      if is_wanted { pattern.expand(piece, domain, edit buffer) }
     }
 
+    if is_wanted {
+      visit(View { name: text(buffer[..name_size]), ttl, kind, value: text(buffer[name_size..]) })
+    }
+  })
+}
+
+// Calls `read_record` with a reader at each of the row's records, and the values of the blanks.
+inline fn Shared.walk(self, row: [u8], read_record: fn(edit Reader, [[u8]])) {
+  var reader = Reader(row), values = List<[u8]>()
+  number = Size.of(reader.number() - 1) else {
+    while not reader.is_at_end() { read_record(edit reader, values) }
     return
   }
 
-  var lines = Reader(@definitions.item(number))
-  for _ in 0..lines.number() { values.push(@strings.read(edit reader)) }
-  top = lines.rest()
-
-  var next = 0
+  var lines = Lines(@definitions.item(number))
+  for _ in 0..lines.blank_count { values.push(@strings.read(edit reader)) }
   while not reader.is_at_end() {
     code = reader.number()
-    for _ in 0..code / 2 { @read_line(edit lines, values, domain, edit buffer, visit) }
-    next += code / 2
-    if code % 2 == 1 {
-      @read_record(edit reader, values, domain, edit buffer, visit)
-      continue
+    for _ in 0..code / 2 {
+      var line = lines.take_line()
+      read_record(edit line, values)
     }
 
-    target = reader.number()
-    if target < next {
-      lines = Reader(top)
-      next = 0
-    }
-
-    for _ in next..target { _ = lines.string() }
-    next = target
+    if code % 2 == 1 { read_record(edit reader, values) } else { lines.jump(reader.number()) }
   }
 
-  while not lines.is_at_end() { @read_line(edit lines, values, domain, edit buffer, visit) }
-}
-
-inline fn Shared.read_line(
-  self,
-  edit lines: Reader,
-  values: [[u8]],
-  domain: Str,
-  edit buffer: List<u8>,
-  visit: fn(View),
-) {
-  var line = Reader(lines.string())
-  @read_record(edit line, values, domain, edit buffer, visit)
-}
-
-// The record's name and value are put together in the buffer.
-inline fn Shared.read_record(
-  self,
-  edit reader: Reader,
-  values: [[u8]],
-  domain: Str,
-  edit buffer: List<u8>,
-  visit: fn(View),
-) {
-  var head = Reader(@read_part(edit reader, values))
-  piece_count = head.number()
-  ttl = u32(head.number())
-  kind = head.string()
-
-  buffer.clear()
-  pattern.expand(head.rest(), domain, edit buffer)
-  name_size = buffer.size
-  for _ in 0..piece_count {
-    pattern.expand(@read_part(edit reader, values), domain, edit buffer)
+  while not lines.rest.is_at_end() {
+    var line = lines.take_line()
+    read_record(edit line, values)
   }
-
-  name = text(buffer[..name_size])
-  visit(View { name, ttl, kind: text(kind), value: text(buffer[name_size..]) })
 }
 
 inline fn Shared.read_part(self, edit reader: Reader, values: [[u8]]) -> [u8] {
   if reader.rest()[0] != blank_token { return @strings.read(edit reader) }
   _ = reader.number()
   values[reader.number()]
+}
+
+// A place in a template's definition. `rest` starts at line `next`, and `top` at line 0.
+type Lines { blank_count: Size, top: Reader, rest: Reader, next: Int = 0 }
+
+inline fn Lines.new(definition: [u8]) -> Lines {
+  var top = Reader(definition)
+  blank_count = top.number()
+  Lines { blank_count, top, rest: top }
+}
+
+inline fn Lines.take_line(edit self) -> Reader {
+  @next += 1
+  Reader(@rest.string())
+}
+
+fn Lines.jump(edit self, line: Size) {
+  if line < @next {
+    @rest = @top
+    @next = 0
+  }
+
+  while @next < line { _ = @take_line() }
 }

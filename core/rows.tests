@@ -42,7 +42,8 @@ fn round_trip(lines: List<Marks>, supplied: List<Digits>) -> List<Edit> {
   put_templated(0, difference, zones.records(0), tokens, edit row)
 
   var found = List<Record>()
-  Shared { strings, definitions }.each_record(row, "a.com", view => found.push(view.owned()))
+  shared = Shared { strings, definitions }
+  shared.each_record(row, "a.com", (_, _) => true, view => found.push(view.owned()))
   expect found == records
   difference.edits
 }

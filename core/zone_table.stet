@@ -41,8 +41,9 @@ pub fn ZoneTable.closest(self, name: Str) -> Zone? {
   }
 }
 
-pub fn ZoneTable.each_record(self, zone: Zone, visit: fn(View)) {
-  @shared.each_record(zone.row, zone.domain, visit)
+// Visits the records whose name and kind `wants` accepts.
+pub fn ZoneTable.each_record(self, zone: Zone, wants: fn(Str, Str) -> Bool, visit: fn(View)) {
+  @shared.each_record(zone.row, zone.domain, wants, visit)
 }
 
 // The positions have to be in rising order.
