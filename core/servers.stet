@@ -1,0 +1,107 @@
+// Which servers a record points at. A server is an IP address or a host name.
+import addr
+import ./names
+import ./record { View }
+
+// Where a kind of record has its servers.
+pub type Role = address | alias | first_word | last_word | service | sender_policy
+
+const roles: List<(Text, Role)> = [
+  ("A", :address),
+  ("NS", :last_word),
+  ("MX", :last_word),
+  ("TXT", :sender_policy),
+  ("CNAME", :alias),
+  ("SOA", :first_word),
+  ("AAAA", :address),
+  ("SRV", :last_word),
+  ("HTTPS", :service),
+  ("SVCB", :service),
+  ("ALIAS", :alias),
+  ("ANAME", :alias),
+  ("DNAME", :last_word),
+  ("PTR", :last_word),
+  ("NAPTR", :last_word),
+  ("KX", :last_word),
+  ("AFSDB", :last_word),
+  ("SPF", :sender_policy),
+]
+
+pub fn role_of(kind: Str) -> Role? {
+  for (name, role) in roles {
+    if kind.size == name.size and kind.equals_no_case_ascii(name) { return role }
+  }
+
+  none
+}
+
+// The one spelling of a server that the store compares.
+pub fn canonical(server: Str) -> Text { address_in(server) else names.canonical(server) }
+
+fn address_in(word: Str) -> Text? { "{(try addr.parse(word.trim_suffix("."))).unmapped()}" }
+
+// Visits the canonical spelling of each server in a record of the domain, maybe more than once.
+pub fn each_in(record: View, domain: Str, visit: fn(Str)) {
+  value = record.value
+  match role_of(record.kind) else return {
+    :address => if value.words().first() is some(word) { visit(canonical(word)) }
+    :first_word => each_reading(value.words().first(), domain, visit)
+    :alias | :last_word => each_reading(value.words().last(), domain, visit)
+    :service => each_in_service(value, domain, visit)
+    :sender_policy => each_in_policy(value, visit)
+  }
+}
+
+// A host such as "ns.host.net" is relative by a zone file's rules, but complete in many exports.
+// It's read both ways, so that nobody is left off a list.
+fn each_reading(word: Str?, domain: Str, visit: fn(Str)) {
+  host = word else return
+  if host == "." { return }
+  if address_in(host) is some(address) { return visit(address) }
+
+  var complete = ""
+  names.complete(host, domain, edit complete)
+  visit(complete)
+  if host.has('.') and complete.size > host.size { visit(names.canonical(host)) }
+}
+
+// The value is like `1 cdn.example. alpn=h2 ipv4hint=192.0.2.1,192.0.2.2`.
+fn each_in_service(value: Str, domain: Str, visit: fn(Str)) {
+  each_reading(value.words().get(1), domain, visit)
+  for word in value.words() {
+    hints = word.strip_prefix("ipv4hint=") else word.strip_prefix("ipv6hint=") else continue
+    for hint in hints.trim_chars("\"").split(',') { visit(address_in(hint) else continue) }
+  }
+}
+
+// The senders that an SPF policy allows one by one. A wider network isn't any one server.
+fn each_in_policy(value: Str, visit: fn(Str)) {
+  if not value.trim_chars(padding).first_bytes(1).equals_no_case_ascii("v") { return }
+  policy = unquoted(value).lower_ascii()
+  if policy.words().first() != "v=spf1" { return }
+  for term in policy.words() {
+    (mechanism, target) = term.trim_prefix("+").cut(':')
+    sender = match mechanism {
+      "a" => (target else continue).cut('/').0
+      "ip4" => (target else continue).trim_suffix("/32")
+      "ip6" => (target else continue).trim_suffix("/128")
+      else => continue
+    }
+
+    if not sender.has('/') { visit(canonical(sender)) }
+  }
+}
+
+const padding = ascii_set(" \t\"(")
+
+// A zone file may give text as several quoted strings, which are joined with nothing between them.
+fn unquoted(value: Str) -> Text {
+  if not value.has('"') { return value }
+  var joined = "", is_inside = false
+  for part in value.split('"') {
+    if is_inside { joined.add(part) }
+    is_inside = not is_inside
+  }
+
+  joined
+}

@@ -1,0 +1,53 @@
+import ./record { View }
+
+// The servers in a record of a.com, with a space between them.
+fn named(kind: Str, value: Str) -> Text {
+  var found = List<Text>()
+  each_in(View { name: "@", ttl: 60, kind, value }, "a.com", server => found.push(server))
+  found.join(" ")
+}
+
+test canonical {
+  "NS1.Host.Net."    => "ns1.host.net"
+  "192.0.2.1"        => "192.0.2.1"
+  "2001:DB8:0:0::01" => "2001:db8::1"
+  "::ffff:192.0.2.1" => "192.0.2.1"
+}
+
+test "addresses are compared by value" {
+  expect named("A", " 192.0.2.1 ") == "192.0.2.1"
+  expect named("aaaa", "2001:0DB8::1") == "2001:db8::1"
+  expect named("MX", "10 192.0.2.1.") == "192.0.2.1"
+  expect named("A", "Not-An-Address") == "not-an-address"
+}
+
+test "each kind of record has its server in its own place" {
+  expect named(each("NS", "CNAME", "cname", "ALIAS", "ANAME", "DNAME", "PTR"), "X.net.") == "x.net"
+  expect named(each("MX", "KX", "AFSDB"), "10  x.net.") == "x.net"
+  expect named("SRV", "0 5 443 x.net.") == "x.net"
+  expect named("NAPTR", `10 0 "s" "SIP+D2U" "" x.net.`) == "x.net"
+  expect named("SOA", "x.net. admin.a.com. 1 7200 900 1209600 300") == "x.net"
+  expect named("HTTPS", `1 x.net. alpn=h2 ipv4hint="192.0.2.1,192.0.2.2" ipv6hint=::1`)
+    == "x.net 192.0.2.1 192.0.2.2 ::1"
+}
+
+test "a host with no final dot is relative, and may be complete too" {
+  expect named("CNAME", "@") == "a.com"
+  expect named("MX", "10 mail") == "mail.a.com"
+  expect named("MX", "10 mail.a.com") == "mail.a.com"
+  expect named("NS", "ns.host.net") == "ns.host.net.a.com ns.host.net"
+}
+
+test "an SPF policy names the single senders that it allows" {
+  expect named("TXT", "v=spf1 ip4:192.0.2.1 +IP6:2001:db8::1/128 a:Out.x.net/24 mx ~all")
+    == "192.0.2.1 2001:db8::1 out.x.net"
+  expect named("TXT", `"v=spf1 ip4:192." "0.2.1/32 -all"`) == "192.0.2.1"
+  expect named("TXT", "v=spf1 -ip4:192.0.2.1 ip4:192.0.2.0/24 ip6:::1/32 include:x.net") == ""
+}
+
+test "other text, a null host and an empty value name nothing" {
+  expect named("TXT", each("192.0.2.1", "v=spf10 ip4:192.0.2.1", "see v=spf1 ip4:192.0.2.1")) == ""
+  expect named("CAA", `0 issue "x.net"`) == ""
+  expect named("MX", "0 .") == ""
+  expect named(each("A", "NS", "SOA", "HTTPS", "TXT"), each("", " ")) == ""
+}
