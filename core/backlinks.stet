@@ -1,0 +1,139 @@
+// The lists that lead back from a server to the domains that use it. Both are numbers here.
+//
+// Each template has a list of its members, and stands for the servers that most of them use. So a
+// server's entry is short however many domains it has. It's three lists, as strings:
+//
+//   templates  those that stand for the server
+//   excluded   their members that don't use it, having overridden or removed it
+//   direct     the domains that use it, but not through their template
+import bitset { BitSet }
+import ./packed { Packed }
+import ./postings
+import ./wire { Reader, put_string }
+
+pub type ServerId = u32
+
+// The servers of each domain so far. A domain's number is the order in which it was added.
+pub type Uses { servers: List<ServerId> = [], ends: List<Size> = [], templates: List<Size?> = [] }
+
+pub fn Uses.new() -> Uses { Uses {} }
+
+// The servers may be in any order, and may repeat.
+pub fn Uses.add(edit self, template: Size?, take servers: List<ServerId>) {
+  servers.sort()
+  servers.dedup()
+  @servers.extend(servers)
+  @ends.push(@servers.size)
+  @templates.push(template)
+}
+
+fn Uses.of(self, domain: Size) -> [ServerId] {
+  @servers[if domain == 0 { 0 } else { @ends[domain - 1] }..@ends[domain]]
+}
+
+// `members` has a list for each template, and `entries` an entry for each server.
+pub data Backlinks { members: Packed, entries: Packed }
+
+type Section = templates | excluded | direct
+
+// One item of a server's entry.
+data Link { server: ServerId, section: Section, number: Size }
+
+pub fn Uses.invert(self, template_count: Size, server_count: Size) -> Backlinks {
+  var members = List.filled(template_count, List<Size>()), links = List<Link>()
+  for domain, template in @templates { members[template else continue].push(domain) }
+
+  var votes = List.filled(server_count, 0), usual = List<List<ServerId>>(), packed = Packed.new()
+  for template, domains in members {
+    usual.push(@used_by_most(domains, edit votes))
+    for server in usual[template] {
+      links.push(Link { server, section: :templates, number: template })
+    }
+
+    packed.push(postings.encode(domains))
+  }
+
+  for domain, template in @templates {
+    inherited = if template is some(number) { usual[number][..] } else { [] }
+    for server in without(inherited, @of(domain)) {
+      links.push(Link { server, section: :excluded, number: domain })
+    }
+
+    for server in without(@of(domain), inherited) {
+      links.push(Link { server, section: :direct, number: domain })
+    }
+  }
+
+  Backlinks { members: packed, entries: entries_of(links, server_count) }
+}
+
+// In rising order. `votes` is scratch space, which is all 0 before and after.
+fn Uses.used_by_most(self, domains: [Size], edit votes: [Int]) -> List<ServerId> {
+  var winners = List<ServerId>()
+  for domain in domains {
+    for server in @of(domain) {
+      votes[server] += 1
+      if votes[server] == domains.size / 2 + 1 { winners.push(server) }
+    }
+  }
+
+  for domain in domains {
+    for server in @of(domain) { votes[server] = 0 }
+  }
+
+  winners.sort()
+  winners
+}
+
+// The servers that aren't among the others. Both lists are in rising order.
+fn without(servers: [ServerId], others: [ServerId]) -> List<ServerId> {
+  var left = List<ServerId>(), at = 0
+  for server in servers {
+    while at < others.size and others[at] < server { at += 1 }
+    if at == others.size or others[at] != server { left.push(server) }
+  }
+
+  left
+}
+
+fn entries_of(take links: List<Link>, server_count: Size) -> Packed {
+  // The sort is stable, so each section's numbers stay in rising order.
+  links.sort_by_int(link => Int(link.server) * Section.all.size + Int(link.section))
+  var entries = Packed.new(), entry = List<u8>(), numbers = List<Size>(), at = 0
+  for server in 0..server_count {
+    entry.clear()
+    for section in Section.all {
+      numbers.clear()
+      while links.get(at) is some(link) and link.server == server and link.section == section {
+        numbers.push(link.number)
+        at += 1
+      }
+
+      put_string(edit entry, postings.encode(numbers))
+    }
+
+    entries.push(entry)
+  }
+
+  entries
+}
+
+// Adds the domains of a server's entry to `found`.
+pub fn add_users(entry: [u8], members: Packed, edit found: BitSet) {
+  var reader = Reader(entry), inheriting = List<Size>()
+  for template in postings.decode(reader.string()) {
+    inheriting.append(postings.decode(members.item(template)))
+  }
+
+  excluded = postings.decode(reader.string())
+  add_listed(inheriting, excluded, postings.decode(reader.string()), edit found)
+}
+
+fn add_listed(inheriting: [Size], excluded: [Size], direct: [Size], edit found: BitSet) {
+  overriding = BitSet.of(excluded)
+  for domain in inheriting {
+    if not overriding.has(domain) { found.add(domain) }
+  }
+
+  for domain in direct { found.add(domain) }
+}
