@@ -8,6 +8,8 @@ import ./core/corpus { Corpus }
 import ./core/names
 import ./core/record
 import ./core/rows
+import ./core/server_index { ServerIndex }
+import ./core/servers
 import ./core/zone_table { ZoneTable }
 
 pub type Record = record.Record
@@ -38,9 +40,13 @@ pub fn Builder.add(edit self, domain: Str, records: [Record]) fails Refusal {
 }
 
 // Discovers the templates, and packs the domains.
-pub fn Builder.finish(take self) -> Store { Store { table: ZoneTable.new(@corpus) } }
+pub fn Builder.finish(take self) -> Store {
+  table = ZoneTable.new(@corpus)
+  index = ServerIndex.new(table)
+  Store { table, index }
+}
 
-pub type Store { table: ZoneTable }
+pub type Store { table: ZoneTable, index: ServerIndex }
 
 // Every domain, in lower case with no final dot, and in alphabetical order.
 pub fn Store.domains(self) -> List<Text> {
@@ -72,6 +78,12 @@ pub fn Store.lookup(self, name: Str) -> List<Record>? {
   )
 
   records
+}
+
+// The domains that have a record which points at a server, in alphabetical order. A server is an IP
+// address or a host name.
+pub fn Store.domains_using(self, server: Str) -> List<Text> {
+  @table.domains_at(@index.users(servers.canonical(server), @table).list())
 }
 
 // How a domain's records are stored. `bytes` leaves out its name, and whatever it shares with other

@@ -1,4 +1,5 @@
 // Every domain's row, with what's needed to read one.
+import bitset { BitSet }
 import ./corpus { Corpus }
 import ./dictionary
 import ./directory { Directory }
@@ -39,6 +40,24 @@ pub fn ZoneTable.closest(self, name: Str) -> Zone? {
     if @find(candidate) is some(zone) { return zone }
     candidate = try names.parent(candidate)
   }
+}
+
+pub fn ZoneTable.each_zone(self, visit: fn(Zone)) {
+  @domains.each((key, entry) => {
+    visit(Zone { domain: wire.text(key), position: entry.position, row: entry.value })
+  })
+}
+
+// The positions of the domains that have another domain under them.
+pub fn ZoneTable.parents(self) -> BitSet {
+  var parents = BitSet.new()
+  @each_zone(zone => {
+    if names.parent(zone.domain) is some(name) and @closest(name) is some(parent) {
+      parents.add(parent.position)
+    }
+  })
+
+  parents
 }
 
 // Visits the records whose name and kind `wants` accepts.

@@ -1,5 +1,13 @@
 import zones { Store }
+import ./fleet { FleetSize, fleet }
 import ./helpers { record, store_of, zone }
+import ./model
+
+test "a lookup gives what a search of every record finds" (seed: u64, size: FleetSize) {
+  hosted = fleet(seed, size)
+  store = store_of(hosted)
+  for name in model.names_to_try(hosted) { expect store.lookup(name) == model.lookup(hosted, name) }
+}
 
 fn sample() -> Store {
   store_of([

@@ -1,0 +1,60 @@
+// The plain version of the store, which searches the zones as they were supplied. It knows the
+// kinds of record that a made-up fleet has.
+import zones { Record }
+import ./helpers { Zone }
+
+fn plain(name: Str) -> Text { name.trim_suffix(".").lower_ascii() }
+
+fn is_under(name: Str, domain: Str) -> Bool { ".{name}".ends_with(".{domain}") }
+
+pub fn full_name(written: Str, domain: Str) -> Text {
+  if written == "@" { return domain }
+  if written.ends_with(".") or is_under(plain(written), domain) { return plain(written) }
+  "{plain(written)}.{domain}"
+}
+
+fn answering(hosted: [Zone], name: Str) -> Zone? {
+  hosted.filter(zone => is_under(name, zone.domain)).max_by(zone => zone.domain.size)
+}
+
+pub fn lookup(hosted: [Zone], name: Str) -> List<Record>? {
+  zone = try answering(hosted, name)
+  zone.records.filter(record => full_name(record.name, zone.domain) == name)
+}
+
+pub fn points_at(record: Record, domain: Str) -> List<Text> {
+  words = record.value.words().list()
+  host = match record.kind.upper_ascii() {
+    "A" | "AAAA" => return [plain(record.value).replace(":0::", "::")]
+    "TXT" if words[0] == "v=spf1" => return [words[1].trim_prefix("ip4:")]
+    "TXT" => return []
+    "MX" => words[1]
+    "SRV" => words[3]
+    else => words[0]
+  }
+
+  if host == "." { return [] }
+  if host.has('.') { [full_name(host, domain), plain(host)] } else { [full_name(host, domain)] }
+}
+
+pub fn domains_using(hosted: [Zone], server: Str) -> List<Text> {
+  hosted
+    .filter(zone => zone.records.any(record => points_at(record, zone.domain).has(server)))
+    .map(zone => zone.domain)
+    .sorted()
+}
+
+// Every name and server that the zones mention, and some that they don't.
+pub fn names_to_try(hosted: [Zone]) -> List<Text> {
+  var names = Set<Text>()
+  names.extend(["192.0.2.99", "com", "absent.d0.com", "b.a.www.d1.com"])
+  for zone in hosted {
+    names.add(zone.domain)
+    for record in zone.records {
+      names.add(full_name(record.name, zone.domain))
+      names.extend(points_at(record, zone.domain))
+    }
+  }
+
+  names.keys()
+}

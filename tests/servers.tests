@@ -1,0 +1,59 @@
+import ./fleet { FleetSize, fleet }
+import ./helpers { Zone, record, store_of, zone }
+import ./model
+
+test "a server's list is what a search of every record finds" (seed: u64, size: FleetSize) {
+  hosted = fleet(seed, size)
+  store = store_of(hosted)
+  for server in model.names_to_try(hosted) {
+    expect store.domains_using(server) == model.domains_using(hosted, server)
+  }
+}
+
+// There are enough of them to share a template.
+fn lookalikes() -> List<Zone> {
+  List.filled_by(50, n => zone("d{n}.com", [
+    "@ NS ns1.host.net.",
+    "@ NS ns2.host.net.",
+    "@ A 192.0.2.1",
+    "www CNAME @",
+    "mail A 192.0.2.25",
+    "@ MX 10 mail.d{n}.com.",
+  ]))
+}
+
+test "a domain that overrides or removes its template's server isn't listed" {
+  var hosted = lookalikes()
+  hosted[1].records[2].value = "203.0.113.9"
+  _ = hosted[2].records.remove(2)
+  store = store_of(hosted)
+  expect hosted.all(one => store.footprint(one.domain)?.template == 0)
+  expect store.domains_using("192.0.2.1")
+    == store.domains().filter(domain => { domain != "d1.com" and domain != "d2.com" })
+
+  expect store.domains_using("203.0.113.9") == ["d1.com"]
+}
+
+test "a domain that overrides a server in one record, but has it in another, is listed once" {
+  var hosted = lookalikes()
+  hosted[1].records[2].value = "203.0.113.9"
+  hosted[1].records.extend([record("old A 192.0.2.1"), record("older A 192.0.2.1")])
+  store = store_of(hosted)
+  expect store.domains_using("192.0.2.1") == store.domains()
+}
+
+test "a server is found however it's spelled, and not by a part of its name" {
+  store = store_of(lookalikes())
+  expect store.domains_using(each("NS1.Host.Net.", "::ffff:192.0.2.1")).size == 50
+  expect store.domains_using(each("host.net", "192.0.2.2", "ns1", "", ".")).is_empty()
+}
+
+test "a hosted name's list has its own domain, that domain's parent, and strangers" {
+  store = store_of(
+    lookalikes()
+      + [zone("com", ["@ MX 10 mail.d7"]), zone("stranger.org", ["@ MX 10 mail.d7.com."])]
+  )
+
+  expect store.domains_using("mail.d7.com") == ["com", "d7.com", "stranger.org"]
+  expect store.domains_using("mail.d8.com") == ["d8.com"]
+}
