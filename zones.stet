@@ -4,6 +4,7 @@
 
 pub module
 
+import ./core/aliases { Aliases }
 import ./core/corpus { Corpus }
 import ./core/names
 import ./core/record
@@ -43,10 +44,11 @@ pub fn Builder.add(edit self, domain: Str, records: [Record]) fails Refusal {
 pub fn Builder.finish(take self) -> Store {
   table = ZoneTable.new(@corpus)
   index = ServerIndex.new(table)
-  Store { table, index }
+  aliases = Aliases.new(table, index)
+  Store { table, index, aliases }
 }
 
-pub type Store { table: ZoneTable, index: ServerIndex }
+pub type Store { table: ZoneTable, index: ServerIndex, aliases: Aliases }
 
 // Every domain, in lower case with no final dot, and in alphabetical order.
 pub fn Store.domains(self) -> List<Text> {
@@ -84,6 +86,12 @@ pub fn Store.lookup(self, name: Str) -> List<Record>? {
 // address or a host name.
 pub fn Store.domains_using(self, server: Str) -> List<Text> {
   @table.domains_at(@index.users(servers.canonical(server), @table).list())
+}
+
+// The domains that use a server, along with those that use a name which resolves to it by the
+// store's own records. They're in alphabetical order.
+pub fn Store.affected_by_retiring(self, server: Str) -> List<Text> {
+  @table.domains_at(@aliases.affected(servers.canonical(server), @table, @index).list())
 }
 
 // How a domain's records are stored. `bytes` leaves out its name, and whatever it shares with other

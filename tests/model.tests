@@ -58,3 +58,28 @@ pub fn names_to_try(hosted: [Zone]) -> List<Text> {
 
   names.keys()
 }
+
+// What a name resolves to in one step.
+fn resolve(hosted: [Zone], name: Str) -> List<Text> {
+  zone = answering(hosted, name) else return []
+  owners = zone.records.map(record => full_name(record.name, zone.domain)) + [zone.domain]
+  var closest = name
+  while not owners.any(owner => is_under(owner, closest)) { closest = closest.split_n('.', 2)[1] }
+  source = if closest == name { name } else { "*.{closest}" }
+
+  zone.records
+    .filter(record => full_name(record.name, zone.domain) == source)
+    .filter(record => record.kind.upper_ascii() is "A" | "AAAA" | "CNAME")
+    .flat_map(record => points_at(record, zone.domain))
+}
+
+// Everything that a zone's records point at, and all that those resolve to.
+pub fn depends_on(hosted: [Zone], zone: Zone) -> List<Text> {
+  var reached = zone.records.flat_map(record => points_at(record, zone.domain)), done = 0
+  while done < reached.size {
+    for target in resolve(hosted, reached[done]) { reached.push_unique(target) }
+    done += 1
+  }
+
+  reached
+}

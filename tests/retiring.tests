@@ -1,0 +1,46 @@
+import zones { Store }
+import ./fleet { FleetSize, fleet }
+import ./helpers { store_of, zone }
+import ./model
+
+test "those affected are those whose records resolve to the server" (seed: u64, size: FleetSize) {
+  hosted = fleet(seed, size).sorted_by(one => one.domain[..])
+  store = store_of(hosted)
+  needs = hosted.map(one => (one.domain[..], model.depends_on(hosted, one)))
+  for server in model.names_to_try(hosted) {
+    expected = needs.filter(need => need.1.has(server)).map(need => copy need.0)
+    expect store.affected_by_retiring(server) == expected
+  }
+}
+
+fn sample() -> Store {
+  store_of([
+    zone("host.net", [
+      "ns1 A 192.0.2.53",
+      "web CNAME box7",
+      "box7 A 192.0.2.7",
+      "*.sites A 192.0.2.80",
+      "key.moved.sites TXT hello",
+      "loop CNAME loop.a.com.",
+    ]),
+    zone("a.com", ["@ NS ns1.host.net.", "www CNAME web.host.net.", "loop CNAME loop.host.net."]),
+    zone("b.com", ["www CNAME www.a.com."]),
+    zone("c.com", ["www CNAME c.sites.host.net."]),
+    zone("d.com", ["www CNAME moved.sites.host.net.", "@ NS ns.elsewhere.org."]),
+  ])
+}
+
+test "retiring an address affects those who reach it through hosted names" {
+  expect sample().domains_using("192.0.2.53") == ["host.net"]
+  expect sample().affected_by_retiring("192.0.2.53") == ["a.com", "host.net"]
+  expect sample().affected_by_retiring(each("192.0.2.7", "Box7.Host.Net."))
+    == ["a.com", "b.com", "host.net"]
+}
+
+test "a wildcard answers only for names that don't exist" {
+  expect sample().affected_by_retiring("192.0.2.80") == ["c.com", "host.net"]
+}
+
+test "a loop of aliases ends" {
+  expect sample().affected_by_retiring("loop.a.com") == ["a.com", "host.net"]
+}
