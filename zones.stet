@@ -4,14 +4,12 @@
 
 pub module
 
-import ./core/aliases { Aliases }
+import ./core/contents { Contents }
 import ./core/corpus { Corpus }
 import ./core/names
 import ./core/record
 import ./core/rows
-import ./core/server_index { ServerIndex }
 import ./core/servers
-import ./core/zone_table { ZoneTable }
 
 pub type Record = record.Record
 
@@ -41,26 +39,23 @@ pub fn Builder.add(edit self, domain: Str, records: [Record]) fails Refusal {
 }
 
 // Discovers the templates, and packs the domains.
-pub fn Builder.finish(take self) -> Store {
-  table = ZoneTable.new(@corpus)
-  index = ServerIndex.new(table)
-  aliases = Aliases.new(table, index)
-  Store { table, index, aliases }
-}
+pub fn Builder.finish(take self) -> Store { Store { contents: Contents.new(take @corpus) } }
 
-pub type Store { table: ZoneTable, index: ServerIndex, aliases: Aliases }
+pub type Store { contents: Contents }
 
 // Every domain, in lower case with no final dot, and in alphabetical order.
 pub fn Store.domains(self) -> List<Text> {
-  @table.domains_at(List.filled_by(@table.domains.size, position => Size(position)))
+  @contents.table.domains_at(
+    List.filled_by(@contents.table.domains.size, position => Size(position))
+  )
 }
 
 // A domain's records exactly as they were supplied, or none if it isn't in the store.
 pub fn Store.records(self, domain: Str) -> List<Record>? {
   name = names.canonical(domain)
-  zone = try @table.find(name)
+  zone = try @contents.table.find(name)
   var records = List<Record>()
-  @table.each_record(zone, (_, _) => true, view => records.push(view.owned()))
+  @contents.table.each_record(zone, (_, _) => true, view => records.push(view.owned()))
   records
 }
 
@@ -68,9 +63,9 @@ pub fn Store.records(self, domain: Str) -> List<Record>? {
 // the longest domain that the name is within, and the result is none if there isn't one.
 pub fn Store.lookup(self, name: Str) -> List<Record>? {
   wanted = names.canonical(name)
-  zone = try @table.closest(wanted)
+  zone = try @contents.table.closest(wanted)
   var records = List<Record>(), owner = ""
-  @table.each_record(
+  @contents.table.each_record(
     zone,
     (written, _) => {
       names.complete(written, zone.domain, edit owner)
@@ -85,13 +80,17 @@ pub fn Store.lookup(self, name: Str) -> List<Record>? {
 // The domains that have a record which points at a server, in alphabetical order. A server is an IP
 // address or a host name.
 pub fn Store.domains_using(self, server: Str) -> List<Text> {
-  @table.domains_at(@index.users(servers.canonical(server), @table).list())
+  @contents.table.domains_at(
+    @contents.index.users(servers.canonical(server), @contents.table).list()
+  )
 }
 
 // The domains that use a server, along with those that use a name which resolves to it by the
 // store's own records. They're in alphabetical order.
 pub fn Store.affected_by_retiring(self, server: Str) -> List<Text> {
-  @table.domains_at(@aliases.affected(servers.canonical(server), @table, @index).list())
+  @contents.table.domains_at(
+    @contents.aliases.affected(servers.canonical(server), @contents.table, @contents.index).list()
+  )
 }
 
 // How a domain's records are stored. `bytes` leaves out its name, and whatever it shares with other
@@ -100,6 +99,23 @@ pub data Footprint { template: Size?, bytes: Size }
 
 pub fn Store.footprint(self, domain: Str) -> Footprint? {
   name = names.canonical(domain)
-  zone = try @table.find(name)
+  zone = try @contents.table.find(name)
   Footprint { template: rows.template_of(zone.row), bytes: zone.row.size }
+}
+
+// The whole store, for `open` to read. It's about as large as the store is in memory.
+pub fn Store.to_bytes(self) -> List<u8> { @contents.save() }
+
+pub data Unreadable {}
+
+Unreadable is Shown {
+  fn text(self) -> Text {
+    "this isn't a saved store of this version, or it's been damaged"
+  }
+}
+
+// Opens what `to_bytes` returned. A checksum catches accidents but not forgeries, so don't open
+// bytes from strangers.
+pub fn open(saved: [u8]) -> Store fails Unreadable {
+  Store { contents: contents.load(saved) else fail Unreadable {} }
 }

@@ -7,6 +7,7 @@
 //   string  the value
 //
 // A value lies right after its key, so finding one reads a single block.
+import bytes { Bytes }
 import ./packed { Packed }
 import ./wire { Reader, put_number, put_string }
 
@@ -14,6 +15,7 @@ const block_size = 16
 
 // `prefixes` has the start of each block's first key, so that a search seldom leaves that one list.
 pub type Directory { pub readonly size: Size, blocks: Packed, prefixes: List<u64> }
+pub Directory is Bytes
 
 pub data Entry { position: Size, value: [u8] }
 

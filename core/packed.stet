@@ -1,9 +1,11 @@
 // A list of byte strings, laid end to end in one allocation.
+import bytes { Bytes }
 
 // What an item takes besides its own bytes.
 pub const bytes_per_item = 8
 
 pub type Packed { bytes: List<u8> = [], ends: List<Size> = [] }
+pub Packed is Bytes
 
 pub fn Packed.new() -> Packed { Packed {} }
 

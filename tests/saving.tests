@@ -1,0 +1,50 @@
+import zones { Store, Unreadable }
+import ./fleet { FleetSize, fleet }
+import ./helpers { store_of, zone }
+import ./model
+
+test "a reopened store gives the same answers" (seed: u64, size: FleetSize) {
+  hosted = fleet(seed, size)
+  built = store_of(hosted)
+  opened = zones.open(built.to_bytes())
+  expect opened.domains() == built.domains()
+  for one in hosted { expect opened.records(one.domain) == one.records }
+  for name in model.names_to_try(hosted) {
+    expect opened.lookup(name) == built.lookup(name)
+    expect opened.affected_by_retiring(name) == built.affected_by_retiring(name)
+  }
+}
+
+fn sample() -> Store {
+  var hosted = List.filled_by(20, n => zone("d{n}.com", [
+    "@ NS ns.host.net.",
+    "@ A 192.0.2.{n}",
+    "@ MX 10 mail.d{n}.com.",
+    "mail A 192.0.2.25",
+  ]))
+
+  hosted[3].records[0].value = "ns.elsewhere.org."
+  store_of(hosted + [zone("host.net", ["ns A 192.0.2.53"])])
+}
+
+test "bytes that were cut short, added to or changed are refused" {
+  saved = sample().to_bytes()
+  expect zones.open(saved + [0]) fails Unreadable {}
+  for at in 0..saved.size {
+    expect zones.open(saved[..at]) fails Unreadable {}
+    var changed = copy saved
+    changed[at] ^= 1 << (at % 8)
+    expect zones.open(changed) fails Unreadable {}
+  }
+}
+
+const version_1: [u8] = embed "golden/version-1.zones"
+
+test "a store that the first version saved still opens" {
+  opened = zones.open(version_1)
+  built = sample()
+  for domain in built.domains() { expect opened.records(domain) == built.records(domain) }
+  expect opened.affected_by_retiring("192.0.2.53")
+    == built.domains().filter(name => name != "d3.com")
+  expect opened.domains_using("192.0.2.7") == ["d7.com"]
+}
