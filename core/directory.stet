@@ -28,6 +28,7 @@ pub type Writer {
 
 pub fn Writer.new() -> Writer { Writer {} }
 
+// allow(slow-guard): comparing two keys costs no more than writing one.
 pub fn Writer.add(edit self, key: [u8], value: [u8]) {
   require @size == 0 or @previous.less(key)
 
