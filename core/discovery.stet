@@ -52,6 +52,9 @@ fn Search.try_known_templates(edit self, family: Family) {
     records = @zones.records(zone)
     outright = rows.outright_size(records, @tokens)
     for number in shortlist {
+      // Each blank takes a byte, so there's no need to fit a small zone to a huge template.
+      if @known.templates[number].blank_count >= outright { continue }
+
       saving = outright - @scale.row_size(@known.templates[number], number, records, @tokens)
       if saving > @choices[zone].saving { @choices[zone] = Choice { template: number, saving } }
     }
