@@ -55,11 +55,12 @@ pub fn Uses.invert(self, template_count: Size, server_count: Size) -> Backlinks 
 
   for domain, template in @templates {
     inherited = if template is some(number) { usual[number][..] } else { [] }
-    for server in without(inherited, @of(domain)) {
+    Exceptions { excluded, direct } = exceptions(@of(domain), inherited)
+    for server in excluded {
       links.push(Link { server, section: :excluded, number: domain })
     }
 
-    for server in without(@of(domain), inherited) {
+    for server in direct {
       links.push(Link { server, section: :direct, number: domain })
     }
   }
@@ -85,11 +86,44 @@ fn Uses.used_by_most(self, domains: [Size], edit votes: [Int]) -> List<ServerId>
   winners
 }
 
-// The servers that aren't among the others. Both lists are in rising order.
+data Exceptions { excluded: List<ServerId>, direct: List<ServerId> }
+
+// How the servers that a domain uses differ from those that its template stands for.
+// allow(slow-guard): the merge goes through both lists anyway.
+fn exceptions(used: [ServerId], inherited: [ServerId]) -> Exceptions {
+  require used.is_sorted(), inherited.is_sorted()
+
+  // A server that the domain has overridden is excluded, and isn't listed some other way.
+  claim every server in inherited {
+    if not used.has(server) {
+      result.excluded.has(server) and not result.direct.has(server)
+    }
+  }
+
+  // Read as `add_listed` reads them, the lists give exactly the servers that it uses.
+  claim every server: ServerId {
+    used.has(server)
+      == (result.direct.has(server) or (inherited.has(server) and not result.excluded.has(server)))
+  }
+
+  Exceptions { excluded: without(inherited, used), direct: without(used, inherited) }
+}
+
 fn without(servers: [ServerId], others: [ServerId]) -> List<ServerId> {
+  proved require servers.is_sorted(), others.is_sorted()
+  claim result == servers.filter(server => not others.has(server))
+
   var left = List<ServerId>(), at = 0
-  for server in servers {
-    while at < others.size and others[at] < server { at += 1 }
+  for done, server in servers {
+    invariant left == servers[..done].filter(one => not others.has(one))
+    invariant at == 0 or (done > 0 and others[at - 1] < servers[done - 1])
+
+    while at < others.size and others[at] < server {
+      invariant at == 0 or others[at - 1] < server
+
+      at += 1
+    }
+
     if at == others.size or others[at] != server { left.push(server) }
   }
 
@@ -130,6 +164,14 @@ pub fn add_users(entry: [u8], members: Packed, edit found: BitSet) {
 }
 
 fn add_listed(inheriting: [Size], excluded: [Size], direct: [Size], edit found: BitSet) {
+  // Exactly the listed domains are added, and none that was found earlier is lost.
+  claim every domain: Size {
+    found.has(domain)
+      == ((old found).has(domain)
+        or direct.has(domain)
+        or (inheriting.has(domain) and not excluded.has(domain)))
+  }
+
   overriding = BitSet.of(excluded)
   for domain in inheriting {
     if not overriding.has(domain) { found.add(domain) }
