@@ -153,14 +153,14 @@ fn entries_of(take links: List<Link>, server_count: Size) -> Packed {
 }
 
 // Adds the domains of a server's entry to `found`.
-pub fn add_users(entry: [u8], members: Packed, edit found: BitSet) {
-  var reader = Reader(entry), inheriting = List<Size>()
-  for template in postings.decode(reader.string()) {
+pub fn add_users(take entry: Reader, members: Packed, edit found: BitSet) {
+  var inheriting = List<Size>()
+  for template in postings.decode(entry.string()) {
     inheriting.append(postings.decode(members.item(template)))
   }
 
-  excluded = postings.decode(reader.string())
-  add_listed(inheriting, excluded, postings.decode(reader.string()), edit found)
+  excluded = postings.decode(entry.string())
+  add_listed(inheriting, excluded, postings.decode(entry.string()), edit found)
 }
 
 fn add_listed(inheriting: [Size], excluded: [Size], direct: [Size], edit found: BitSet) {

@@ -1,4 +1,5 @@
 import bitset { BitSet }
+import ./wire { Reader }
 
 type Few = Int where 0 <= it <= 2
 data Domain { template: Few?, servers: List<Few> }
@@ -14,7 +15,7 @@ fn backlinks_of(domains: [Domain]) -> Backlinks {
 
 fn users(links: Backlinks, server: Int) -> List<Size> {
   var found = BitSet.new()
-  add_users(links.entries.item(server), links.members, edit found)
+  add_users(Reader(links.entries.item(server)), links.members, edit found)
   found.list()
 }
 
@@ -41,7 +42,7 @@ test "being excluded from one server doesn't undo being found by another" {
   links = backlinks_of(domains)
   var found = BitSet.new()
   for server in [2, 1] {
-    add_users(links.entries.item(server), links.members, edit found)
+    add_users(Reader(links.entries.item(server)), links.members, edit found)
   }
 
   expect found.list() == [0, 1, 2]

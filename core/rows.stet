@@ -103,7 +103,7 @@ pub data Shared { strings: Dictionary, definitions: Packed }
 // record's name and kind, and the value isn't put together unless it says yes.
 pub fn Shared.each_record(
   self,
-  row: [u8],
+  row: Reader,
   domain: Str,
   wants: fn(Str, Str) -> Bool,
   visit: fn(View),
@@ -132,8 +132,8 @@ pub fn Shared.each_record(
 }
 
 // Calls `read_record` with a reader at each of the row's records, and the values of the blanks.
-inline fn Shared.walk(self, row: [u8], read_record: fn(edit Reader, [[u8]])) {
-  var reader = Reader(row), values = List<[u8]>()
+inline fn Shared.walk(self, take reader: Reader, read_record: fn(edit Reader, [[u8]])) {
+  var values = List<[u8]>()
   number = Size.of(reader.number() - 1) else {
     while not reader.is_at_end() { read_record(edit reader, values) }
     return

@@ -3,6 +3,7 @@ import ./dictionary
 import ./packed { Packed }
 import ./record { Record }
 import ./template { Difference, Edit, Slot, Template }
+import ./wire { Reader }
 
 // A record's value is a few digits, so that records often have parts in common.
 type Digit = Int where 0 <= it <= 2
@@ -43,7 +44,7 @@ fn round_trip(lines: List<Marks>, supplied: List<Digits>) -> List<Edit> {
 
   var found = List<Record>()
   shared = Shared { strings, definitions }
-  shared.each_record(row, "a.com", (_, _) => true, view => found.push(view.owned()))
+  shared.each_record(Reader(row), "a.com", (_, _) => true, view => found.push(view.owned()))
   expect found == records
   difference.edits
 }

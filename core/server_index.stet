@@ -10,6 +10,7 @@ import ./names
 import ./packed { Packed }
 import ./rows
 import ./servers
+import ./wire { Reader }
 import ./zone_table { Zone, ZoneTable }
 
 // `entries` maps a server's canonical spelling to its entry. See backlinks.stet.
@@ -59,5 +60,7 @@ pub fn ServerIndex.users(self, server: Str, table: ZoneTable) -> BitSet {
 
 // Leaves out the domain that answers for the server.
 pub fn ServerIndex.add_listed_users(self, server: Str, edit found: BitSet) {
-  if @entries.find(server) is some(entry) { backlinks.add_users(entry.value, @members, edit found) }
+  if @entries.find(server) is some(entry) {
+    backlinks.add_users(Reader(entry.value), @members, edit found)
+  }
 }

@@ -8,7 +8,7 @@ import ./names
 import ./packed { Packed }
 import ./record { View }
 import ./rows { Shared }
-import ./wire
+import ./wire { Reader }
 
 pub data ZoneTable { domains: Directory, shared: Shared }
 
@@ -62,7 +62,7 @@ pub fn ZoneTable.parents(self) -> BitSet {
 
 // Visits the records whose name and kind `wants` accepts.
 pub fn ZoneTable.each_record(self, zone: Zone, wants: fn(Str, Str) -> Bool, visit: fn(View)) {
-  @shared.each_record(zone.row, zone.domain, wants, visit)
+  @shared.each_record(Reader(zone.row), zone.domain, wants, visit)
 }
 
 // The positions have to be in rising order.
