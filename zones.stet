@@ -8,7 +8,6 @@ import ./core/contents { Contents }
 import ./core/corpus { Corpus }
 import ./core/names
 import ./core/record
-import ./core/rows
 import ./core/servers
 
 pub type Record = record.Record
@@ -100,7 +99,7 @@ pub data Footprint { template: Size?, bytes: Size }
 pub fn Store.footprint(self, domain: Str) -> Footprint? {
   name = names.canonical(domain)
   zone = try @contents.table.find(name)
-  Footprint { template: rows.template_of(zone.row), bytes: zone.row.size }
+  Footprint { template: zone.template(), bytes: zone.row.size }
 }
 
 // The whole store, for `open` to read. It's about as large as the store is in memory.

@@ -52,7 +52,7 @@ pub fn Writer.finish(take self) -> Directory {
 }
 
 // A key that sorts before another never has a larger prefix.
-pub inline fn prefix_of(key: [u8]) -> u64 { key.load_le64_padded().swap_bytes() }
+inline fn prefix_of(key: [u8]) -> u64 { key.load_le64_padded().swap_bytes() }
 
 fn first_key(block: [u8]) -> [u8] {
   var reader = Reader(block)

@@ -65,10 +65,7 @@ pub fn row(records: [Parts], choice: Size?, templates: [Template], tokens: Token
   if templated.size < plain.size { templated } else { plain }
 }
 
-pub fn template_of(row: [u8]) -> Size? {
-  var reader = Reader(row)
-  Size.of(reader.number() - 1)
-}
+pub fn template_of(take row: Reader) -> Size? { Size.of(row.number() - 1) }
 
 pub fn put_templated(
   number: Size,

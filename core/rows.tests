@@ -72,3 +72,14 @@ test "a blank has one value, so a record that needs another is added" {
 
   expect round_trip([[:blank(0), :blank(0)]], [[1, 2]]).size == 2
 }
+
+test "a template that saves nothing isn't applied, even on a tie" {
+  var zones = Corpus.new()
+  zones.add("a.com", [record_of([1])])
+  (_, tokens) = dictionary.choose(zones)
+  records = zones.records(0)
+  all_blank = Template { lines: [[:blank(0), :blank(1)]], blank_count: 2 }
+  half_blank = Template { lines: [[:fixed(records[0][0]), :blank(0)]], blank_count: 1 }
+  expect row(records, 0, [all_blank], tokens) == outright(records, tokens)
+  expect template_of(Reader(row(records, 0, [half_blank], tokens))) == 0
+}

@@ -8,7 +8,6 @@ import ./backlinks { ServerId, Uses }
 import ./directory { Directory }
 import ./names
 import ./packed { Packed }
-import ./rows
 import ./servers
 import ./wire { Reader }
 import ./zone_table { Zone, ZoneTable }
@@ -27,7 +26,7 @@ pub fn ServerIndex.new(table: ZoneTable) -> ServerIndex {
       if not is_own { used.push(ids.get_or_insert(server, ServerId(ids.size))) }
     })
 
-    uses.add(rows.template_of(zone.row), used)
+    uses.add(zone.template(), used)
   })
 
   links = uses.invert(table.shared.definitions.count(), ids.size)

@@ -15,6 +15,8 @@ pub data ZoneTable { domains: Directory, shared: Shared }
 // One domain in the table. Its position is its rank among the domains' names.
 pub data Zone { domain: Str, position: Size, row: [u8] }
 
+pub fn Zone.template(self) -> Size? { rows.template_of(Reader(@row)) }
+
 pub fn ZoneTable.new(zones: Corpus) -> ZoneTable {
   (strings, tokens) = dictionary.choose(zones)
   plan = discovery.discover(zones, tokens)

@@ -1,4 +1,4 @@
-import zones { Builder, Record }
+import zones { Builder, Record, Refusal }
 import ./helpers { Zone, record, store_of, zone }
 
 test "any records come back exactly as they were supplied" (supplied: List<List<Record>>) {
@@ -50,4 +50,9 @@ test "a refused domain changes nothing" {
   store = builder.finish()
   expect store.domains() == ["a.com"]
   expect store.records("a.com") == [record("@ A 192.0.2.1")]
+}
+
+test "a refusal says which domain, and why" {
+  expect "{Refusal.bad_name("a..com")}" == `the domain "a..com" is empty or has an empty label`
+  expect "{Refusal.duplicate("A.com")}" == `the domain "A.com" has already been added`
 }

@@ -16,13 +16,13 @@ test "a template makes each of its rows smaller, by more in all than it takes it
 
   var savings = List.filled(table.shared.definitions.count(), 0)
   for zone in 0..zones.zone_count() {
-    row = (table.find(zones.domain(zone)) else panic("every domain is stored")).row
+    stored = table.find(zones.domain(zone)) else panic("every domain is stored")
     outright = rows.outright(zones.records(zone), tokens)
-    if rows.template_of(row) is some(number) {
-      expect row.size < outright.size
-      savings[number] += outright.size - row.size
+    if stored.template() is some(number) {
+      expect stored.row.size < outright.size
+      savings[number] += outright.size - stored.row.size
     } else {
-      expect row == outright
+      expect stored.row == outright
     }
   }
 

@@ -1,3 +1,4 @@
+import zones { Record }
 import ./fleet { FleetSize, fleet }
 import ./helpers { Zone, record, store_of, zone }
 import ./model
@@ -56,4 +57,29 @@ test "a hosted name's list has its own domain, that domain's parent, and strange
 
   expect store.domains_using("mail.d7.com") == ["com", "d7.com", "stranger.org"]
   expect store.domains_using("mail.d8.com") == ["d8.com"]
+}
+
+// Scraps that malformed names and values are made of.
+type Scrap = Int where 0 <= it < 12
+type Scraps = List<Scrap> where it.size <= 5
+type Kind = a | cname | mx | txt | https
+
+fn joined(scraps: Scraps) -> Text {
+  choices = [".", "@", " ", "*", "a.com", "b", "É", "\"", "v=spf1 a:", "/", "::1", "ipv6hint="]
+  scraps.map(scrap => choices[scrap]).join("")
+}
+
+test "malformed records and questions get answers" (
+  supplied: List<(Scraps, Kind, Scraps)>,
+  question: Scraps,
+) {
+  records = supplied.map(((name, kind, value)) => {
+    Record { name: joined(name), ttl: 0, kind: kind.name, value: joined(value) }
+  })
+
+  store = store_of(["a.com", "b.a.com", "b"].list().map(domain => Zone { domain, records }))
+  expect store.records("a.com") == records
+  name = joined(question)
+  expect (store.lookup(name) else []).all(found => records.has(found))
+  expect store.domains_using(name).all(domain => store.affected_by_retiring(name).has(domain))
 }
