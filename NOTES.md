@@ -1,7 +1,8 @@
 # Notes
 
 ## Open questions
-- **What does it mean to use a server?** SPEC.md doesn't say. Here a domain uses a server if one of its records points at that address or host name.
+- **What does it mean to use a server?** SPEC.md doesn't say. Here a domain uses a server if any of its records points at that address or host name, as listed below. So a domain that overrides its NS records but keeps the old server in its SOA, or moves its A record but keeps the old address in its SPF policy, is still listed. That errs toward warning a customer before a server goes.
+- **Is a domain affected if it reaches a server only through another name?** Here `affected_by_retiring` says yes, where the store has that name's records. `domains_using` says no.
 - **Should a store outlive the program that built it?** SPEC.md speaks of staff tools but not of files. Here a store can be turned into bytes and opened again, and the caller keeps the bytes.
 
 ## Rules that must always hold
@@ -10,3 +11,22 @@
 3. If my domain uses a server, I'm on that server's list, once.
 4. If I've overridden a template's server, and none of my other records points at it, I'm not on its list.
 5. A template is applied only when it takes less room than storing the records outright.
+
+## Other rules
+**Names**
+- ASCII case and a final dot make no difference to a question. Lists have each domain in lower case with no final dot, in the order of their bytes.
+- A domain is refused if it's empty, has an empty label or has already been added. A record is never refused, however malformed.
+- In a record, "@" or an empty name is the domain. A name with no final dot is relative, unless it already ends in the domain.
+- The longest stored domain that a name is within answers for it. A name outside every domain gives none, and one with no records gives an empty list.
+- A lookup doesn't follow aliases or expand wildcards. A wildcard is looked up by its own name.
+
+**Servers**
+- These point at a server: A, AAAA, NS, MX, CNAME, DNAME, ALIAS, ANAME, PTR, SRV, NAPTR, KX, AFSDB, an SOA's primary, the target and address hints of HTTPS and SVCB, and the single senders that an SPF policy allows by `ip4:`, `ip6:` or `a:`. Other text, wider networks, `include:` and the null host "." don't.
+- Addresses are compared by value, and an IPv4-mapped one is the IPv4 address.
+- A host such as "ns.host.net", with a dot inside but none at the end, counts both as complete and as relative.
+- Retiring follows the store's A, AAAA, CNAME, ALIAS and ANAME records, wildcards included, for any number of steps.
+
+**Room**
+- Room is the bytes of the domains' rows and the templates' definitions. Names, the dictionary of repeated strings and the servers' lists aren't counted on either side. A tie is stored outright.
+- A template is kept only if its domains together save more than its definition takes.
+- Which templates are found, and their numbers, can depend on the order in which domains are added. No record or list does.
