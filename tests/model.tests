@@ -8,7 +8,7 @@ fn plain(name: Str) -> Text { name.trim_suffix(".").lower_ascii() }
 fn is_under(name: Str, domain: Str) -> Bool { ".{name}".ends_with(".{domain}") }
 
 pub fn full_name(written: Str, domain: Str) -> Text {
-  if written == "@" { return domain }
+  if written == "@" or written == "" { return domain }
   if written.ends_with(".") or is_under(plain(written), domain) { return plain(written) }
   "{plain(written)}.{domain}"
 }
@@ -60,7 +60,7 @@ pub fn names_to_try(hosted: [Zone]) -> List<Text> {
 }
 
 // What a name resolves to in one step.
-fn resolve(hosted: [Zone], name: Str) -> List<Text> {
+fn resolve(hosted: [Zone], name: Str, targets: fn(Record, Str) -> List<Text>) -> List<Text> {
   zone = answering(hosted, name) else return []
   owners = zone.records.map(record => full_name(record.name, zone.domain)) + [zone.domain]
   var closest = name
@@ -70,14 +70,18 @@ fn resolve(hosted: [Zone], name: Str) -> List<Text> {
   zone.records
     .filter(record => full_name(record.name, zone.domain) == source)
     .filter(record => record.kind.upper_ascii() is "A" | "AAAA" | "CNAME")
-    .flat_map(record => points_at(record, zone.domain))
+    .flat_map(record => targets(record, zone.domain))
 }
 
 // Everything that a zone's records point at, and all that those resolve to.
-pub fn depends_on(hosted: [Zone], zone: Zone) -> List<Text> {
-  var reached = zone.records.flat_map(record => points_at(record, zone.domain)), done = 0
+pub fn depends_on(
+  hosted: [Zone],
+  zone: Zone,
+  targets: fn(Record, Str) -> List<Text>,
+) -> List<Text> {
+  var reached = zone.records.flat_map(record => targets(record, zone.domain)), done = 0
   while done < reached.size {
-    for target in resolve(hosted, reached[done]) { reached.push_unique(target) }
+    for target in resolve(hosted, reached[done], targets) { reached.push_unique(target) }
     done += 1
   }
 

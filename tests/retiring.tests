@@ -6,7 +6,7 @@ import ./model
 test "those affected are those whose records resolve to the server" (seed: u64, size: FleetSize) {
   hosted = fleet(seed, size).sorted_by(one => one.domain[..])
   store = store_of(hosted)
-  needs = hosted.map(one => (one.domain[..], model.depends_on(hosted, one)))
+  needs = hosted.map(one => (one.domain[..], model.depends_on(hosted, one, model.points_at)))
   for server in model.names_to_try(hosted) {
     expected = needs.filter(need => need.1.has(server)).map(need => copy need.0)
     expect store.affected_by_retiring(server) == expected

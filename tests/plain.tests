@@ -1,0 +1,131 @@
+// Compares the store with a plain search, on names and values that are made of awkward scraps. A
+// domain here may look like a number, a keyword or a part of another word, so cutting it out of a
+// record can change what the record seems to say.
+//
+// Unlike model.tests, this takes the package's word for which servers a whole record points at.
+import random { Rng }
+import zones { Record, Store }
+import ../core/record { View }
+import ../core/servers
+import ./helpers { Zone, store_of }
+import ./model
+
+const domains: List<Text> = [
+  "a.com",
+  "b.a.com",
+  "www.a.com",
+  "host.net",
+  "shop.example.co.uk",
+  "very-long-name-of-a-shop-that-has-over-32-bytes.example",
+  "v.org",
+  "com",
+  "b",
+  "1",
+  "2.1",
+  "v=spf1",
+  "a b.org",
+  "é.fr",
+]
+
+const name_scraps: List<Text> = [
+  "", "@", ".", "*", "*.", "www", "WWW.", "mail", "b", "b.", "x", "DOMAIN", "DOMAIN.", "A.COM",
+]
+
+const value_scraps: List<Text> = [
+  ".",
+  "@",
+  " ",
+  "\"",
+  "/",
+  "10 ",
+  "x",
+  "www",
+  "mail.",
+  "Host.Net",
+  "www.a.com.",
+  "DOMAIN",
+  "DOMAIN.",
+  ".cdn.net.",
+  "192.0.2.1",
+  "::1",
+  "v=spf1 ",
+  "\"v=spf1 a:",
+  " a:",
+  " ip4:",
+  " ipv4hint=",
+  "É\u{1}",
+]
+
+const kinds: List<Text> = ["A", "CNAME", "cname", "MX", "SOA", "TXT", "HTTPS", "CAA", ""]
+
+fn scraps(choices: [Text], most: Int, edit rng: Rng) -> Text {
+  List.filled_by(1 + rng.below(most), _ => choices[rng.below(choices.size)]).join("")
+}
+
+fn any_record(edit rng: Rng) -> Record {
+  Record {
+    name: scraps(name_scraps, 3, edit rng),
+    ttl: u32(rng.below(2)),
+    kind: kinds[rng.below(kinds.size)],
+    value: scraps(value_scraps, 4, edit rng),
+  }
+}
+
+// Most of the records come from one plan, so that there are templates.
+fn awkward_fleet(seed: u64) -> List<Zone> {
+  var rng = random.new(seed)
+  plan = List.filled_by(rng.below(12), _ => any_record(edit rng))
+  domains.filter(_ => rng.chance(0.7)).map(domain => {
+    var records = plan.filter(_ => rng.chance(0.95))
+    while rng.chance(0.4) {
+      records.insert(rng.below(records.size + 1), any_record(edit rng))
+    }
+
+    for edit record in records {
+      record.name = record.name.replace("DOMAIN", domain)
+      record.value = record.value.replace("DOMAIN", domain)
+    }
+
+    Zone { domain, records }
+  })
+}
+
+fn points_at(record: Record, domain: Str) -> List<Text> {
+  var found = List<Text>()
+  view = View { name: record.name, ttl: record.ttl, kind: record.kind, value: record.value }
+  servers.each_in(view, domain, server => found.push(server))
+  found
+}
+
+// The question is spelled with a final dot, so that one which it already has is kept.
+fn expect_plain_answers(store: Store, hosted: [Zone]) {
+  var owners = Set<Text>(), targets = Set<Text>()
+  for zone in hosted {
+    expect store.records(zone.domain) == zone.records
+    owners.extend(zone.records.map(record => model.full_name(record.name, zone.domain)))
+    targets.extend(zone.records.flat_map(record => points_at(record, zone.domain)))
+  }
+
+  for name in owners { expect store.lookup("{name}.") == model.lookup(hosted, name) }
+
+  sorted = hosted.sorted_by(zone => zone.domain[..])
+  uses = sorted.map(zone => {
+    (zone.domain[..], zone.records.flat_map(record => points_at(record, zone.domain)))
+  })
+
+  needs = sorted.map(zone => (zone.domain[..], model.depends_on(hosted, zone, points_at)))
+  for target in targets {
+    server = servers.canonical("{target}.")
+    expect store.domains_using("{target}.") == having(uses, server)
+    expect store.affected_by_retiring("{target}.") == having(needs, server)
+  }
+}
+
+fn having(lists: [(Str, List<Text>)], server: Text) -> List<Text> {
+  lists.filter(one => one.1.has(server)).map(one => copy one.0)
+}
+
+test "awkward zones get a plain search's answers" (seed: u64) {
+  hosted = awkward_fleet(seed)
+  expect_plain_answers(zones.open(store_of(hosted).to_bytes()), hosted)
+}
