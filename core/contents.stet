@@ -1,16 +1,17 @@
 // All that a store holds, and how it's saved: a tag, the contents, and a CRC-32C of both.
-import bytes { Bytes }
 import crc
 import ./aliases { Aliases }
 import ./corpus { Corpus }
+import ./directory
 import ./server_index { ServerIndex }
+import ./version_1
+import ./wire { Reader }
 import ./zone_table { ZoneTable }
 
 pub data Contents { table: ZoneTable, index: ServerIndex, aliases: Aliases }
-Contents is Bytes
 
-// Change the number along with the layout of any row, list or directory.
-const tag = "lookalike zones 1\n"
+// Change the number along with the layout of any row or list, and keep a reader for the old one.
+const tag = "lookalike zones 2\n"
 
 pub fn Contents.new(take zones: Corpus) -> Contents {
   table = ZoneTable.new(zones)
@@ -22,14 +23,27 @@ pub fn Contents.new(take zones: Corpus) -> Contents {
 
 pub fn Contents.save(self) -> List<u8> {
   var out = copy tag.bytes
-  bytes.encode_to(self, edit out)
+  @table.save(edit out)
+  @index.save(edit out)
+  @aliases.by_target.save(edit out)
   out.put_le32(crc.crc32c(0, out))
   out
 }
 
-// The result is none unless the bytes are a whole, undamaged store in this layout.
+// The result is none unless the bytes are a whole, undamaged store.
 pub fn load(saved: [u8]) -> Contents? {
   checked = try saved.slice(0, saved.size - 4)
   if saved.le32(checked.size) != crc.crc32c(0, checked) { return none }
-  bytes.try_decode<Contents>(try checked.strip_prefix(tag))
+  if checked.strip_prefix(version_1.tag) is some(old_store) { return rebuilt(Reader(old_store)) }
+
+  var reader = Reader(try checked.strip_prefix(tag))
+  table = ZoneTable.load(edit reader)
+  index = ServerIndex.load(edit reader)
+  Contents { table, index, aliases: Aliases { by_target: directory.Directory.load(edit reader) } }
+}
+
+fn rebuilt(old_store: Reader) -> Contents? {
+  var zones = Corpus.new()
+  is_store = version_1.each_domain(old_store, (domain, records) => zones.add(domain, records))
+  if is_store { Contents.new(zones) } else { none }
 }

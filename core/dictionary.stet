@@ -3,15 +3,13 @@
 //
 //   2n + 1  the string itself follows, and has n bytes
 //   2n + 2  it's string n of the dictionary
-import bytes { Bytes }
 import ./corpus { Corpus, Parts, StringId }
 import ./packed { Packed }
 import ./wire { Reader, number_size, put_number, string_size }
 
 pub const empty_token: u8 = 1
 
-pub type Dictionary { strings: Packed }
-pub Dictionary is Bytes
+pub data Dictionary { strings: Packed }
 
 // The token for each string of a corpus.
 pub type Tokens { by_id: Packed }

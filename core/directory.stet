@@ -7,7 +7,6 @@
 //   string  the value
 //
 // A value lies right after its key, so finding one reads a single block.
-import bytes { Bytes }
 import ./packed { Packed }
 import ./wire { Reader, put_number, put_string }
 
@@ -15,7 +14,6 @@ const block_size = 16
 
 // `prefixes` has the start of each block's first key, so that a search seldom leaves that one list.
 pub type Directory { pub readonly size: Size, blocks: Packed, prefixes: List<u64> }
-pub Directory is Bytes
 
 pub data Entry { position: Size, value: [u8] }
 
@@ -47,8 +45,22 @@ pub fn Writer.add(edit self, key: [u8], value: [u8]) {
 
 pub fn Writer.finish(take self) -> Directory {
   if not @block.is_empty() { @blocks.push(@block) }
-  prefixes = List.filled_by(@blocks.count(), block => prefix_of(first_key(@blocks.item(block))))
-  Directory { size: @size, blocks: @blocks, prefixes }
+  Directory.of(@size, @blocks)
+}
+
+fn Directory.of(size: Size, take blocks: Packed) -> Directory {
+  prefixes = List.filled_by(blocks.count(), block => prefix_of(first_key(blocks.item(block))))
+  Directory { size, blocks, prefixes }
+}
+
+pub fn Directory.save(self, edit out: List<u8>) {
+  put_number(edit out, @size)
+  @blocks.save(edit out)
+}
+
+pub fn Directory.load(edit reader: Reader) -> Directory {
+  size = reader.number()
+  Directory.of(size, Packed.load(edit reader))
 }
 
 // A key that sorts before another never has a larger prefix.

@@ -1,11 +1,10 @@
 // A list of byte strings, laid end to end in one allocation.
-import bytes { Bytes }
+import ./wire { Reader, put_number, put_string }
 
 // What an item takes besides its own bytes.
 pub const bytes_per_item = 8
 
 pub type Packed { bytes: List<u8> = [], ends: List<Size> = [] }
-pub Packed is Bytes
 
 pub fn Packed.new() -> Packed { Packed {} }
 
@@ -19,4 +18,21 @@ pub inline fn Packed.item(self, index: Int) -> [u8] {
 pub fn Packed.push(edit self, item: [u8]) {
   @bytes.extend(item)
   @ends.push(@bytes.size)
+}
+
+pub fn Packed.save(self, edit out: List<u8>) {
+  put_string(edit out, @bytes)
+  put_number(edit out, @count())
+  for index in 0..@count() { put_number(edit out, @item(index).size) }
+}
+
+pub fn Packed.load(edit reader: Reader) -> Packed {
+  bytes = copy reader.string()
+  var end: Size = 0
+  ends = List.filled_by(reader.number(), _ => {
+    end += reader.number()
+    end
+  })
+
+  Packed { bytes, ends }
 }

@@ -38,6 +38,16 @@ pub fn ServerIndex.new(table: ZoneTable) -> ServerIndex {
   ServerIndex { entries: entries.finish(), members: links.members }
 }
 
+pub fn ServerIndex.save(self, edit out: List<u8>) {
+  @entries.save(edit out)
+  @members.save(edit out)
+}
+
+pub fn ServerIndex.load(edit reader: Reader) -> ServerIndex {
+  entries = Directory.load(edit reader)
+  ServerIndex { entries, members: Packed.load(edit reader) }
+}
+
 fn each_server(table: ZoneTable, zone: Zone, visit: fn(Str)) {
   table.each_record(
     zone,

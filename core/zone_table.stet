@@ -1,7 +1,7 @@
 // Every domain's row, with what's needed to read one.
 import bitset { BitSet }
 import ./corpus { Corpus }
-import ./dictionary
+import ./dictionary { Dictionary }
 import ./directory { Directory }
 import ./discovery
 import ./names
@@ -28,6 +28,18 @@ pub fn ZoneTable.new(zones: Corpus) -> ZoneTable {
   }
 
   ZoneTable { domains: domains.finish(), shared: Shared { strings, definitions } }
+}
+
+pub fn ZoneTable.save(self, edit out: List<u8>) {
+  @domains.save(edit out)
+  @shared.strings.strings.save(edit out)
+  @shared.definitions.save(edit out)
+}
+
+pub fn ZoneTable.load(edit reader: Reader) -> ZoneTable {
+  domains = Directory.load(edit reader)
+  strings = Dictionary { strings: Packed.load(edit reader) }
+  ZoneTable { domains, shared: Shared { strings, definitions: Packed.load(edit reader) } }
 }
 
 pub fn ZoneTable.find(self, domain: Str) -> Zone? {

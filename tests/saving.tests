@@ -48,3 +48,16 @@ test "a store that the first version saved still opens" {
     == built.domains().filter(name => name != "d3.com")
   expect opened.domains_using("192.0.2.7") == ["d7.com"]
 }
+
+const version_1_fleet: [u8] = embed "golden/version-1-fleet.zones"
+
+test "a fleet that the first version saved, with every kind of edit, gives the same answers" {
+  opened = zones.open(version_1_fleet)
+  hosted = fleet(8, 60)
+  expect opened.domains() == hosted.map(one => one.domain).sorted()
+  for one in hosted { expect opened.records(one.domain) == one.records }
+  for name in model.names_to_try(hosted) {
+    expect opened.lookup(name) == model.lookup(hosted, name)
+    expect opened.domains_using(name) == model.domains_using(hosted, name)
+  }
+}
