@@ -19,12 +19,12 @@ pub fn Aliases.new(table: ZoneTable, index: ServerIndex) -> Aliases {
     hosts.add(text(server))
   })
 
-  var trees = Map<Size, Tree>(), by_target = Map<Text, List<u8>>(), done = 0
+  var trees = Map<Text, Tree>(), by_target = Map<Text, List<u8>>(), done = 0
   while done < hosts.size {
     host = copy hosts.key_at(done)
     done += 1
     zone = table.closest(host) else continue
-    for target in trees.get_or_insert_by(zone.position, () => Tree(table, zone)).resolve(host) {
+    for target in trees.get_or_insert_by(zone.domain, () => Tree(table, zone)).resolve(host) {
       put_string(edit by_target.get_or_insert(target, []), host)
       hosts.add(target)
     }

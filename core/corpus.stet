@@ -8,6 +8,8 @@
 //   number    the TTL
 //   string    the kind
 //   the rest  the name's pattern
+import bitset { BitSet }
+import ./names
 import ./pattern
 import ./record { Record }
 import ./wire { put_number, put_string }
@@ -25,6 +27,8 @@ pub type Corpus {
   parts: List<u32> = [],
   // How often each string occurs. A string's id is its position here.
   counts: Map<List<u8>, Int> = Map(),
+  // How many labels each domain has.
+  pub readonly depths: BitSet = BitSet.new(),
 }
 
 const separators = ascii_set(" =")
@@ -73,6 +77,7 @@ pub fn Corpus.add(edit self, take domain: Text, records: [Record]) {
     @parts[start + 1] = @intern(buffer)
   }
 
+  @depths.add(domain.count(".") + 1)
   @ends.put(domain, @parts.size)
 }
 
@@ -98,4 +103,18 @@ pub fn Corpus.records(self, zone: Size) -> List<Parts> {
 // The zones' numbers, in the order of their domains' names.
 pub fn Corpus.zones_by_name(self) -> List<Size> {
   List.filled_by(@zone_count(), zone => Size(zone)).sorted_by(zone => @domain(zone))
+}
+
+// The numbers of the zones that have another zone under them.
+pub fn Corpus.parents(self) -> BitSet {
+  var parents = BitSet.new()
+  for domain, _ in @ends {
+    var name = domain[..], depth = domain.count(".") + 1
+    while names.parent(name) is some(above) {
+      (name, depth) = (above, depth - 1)
+      if @depths.has(depth) and @ends.position(name) is some(zone) { parents.add(zone) }
+    }
+  }
+
+  parents
 }

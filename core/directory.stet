@@ -122,27 +122,6 @@ pub fn Directory.find(self, key: [u8]) -> Entry? {
   none
 }
 
-// Visits the key at each of the positions, which have to be in rising order.
-pub fn Directory.each_key(self, positions: [Size], visit: fn([u8])) {
-  var key = List<u8>(), reader = Reader([]), next = 0
-  for position in positions {
-    block_start = position - position % block_size
-    if next <= block_start {
-      reader = Reader(@blocks.item(position / block_size))
-      next = block_start
-    }
-
-    while next <= position {
-      key.truncate(reader.number())
-      key.extend(reader.string())
-      _ = reader.string()
-      next += 1
-    }
-
-    visit(key)
-  }
-}
-
 // Visits every key and its entry, in order.
 pub fn Directory.each(self, visit: fn([u8], Entry)) {
   var key = List<u8>(), position = 0

@@ -30,16 +30,6 @@ test "a directory finds its own keys and no others" (seed: u16, has_long_stem: B
   }
 }
 
-test "keys are listed by position" (seed: u16) {
-  var rng = random.new(seed)
-  keys = words("", 4)
-  share = rng.float()
-  positions = List.filled_by(keys.size, position => Size(position)).filter(_ => rng.chance(share))
-  var listed = List<List<u8>>()
-  directory_of(keys).each_key(positions, key => listed.push(copy key))
-  expect listed == positions.map(position => keys[position])
-}
-
 test "the last key is found when it ends a block, or starts one" {
   keys = words("", 3).first_items(each(1, 15, 16, 17, 32, 33))
   directory = directory_of(keys)

@@ -16,13 +16,12 @@ import ./zone_table { Zone, ZoneTable }
 pub data ServerIndex { entries: Directory, members: Packed }
 
 pub fn ServerIndex.new(table: ZoneTable) -> ServerIndex {
-  parents = table.parents()
   var ids = Map<Text, ServerId>(), uses = Uses.new()
   table.each_zone(zone => {
     var used = List<ServerId>()
     each_server(table, zone, server => {
       is_own = names.is_within(server, zone.domain)
-        and (not parents.has(zone.position) or table.closest(server)?.position == zone.position)
+        and (not zone.is_parent or table.closest(server)?.domain == zone.domain)
       if not is_own { used.push(ids.get_or_insert(server, ServerId(ids.size))) }
     })
 
@@ -61,7 +60,9 @@ pub fn ServerIndex.users(self, server: Str, table: ZoneTable) -> BitSet {
   var found = BitSet.new()
   @add_listed_users(server, edit found)
   if table.closest(server) is some(owner) {
-    each_server(table, owner, used => if used == server { found.add(owner.position) })
+    each_server(table, owner, used => if used == server {
+      found.add(table.domains.position_of(owner.domain))
+    })
   }
 
   found

@@ -11,8 +11,21 @@ pub inline fn put_string(edit out: List<u8>, string: [u8]) {
   out.extend(string)
 }
 
+// Writes a number over some bytes, and returns where it ends.
+pub inline fn store_number(edit room: [u8], start: Size, number: Size) -> Size {
+  var at = start, rest = number
+  while rest >= 128 {
+    room[at] = u8(rest & 127) | 128
+    rest >>= 7
+    at += 1
+  }
+
+  room[at] = u8(rest)
+  at + 1
+}
+
 // How many bytes put_number writes.
-pub fn number_size(number: Int) -> Int { max(1, u64(number).bit_width().ceil_div(7)) }
+pub inline fn number_size(number: Int) -> Int { ((u64(number) | 1).bit_width() + 6) / 7 }
 
 // How many bytes put_string writes.
 pub fn string_size(string: [u8]) -> Int { number_size(string.size) + string.size }

@@ -2,87 +2,90 @@
 import bitset { BitSet }
 import ./corpus { Corpus }
 import ./dictionary { Dictionary }
-import ./directory { Directory }
 import ./discovery
-import ./names
+import ./domain_table { DomainTable }
+import ./listing { Entry, Listing }
 import ./packed { Packed }
+import ./postings
 import ./record { View }
 import ./rows { Shared }
-import ./wire { Reader }
+import ./wire { Reader, put_string }
 
-pub data ZoneTable { domains: Directory, shared: Shared }
+// `depths` has how many labels each domain has, so that a search needn't try any other number.
+pub data ZoneTable { domains: DomainTable, depths: BitSet, shared: Shared }
 
-// One domain in the table. Its position is its rank among the domains' names.
-pub data Zone { domain: Str, position: Size, row: [u8] }
+// One domain in the table.
+pub data Zone { domain: Str, is_parent: Bool, row: [u8] }
 
 pub fn Zone.template(self) -> Size? { rows.template_of(Reader(@row)) }
 
 pub fn ZoneTable.new(zones: Corpus) -> ZoneTable {
   (strings, tokens) = dictionary.choose(zones)
   plan = discovery.discover(zones, tokens)
-  var definitions = Packed.new(), domains = directory.Writer.new()
+  var definitions = Packed.new()
   for template in plan.templates { definitions.push(rows.definition(template, tokens)) }
-  for zone in zones.zones_by_name() {
-    row = rows.row(zones.records(zone), plan.choices[zone], plan.templates, tokens)
-    domains.add(zones.domain(zone), row)
-  }
 
-  ZoneTable { domains: domains.finish(), shared: Shared { strings, definitions } }
+  order = zones.zones_by_name()
+  parents = zones.parents()
+  runs = listing.write(
+    order.size,
+    (first, end, edit run) => for zone in order[first..end] {
+      row = rows.row(zones.records(zone), plan.choices[zone], plan.templates, tokens)
+      run.add(Entry { domain: zones.domain(zone), is_parent: parents.has(zone), row })
+    },
+  )
+
+  domains = DomainTable.new(Listing.of(order.size, runs))
+  ZoneTable { domains, depths: zones.depths, shared: Shared { strings, definitions } }
 }
 
 pub fn ZoneTable.save(self, edit out: List<u8>) {
-  @domains.save(edit out)
+  runs = @domains.runs()
+  Listing.of(@domains.size, runs).save(edit out)
+  put_string(edit out, postings.encode(@depths.list()))
   @shared.strings.strings.save(edit out)
   @shared.definitions.save(edit out)
 }
 
 pub fn ZoneTable.load(edit reader: Reader) -> ZoneTable {
-  domains = Directory.load(edit reader)
+  domains = DomainTable.new(Listing.load(edit reader))
+  depths = BitSet.of(postings.decode(reader.string()))
   strings = Dictionary { strings: Packed.load(edit reader) }
-  ZoneTable { domains, shared: Shared { strings, definitions: Packed.load(edit reader) } }
+  ZoneTable { domains, depths, shared: Shared { strings, definitions: Packed.load(edit reader) } }
 }
 
-pub fn ZoneTable.find(self, domain: Str) -> Zone? {
+pub inline fn ZoneTable.find(self, domain: Str) -> Zone? {
   entry = try @domains.find(domain)
-  Zone { domain, position: entry.position, row: entry.value }
+  Zone { domain, is_parent: entry.is_parent, row: entry.row }
 }
 
 // The zone that answers for a canonical name, which is that of the longest domain that it's within.
+// Short candidates go first, since those that aren't domains, such as "co.uk", stay in the cache.
 pub fn ZoneTable.closest(self, name: Str) -> Zone? {
-  var candidate = name
+  var found: Zone? = none, depth = 0, rest = name.bytes
   loop {
-    if @find(candidate) is some(zone) { return zone }
-    candidate = try names.parent(candidate)
+    dot = rest.find_last('.')
+    depth += 1
+    if @depths.has(depth) and @find(name[(dot else -1) + 1..]) is some(zone) {
+      if not zone.is_parent { return zone }
+      found = zone
+    }
+
+    rest = rest[..dot else return found]
   }
 }
 
 pub fn ZoneTable.each_zone(self, visit: fn(Zone)) {
-  @domains.each((key, entry) => {
-    visit(Zone { domain: wire.text(key), position: entry.position, row: entry.value })
-  })
-}
-
-// The positions of the domains that have another domain under them.
-pub fn ZoneTable.parents(self) -> BitSet {
-  var parents = BitSet.new()
-  @each_zone(zone => {
-    if names.parent(zone.domain) is some(name) and @closest(name) is some(parent) {
-      parents.add(parent.position)
-    }
-  })
-
-  parents
+  runs = @domains.runs()
+  listed = Listing.of(@domains.size, runs)
+  for run in 0..runs.size {
+    listed.each_in(run, (_, entry) => {
+      visit(Zone { domain: wire.text(entry.domain), is_parent: entry.is_parent, row: entry.row })
+    })
+  }
 }
 
 // Visits the records whose name and kind `wants` accepts.
 pub fn ZoneTable.each_record(self, zone: Zone, wants: fn(Str, Str) -> Bool, visit: fn(View)) {
   @shared.each_record(Reader(zone.row), zone.domain, wants, visit)
-}
-
-// The positions have to be in rising order.
-pub fn ZoneTable.domains_at(self, positions: [Size]) -> List<Text> {
-  var found = List<Text>()
-  found.reserve(positions.size)
-  @domains.each_key(positions, key => found.push(wire.text(key)))
-  found
 }

@@ -1,0 +1,179 @@
+// Finds a domain's row by its name, with one wait for memory.
+//
+// A name hashes to a bucket, whose entries lie end to end, and end with a 0. A fifth of the table
+// is left empty, so each bucket starts at or soon after its home, which is its number times
+// `stride`. That lets a search fetch the bucket while it's still fetching how far the bucket was
+// shifted. An entry is:
+//
+//   number  twice the size of the name, and 1 more if it's a parent
+//   bytes   the name
+//   number  the size of the row
+//   bytes   the row, or if it's long, eight bytes that say where it is in `long_rows`
+import ./hash
+import ./listing { Entry, Listing }
+import ./numbers { Numbers }
+import ./wire { Reader, number_size, store_number, text }
+
+const entries_per_bucket = 2
+
+// A longer row would push the next few buckets far from their homes.
+const longest_inline_row = 96
+
+// How far past its home a bucket's entries are fetched.
+const fetched_bytes = 320
+
+// How many entries ahead of its use each one is fetched, when many are wanted.
+const lookahead = 24
+
+// A domain's position is its rank among the names. `places` says where the entry at each one
+// starts.
+pub type DomainTable {
+  pub readonly size: Size,
+  bucket_count: Size,
+  stride: Size,
+  shifts: Numbers,
+  places: Numbers,
+  entries: List<u8>,
+  long_rows: List<u8>,
+}
+
+// The room that an entry asks for.
+data Request { bucket: u32, size: u32 }
+
+pub fn DomainTable.new(listed: Listing) -> DomainTable {
+  bucket_count = listed.size / entries_per_bucket + 1
+  var requests = List.filled(listed.size, Request { bucket: 0, size: 0 })
+  requests.parallel_chunks(listing.run_size, (first, edit run) => {
+    listed.each_in(first / listing.run_size, (position, entry) => {
+      bucket = hash.below(hash.of(entry.domain), bucket_count)
+      run[position - first] = Request { bucket: u32(bucket), size: u32(entry_size(entry)) }
+    })
+  })
+
+  Layout { stride, shifts, places, end } = lay_out(take requests, bucket_count)
+  var entries = List.filled(end, u8(0)), long_rows = List<u8>()
+  for run in 0..listed.runs.size {
+    listed.each_in(run, (position, entry) => {
+      ahead = places.at(min(position + lookahead, listed.size - 1))
+      entries.prefetch(ahead)
+      entries.prefetch(ahead + 48)
+      store(entry, edit entries[places.at(position)..], edit long_rows)
+    })
+  }
+
+  DomainTable { size: listed.size, bucket_count, stride, shifts, places, entries, long_rows }
+}
+
+data Layout { stride: Size, shifts: Numbers, places: Numbers, end: Size }
+
+fn lay_out(take requests: List<Request>, bucket_count: Size) -> Layout {
+  // This starts as each bucket's size, and becomes where its next entry goes.
+  var next = List.filled(bucket_count, Size(1))
+  for request in requests { next[request.bucket] += request.size }
+
+  stride = next.sum() * 5 / 4 / bucket_count
+  var end: Size = 0, shifts = List.filled(bucket_count, Size(0))
+  for bucket in 0..bucket_count {
+    start = max(end, bucket * stride)
+    shifts[bucket] = start - bucket * stride
+    end = start + next[bucket]
+    next[bucket] = start
+  }
+
+  var places = List.filled(requests.size, Size(0))
+  for position, request in requests {
+    places[position] = next[request.bucket]
+    next[request.bucket] += request.size
+  }
+
+  Layout { stride, shifts: Numbers.of(shifts), places: Numbers.of(places), end }
+}
+
+inline fn entry_size(entry: Entry) -> Int {
+  row_bytes = if entry.row.size > longest_inline_row { 8 } else { entry.row.size }
+  number_size(2 * entry.domain.size) + entry.domain.size + number_size(entry.row.size) + row_bytes
+}
+
+inline fn store(entry: Entry, edit room: [u8], edit long_rows: List<u8>) {
+  name_at = store_number(edit room, 0, 2 * entry.domain.size + Int(entry.is_parent))
+  room[name_at..name_at + entry.domain.size].copy_from(entry.domain)
+  row_at = store_number(edit room, name_at + entry.domain.size, entry.row.size)
+  if entry.row.size > longest_inline_row {
+    room.store_le64(row_at, u64(long_rows.size))
+    long_rows.extend(entry.row)
+  } else {
+    room[row_at..row_at + entry.row.size].copy_from(entry.row)
+  }
+}
+
+// The result is none at the end of a bucket.
+inline fn DomainTable.read(self, edit reader: Reader) -> Entry? {
+  code = reader.number()
+  if code == 0 { return none }
+  domain = reader.next_bytes(code / 2)
+  size = reader.number()
+  row = if size > longest_inline_row {
+    @long_rows[Size(reader.next_bytes(8).load_le64(0))..][..size]
+  } else {
+    reader.next_bytes(size)
+  }
+
+  Entry { domain, is_parent: code % 2 == 1, row }
+}
+
+pub inline fn DomainTable.find(self, domain: [u8]) -> Entry? {
+  from self
+
+  bucket = hash.below(hash.of(domain), @bucket_count)
+  home = bucket * @stride
+  for offset in 0..=fetched_bytes by 64 { @entries.prefetch(home + offset) }
+
+  var reader = Reader(@entries[home + @shifts.at(bucket)..])
+  loop {
+    entry = try @read(edit reader)
+    if entry.domain == domain { return entry }
+  }
+}
+
+inline fn DomainTable.domain_at(self, position: Size) -> [u8] {
+  var reader = Reader(@entries[@places.at(position)..])
+  size = reader.number() / 2
+  reader.next_bytes(size)
+}
+
+// The domain has to be in the table.
+pub fn DomainTable.position_of(self, domain: [u8]) -> Size {
+  var low = 0, high = @size
+  while low < high {
+    middle = (low + high) / 2
+    if @domain_at(middle).less(domain) { low = middle + 1 } else { high = middle }
+  }
+
+  low
+}
+
+inline fn DomainTable.prefetch(self, position: Size) {
+  place = @places.at(position)
+  @entries.prefetch(place)
+  @entries.prefetch(place + 31)
+}
+
+pub fn DomainTable.domains_at(self, positions: [Size]) -> List<Text> {
+  List.filled_by(positions.size, index => {
+    if positions.get(index + 2 * lookahead) is some(far) { @places.prefetch(far) }
+    if positions.get(index + lookahead) is some(near) { @prefetch(near) }
+    text(@domain_at(positions[index]))
+  })
+}
+
+// The runs of the listing that the table was made from.
+pub fn DomainTable.runs(self) -> List<List<u8>> {
+  listing.write(
+    @size,
+    (first, end, edit run) => for position in first..end {
+      if position + lookahead < end { @prefetch(position + lookahead) }
+      var reader = Reader(@entries[@places.at(position)..])
+      run.add(@read(edit reader) else panic("each place has an entry"))
+    },
+  )
+}

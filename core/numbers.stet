@@ -1,0 +1,24 @@
+// A read-only list of numbers, which each take as many bytes as the largest needs.
+
+// `bytes` has room after the last number for eight to be read.
+pub type Numbers { bytes: List<u8>, width: Width, mask: u64 }
+
+type Width = Int where 0 <= it <= 8
+
+pub fn Numbers.of(numbers: [Size]) -> Numbers {
+  width = u64(numbers.max() else 0).bit_width().ceil_div(8)
+  var bytes = List.filled(numbers.size * width + 8, u8(0))
+  for index, number in numbers { bytes.store_le64(index * width, u64(number)) }
+  Numbers { bytes, width, mask: if width == 0 { 0 } else { u64.max_value() >> (64 - 8 * width) } }
+}
+
+pub inline fn Numbers.at(self, index: Size) -> Size {
+  Size(@bytes.load_le64(index * @width) & @mask)
+}
+
+pub inline fn Numbers.prefetch(self, index: Size) { @bytes.prefetch(index * @width) }
+
+test "numbers read back" (supplied: List<Size>) {
+  numbers = Numbers.of(supplied)
+  for index, number in supplied { expect numbers.at(index) == number }
+}
