@@ -9,6 +9,9 @@
 //   string    the kind
 //   the rest  the name's pattern
 import bitset { BitSet }
+import ./hash
+import ./interner { Interner }
+import ./name_order
 import ./names
 import ./pattern
 import ./record { Record }
@@ -21,12 +24,14 @@ pub type Parts = [StringId]
 
 // A zone's number is the order in which it was added.
 pub type Corpus {
+  domains: Interner = Interner.new(),
   // Where each domain's records end in `parts`.
-  ends: Map<Text, Size> = Map(),
+  ends: List<Size> = [],
   // Each record is how many parts it has, and then those parts.
   parts: List<u32> = [],
-  // How often each string occurs. A string's id is its position here.
-  counts: Map<List<u8>, Int> = Map(),
+  strings: Interner = Interner.new(),
+  // How often each string occurs.
+  counts: List<Int> = [],
   // How many labels each domain has.
   pub readonly depths: BitSet = BitSet.new(),
 }
@@ -37,17 +42,19 @@ pub fn Corpus.new() -> Corpus { Corpus {} }
 
 pub fn Corpus.zone_count(self) -> Size { @ends.size }
 
-pub fn Corpus.has(self, domain: Str) -> Bool { @ends.has(domain) }
+pub fn Corpus.has(self, domain: Str) -> Bool { @number_of(domain) is not none }
 
-pub fn Corpus.domain(self, zone: Size) -> Str { @ends.key_at(zone) }
+pub fn Corpus.domain(self, zone: Size) -> Str { wire.text(@domains.string(zone)) }
+
+fn Corpus.number_of(self, domain: Str) -> u32? { @domains.find(domain, hash.of(domain)) }
 
 pub fn Corpus.string_count(self) -> Size { @counts.size }
 
-pub fn Corpus.string(self, id: StringId) -> [u8] { @counts.key_at(id) }
+pub fn Corpus.string(self, id: StringId) -> [u8] { @strings.string(id) }
 
-pub fn Corpus.occurrences(self, id: StringId) -> Int { @counts.value_at(id) }
+pub fn Corpus.occurrences(self, id: StringId) -> Int { @counts[id] }
 
-pub fn Corpus.add(edit self, take domain: Text, records: [Record]) {
+pub fn Corpus.add(edit self, domain: Str, records: [Record]) {
   require not domain.is_empty(), not @has(domain)
 
   var buffer = List<u8>()
@@ -78,20 +85,22 @@ pub fn Corpus.add(edit self, take domain: Text, records: [Record]) {
   }
 
   @depths.add(domain.count(".") + 1)
-  @ends.put(domain, @parts.size)
+  _ = @domains.intern(domain, hash.of(domain))
+  @ends.push(@parts.size)
 }
 
 inline fn Corpus.intern(edit self, string: [u8]) -> StringId {
-  id = @counts.position_or_insert(string, 0)
-  @counts.value_at(id) += 1
-  StringId(id)
+  id = @strings.intern(string, hash.of(string))
+  if id == @counts.size { @counts.push(0) }
+  @counts[id] += 1
+  id
 }
 
 pub fn Corpus.records(self, zone: Size) -> List<Parts> {
   var records = List<Parts>()
   records.reserve(16)
-  var at = if zone == 0 { 0 } else { @ends.value_at(zone - 1) }
-  while at < @ends.value_at(zone) {
+  var at = if zone == 0 { 0 } else { @ends[zone - 1] }
+  while at < @ends[zone] {
     end = at + 1 + @parts[at]
     records.push(@parts[at + 1..end])
     at = end
@@ -101,18 +110,16 @@ pub fn Corpus.records(self, zone: Size) -> List<Parts> {
 }
 
 // The zones' numbers, in the order of their domains' names.
-pub fn Corpus.zones_by_name(self) -> List<Size> {
-  List.filled_by(@zone_count(), zone => Size(zone)).sorted_by(zone => @domain(zone))
-}
+pub fn Corpus.zones_by_name(self) -> List<u32> { name_order.sorted(@domains.strings) }
 
 // The numbers of the zones that have another zone under them.
 pub fn Corpus.parents(self) -> BitSet {
   var parents = BitSet.new()
-  for domain, _ in @ends {
-    var name = domain[..], depth = domain.count(".") + 1
+  for child in 0..@zone_count() {
+    var name = @domain(child), depth = name.count(".") + 1
     while names.parent(name) is some(above) {
       (name, depth) = (above, depth - 1)
-      if @depths.has(depth) and @ends.position(name) is some(zone) { parents.add(zone) }
+      if @depths.has(depth) and @number_of(name) is some(zone) { parents.add(zone) }
     }
   }
 

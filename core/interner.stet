@@ -1,0 +1,80 @@
+// Numbers distinct byte strings in the order that they're first seen.
+//
+// A caller hashes each string itself, so that it can ask for what a search will read well before it
+// searches.
+import ./hash
+import ./packed { Packed }
+
+pub type Id = u32
+
+// A slot is 0, or else has the top half of a string's hash above one more than its id.
+pub type Interner { pub readonly strings: Packed = Packed.new(), slots: List<u64> = [0, 0] }
+
+const top_half: u64 = 0xffff_ffff_0000_0000
+
+pub fn Interner.new() -> Interner { Interner {} }
+
+pub inline fn Interner.count(self) -> Size { @strings.count() }
+
+pub inline fn Interner.string(self, id: Int) -> [u8] { @strings.item(id) }
+
+pub fn Interner.into_strings(take self) -> Packed { take @strings }
+
+inline fn home(slots: [u64], key: u64) -> Size { hash.below(key & top_half, slots.size) }
+
+inline fn after(slots: [u64], at: Size) -> Size {
+  if at + 1 == slots.size { 0 } else { at + 1 }
+}
+
+inline fn id_in(slot: u64) -> Id { u32.wrap(slot) - 1 }
+
+// Asks for the slot where a search will start.
+pub inline fn Interner.prefetch(self, key: u64) { @slots.prefetch(home(@slots, key)) }
+
+// The first string with much the same hash, which is nearly always the one that's wanted.
+pub inline fn Interner.guess(self, key: u64) -> Id? {
+  var at = home(@slots, key)
+  while @slots[at] != 0 {
+    if (@slots[at] ^ key) & top_half == 0 { return id_in(@slots[at]) }
+    at = after(@slots, at)
+  }
+
+  none
+}
+
+// The slot that has the string, or the empty one where it would go.
+inline fn Interner.slot_for(self, string: [u8], key: u64) -> Size {
+  var at = home(@slots, key)
+  loop {
+    slot = @slots[at]
+    if slot == 0 or ((slot ^ key) & top_half == 0 and @string(id_in(slot)) == string) { return at }
+    at = after(@slots, at)
+  }
+}
+
+pub inline fn Interner.find(self, string: [u8], key: u64) -> Id? {
+  slot = @slots[@slot_for(string, key)]
+  if slot == 0 { none } else { id_in(slot) }
+}
+
+pub inline fn Interner.intern(edit self, string: [u8], key: u64) -> Id {
+  at = @slot_for(string, key)
+  if @slots[at] != 0 { return id_in(@slots[at]) }
+  @strings.push(string)
+  @slots[at] = (key & top_half) | u64(Id(@count()))
+  if 4 * @count() > 3 * @slots.size { @grow() }
+  Id(@count() - 1)
+}
+
+// Slots are in the order of their hashes, so this reads and writes nearly in order.
+fn Interner.grow(edit self) {
+  var slots = List.filled(2 * @slots.size, u64(0))
+  for slot in @slots {
+    if slot == 0 { continue }
+    var at = home(slots, slot)
+    while slots[at] != 0 { at = after(slots, at) }
+    slots[at] = slot
+  }
+
+  @slots = slots
+}
