@@ -5,7 +5,7 @@
 pub module
 
 import ./core/contents { Contents }
-import ./core/corpus { Corpus }
+import ./core/corpus { Collector }
 import ./core/names
 import ./core/record
 import ./core/servers
@@ -25,20 +25,19 @@ Refusal is Shown {
 }
 
 // Collects the domains for a Store.
-pub type Builder { corpus: Corpus }
+pub type Builder { zones: Collector }
 
-pub fn Builder.new() -> Builder { Builder { corpus: Corpus.new() } }
+pub fn Builder.new() -> Builder { Builder { zones: Collector.new() } }
 
 // Adds a domain with all of its records. A refusal changes nothing.
 pub fn Builder.add(edit self, domain: Str, records: [Record]) fails Refusal {
   name = names.canonical(domain)
   if not names.is_well_formed(name) { fail :bad_name(domain) }
-  if @corpus.has(name) { fail :duplicate(domain) }
-  @corpus.add(name, records)
+  if not @zones.add(name, records) { fail :duplicate(domain) }
 }
 
 // Discovers the templates, and packs the domains.
-pub fn Builder.finish(take self) -> Store { Store { contents: Contents.new(take @corpus) } }
+pub fn Builder.finish(take self) -> Store { Store { contents: Contents.new(take @zones) } }
 
 pub type Store { contents: Contents }
 
@@ -52,28 +51,14 @@ pub fn Store.domains(self) -> List<Text> {
 // A domain's records exactly as they were supplied, or none if it isn't in the store.
 pub fn Store.records(self, domain: Str) -> List<Record>? {
   name = names.canonical(domain)
-  zone = try @contents.table.find(name)
-  var records = List<Record>()
-  @contents.table.each_record(zone, (_, _) => true, view => records.push(view.owned()))
-  records
+  @contents.table.records(try @contents.table.find(name))
 }
 
 // The records of one name, such as "www.example.com", exactly as they were supplied. They come from
 // the longest domain that the name is within, and the result is none if there isn't one.
 pub fn Store.lookup(self, name: Str) -> List<Record>? {
   wanted = names.canonical(name)
-  zone = try @contents.table.closest(wanted)
-  var records = List<Record>(), owner = ""
-  @contents.table.each_record(
-    zone,
-    (written, _) => {
-      names.complete(written, zone.domain, edit owner)
-      owner == wanted
-    },
-    view => records.push(view.owned()),
-  )
-
-  records
+  @contents.table.records_of(wanted, try @contents.table.closest(wanted))
 }
 
 // The domains that have a record which points at a server, in alphabetical order. A server is an IP

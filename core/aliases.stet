@@ -5,6 +5,7 @@
 import bitset { BitSet }
 import ./directory { Directory }
 import ./names
+import ./record { View }
 import ./server_index { ServerIndex }
 import ./servers
 import ./wire { Reader, put_string, text }
@@ -60,28 +61,19 @@ type Tree { targets: Map<Text, List<Text>> }
 fn Tree.new(table: ZoneTable, zone: Zone) -> Tree {
   var targets = Map<Text, List<Text>>(), owner = ""
   targets.put(zone.domain, [])
-  table.each_record(
-    zone,
-    (_, _) => true,
-    record => {
-      names.complete(record.name, zone.domain, edit owner)
-      if names.is_within(owner, zone.domain) {
-        var name = owner[..]
-        while not targets.has(name) {
-          targets.put(name, [])
-          name = names.parent(name) else panic("the domain is above each of its names")
-        }
+  for record in table.records(zone) {
+    names.complete(record.name, zone.domain, edit owner)
+    if not names.is_within(owner, zone.domain) { continue }
+    var name = owner[..]
+    while not targets.has(name) {
+      targets.put(name, [])
+      name = names.parent(name) else panic("the domain is above each of its names")
+    }
 
-        if servers.role_of(record.kind) is some(:address | :alias) {
-          servers.each_in(
-            record,
-            zone.domain,
-            target => targets.get_or_insert(owner, []).push(target),
-          )
-        }
-      }
-    },
-  )
+    if servers.role_of(record.kind) is some(:address | :alias) {
+      servers.each_in(View.of(record), zone.domain, target => targets[owner].push(target))
+    }
+  }
 
   Tree { targets }
 }

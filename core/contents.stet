@@ -1,7 +1,7 @@
 // All that a store holds, and how it's saved: a tag, the contents, and a CRC-32C of both.
 import crc
 import ./aliases { Aliases }
-import ./corpus { Corpus }
+import ./corpus { Collector }
 import ./directory
 import ./server_index { ServerIndex }
 import ./version_1
@@ -13,7 +13,8 @@ pub data Contents { table: ZoneTable, index: ServerIndex, aliases: Aliases }
 // Change the number along with the layout of any row or list, and keep a reader for the old one.
 const tag = "lookalike zones 2\n"
 
-pub fn Contents.new(take zones: Corpus) -> Contents {
+pub fn Contents.new(take collected: Collector) -> Contents {
+  zones = collected.finish()
   table = ZoneTable.new(zones)
   drop(zones)
   index = ServerIndex.new(table)
@@ -43,7 +44,7 @@ pub fn load(saved: [u8]) -> Contents? {
 }
 
 fn rebuilt(old_store: Reader) -> Contents? {
-  var zones = Corpus.new()
+  var zones = Collector.new()
   is_store = version_1.each_domain(old_store, (domain, records) => zones.add(domain, records))
   if is_store { Contents.new(zones) } else { none }
 }

@@ -1,127 +1,131 @@
-// The zones that have been supplied so far, with each distinct string replaced by a number.
+// The zones that have been supplied so far, with each distinct head and value replaced by a number.
 //
-// A record becomes a head and some pieces. The pieces are its value's pattern, cut after each space
-// and equals sign, so that a serial number or a token is apart from the text around it. The head
-// has the rest:
-//
-//   number    how many pieces follow
-//   number    the TTL
-//   string    the kind
-//   the rest  the name's pattern
+// A zone's shape is its records' heads, in order. Many zones have the same one, so shapes are
+// numbered too.
 import bitset { BitSet }
+import parallel
 import ./hash
-import ./interner { Interner }
-import ./name_order
+import ./interner { Id, Interner }
 import ./names
+import ./packed { Packed }
 import ./pattern
-import ./record { Record }
-import ./wire { put_number, put_string }
-
-pub type StringId = u32
-
-// A record's head, and then its pieces.
-pub type Parts = [StringId]
+import ./record { Record, put_head }
+import ./wire
 
 // A zone's number is the order in which it was added.
-pub type Corpus {
-  domains: Interner = Interner.new(),
-  // Where each domain's records end in `parts`.
-  ends: List<Size> = [],
-  // Each record is how many parts it has, and then those parts.
-  parts: List<u32> = [],
-  strings: Interner = Interner.new(),
-  // How often each string occurs.
-  counts: List<Int> = [],
+pub data Corpus {
+  domains: Packed,
   // How many labels each domain has.
-  pub readonly depths: BitSet = BitSet.new(),
+  depths: BitSet,
+  // The numbers of the zones that have another zone under them.
+  parents: BitSet,
+  heads: Strings,
+  values: Strings,
+  shapes: Packed,
+  shape_ids: List<Id>,
+  // Every record's value, and where each zone's end.
+  value_ids: List<Id>,
+  ends: List<Size>,
 }
 
-const separators = ascii_set(" =")
+// `counts` says how often each string occurs.
+pub data Strings { items: Packed, counts: List<Size> }
 
-pub fn Corpus.new() -> Corpus { Corpus {} }
+// One zone's records. Its shape has four bytes for each head's id.
+pub data Records { shape: [u8], values: [Id] }
 
-pub fn Corpus.zone_count(self) -> Size { @ends.size }
+pub inline fn Records.head(self, index: Int) -> Id { @shape.load_le32(4 * index) }
 
-pub fn Corpus.has(self, domain: Str) -> Bool { @number_of(domain) is not none }
+pub inline fn Corpus.zone_count(self) -> Size { @ends.size }
 
-pub fn Corpus.domain(self, zone: Size) -> Str { wire.text(@domains.string(zone)) }
+pub inline fn Corpus.records(self, zone: Int) -> Records {
+  start = if zone == 0 { 0 } else { @ends[zone - 1] }
+  Records { shape: @shapes.item(@shape_ids[zone]), values: @value_ids[start..@ends[zone]] }
+}
 
-fn Corpus.number_of(self, domain: Str) -> u32? { @domains.find(domain, hash.of(domain)) }
+pub inline fn each_head(shape: [u8], visit: fn(Id)) {
+  for index in 0..shape.size / 4 { visit(shape.load_le32(4 * index)) }
+}
 
-pub fn Corpus.string_count(self) -> Size { @counts.size }
+// A corpus that's still being added to.
+pub type Collector {
+  domains: Interner = Interner.new(),
+  depths: BitSet = BitSet.new(),
+  heads: Interner = Interner.new(),
+  values: Interner = Interner.new(),
+  shapes: Interner = Interner.new(),
+  shape_ids: List<Id> = [],
+  value_ids: List<Id> = [],
+  ends: List<Size> = [],
+}
 
-pub fn Corpus.string(self, id: StringId) -> [u8] { @strings.string(id) }
+pub fn Collector.new() -> Collector { Collector {} }
 
-pub fn Corpus.occurrences(self, id: StringId) -> Int { @counts[id] }
+// Adds the zone of a canonical domain, or returns false if that already has one.
+pub fn Collector.add(edit self, domain: Str, records: [Record]) -> ignorable Bool {
+  if @domains.intern(domain, hash.of(domain)) < @ends.size { return false }
 
-pub fn Corpus.add(edit self, domain: Str, records: [Record]) {
-  require not domain.is_empty(), not @has(domain)
-
-  var buffer = List<u8>()
-  buffer.reserve(128)
+  var buffer = List<u8>(), shape = List<u8>()
   for record in records {
-    // The size and the head go first, but aren't known until the pieces have been counted.
-    start = @parts.size
-    @parts.extend([0, 0])
-
+    buffer.clear()
+    put_head(record, domain, edit buffer)
+    shape.put_le32(@heads.intern(buffer, hash.of(buffer)))
     buffer.clear()
     pattern.abstract(record.value, domain, edit buffer)
-    var rest = buffer[..]
-    while not rest.is_empty() {
-      size = min(rest.find_in_or_end(separators) + 1, rest.size)
-      id = @intern(rest[..size])
-      @parts.push(id)
-      rest = rest[size..]
-    }
-
-    piece_count = @parts.size - start - 2
-    buffer.clear()
-    put_number(edit buffer, piece_count)
-    put_number(edit buffer, record.ttl)
-    put_string(edit buffer, record.kind)
-    pattern.abstract(record.name, domain, edit buffer)
-    @parts[start] = u32(piece_count + 1)
-    @parts[start + 1] = @intern(buffer)
+    @value_ids.push(@values.intern(buffer, hash.of(buffer)))
   }
 
-  @depths.add(domain.count(".") + 1)
-  _ = @domains.intern(domain, hash.of(domain))
-  @ends.push(@parts.size)
+  @depths.add(names.depth(domain))
+  @shape_ids.push(@shapes.intern(shape, hash.of(shape)))
+  @ends.push(@value_ids.size)
+  true
 }
 
-inline fn Corpus.intern(edit self, string: [u8]) -> StringId {
-  id = @strings.intern(string, hash.of(string))
-  if id == @counts.size { @counts.push(0) }
-  @counts[id] += 1
-  id
-}
-
-pub fn Corpus.records(self, zone: Size) -> List<Parts> {
-  var records = List<Parts>()
-  records.reserve(16)
-  var at = if zone == 0 { 0 } else { @ends[zone - 1] }
-  while at < @ends[zone] {
-    end = at + 1 + @parts[at]
-    records.push(@parts[at + 1..end])
-    at = end
+pub fn Collector.finish(take self) -> Corpus {
+  parents = parents_among(@domains, @depths)
+  shapes = (take @shapes).into_strings()
+  var head_counts = List.filled(@heads.count(), Size(0))
+  for shape, count in tally(@shape_ids, shapes.count()) {
+    each_head(shapes.item(shape), head => head_counts[head] += count)
   }
 
-  records
+  heads = Strings { items: (take @heads).into_strings(), counts: head_counts }
+  value_items = (take @values).into_strings()
+  value_counts = tally(@value_ids, value_items.count())
+  Corpus {
+    domains: (take @domains).into_strings(),
+    depths: @depths,
+    parents,
+    heads,
+    values: Strings { items: value_items, counts: value_counts },
+    shapes,
+    shape_ids: @shape_ids,
+    value_ids: @value_ids,
+    ends: @ends,
+  }
 }
 
-// The zones' numbers, in the order of their domains' names.
-pub fn Corpus.zones_by_name(self) -> List<u32> { name_order.sorted(@domains.strings) }
+// How often each id below `count` occurs.
+fn tally(ids: [Id], count: Size) -> List<Size> {
+  var counts = List.filled(count, Size(0))
+  for id in ids { counts[id] += 1 }
+  counts
+}
 
-// The numbers of the zones that have another zone under them.
-pub fn Corpus.parents(self) -> BitSet {
-  var parents = BitSet.new()
-  for child in 0..@zone_count() {
-    var name = @domain(child), depth = name.count(".") + 1
-    while names.parent(name) is some(above) {
-      (name, depth) = (above, depth - 1)
-      if @depths.has(depth) and @number_of(name) is some(zone) { parents.add(zone) }
-    }
-  }
-
-  parents
+fn parents_among(domains: Interner, depths: BitSet) -> BitSet {
+  parallel.fold(
+    domains.count(),
+    16,
+    BitSet.new(),
+    (edit parents, child) => {
+      var name = wire.text(domains.string(child)), depth = names.depth(name)
+      while names.parent(name) is some(above) {
+        (name, depth) = (above, depth - 1)
+        if depths.has(depth) and domains.find(name, hash.of(name)) is some(zone) {
+          parents.add(zone)
+        }
+      }
+    },
+    (edit parents, take more) => parents.add_all(more),
+  )
 }

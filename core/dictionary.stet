@@ -1,35 +1,43 @@
-// Strings that occur often are stored once, in the dictionary. Everywhere else a string is a token,
-// which starts with a number:
+// Strings that occur often are stored once, in a dictionary. There's one of heads and one of
+// values. Everywhere else a string is a token, which starts with a number:
 //
+//   2n      it's string n of the dictionary
 //   2n + 1  the string itself follows, and has n bytes
-//   2n + 2  it's string n of the dictionary
-import ./corpus { Corpus, Parts, StringId }
+import ./corpus { Strings }
+import ./interner { Id }
 import ./packed { Packed }
-import ./wire { Reader, number_size, put_number, string_size }
+import ./wire { Reader, number_size, put_number }
 
 pub const empty_token: u8 = 1
 
 pub data Dictionary { strings: Packed }
 
-// The token for each string of a corpus.
+// The token for each of a corpus's heads, or each of its values.
 pub type Tokens { by_id: Packed }
 
-// Numbers the strings that are worth it, with the commonest first since they get the shortest
-// tokens.
-pub fn choose(corpus: Corpus) -> (Dictionary, Tokens) {
-  var repeated = List<StringId>()
-  for id in 0..corpus.string_count() {
-    if corpus.occurrences(StringId(id)) > 1 { repeated.push(StringId(id)) }
+// Every head that's repeated is numbered, so that it can be a template's.
+pub fn of_heads(heads: Strings) -> (Dictionary, Tokens) { choose(heads, (_, _) => true) }
+
+pub fn of_values(values: Strings) -> (Dictionary, Tokens) {
+  choose(values, (string, saving) => saving > string.size + packed.bytes_per_item)
+}
+
+// Numbers the repeated strings that are worth it, with the commonest first since they get the
+// shortest tokens. `is_worth` is given a string, and the bytes that its tokens would save in all.
+fn choose(supplied: Strings, is_worth: fn([u8], Int) -> Bool) -> (Dictionary, Tokens) {
+  var repeated = List<Id>()
+  for id, count in supplied.counts {
+    if count > 1 { repeated.push(Id(id)) }
   }
 
-  repeated.sort_by_int(id => -corpus.occurrences(id))
+  repeated.sort_by_int(id => -supplied.counts[id])
   var strings = Packed.new()
-  var codes = List.filled_by(corpus.string_count(), id => 2 * corpus.string(StringId(id)).size + 1)
+  var codes = List.filled_by(supplied.counts.size, id => 2 * supplied.items.item(id).size + 1)
   for id in repeated {
-    code = 2 * strings.count() + 2
-    string = corpus.string(id)
+    code = 2 * strings.count()
+    string = supplied.items.item(id)
     saving = number_size(codes[id]) + string.size - number_size(code)
-    if saving * corpus.occurrences(id) > string_size(string) {
+    if is_worth(string, saving * supplied.counts[id]) {
       codes[id] = code
       strings.push(string)
     }
@@ -39,26 +47,36 @@ pub fn choose(corpus: Corpus) -> (Dictionary, Tokens) {
   for id, code in codes {
     token.clear()
     put_number(edit token, code)
-    if code % 2 == 1 { token.extend(corpus.string(StringId(id))) }
+    if code % 2 == 1 { token.extend(supplied.items.item(id)) }
     by_id.push(token)
   }
 
   (Dictionary { strings }, Tokens { by_id })
 }
 
-pub inline fn Tokens.size_of(self, id: StringId) -> Size { @by_id.item(id).size }
+pub inline fn Tokens.size_of(self, id: Id) -> Size { @by_id.item(id).size }
 
-pub inline fn Tokens.put(self, id: StringId, edit out: List<u8>) {
-  token = @by_id.item(id)
-  if token.size == 1 { out.push(token[0]) } else { out.extend(token) }
+pub inline fn Tokens.put(self, id: Id, edit out: List<u8>) { out.extend(@by_id.item(id)) }
+
+// The string's number in the dictionary, if it's there.
+pub fn Tokens.number_of(self, id: Id) -> Size? {
+  var reader = Reader(@by_id.item(id))
+  Token.read(edit reader).number()
 }
 
-pub fn Tokens.put_record(self, record: Parts, edit out: List<u8>) {
-  for id in record { @put(id, edit out) }
-}
+pub data Token { code: Size, string: [u8] }
 
-// Reads one token, and returns the string that it stands for.
-pub inline fn Dictionary.read(self, edit reader: Reader) -> [u8] {
+pub inline fn Token.read(edit reader: Reader) -> Token {
   code = reader.number()
-  if code % 2 == 1 { reader.next_bytes(code / 2) } else { @strings.item(code / 2 - 1) }
+  Token { code, string: reader.next_bytes((code % 2) * (code / 2)) }
+}
+
+pub inline fn Token.of_number(number: Size) -> Token { Token { code: 2 * number, string: [] } }
+
+pub inline fn Token.number(self) -> Size? {
+  if @code % 2 == 0 { @code / 2 } else { none }
+}
+
+pub inline fn Dictionary.string(self, token: Token) -> [u8] {
+  if token.number() is some(number) { @strings.item(number) } else { token.string }
 }

@@ -1,128 +1,121 @@
-// Decides which templates a store has, and which one each zone uses. Every size here is found by
-// writing the row.
+// Decides which templates a store has, and which one each zone is offered. Every size here is found
+// by writing the row.
+import parallel
 import ./catalog { Catalog }
-import ./corpus { Corpus, Parts }
-import ./dictionary { Tokens }
-import ./families { Family, Grain }
+import ./corpus { Corpus, Records }
+import ./families { Family }
 import ./packed
-import ./rows
-import ./template { Difference, Template }
+import ./rows { Vocabulary, Writer }
+import ./template { Template }
 
-// `choices` has the number of each zone's template, if it has one.
-pub data Plan { templates: List<Template>, choices: List<Size?> }
+// `choices` has the number of each shape's template, if it has one.
+pub data Plan { templates: List<Template>, choices: List<u32?> }
 
-// Each template in the plan saves its zones more room than its own definition takes.
-pub fn discover(zones: Corpus, tokens: Tokens) -> Plan {
-  coarse = families.group(zones, :coarse)
-  fine = families.group(zones, :fine)
-  var search = Search { zones, tokens, choices: List.filled(zones.zone_count(), Choice {}) }
+// How many families, from the largest down, may put a template on trial.
+const trial_families = 128
 
-  // Broad templates go first, so that a narrow one has to earn its place against them.
-  for family in coarse { search.serve(family, :coarse) }
-  for family in fine { search.serve(family, :fine) }
+// How many of the smaller families are served by one pass of a parallel loop.
+const batch_size = 256
 
-  search.drop_unpaid_templates()
-  for family in fine {
-    search.try_known_templates(family.filter(zone => search.choices[zone].template is none))
-  }
+// The plan is made from samples, so some of its templates may turn out not to pay for themselves.
+pub fn discover(zones: Corpus, tokens: Vocabulary) -> Plan {
+  groups = families.group(zones)
 
-  Plan { templates: search.known.templates, choices: search.choices.map(choice => choice.template) }
-}
+  // Every lookup reads a template, and is quicker if there are few enough to stay in the cache. So
+  // a template also has to save this many bytes.
+  rent = zones.zone_count() / 256
 
-// `saving` is how much smaller the zone's row is than its outright one.
-data Choice { template: Size? = none, saving: Int = 0 }
+  var known = Catalog.new(), writer = Writer.new(), choices = List.filled(groups.count(), Choice {})
+  may_found = parallel.filled_by(groups.count(), number => {
+    family = groups.members(number)
+    number < trial_families
+      or family.size * rows.outright_size(zones.records(family[0]), tokens) > rent
+  })
 
-type Search {
-  zones: read Corpus,
-  tokens: read Tokens,
-  choices: List<Choice>,
-  known: Catalog = Catalog.new(),
-  scale: Scale = Scale {},
-}
-
-fn Search.serve(edit self, family: Family, grain: Grain) {
-  @try_known_templates(family)
-  @try_new_template(family, grain)
-}
-
-fn Search.try_known_templates(edit self, family: Family) {
-  shortlist = @known.shortlist(family.first() else return, @zones)
-  if shortlist.is_empty() { return }
-  for zone in family {
-    records = @zones.records(zone)
-    outright = rows.outright_size(records, @tokens)
-    for number in shortlist {
-      // Each blank takes a byte, so there's no need to fit a small zone to a huge template.
-      if @known.templates[number].blank_count >= outright { continue }
-
-      saving = outright - @scale.row_size(@known.templates[number], number, records, @tokens)
-      if saving > @choices[zone].saving { @choices[zone] = Choice { template: number, saving } }
+  search = Search { zones, tokens, rent }
+  for number, is_founder in may_found {
+    if is_founder {
+      search.serve(
+        groups.members(number),
+        number < trial_families,
+        edit known,
+        edit writer,
+        edit choices[number],
+      )
     }
   }
-}
 
-// A family's own template is kept if it pays for itself. If it doesn't, but would more than double
-// what the family saves, it's kept on trial, since other families may yet pay for it.
-fn Search.try_new_template(edit self, family: Family, grain: Grain) {
-  outright_sizes = family.map(zone => rows.outright_size(@zones.records(zone), @tokens))
-  saved = family.sum(zone => @choices[zone].saving)
-
-  // A lone zone could only put a template on trial.
-  if family.size == 1 and 2 * saved >= outright_sizes[0] { return }
-
-  draft = families.draft(@zones, @tokens, family, grain)
-  number = @known.templates.size
-  var savings = List<Int>(), gain = 0
-  for n, zone in family {
-    saving = outright_sizes[n] - @scale.row_size(draft, number, @zones.records(zone), @tokens)
-    savings.push(saving)
-    gain += max(saving - @choices[zone].saving, 0)
-  }
-
-  is_on_trial = gain > saved and @known.would_list(draft, @zones)
-  if gain <= @cost(draft) and not is_on_trial { return }
-
-  _ = @known.add(draft, @zones)
-  for n, zone in family {
-    if savings[n] > @choices[zone].saving {
-      @choices[zone] = Choice { template: number, saving: savings[n] }
+  choices.parallel_chunks(batch_size, (first, edit batch) => {
+    var scratch = Writer.new()
+    for offset, edit choice in batch {
+      if not may_found[first + offset] {
+        zone = zones.records(groups.members(first + offset)[0])
+        choice = search.best_known([zone], known, edit scratch)
+      }
     }
+  })
+
+  Plan {
+    templates: known.templates,
+    choices: groups.by_shape.map(family => choices[family].template),
   }
 }
 
-// The templates that are left keep their order, so no number grows, and nor does any row.
-fn Search.drop_unpaid_templates(edit self) {
-  var savings = List.filled(@known.templates.size, 0)
-  for choice in @choices { savings[choice.template else continue] += choice.saving }
+// The room that a template takes.
+pub fn cost(template: Template) -> Int { rows.definition_size(template) + packed.bytes_per_item }
 
-  var paid = Catalog.new(), numbers = List<Size?>()
-  for number, template in @known.templates {
-    numbers.push(if savings[number] > @cost(template) { paid.add(template, @zones) } else { none })
-  }
+// `saving` is how much smaller a sample's rows are than their outright ones.
+data Choice { template: u32? = none, saving: Int = 0 }
 
-  @known = paid
-  for edit choice in @choices {
-    choice.template = numbers[choice.template else continue]
-    if choice.template is none { choice.saving = 0 }
+type Search { zones: read Corpus, tokens: read Vocabulary, rent: Int }
+
+// A family's own template is kept if it pays for itself. If it doesn't, but the known ones do next
+// to nothing for the family, it's kept on trial, since other families may yet pay for it.
+fn Search.serve(
+  self,
+  family: Family,
+  allows_trial: Bool,
+  edit known: Catalog,
+  edit writer: Writer,
+  edit choice: Choice,
+) {
+  sample = families.sample_of(family, @zones)
+  choice = @best_known(sample, known, edit writer)
+  draft = families.draft(sample, @zones, @tokens)
+  saving = @saving(sample, known.templates.size, draft, edit writer)
+  gain = saving - choice.saving
+  pays = gain * family.size / sample.size > cost(draft) + @rent
+  if pays or (allows_trial and saving > 8 * choice.saving) {
+    choice = Choice { template: u32(known.add(draft)), saving }
   }
 }
 
-fn Search.cost(self, template: Template) -> Int {
-  rows.definition(template, @tokens).size + packed.bytes_per_item
+fn Search.best_known(self, sample: [Records], known: Catalog, edit writer: Writer) -> Choice {
+  var best = Choice {}
+  for number in known.shortlist(sample[0]) {
+    saving = @saving(sample, number, known.templates[number], edit writer)
+    if saving > best.saving { best = Choice { template: u32(number), saving } }
+  }
+
+  best
 }
 
-// Weighs rows, in scratch space that it keeps.
-type Scale { difference: Difference = Difference {}, row: List<u8> = [] }
-
-fn Scale.row_size(
-  edit self,
-  template: Template,
+fn Search.saving(
+  self,
+  sample: [Records],
   number: Size,
-  records: [Parts],
-  tokens: Tokens,
-) -> Size {
-  template.fit(records, edit @difference)
-  @row.clear()
-  rows.put_templated(number, @difference, records, tokens, edit @row)
-  @row.size
+  template: Template,
+  edit writer: Writer,
+) -> Int {
+  var total = 0
+  for records in sample {
+    outright = rows.outright_size(records, @tokens)
+
+    // Each blank takes a byte, so there's no need to fit a small zone to a huge template.
+    if template.blank_count >= outright { continue }
+    writer.write_templated(records, number, template, @tokens)
+    total += max(outright - writer.row.size, 0)
+  }
+
+  total
 }

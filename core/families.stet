@@ -1,129 +1,140 @@
 // Sorts zones into families that look alike, and drafts a template for a family.
 //
-// A family's zones have the same features in the same records, though maybe in another order.
+// A family's zones have the same common heads, though maybe in another order.
+import parallel
 import splitmix
-import ./corpus { Corpus, Parts, StringId }
+import ./corpus { Corpus, Records, each_head }
 import ./dictionary { Tokens }
+import ./interner { Id }
+import ./rows { Vocabulary }
 import ./template { Line, Slot, Template }
 
 // The numbers of a family's zones.
-pub type Family = List<Size>
+pub type Family = [u32]
 
 // How many of a family's zones have a say in its template.
 const sample_size = 32
 
-// About what it takes to replace one of a template's lines, besides the new record.
-const edit_bytes = 3
+// About what it takes to replace one of a template's lines, besides the new value.
+const edit_bytes = 4
 
-// Which strings count as features. The coarse grain has only the popular heads, so its templates
-// are broad, with many blanks. The fine one has every head that's repeated, and the popular pieces,
-// such as a hosting plan's name servers.
-pub type Grain = coarse | fine
+// The families are numbered from the largest down, and `zones` has each one's zones in turn.
+pub type Families { pub readonly by_shape: List<u32>, zones: List<u32>, starts: List<Size> }
 
-// `at` is the part's position in its record.
-pub inline fn Grain.is_feature(self, zones: Corpus, at: Int, id: StringId) -> Bool {
-  is_popular = zones.occurrences(id) >= max(zones.zone_count() / 64, 8)
-  match self {
-    :coarse => at == 0 and is_popular
-    :fine => is_popular or (at == 0 and zones.occurrences(id) > 1)
-  }
+pub fn Families.count(self) -> Size { @starts.size - 1 }
+
+pub fn Families.members(self, family: Int) -> Family {
+  @zones[@starts[family]..@starts[family + 1]]
 }
 
-// Whether the record could be a template's line.
-pub inline fn Grain.is_common(self, zones: Corpus, record: Parts) -> Bool {
-  @is_feature(zones, 0, record[0])
+// Whether the head could be a template's.
+inline fn is_common(head: Id, zones: Corpus) -> Bool {
+  zones.heads.counts[head] >= 2 + zones.zone_count() / 1024
 }
 
-// A hash of a record's features. A collision can only make a template worse, and never wrong.
-fn Grain.signature(self, zones: Corpus, record: Parts) -> u64 {
-  var hash: u64 = 0
-  for at, id in record {
-    hash = splitmix.mix(hash +% if @is_feature(zones, at, id) { u64(id) + 2 } else { 1 })
-  }
-
-  hash
-}
-
-// Every zone is in one family. The largest families come first.
-pub fn group(zones: Corpus, grain: Grain) -> List<Family> {
-  var by_hash = Map<u64, Family>()
-  for zone in 0..zones.zone_count() {
+pub fn group(zones: Corpus) -> Families {
+  // A collision can only make a template worse, and never wrong.
+  hashes = parallel.filled_by(zones.shapes.count(), shape => {
     var hash: u64 = 0
-    for record in zones.records(zone) {
-      if grain.is_common(zones, record) { hash = hash +% grain.signature(zones, record) }
-    }
+    each_head(zones.shapes.item(shape), head => if is_common(head, zones) {
+      hash = hash +% splitmix.mix(u64(head) + 1)
+    })
 
-    by_hash.get_or_insert(hash, []).push(zone)
-  }
-
-  var families = by_hash.values()
-  families.sort_by_int(family => -family.size)
-  families
-}
-
-// The template has the family's common records, in their usual order.
-pub fn draft(zones: Corpus, tokens: Tokens, family: Family, grain: Grain) -> Template {
-  count = min(family.size, sample_size)
-  sample = List.filled_by(count, n => {
-    zones.records(family[n * family.size / count]).filter(record => grain.is_common(zones, record))
+    hash
   })
 
-  signatures = sample.map(records => records.map(record => grain.signature(zones, record)))
-  usual = signatures.find(commonest(signatures)) else panic("the commonest is one of them")
+  var sizes = Map<u64, Size>()
+  var by_shape = hashes.map(hash => u32(sizes.position_or_insert(hash, 0)))
+  for shape in zones.shape_ids { sizes.value_at(by_shape[shape]) += 1 }
 
-  // Sorted by signature, the zones' records correspond.
-  orders = signatures.map(hashes => List.filled_by(hashes.size, n => n).sorted_by(n => hashes[n]))
-  var ranks = List.filled(sample[usual].size, 0)
+  var order = List.filled_by(sizes.size, found => u32(found))
+  order.sort_by_int(found => -sizes.value_at(found))
+  var ranks = List.filled(order.size, u32(0)), starts: List<Size> = [0]
+  for rank, found in order {
+    ranks[found] = u32(rank)
+    starts.push(starts[rank] + sizes.value_at(found))
+  }
+
+  for edit family in by_shape { family = ranks[family] }
+  var members = List.filled(zones.zone_count(), u32(0)), next = copy starts
+  for zone, shape in zones.shape_ids {
+    members[next[by_shape[shape]]] = u32(zone)
+    next[by_shape[shape]] += 1
+  }
+
+  Families { by_shape, zones: members, starts }
+}
+
+// Some of a family's zones, evenly spaced.
+pub fn sample_of(family: Family, zones: Corpus) -> List<Records> {
+  from zones
+
+  count = min(family.size, sample_size)
+  List.filled_by(count, n => zones.records(family[n * family.size / count]))
+}
+
+data Pair { head: Id, value: Id }
+
+// The template has the sample's common records, in their usual order.
+pub fn draft(sample: [Records], zones: Corpus, tokens: Vocabulary) -> Template {
+  common = sample.map(records => {
+    List
+      .filled_by(records.values.size, at => Pair {
+        head: records.head(at),
+        value: records.values[at],
+      })
+      .into_filtered(pair => is_common(pair.head, zones))
+  })
+
+  heads = common.map(pairs => pairs.map(pair => pair.head))
+  usual = heads.find(commonest(heads)) else panic("the commonest is one of them")
+
+  // Sorted by head, the zones' records correspond.
+  orders = heads.map(ids => List.filled_by(ids.size, n => n).sorted_by(n => ids[n]))
+  var ranks = List.filled(heads[usual].size, 0)
   for rank, index in orders[usual] { ranks[index] = rank }
 
   var blanks = Blanks {}, lines = List<Line>()
-  for index, record in sample[usual] {
-    var peers = List<Parts>()
+  for index, head in heads[usual] {
+    var column = Column()
     for n, order in orders {
-      if order.get(ranks[index]) is some(peer) and sample[n][peer].size == record.size {
-        peers.push(sample[n][peer])
-      }
+      if order.get(ranks[index]) is some(peer) { column.push(common[n][peer].value) }
     }
 
-    miss_bytes = edit_bytes + record.sum(id => tokens.size_of(id))
-    lines.push(List.filled_by(record.size, at => {
-      blanks.cheapest_slot(at, peers.map(peer => peer[at]), miss_bytes, zones, tokens)
-    }))
+    lines.push(Line { head, value: blanks.cheapest_slot(column, zones, tokens.values) })
   }
 
   Template { lines, blank_count: blanks.columns.size }
 }
 
 fn commonest<T: Equal + Copy>(items: [T]) -> T {
+  if 2 * items.count(other => other == items[0]) > items.size { return items[0] }
   items.max_by(item => items.count(other => other == item)) else panic("a family has a zone")
 }
 
-// What each zone of a sample has in one slot.
-type Column = List<StringId>
+// What each zone of a sample has in one line.
+type Column = List<Id>
 
 type Blanks {
   columns: List<Column> = [],
   // The first blank that has each value as its commonest.
-  by_value: Map<StringId, u32> = Map(),
+  by_value: Map<Id, u32> = Map(),
 }
 
 // A new blank costs every zone a token. A fixed value, or a blank that's filled in anyway, costs
 // `miss_bytes` for each zone that has something else.
-fn Blanks.cheapest_slot(
-  edit self,
-  at: Int,
-  take column: Column,
-  miss_bytes: Int,
-  zones: Corpus,
-  tokens: Tokens,
-) -> Slot {
+fn Blanks.cheapest_slot(edit self, take column: Column, zones: Corpus, tokens: Tokens) -> Slot {
   blank_bytes = column.sum(id => tokens.size_of(id))
   value = commonest(column)
+  miss_bytes = edit_bytes + tokens.size_of(value)
   misses = column.count(id => id != value)
 
   // Zones outside the family are unlikely to have a rare value, so the family has to pay for it.
-  price = if Grain.fine.is_feature(zones, at, value) { 0 } else { tokens.size_of(value) }
-  if price + misses * miss_bytes < blank_bytes { return :fixed(value) }
+  is_popular = zones.values.counts[value] >= max(zones.zone_count() / 64, 8)
+  price = if is_popular { 0 } else { tokens.size_of(value) }
+  if price + misses * miss_bytes < blank_bytes and tokens.number_of(value) is not none {
+    return :fixed(value)
+  }
 
   if @by_value.get(value) is some(blank) {
     if differences(column, @columns[blank]) * miss_bytes < blank_bytes { return :blank(blank) }

@@ -1,12 +1,13 @@
-import ./corpus { Corpus }
+import ./corpus { Collector, Corpus }
 import ./dictionary
 import ./record { Record }
+import ./rows { Vocabulary }
 
 // Each zone is a list of "name value" pairs.
 type Supplied = List<List<Text>>
 
 fn corpus_of(supplied: Supplied) -> Corpus {
-  var zones = Corpus.new()
+  var zones = Collector.new()
   for n, lines in supplied {
     zones.add("d{n}.com", lines.map(line => {
       (name, value) = line.cut(' ')
@@ -14,21 +15,22 @@ fn corpus_of(supplied: Supplied) -> Corpus {
     }))
   }
 
-  zones
+  zones.finish()
 }
 
 // The values of the largest family's template, with each blank as "?" and its number.
 fn drafted(supplied: Supplied) -> List<Text> {
   zones = corpus_of(supplied)
-  (_, tokens) = dictionary.choose(zones)
-  draft(zones, tokens, group(zones, :fine)[0], :fine).lines.map(
-    line => line[1..]
-      .map(slot => match slot {
-        :fixed(id) => zones.string(id).utf8_lossy()
-        :blank(blank) => "?{blank}"
-      })
-      .join("")
-  )
+  tokens = Vocabulary {
+    heads: dictionary.of_heads(zones.heads).1,
+    values: dictionary.of_values(zones.values).1,
+  }
+
+  draft(sample_of(group(zones).members(0), zones), zones, tokens).lines
+    .map(line => match line.value {
+      :fixed(id) => zones.values.items.item(id).utf8_lossy()
+      :blank(blank) => "?{blank}"
+    })
 }
 
 test "a family ignores order, rare values and rare records" {
@@ -40,19 +42,20 @@ test "a family ignores order, rare values and rare records" {
     ["ftp 9", "www 10"],
   ])
 
-  expect group(zones, :fine) == [[1, 2, 3], [0], [4]]
+  found = group(zones)
+  expect List.filled_by(found.count(), family => copy found.members(family))
+    == [[1, 2, 3], [0], [4]]
 }
 
-test "popular values tell only fine families apart" {
+test "values don't tell families apart" {
   zones = corpus_of(List.filled_by(20, n => ["@ plan-{n % 2}", "www {n}"]))
-  expect group(zones, :fine).map(family => family.size) == [10, 10]
-  expect group(zones, :coarse).map(family => family.size) == [20]
+  expect group(zones).count() == 1
 }
 
 test "what varies is a blank, and what varies together is one blank" {
   zones: Supplied =
     List.filled_by(20, n => ["@ ip{n}", "mail mx", "www ip{n}", "txt serial={n} end"])
-  expect drafted(zones) == ["?0", "mx", "?0", "serial=?1end"]
+  expect drafted(zones) == ["?0", "mx", "?0", "?1"]
 }
 
 test "the template has the usual order, even if the first zone doesn't" {

@@ -12,6 +12,9 @@ pub fn is_within(name: Str, domain: Str) -> Bool {
   before.is_empty() or before.ends_with(".")
 }
 
+// How many labels a canonical name has.
+pub inline fn depth(name: [u8]) -> Size { name.count(byte => byte == '.') + 1 }
+
 // A canonical name without its first label.
 pub fn parent(name: Str) -> Str? { name.cut('.').1 }
 

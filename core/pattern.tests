@@ -1,10 +1,9 @@
 test "a pattern expands to the text that it came from" (parts: List<Text>, domain: Text) {
   if domain.is_empty() { return }
   text = parts.join(domain)
-  var pattern = List<u8>(), expanded = List<u8>()
+  var pattern = List<u8>()
   abstract(text, domain, edit pattern)
-  expand(pattern, domain, edit expanded)
-  expect expanded == text.bytes
+  expect expand(pattern, domain) == text
 }
 
 test "two domains' records have the same pattern" {

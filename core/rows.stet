@@ -1,184 +1,144 @@
-// A row is all that's stored for one domain. It starts with a number, which is 0 if the records
-// follow outright, as a token for each of their parts. Otherwise it's one more than the number of a
-// template, and is followed by a token for each of the template's blanks, and then by edits:
+// A row is all that's stored for one domain. It starts with a number:
+//
+//   0       the records follow outright, as a token for each head and each value
+//   2t + 1  it's template t, and a token for each of its blanks follows
+//   2t + 2  the same, but a string of edits comes before those tokens
+//
+// An edit is one of these:
 //
 //   number 2k, number n   keep k lines, and jump to line n
 //   number 2k + 1, record keep k lines, and add the record
 //
-// A template's definition is how many blanks it has, and then each line as a string. A line is like
-// a record, but has the token 0 and a number for each blank.
-import ./corpus { Parts }
-import ./dictionary { Dictionary, Tokens }
-import ./packed { Packed }
-import ./pattern
-import ./record { View }
+// A template's definition is how many lines it has, and a tag for each (owners.stet). Then each
+// line has four bytes for its head's number, and four that are 2n for value n or 2n + 1 for blank
+// n.
+import ./corpus { Corpus, Records }
+import ./dictionary { Tokens }
+import ./owners
+import ./record { Head }
 import ./template { Difference, Template }
-import ./wire { Reader, put_number, put_string, text }
+import ./wire { Reader, put_number, put_string }
 
-const blank_token: u8 = 0
+pub const line_size = 8
 
-pub fn definition(template: Template, tokens: Tokens) -> List<u8> {
-  var out = List<u8>(), bytes = List<u8>()
-  put_number(edit out, template.blank_count)
+pub data Vocabulary { heads: Tokens, values: Tokens }
+
+pub fn definition(template: Template, zones: Corpus, tokens: Vocabulary) -> List<u8> {
+  var out = List<u8>()
+  put_number(edit out, template.lines.size)
   for line in template.lines {
-    bytes.clear()
-    for slot in line {
-      match slot {
-        :fixed(id) => tokens.put(id, edit bytes)
-        :blank(blank) => {
-          bytes.push(blank_token)
-          put_number(edit bytes, blank)
-        }
-      }
-    }
+    out.push(owners.tag(Head.read(Reader(zones.heads.items.item(line.head))).name))
+  }
 
-    put_string(edit out, bytes)
+  for line in template.lines {
+    out.put_le32(u32(tokens.heads.number_of(line.head) else panic("a line's head is repeated")))
+    out.put_le32(match line.value {
+      :fixed(id) => 2 * u32(tokens.values.number_of(id) else panic("a fixed value has a number"))
+      :blank(blank) => 2 * blank + 1
+    })
   }
 
   out
 }
 
-pub fn outright(records: [Parts], tokens: Tokens) -> List<u8> {
-  var out = List<u8>()
-  out.reserve(64)
-  put_number(edit out, 0)
-  for record in records { tokens.put_record(record, edit out) }
+pub fn definition_size(template: Template) -> Int {
+  wire.number_size(template.lines.size) + template.lines.size * (1 + line_size)
+}
+
+pub fn outright(records: Records, tokens: Vocabulary) -> List<u8> {
+  var out: List<u8> = [0]
+  for index in 0..records.values.size { put_record(records, index, tokens, edit out) }
   out
 }
 
-pub fn outright_size(records: [Parts], tokens: Tokens) -> Int {
+pub inline fn outright_size(records: Records, tokens: Vocabulary) -> Int {
   tested claim result == outright(records, tokens).size
 
-  1 + records.sum(record => record.sum(id => tokens.size_of(id)))
-}
-
-// The row to store for a zone, given the template that was chosen for it.
-pub fn row(records: [Parts], choice: Size?, templates: [Template], tokens: Tokens) -> List<u8> {
-  // A template is applied only when it takes less room than storing the records outright.
-  claim result == outright(records, tokens) or result.size < outright(records, tokens).size
-
-  plain = outright(records, tokens)
-  number = choice else return plain
-  var difference = Difference {}, templated = List<u8>()
-  templates[number].fit(records, edit difference)
-  put_templated(number, difference, records, tokens, edit templated)
-  if templated.size < plain.size { templated } else { plain }
-}
-
-pub fn template_of(take row: Reader) -> Size? { Size.of(row.number() - 1) }
-
-pub fn put_templated(
-  number: Size,
-  difference: Difference,
-  records: [Parts],
-  tokens: Tokens,
-  edit out: List<u8>,
-) {
-  put_number(edit out, number + 1)
-  for value in difference.values {
-    if value is some(id) { tokens.put(id, edit out) } else { out.push(dictionary.empty_token) }
+  var size = 1
+  for index, value in records.values {
+    size += tokens.heads.size_of(records.head(index)) + tokens.values.size_of(value)
   }
 
-  for one in difference.edits {
+  size
+}
+
+inline fn put_record(records: Records, index: Int, tokens: Vocabulary, edit out: List<u8>) {
+  tokens.heads.put(records.head(index), edit out)
+  tokens.values.put(records.values[index], edit out)
+}
+
+// Writes one row at a time, in scratch space that it keeps.
+pub type Writer {
+  pub readonly row: List<u8> = [],
+  pub readonly difference: Difference = Difference {},
+  edits: List<u8> = [],
+}
+
+pub fn Writer.new() -> Writer { Writer {} }
+
+// Writes the row to store for a zone, given the template that was chosen for it, and returns how
+// much room the template saves.
+pub fn Writer.write(
+  edit self,
+  records: Records,
+  choice: Size?,
+  templates: [Template],
+  tokens: Vocabulary,
+) -> Int {
+  // A template is applied only when it takes less room than storing the records outright.
+  tested claim @row == outright(records, tokens) or @row.size < outright(records, tokens).size
+
+  if choice is some(number) {
+    @write_templated(records, number, templates[number], tokens)
+    saving = outright_size(records, tokens) - @row.size
+    if saving > 0 { return saving }
+  }
+
+  @row = outright(records, tokens)
+  0
+}
+
+pub inline fn Writer.write_templated(
+  edit self,
+  records: Records,
+  number: Size,
+  template: Template,
+  tokens: Vocabulary,
+) {
+  template.fit(records, edit @difference)
+  @edits.clear()
+  for one in @difference.edits {
     match one.change {
       :jump(line) => {
-        put_number(edit out, 2 * one.kept)
-        put_number(edit out, line)
+        put_number(edit @edits, 2 * one.kept)
+        put_number(edit @edits, line)
       }
       :add(index) => {
-        put_number(edit out, 2 * one.kept + 1)
-        tokens.put_record(records[index], edit out)
+        put_number(edit @edits, 2 * one.kept + 1)
+        put_record(records, index, tokens, edit @edits)
       }
     }
   }
-}
 
-// What all the rows have in common. A template's number is the position of its definition.
-pub data Shared { strings: Dictionary, definitions: Packed }
-
-// Visits some of a row's records, in the order that they were supplied. `wants` is given each
-// record's name and kind, and the value isn't put together unless it says yes.
-pub fn Shared.each_record(
-  self,
-  row: Reader,
-  domain: Str,
-  wants: fn(Str, Str) -> Bool,
-  visit: fn(View),
-) {
-  var buffer = List<u8>()
-  buffer.reserve(256)
-  @walk(row, (edit reader, values) => {
-    var head = Reader(@read_part(edit reader, values))
-    piece_count = head.number()
-    ttl = u32(head.number())
-    kind = text(head.string())
-
-    buffer.clear()
-    pattern.expand(head.rest(), domain, edit buffer)
-    name_size = buffer.size
-    is_wanted = wants(text(buffer), kind)
-    for _ in 0..piece_count {
-      piece = @read_part(edit reader, values)
-      if is_wanted { pattern.expand(piece, domain, edit buffer) }
+  @row.clear()
+  put_number(edit @row, 2 * number + 1 + Int(not @edits.is_empty()))
+  if not @edits.is_empty() { put_string(edit @row, @edits) }
+  for value in @difference.values {
+    if value is some(id) {
+      tokens.values.put(id, edit @row)
+    } else {
+      @row.push(dictionary.empty_token)
     }
-
-    if is_wanted {
-      visit(View { name: text(buffer[..name_size]), ttl, kind, value: text(buffer[name_size..]) })
-    }
-  })
-}
-
-// Calls `read_record` with a reader at each of the row's records, and the values of the blanks.
-inline fn Shared.walk(self, take reader: Reader, read_record: fn(edit Reader, [[u8]])) {
-  var values = List<[u8]>()
-  number = Size.of(reader.number() - 1) else {
-    while not reader.is_at_end() { read_record(edit reader, values) }
-    return
-  }
-
-  var lines = Lines(@definitions.item(number))
-  for _ in 0..lines.blank_count { values.push(@strings.read(edit reader)) }
-  while not reader.is_at_end() {
-    code = reader.number()
-    for _ in 0..code / 2 {
-      var line = lines.take_line()
-      read_record(edit line, values)
-    }
-
-    if code % 2 == 1 { read_record(edit reader, values) } else { lines.jump(reader.number()) }
-  }
-
-  while not lines.rest.is_at_end() {
-    var line = lines.take_line()
-    read_record(edit line, values)
   }
 }
 
-inline fn Shared.read_part(self, edit reader: Reader, values: [[u8]]) -> [u8] {
-  if reader.rest()[0] != blank_token { return @strings.read(edit reader) }
-  _ = reader.number()
-  values[reader.number()]
+pub inline fn template_of(take row: Reader) -> Size? {
+  code = row.number()
+  if code == 0 { none } else { (code - 1) / 2 }
 }
 
-// A place in a template's definition. `rest` starts at line `next`, and `top` at line 0.
-type Lines { blank_count: Size, top: Reader, rest: Reader, next: Int = 0 }
-
-inline fn Lines.new(definition: [u8]) -> Lines {
-  var top = Reader(definition)
-  blank_count = top.number()
-  Lines { blank_count, top, rest: top }
-}
-
-inline fn Lines.take_line(edit self) -> Reader {
-  @next += 1
-  Reader(@rest.string())
-}
-
-fn Lines.jump(edit self, line: Size) {
-  if line < @next {
-    @rest = @top
-    @next = 0
-  }
-
-  while @next < line { _ = @take_line() }
+// Appends a templated row, with another number for its template.
+pub fn put_renumbered(take row: Reader, number: Size, edit out: List<u8>) {
+  put_number(edit out, 2 * number + 1 + (row.number() - 1) % 2)
+  out.extend(row.rest())
 }

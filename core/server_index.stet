@@ -8,6 +8,7 @@ import ./backlinks { ServerId, Uses }
 import ./directory { Directory }
 import ./names
 import ./packed { Packed }
+import ./record { View }
 import ./servers
 import ./wire { Reader }
 import ./zone_table { Zone, ZoneTable }
@@ -48,11 +49,7 @@ pub fn ServerIndex.load(edit reader: Reader) -> ServerIndex {
 }
 
 fn each_server(table: ZoneTable, zone: Zone, visit: fn(Str)) {
-  table.each_record(
-    zone,
-    (_, kind) => servers.role_of(kind) is not none,
-    record => servers.each_in(record, zone.domain, visit),
-  )
+  for record in table.records(zone) { servers.each_in(View.of(record), zone.domain, visit) }
 }
 
 // The positions of the domains that have a record which points at a canonical server.

@@ -1,14 +1,14 @@
 // Every domain's row, with what's needed to read one.
 import bitset { BitSet }
 import ./corpus { Corpus }
-import ./dictionary { Dictionary }
-import ./discovery
 import ./domain_table { DomainTable }
 import ./listing { Entry, Listing }
-import ./packed { Packed }
+import ./name_order
+import ./packing
 import ./postings
-import ./record { View }
-import ./rows { Shared }
+import ./record { Record }
+import ./rows
+import ./shared { Shared }
 import ./wire { Reader, put_string }
 
 // `depths` has how many labels each domain has, so that a search needn't try any other number.
@@ -20,38 +20,30 @@ pub data Zone { domain: Str, is_parent: Bool, row: [u8] }
 pub fn Zone.template(self) -> Size? { rows.template_of(Reader(@row)) }
 
 pub fn ZoneTable.new(zones: Corpus) -> ZoneTable {
-  (strings, tokens) = dictionary.choose(zones)
-  plan = discovery.discover(zones, tokens)
-  var definitions = Packed.new()
-  for template in plan.templates { definitions.push(rows.definition(template, tokens)) }
-
-  order = zones.zones_by_name()
-  parents = zones.parents()
+  (written, shared) = packing.pack(zones)
+  order = name_order.sorted(zones.domains)
   runs = listing.write(
     order.size,
     (first, end, edit run) => for zone in order[first..end] {
-      row = rows.row(zones.records(zone), plan.choices[zone], plan.templates, tokens)
-      run.add(Entry { domain: zones.domain(zone), is_parent: parents.has(zone), row })
+      is_parent = zones.parents.has(zone)
+      run.add(Entry { domain: zones.domains.item(zone), is_parent, row: written.of(zone) })
     },
   )
 
-  domains = DomainTable.new(Listing.of(order.size, runs))
-  ZoneTable { domains, depths: zones.depths, shared: Shared { strings, definitions } }
+  ZoneTable { domains: DomainTable.new(Listing.of(order.size, runs)), depths: zones.depths, shared }
 }
 
 pub fn ZoneTable.save(self, edit out: List<u8>) {
   runs = @domains.runs()
   Listing.of(@domains.size, runs).save(edit out)
   put_string(edit out, postings.encode(@depths.list()))
-  @shared.strings.strings.save(edit out)
-  @shared.definitions.save(edit out)
+  @shared.save(edit out)
 }
 
 pub fn ZoneTable.load(edit reader: Reader) -> ZoneTable {
   domains = DomainTable.new(Listing.load(edit reader))
   depths = BitSet.of(postings.decode(reader.string()))
-  strings = Dictionary { strings: Packed.load(edit reader) }
-  ZoneTable { domains, depths, shared: Shared { strings, definitions: Packed.load(edit reader) } }
+  ZoneTable { domains, depths, shared: Shared.load(edit reader) }
 }
 
 pub inline fn ZoneTable.find(self, domain: Str) -> Zone? {
@@ -85,7 +77,11 @@ pub fn ZoneTable.each_zone(self, visit: fn(Zone)) {
   }
 }
 
-// Visits the records whose name and kind `wants` accepts.
-pub fn ZoneTable.each_record(self, zone: Zone, wants: fn(Str, Str) -> Bool, visit: fn(View)) {
-  @shared.each_record(Reader(zone.row), zone.domain, wants, visit)
+pub fn ZoneTable.records(self, zone: Zone) -> List<Record> {
+  @shared.records(Reader(zone.row), zone.domain)
+}
+
+// The records of a canonical name that's within the zone.
+pub inline fn ZoneTable.records_of(self, name: Str, zone: Zone) -> List<Record> {
+  @shared.records_of(name, Reader(zone.row), zone.domain)
 }

@@ -1,7 +1,8 @@
 // Weighs a finished table against the same records stored outright.
-import ../core/corpus { Corpus }
+import ../core/corpus { Collector }
 import ../core/dictionary
-import ../core/rows
+import ../core/rows { Vocabulary }
+import ../core/wire
 import ../core/zone_table { ZoneTable }
 import ./fleet { FleetSize, fleet }
 
@@ -9,14 +10,18 @@ test "a template makes each of its rows smaller, by more in all than it takes it
   seed: u64,
   size: FleetSize,
 ) {
-  var zones = Corpus.new()
-  for one in fleet(seed, size) { zones.add(one.domain, one.records) }
+  var collected = Collector.new()
+  for one in fleet(seed, size) { collected.add(one.domain, one.records) }
+  zones = collected.finish()
   table = ZoneTable.new(zones)
-  (_, tokens) = dictionary.choose(zones)
+  tokens = Vocabulary {
+    heads: dictionary.of_heads(zones.heads).1,
+    values: dictionary.of_values(zones.values).1,
+  }
 
   var savings = List.filled(table.shared.definitions.count(), 0)
   for zone in 0..zones.zone_count() {
-    stored = table.find(zones.domain(zone)) else panic("every domain is stored")
+    stored = table.find(wire.text(zones.domains.item(zone))) else panic("every domain is stored")
     outright = rows.outright(zones.records(zone), tokens)
     if stored.template() is some(number) {
       expect stored.row.size < outright.size

@@ -1,0 +1,44 @@
+// Tells which of a zone's records belong to a name, without working out each one's full name.
+//
+// A tag is a byte that stands for the first label of a record's name. It doesn't depend on the
+// domain, so a template can have one for each line, and a lookup need only read the lines whose
+// tags match.
+import ./hash
+import ./names
+import ./pattern
+
+// The tag of every name that starts with its domain.
+const apex_tag: u8 = 0
+
+// Setting these bits makes a capital letter small.
+const case_bits: u64 = 0x2020_2020_2020_2020
+
+pub inline fn tag(name: [u8]) -> u8 {
+  if name.is_empty() or name == "@" or name[0] == pattern.mark { apex_tag } else { label_tag(name) }
+}
+
+inline fn label_tag(name: [u8]) -> u8 {
+  label = name[..name.find_or_end('.')]
+  last = if label.size > 8 { label.load_le64(label.size - 8) } else { 0 }
+  u8(hash.below(hash.step(0, label.load_le64_padded() | case_bits, last | case_bits), 255) + 1)
+}
+
+// A canonical name that's within a domain. Its records have one of the two tags.
+pub type Wanted { name: Str, domain: Str, tags: [u8; 2] }
+
+pub inline fn Wanted.new(name: Str, domain: Str) -> Wanted {
+  own = label_tag(name)
+  Wanted { name, domain, tags: [own, if name.starts_with(domain) { apex_tag } else { own }] }
+}
+
+pub inline fn Wanted.may_have(self, tag: u8) -> Bool { (tag == @tags[0]) | (tag == @tags[1]) }
+
+// Whether `names.complete` would turn a record's name into the wanted one.
+pub inline fn Wanted.is_written_as(self, written: Str) -> Bool {
+  if written.is_empty() or written == "@" { return @name.size == @domain.size }
+  if written.ends_with(".") { return written.trim_suffix(".").equals_no_case_ascii(@name) }
+  if not @name.starts_with_no_case_ascii(written) { return false }
+  written.size == @name.size
+    or (written.size + 1 + @domain.size == @name.size
+      and not names.is_within(@name[..written.size], @domain))
+}

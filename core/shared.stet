@@ -1,0 +1,106 @@
+// What all the rows have in common, and how a row is read. rows.stet has the layout.
+import ./dictionary { Dictionary, Token }
+import ./owners { Wanted }
+import ./packed { Packed }
+import ./pattern
+import ./record { Head, Record }
+import ./rows { line_size }
+import ./wire { Reader }
+
+// A template's number is the position of its definition.
+pub data Shared { heads: Dictionary, values: Dictionary, definitions: Packed }
+
+pub fn Shared.save(self, edit out: List<u8>) {
+  @heads.strings.save(edit out)
+  @values.strings.save(edit out)
+  @definitions.save(edit out)
+}
+
+pub fn Shared.load(edit reader: Reader) -> Shared {
+  heads = Dictionary { strings: Packed.load(edit reader) }
+  values = Dictionary { strings: Packed.load(edit reader) }
+  Shared { heads, values, definitions: Packed.load(edit reader) }
+}
+
+pub inline fn Shared.head(self, token: Token) -> Head { Head.read(Reader(@heads.string(token))) }
+
+pub inline fn Shared.value(self, token: Token, domain: Str) -> Text {
+  pattern.expand(@values.string(token), domain)
+}
+
+// All of a row's records, in the order that they were supplied.
+pub fn Shared.records(self, row: Reader, domain: Str) -> List<Record> {
+  var records = List<Record>()
+  @walk(
+    row,
+    _ => true,
+    (head_token, value) => {
+      head = @head(head_token)
+      records.push(head.record(pattern.expand(head.name, domain), @value(value, domain)))
+    },
+  )
+
+  records
+}
+
+// Those of a row's records that belong to one name.
+pub fn Shared.records_of(self, name: Str, row: Reader, domain: Str) -> List<Record> {
+  wanted = Wanted(name, domain)
+  var records = List<Record>()
+  @walk(
+    row,
+    tag => wanted.may_have(tag),
+    (head_token, value) => {
+      head = @head(head_token)
+      if wanted.may_have(owners.tag(head.name)) {
+        written = pattern.expand(head.name, domain)
+        if wanted.is_written_as(written) {
+          records.push(head.record(written, @value(value, domain)))
+        }
+      }
+    },
+  )
+
+  records
+}
+
+// Visits the head and value of each of a row's records, in order, but skips the template's lines
+// whose tags aren't wanted.
+pub inline fn Shared.walk(self, take row: Reader, wants: fn(u8) -> Bool, visit: fn(Token, Token)) {
+  code = row.number()
+  var tags: [u8] = [], lines: [u8] = [], edits = Reader([])
+  if code > 0 {
+    var definition = Reader(@definitions.item((code - 1) / 2))
+    tags = definition.string()
+    lines = definition.rest()
+    if code % 2 == 0 { edits = Reader(row.string()) }
+  }
+
+  // The blanks are only read as far as they're needed.
+  var blanks = List<Token>(), next = 0
+  loop {
+    is_last = edits.is_at_end()
+    action = if is_last { 2 * (tags.size - next) } else { edits.number() }
+    for line in next..next + action / 2 {
+      if not wants(tags[line]) { continue }
+      slot = Size(lines.load_le32(line * line_size + 4))
+      while slot % 2 == 1 and blanks.size <= slot / 2 { blanks.push(Token.read(edit row)) }
+      value = if slot % 2 == 1 { blanks[slot / 2] } else { Token.of_number(slot / 2) }
+      visit(Token.of_number(lines.load_le32(line * line_size)), value)
+    }
+
+    if is_last { break }
+    next += action / 2
+    if action % 2 == 0 {
+      next = edits.number()
+    } else {
+      head = Token.read(edit edits)
+      visit(head, Token.read(edit edits))
+    }
+  }
+
+  while code == 0 and not row.is_at_end() {
+    head = Token.read(edit row)
+    visit(head, Token.read(edit row))
+  }
+}
