@@ -4,12 +4,32 @@ import parallel
 import ./catalog { Catalog }
 import ./corpus { Corpus, Records }
 import ./families { Family }
+import ./interner { Id }
 import ./packed
 import ./rows { Vocabulary, Writer }
+import ./splitting
 import ./template { Template }
 
-// `choices` has the number of each shape's template, if it has one.
-pub data Plan { templates: List<Template>, choices: List<u32?> }
+pub type Plan {
+  pub readonly templates: List<Template>,
+  // The number of each shape's template, if it has one.
+  choices: List<u32?>,
+  // Where each of those templates leads, if it's been split.
+  forks: List<Fork?> = [],
+}
+
+// The narrow template for each value of the first record with this head.
+data Fork { head: Id, by_value: Map<Id, Size> }
+
+// The template to offer a zone.
+pub inline fn Plan.choice(self, shape: Id, records: Records) -> Size? {
+  broad = Size(try @choices[shape])
+  fork = @forks[broad] else return broad
+  fork.by_value.get(splitting.key_of(records, fork.head) else return broad) else broad
+}
+
+// How many zones have a say in how the templates are split.
+const split_sample_size = 4096
 
 // How many families, from the largest down, may put a template on trial.
 const trial_families = 128
@@ -55,9 +75,35 @@ pub fn discover(zones: Corpus, tokens: Vocabulary) -> Plan {
     }
   })
 
-  Plan {
-    templates: known.templates,
-    choices: groups.by_shape.map(family => choices[family].template),
+  by_shape = groups.by_shape.map(family => choices[family].template)
+  var plan = Plan { templates: known.templates, choices: by_shape }
+  plan.split(zones, tokens, rent)
+  plan
+}
+
+fn Plan.split(edit self, zones: Corpus, tokens: Vocabulary, rent: Int) {
+  count = min(zones.zone_count(), split_sample_size)
+  var samples = List.filled(@templates.size, List<Records>())
+  for n in 0..count {
+    zone = n * zones.zone_count() / count
+    samples[@choices[zones.shape_ids[zone]] else continue].push(zones.records(zone))
+  }
+
+  splits = parallel.filled_by(samples.size, number => {
+    price = (cost(@templates[number]) + rent) * count / zones.zone_count()
+    splitting.best(@templates[number], samples[number], price, tokens.values)
+  })
+
+  @forks.grow_by(splits.size, none)
+  for number, found in splits {
+    split = found else continue
+    var by_value = Map<Id, Size>()
+    for branch in split.branches {
+      by_value[branch.value] = @templates.size
+      @templates.push(branch.template)
+    }
+
+    @forks[number] = Fork { head: split.head, by_value }
   }
 }
 

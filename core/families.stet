@@ -16,7 +16,7 @@ pub type Family = [u32]
 const sample_size = 32
 
 // About what it takes to replace one of a template's lines, besides the new value.
-const edit_bytes = 4
+pub const edit_bytes = 4
 
 // The families are numbered from the largest down, and `zones` has each one's zones in turn.
 pub type Families { pub readonly by_shape: List<u32>, zones: List<u32>, starts: List<Size> }

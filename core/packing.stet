@@ -30,8 +30,9 @@ pub fn pack(zones: Corpus) -> (Rows, Shared) {
   parallel.each_index(batches.size, number => {
     var writer = Writer.new(), written = Packed.new(), saved = List.filled(plan.templates.size, 0)
     for zone in number * batch_size..min((number + 1) * batch_size, zones.zone_count()) {
-      choice = plan.choices[zones.shape_ids[zone]].map(template => Size(template))
-      saving = writer.write(zones.records(zone), choice, plan.templates, tokens)
+      records = zones.records(zone)
+      choice = plan.choice(zones.shape_ids[zone], records)
+      saving = writer.write(records, choice, plan.templates, tokens)
       if choice is some(template) { saved[template] += saving }
       written.push(writer.row)
     }

@@ -76,3 +76,24 @@ test "domains that each have another mix of the same options find a template" {
   store = store_of(hosted)
   expect hosted.all(one => store.footprint(one.domain)?.template is not none)
 }
+
+test "plans that differ only in their values each get a template" {
+  var hosted = lookalikes(600)
+  for n, edit one in hosted {
+    for at in 0..2 { one.records[at].value = "ns{at}.host{n % 3}.net." }
+  }
+
+  // This one has its plan's first name server, and another plan's second.
+  hosted[3].records[1].value = "ns1.host1.net."
+  store = store_of(hosted)
+  footprints = hosted.map(one => store.footprint(one.domain) else panic("it was added"))
+  for n, one in hosted {
+    expect store.records(one.domain) == one.records
+    expect footprints[n].template == footprints[n % 3].template
+    expect n == 3 or footprints[n].bytes == 2
+  }
+
+  expect Set.of(footprints.filter_map(footprint => footprint.template)).size == 3
+  expect store.domains_using("ns1.host0.net").size == 199
+  expect store.domains_using("ns1.host1.net").size == 201
+}
