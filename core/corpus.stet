@@ -38,9 +38,14 @@ pub inline fn Records.head(self, index: Int) -> Id { @shape.load_le32(4 * index)
 
 pub inline fn Corpus.zone_count(self) -> Size { @ends.size }
 
+inline fn Corpus.values_of(self, zone: Int) -> [Id] {
+  @value_ids[if zone == 0 { 0 } else { @ends[zone - 1] }..@ends[zone]]
+}
+
+pub inline fn Corpus.record_count(self, zone: Int) -> Size { @values_of(zone).size }
+
 pub inline fn Corpus.records(self, zone: Int) -> Records {
-  start = if zone == 0 { 0 } else { @ends[zone - 1] }
-  Records { shape: @shapes.item(@shape_ids[zone]), values: @value_ids[start..@ends[zone]] }
+  Records { shape: @shapes.item(@shape_ids[zone]), values: @values_of(zone) }
 }
 
 pub inline fn each_head(shape: [u8], visit: fn(Id)) {

@@ -21,6 +21,9 @@ import ./wire { Reader, put_number, put_string }
 
 pub const line_size = 8
 
+// A row of more bytes than this only keeps a template that halves it.
+const long_row = 1024
+
 pub data Vocabulary { heads: Tokens, values: Tokens }
 
 pub fn definition(template: Template, zones: Corpus, tokens: Vocabulary) -> List<u8> {
@@ -91,7 +94,9 @@ pub fn Writer.write(
   if choice is some(number) {
     @write_templated(records, number, templates[number], tokens)
     saving = outright_size(records, tokens) - @row.size
-    if saving > 0 { return saving }
+
+    // A long row is slow to search, and only an outright one can be indexed (large_zones.stet).
+    if saving > (if @row.size > long_row { @row.size } else { 0 }) { return saving }
   }
 
   @row = outright(records, tokens)

@@ -50,18 +50,24 @@ pub fn Shared.records_of(self, name: Str, row: Reader, domain: Str) -> List<Reco
   @walk(
     row,
     tag => wanted.may_have(tag),
-    (head_token, value) => {
-      head = @head(head_token)
-      if wanted.may_have(owners.tag(head.name)) {
-        written = pattern.expand(head.name, domain)
-        if wanted.is_written_as(written) {
-          records.push(head.record(written, @value(value, domain)))
-        }
-      }
-    },
+    (head, value) => @add_if_wanted(head, value, wanted, edit records),
   )
-
   records
+}
+
+pub inline fn Shared.add_if_wanted(
+  self,
+  head_token: Token,
+  value: Token,
+  wanted: Wanted,
+  edit records: List<Record>,
+) {
+  head = @head(head_token)
+  if not wanted.may_have(owners.tag(head.name)) { return }
+  name = pattern.expand(head.name, wanted.domain)
+  if wanted.is_written_as(name) {
+    records.push(head.record(name, @value(value, wanted.domain)))
+  }
 }
 
 // Visits the head and value of each of a row's records, in order, but skips the template's lines

@@ -2,17 +2,19 @@
 import bitset { BitSet }
 import ./corpus { Corpus }
 import ./domain_table { DomainTable }
+import ./large_zones { LargeZones, NameIndex }
 import ./listing { Entry, Listing }
 import ./name_order
+import ./packed { Packed }
 import ./packing
 import ./postings
 import ./record { Record }
 import ./rows
 import ./shared { Shared }
-import ./wire { Reader, put_string }
+import ./wire { Reader, put_string, text }
 
 // `depths` has how many labels each domain has, so that a search needn't try any other number.
-pub data ZoneTable { domains: DomainTable, depths: BitSet, shared: Shared }
+pub data ZoneTable { domains: DomainTable, depths: BitSet, shared: Shared, large: LargeZones }
 
 // One domain in the table.
 pub data Zone { domain: Str, is_parent: Bool, row: [u8] }
@@ -30,7 +32,32 @@ pub fn ZoneTable.new(zones: Corpus) -> ZoneTable {
     },
   )
 
-  ZoneTable { domains: DomainTable.new(Listing.of(order.size, runs)), depths: zones.depths, shared }
+  var large = Packed.new()
+  for zone in 0..zones.zone_count() {
+    is_large = zones.record_count(zone) >= large_zones.fewest_records
+    if is_large and rows.template_of(Reader(written.of(zone))) is none {
+      large.push(zones.domains.item(zone))
+    }
+  }
+
+  ZoneTable.of(Listing.of(order.size, runs), zones.depths, shared, large)
+}
+
+// `large_domains` has the names of the zones to index.
+fn ZoneTable.of(
+  listed: Listing,
+  take depths: BitSet,
+  take shared: Shared,
+  large_domains: Packed,
+) -> ZoneTable {
+  domains = DomainTable.new(listed)
+  large_rows = List.filled_by(large_domains.count(), index => {
+    entry = domains.find(large_domains.item(index)) else panic("a large zone is in the table")
+    (text(entry.domain), Reader(entry.row))
+  })
+
+  large = LargeZones.new(large_rows, shared)
+  ZoneTable { domains, depths, shared, large }
 }
 
 pub fn ZoneTable.save(self, edit out: List<u8>) {
@@ -38,12 +65,14 @@ pub fn ZoneTable.save(self, edit out: List<u8>) {
   Listing.of(@domains.size, runs).save(edit out)
   put_string(edit out, postings.encode(@depths.list()))
   @shared.save(edit out)
+  @large.domains.strings.save(edit out)
 }
 
 pub fn ZoneTable.load(edit reader: Reader) -> ZoneTable {
-  domains = DomainTable.new(Listing.load(edit reader))
+  listed = Listing.load(edit reader)
   depths = BitSet.of(postings.decode(reader.string()))
-  ZoneTable { domains, depths, shared: Shared.load(edit reader) }
+  shared = Shared.load(edit reader)
+  ZoneTable.of(listed, depths, shared, Packed.load(edit reader))
 }
 
 pub inline fn ZoneTable.find(self, domain: Str) -> Zone? {
@@ -72,7 +101,7 @@ pub fn ZoneTable.each_zone(self, visit: fn(Zone)) {
   listed = Listing.of(@domains.size, runs)
   for run in 0..runs.size {
     listed.each_in(run, (_, entry) => {
-      visit(Zone { domain: wire.text(entry.domain), is_parent: entry.is_parent, row: entry.row })
+      visit(Zone { domain: text(entry.domain), is_parent: entry.is_parent, row: entry.row })
     })
   }
 }
@@ -83,5 +112,15 @@ pub fn ZoneTable.records(self, zone: Zone) -> List<Record> {
 
 // The records of a canonical name that's within the zone.
 pub inline fn ZoneTable.records_of(self, name: Str, zone: Zone) -> List<Record> {
-  @shared.records_of(name, Reader(zone.row), zone.domain)
+  if @name_index(zone) is some(index) {
+    index.records_of(name, Reader(zone.row), zone.domain, @shared)
+  } else {
+    @shared.records_of(name, Reader(zone.row), zone.domain)
+  }
+}
+
+pub inline fn ZoneTable.name_index(self, zone: Zone) -> read NameIndex? {
+  from self
+
+  if zone.row.size < large_zones.fewest_records { none } else { @large.find(zone.domain) }
 }

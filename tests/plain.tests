@@ -5,6 +5,7 @@
 // Unlike model.tests, this takes the package's word for which servers a whole record points at.
 import random { Rng }
 import zones { Record, Store }
+import ../core/large_zones
 import ../core/record { View }
 import ../core/servers
 import ./helpers { Zone, store_of }
@@ -72,11 +73,17 @@ fn any_record(edit rng: Rng) -> Record {
 }
 
 // Most of the records come from one plan, so that there are templates.
-fn awkward_fleet(seed: u64) -> List<Zone> {
+fn awkward_fleet(seed: u64, large_count: Int) -> List<Zone> {
   var rng = random.new(seed)
   plan = List.filled_by(rng.below(12), _ => any_record(edit rng))
-  domains.filter(_ => rng.chance(0.7)).map(domain => {
+  var chosen = domains.filter(_ => rng.chance(0.7))
+  rng.shuffle(edit chosen)
+  chosen.map(domain => {
     var records = plan.filter(_ => rng.chance(0.95))
+    if chosen.first_items(large_count).has(domain) {
+      records.extend(List.filled_by(large_zones.fewest_records, _ => any_record(edit rng)))
+    }
+
     while rng.chance(0.4) {
       records.insert(rng.below(records.size + 1), any_record(edit rng))
     }
@@ -126,6 +133,12 @@ fn having(lists: [(Str, List<Text>)], server: Text) -> List<Text> {
 }
 
 test "awkward zones get a plain search's answers" (seed: u64) {
-  hosted = awkward_fleet(seed)
+  hosted = awkward_fleet(seed, 0)
+  expect_plain_answers(zones.open(store_of(hosted).to_bytes()), hosted)
+}
+
+test "so do zones that are large enough to be indexed" (seed: u64) {
+  set_time_limit(120s)
+  hosted = awkward_fleet(seed, 2)
   expect_plain_answers(zones.open(store_of(hosted).to_bytes()), hosted)
 }

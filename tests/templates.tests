@@ -1,4 +1,4 @@
-import zones { Footprint }
+import zones { Footprint, Record }
 import ./fleet { FleetSize, fleet }
 import ./helpers { Zone, record, store_of, zone }
 
@@ -96,4 +96,20 @@ test "plans that differ only in their values each get a template" {
   expect Set.of(footprints.filter_map(footprint => footprint.template)).size == 3
   expect store.domains_using("ns1.host0.net").size == 199
   expect store.domains_using("ns1.host1.net").size == 201
+}
+
+test "a large zone only takes a template that halves its row" {
+  var hosted = lookalikes(100)
+  for n in 0..8 {
+    hosts = List.filled_by(1000, k => record("host{k} A 10.0.{k / 256}.{k % 256}"))
+    hosted[n].records.extend(
+      if n == 2 { hosts.map(one => Record { ..one, ttl: 60 }) } else { hosts }
+    )
+  }
+
+  store = store_of(hosted)
+  expect store.footprint("d2.com") is some(alone) and alone.template is none
+  expect store.footprint("d1.com")?.template is not none
+  expect store.lookup(each("host7.d0.com", "host7.d1.com")) == [record("host7 A 10.0.0.7")]
+  expect store.lookup("host7.d2.com") == [Record { ..record("host7 A 10.0.0.7"), ttl: 60 }]
 }

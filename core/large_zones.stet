@@ -1,0 +1,83 @@
+// Finds a name's records in a large zone, without going through the rest. The zone has to be stored
+// outright, so that each record can be read by itself.
+import parallel
+import ./dictionary { Token }
+import ./hash
+import ./interner { Interner }
+import ./names
+import ./numbers { Numbers }
+import ./owners { Wanted }
+import ./pattern
+import ./record { Record }
+import ./shared { Shared }
+import ./wire { Reader, put_number }
+
+// A zone with fewer records is quick enough to read through.
+pub const fewest_records = 128
+
+const records_per_bucket = 2
+
+// Each record's full name hashes to a bucket. `offsets` has where each bucket's records are in the
+// row, in the order that they were supplied, and `starts` has where each bucket is in `offsets`.
+pub type NameIndex { bucket_count: Size, starts: Numbers, offsets: Numbers }
+
+pub type LargeZones { pub readonly domains: Interner, indexes: List<NameIndex> }
+
+// Each zone is a domain and its outright row.
+pub fn LargeZones.new(zones: [(Str, Reader)], shared: Shared) -> LargeZones {
+  var domains = Interner.new()
+  for (domain, _) in zones { _ = domains.intern(domain, hash.of(domain)) }
+  indexes = parallel.map(zones, ((domain, row)) => NameIndex.new(domain, row, shared))
+  LargeZones { domains, indexes }
+}
+
+pub inline fn LargeZones.find(self, domain: Str) -> read NameIndex? {
+  from self
+
+  @indexes[try @domains.find(domain, hash.of(domain))]
+}
+
+fn NameIndex.new(domain: Str, take row: Reader, shared: Shared) -> NameIndex {
+  row_size = row.rest().size
+  _ = row.number()
+  var found = List<(u64, Size)>(), owner = ""
+  while not row.is_at_end() {
+    offset = row_size - row.rest().size
+    head = shared.head(Token.read(edit row))
+    _ = Token.read(edit row)
+    names.complete(pattern.expand(head.name, domain), domain, edit owner)
+    found.push((hash.of(owner), offset))
+  }
+
+  bucket_count = found.size / records_per_bucket + 1
+  var starts = List.filled(bucket_count + 1, Size(0)), offsets = List.filled(found.size, Size(0))
+  for (key, _) in found { starts[hash.below(key, bucket_count)] += 1 }
+  for bucket in 0..bucket_count { starts[bucket + 1] += starts[bucket] }
+  for (key, offset) in reverse found {
+    edit start = starts[hash.below(key, bucket_count)]
+    start -= 1
+    offsets[start] = offset
+  }
+
+  NameIndex { bucket_count, starts: Numbers.of(starts), offsets: Numbers.of(offsets) }
+}
+
+// The records of a canonical name that's within the domain.
+pub fn NameIndex.records_of(
+  self,
+  name: Str,
+  row: Reader,
+  domain: Str,
+  shared: Shared,
+) -> List<Record> {
+  wanted = Wanted(name, domain)
+  bucket = hash.below(hash.of(name), @bucket_count)
+  var records = List<Record>()
+  for at in @starts.at(bucket)..@starts.at(bucket + 1) {
+    var reader = Reader(row.rest()[@offsets.at(at)..])
+    head = Token.read(edit reader)
+    shared.add_if_wanted(head, Token.read(edit reader), wanted, edit records)
+  }
+
+  records
+}
