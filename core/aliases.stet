@@ -16,9 +16,10 @@ pub data Aliases { by_target: Directory }
 
 pub fn Aliases.new(table: ZoneTable, index: ServerIndex) -> Aliases {
   var hosts = Set<Text>()
-  index.entries.each((server, _) => if table.closest(text(server)) is not none {
-    hosts.add(text(server))
-  })
+  for id in 0..index.servers.count() {
+    server = text(index.servers.string(id))
+    if table.closest(server) is not none { hosts.add(server) }
+  }
 
   var trees = Map<Text, Tree>(), by_target = Map<Text, List<u8>>(), done = 0
   while done < hosts.size {

@@ -1,89 +1,89 @@
 // The lists that lead back from a server to the domains that use it. Both are numbers here.
 //
-// Each template has a list of its members, and stands for the servers that most of them use. So a
-// server's entry is short however many domains it has. It's three lists, as strings:
+// Each template has a list of its members, and stands for the servers of its fixed values. So a
+// server's entry is short however many domains it has. It has a section for each range of domains
+// in which it's met, and that's three lists, as strings:
 //
-//   templates  those that stand for the server
-//   excluded   their members that don't use it, having overridden or removed it
-//   direct     the domains that use it, but not through their template
+//   templates  the numbers of the lists of members, for the templates that stand for the server
+//   excluded   those members that don't use it, having overridden or removed it
+//   direct     the domains that use it in a blank or in a record of their own
 import bitset { BitSet }
 import ./packed { Packed }
-import ./postings
+import ./postings { Postings }
 import ./wire { Reader, put_string }
 
 pub type ServerId = u32
 
-// The servers of each domain so far. A domain's number is the order in which it was added.
-pub type Uses { servers: List<ServerId> = [], ends: List<Size> = [], templates: List<Size?> = [] }
+// The lists for one range of domains, which have to be added in rising order.
+pub type Links {
+  // The number for the first template's list of members.
+  first_list: Size,
+  pub readonly members: List<Postings>,
+  // The servers that each template stands for, in rising order, once they're known.
+  inherited: List<List<ServerId>?>,
+  sections: List<Section> = [],
+}
 
-pub fn Uses.new() -> Uses { Uses {} }
+type Section {
+  templates: List<Size> = [],
+  excluded: Postings = Postings.new(),
+  direct: Postings = Postings.new(),
+}
 
-// The servers may be in any order, and may repeat.
-pub fn Uses.add(edit self, template: Size?, take servers: List<ServerId>) {
+pub fn Links.new(first_list: Size, template_count: Size) -> Links {
+  members = List.filled(template_count, Postings.new())
+  Links { first_list, members, inherited: List.filled_by(template_count, _ => none) }
+}
+
+pub inline fn Links.knows(self, template: Size) -> Bool { @inherited[template] is not none }
+
+// This comes before the template's first member. Here and below, servers may be in any order, and
+// may repeat.
+pub fn Links.stand_for(edit self, template: Size, take servers: List<ServerId>) {
+  sort_distinct(edit servers)
+  for server in servers {
+    section_in(edit @sections, server).templates.push(@first_list + template)
+  }
+
+  @inherited[template] = servers
+}
+
+// Adds a domain, with all of the servers that it uses.
+pub fn Links.add(edit self, domain: Size, template: Size?, edit used: List<ServerId>) {
+  sort_distinct(edit used)
+  if template is some(number) { @members[number].add(domain) }
+  inherited = if template is some(number) {
+    (@inherited[number] else panic("a template is known before its members"))[..]
+  } else {
+    []
+  }
+
+  Exceptions { excluded, direct } = exceptions(used, inherited)
+  for server in excluded { section_in(edit @sections, server).excluded.add(domain) }
+  for server in direct { section_in(edit @sections, server).direct.add(domain) }
+}
+
+// Adds a domain that uses all that its template stands for, and some other servers.
+pub inline fn Links.add_heir(edit self, domain: Size, template: Size, others: [ServerId]) {
+  @members[template].add(domain)
+  for server in others { section_in(edit @sections, server).direct.add(domain) }
+}
+
+inline fn section_in(edit sections: List<Section>, server: ServerId) -> edit Section {
+  while sections.size <= server { sections.push(Section {}) }
+  sections[server]
+}
+
+inline fn sort_distinct(edit servers: List<ServerId>) {
   servers.sort()
   servers.dedup()
-  @servers.extend(servers)
-  @ends.push(@servers.size)
-  @templates.push(template)
 }
 
-fn Uses.of(self, domain: Size) -> [ServerId] {
-  @servers[if domain == 0 { 0 } else { @ends[domain - 1] }..@ends[domain]]
-}
-
-// `members` has a list for each template, and `entries` an entry for each server.
-pub data Backlinks { members: Packed, entries: Packed }
-
-type Section = templates | excluded | direct
-
-// One item of a server's entry.
-data Link { server: ServerId, section: Section, number: Size }
-
-pub fn Uses.invert(self, template_count: Size, server_count: Size) -> Backlinks {
-  var members = List.filled(template_count, List<Size>()), links = List<Link>()
-  for domain, template in @templates { members[template else continue].push(domain) }
-
-  var votes = List.filled(server_count, 0), usual = List<List<ServerId>>(), packed = Packed.new()
-  for template, domains in members {
-    usual.push(@used_by_most(domains, edit votes))
-    for server in usual[template] {
-      links.push(Link { server, section: :templates, number: template })
-    }
-
-    packed.push(postings.encode(domains))
-  }
-
-  for domain, template in @templates {
-    inherited = if template is some(number) { usual[number][..] } else { [] }
-    Exceptions { excluded, direct } = exceptions(@of(domain), inherited)
-    for server in excluded {
-      links.push(Link { server, section: :excluded, number: domain })
-    }
-
-    for server in direct {
-      links.push(Link { server, section: :direct, number: domain })
-    }
-  }
-
-  Backlinks { members: packed, entries: entries_of(links, server_count) }
-}
-
-// In rising order. `votes` is scratch space, which is all 0 before and after.
-fn Uses.used_by_most(self, domains: [Size], edit votes: [Int]) -> List<ServerId> {
-  var winners = List<ServerId>()
-  for domain in domains {
-    for server in @of(domain) {
-      votes[server] += 1
-      if votes[server] == domains.size / 2 + 1 { winners.push(server) }
-    }
-  }
-
-  for domain in domains {
-    for server in @of(domain) { votes[server] = 0 }
-  }
-
-  winners.sort()
-  winners
+pub fn Links.put_section(self, server: ServerId, edit out: List<u8>) {
+  section = @sections.get(server) else return
+  put_string(edit out, postings.encode(section.templates.sorted()))
+  put_string(edit out, section.excluded.bytes)
+  put_string(edit out, section.direct.bytes)
 }
 
 data Exceptions { excluded: List<ServerId>, direct: List<ServerId> }
@@ -130,37 +130,18 @@ fn without(servers: [ServerId], others: [ServerId]) -> List<ServerId> {
   left
 }
 
-fn entries_of(take links: List<Link>, server_count: Size) -> Packed {
-  // The sort is stable, so each section's numbers stay in rising order.
-  links.sort_by_int(link => Int(link.server) * Section.all.size + Int(link.section))
-  var entries = Packed.new(), entry = List<u8>(), numbers = List<Size>(), at = 0
-  for server in 0..server_count {
-    entry.clear()
-    for section in Section.all {
-      numbers.clear()
-      while links.get(at) is some(link) and link.server == server and link.section == section {
-        numbers.push(link.number)
-        at += 1
-      }
-
-      put_string(edit entry, postings.encode(numbers))
-    }
-
-    entries.push(entry)
-  }
-
-  entries
-}
-
 // Adds the domains of a server's entry to `found`.
 pub fn add_users(take entry: Reader, members: Packed, edit found: BitSet) {
   var inheriting = List<Size>()
-  for template in postings.decode(entry.string()) {
-    inheriting.append(postings.decode(members.item(template)))
-  }
+  while not entry.is_at_end() {
+    inheriting.clear()
+    for list in postings.decode(entry.string()) {
+      postings.decode_into(Reader(members.item(list)), edit inheriting)
+    }
 
-  excluded = postings.decode(entry.string())
-  add_listed(inheriting, excluded, postings.decode(entry.string()), edit found)
+    excluded = postings.decode(entry.string())
+    add_listed(inheriting, excluded, postings.decode(entry.string()), edit found)
+  }
 }
 
 fn add_listed(inheriting: [Size], excluded: [Size], direct: [Size], edit found: BitSet) {

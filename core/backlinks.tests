@@ -1,16 +1,41 @@
 import bitset { BitSet }
+import ./packed { Packed }
 import ./wire { Reader }
 
 type Few = Int where 0 <= it <= 2
 data Domain { template: Few?, servers: List<Few> }
 
-fn backlinks_of(domains: [Domain]) -> Backlinks {
-  var uses = Uses.new()
-  for domain in domains {
-    uses.add(domain.template.map(number => Size(number)), domain.servers.map(id => ServerId(id)))
+data Backlinks { members: Packed, entries: Packed }
+
+// Template n stands for the servers from 1 to n. The domains are cut into ranges of `range_size`.
+fn backlinks_of(domains: [Domain], range_size: Int = 1000) -> Backlinks {
+  var members = Packed.new(), sections = List.filled(3, List<u8>())
+  for first in 0..domains.size by range_size {
+    var links = Links.new(members.count(), 3)
+    for position in first..min(first + range_size, domains.size) {
+      domain = domains[position]
+      var used = domain.servers.map(id => ServerId(id))
+      template = domain.template else {
+        links.add(position, none, edit used)
+        continue
+      }
+
+      inherited = List.filled_by(template, n => ServerId(n + 1))
+      if not links.knows(template) { links.stand_for(template, inherited) }
+      if position % 2 == 0 and inherited.all(id => used.has(id)) {
+        links.add_heir(position, template, used.filter(id => not inherited.has(id)))
+      } else {
+        links.add(position, template, edit used)
+      }
+    }
+
+    for list in links.members { members.push(list.bytes) }
+    for server, edit entry in sections { links.put_section(ServerId(server), edit entry) }
   }
 
-  uses.invert(3, 3)
+  var entries = Packed.new()
+  for entry in sections { entries.push(entry) }
+  Backlinks { members, entries }
 }
 
 fn users(links: Backlinks, server: Int) -> List<Size> {
@@ -20,7 +45,7 @@ fn users(links: Backlinks, server: Int) -> List<Size> {
 }
 
 test "a server leads back to exactly the domains that use it" (domains: List<Domain>) {
-  links = backlinks_of(domains)
+  links = backlinks_of(domains, each(3, 1000))
   everyone = List.filled_by(domains.size, n => Size(n))
   for server in 0..3 {
     expect users(links, server) == everyone.filter(n => domains[n].servers.any(id => id == server))
@@ -28,16 +53,16 @@ test "a server leads back to exactly the domains that use it" (domains: List<Dom
 }
 
 test "a server that a template stands for lists only the exceptions" {
-  var domains = List.filled(1000, Domain { template: 0, servers: [1] })
+  var domains = List.filled(1000, Domain { template: 1, servers: [1] })
   domains[5].servers = [2]
   links = backlinks_of(domains)
-  expect links.entries.item(1) == [1, 0, 1, 5, 0]
+  expect links.entries.item(1) == [1, 1, 1, 5, 0]
   expect users(links, 1).size == 999
   expect users(links, 2) == [5]
 }
 
 test "being excluded from one server doesn't undo being found by another" {
-  var domains = List.filled(3, Domain { template: 0, servers: [1] })
+  var domains = List.filled(3, Domain { template: 1, servers: [1] })
   domains[0].servers = [2]
   links = backlinks_of(domains)
   var found = BitSet.new()

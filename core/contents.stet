@@ -3,6 +3,7 @@ import crc
 import ./aliases { Aliases }
 import ./corpus { Collector }
 import ./directory
+import ./listing { Listing }
 import ./server_index { ServerIndex }
 import ./version_1
 import ./wire { Reader }
@@ -15,9 +16,9 @@ const tag = "lookalike zones 2\n"
 
 pub fn Contents.new(take collected: Collector) -> Contents {
   zones = collected.finish()
-  table = ZoneTable.new(zones)
+  (table, runs) = ZoneTable.build(zones)
   drop(zones)
-  index = ServerIndex.new(table)
+  index = ServerIndex.new(Listing.of(table.domains.size, runs), table)
   aliases = Aliases.new(table, index)
   Contents { table, index, aliases }
 }

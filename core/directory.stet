@@ -121,17 +121,3 @@ pub fn Directory.find(self, key: [u8]) -> Entry? {
 
   none
 }
-
-// Visits every key and its entry, in order.
-pub fn Directory.each(self, visit: fn([u8], Entry)) {
-  var key = List<u8>(), position = 0
-  for block in 0..@blocks.count() {
-    var reader = Reader(@blocks.item(block))
-    while not reader.is_at_end() {
-      key.truncate(reader.number())
-      key.extend(reader.string())
-      visit(key, Entry { position, value: reader.string() })
-      position += 1
-    }
-  }
-}

@@ -86,7 +86,10 @@ fn Plan.split(edit self, zones: Corpus, tokens: Vocabulary, rent: Int) {
   var samples = List.filled(@templates.size, List<Records>())
   for n in 0..count {
     zone = n * zones.zone_count() / count
-    samples[@choices[zones.shape_ids[zone]] else continue].push(zones.records(zone))
+    number = @choices[zones.shape_ids[zone]] else continue
+    if @templates[number].may_suit(zones.records(zone)) {
+      samples[number].push(zones.records(zone))
+    }
   }
 
   splits = parallel.filled_by(samples.size, number => {
@@ -155,12 +158,9 @@ fn Search.saving(
 ) -> Int {
   var total = 0
   for records in sample {
-    outright = rows.outright_size(records, @tokens)
-
-    // Each blank takes a byte, so there's no need to fit a small zone to a huge template.
-    if template.blank_count >= outright { continue }
+    if not template.may_suit(records) { continue }
     writer.write_templated(records, number, template, @tokens)
-    total += max(outright - writer.row.size, 0)
+    total += max(rows.outright_size(records, @tokens) - writer.row.size, 0)
   }
 
   total

@@ -14,6 +14,16 @@ const top_half: u64 = 0xffff_ffff_0000_0000
 
 pub fn Interner.new() -> Interner { Interner {} }
 
+// The strings have to be distinct.
+pub fn Interner.of(take strings: Packed) -> Interner {
+  var slots = List.filled(2 * strings.count() + 2, u64(0))
+  for id in 0..strings.count() {
+    place((hash.of(strings.item(id)) & top_half) | u64(Id(id + 1)), edit slots)
+  }
+
+  Interner { strings, slots }
+}
+
 pub inline fn Interner.count(self) -> Size { @strings.count() }
 
 pub inline fn Interner.string(self, id: Int) -> [u8] { @strings.item(id) }
@@ -70,11 +80,14 @@ pub inline fn Interner.intern(edit self, string: [u8], key: u64) -> Id {
 fn Interner.grow(edit self) {
   var slots = List.filled(2 * @slots.size, u64(0))
   for slot in @slots {
-    if slot == 0 { continue }
-    var at = home(slots, slot)
-    while slots[at] != 0 { at = after(slots, at) }
-    slots[at] = slot
+    if slot != 0 { place(slot, edit slots) }
   }
 
   @slots = slots
+}
+
+inline fn place(slot: u64, edit slots: [u64]) {
+  var at = home(slots, slot)
+  while slots[at] != 0 { at = after(slots, at) }
+  slots[at] = slot
 }

@@ -1,31 +1,43 @@
 // A rising list of numbers, stored as the gaps between them. A dense one takes a byte an item.
 import ./wire { Reader, put_number }
 
-pub fn encode(numbers: [Size]) -> List<u8> {
-  var out = List<u8>(), next = 0
-  for number in numbers {
-    put_number(edit out, number - next)
-    next = number + 1
-  }
+pub type Postings { pub readonly bytes: List<u8> = [], next: Size = 0 }
 
-  out
+pub fn Postings.new() -> Postings { Postings {} }
+
+// Adding the last number again does nothing.
+pub inline fn Postings.add(edit self, number: Size) {
+  if number + 1 == @next { return }
+  put_number(edit @bytes, number - @next)
+  @next = number + 1
 }
 
-pub fn decode(bytes: [u8]) -> List<Size> {
-  var numbers = List<Size>(), reader = Reader(bytes), next = 0
-  numbers.reserve(bytes.size)
+pub fn encode(numbers: [Size]) -> List<u8> {
+  var list = Postings.new()
+  for number in numbers { list.add(number) }
+  take list.bytes
+}
+
+pub inline fn decode_into(take reader: Reader, edit numbers: List<Size>) {
+  var next = 0
+  numbers.reserve(reader.rest().size)
   while not reader.is_at_end() {
     next += reader.number() + 1
     numbers.push(next - 1)
   }
+}
 
+pub fn decode(bytes: [u8]) -> List<Size> {
+  var numbers = List<Size>()
+  decode_into(Reader(bytes), edit numbers)
   numbers
 }
 
 test "a list reads back the same" (any_numbers: List<u32>) {
   var numbers = any_numbers.map(number => Size(number)).sorted()
+  encoded = encode(numbers)
   numbers.dedup()
-  expect decode(encode(numbers)) == numbers
+  expect decode(encoded) == numbers
 }
 
 expect encode([0, 1, 2, 130]) == [0, 0, 0, 127]

@@ -13,7 +13,7 @@
 // line has four bytes for its head's number, and four that are 2n for value n or 2n + 1 for blank
 // n.
 import ./corpus { Corpus, Records }
-import ./dictionary { Tokens }
+import ./dictionary { Token, Tokens }
 import ./owners
 import ./record { Head }
 import ./template { Difference, Template }
@@ -91,7 +91,7 @@ pub fn Writer.write(
   // A template is applied only when it takes less room than storing the records outright.
   tested claim @row == outright(records, tokens) or @row.size < outright(records, tokens).size
 
-  if choice is some(number) {
+  if choice is some(number) and templates[number].may_suit(records) {
     @write_templated(records, number, templates[number], tokens)
     saving = outright_size(records, tokens) - @row.size
 
@@ -140,6 +140,18 @@ pub inline fn Writer.write_templated(
 pub inline fn template_of(take row: Reader) -> Size? {
   code = row.number()
   if code == 0 { none } else { (code - 1) / 2 }
+}
+
+// Whether a templated row leaves out, repeats or moves any of its template's lines.
+pub inline fn has_jumps(take row: Reader) -> Bool {
+  if row.number() % 2 == 1 { return false }
+  var edits = Reader(row.string())
+  while not edits.is_at_end() {
+    if edits.number() % 2 == 0 { return true }
+    for _ in 0..2 { _ = Token.read(edit edits) }
+  }
+
+  false
 }
 
 // Appends a templated row, with another number for its template.

@@ -1,73 +1,92 @@
 // Finds the domains that use a server.
 //
 // Nearly every domain has hosts of its own, such as mail.example.com, and listing those would take
-// more room than all the rows. So a domain's use of a host that it answers for isn't listed, and is
-// read from that one domain's row instead.
+// more room than all the rows. So a domain's use of a host that it answers for needn't be listed,
+// and is read from that one domain's row instead. Only an indexed zone lists them all.
 import bitset { BitSet }
-import ./backlinks { ServerId, Uses }
-import ./directory { Directory }
-import ./names
+import parallel
+import ./backlinks { ServerId }
+import ./hash
+import ./interner { Interner }
+import ./listing { Listing }
 import ./packed { Packed }
 import ./record { View }
 import ./servers
+import ./uses
 import ./wire { Reader }
-import ./zone_table { Zone, ZoneTable }
+import ./zone_table { ZoneTable }
 
-// `entries` maps a server's canonical spelling to its entry. See backlinks.stet.
-pub data ServerIndex { entries: Directory, members: Packed }
+// The domains are cut into at most this many ranges, whose lists are made side by side.
+const most_ranges = 8
 
-pub fn ServerIndex.new(table: ZoneTable) -> ServerIndex {
-  var ids = Map<Text, ServerId>(), uses = Uses.new()
-  table.each_zone(zone => {
-    var used = List<ServerId>()
-    each_server(table, zone, server => {
-      is_own = names.is_within(server, zone.domain)
-        and (not zone.is_parent or table.closest(server)?.domain == zone.domain)
-      if not is_own { used.push(ids.get_or_insert(server, ServerId(ids.size))) }
-    })
+// `servers` has each one's canonical spelling, and `entries` its entry. See backlinks.stet.
+pub data ServerIndex { servers: Interner, entries: Packed, members: Packed }
 
-    uses.add(zone.template(), used)
+// One range's part of a server's entry.
+data Section { server: ServerId, range: u32, own_id: ServerId }
+
+pub fn ServerIndex.new(listed: Listing, table: ZoneTable) -> ServerIndex {
+  runs = listed.runs.size
+  count = min(runs, most_ranges)
+  ranges = parallel.filled_by(count, range => {
+    first_list = range * table.shared.definitions.count()
+    uses.in_runs(listed, range * runs / count, (range + 1) * runs / count, first_list, table)
   })
 
-  links = uses.invert(table.shared.definitions.count(), ids.size)
-  var entries = directory.Writer.new()
-  for server in ids.entry_list().sorted_by(server => server.key[..]) {
-    entries.add(server.key, links.entries.item(server.value))
+  var ids = Interner.new(), sections = List<Section>(), members = Packed.new()
+  for range, found in ranges {
+    for list in found.links.members { members.push(list.bytes) }
+    for own_id in 0..found.servers.count() {
+      name = found.servers.string(own_id)
+      server = ids.intern(name, hash.of(name))
+      sections.push(Section { server, range: u32(range), own_id: ServerId(own_id) })
+    }
   }
 
-  ServerIndex { entries: entries.finish(), members: links.members }
+  sections.sort_by_int(section => section.server)
+  var entries = Packed.new(), entry = List<u8>()
+  for index, section in sections {
+    ranges[section.range].links.put_section(section.own_id, edit entry)
+    if sections.get(index + 1)?.server != section.server {
+      entries.push(entry)
+      entry.clear()
+    }
+  }
+
+  ServerIndex { servers: ids, entries, members }
 }
 
 pub fn ServerIndex.save(self, edit out: List<u8>) {
+  @servers.strings.save(edit out)
   @entries.save(edit out)
   @members.save(edit out)
 }
 
 pub fn ServerIndex.load(edit reader: Reader) -> ServerIndex {
-  entries = Directory.load(edit reader)
-  ServerIndex { entries, members: Packed.load(edit reader) }
-}
-
-fn each_server(table: ZoneTable, zone: Zone, visit: fn(Str)) {
-  for record in table.records(zone) { servers.each_in(View.of(record), zone.domain, visit) }
+  ids = Interner.of(Packed.load(edit reader))
+  entries = Packed.load(edit reader)
+  ServerIndex { servers: ids, entries, members: Packed.load(edit reader) }
 }
 
 // The positions of the domains that have a record which points at a canonical server.
 pub fn ServerIndex.users(self, server: Str, table: ZoneTable) -> BitSet {
   var found = BitSet.new()
   @add_listed_users(server, edit found)
-  if table.closest(server) is some(owner) {
-    each_server(table, owner, used => if used == server {
-      found.add(table.domains.position_of(owner.domain))
-    })
+  if table.closest(server) is some(owner) and table.name_index(owner) is none {
+    var is_used = false
+    for record in table.records(owner) {
+      servers.each_in(View.of(record), owner.domain, used => if used == server { is_used = true })
+    }
+
+    if is_used { found.add(table.domains.position_of(owner.domain)) }
   }
 
   found
 }
 
-// Leaves out the domain that answers for the server.
+// May leave out the domain that answers for the server.
 pub fn ServerIndex.add_listed_users(self, server: Str, edit found: BitSet) {
-  if @entries.find(server) is some(entry) {
-    backlinks.add_users(Reader(entry.value), @members, edit found)
+  if @servers.find(server, hash.of(server)) is some(id) {
+    backlinks.add_users(Reader(@entries.item(id)), @members, edit found)
   }
 }

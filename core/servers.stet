@@ -1,6 +1,7 @@
 // Which servers a record points at. A server is an IP address or a host name.
 import addr
 import ./names
+import ./pattern
 import ./record { View }
 
 // Where a kind of record has its servers.
@@ -42,14 +43,46 @@ fn address_in(word: Str) -> Text? { "{(try addr.parse(word.trim_suffix("."))).un
 
 // Visits the canonical spelling of each server in a record of the domain, maybe more than once.
 pub fn each_in(record: View, domain: Str, visit: fn(Str)) {
-  value = record.value
-  match role_of(record.kind) else return {
+  each_in_value(role_of(record.kind) else return, record.value, domain, visit)
+}
+
+pub fn each_in_value(role: Role, value: Str, domain: Str, visit: fn(Str)) {
+  match role {
     :address => if value.words().first() is some(word) { visit(canonical(word)) }
     :first_word => each_reading(value.words().first(), domain, visit)
     :alias | :last_word => each_reading(value.words().last(), domain, visit)
     :service => each_in_service(value, domain, visit)
     :sender_policy => each_in_policy(value, visit)
   }
+}
+
+const ordinary_bytes = ascii_set("abcdefghijklmnopqrstuvwxyz0123456789-_.")
+
+// Whether a canonical domain is only ever read as a part of a host's name. It then has nothing that
+// separates words, and with a dot and a final letter, it can't be a part of a keyword or an
+// address.
+pub inline fn is_ordinary(domain: Str) -> Bool {
+  domain.bytes.skip(0, ordinary_bytes) == domain.size
+    and domain.has('.')
+    and domain[domain.size - 1].is_letter()
+}
+
+// This is read like an ordinary domain, but its first byte shows where it's ended up.
+const stand_in = "\u{1}.z"
+
+// The servers that a value's pattern points at for every ordinary domain, leaving out some that are
+// within the domain. The result is none if there could be others, which depend on the domain.
+pub fn in_pattern(role: Role, value: [u8]) -> List<Text>? {
+  // Text is only read as a policy if it starts with a "v", as a domain may.
+  may_start_policy = role is :sender_policy and value.trim_chars(padding).first() == pattern.mark
+  if may_start_policy or value.has(stand_in[0]) { return none }
+
+  var found = List<Text>()
+  each_in_value(role, pattern.expand(value, stand_in), stand_in, server => {
+    if not names.is_within(server, stand_in) { found.push(server) }
+  })
+
+  if found.any(server => server.has(stand_in[0])) { none } else { found }
 }
 
 // A host such as "ns.host.net" is relative by a zone file's rules, but complete in many exports.

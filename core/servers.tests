@@ -1,3 +1,4 @@
+import ./pattern
 import ./record { View }
 
 // The servers in a record of a.com, with a space between them.
@@ -50,4 +51,24 @@ test "other text, a null host and an empty value name nothing" {
   expect named("CAA", `0 issue "x.net"`) == ""
   expect named("MX", "0 .") == ""
   expect named(each("A", "NS", "SOA", "HTTPS", "TXT"), each("", " ")) == ""
+}
+
+// The servers in a value's pattern, where DOMAIN is the mark.
+fn named_for_all(role: Role, value: Str) -> Text? {
+  in_pattern(role, value.bytes.replace("DOMAIN", [pattern.mark])).map(found => found.join(" "))
+}
+
+test "a pattern's servers are known, unless they depend on the domain" {
+  expect named_for_all(:first_word, "ns.host.net. admin.DOMAIN. 1") == "ns.host.net"
+  expect named_for_all(:last_word, "10 mx.host.net") == "mx.host.net"
+  expect named_for_all(:alias, each("@", "mail", "mail.DOMAIN", "DOMAIN.")) == ""
+  expect named_for_all(:alias, each("DOMAIN.cdn.net.", "myDOMAIN.", "\u{1}.z.")) is none
+  expect named_for_all(:sender_policy, `DOMAIN "v=spf1 ip4:192.0.2.1"`) is none
+}
+
+test is_ordinary {
+  "my_shop-1.co.uk" => true
+  "com"             => false
+  "2.1"             => false
+  "a b.org"         => false
 }

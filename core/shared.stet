@@ -24,8 +24,20 @@ pub fn Shared.load(edit reader: Reader) -> Shared {
 
 pub inline fn Shared.head(self, token: Token) -> Head { Head.read(Reader(@heads.string(token))) }
 
+pub inline fn Shared.pattern(self, value: Token) -> [u8] { @values.string(value) }
+
 pub inline fn Shared.value(self, token: Token, domain: Str) -> Text {
   pattern.expand(@values.string(token), domain)
+}
+
+// The number of each of a template's heads, and of its value unless that's a blank.
+pub fn Shared.lines(self, template: Size) -> List<(Size, Size?)> {
+  var definition = Reader(@definitions.item(template))
+  List.filled_by(definition.string().size, _ => {
+    line = definition.next_bytes(line_size)
+    slot = Size(line.load_le32(4))
+    (Size(line.load_le32(0)), if slot % 2 == 0 { some(Size(slot / 2)) } else { none })
+  })
 }
 
 // All of a row's records, in the order that they were supplied.
@@ -33,7 +45,7 @@ pub fn Shared.records(self, row: Reader, domain: Str) -> List<Record> {
   var records = List<Record>()
   @walk(
     row,
-    _ => true,
+    (_, _) => true,
     (head_token, value) => {
       head = @head(head_token)
       records.push(head.record(pattern.expand(head.name, domain), @value(value, domain)))
@@ -49,7 +61,7 @@ pub fn Shared.records_of(self, name: Str, row: Reader, domain: Str) -> List<Reco
   var records = List<Record>()
   @walk(
     row,
-    tag => wanted.may_have(tag),
+    (_, tag) => wanted.may_have(tag),
     (head, value) => @add_if_wanted(head, value, wanted, edit records),
   )
   records
@@ -71,8 +83,13 @@ pub inline fn Shared.add_if_wanted(
 }
 
 // Visits the head and value of each of a row's records, in order, but skips the template's lines
-// whose tags aren't wanted.
-pub inline fn Shared.walk(self, take row: Reader, wants: fn(u8) -> Bool, visit: fn(Token, Token)) {
+// whose numbers and tags aren't wanted.
+pub inline fn Shared.walk(
+  self,
+  take row: Reader,
+  wants: fn(Size, u8) -> Bool,
+  visit: fn(Token, Token),
+) {
   code = row.number()
   var tags: [u8] = [], lines: [u8] = [], edits = Reader([])
   if code > 0 {
@@ -88,7 +105,7 @@ pub inline fn Shared.walk(self, take row: Reader, wants: fn(u8) -> Bool, visit: 
     is_last = edits.is_at_end()
     action = if is_last { 2 * (tags.size - next) } else { edits.number() }
     for line in next..next + action / 2 {
-      if not wants(tags[line]) { continue }
+      if not wants(line, tags[line]) { continue }
       slot = Size(lines.load_le32(line * line_size + 4))
       while slot % 2 == 1 and blanks.size <= slot / 2 { blanks.push(Token.read(edit row)) }
       value = if slot % 2 == 1 { blanks[slot / 2] } else { Token.of_number(slot / 2) }

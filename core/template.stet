@@ -21,6 +21,12 @@ pub data Edit { kept: Size, change: Change }
 // value.
 pub data Difference { values: List<Id?> = [], edits: List<Edit> = [] }
 
+// Whether a template is short enough to be worth trying. Using one takes time for each of its
+// lines, even those that are left out.
+pub inline fn Template.may_suit(self, records: Records) -> Bool {
+  @lines.size <= 2 * records.values.size + 16
+}
+
 // How many lines a record is tried against, so that fitting a huge zone takes linear time.
 const search_width = 64
 

@@ -21,7 +21,8 @@ pub data Zone { domain: Str, is_parent: Bool, row: [u8] }
 
 pub fn Zone.template(self) -> Size? { rows.template_of(Reader(@row)) }
 
-pub fn ZoneTable.new(zones: Corpus) -> ZoneTable {
+// Also returns the runs of the table's listing.
+pub fn ZoneTable.build(zones: Corpus) -> (ZoneTable, List<List<u8>>) {
   (written, shared) = packing.pack(zones)
   order = name_order.sorted(zones.domains)
   runs = listing.write(
@@ -40,7 +41,8 @@ pub fn ZoneTable.new(zones: Corpus) -> ZoneTable {
     }
   }
 
-  ZoneTable.of(Listing.of(order.size, runs), zones.depths, shared, large)
+  table = ZoneTable.of(Listing.of(order.size, runs), zones.depths, shared, large)
+  (table, runs)
 }
 
 // `large_domains` has the names of the zones to index.
@@ -93,16 +95,6 @@ pub fn ZoneTable.closest(self, name: Str) -> Zone? {
     }
 
     rest = rest[..dot else return found]
-  }
-}
-
-pub fn ZoneTable.each_zone(self, visit: fn(Zone)) {
-  runs = @domains.runs()
-  listed = Listing.of(@domains.size, runs)
-  for run in 0..runs.size {
-    listed.each_in(run, (_, entry) => {
-      visit(Zone { domain: text(entry.domain), is_parent: entry.is_parent, row: entry.row })
-    })
   }
 }
 

@@ -59,6 +59,16 @@ fn main() {
     records
   })
 
+  _ = timed("many small zones that are each a piece of some huge, identical ones", size / 4, n => {
+    hosts = if n < 8 {
+      List.filled_by(size / 4, k => k)
+    } else {
+      List.filled_by(8, k => (n + k) % 999)
+    }
+
+    hosts.map(k => record("h{k}", "A", address(k)))
+  })
+
   chain = timed("one long chain of aliases", size, n => {
     [if n == 0 { record("@", "A", address(1)) } else { record("@", "ALIAS", "d{n - 1}.com.") }]
   })
