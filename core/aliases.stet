@@ -3,51 +3,128 @@
 //
 // Only the names that some other domain depends on are kept, and there are few of those.
 import bitset { BitSet }
-import ./directory { Directory }
+import parallel
+import ./backlinks { ServerId }
 import ./names
-import ./record { View }
+import ./packed { Packed }
+import ./postings { Postings }
+import ./record { Record, View }
 import ./server_index { ServerIndex }
 import ./servers
-import ./wire { Reader, put_string, text }
+import ./wire { Reader, text }
 import ./zone_table { Zone, ZoneTable }
 
-// Maps a server to the names that resolve to it in one step, as a string each.
-pub data Aliases { by_target: Directory }
+// How many hosts are resolved by one pass of a parallel loop.
+const batch_size = 1024
 
-pub fn Aliases.new(table: ZoneTable, index: ServerIndex) -> Aliases {
-  var hosts = Set<Text>()
-  for id in 0..index.servers.count() {
-    server = text(index.servers.string(id))
-    if table.closest(server) is not none { hosts.add(server) }
-  }
+// For each of an index's servers, this lists those that resolve to it in one step.
+pub data Aliases { by_target: Packed }
 
-  var trees = Map<Text, Tree>(), by_target = Map<Text, List<u8>>(), done = 0
-  while done < hosts.size {
-    host = copy hosts.key_at(done)
-    done += 1
-    zone = table.closest(host) else continue
-    for target in trees.get_or_insert_by(zone.domain, () => Tree(table, zone)).resolve(host) {
-      put_string(edit by_target.get_or_insert(target, []), host)
-      hosts.add(target)
+// The index gains the servers that are only met on the way.
+pub fn Aliases.new(table: ZoneTable, edit index: ServerIndex) -> Aliases {
+  var trees = Map<Text, Tree>(), steps = List<Step>(), done = 0
+  while done < index.servers.count() {
+    first = done
+    done = index.servers.count()
+    batches = parallel.filled_by((done - first).ceil_div(batch_size), number => {
+      start = first + number * batch_size
+      resolve_quickly(start, min(start + batch_size, done), table, index)
+    })
+
+    for batch in batches {
+      for at, host in batch.hosts {
+        steps.push(Step { host, target: index.id_of(text(batch.targets.item(at))) })
+      }
+
+      for host in batch.unresolved {
+        name = copy text(index.servers.string(host))
+        zone = table.closest(name) else panic("an unresolved host is in a zone")
+        for target in trees.get_or_insert_by(zone.domain, () => Tree(table, zone)).resolve(name) {
+          steps.push(Step { host, target: index.id_of(target) })
+        }
+      }
     }
   }
 
-  var writer = directory.Writer.new()
-  for one in by_target.entry_list().sorted_by(one => one.key[..]) { writer.add(one.key, one.value) }
-  Aliases { by_target: writer.finish() }
+  Aliases { by_target: lists_of(steps, index.servers.count()) }
+}
+
+data Step { host: ServerId, target: ServerId }
+
+fn lists_of(take steps: List<Step>, server_count: Size) -> Packed {
+  steps.sort_by_int(step => step.host)
+  steps.sort_by_int(step => step.target)
+  var lists = Packed.new(), at = 0
+  for target in 0..server_count {
+    var hosts = Postings.new()
+    while steps.get(at) is some(step) and step.target == target {
+      hosts.add(step.host)
+      at += 1
+    }
+
+    lists.push(hosts.bytes)
+  }
+
+  lists
+}
+
+// Each of `hosts` resolves to the target beside it. The unresolved ones need their zone's Tree.
+type Batch {
+  hosts: List<ServerId> = [],
+  targets: Packed = Packed.new(),
+  unresolved: List<ServerId> = [],
+}
+
+// An indexed zone can answer for a host by itself, unless a wildcard may come into it.
+fn resolve_quickly(start: Int, end: Int, table: ZoneTable, index: ServerIndex) -> Batch {
+  var batch = Batch {}
+  for id in start..end {
+    host = text(index.servers.string(id))
+    zone = table.closest(host) else continue
+    is_indexed = table.name_index(zone) is not none
+    records = if is_indexed { table.records_of(host, zone) } else { List<Record>() }
+    if not is_indexed or (records.is_empty() and has_wildcard_above(host, zone, table)) {
+      batch.unresolved.push(ServerId(id))
+    }
+
+    for record in records {
+      each_target(record, zone.domain, target => {
+        batch.hosts.push(ServerId(id))
+        batch.targets.push(target)
+      })
+    }
+  }
+
+  batch
+}
+
+fn has_wildcard_above(host: Str, zone: Zone, table: ZoneTable) -> Bool {
+  var name = host
+  while name.size > zone.domain.size {
+    name = names.parent(name) else panic("the domain is above each of its names")
+    if not table.records_of("*.{name}", zone).is_empty() { return true }
+  }
+
+  false
+}
+
+// Visits what a record makes its name resolve to.
+fn each_target(record: Record, domain: Str, visit: fn(Str)) {
+  if servers.role_of(record.kind) is some(:address | :alias) {
+    servers.each_in(View.of(record), domain, visit)
+  }
 }
 
 // The positions of the domains that use a canonical server, or a name that leads to it.
 pub fn Aliases.affected(self, server: Str, table: ZoneTable, index: ServerIndex) -> BitSet {
-  var found = index.users(server, table), reached = Set<Str>(), done = 0
-  reached.add(server)
+  var found = index.users(server, table), reached = Set<Size>(), done = 0
+  reached.add(index.find(server) else return found)
   while done < reached.size {
-    entry = @by_target.find(reached.key_at(done))
+    hosts = postings.decode(@by_target.item(reached.key_at(done)))
     done += 1
-    var hosts = Reader(entry?.value else continue)
-    while not hosts.is_at_end() {
-      // The domain that answers for this host points at the last one, so it's been found already.
-      host = text(hosts.string())
+
+    // The domain that answers for each host points at the last one, so it's been found already.
+    for host in hosts {
       if reached.add(host) { index.add_listed_users(host, edit found) }
     }
   }
@@ -71,9 +148,7 @@ fn Tree.new(table: ZoneTable, zone: Zone) -> Tree {
       name = names.parent(name) else panic("the domain is above each of its names")
     }
 
-    if servers.role_of(record.kind) is some(:address | :alias) {
-      servers.each_in(View.of(record), zone.domain, target => targets[owner].push(target))
-    }
+    each_target(record, zone.domain, target => targets[owner].push(target))
   }
 
   Tree { targets }

@@ -2,8 +2,8 @@
 import crc
 import ./aliases { Aliases }
 import ./corpus { Collector }
-import ./directory
 import ./listing { Listing }
+import ./packed { Packed }
 import ./server_index { ServerIndex }
 import ./version_1
 import ./wire { Reader }
@@ -18,8 +18,8 @@ pub fn Contents.new(take collected: Collector) -> Contents {
   zones = collected.finish()
   (table, runs) = ZoneTable.build(zones)
   drop(zones)
-  index = ServerIndex.new(Listing.of(table.domains.size, runs), table)
-  aliases = Aliases.new(table, index)
+  var index = ServerIndex.new(Listing.of(table.domains.size, runs), table)
+  aliases = Aliases.new(table, edit index)
   Contents { table, index, aliases }
 }
 
@@ -41,7 +41,7 @@ pub fn load(saved: [u8]) -> Contents? {
   var reader = Reader(try checked.strip_prefix(tag))
   table = ZoneTable.load(edit reader)
   index = ServerIndex.load(edit reader)
-  Contents { table, index, aliases: Aliases { by_target: directory.Directory.load(edit reader) } }
+  Contents { table, index, aliases: Aliases { by_target: Packed.load(edit reader) } }
 }
 
 fn rebuilt(old_store: Reader) -> Contents? {

@@ -71,7 +71,7 @@ pub fn ServerIndex.load(edit reader: Reader) -> ServerIndex {
 // The positions of the domains that have a record which points at a canonical server.
 pub fn ServerIndex.users(self, server: Str, table: ZoneTable) -> BitSet {
   var found = BitSet.new()
-  @add_listed_users(server, edit found)
+  if @find(server) is some(id) { @add_listed_users(id, edit found) }
   if table.closest(server) is some(owner) and table.name_index(owner) is none {
     var is_used = false
     for record in table.records(owner) {
@@ -85,8 +85,15 @@ pub fn ServerIndex.users(self, server: Str, table: ZoneTable) -> BitSet {
 }
 
 // May leave out the domain that answers for the server.
-pub fn ServerIndex.add_listed_users(self, server: Str, edit found: BitSet) {
-  if @servers.find(server, hash.of(server)) is some(id) {
-    backlinks.add_users(Reader(@entries.item(id)), @members, edit found)
-  }
+pub inline fn ServerIndex.add_listed_users(self, server: Size, edit found: BitSet) {
+  backlinks.add_users(Reader(@entries.item(server)), @members, edit found)
+}
+
+pub fn ServerIndex.find(self, server: Str) -> ServerId? { @servers.find(server, hash.of(server)) }
+
+// A new server has no listed users.
+pub fn ServerIndex.id_of(edit self, server: Str) -> ServerId {
+  id = @servers.intern(server, hash.of(server))
+  if id == @entries.count() { @entries.push([]) }
+  id
 }

@@ -13,16 +13,21 @@ test "those affected are those whose records resolve to the server" (seed: u64, 
   }
 }
 
+// With enough spare hosts, host.net is indexed.
 fn sample() -> Store {
+  spare = List.filled_by(each(0, 200), n => "spare{n} A 198.51.100.1")
   store_of([
-    zone("host.net", [
-      "ns1 A 192.0.2.53",
-      "web CNAME box7",
-      "box7 A 192.0.2.7",
-      "*.sites A 192.0.2.80",
-      "key.moved.sites TXT hello",
-      "loop CNAME loop.a.com.",
-    ]),
+    zone(
+      "host.net",
+      spare + [
+        "ns1 A 192.0.2.53",
+        "web CNAME box7",
+        "box7 A 192.0.2.7",
+        "*.sites A 192.0.2.80",
+        "key.moved.sites TXT hello",
+        "loop CNAME loop.a.com.",
+      ],
+    ),
     zone("a.com", ["@ NS ns1.host.net.", "www CNAME web.host.net.", "loop CNAME loop.host.net."]),
     zone("b.com", ["www CNAME www.a.com."]),
     zone("c.com", ["www CNAME c.sites.host.net."]),
