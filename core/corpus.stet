@@ -5,11 +5,11 @@
 import bitset { BitSet }
 import parallel
 import ./hash
+import ./intake { Known, Tray }
 import ./interner { Id, Interner }
 import ./names
 import ./packed { Packed }
-import ./pattern
-import ./record { Record, put_head }
+import ./record { Record }
 import ./wire
 
 // A zone's number is the order in which it was added.
@@ -52,58 +52,84 @@ pub inline fn each_head(shape: [u8], visit: fn(Id)) {
   for index in 0..shape.size / 4 { visit(shape.load_le32(4 * index)) }
 }
 
-// A corpus that's still being added to.
+// How many trays are filled before they're worked on.
+const tray_count = 16
+
+// A corpus that's still being added to. The zones in `trays` come after those in `ends`.
 pub type Collector {
   domains: Interner = Interner.new(),
   depths: BitSet = BitSet.new(),
-  heads: Interner = Interner.new(),
-  values: Interner = Interner.new(),
-  shapes: Interner = Interner.new(),
+  known: Known = Known {},
   shape_ids: List<Id> = [],
   value_ids: List<Id> = [],
   ends: List<Size> = [],
+  trays: List<Tray> = [Tray.new()],
+  // The tray that's being filled.
+  open: Size = 0,
 }
 
 pub fn Collector.new() -> Collector { Collector {} }
 
 // Adds the zone of a canonical domain, or returns false if that already has one.
 pub fn Collector.add(edit self, domain: Str, records: [Record]) -> ignorable Bool {
-  if @domains.intern(domain, hash.of(domain)) < @ends.size { return false }
-
-  var buffer = List<u8>(), shape = List<u8>()
-  for record in records {
-    buffer.clear()
-    put_head(record, domain, edit buffer)
-    shape.put_le32(@heads.intern(buffer, hash.of(buffer)))
-    buffer.clear()
-    pattern.abstract(record.value, domain, edit buffer)
-    @value_ids.push(@values.intern(buffer, hash.of(buffer)))
+  // The records are copied while the domain's slot is fetched.
+  key = hash.of(domain)
+  @domains.prefetch(key)
+  @trays[@open].add(domain, records)
+  count = @domains.count()
+  if @domains.intern(domain, key) < count {
+    @trays[@open].remove_last()
+    return false
   }
 
   @depths.add(names.depth(domain))
-  @shape_ids.push(@shapes.intern(shape, hash.of(shape)))
-  @ends.push(@value_ids.size)
+  if @trays[@open].is_full() {
+    @open += 1
+    if @open == tray_count {
+      @empty_trays()
+    } else if @open == @trays.size {
+      @trays.push(Tray.new())
+    }
+  }
+
   true
 }
 
-pub fn Collector.finish(take self) -> Corpus {
-  parents = parents_among(@domains, @depths)
-  shapes = (take @shapes).into_strings()
-  var head_counts = List.filled(@heads.count(), Size(0))
-  for shape, count in tally(@shape_ids, shapes.count()) {
-    each_head(shapes.item(shape), head => head_counts[head] += count)
+fn Collector.empty_trays(edit self) {
+  @trays.parallel_each((_, edit tray) => tray.look_up(@known))
+  for edit tray in @trays {
+    tray.number_the_rest(edit @known)
+    var end = @value_ids.size
+    for count in tray.record_counts {
+      end += count
+      @ends.push(end)
+    }
+
+    @shape_ids.extend(tray.shape_ids)
+    @value_ids.extend(tray.value_ids)
+    tray.clear()
   }
 
-  heads = Strings { items: (take @heads).into_strings(), counts: head_counts }
-  value_items = (take @values).into_strings()
-  value_counts = tally(@value_ids, value_items.count())
+  @open = 0
+}
+
+pub fn Collector.finish(take self) -> Corpus {
+  @empty_trays()
+  parents = parents_among(@domains, @depths)
+  Known { heads, values, shapes } = take @known
+  var head_counts = List.filled(heads.count(), Size(0))
+  for shape, count in tally(@shape_ids, shapes.count()) {
+    each_head(shapes.string(shape), head => head_counts[head] += count)
+  }
+
+  value_counts = tally(@value_ids, values.count())
   Corpus {
     domains: (take @domains).into_strings(),
     depths: @depths,
     parents,
-    heads,
-    values: Strings { items: value_items, counts: value_counts },
-    shapes,
+    heads: Strings { items: heads.into_strings(), counts: head_counts },
+    values: Strings { items: values.into_strings(), counts: value_counts },
+    shapes: shapes.into_strings(),
     shape_ids: @shape_ids,
     value_ids: @value_ids,
     ends: @ends,

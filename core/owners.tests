@@ -15,13 +15,13 @@ test "a record is wanted if its full name is, and then its tag matches" (
 ) {
   domain = each("a.com", "b")
   name = joined(written)
-  var full = "", cut = List<u8>()
+  var full = "", cut = copy name.bytes
   names.complete(name, domain, edit full)
-  pattern.abstract_name(name, domain, edit cut)
+  size = pattern.abstract_name(edit cut, domain)
   for asked in [full, "{name.lower_ascii()}.{domain}", "{joined(other).lower_ascii()}.{domain}"] {
     if not names.is_within(asked, domain) { continue }
     wanted = Wanted(asked, domain)
     expect wanted.is_written_as(name) == (asked == full)
-    expect asked != full or wanted.may_have(tag(cut))
+    expect asked != full or wanted.may_have(tag(cut[..size]))
   }
 }

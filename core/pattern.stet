@@ -5,26 +5,27 @@ import ./wire
 // It stands for the domain's name. UTF-8 never has this byte, so text needs no escaping.
 pub const mark: u8 = 0xff
 
-pub inline fn abstract(text: [u8], domain: [u8], edit out: List<u8>) {
+// Turns some text into its pattern, which is no longer, and returns the pattern's size.
+pub inline fn abstract(edit text: [u8], domain: [u8]) -> Size {
   require not domain.is_empty()
 
-  var rest = text
-  while rest.find_bytes(domain) is some(at) {
-    out.extend(rest[..at])
-    out.push(mark)
-    rest = rest[at + domain.size..]
+  var size = text.find_bytes(domain) else return text.size
+  var next = size
+  while next < text.size {
+    text[size] = mark
+    next += domain.size
+    run = text[next..].find_bytes(domain) else (text.size - next)
+    text.copy_items(next, size + 1, run)
+    (size, next) = (size + 1 + run, next + run)
   }
 
-  out.extend(rest)
+  size
 }
 
 // The same for a record's name, whose first label either starts with the mark or doesn't have it.
-pub inline fn abstract_name(name: [u8], domain: [u8], edit out: List<u8>) {
-  if name.find_bytes(domain) is some(at) and (at == 0 or name[..at].has('.')) {
-    abstract(name, domain, edit out)
-  } else {
-    out.extend(name)
-  }
+pub inline fn abstract_name(edit name: [u8], domain: [u8]) -> Size {
+  is_apart = name.find_bytes(domain) is some(at) and (at == 0 or name[..at].has('.'))
+  if is_apart { abstract(edit name, domain) } else { name.size }
 }
 
 pub inline fn expand(pattern: [u8], domain: Str) -> Text {

@@ -1,14 +1,18 @@
+fn pattern_of(text: Str, domain: Str) -> List<u8> {
+  var bytes = copy text.bytes
+  size = abstract(edit bytes, domain)
+  bytes.truncate(size)
+  bytes
+}
+
 test "a pattern expands to the text that it came from" (parts: List<Text>, domain: Text) {
   if domain.is_empty() { return }
   text = parts.join(domain)
-  var pattern = List<u8>()
-  abstract(text, domain, edit pattern)
-  expect expand(pattern, domain) == text
+  expect pattern_of(text, domain) == text.bytes.replace(domain, [mark])
+  expect expand(pattern_of(text, domain), domain) == text
 }
 
 test "two domains' records have the same pattern" {
-  var first = List<u8>(), second = List<u8>()
-  abstract("a.com. admin.a.com.", "a.com", edit first)
-  abstract("bee.org. admin.bee.org.", "bee.org", edit second)
-  expect first == second
+  expect pattern_of("a.com. admin.a.com.", "a.com")
+    == pattern_of("bee.org. admin.bee.org.", "bee.org")
 }

@@ -19,10 +19,17 @@ pub inline fn View.of(record: Record) -> View {
 
 pub data Head { ttl: u32, kind: [u8], name: [u8] }
 
-pub inline fn put_head(record: Record, domain: Str, edit out: List<u8>) {
+// Writes a head that still has the name as it was supplied.
+pub inline fn put_head(record: Record, edit out: List<u8>) {
   out.put_le32(record.ttl)
   put_string(edit out, record.kind)
-  pattern.abstract_name(record.name, domain, edit out)
+  out.extend(record.name)
+}
+
+// Turns the name in such a head into its pattern, and returns the head's new size.
+pub fn abstract_head(edit head: [u8], domain: [u8]) -> Size {
+  name_start = head.size - Head.read(Reader(head)).name.size
+  name_start + pattern.abstract_name(edit head[name_start..], domain)
 }
 
 pub inline fn Head.read(take reader: Reader) -> Head {

@@ -56,3 +56,21 @@ test "a refusal says which domain, and why" {
   expect "{Refusal.bad_name("a..com")}" == `the domain "a..com" is empty or has an empty label`
   expect "{Refusal.duplicate("A.com")}" == `the domain "A.com" has already been added`
 }
+
+test "records come back when there are too many for the trays, and some are refused" {
+  set_time_limit(120s)
+  filler = "word ".repeat(5000)
+  supplied = List.filled_by(200, n => zone("d{n}.com", [
+    "@ NS ns{n % 3}.host.net.",
+    "h{n / 2}.d{n}.com. TXT {n % 70} {filler} d{n}.com",
+  ]))
+
+  var builder = Builder.new()
+  for one in supplied {
+    builder.add(one.domain, one.records)
+    expect builder.add("d0.com", one.records) fails :duplicate("d0.com")
+  }
+
+  store = builder.finish()
+  for one in supplied { expect store.records(one.domain) == one.records }
+}
