@@ -84,7 +84,7 @@ pub data Footprint { template: Size?, bytes: Size }
 pub fn Store.footprint(self, domain: Str) -> Footprint? {
   name = names.canonical(domain)
   zone = try @contents.table.find(name)
-  Footprint { template: zone.template(), bytes: zone.row.size }
+  Footprint { template: zone.template(), bytes: @contents.table.own_bytes(zone) }
 }
 
 // The whole store, for `open` to read. It's about as large as the store is in memory.

@@ -10,6 +10,7 @@ import ./interner { Id, Interner }
 import ./names
 import ./packed { Packed }
 import ./record { Record }
+import ./values { Vault }
 import ./wire
 
 // A zone's number is the order in which it was added.
@@ -113,17 +114,18 @@ fn Collector.empty_trays(edit self) {
   @open = 0
 }
 
-pub fn Collector.finish(take self) -> Corpus {
+// Also returns the vault that the corpus's long values are in.
+pub fn Collector.finish(take self) -> (Corpus, Vault) {
   @empty_trays()
   parents = parents_among(@domains, @depths)
-  Known { heads, values, shapes } = take @known
+  Known { heads, values, shapes, long } = take @known
   var head_counts = List.filled(heads.count(), Size(0))
   for shape, count in tally(@shape_ids, shapes.count()) {
     each_head(shapes.string(shape), head => head_counts[head] += count)
   }
 
   value_counts = tally(@value_ids, values.count())
-  Corpus {
+  zones = Corpus {
     domains: (take @domains).into_strings(),
     depths: @depths,
     parents,
@@ -134,6 +136,8 @@ pub fn Collector.finish(take self) -> Corpus {
     value_ids: @value_ids,
     ends: @ends,
   }
+
+  (zones, long.into_vault())
 }
 
 // How often each id below `count` occurs.

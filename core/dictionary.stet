@@ -6,6 +6,7 @@
 import ./corpus { Strings }
 import ./interner { Id }
 import ./packed { Packed }
+import ./values
 import ./wire { Reader, number_size, put_number }
 
 pub const empty_token: u8 = 1
@@ -18,8 +19,13 @@ pub type Tokens { by_id: Packed }
 // Every head that's repeated is numbered, so that it can be a template's.
 pub fn of_heads(heads: Strings) -> (Dictionary, Tokens) { choose(heads, (_, _) => true) }
 
-pub fn of_values(values: Strings) -> (Dictionary, Tokens) {
-  choose(values, (string, saving) => saving > string.size + packed.bytes_per_item)
+// A repeated value that's in the vault is numbered too, so those in a row are that domain's alone.
+pub fn of_values(supplied: Strings) -> (Dictionary, Tokens) {
+  choose(
+    supplied,
+    (string, saving) => saving > string.size + packed.bytes_per_item
+      or values.place_in_vault(string) is not none,
+  )
 }
 
 // Numbers the repeated strings that are worth it, with the commonest first since they get the

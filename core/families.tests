@@ -15,7 +15,7 @@ fn corpus_of(supplied: Supplied) -> Corpus {
     }))
   }
 
-  zones.finish()
+  zones.finish().0
 }
 
 // The values of the largest family's template, with each blank as "?" and its number.

@@ -7,9 +7,13 @@ import ./hash
 import ./interner { Id, Interner }
 import ./pattern
 import ./record { Record, put_head }
+import ./values { Deposits, long_size }
 
 // A tray is full once it has this many bytes.
 const tray_size = 128 * 1024
+
+// How many of a tray's long values are learned from.
+const lesson_count = 2
 
 // How many strings are asked for from memory before the first of them is needed.
 const block_size = 64
@@ -19,6 +23,7 @@ pub data Known {
   heads: Interner = Interner.new(),
   values: Interner = Interner.new(),
   shapes: Interner = Interner.new(),
+  long: Deposits = Deposits {},
 }
 
 // A string that's being looked for. `index` is its record's position in the tray, or its zone's.
@@ -36,6 +41,10 @@ pub type Tray {
   new_heads: List<Query> = [],
   new_values: List<Query> = [],
   new_shapes: List<Query> = [],
+  // The long values, squeezed, and the place in `bytes` of the first few as they were.
+  squeezed: List<u8> = [],
+  new_long: List<Query> = [],
+  lessons: List<(Size, Size)> = [],
 }
 
 pub fn Tray.new() -> Tray { Tray {} }
@@ -67,7 +76,7 @@ pub fn Tray.look_up(edit self, known: Known) {
   @value_ids.grow_to(record_count, 0)
   @shape_ids.grow_to(@record_counts.size, 0)
 
-  var values = List<Query>(), shapes = List<Query>(), domain = List<u8>()
+  var values = List<Query>(), long = List<Query>(), shapes = List<Query>(), domain = List<u8>()
   var item = 0, index = 0, start = 0
   for zone, count in @record_counts {
     domain.clear()
@@ -98,15 +107,30 @@ pub fn Tray.look_up(edit self, known: Known) {
         @new_heads.push(head)
       }
 
-      values.push(query(index, @bytes, value_start, end, known.values))
+      if end - value_start < long_size {
+        values.push(query(index, @bytes, value_start, end, known.values))
+      } else {
+        if @lessons.size < lesson_count { @lessons.push((value_start, end)) }
+        offset = @squeezed.size
+        known.long.squeezer.put(@bytes[value_start..end], edit @squeezed)
+        long.push(query(index, @squeezed, offset, @squeezed.size, known.long.squeezed))
+      }
+
       (item, index, start) = (item + 2, index + 1, value_end)
     }
 
     shape = query(zone, @shapes, 4 * (index - count), 4 * index, known.shapes)
     if @new_heads.size == new_head_count { shapes.push(shape) } else { @new_shapes.push(shape) }
     if values.size >= block_size or zone + 1 == @record_counts.size {
-      answer(edit values, @bytes, known.values, edit @value_ids, edit @new_values)
-      answer(edit shapes, @shapes, known.shapes, edit @shape_ids, edit @new_shapes)
+      answer(edit values, @bytes, known.values, edit @new_values, (at, id) => @value_ids[at] = id)
+      answer(edit shapes, @shapes, known.shapes, edit @new_shapes, (at, id) => @shape_ids[at] = id)
+      answer(
+        edit long,
+        @squeezed,
+        known.long.squeezed,
+        edit @new_long,
+        (at, id) => @value_ids[at] = known.long.value_ids[id],
+      )
     }
   }
 }
@@ -117,13 +141,14 @@ inline fn query(index: Size, bytes: [u8], start: Size, end: Size, strings: Inter
   Query { index, start, end, key }
 }
 
-// Sets the id for each query whose string is known, and moves the others to `new`.
-fn answer(
+// Gives `found` the index and the id of each query whose string is known, and moves the others to
+// `new`.
+inline fn answer(
   edit queries: List<Query>,
   bytes: [u8],
   strings: Interner,
-  edit ids: [Id],
   edit new: List<Query>,
+  found: fn(Size, Id),
 ) {
   for one in queries {
     if strings.guess(one.key) is some(id) { strings.string(id).prefetch(0) }
@@ -131,7 +156,7 @@ fn answer(
 
   for one in queries {
     if strings.find(bytes[one.start..one.end], one.key) is some(id) {
-      ids[one.index] = id
+      found(one.index, id)
     } else {
       new.push(one)
     }
@@ -149,6 +174,12 @@ pub fn Tray.number_the_rest(edit self, edit known: Known) {
     (index, id) => @shapes.store_le32(4 * index, id),
   )
   intern_each(@new_values, @bytes, edit known.values, (index, id) => @value_ids[index] = id)
+  for (start, end) in @lessons { known.long.squeezer.learn(@bytes[start..end]) }
+  for at, one in @new_long {
+    if @new_long.get(at + 8) is some(later) { known.long.squeezed.prefetch(later.key) }
+    @value_ids[one.index] =
+      known.long.add(@squeezed[one.start..one.end], one.key, edit known.values)
+  }
 
   // A shape with a new head has only just been completed.
   for edit shape in @new_shapes { shape.key = hash.of(@shapes[shape.start..shape.end]) }
@@ -177,4 +208,7 @@ pub fn Tray.clear(edit self) {
   @new_heads.clear()
   @new_values.clear()
   @new_shapes.clear()
+  @squeezed.clear()
+  @new_long.clear()
+  @lessons.clear()
 }

@@ -8,7 +8,11 @@ import ./packed { Packed }
 pub type Id = u32
 
 // A slot is 0, or else has the top half of a string's hash above one more than its id.
-pub type Interner { pub readonly strings: Packed = Packed.new(), slots: List<u64> = [0, 0] }
+pub type Interner {
+  pub readonly strings: Packed = Packed.new(),
+  slots: List<u64> = [0, 0],
+  used_slots: Size = 0,
+}
 
 const top_half: u64 = 0xffff_ffff_0000_0000
 
@@ -21,7 +25,8 @@ pub fn Interner.of(take strings: Packed) -> Interner {
     place((hash.of(strings.item(id)) & top_half) | u64(Id(id + 1)), edit slots)
   }
 
-  Interner { strings, slots }
+  used_slots = strings.count()
+  Interner { strings, slots, used_slots }
 }
 
 pub inline fn Interner.count(self) -> Size { @strings.count() }
@@ -72,7 +77,14 @@ pub inline fn Interner.intern(edit self, string: [u8], key: u64) -> Id {
   if @slots[at] != 0 { return id_in(@slots[at]) }
   @strings.push(string)
   @slots[at] = (key & top_half) | u64(Id(@count()))
-  if 4 * @count() > 3 * @slots.size { @grow() }
+  @used_slots += 1
+  if 4 * @used_slots > 3 * @slots.size { @grow() }
+  Id(@count() - 1)
+}
+
+// Numbers a string that nobody will search for.
+pub inline fn Interner.add_unsought(edit self, string: [u8]) -> Id {
+  @strings.push(string)
   Id(@count() - 1)
 }
 

@@ -10,6 +10,10 @@ pub fn Packed.new() -> Packed { Packed {} }
 
 pub inline fn Packed.count(self) -> Size { @ends.size }
 
+pub inline fn Packed.byte_count(self) -> Size { @bytes.size }
+
+pub fn Packed.into_bytes(take self) -> List<u8> { take @bytes }
+
 pub inline fn Packed.item(self, index: Int) -> [u8] {
   start = if index == 0 { 0 } else { @ends[index - 1] }
   @bytes[start..@ends[index]]

@@ -6,6 +6,7 @@ import ./discovery
 import ./packed { Packed }
 import ./rows { Vocabulary, Writer }
 import ./shared { Shared }
+import ./values { Vault }
 import ./wire { Reader }
 
 // How many zones' rows are written by one pass of a parallel loop.
@@ -19,7 +20,7 @@ pub inline fn Rows.of(self, zone: Size) -> [u8] {
 }
 
 // Each template that's kept saves its zones more room than its own definition takes.
-pub fn pack(zones: Corpus) -> (Rows, Shared) {
+pub fn pack(zones: Corpus, take vault: Vault) -> (Rows, Shared) {
   (heads, head_tokens) = dictionary.of_heads(zones.heads)
   (values, value_tokens) = dictionary.of_values(zones.values)
   tokens = Vocabulary { heads: head_tokens, values: value_tokens }
@@ -55,7 +56,7 @@ pub fn pack(zones: Corpus) -> (Rows, Shared) {
     })
   }
 
-  (Rows { batches }, Shared { heads, values, definitions })
+  (Rows { batches }, Shared { heads, values, definitions, vault })
 }
 
 // A row whose template has no new number is stored outright. `first` is the first row's zone.

@@ -32,7 +32,7 @@ pub inline fn expand(pattern: [u8], domain: Str) -> Text {
   if pattern.utf8() is some(whole) { whole } else { spliced(pattern, domain) }
 }
 
-inline fn spliced(pattern: [u8], domain: Str) -> Text {
+pub inline fn spliced(pattern: [u8], domain: Str) -> Text {
   var out = "", rest = pattern
   out.reserve(pattern.size + domain.size)
   while rest.find(mark) is some(at) {

@@ -21,11 +21,11 @@ fn corpus_of(records: [Record]) -> (Corpus, Vocabulary, Shared) {
   var collected = Collector.new()
   collected.add("model.com", List.filled_by(9, n => record_of(n % 3, n % 3)))
   collected.add("a.com", records)
-  zones = collected.finish()
+  (zones, vault) = collected.finish()
   (heads, head_tokens) = dictionary.of_heads(zones.heads)
   (values, value_tokens) = dictionary.of_values(zones.values)
   tokens = Vocabulary { heads: head_tokens, values: value_tokens }
-  (zones, tokens, Shared { heads, values, definitions: Packed.new() })
+  (zones, tokens, Shared { heads, values, definitions: Packed.new(), vault })
 }
 
 fn template_with(lines: [(Digit, Mark)], blank_count: Size) -> Template {

@@ -5,29 +5,34 @@ import ./packed { Packed }
 import ./pattern
 import ./record { Head, Record }
 import ./rows { line_size }
-import ./wire { Reader }
+import ./values { Vault, place_in_vault }
+import ./wire { Reader, put_string }
 
 // A template's number is the position of its definition.
-pub data Shared { heads: Dictionary, values: Dictionary, definitions: Packed }
+pub data Shared { heads: Dictionary, values: Dictionary, definitions: Packed, vault: Vault }
 
 pub fn Shared.save(self, edit out: List<u8>) {
   @heads.strings.save(edit out)
   @values.strings.save(edit out)
   @definitions.save(edit out)
+  @vault.bases.save(edit out)
+  put_string(edit out, @vault.bytes)
 }
 
 pub fn Shared.load(edit reader: Reader) -> Shared {
   heads = Dictionary { strings: Packed.load(edit reader) }
   values = Dictionary { strings: Packed.load(edit reader) }
-  Shared { heads, values, definitions: Packed.load(edit reader) }
+  definitions = Packed.load(edit reader)
+  bases = Packed.load(edit reader)
+  Shared { heads, values, definitions, vault: Vault { bases, bytes: reader.string() } }
 }
 
 pub inline fn Shared.head(self, token: Token) -> Head { Head.read(Reader(@heads.string(token))) }
 
-pub inline fn Shared.pattern(self, value: Token) -> [u8] { @values.string(value) }
+pub fn Shared.pattern(self, value: Token) -> List<u8> { @vault.pattern(@values.string(value)) }
 
 pub inline fn Shared.value(self, token: Token, domain: Str) -> Text {
-  pattern.expand(@values.string(token), domain)
+  @vault.expand(@values.string(token), domain)
 }
 
 // The number of each of a template's heads, and of its value unless that's a blank.
@@ -38,6 +43,17 @@ pub fn Shared.lines(self, template: Size) -> List<(Size, Size?)> {
     slot = Size(line.load_le32(4))
     (Size(line.load_le32(0)), if slot % 2 == 0 { some(Size(slot / 2)) } else { none })
   })
+}
+
+// How many bytes of the vault are one row's alone.
+pub fn Shared.bytes_in_vault(self, row: Reader) -> Size {
+  var total: Size = 0
+  @walk(
+    row,
+    (_, _) => true,
+    (_, value) => if place_in_vault(value.string) is some((_, size)) { total += size },
+  )
+  total
 }
 
 // All of a row's records, in the order that they were supplied.

@@ -11,6 +11,7 @@ import ./postings
 import ./record { Record }
 import ./rows
 import ./shared { Shared }
+import ./values { Vault }
 import ./wire { Reader, put_string, text }
 
 // `depths` has how many labels each domain has, so that a search needn't try any other number.
@@ -22,8 +23,8 @@ pub data Zone { domain: Str, is_parent: Bool, row: [u8] }
 pub fn Zone.template(self) -> Size? { rows.template_of(Reader(@row)) }
 
 // Also returns the runs of the table's listing.
-pub fn ZoneTable.build(zones: Corpus) -> (ZoneTable, List<List<u8>>) {
-  (written, shared) = packing.pack(zones)
+pub fn ZoneTable.build(zones: Corpus, take vault: Vault) -> (ZoneTable, List<List<u8>>) {
+  (written, shared) = packing.pack(zones, vault)
   order = name_order.sorted(zones.domains)
   runs = listing.write(
     order.size,
@@ -96,6 +97,10 @@ pub fn ZoneTable.closest(self, name: Str) -> Zone? {
 
     rest = rest[..dot else return found]
   }
+}
+
+pub fn ZoneTable.own_bytes(self, zone: Zone) -> Size {
+  zone.row.size + @shared.bytes_in_vault(Reader(zone.row))
 }
 
 pub fn ZoneTable.records(self, zone: Zone) -> List<Record> {

@@ -55,6 +55,8 @@ const value_scraps: List<Text> = [
   " ip4:",
   " ipv4hint=",
   "É\u{1}",
+  " ".repeat(120),
+  "Key+".repeat(40),
 ]
 
 const kinds: List<Text> = ["A", "CNAME", "cname", "MX", "SOA", "TXT", "HTTPS", "CAA", ""]

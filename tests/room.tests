@@ -12,8 +12,8 @@ test "a template makes each of its rows smaller, by more in all than it takes it
 ) {
   var collected = Collector.new()
   for one in fleet(seed, size) { collected.add(one.domain, one.records) }
-  zones = collected.finish()
-  (table, _) = ZoneTable.build(zones)
+  (zones, vault) = collected.finish()
+  (table, _) = ZoneTable.build(zones, vault)
   tokens = Vocabulary {
     heads: dictionary.of_heads(zones.heads).1,
     values: dictionary.of_values(zones.values).1,

@@ -113,3 +113,15 @@ test "a large zone only takes a template that halves its row" {
   expect store.lookup(each("host7.d0.com", "host7.d1.com")) == [record("host7 A 10.0.0.7")]
   expect store.lookup("host7.d2.com") == [Record { ..record("host7 A 10.0.0.7"), ttl: 60 }]
 }
+
+test "a long value counts in its domain's footprint, unless another domain has it too" {
+  var hosted = lookalikes(100)
+  for n in 0..3 {
+    hosted[n].records.push(record("key TXT p={"Ab{n / 2}+".repeat(100)}"))
+  }
+
+  store = store_of(hosted)
+  for one in hosted[..3] { expect store.records(one.domain) == one.records }
+  expect store.footprint(each("d0.com", "d1.com")) is some(sharing) and sharing.bytes < 10
+  expect store.footprint("d2.com") is some(alone) and 300 < alone.bytes < 330
+}
