@@ -15,8 +15,8 @@ pub data Contents { table: ZoneTable, index: ServerIndex, aliases: Aliases }
 const tag = "lookalike zones 2\n"
 
 pub fn Contents.new(take collected: Collector) -> Contents {
-  (zones, vault) = collected.finish()
-  (table, runs) = ZoneTable.build(zones, vault)
+  (zones, long) = collected.finish()
+  (table, runs) = ZoneTable.build(zones, long)
   drop(zones)
   var index = ServerIndex.new(Listing.of(table.domains.size, runs), table)
   aliases = Aliases.new(table, edit index)

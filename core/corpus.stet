@@ -10,7 +10,7 @@ import ./interner { Id, Interner }
 import ./names
 import ./packed { Packed }
 import ./record { Record }
-import ./values { Vault }
+import ./values { Long }
 import ./wire
 
 // A zone's number is the order in which it was added.
@@ -114,8 +114,8 @@ fn Collector.empty_trays(edit self) {
   @open = 0
 }
 
-// Also returns the vault that the corpus's long values are in.
-pub fn Collector.finish(take self) -> (Corpus, Vault) {
+// Also returns the corpus's long values.
+pub fn Collector.finish(take self) -> (Corpus, Long) {
   @empty_trays()
   parents = parents_among(@domains, @depths)
   Known { heads, values, shapes, long } = take @known
@@ -137,7 +137,7 @@ pub fn Collector.finish(take self) -> (Corpus, Vault) {
     ends: @ends,
   }
 
-  (zones, long.into_vault())
+  (zones, long.finish())
 }
 
 // How often each id below `count` occurs.

@@ -3,9 +3,11 @@
 //
 //   2n      it's string n of the dictionary
 //   2n + 1  the string itself follows, and has n bytes
+import parallel
 import ./corpus { Strings }
 import ./interner { Id }
 import ./packed { Packed }
+import ./squeezing { Squeezer }
 import ./values
 import ./wire { Reader, number_size, put_number }
 
@@ -16,48 +18,86 @@ pub data Dictionary { strings: Packed }
 // The token for each of a corpus's heads, or each of its values.
 pub type Tokens { by_id: Packed }
 
+// How many strings' tokens are written by one pass of a parallel loop.
+const batch_size = 1 << 14
+
+// How many values the squeezer is shown.
+const lesson_count = 1024
+
 // Every head that's repeated is numbered, so that it can be a template's.
-pub fn of_heads(heads: Strings) -> (Dictionary, Tokens) { choose(heads, (_, _) => true) }
+pub fn of_heads(supplied: Strings) -> (Dictionary, Tokens) {
+  (strings, numbers) = choose(supplied, (_, _) => true)
+  tokens = write(supplied, numbers, (head, edit out) => {
+    out.clear()
+    out.extend(head)
+  })
+
+  (strings, tokens)
+}
 
 // A repeated value that's in the vault is numbered too, so those in a row are that domain's alone.
-pub fn of_values(supplied: Strings) -> (Dictionary, Tokens) {
-  choose(
-    supplied,
-    (string, saving) => saving > string.size + packed.bytes_per_item
-      or values.place_in_vault(string) is not none,
+// The values that aren't numbered are squeezed.
+pub fn of_values(supplied: Strings, edit squeezer: Squeezer) -> (Dictionary, Tokens) {
+  (strings, numbers) = choose(supplied, (value, saving) => {
+    saving > value.size + packed.bytes_per_item or values.place_in_vault(value) is not none
+  })
+
+  count = min(numbers.size, lesson_count)
+  for lesson in 0..count {
+    id = lesson * numbers.size / count
+    value = supplied.items.item(id)
+    if numbers[id] is none and values.may_squeeze(value) { squeezer.learn(value) }
+  }
+
+  (
+    strings,
+    write(supplied, numbers, (value, edit out) => values.shorten(value, squeezer, edit out)),
   )
 }
 
 // Numbers the repeated strings that are worth it, with the commonest first since they get the
 // shortest tokens. `is_worth` is given a string, and the bytes that its tokens would save in all.
-fn choose(supplied: Strings, is_worth: fn([u8], Int) -> Bool) -> (Dictionary, Tokens) {
+fn choose(supplied: Strings, is_worth: fn([u8], Int) -> Bool) -> (Dictionary, List<u32?>) {
   var repeated = List<Id>()
   for id, count in supplied.counts {
     if count > 1 { repeated.push(Id(id)) }
   }
 
   repeated.sort_by_int(id => -supplied.counts[id])
-  var strings = Packed.new()
-  var codes = List.filled_by(supplied.counts.size, id => 2 * supplied.items.item(id).size + 1)
+  var strings = Packed.new(), numbers = List<u32?>.filled(supplied.counts.size, none)
   for id in repeated {
-    code = 2 * strings.count()
     string = supplied.items.item(id)
-    saving = number_size(codes[id]) + string.size - number_size(code)
+    saving = number_size(2 * string.size + 1) + string.size - number_size(2 * strings.count())
     if is_worth(string, saving * supplied.counts[id]) {
-      codes[id] = code
+      numbers[id] = u32(strings.count())
       strings.push(string)
     }
   }
 
-  var by_id = Packed.new(), token = List<u8>()
-  for id, code in codes {
-    token.clear()
-    put_number(edit token, code)
-    if code % 2 == 1 { token.extend(supplied.items.item(id)) }
-    by_id.push(token)
-  }
+  (Dictionary { strings }, numbers)
+}
 
-  (Dictionary { strings }, Tokens { by_id })
+// `keep` sets a list to the form in which a string that has no number is kept.
+inline fn write(supplied: Strings, numbers: [u32?], keep: pure fn([u8], edit List<u8>)) -> Tokens {
+  batches = parallel.filled_by(numbers.size.ceil_div(batch_size), batch => {
+    var by_id = Packed.new(), token = List<u8>(), kept = List<u8>()
+    for id in batch * batch_size..min((batch + 1) * batch_size, numbers.size) {
+      token.clear()
+      if numbers[id] is some(number) {
+        put_number(edit token, 2 * Int(number))
+      } else {
+        keep(supplied.items.item(id), edit kept)
+        put_number(edit token, 2 * kept.size + 1)
+        token.extend(kept)
+      }
+
+      by_id.push(token)
+    }
+
+    by_id
+  })
+
+  Tokens { by_id: Packed.joined(batches) }
 }
 
 pub inline fn Tokens.size_of(self, id: Id) -> Size { @by_id.item(id).size }

@@ -2,6 +2,7 @@ import ./corpus { Collector, Corpus }
 import ./dictionary
 import ./record { Record }
 import ./rows { Vocabulary }
+import ./squeezing { Squeezer }
 
 // Each zone is a list of "name value" pairs.
 type Supplied = List<List<Text>>
@@ -21,9 +22,10 @@ fn corpus_of(supplied: Supplied) -> Corpus {
 // The values of the largest family's template, with each blank as "?" and its number.
 fn drafted(supplied: Supplied) -> List<Text> {
   zones = corpus_of(supplied)
+  var squeezer = Squeezer.new()
   tokens = Vocabulary {
     heads: dictionary.of_heads(zones.heads).1,
-    values: dictionary.of_values(zones.values).1,
+    values: dictionary.of_values(zones.values, edit squeezer).1,
   }
 
   draft(sample_of(group(zones).members(0), zones), zones, tokens).lines

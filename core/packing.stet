@@ -6,7 +6,7 @@ import ./discovery
 import ./packed { Packed }
 import ./rows { Vocabulary, Writer }
 import ./shared { Shared }
-import ./values { Vault }
+import ./values { Long, Vault }
 import ./wire { Reader }
 
 // How many zones' rows are written by one pass of a parallel loop.
@@ -20,9 +20,9 @@ pub inline fn Rows.of(self, zone: Size) -> [u8] {
 }
 
 // Each template that's kept saves its zones more room than its own definition takes.
-pub fn pack(zones: Corpus, take vault: Vault) -> (Rows, Shared) {
+pub fn pack(zones: Corpus, take long: Long) -> (Rows, Shared) {
   (heads, head_tokens) = dictionary.of_heads(zones.heads)
-  (values, value_tokens) = dictionary.of_values(zones.values)
+  (values, value_tokens) = dictionary.of_values(zones.values, edit long.squeezer)
   tokens = Vocabulary { heads: head_tokens, values: value_tokens }
   plan = discovery.discover(zones, tokens)
 
@@ -56,6 +56,7 @@ pub fn pack(zones: Corpus, take vault: Vault) -> (Rows, Shared) {
     })
   }
 
+  vault = Vault { bases: long.squeezer.bases, bytes: take long.bytes }
   (Rows { batches }, Shared { heads, values, definitions, vault })
 }
 

@@ -3,7 +3,9 @@ import ./dictionary
 import ./packed { Packed }
 import ./record { Record }
 import ./shared { Shared }
+import ./squeezing { Squeezer }
 import ./template { Edit, Line, Slot, Template }
+import ./values { Vault }
 import ./wire { Reader }
 
 // A record is a digit for its name and one for its value, so that records often have one in common.
@@ -21,11 +23,21 @@ fn corpus_of(records: [Record]) -> (Corpus, Vocabulary, Shared) {
   var collected = Collector.new()
   collected.add("model.com", List.filled_by(9, n => record_of(n % 3, n % 3)))
   collected.add("a.com", records)
-  (zones, vault) = collected.finish()
+  (zones, _) = collected.finish()
+  var squeezer = Squeezer.new()
   (heads, head_tokens) = dictionary.of_heads(zones.heads)
-  (values, value_tokens) = dictionary.of_values(zones.values)
+  (values, value_tokens) = dictionary.of_values(zones.values, edit squeezer)
   tokens = Vocabulary { heads: head_tokens, values: value_tokens }
-  (zones, tokens, Shared { heads, values, definitions: Packed.new(), vault })
+  (
+    zones,
+    tokens,
+    Shared {
+      heads,
+      values,
+      definitions: Packed.new(),
+      vault: Vault { bases: squeezer.bases, bytes: [] },
+    },
+  )
 }
 
 fn template_with(lines: [(Digit, Mark)], blank_count: Size) -> Template {

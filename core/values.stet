@@ -1,5 +1,8 @@
-// How a value's pattern is kept. Most are kept as they are. But one that starts with 0xfe, which no
-// pattern has, goes on with the offset and the size of the squeezed pattern in the vault.
+// How a value's pattern is kept. Most are kept as they are, and the others start with a byte that
+// no pattern has:
+//
+//   0xfd  the rest is the pattern, squeezed
+//   0xfe  two numbers follow, which are the offset and the size of the squeezed pattern in the vault
 //
 // The vault has the long values, such as signing keys. They're most of a reseller's bytes, and few
 // questions read them, so they're put there once as they're added, and never moved.
@@ -9,6 +12,7 @@ import ./pattern
 import ./squeezing { Squeezer }
 import ./wire { Reader, put_number }
 
+const squeezed_mark: u8 = 0xfd
 const vault_mark: u8 = 0xfe
 
 // A value of this many bytes or more goes in the vault.
@@ -37,8 +41,28 @@ pub inline fn Deposits.add(edit self, squeezed: [u8], key: u64, edit values: Int
   @value_ids[id]
 }
 
-pub fn Deposits.into_vault(take self) -> Vault {
-  Vault { bases: @squeezer.bases, bytes: (take @squeezed).into_strings().into_bytes() }
+// The squeezer, which may yet learn more, and the vault's bytes.
+pub data Long { squeezer: Squeezer, bytes: List<u8> }
+
+pub fn Deposits.finish(take self) -> Long {
+  Long { squeezer: @squeezer, bytes: (take @squeezed).into_strings().into_bytes() }
+}
+
+pub inline fn may_squeeze(value: [u8]) -> Bool {
+  value.size >= squeezing.shortest_value and value[0] != vault_mark
+}
+
+// Sets `out` to the smaller form of a value that's to be kept in a row.
+pub inline fn shorten(value: [u8], squeezer: Squeezer, edit out: List<u8>) {
+  out.clear()
+  if may_squeeze(value) {
+    out.push(squeezed_mark)
+    squeezer.put(value, edit out)
+    if out.size < value.size { return }
+    out.clear()
+  }
+
+  out.extend(value)
 }
 
 // Where a kept value is in the vault, and its size there.
@@ -53,7 +77,7 @@ pub data Vault { bases: Packed, bytes: List<u8> }
 
 pub inline fn Vault.expand(self, kept: [u8], domain: Str) -> Text {
   if kept.utf8() is some(whole) { return whole }
-  if kept[0] != vault_mark { return pattern.spliced(kept, domain) }
+  if kept[0] != squeezed_mark and kept[0] != vault_mark { return pattern.spliced(kept, domain) }
   @expand_squeezed(kept, domain)
 }
 
@@ -66,6 +90,8 @@ fn Vault.expand_squeezed(self, kept: [u8], domain: Str) -> Text {
 pub fn Vault.pattern(self, kept: [u8]) -> List<u8> {
   if place_in_vault(kept) is some((offset, size)) {
     squeezing.restore(Reader(@bytes[offset..offset + size]), @bases)
+  } else if kept.first() == squeezed_mark {
+    squeezing.restore(Reader(kept[1..]), @bases)
   } else {
     kept
   }

@@ -11,7 +11,7 @@ import ./postings
 import ./record { Record }
 import ./rows
 import ./shared { Shared }
-import ./values { Vault }
+import ./values { Long }
 import ./wire { Reader, put_string, text }
 
 // `depths` has how many labels each domain has, so that a search needn't try any other number.
@@ -23,8 +23,8 @@ pub data Zone { domain: Str, is_parent: Bool, row: [u8] }
 pub fn Zone.template(self) -> Size? { rows.template_of(Reader(@row)) }
 
 // Also returns the runs of the table's listing.
-pub fn ZoneTable.build(zones: Corpus, take vault: Vault) -> (ZoneTable, List<List<u8>>) {
-  (written, shared) = packing.pack(zones, vault)
+pub fn ZoneTable.build(zones: Corpus, take long: Long) -> (ZoneTable, List<List<u8>>) {
+  (written, shared) = packing.pack(zones, long)
   order = name_order.sorted(zones.domains)
   runs = listing.write(
     order.size,

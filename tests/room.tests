@@ -12,11 +12,12 @@ test "a template makes each of its rows smaller, by more in all than it takes it
 ) {
   var collected = Collector.new()
   for one in fleet(seed, size) { collected.add(one.domain, one.records) }
-  (zones, vault) = collected.finish()
-  (table, _) = ZoneTable.build(zones, vault)
+  (zones, long) = collected.finish()
+  var squeezer = copy long.squeezer
+  (table, _) = ZoneTable.build(zones, long)
   tokens = Vocabulary {
     heads: dictionary.of_heads(zones.heads).1,
-    values: dictionary.of_values(zones.values).1,
+    values: dictionary.of_values(zones.values, edit squeezer).1,
   }
 
   var savings = List.filled(table.shared.definitions.count(), 0)

@@ -125,3 +125,20 @@ test "a long value counts in its domain's footprint, unless another domain has i
   expect store.footprint(each("d0.com", "d1.com")) is some(sharing) and sharing.bytes < 10
   expect store.footprint("d2.com") is some(alone) and 300 < alone.bytes < 330
 }
+
+test "a serial number that's each domain's own costs little more than its digits" {
+  var hosted = lookalikes(1000)
+  for n, edit one in hosted {
+    one.records.push(
+      record("@ SOA ns1.host.net. admin.{one.domain}. {7000 + n} 7200 900 1209600 300")
+    )
+  }
+
+  store = store_of(hosted)
+  for one in hosted {
+    expect store.records(one.domain) == one.records
+    expect store.footprint(one.domain) is some(own) and own.bytes <= 12
+  }
+
+  expect store.domains_using("ns1.host.net").size == 1000
+}
