@@ -4,6 +4,7 @@
 
 pub module
 
+import bitset { BitSet }
 import ./core/contents { Contents }
 import ./core/corpus { Collector }
 import ./core/names
@@ -43,9 +44,7 @@ pub type Store { contents: Contents }
 
 // Every domain, in lower case with no final dot, and in alphabetical order.
 pub fn Store.domains(self) -> List<Text> {
-  @contents.table.domains.domains_at(
-    List.filled_by(@contents.table.domains.size, position => Size(position))
-  )
+  @contents.table.domains.domains_in(BitSet.new().complement(@contents.table.domains.size))
 }
 
 // A domain's records exactly as they were supplied, or none if it isn't in the store.
@@ -64,16 +63,16 @@ pub fn Store.lookup(self, name: Str) -> List<Record>? {
 // The domains that have a record which points at a server, in alphabetical order. A server is an IP
 // address or a host name.
 pub fn Store.domains_using(self, server: Str) -> List<Text> {
-  @contents.table.domains.domains_at(
-    @contents.index.users(servers.canonical(server), @contents.table).list()
+  @contents.table.domains.domains_in(
+    @contents.index.users(servers.canonical(server), @contents.table)
   )
 }
 
 // The domains that use a server, along with those that use a name which resolves to it by the
 // store's own records. They're in alphabetical order.
 pub fn Store.affected_by_retiring(self, server: Str) -> List<Text> {
-  @contents.table.domains.domains_at(
-    @contents.aliases.affected(servers.canonical(server), @contents.table, @contents.index).list()
+  @contents.table.domains.domains_in(
+    @contents.aliases.affected(servers.canonical(server), @contents.table, @contents.index)
   )
 }
 

@@ -124,6 +124,7 @@ pub fn Aliases.affected(self, server: Str, table: ZoneTable, index: ServerIndex)
     done += 1
 
     // The domain that answers for each host points at the last one, so it's been found already.
+    for host in hosts { index.entries.prefetch(host) }
     for host in hosts {
       if reached.add(host) { index.add_listed_users(host, edit found) }
     }

@@ -132,31 +132,30 @@ fn without(servers: [ServerId], others: [ServerId]) -> List<ServerId> {
 
 // Adds the domains of a server's entry to `found`.
 pub fn add_users(take entry: Reader, members: Packed, edit found: BitSet) {
-  var inheriting = List<Size>()
+  var listed = List<Size>()
   while not entry.is_at_end() {
-    inheriting.clear()
-    for list in postings.decode(entry.string()) {
-      postings.decode_into(Reader(members.item(list)), edit inheriting)
+    templates = postings.decode(entry.string())
+    postings.decode_into(Reader(entry.string()), edit listed)
+    excluded = BitSet.of(listed)
+    for list in templates {
+      postings.decode_into(Reader(members.item(list)), edit listed)
+      add_listed(listed, excluded, edit found)
     }
 
-    excluded = postings.decode(entry.string())
-    add_listed(inheriting, excluded, postings.decode(entry.string()), edit found)
+    postings.decode_into(Reader(entry.string()), edit listed)
+    add_listed(listed, BitSet.new(), edit found)
   }
 }
 
-fn add_listed(inheriting: [Size], excluded: [Size], direct: [Size], edit found: BitSet) {
-  // Exactly the listed domains are added, and none that was found earlier is lost.
-  claim every domain: Size {
+inline fn add_listed(listed: [Size], excluded: BitSet, edit found: BitSet) {
+  // Exactly the listed domains that aren't excluded are added, and none that was found earlier is
+  // lost.
+  tested claim every domain: Size {
     found.has(domain)
-      == ((old found).has(domain)
-        or direct.has(domain)
-        or (inheriting.has(domain) and not excluded.has(domain)))
+      == ((old found).has(domain) or (listed.has(domain) and not excluded.has(domain)))
   }
 
-  overriding = BitSet.of(excluded)
-  for domain in inheriting {
-    if not overriding.has(domain) { found.add(domain) }
+  for domain in listed {
+    if not excluded.has(domain) { found.add(domain) }
   }
-
-  for domain in direct { found.add(domain) }
 }

@@ -9,6 +9,8 @@
 //   bytes   the name
 //   number  the size of the row
 //   bytes   the row, or if it's long, eight bytes that say where it is in `long_rows`
+import bitset { BitSet }
+import parallel
 import ./hash
 import ./listing { Entry, Listing }
 import ./numbers { Numbers }
@@ -24,6 +26,9 @@ const fetched_bytes = 320
 
 // How many entries ahead of its use each one is fetched, when many are wanted.
 const lookahead = 24
+
+// A list of this many domains is worth other threads.
+const long_list = 1 << 15
 
 // A domain's position is its rank among the names. `places` says where the entry at each one
 // starts.
@@ -158,12 +163,43 @@ inline fn DomainTable.prefetch(self, position: Size) {
   @entries.prefetch(place + 31)
 }
 
-pub fn DomainTable.domains_at(self, positions: [Size]) -> List<Text> {
-  List.filled_by(positions.size, index => {
-    if positions.get(index + 2 * lookahead) is some(far) { @places.prefetch(far) }
-    if positions.get(index + lookahead) is some(near) { @prefetch(near) }
-    text(@domain_at(positions[index]))
-  })
+// The domains at a set of positions, in order.
+pub fn DomainTable.domains_in(self, set: BitSet) -> List<Text> {
+  positions = listed(set.key())
+  if positions.size < long_list {
+    List.filled_by(positions.size, index => @nth_domain(positions, index))
+  } else {
+    parallel.filled_by(positions.size, index => @nth_domain(positions, index))
+  }
+}
+
+inline fn DomainTable.nth_domain(self, positions: [u32], index: Int) -> Text {
+  if positions.get(index + 2 * lookahead) is some(far) { @places.prefetch(far) }
+  if positions.get(index + lookahead) is some(near) { @prefetch(near) }
+  text(@domain_at(positions[index]))
+}
+
+// The positions of the bits that are set. Whether a word has any is hard to predict, so those that
+// do are picked out first, without a branch.
+simd fn listed(words: [u64]) -> List<u32> {
+  var occupied = List.filled(words.size, u32(0)), count = 0, total = 0
+  for index, word in words {
+    occupied[count] = u32(index)
+    count += Int(word != 0)
+    total += word.count_ones()
+  }
+
+  var positions = List.filled(total, u32(0)), at = 0
+  for index in occupied[..count] {
+    var word = words[index]
+    while word != 0 {
+      positions[at] = 64 * index + u32(word.trailing_zeros())
+      word &= word - 1
+      at += 1
+    }
+  }
+
+  positions
 }
 
 // The runs of the listing that the table was made from.

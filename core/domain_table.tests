@@ -1,3 +1,4 @@
+import bitset { BitSet }
 import random
 import ./listing { Entry, Listing }
 
@@ -34,7 +35,7 @@ fn expect_table(domains: [Text], universe: [Text]) {
   }
 
   every_third = List.filled_by(domains.size / 3, n => Size(3 * n))
-  expect table.domains_at(every_third) == every_third.map(position => domains[position])
+  expect table.domains_in(BitSet.of(every_third)) == every_third.map(position => domains[position])
   expect table.runs() == runs
 }
 

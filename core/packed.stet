@@ -31,7 +31,11 @@ pub inline fn Packed.item(self, index: Int) -> [u8] {
   @bytes[start..@ends[index]]
 }
 
-pub fn Packed.push(edit self, item: [u8]) {
+pub inline fn Packed.prefetch(self, index: Int) {
+  @bytes.prefetch(if index == 0 { 0 } else { @ends[index - 1] })
+}
+
+pub inline fn Packed.push(edit self, item: [u8]) {
   @bytes.extend(item)
   @ends.push(@bytes.size)
 }

@@ -18,13 +18,18 @@ pub fn encode(numbers: [Size]) -> List<u8> {
   take list.bytes
 }
 
+// Sets `numbers` to those of a stored list.
 pub inline fn decode_into(take reader: Reader, edit numbers: List<Size>) {
-  var next = 0
-  numbers.reserve(reader.rest().size)
+  numbers.clear()
+  numbers.grow_by(reader.rest().size, 0)
+  var count = 0, next = 0
   while not reader.is_at_end() {
-    next += reader.number() + 1
-    numbers.push(next - 1)
+    next += reader.mixed_number() + 1
+    numbers[count] = next - 1
+    count += 1
   }
+
+  numbers.truncate(count)
 }
 
 pub fn decode(bytes: [u8]) -> List<Size> {

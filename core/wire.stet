@@ -2,9 +2,17 @@
 // its size and then its bytes.
 //
 // The readers are only for bytes that this package wrote, so they panic where those run out.
+import hint
 import leb128
 
-pub inline fn put_number(edit out: List<u8>, number: Int) { leb128.put(edit out, u64(number)) }
+pub inline fn put_number(edit out: List<u8>, number: Int) {
+  if 0 <= number < 128 { out.push(u8(number)) } else { put_long_number(edit out, u64(number)) }
+}
+
+fn put_long_number(edit out: List<u8>, number: u64) {
+  hint.no_inline()
+  leb128.put(edit out, number)
+}
 
 pub inline fn put_string(edit out: List<u8>, string: [u8]) {
   put_number(edit out, string.size)
@@ -43,7 +51,25 @@ pub inline fn Reader.number(edit self) -> Size {
     return first
   }
 
-  Size(leb128.read(@bytes, edit @at) else panic("a stored number is complete"))
+  (number, end) = long_number_at(@bytes, @at)
+  @at = end
+  number
+}
+
+// The same, for where a number is as likely to have two bytes as one. It doesn't branch on that.
+pub inline fn Reader.mixed_number(edit self) -> Size {
+  pair = Int(@bytes.le16(@at) else return @number())
+  if pair & 0x8080 == 0x8080 { return @number() }
+  extra = (pair >> 7) & 1
+  @at += 1 + extra
+  (pair & 0x7f) | ((pair >> 1) & 0x3f80 & -extra)
+}
+
+fn long_number_at(bytes: [u8], start: Int) -> (Size, Int) {
+  hint.no_inline()
+  var at = start
+  number = leb128.read(bytes, edit at) else panic("a stored number is complete")
+  (Size(number), at)
 }
 
 pub inline fn Reader.next_bytes(edit self, size: Size) -> [u8] {

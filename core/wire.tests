@@ -10,8 +10,10 @@ test "numbers and strings read back, and take the room that was predicted" (
   }
 
   var reader = Reader(out)
+  is_mixed = each(false, true)
   for (number, string) in items {
-    expect reader.number() == number and reader.string() == string
+    expect (if is_mixed { reader.mixed_number() } else { reader.number() }) == number
+      and reader.string() == string
   }
 
   expect reader.is_at_end()
