@@ -32,9 +32,10 @@ pub fn Builder.new() -> Builder { Builder { zones: Collector.new() } }
 
 // Adds a domain with all of its records. A refusal changes nothing.
 pub fn Builder.add(edit self, domain: Str, records: [Record]) fails Refusal {
-  name = names.canonical(domain)
-  if not names.is_well_formed(name) { fail :bad_name(domain) }
-  if not @zones.add(name, records) { fail :duplicate(domain) }
+  names.with_canonical(domain, name => {
+    if not names.is_well_formed(name) { fail Refusal.bad_name(domain) }
+    if not @zones.add(name, records) { fail Refusal.duplicate(domain) }
+  })
 }
 
 // Discovers the templates, and packs the domains.
@@ -49,15 +50,16 @@ pub fn Store.domains(self) -> List<Text> {
 
 // A domain's records exactly as they were supplied, or none if it isn't in the store.
 pub fn Store.records(self, domain: Str) -> List<Record>? {
-  name = names.canonical(domain)
-  @contents.table.records(try @contents.table.find(name))
+  names.with_canonical(
+    domain,
+    name => @contents.table.find(name).map(zone => @contents.table.records(zone)),
+  )
 }
 
 // The records of one name, such as "www.example.com", exactly as they were supplied. They come from
 // the longest domain that the name is within, and the result is none if there isn't one.
 pub fn Store.lookup(self, name: Str) -> List<Record>? {
-  wanted = names.canonical(name)
-  @contents.table.records_of(wanted, try @contents.table.closest(wanted))
+  names.with_canonical(name, wanted => @contents.table.lookup(wanted))
 }
 
 // The domains that have a record which points at a server, in alphabetical order. A server is an IP

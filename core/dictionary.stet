@@ -110,19 +110,25 @@ pub fn Tokens.number_of(self, id: Id) -> Size? {
   Token.read(edit reader).number()
 }
 
-pub data Token { code: Size, string: [u8] }
+// A token that's been read. If it has its own string, that ends at `end` in the row.
+pub data Token { code: Size, end: Int }
 
-pub inline fn Token.read(edit reader: Reader) -> Token {
-  code = reader.number()
-  Token { code, string: reader.next_bytes((code % 2) * (code / 2)) }
+pub inline fn Token.read(edit row: Reader) -> Token {
+  code = row.mixed_number()
+  row.skip((code & 1) * (code >> 1))
+  Token { code, end: row.at }
 }
 
-pub inline fn Token.of_number(number: Size) -> Token { Token { code: 2 * number, string: [] } }
+pub inline fn Token.of_number(number: Size) -> Token { Token { code: 2 * number, end: 0 } }
 
 pub inline fn Token.number(self) -> Size? {
   if @code % 2 == 0 { @code / 2 } else { none }
 }
 
-pub inline fn Dictionary.string(self, token: Token) -> [u8] {
-  if token.number() is some(number) { @strings.item(number) } else { token.string }
+pub inline fn Dictionary.string(self, token: Token, row: [u8]) -> [u8] {
+  if token.number() is some(number) {
+    @strings.item(number)
+  } else {
+    row[token.end - token.code / 2..token.end]
+  }
 }

@@ -9,7 +9,7 @@ import ./numbers { Numbers }
 import ./owners { Wanted }
 import ./pattern
 import ./record { Record }
-import ./shared { Shared }
+import ./shared { Kept, Shared }
 import ./wire { Reader, put_number }
 
 // A zone with fewer records is quick enough to read through.
@@ -38,12 +38,12 @@ pub inline fn LargeZones.find(self, domain: Str) -> read NameIndex? {
 }
 
 fn NameIndex.new(domain: Str, take row: Reader, shared: Shared) -> NameIndex {
-  row_size = row.rest().size
   _ = row.number()
   var found = List<(u64, Size)>(), owner = ""
   while not row.is_at_end() {
-    offset = row_size - row.rest().size
-    head = shared.head(Token.read(edit row))
+    offset = row.at
+    token = Token.read(edit row)
+    head = shared.head(token, row.bytes)
     _ = Token.read(edit row)
     names.complete(pattern.expand(head.name, domain), domain, edit owner)
     found.push((hash.of(owner), offset))
@@ -62,22 +62,14 @@ fn NameIndex.new(domain: Str, take row: Reader, shared: Shared) -> NameIndex {
   NameIndex { bucket_count, starts: Numbers.of(starts), offsets: Numbers.of(offsets) }
 }
 
-// The records of a canonical name that's within the domain.
-pub fn NameIndex.records_of(
-  self,
-  name: Str,
-  row: Reader,
-  domain: Str,
-  shared: Shared,
-) -> List<Record> {
-  wanted = Wanted(name, domain)
-  bucket = hash.below(hash.of(name), @bucket_count)
-  var records = List<Record>()
+pub fn NameIndex.records_of(self, wanted: Wanted, row: Reader, shared: Shared) -> List<Record> {
+  bucket = hash.below(hash.of(wanted.name), @bucket_count)
+  var found = List<Kept>()
   for at in @starts.at(bucket)..@starts.at(bucket + 1) {
-    var reader = Reader(row.rest()[@offsets.at(at)..])
+    var reader = Reader(row.bytes, @offsets.at(at))
     head = Token.read(edit reader)
-    shared.add_if_wanted(head, Token.read(edit reader), wanted, edit records)
+    shared.keep_if_likely(head, Token.read(edit reader), row.bytes, wanted, edit found)
   }
 
-  records
+  shared.wanted_among(found, row.bytes, wanted)
 }

@@ -3,6 +3,14 @@
 // The one spelling of a name that the store compares: lower case, with no final dot.
 pub fn canonical(name: Str) -> Text { name.trim_suffix(".").lower_ascii() }
 
+const capitals = ascii_set("ABCDEFGHIJKLMNOPQRSTUVWXYZ")
+
+// Passes a name's canonical spelling to `use`, without copying it if it has no capitals.
+pub inline fn with_canonical<R: Owned, E>(name: Str, use: fn(Str) -> R fails E) -> R fails E {
+  lowered = if name.bytes.find_in(capitals) is none { none } else { some(canonical(name)) }
+  use(if lowered is some(own) { own[..] } else { name.trim_suffix(".") })
+}
+
 // Whether a canonical name has no empty label.
 pub fn is_well_formed(name: Str) -> Bool { name.split('.').all(label => not label.is_empty()) }
 

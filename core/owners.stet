@@ -3,6 +3,7 @@
 // A tag is a byte that stands for the first label of a record's name. It doesn't depend on the
 // domain, so a template can have one for each line, and a lookup need only read the lines whose
 // tags match.
+import masks
 import ./hash
 import ./names
 import ./pattern
@@ -24,7 +25,7 @@ inline fn label_tag(name: [u8]) -> u8 {
 }
 
 // A canonical name that's within a domain. Its records have one of the two tags.
-pub type Wanted { name: Str, pub readonly domain: Str, tags: [u8; 2] }
+pub type Wanted { pub readonly name: Str, pub readonly domain: Str, tags: [u8; 2] }
 
 pub inline fn Wanted.new(name: Str, domain: Str) -> Wanted {
   own = label_tag(name)
@@ -32,6 +33,14 @@ pub inline fn Wanted.new(name: Str, domain: Str) -> Wanted {
 }
 
 pub inline fn Wanted.may_have(self, tag: u8) -> Bool { (tag == @tags[0]) | (tag == @tags[1]) }
+
+// A bit for each of the first 32 tags that the name may have.
+pub inline fn Wanted.matches(self, tags: [u8]) -> u32 {
+  if tags.size >= 32 { return masks.bitmask_x32(k => @may_have(tags[k])) }
+  var bits: u32 = 0
+  for k, tag in tags { bits |= u32(Int(@may_have(tag))) << k }
+  bits
+}
 
 // Whether `names.complete` would turn a record's name into the wanted one.
 pub inline fn Wanted.is_written_as(self, written: Str) -> Bool {

@@ -1,5 +1,6 @@
 import ./corpus { Collector, Corpus }
 import ./dictionary
+import ./owners { Wanted }
 import ./packed { Packed }
 import ./record { Record }
 import ./shared { Shared }
@@ -64,7 +65,7 @@ fn round_trip(lines: List<(Digit, Mark)>, supplied: List<(Digit, Digit)>) -> Lis
 
   writer.write_templated(zones.records(1), 0, model, tokens)
   expect shared.records(Reader(writer.row), "a.com") == records
-  expect shared.records_of("n1.a.com", Reader(writer.row), "a.com")
+  expect shared.records_of(Wanted("n1.a.com", "a.com"), Reader(writer.row))
     == records.filter(record => record.name == "n1")
   writer.difference.edits
 }

@@ -27,12 +27,17 @@ pub fn Shared.load(edit reader: Reader) -> Shared {
   Shared { heads, values, definitions, vault: Vault { bases, bytes: reader.string() } }
 }
 
-pub inline fn Shared.head(self, token: Token) -> Head { Head.read(Reader(@heads.string(token))) }
+pub inline fn Shared.head(self, token: Token, row: [u8]) -> Head {
+  Head.read(Reader(@heads.string(token, row)))
+}
 
-pub fn Shared.pattern(self, value: Token) -> List<u8> { @vault.pattern(@values.string(value)) }
+pub inline fn Shared.value(self, token: Token, row: [u8], domain: Str) -> Text {
+  @vault.expand(@values.string(token, row), domain)
+}
 
-pub inline fn Shared.value(self, token: Token, domain: Str) -> Text {
-  @vault.expand(@values.string(token), domain)
+// The pattern of one of the dictionary's values.
+pub fn Shared.pattern(self, number: Size) -> List<u8> {
+  @vault.pattern(@values.strings.item(number))
 }
 
 // The number of each of a template's heads, and of its value unless that's a blank.
@@ -48,88 +53,119 @@ pub fn Shared.lines(self, template: Size) -> List<(Size, Size?)> {
 // How many bytes of the vault are one row's alone.
 pub fn Shared.bytes_in_vault(self, row: Reader) -> Size {
   var total: Size = 0
-  @walk(
-    row,
-    (_, _) => true,
-    (_, value) => if place_in_vault(value.string) is some((_, size)) { total += size },
-  )
+  @walk(row, every_line, (_, value) => if value.number() is none {
+    total += place_in_vault(@values.string(value, row.bytes))?.1 else 0
+  })
+
   total
+}
+
+// A record as it's kept. Records are all found before any is read, so that their values are fetched
+// from memory together.
+pub type Kept { head: Token, value: Token }
+
+inline fn Shared.fetch(self, head: Token, value: Token, row: [u8]) -> Kept {
+  kept = @values.string(value, row)
+  if value.number() is none {
+    @vault.prefetch(kept)
+  } else {
+    kept.prefetch(0)
+    kept.prefetch(kept.size - 1)
+  }
+
+  Kept { head, value }
 }
 
 // All of a row's records, in the order that they were supplied.
 pub fn Shared.records(self, row: Reader, domain: Str) -> List<Record> {
-  var records = List<Record>()
-  @walk(
-    row,
-    (_, _) => true,
-    (head_token, value) => {
-      head = @head(head_token)
-      records.push(head.record(pattern.expand(head.name, domain), @value(value, domain)))
-    },
-  )
-
-  records
+  var found = List<Kept>()
+  found.reserve(32)
+  @walk(row, every_line, (head, value) => found.push(@fetch(head, value, row.bytes)))
+  found.map(one => {
+    head = @head(one.head, row.bytes)
+    head.record(pattern.expand(head.name, domain), @value(one.value, row.bytes, domain))
+  })
 }
 
 // Those of a row's records that belong to one name.
-pub fn Shared.records_of(self, name: Str, row: Reader, domain: Str) -> List<Record> {
-  wanted = Wanted(name, domain)
-  var records = List<Record>()
+pub inline fn Shared.records_of(self, wanted: Wanted, row: Reader) -> List<Record> {
+  var found = List<Kept>()
+  found.reserve(12)
   @walk(
     row,
-    (_, tag) => wanted.may_have(tag),
-    (head, value) => @add_if_wanted(head, value, wanted, edit records),
+    (_, tags) => wanted.matches(tags),
+    (head, value) => @keep_if_likely(head, value, row.bytes, wanted, edit found),
   )
+  @wanted_among(found, row.bytes, wanted)
+}
+
+pub inline fn Shared.keep_if_likely(
+  self,
+  head: Token,
+  value: Token,
+  row: [u8],
+  wanted: Wanted,
+  edit found: List<Kept>,
+) {
+  if wanted.may_have(owners.tag(@head(head, row).name)) { found.push(@fetch(head, value, row)) }
+}
+
+pub inline fn Shared.wanted_among(self, found: [Kept], row: [u8], wanted: Wanted) -> List<Record> {
+  var records = List<Record>()
+  records.reserve_exact(found.size)
+  for one in found {
+    head = @head(one.head, row)
+    name = pattern.expand(head.name, wanted.domain)
+    if wanted.is_written_as(name) {
+      records.push(head.record(name, @value(one.value, row, wanted.domain)))
+    }
+  }
+
   records
 }
 
-pub inline fn Shared.add_if_wanted(
-  self,
-  head_token: Token,
-  value: Token,
-  wanted: Wanted,
-  edit records: List<Record>,
-) {
-  head = @head(head_token)
-  if not wanted.may_have(owners.tag(head.name)) { return }
-  name = pattern.expand(head.name, wanted.domain)
-  if wanted.is_written_as(name) {
-    records.push(head.record(name, @value(value, wanted.domain)))
-  }
-}
+pub inline fn every_line(_first: Size, _tags: [u8]) -> u32 { u32.max_value() }
 
-// Visits the head and value of each of a row's records, in order, but skips the template's lines
-// whose numbers and tags aren't wanted.
+// Visits the head and value of each of a row's records, in order, but skips some of the template's
+// lines. `wants` is given a line's number and the bytes from its tag on, and returns a bit for each
+// of the 32 lines from there.
 pub inline fn Shared.walk(
   self,
   take row: Reader,
-  wants: fn(Size, u8) -> Bool,
+  wants: fn(Size, [u8]) -> u32,
   visit: fn(Token, Token),
 ) {
   code = row.number()
-  var tags: [u8] = [], lines: [u8] = [], edits = Reader([])
+  var line_count = 0, tags: [u8] = [], edits = Reader([])
   if code > 0 {
     var definition = Reader(@definitions.item((code - 1) / 2))
-    tags = definition.string()
-    lines = definition.rest()
-    if code % 2 == 0 { edits = Reader(row.string()) }
+    line_count = definition.number()
+    tags = definition.rest()
+    if code % 2 == 0 { edits = row.part() }
   }
 
   // The blanks are only read as far as they're needed.
+  lines = tags[line_count..]
   var blanks = List<Token>(), next = 0
   loop {
     is_last = edits.is_at_end()
-    action = if is_last { 2 * (tags.size - next) } else { edits.number() }
-    for line in next..next + action / 2 {
-      if not wants(line, tags[line]) { continue }
-      slot = Size(lines.load_le32(line * line_size + 4))
-      while slot % 2 == 1 and blanks.size <= slot / 2 { blanks.push(Token.read(edit row)) }
-      value = if slot % 2 == 1 { blanks[slot / 2] } else { Token.of_number(slot / 2) }
-      visit(Token.of_number(lines.load_le32(line * line_size)), value)
+    action = if is_last { 2 * (line_count - next) } else { edits.number() }
+    end = next + action / 2
+    for first in next..end by 32 {
+      var chosen = u64(wants(first, tags[first..])) & ((u64(1) << min(end - first, 32)) - 1)
+      while chosen != 0 {
+        line = lines.load_le64((first + chosen.trailing_zeros()) * line_size)
+        chosen &= chosen - 1
+        slot = Size(line >> 32)
+        if slot % 2 == 1 { blanks.reserve(12 - blanks.size) }
+        while slot % 2 == 1 and blanks.size <= slot / 2 { blanks.push(Token.read(edit row)) }
+        value = if slot % 2 == 1 { blanks[slot / 2] } else { Token.of_number(slot / 2) }
+        visit(Token.of_number(u32.wrap(line)), value)
+      }
     }
 
     if is_last { break }
-    next += action / 2
+    next = end
     if action % 2 == 0 {
       next = edits.number()
     } else {

@@ -12,6 +12,7 @@ import ./names
 import ./record { View }
 import ./rows
 import ./servers { Role }
+import ./shared { every_line }
 import ./wire { Reader, text }
 import ./zone_table { Zone, ZoneTable }
 
@@ -24,22 +25,21 @@ pub data Uses { servers: Interner, links: Links }
 // The uses of the domains in some runs. `first_list` is the number for template 0's list of
 // members.
 pub fn in_runs(listed: Listing, first: Int, end: Int, first_list: Size, table: ZoneTable) -> Uses {
-  shared = table.shared
-  template_count = shared.definitions.count()
+  template_count = table.shared.definitions.count()
   var finder = Finder {
     table,
     roles: List.filled_by(
-      shared.heads.strings.count(),
-      head => role_of(Token.of_number(head), table),
+      table.shared.heads.strings.count(),
+      head => role_of(Token.of_number(head), [], table),
     ),
     memo: List.filled(
-      Role.all.size * min(shared.values.strings.count(), remembered_values),
+      Role.all.size * min(table.shared.values.strings.count(), remembered_values),
       u32(0),
     ),
   }
 
   var links = Links.new(first_list, template_count), used = List<ServerId>()
-  var unsettled = List.filled(template_count, List<Bool>())
+  var unsettled = List.filled(template_count, List<u8>())
   for run in first..end {
     listed.each_in(run, (position, entry) => {
       zone = Zone { domain: text(entry.domain), is_parent: entry.is_parent, row: entry.row }
@@ -57,10 +57,10 @@ pub fn in_runs(listed: Listing, first: Int, end: Int, first_list: Size, table: Z
         finder.add_plainly(zone, edit used)
         links.add(position, template, edit used)
       } else if template is some(number) and not rows.has_jumps(Reader(zone.row)) {
-        finder.add_in_lines(zone, line => unsettled[number][line], edit used)
+        finder.add_in_lines(zone, (line, _) => bits_from(unsettled[number], line), edit used)
         links.add_heir(position, number, used)
       } else {
-        finder.add_in_lines(zone, _ => true, edit used)
+        finder.add_in_lines(zone, every_line, edit used)
         links.add(position, template, edit used)
       }
     })
@@ -69,8 +69,8 @@ pub fn in_runs(listed: Listing, first: Int, end: Int, first_list: Size, table: Z
   Uses { servers: finder.ids, links }
 }
 
-fn role_of(head: Token, table: ZoneTable) -> Role? {
-  servers.role_of(text(table.shared.head(head).kind))
+fn role_of(head: Token, row: [u8], table: ZoneTable) -> Role? {
+  servers.role_of(text(table.shared.head(head, row).kind))
 }
 
 // What a value points at, apart from hosts that are within its domain. That's either a list of
@@ -88,12 +88,22 @@ type Finder {
   ids: Interner = Interner.new(),
 }
 
-// Adds the servers of a template's fixed values, and says which lines may have others.
-fn Finder.add_fixed(edit self, template: Size, edit used: List<ServerId>) -> List<Bool> {
-  @table.shared.lines(template).map(((head, value)) => {
-    role = @roles[head] else return false
-    not @add_remembered(role, value else return true, edit used)
-  })
+// Adds the servers of a template's fixed values, and returns a bit for each line that may have
+// others.
+fn Finder.add_fixed(edit self, template: Size, edit used: List<ServerId>) -> List<u8> {
+  lines = @table.shared.lines(template)
+  var bits = List.filled(lines.size / 8 + 8, u8(0))
+  for line, (head, value) in lines {
+    role = @roles[head] else continue
+    is_settled = value is some(number) and @add_remembered(role, number, edit used)
+    bits[line / 8] |= u8(Int(not is_settled)) << (line % 8)
+  }
+
+  bits
+}
+
+inline fn bits_from(bits: [u8], line: Size) -> u32 {
+  u32.wrap(bits.load_le64(line / 8) >> (line % 8))
 }
 
 // Adds the servers of an ordinary domain that isn't a parent, in its own records and in the lines
@@ -101,22 +111,27 @@ fn Finder.add_fixed(edit self, template: Size, edit used: List<ServerId>) -> Lis
 inline fn Finder.add_in_lines(
   edit self,
   zone: Zone,
-  wants: fn(Size) -> Bool,
+  wants: fn(Size, [u8]) -> u32,
   edit used: List<ServerId>,
 ) {
   table = @table
-  table.shared.walk(
-    Reader(zone.row),
-    (line, _) => wants(line),
-    (head, value) => {
-      role = (if head.number() is some(number) { @roles[number] } else { role_of(head, table) })
-        else return
-      if value.number() is some(number) and @add_remembered(role, number, edit used) { return }
-      servers.each_in_value(role, table.shared.value(value, zone.domain), zone.domain, server => {
+  table.shared.walk(Reader(zone.row), wants, (head, value) => {
+    role = (if head.number() is some(number) {
+      @roles[number]
+    } else {
+      role_of(head, zone.row, table)
+    }) else return
+
+    if value.number() is some(number) and @add_remembered(role, number, edit used) { return }
+    servers.each_in_value(
+      role,
+      table.shared.value(value, zone.row, zone.domain),
+      zone.domain,
+      server => {
         if not names.is_within(server, zone.domain) { used.push(@id_of(server)) }
-      })
-    },
-  )
+      },
+    )
+  })
 }
 
 // Adds the servers of any domain. An indexed zone's own hosts are included, since it would take
@@ -153,7 +168,7 @@ inline fn Finder.add_remembered(
 fn Finder.remember(edit self, role: Role, value: Size) -> u32 {
   start = @target_ids.size
   table = @table
-  found = servers.in_pattern(role, table.shared.pattern(Token.of_number(value)))
+  found = servers.in_pattern(role, table.shared.pattern(value))
   for server in found else [] {
     id = @id_of(server)
     @target_ids.push(id)

@@ -18,6 +18,9 @@ const vault_mark: u8 = 0xfe
 // A value of this many bytes or more goes in the vault.
 pub const long_size = 128
 
+// The processor fetches the rest of a longer value by itself.
+const prefetched_bytes = 512
+
 // A vault that's still being added to.
 pub data Deposits {
   squeezer: Squeezer = Squeezer.new(),
@@ -74,6 +77,12 @@ pub inline fn place_in_vault(kept: [u8]) -> (Size, Size)? {
 }
 
 pub data Vault { bases: Packed, bytes: List<u8> }
+
+// Asks for a value's bytes, if they're in the vault.
+pub inline fn Vault.prefetch(self, kept: [u8]) {
+  (offset, size) = place_in_vault(kept) else return
+  for at in offset..offset + min(size, prefetched_bytes) + 63 by 64 { @bytes.prefetch(at) }
+}
 
 pub inline fn Vault.expand(self, kept: [u8], domain: Str) -> Text {
   if kept.utf8() is some(whole) { return whole }

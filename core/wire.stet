@@ -38,9 +38,9 @@ pub inline fn number_size(number: Int) -> Int { ((u64(number) | 1).bit_width() +
 // How many bytes put_string writes.
 pub fn string_size(string: [u8]) -> Int { number_size(string.size) + string.size }
 
-pub type Reader { bytes: [u8], at: Int = 0 }
+pub type Reader { pub readonly bytes: [u8], pub readonly at: Int = 0 }
 
-pub fn Reader.new(bytes: [u8]) -> Reader { Reader { bytes } }
+pub inline fn Reader.new(bytes: [u8], at: Int = 0) -> Reader { Reader { bytes, at } }
 
 pub inline fn Reader.is_at_end(self) -> Bool { @at >= @bytes.size }
 
@@ -80,6 +80,15 @@ pub inline fn Reader.next_bytes(edit self, size: Size) -> [u8] {
 pub inline fn Reader.string(edit self) -> [u8] {
   size = @number()
   @next_bytes(size)
+}
+
+pub inline fn Reader.skip(edit self, size: Size) { @at += size }
+
+// Passes over a string, and returns a reader of it whose offsets are this one's.
+pub inline fn Reader.part(edit self) -> Reader {
+  size = @number()
+  @at += size
+  Reader { bytes: @bytes[..@at], at: @at - size }
 }
 
 pub inline fn Reader.rest(self) -> [u8] { @bytes[@at..] }

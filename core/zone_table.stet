@@ -5,6 +5,7 @@ import ./domain_table { DomainTable }
 import ./large_zones { LargeZones, NameIndex }
 import ./listing { Entry, Listing }
 import ./name_order
+import ./owners { Wanted }
 import ./packed { Packed }
 import ./packing
 import ./postings
@@ -85,7 +86,7 @@ pub inline fn ZoneTable.find(self, domain: Str) -> Zone? {
 
 // The zone that answers for a canonical name, which is that of the longest domain that it's within.
 // Short candidates go first, since those that aren't domains, such as "co.uk", stay in the cache.
-pub fn ZoneTable.closest(self, name: Str) -> Zone? {
+pub inline fn ZoneTable.closest(self, name: Str) -> Zone? {
   var found: Zone? = none, depth = 0, rest = name.bytes
   loop {
     dot = rest.find_last('.')
@@ -109,12 +110,15 @@ pub fn ZoneTable.records(self, zone: Zone) -> List<Record> {
 
 // The records of a canonical name that's within the zone.
 pub inline fn ZoneTable.records_of(self, name: Str, zone: Zone) -> List<Record> {
+  wanted = Wanted(name, zone.domain)
   if @name_index(zone) is some(index) {
-    index.records_of(name, Reader(zone.row), zone.domain, @shared)
+    index.records_of(wanted, Reader(zone.row), @shared)
   } else {
-    @shared.records_of(name, Reader(zone.row), zone.domain)
+    @shared.records_of(wanted, Reader(zone.row))
   }
 }
+
+pub fn ZoneTable.lookup(self, name: Str) -> List<Record>? { @records_of(name, try @closest(name)) }
 
 pub inline fn ZoneTable.name_index(self, zone: Zone) -> read NameIndex? {
   from self
