@@ -54,7 +54,7 @@ pub inline fn each_head(shape: [u8], visit: fn(Id)) {
 }
 
 // How many trays are filled before they're worked on.
-const tray_count = 16
+const tray_count = 8
 
 // A corpus that's still being added to. The zones in `trays` come after those in `ends`.
 pub type Collector {
@@ -101,10 +101,10 @@ fn Collector.empty_trays(edit self) {
   for edit tray in @trays {
     tray.number_the_rest(edit @known)
     var end = @value_ids.size
-    for count in tray.record_counts {
+    tray.each_record_count(count => {
       end += count
       @ends.push(end)
-    }
+    })
 
     @shape_ids.extend(tray.shape_ids)
     @value_ids.extend(tray.value_ids)

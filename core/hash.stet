@@ -16,6 +16,13 @@ pub inline fn of(bytes: [u8]) -> u64 {
   step(state, bytes.load_le64(max(size - 16, 0)), bytes.load_le64(size - 8))
 }
 
+pub inline fn of_words(words: [u64; 4]) -> u64 {
+  (
+    fold(words[0] ^ first_key, words[1] ^ second_key)
+      +% fold(words[2] ^ second_key, words[3] ^ first_key)
+  ) *% first_key
+}
+
 // Takes two more words into a hash.
 pub inline fn step(state: u64, first: u64, second: u64) -> u64 {
   fold(fold(first ^ first_key, second ^ second_key) ^ state, first_key)

@@ -5,18 +5,24 @@
 // are new are left for one thread to number.
 import ./hash
 import ./interner { Id, Interner }
-import ./pattern
-import ./record { Record, put_head }
+import ./memo { Key, Memo }
+import ./pattern { Cutter }
+import ./record { Head, Record }
 import ./values { Deposits, long_size }
+import ./wire { Reader, store_bytes, store_number }
 
 // A tray is full once it has this many bytes.
-const tray_size = 128 * 1024
+const tray_size = 512 * 1024
 
 // How many of a tray's long values are learned from.
 const lesson_count = 2
 
 // How many strings are asked for from memory before the first of them is needed.
-const block_size = 64
+const block_size = 256
+
+// How many slots a tray's memos have.
+const remembered_heads = 1024
+const remembered_values = 4096
 
 // Every distinct string so far. A zone's shape is its heads' ids, of four bytes each.
 pub data Known {
@@ -29,11 +35,14 @@ pub data Known {
 // A string that's being looked for. `index` is its record's position in the tray, or its zone's.
 data Query { index: Size, start: Size, end: Size, key: u64 }
 
+// Where a zone's domain starts in a tray's bytes, and where its records start and end.
+data Span { start: Size, records_start: Size, end: Size, record_count: Size }
+
 pub type Tray {
-  // Each zone's domain, and then each of its records' head and value, and where each of those ends.
+  // Each zone's domain, and then each of its records' head and value, as strings. There's room
+  // after the last zone for `memo.reach` bytes to be read.
   bytes: List<u8> = [],
-  ends: List<Size> = [],
-  pub readonly record_counts: List<Size> = [],
+  zones: List<Span> = [],
   // What's been found, and what's new.
   shapes: List<u8> = [],
   pub readonly value_ids: List<Id> = [],
@@ -49,89 +58,148 @@ pub type Tray {
 
 pub fn Tray.new() -> Tray { Tray {} }
 
-pub inline fn Tray.is_full(self) -> Bool { @bytes.size >= tray_size }
+inline fn Tray.used(self) -> Size { @zones.last()?.end else 0 }
 
-pub inline fn Tray.add(edit self, domain: Str, records: [Record]) {
-  @bytes.extend(domain)
-  @ends.push(@bytes.size)
-  @record_counts.push(records.size)
-  for record in records {
-    put_head(record, edit @bytes)
-    @ends.push(@bytes.size)
-    @bytes.extend(record.value)
-    @ends.push(@bytes.size)
-  }
+pub inline fn Tray.is_full(self) -> Bool { @used() >= tray_size }
+
+pub inline fn Tray.each_record_count(self, visit: fn(Size)) {
+  for zone in @zones { visit(zone.record_count) }
 }
 
-pub fn Tray.remove_last(edit self) {
-  count = @record_counts.pop() else panic("the tray has a zone")
-  @ends.truncate(@ends.size - 1 - 2 * count)
-  @bytes.truncate(@ends.last() else 0)
+pub inline fn Tray.add(edit self, domain: Str, records: [Record]) {
+  start = @used()
+  room = start
+    + domain.size
+    + 8
+    + memo.reach
+    + records.sum(one => 32 + one.name.size + one.kind.size + one.value.size)
+  if @bytes.size < room { @bytes.grow_to(room + room / 8, 0) }
+  end = store_zone(domain, records, edit @bytes, start)
+  @zones.push(Span { start, records_start: start + domain.size, end, record_count: records.size })
+}
+
+inline fn store_zone(domain: Str, records: [Record], edit room: [u8], start: Size) -> Size {
+  var at = store_bytes(edit room, start, domain)
+  for one in records {
+    at = store_number(edit room, at, record.head_size(one))
+    at = record.store_head(one, edit room, at)
+    at = store_number(edit room, at, one.value.size)
+    at = store_bytes(edit room, at, one.value)
+  }
+
+  at
+}
+
+pub fn Tray.remove_last(edit self) { @zones.pop() }
+
+// The short strings that were found lately, and the strings that haven't been looked for yet.
+type Scratch {
+  recent_heads: Memo,
+  recent_values: Memo,
+  values: List<Query> = [],
+  long: List<Query> = [],
+  shapes: List<Query> = [],
 }
 
 // Finds the ids of the strings that are already known.
 pub fn Tray.look_up(edit self, known: Known) {
-  record_count = @record_counts.sum()
+  record_count = @zones.sum(zone => zone.record_count)
   @shapes.grow_to(4 * record_count, 0)
   @value_ids.grow_to(record_count, 0)
-  @shape_ids.grow_to(@record_counts.size, 0)
+  @shape_ids.grow_to(@zones.size, 0)
+  var scratch = Scratch {
+    recent_heads: Memo(min(record_count + 1, remembered_heads)),
+    recent_values: Memo(min(record_count + 1, remembered_values)),
+  }
 
-  var values = List<Query>(), long = List<Query>(), shapes = List<Query>(), domain = List<u8>()
-  var item = 0, index = 0, start = 0
-  for zone, count in @record_counts {
+  var domain = List<u8>(), index = 0
+  for number in 0..@zones.size {
+    zone = copy @zones[number]
     domain.clear()
-    domain.extend(@bytes[start..@ends[item]])
-    start = @ends[item]
-    zone_end = @ends[item + 2 * count]
-    item += 1
-
-    // One search of the whole zone is quicker than one for each string.
-    var next_match = start + (@bytes[start..zone_end].find_bytes(domain) else zone_end)
+    domain.extend(@bytes[zone.start..zone.records_start])
     new_head_count = @new_heads.size
-    for _ in 0..count {
-      (value_start, value_end) = (@ends[item], @ends[item + 1])
-      var head_end = value_start, end = value_end
-      if next_match < value_end {
-        if next_match < value_start {
-          head_end = start + record.abstract_head(edit @bytes[start..value_start], domain)
-        }
+    @read_zone(zone, domain, index, known, edit scratch)
 
-        end = value_start + pattern.abstract(edit @bytes[value_start..value_end], domain)
-        next_match = value_end + (@bytes[value_end..zone_end].find_bytes(domain) else zone_end)
-      }
-
-      head = Query { index, start, end: head_end, key: hash.of(@bytes[start..head_end]) }
-      if known.heads.find(@bytes[start..head_end], head.key) is some(id) {
-        @shapes.store_le32(4 * index, id)
-      } else {
-        @new_heads.push(head)
-      }
-
-      if end - value_start < long_size {
-        values.push(query(index, @bytes, value_start, end, known.values))
-      } else {
-        if @lessons.size < lesson_count { @lessons.push((value_start, end)) }
-        offset = @squeezed.size
-        known.long.squeezer.put(@bytes[value_start..end], edit @squeezed)
-        long.push(query(index, @squeezed, offset, @squeezed.size, known.long.squeezed))
-      }
-
-      (item, index, start) = (item + 2, index + 1, value_end)
+    shape = query(number, @shapes, 4 * index, 4 * (index + zone.record_count), known.shapes)
+    if @new_heads.size == new_head_count {
+      scratch.shapes.push(shape)
+    } else {
+      @new_shapes.push(shape)
     }
 
-    shape = query(zone, @shapes, 4 * (index - count), 4 * index, known.shapes)
-    if @new_heads.size == new_head_count { shapes.push(shape) } else { @new_shapes.push(shape) }
-    if values.size >= block_size or zone + 1 == @record_counts.size {
-      answer(edit values, @bytes, known.values, edit @new_values, (at, id) => @value_ids[at] = id)
-      answer(edit shapes, @shapes, known.shapes, edit @new_shapes, (at, id) => @shape_ids[at] = id)
-      answer(
-        edit long,
-        @squeezed,
-        known.long.squeezed,
-        edit @new_long,
-        (at, id) => @value_ids[at] = known.long.value_ids[id],
-      )
+    index += zone.record_count
+    if scratch.values.size + scratch.shapes.size >= block_size { @answer_all(edit scratch, known) }
+  }
+
+  @answer_all(edit scratch, known)
+}
+
+// `first` is the index of the zone's first record in the tray.
+inline fn Tray.read_zone(
+  edit self,
+  zone: Span,
+  domain: [u8],
+  first: Size,
+  known: Known,
+  edit scratch: Scratch,
+) {
+  var cutter = Cutter(domain, @bytes, zone.records_start, zone.end), at = zone.records_start
+  for index in first..first + zone.record_count {
+    var reader = Reader(@bytes, at)
+    head = reader.part()
+    value = reader.part()
+    (head_start, value_start, value_end) = (Size(head.at), Size(value.at), Size(reader.at))
+    var head_end = head.bytes.size, end = value_end
+    if cutter.has_match_before(head_end) {
+      name_start = head_end - Head.read(head).name.size
+      head_end = cutter.cut_name(edit @bytes, name_start, head_end)
     }
+
+    if cutter.has_match_before(value_end) { end = cutter.cut(edit @bytes, value_start, value_end) }
+    @find_head(index, head_start, head_end, known.heads, edit scratch.recent_heads)
+    @find_value(index, value_start, end, known, edit scratch)
+    at = value_end
+  }
+}
+
+inline fn Tray.find_head(
+  edit self,
+  index: Size,
+  start: Size,
+  end: Size,
+  heads: Interner,
+  edit recent: Memo,
+) {
+  is_short = end - start <= memo.longest
+  if is_short and recent.find(Key.of(@bytes, start, end - start)) is some(id) {
+    return @shapes.store_le32(4 * index, id)
+  }
+
+  key = hash.of(@bytes[start..end])
+  id = heads.find(@bytes[start..end], key)
+    else return @new_heads.push(Query { index, start, end, key })
+  @shapes.store_le32(4 * index, id)
+  if is_short { recent.put(Key.of(@bytes, start, end - start), id) }
+}
+
+inline fn Tray.find_value(
+  edit self,
+  index: Size,
+  start: Size,
+  end: Size,
+  known: Known,
+  edit scratch: Scratch,
+) {
+  if end - start <= memo.longest
+      and scratch.recent_values.find(Key.of(@bytes, start, end - start)) is some(id) {
+    @value_ids[index] = id
+  } else if end - start < long_size {
+    scratch.values.push(query(index, @bytes, start, end, known.values))
+  } else {
+    if @lessons.size < lesson_count { @lessons.push((start, end)) }
+    offset = @squeezed.size
+    known.long.squeezer.put(@bytes[start..end], edit @squeezed)
+    scratch.long.push(query(index, @squeezed, offset, @squeezed.size, known.long.squeezed))
   }
 }
 
@@ -141,22 +209,38 @@ inline fn query(index: Size, bytes: [u8], start: Size, end: Size, strings: Inter
   Query { index, start, end, key }
 }
 
-// Gives `found` the index and the id of each query whose string is known, and moves the others to
-// `new`.
+fn Tray.answer_all(edit self, edit scratch: Scratch, known: Known) {
+  answer(edit scratch.values, @bytes, known.values, edit @new_values, (one, id) => {
+    @value_ids[one.index] = id
+    size = one.end - one.start
+    if size <= memo.longest {
+      scratch.recent_values.put(Key.of(@bytes, one.start, size), id)
+    }
+  })
+
+  answer(edit scratch.long, @squeezed, known.long.squeezed, edit @new_long, (one, id) => {
+    @value_ids[one.index] = known.long.value_ids[id]
+  })
+
+  answer(edit scratch.shapes, @shapes, known.shapes, edit @new_shapes, (one, id) => {
+    @shape_ids[one.index] = id
+  })
+}
+
+// Gives `found` each query whose string is known, with its id, and moves the others to `new`.
 inline fn answer(
   edit queries: List<Query>,
   bytes: [u8],
-  strings: Interner,
+  known: Interner,
   edit new: List<Query>,
-  found: fn(Size, Id),
+  found: fn(Query, Id),
 ) {
+  guesses = queries.filter_map(one => known.guess(one.key))
+  for id in guesses { known.strings.prefetch_end(id) }
+  for id in guesses { known.strings.prefetch(id) }
   for one in queries {
-    if strings.guess(one.key) is some(id) { strings.string(id).prefetch(0) }
-  }
-
-  for one in queries {
-    if strings.find(bytes[one.start..one.end], one.key) is some(id) {
-      found(one.index, id)
+    if known.find(bytes[one.start..one.end], one.key) is some(id) {
+      found(one, id)
     } else {
       new.push(one)
     }
@@ -199,9 +283,7 @@ inline fn intern_each(queries: [Query], bytes: [u8], edit strings: Interner, fou
 
 // Empties the tray, and keeps its room.
 pub fn Tray.clear(edit self) {
-  @bytes.clear()
-  @ends.clear()
-  @record_counts.clear()
+  @zones.clear()
   @shapes.clear()
   @value_ids.clear()
   @shape_ids.clear()

@@ -17,7 +17,8 @@ test "a record is wanted if its full name is, and then its tag matches" (
   name = joined(written)
   var full = "", cut = copy name.bytes
   names.complete(name, domain, edit full)
-  size = pattern.abstract_name(edit cut, domain)
+  var cutter = pattern.Cutter(domain, cut, 0, name.size)
+  size = cutter.cut_name(edit cut, 0, name.size)
   for asked in [full, "{name.lower_ascii()}.{domain}", "{joined(other).lower_ascii()}.{domain}"] {
     if not names.is_within(asked, domain) { continue }
     wanted = Wanted(asked, domain)

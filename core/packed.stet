@@ -31,8 +31,13 @@ pub inline fn Packed.item(self, index: Int) -> [u8] {
   @bytes[start..@ends[index]]
 }
 
+// Asks for where an item is, which `prefetch` has to read.
+pub inline fn Packed.prefetch_end(self, index: Int) { @ends.prefetch(index) }
+
+// Asks for both ends of an item.
 pub inline fn Packed.prefetch(self, index: Int) {
   @bytes.prefetch(if index == 0 { 0 } else { @ends[index - 1] })
+  @bytes.prefetch(@ends[index] - 1)
 }
 
 pub inline fn Packed.push(edit self, item: [u8]) {

@@ -1,8 +1,10 @@
+// The text lies between two others, with which it could seem to share a domain.
 fn pattern_of(text: Str, domain: Str) -> List<u8> {
-  var bytes = copy text.bytes
-  size = abstract(edit bytes, domain)
-  bytes.truncate(size)
-  bytes
+  half = domain.size / 2
+  var bytes = concat([domain.bytes[..half], text, domain.bytes[half..], domain])
+  var cutter = Cutter(domain, bytes, 0, bytes.size)
+  end = cutter.cut(edit bytes, half, half + text.size)
+  bytes[half..end]
 }
 
 test "a pattern expands to the text that it came from" (parts: List<Text>, domain: Text) {

@@ -3,8 +3,7 @@
 //   four bytes  the TTL
 //   string      the kind
 //   the rest    the name's pattern
-import ./pattern
-import ./wire { Reader, put_string, text }
+import ./wire { Reader, store_bytes, store_number, text }
 
 // One DNS record, with its fields as a zone file has them, such as
 // `Record { name: "www", ttl: 3600, kind: "CNAME", value: "example.com." }`.
@@ -19,17 +18,16 @@ pub inline fn View.of(record: Record) -> View {
 
 pub data Head { ttl: u32, kind: [u8], name: [u8] }
 
-// Writes a head that still has the name as it was supplied.
-pub inline fn put_head(record: Record, edit out: List<u8>) {
-  out.put_le32(record.ttl)
-  put_string(edit out, record.kind)
-  out.extend(record.name)
+pub inline fn head_size(record: Record) -> Size {
+  4 + wire.string_size(record.kind) + record.name.size
 }
 
-// Turns the name in such a head into its pattern, and returns the head's new size.
-pub fn abstract_head(edit head: [u8], domain: [u8]) -> Size {
-  name_start = head.size - Head.read(Reader(head)).name.size
-  name_start + pattern.abstract_name(edit head[name_start..], domain)
+// Writes a head that still has the name as it was supplied, and returns where it ends.
+pub inline fn store_head(record: Record, edit room: [u8], start: Size) -> Size {
+  room.store_le32(start, record.ttl)
+  name_start =
+    store_bytes(edit room, store_number(edit room, start + 4, record.kind.size), record.kind)
+  store_bytes(edit room, name_start, record.name)
 }
 
 pub inline fn Head.read(take reader: Reader) -> Head {

@@ -32,11 +32,22 @@ pub inline fn store_number(edit room: [u8], start: Size, number: Size) -> Size {
   at + 1
 }
 
+// Writes bytes over others, and returns where they end. It may also change up to seven after that.
+pub inline fn store_bytes(edit room: [u8], start: Size, bytes: [u8]) -> Size {
+  if bytes.size < 8 {
+    room.store_le64(start, bytes.load_le64_padded())
+  } else {
+    room[start..start + bytes.size].copy_from(bytes)
+  }
+
+  start + bytes.size
+}
+
 // How many bytes put_number writes.
 pub inline fn number_size(number: Int) -> Int { ((u64(number) | 1).bit_width() + 6) / 7 }
 
 // How many bytes put_string writes.
-pub fn string_size(string: [u8]) -> Int { number_size(string.size) + string.size }
+pub inline fn string_size(string: [u8]) -> Int { number_size(string.size) + string.size }
 
 pub type Reader { pub readonly bytes: [u8], pub readonly at: Int = 0 }
 

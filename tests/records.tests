@@ -59,7 +59,7 @@ test "a refusal says which domain, and why" {
 
 test "records come back when there are too many for the trays, and some are refused" {
   set_time_limit(120s)
-  filler = "word ".repeat(5000)
+  filler = "word ".repeat(9000)
   supplied = List.filled_by(200, n => zone("d{n}.com", [
     "@ NS ns{n % 3}.host.net.",
     "h{n / 2}.d{n}.com. TXT {n % 70} {filler} d{n}.com",
