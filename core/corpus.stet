@@ -37,6 +37,13 @@ pub data Records { shape: [u8], values: [Id] }
 
 pub inline fn Records.head(self, index: Int) -> Id { @shape.load_le32(4 * index) }
 
+pub inline fn Records.prefetch(self) {
+  @shape.prefetch(0)
+  @shape.prefetch(@shape.size - 1)
+  @values.prefetch(0)
+  @values.prefetch(@values.size - 1)
+}
+
 pub inline fn Corpus.zone_count(self) -> Size { @ends.size }
 
 inline fn Corpus.values_of(self, zone: Int) -> [Id] {
@@ -47,6 +54,12 @@ pub inline fn Corpus.record_count(self, zone: Int) -> Size { @values_of(zone).si
 
 pub inline fn Corpus.records(self, zone: Int) -> Records {
   Records { shape: @shapes.item(@shape_ids[zone]), values: @values_of(zone) }
+}
+
+// Asks for the shapes of the zones that come soon after this one.
+pub inline fn Corpus.prefetch_shapes_after(self, zone: Int) {
+  if @shape_ids.get(zone + 8) is some(far) { @shapes.prefetch_end(far) }
+  if @shape_ids.get(zone + 4) is some(near) { @shapes.prefetch(near) }
 }
 
 pub inline fn each_head(shape: [u8], visit: fn(Id)) {
@@ -142,9 +155,19 @@ pub fn Collector.finish(take self) -> (Corpus, Long) {
 
 // How often each id below `count` occurs.
 fn tally(ids: [Id], count: Size) -> List<Size> {
-  var counts = List.filled(count, Size(0))
-  for id in ids { counts[id] += 1 }
-  counts
+  parts = ids.chunks(max(ids.size.ceil_div(4), 8 * count) + 1).list()
+  var tallies = parallel.map(parts, part => {
+    var counts = List.filled(count, Size(0))
+    for id in part { counts[id] += 1 }
+    counts
+  })
+
+  var total = tallies.pop() else []
+  for counts in tallies {
+    for id, more in counts { total[id] += more }
+  }
+
+  total
 }
 
 fn parents_among(domains: Interner, depths: BitSet) -> BitSet {

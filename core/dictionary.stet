@@ -9,14 +9,17 @@ import ./interner { Id }
 import ./packed { Packed }
 import ./squeezing { Squeezer }
 import ./values
-import ./wire { Reader, number_size, put_number }
+import ./wire { Reader, number_size, put_number, put_string }
 
 pub const empty_token: u8 = 1
 
 pub data Dictionary { strings: Packed }
 
 // The token for each of a corpus's heads, or each of its values.
-pub type Tokens { by_id: Packed }
+//
+// Each id has a word, with its token's size in the low byte. If the token is short, the rest of the
+// word has its bytes. Otherwise the low byte is 0, and the rest says where it is in `long`.
+pub type Tokens { words: List<u64>, long: List<List<u8>> }
 
 // How many strings' tokens are written by one pass of a parallel loop.
 const batch_size = 1 << 14
@@ -79,9 +82,12 @@ fn choose(supplied: Strings, is_worth: fn([u8], Int) -> Bool) -> (Dictionary, Li
 
 // `keep` sets a list to the form in which a string that has no number is kept.
 inline fn write(supplied: Strings, numbers: [u32?], keep: pure fn([u8], edit List<u8>)) -> Tokens {
-  batches = parallel.filled_by(numbers.size.ceil_div(batch_size), batch => {
-    var by_id = Packed.new(), token = List<u8>(), kept = List<u8>()
-    for id in batch * batch_size..min((batch + 1) * batch_size, numbers.size) {
+  var words = List.filled(numbers.size, u64(0))
+  var long = List.filled(numbers.size.ceil_div(batch_size), List<u8>())
+  parallel.each_index(long.size, batch => {
+    var strings = List<u8>(), token = List<u8>(), kept = List<u8>()
+    for at, edit word in words.chunk_up_to(batch, batch_size) {
+      id = batch * batch_size + at
       token.clear()
       if numbers[id] is some(number) {
         put_number(edit token, 2 * Int(number))
@@ -91,22 +97,43 @@ inline fn write(supplied: Strings, numbers: [u32?], keep: pure fn([u8], edit Lis
         token.extend(kept)
       }
 
-      by_id.push(token)
+      if token.size < 8 {
+        word = (token.load_le64_padded() << 8) | u64(token.size)
+      } else {
+        word = u64(strings.size) << 8
+        put_string(edit strings, token)
+      }
     }
 
-    by_id
+    long[batch] = strings
   })
 
-  Tokens { by_id: Packed.joined(batches) }
+  Tokens { words, long }
 }
 
-pub inline fn Tokens.size_of(self, id: Id) -> Size { @by_id.item(id).size }
+fn Tokens.long_token(self, id: Id) -> [u8] {
+  var reader = Reader(@long[id / batch_size], Int(@words[id] >> 8))
+  reader.string()
+}
 
-pub inline fn Tokens.put(self, id: Id, edit out: List<u8>) { out.extend(@by_id.item(id)) }
+pub inline fn Tokens.size_of(self, id: Id) -> Size {
+  size = u8.wrap(@words[id])
+  if size == 0 { @long_token(id).size } else { size }
+}
+
+pub inline fn Tokens.put(self, id: Id, edit out: List<u8>) {
+  size = u8.wrap(@words[id])
+  if size == 0 { return out.extend(@long_token(id)) }
+  end = out.size + size
+  out.put_le64(@words[id] >> 8)
+  out.truncate(end)
+}
 
 // The string's number in the dictionary, if it's there.
 pub fn Tokens.number_of(self, id: Id) -> Size? {
-  var reader = Reader(@by_id.item(id))
+  var token = List<u8>()
+  @put(id, edit token)
+  var reader = Reader(token)
   Token.read(edit reader).number()
 }
 

@@ -31,11 +31,11 @@ pub inline fn Plan.choice(self, shape: Id, records: Records) -> Size? {
 // How many zones have a say in how the templates are split.
 const split_sample_size = 4096
 
-// How many families, from the largest down, may put a template on trial.
-const trial_families = 128
+// How many families, from the largest down, are served one by one, and may put a template on trial.
+const leading_families = 128
 
-// How many of the smaller families are served by one pass of a parallel loop.
-const batch_size = 256
+// How many of the other families are served by one pass of a parallel loop.
+const batch_size = 64
 
 // The plan is made from samples, so some of its templates may turn out not to pay for themselves.
 pub fn discover(zones: Corpus, tokens: Vocabulary) -> Plan {
@@ -45,38 +45,41 @@ pub fn discover(zones: Corpus, tokens: Vocabulary) -> Plan {
   // a template also has to save this many bytes.
   rent = zones.zone_count() / 256
 
-  var known = Catalog.new(), writer = Writer.new(), choices = List.filled(groups.count(), Choice {})
-  may_found = parallel.filled_by(groups.count(), number => {
-    family = groups.members(number)
-    number < trial_families
-      or family.size * rows.outright_size(zones.records(family[0]), tokens) > rent
+  search = Search { zones, tokens, rent }
+  leaders = min(groups.count(), leading_families)
+  var known = Catalog.new()
+  var choices =
+    List.filled_by(leaders, number => { search.serve(groups.members(number), true, edit known) })
+
+  // Few of the others would pay for a template, so those are picked out in parallel.
+  founders = parallel.filled_by(groups.count() - leaders, rank => {
+    search.would_found(groups.members(leaders + rank), known)
   })
 
-  search = Search { zones, tokens, rent }
-  for number, is_founder in may_found {
+  choices.grow_to(groups.count(), none)
+  for rank, is_founder in founders {
     if is_founder {
-      search.serve(
-        groups.members(number),
-        number < trial_families,
-        edit known,
-        edit writer,
-        edit choices[number],
-      )
+      choices[leaders + rank] = search.serve(groups.members(leaders + rank), false, edit known)
     }
   }
 
-  choices.parallel_chunks(batch_size, (first, edit batch) => {
-    var scratch = Writer.new()
-    for offset, edit choice in batch {
-      if not may_found[first + offset] {
-        zone = zones.records(groups.members(first + offset)[0])
-        choice = search.best_known([zone], known, edit scratch)
+  choices[leaders..].parallel_chunks(batch_size, (first, edit batch) => {
+    var writer = Writer.new()
+    firsts =
+      List.filled_by(batch.size, at => zones.records(groups.members(leaders + first + at)[0]))
+    for records in firsts { records.prefetch() }
+    for at, edit choice in batch {
+      if not founders[first + at] {
+        choice = search.best_known(firsts[at..at + 1], known, edit writer).template
       }
     }
   })
 
-  by_shape = groups.by_shape.map(family => choices[family].template)
-  var plan = Plan { templates: known.templates, choices: by_shape }
+  var plan = Plan {
+    templates: known.templates,
+    choices: groups.by_shape.map(family => choices[family]),
+  }
+
   plan.split(zones, tokens, rent)
   plan
 }
@@ -120,23 +123,32 @@ type Search { zones: read Corpus, tokens: read Vocabulary, rent: Int }
 
 // A family's own template is kept if it pays for itself. If it doesn't, but the known ones do next
 // to nothing for the family, it's kept on trial, since other families may yet pay for it.
-fn Search.serve(
-  self,
-  family: Family,
-  allows_trial: Bool,
-  edit known: Catalog,
-  edit writer: Writer,
-  edit choice: Choice,
-) {
+fn Search.serve(self, family: Family, allows_trial: Bool, edit known: Catalog) -> u32? {
+  Offer { best, draft, saving, pays } = @offer(family, known)
+  if pays or (allows_trial and saving > 8 * best.saving) {
+    u32(known.add(draft))
+  } else {
+    best.template
+  }
+}
+
+fn Search.would_found(self, family: Family, known: Catalog) -> Bool {
+  // A template seldom saves more than three bytes a record.
+  family.size * 3 * @zones.record_count(family[0]) > @rent and @offer(family, known).pays
+}
+
+// The best known template for a family, and one of its own, with what that saves a sample.
+data Offer { best: Choice, draft: Template, saving: Int, pays: Bool }
+
+fn Search.offer(self, family: Family, known: Catalog) -> Offer {
   sample = families.sample_of(family, @zones)
-  choice = @best_known(sample, known, edit writer)
+  for records in sample { records.prefetch() }
+  var writer = Writer.new()
+  best = @best_known(sample, known, edit writer)
   draft = families.draft(sample, @zones, @tokens)
   saving = @saving(sample, known.templates.size, draft, edit writer)
-  gain = saving - choice.saving
-  pays = gain * family.size / sample.size > cost(draft) + @rent
-  if pays or (allows_trial and saving > 8 * choice.saving) {
-    choice = Choice { template: u32(known.add(draft)), saving }
-  }
+  pays = (saving - best.saving) * family.size / sample.size > cost(draft) + @rent
+  Offer { best, draft, saving, pays }
 }
 
 fn Search.best_known(self, sample: [Records], known: Catalog, edit writer: Writer) -> Choice {

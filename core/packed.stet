@@ -8,18 +8,6 @@ pub type Packed { bytes: List<u8> = [], ends: List<Size> = [] }
 
 pub fn Packed.new() -> Packed { Packed {} }
 
-pub fn Packed.joined(parts: [Packed]) -> Packed {
-  var whole = Packed {}
-  whole.bytes.reserve_exact(parts.sum(part => part.bytes.size))
-  whole.ends.reserve_exact(parts.sum(part => part.ends.size))
-  for part in parts {
-    for end in part.ends { whole.ends.push(whole.bytes.size + end) }
-    whole.bytes.extend(part.bytes)
-  }
-
-  whole
-}
-
 pub inline fn Packed.count(self) -> Size { @ends.size }
 
 pub inline fn Packed.byte_count(self) -> Size { @bytes.size }

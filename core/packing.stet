@@ -19,6 +19,14 @@ pub inline fn Rows.of(self, zone: Size) -> [u8] {
   @batches[zone / batch_size].item(zone % batch_size)
 }
 
+pub inline fn Rows.prefetch_end(self, zone: Size) {
+  @batches[zone / batch_size].prefetch_end(zone % batch_size)
+}
+
+pub inline fn Rows.prefetch(self, zone: Size) {
+  @batches[zone / batch_size].prefetch(zone % batch_size)
+}
+
 // Each template that's kept saves its zones more room than its own definition takes.
 pub fn pack(zones: Corpus, take long: Long) -> (Rows, Shared) {
   (heads, head_tokens) = dictionary.of_heads(zones.heads)
@@ -31,6 +39,7 @@ pub fn pack(zones: Corpus, take long: Long) -> (Rows, Shared) {
   parallel.each_index(batches.size, number => {
     var writer = Writer.new(), written = Packed.new(), saved = List.filled(plan.templates.size, 0)
     for zone in number * batch_size..min((number + 1) * batch_size, zones.zone_count()) {
+      zones.prefetch_shapes_after(zone)
       records = zones.records(zone)
       choice = plan.choice(zones.shape_ids[zone], records)
       saving = writer.write(records, choice, plan.templates, tokens)

@@ -1,5 +1,6 @@
 // Every domain's row, with what's needed to read one.
 import bitset { BitSet }
+import parallel
 import ./corpus { Corpus }
 import ./domain_table { DomainTable }
 import ./large_zones { LargeZones, NameIndex }
@@ -15,6 +16,9 @@ import ./shared { Shared }
 import ./values { Long }
 import ./wire { Reader, put_string, text }
 
+// How many zones ahead of its use each one's name and row are fetched.
+const lookahead = 8
+
 // `depths` has how many labels each domain has, so that a search needn't try any other number.
 pub data ZoneTable { domains: DomainTable, depths: BitSet, shared: Shared, large: LargeZones }
 
@@ -25,11 +29,22 @@ pub fn Zone.template(self) -> Size? { rows.template_of(Reader(@row)) }
 
 // Also returns the runs of the table's listing.
 pub fn ZoneTable.build(zones: Corpus, take long: Long) -> (ZoneTable, List<List<u8>>) {
-  (written, shared) = packing.pack(zones, long)
-  order = name_order.sorted(zones.domains)
+  ((written, shared), order) =
+    parallel.both_complete(() => packing.pack(zones, long), () => name_order.sorted(zones.domains))
   runs = listing.write(
     order.size,
-    (first, end, edit run) => for zone in order[first..end] {
+    (first, end, edit run) => for position in first..end {
+      if order.get(position + 2 * lookahead) is some(far) {
+        zones.domains.prefetch_end(far)
+        written.prefetch_end(far)
+      }
+
+      if order.get(position + lookahead) is some(near) {
+        zones.domains.prefetch(near)
+        written.prefetch(near)
+      }
+
+      zone = order[position]
       is_parent = zones.parents.has(zone)
       run.add(Entry { domain: zones.domains.item(zone), is_parent, row: written.of(zone) })
     },
