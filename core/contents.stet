@@ -1,13 +1,16 @@
 // All that a store holds, and how it's saved: a tag, the contents, and a CRC-32C of both.
 import crc
+import parallel
 import ./aliases { Aliases }
-import ./corpus { Collector }
+import ./corpus { Collector, Corpus }
+import ./domain_table { DomainTable }
 import ./listing { Listing }
 import ./packed { Packed }
 import ./server_index { ServerIndex }
+import ./uses { Source }
 import ./version_1
 import ./wire { Reader }
-import ./zone_table { ZoneTable }
+import ./zone_table { Draft, ZoneTable }
 
 pub data Contents { table: ZoneTable, index: ServerIndex, aliases: Aliases }
 
@@ -16,9 +19,14 @@ const tag = "lookalike zones 2\n"
 
 pub fn Contents.new(take collected: Collector) -> Contents {
   (zones, long) = collected.finish()
-  (table, runs) = ZoneTable.build(zones, long)
-  drop(zones)
-  var index = ServerIndex.new(Listing.of(table.domains.size, runs), table)
+  draft = Draft(zones, long)
+  Corpus { depths, children, .. } = take zones
+
+  listed = Listing.of(draft.size, draft.runs)
+  source = Source { listed, shared: draft.shared, indexed: draft.indexed, children }
+  var (index, domains) =
+    parallel.both_complete(() => ServerIndex(source), () => DomainTable(listed))
+  table = ZoneTable(domains, depths, take draft.shared, take draft.indexed)
   aliases = Aliases.new(table, edit index)
   Contents { table, index, aliases }
 }

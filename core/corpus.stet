@@ -11,7 +11,6 @@ import ./names
 import ./packed { Packed }
 import ./record { Record }
 import ./values { Long }
-import ./wire
 
 // A zone's number is the order in which it was added.
 pub data Corpus {
@@ -20,6 +19,8 @@ pub data Corpus {
   depths: BitSet,
   // The numbers of the zones that have another zone under them.
   parents: BitSet,
+  // The domains that are under another.
+  children: Interner,
   heads: Strings,
   values: Strings,
   shapes: Packed,
@@ -130,7 +131,7 @@ fn Collector.empty_trays(edit self) {
 // Also returns the corpus's long values.
 pub fn Collector.finish(take self) -> (Corpus, Long) {
   @empty_trays()
-  parents = parents_among(@domains, @depths)
+  (parents, children) = nesting_of(@domains, @depths)
   Known { heads, values, shapes, long } = take @known
   var head_counts = List.filled(heads.count(), Size(0))
   for shape, count in tally(@shape_ids, shapes.count()) {
@@ -142,6 +143,7 @@ pub fn Collector.finish(take self) -> (Corpus, Long) {
     domains: (take @domains).into_strings(),
     depths: @depths,
     parents,
+    children,
     heads: Strings { items: heads.into_strings(), counts: head_counts },
     values: Strings { items: values.into_strings(), counts: value_counts },
     shapes: shapes.into_strings(),
@@ -170,20 +172,32 @@ fn tally(ids: [Id], count: Size) -> List<Size> {
   total
 }
 
-fn parents_among(domains: Interner, depths: BitSet) -> BitSet {
-  parallel.fold(
+// The numbers of the domains that have another under them, and the domains that are under another.
+fn nesting_of(domains: Interner, depths: BitSet) -> (BitSet, Interner) {
+  pairs = parallel.fold(
     domains.count(),
     16,
-    BitSet.new(),
-    (edit parents, child) => {
-      var name = wire.text(domains.string(child)), depth = names.depth(name)
-      while names.parent(name) is some(above) {
-        (name, depth) = (above, depth - 1)
-        if depths.has(depth) and domains.find(name, hash.of(name)) is some(zone) {
-          parents.add(zone)
-        }
-      }
+    List<(Id, Id)>(),
+    (edit found, child) => if parent_of(domains.string(child), domains, depths) is some(parent) {
+      found.push((parent, Id(child)))
     },
-    (edit parents, take more) => parents.add_all(more),
+    (edit found, take more) => found.append(more),
   )
+
+  var parents = BitSet.new(), children = Packed.new()
+  for (parent, child) in pairs {
+    parents.add(parent)
+    children.push(domains.string(child))
+  }
+
+  (parents, Interner.of(children))
+}
+
+// The closest domain that another is under.
+inline fn parent_of(child: [u8], domains: Interner, depths: BitSet) -> Id? {
+  var name = child, depth = names.depth(child)
+  loop {
+    (name, depth) = (try name.cut('.').1, depth - 1)
+    if depths.has(depth) and domains.find(name, hash.of(name)) is some(zone) { return zone }
+  }
 }

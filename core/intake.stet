@@ -3,6 +3,7 @@
 // Adding a zone only copies it into a tray. Once some trays are full, they're worked on side by
 // side: each string has its domain cut out, and is looked for among the known ones. Only those that
 // are new are left for one thread to number.
+import bitset { BitSet }
 import ./hash
 import ./interner { Id, Interner }
 import ./memo { Key, Memo }
@@ -53,6 +54,7 @@ pub type Tray {
   // The long values, squeezed, and the place in `bytes` of the first few as they were.
   squeezed: List<u8> = [],
   new_long: List<Query> = [],
+  with_colons: BitSet = BitSet.new(),
   lessons: List<(Size, Size)> = [],
 }
 
@@ -199,6 +201,7 @@ inline fn Tray.find_value(
     if @lessons.size < lesson_count { @lessons.push((start, end)) }
     offset = @squeezed.size
     known.long.squeezer.put(@bytes[start..end], edit @squeezed)
+    if @bytes[start..end].has(':') { @with_colons.add(index) }
     scratch.long.push(query(index, @squeezed, offset, @squeezed.size, known.long.squeezed))
   }
 }
@@ -261,8 +264,12 @@ pub fn Tray.number_the_rest(edit self, edit known: Known) {
   for (start, end) in @lessons { known.long.squeezer.learn(@bytes[start..end]) }
   for at, one in @new_long {
     if @new_long.get(at + 8) is some(later) { known.long.squeezed.prefetch(later.key) }
-    @value_ids[one.index] =
-      known.long.add(@squeezed[one.start..one.end], one.key, edit known.values)
+    @value_ids[one.index] = known.long.add(
+      @squeezed[one.start..one.end],
+      one.key,
+      @with_colons.has(one.index),
+      edit known.values,
+    )
   }
 
   // A shape with a new head has only just been completed.
@@ -292,5 +299,6 @@ pub fn Tray.clear(edit self) {
   @new_shapes.clear()
   @squeezed.clear()
   @new_long.clear()
+  @with_colons.clear()
   @lessons.clear()
 }

@@ -72,6 +72,8 @@ pub inline fn Interner.find(self, string: [u8], key: u64) -> Id? {
   if slot == 0 { none } else { id_in(slot) }
 }
 
+pub fn Interner.has(self, string: [u8]) -> Bool { @find(string, hash.of(string)) is not none }
+
 pub inline fn Interner.intern(edit self, string: [u8], key: u64) -> Id {
   at = @slot_for(string, key)
   if @slots[at] != 0 { return id_in(@slots[at]) }

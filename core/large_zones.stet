@@ -2,6 +2,7 @@
 // outright, so that each record can be read by itself.
 import parallel
 import ./dictionary { Token }
+import ./domain_table { DomainTable }
 import ./hash
 import ./interner { Interner }
 import ./names
@@ -10,7 +11,7 @@ import ./owners { Wanted }
 import ./pattern
 import ./record { Record }
 import ./shared { Kept, Shared }
-import ./wire { Reader, put_number }
+import ./wire { text, Reader, put_number }
 
 // A zone with fewer records is quick enough to read through.
 pub const fewest_records = 128
@@ -23,11 +24,12 @@ pub type NameIndex { bucket_count: Size, starts: Numbers, offsets: Numbers }
 
 pub type LargeZones { pub readonly domains: Interner, indexes: List<NameIndex> }
 
-// Each zone is a domain and its outright row.
-pub fn LargeZones.new(zones: [(Str, Reader)], shared: Shared) -> LargeZones {
-  var domains = Interner.new()
-  for (domain, _) in zones { _ = domains.intern(domain, hash.of(domain)) }
-  indexes = parallel.map(zones, ((domain, row)) => NameIndex.new(domain, row, shared))
+pub fn LargeZones.new(take domains: Interner, table: DomainTable, shared: Shared) -> LargeZones {
+  indexes = parallel.filled_by(domains.count(), id => {
+    entry = table.find(domains.string(id)) else panic("a large zone is in the table")
+    NameIndex.new(text(entry.domain), Reader(entry.row), shared)
+  })
+
   LargeZones { domains, indexes }
 }
 

@@ -27,8 +27,9 @@ pub inline fn Rows.prefetch(self, zone: Size) {
   @batches[zone / batch_size].prefetch(zone % batch_size)
 }
 
-// Each template that's kept saves its zones more room than its own definition takes.
-pub fn pack(zones: Corpus, take long: Long) -> (Rows, Shared) {
+// Each template that's kept saves its zones more room than its own definition takes. The long
+// values are moved out.
+pub fn pack(zones: Corpus, edit long: Long) -> (Rows, Shared) {
   (heads, head_tokens) = dictionary.of_heads(zones.heads)
   (values, value_tokens) = dictionary.of_values(zones.values, edit long.squeezer)
   tokens = Vocabulary { heads: head_tokens, values: value_tokens }
@@ -65,7 +66,7 @@ pub fn pack(zones: Corpus, take long: Long) -> (Rows, Shared) {
     })
   }
 
-  vault = Vault { bases: long.squeezer.bases, bytes: take long.bytes }
+  vault = Vault { bases: long.squeezer.bases, bytes: long.bytes.take() }
   (Rows { batches }, Shared { heads, values, definitions, vault })
 }
 

@@ -8,11 +8,10 @@ import parallel
 import ./backlinks { ServerId }
 import ./hash
 import ./interner { Interner }
-import ./listing { Listing }
 import ./packed { Packed }
 import ./record { View }
 import ./servers
-import ./uses
+import ./uses { Source }
 import ./wire { Reader }
 import ./zone_table { ZoneTable }
 
@@ -25,20 +24,21 @@ pub data ServerIndex { servers: Interner, entries: Packed, members: Packed }
 // One range's part of a server's entry.
 data Section { server: ServerId, range: u32, own_id: ServerId }
 
-pub fn ServerIndex.new(listed: Listing, table: ZoneTable) -> ServerIndex {
-  runs = listed.runs.size
+pub fn ServerIndex.new(source: Source) -> ServerIndex {
+  runs = source.listed.runs.size
   count = min(runs, most_ranges)
   ranges = parallel.filled_by(count, range => {
-    first_list = range * table.shared.definitions.count()
-    uses.in_runs(listed, range * runs / count, (range + 1) * runs / count, first_list, table)
+    first_list = range * source.shared.definitions.count()
+    uses.in_runs(source, range * runs / count, (range + 1) * runs / count, first_list)
   })
 
   var ids = Interner.new(), sections = List<Section>(), members = Packed.new()
   for range, found in ranges {
     for list in found.links.members { members.push(list.bytes) }
+    keys = List.filled_by(found.servers.count(), own_id => hash.of(found.servers.string(own_id)))
     for own_id in 0..found.servers.count() {
-      name = found.servers.string(own_id)
-      server = ids.intern(name, hash.of(name))
+      if keys.get(own_id + 8) is some(later) { ids.prefetch(later) }
+      server = ids.intern(found.servers.string(own_id), keys[own_id])
       sections.push(Section { server, range: u32(range), own_id: ServerId(own_id) })
     }
   }

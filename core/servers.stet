@@ -107,7 +107,8 @@ fn each_in_service(value: Str, domain: Str, visit: fn(Str)) {
   }
 }
 
-// The senders that an SPF policy allows one by one. A wider network isn't any one server.
+// The senders that an SPF policy allows one by one. A wider network isn't any one server. uses.stet
+// relies on text with no colon having none.
 fn each_in_policy(value: Str, visit: fn(Str)) {
   if not value.trim_chars(padding).first_bytes(1).equals_no_case_ascii("v") { return }
   policy = unquoted(value).lower_ascii()

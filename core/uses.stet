@@ -12,36 +12,33 @@ import ./names
 import ./record { View }
 import ./rows
 import ./servers { Role }
-import ./shared { every_line }
+import ./shared { Shared, every_line }
+import ./values
 import ./wire { Reader, text }
-import ./zone_table { Zone, ZoneTable }
+import ./zone_table { Zone }
 
 // How many of the dictionary's values, from the commonest down, have their servers remembered.
 const remembered_values = 1 << 16
+
+// `indexed` has the domains whose zones are indexed, and `children` those that are under another.
+pub data Source {
+  listed: Listing,
+  shared: read Shared,
+  indexed: read Interner,
+  children: read Interner,
+}
 
 // The ids in `links` are those of `servers`.
 pub data Uses { servers: Interner, links: Links }
 
 // The uses of the domains in some runs. `first_list` is the number for template 0's list of
 // members.
-pub fn in_runs(listed: Listing, first: Int, end: Int, first_list: Size, table: ZoneTable) -> Uses {
-  template_count = table.shared.definitions.count()
-  var finder = Finder {
-    table,
-    roles: List.filled_by(
-      table.shared.heads.strings.count(),
-      head => role_of(Token.of_number(head), [], table),
-    ),
-    memo: List.filled(
-      Role.all.size * min(table.shared.values.strings.count(), remembered_values),
-      u32(0),
-    ),
-  }
-
-  var links = Links.new(first_list, template_count), used = List<ServerId>()
-  var unsettled = List.filled(template_count, List<u8>())
+pub fn in_runs(source: Source, first: Int, end: Int, first_list: Size) -> Uses {
+  template_count = source.shared.definitions.count()
+  var finder = Finder(source.shared), links = Links.new(first_list, template_count)
+  var unsettled = List.filled(template_count, List<u8>()), used = List<ServerId>()
   for run in first..end {
-    listed.each_in(run, (position, entry) => {
+    source.listed.each_in(run, (position, entry) => {
       zone = Zone { domain: text(entry.domain), is_parent: entry.is_parent, row: entry.row }
       template = zone.template()
       if template is some(number) and not links.knows(number) {
@@ -51,10 +48,14 @@ pub fn in_runs(listed: Listing, first: Int, end: Int, first_list: Size, table: Z
       }
 
       used.clear()
-      if zone.is_parent
-          or not servers.is_ordinary(zone.domain)
-          or table.name_index(zone) is not none {
-        finder.add_plainly(zone, edit used)
+      is_indexed = template is none and source.indexed.has(zone.domain)
+      if is_indexed or zone.is_parent or not servers.is_ordinary(zone.domain) {
+        // It would take long to look for one of an indexed zone's own hosts among its records.
+        finder.add_plainly(
+          zone,
+          server => is_indexed or not is_own(server, zone, source.children),
+          edit used,
+        )
         links.add(position, template, edit used)
       } else if template is some(number) and not rows.has_jumps(Reader(zone.row)) {
         finder.add_in_lines(zone, (line, _) => bits_from(unsettled[number], line), edit used)
@@ -69,29 +70,53 @@ pub fn in_runs(listed: Listing, first: Int, end: Int, first_list: Size, table: Z
   Uses { servers: finder.ids, links }
 }
 
-fn role_of(head: Token, row: [u8], table: ZoneTable) -> Role? {
-  servers.role_of(text(table.shared.head(head, row).kind))
+// Whether the zone is the one that answers for a host.
+fn is_own(host: Str, zone: Zone, children: Interner) -> Bool {
+  if not names.is_within(host, zone.domain) { return false }
+  var name = host
+  while zone.is_parent and name.size > zone.domain.size {
+    if children.has(name) { return false }
+    name = names.parent(name) else panic("the domain is above each of its names")
+  }
+
+  true
 }
 
-// What a value points at, apart from hosts that are within its domain. That's either a list of
-// servers, or else depends on the domain.
-data Targets { start: Size, end: Size, varies: Bool }
+inline fn bits_from(bits: [u8], line: Size) -> u32 {
+  u32.wrap(bits.load_le64(line / 8) >> (line % 8))
+}
+
+// What a value points at, apart from hosts that are within its domain. If there are several, this
+// has their position in the Finder's `lists`.
+type Targets = not_yet_known | nothing | one(ServerId) | several(u32) | vary_by_domain
 
 type Finder {
-  table: read ZoneTable,
+  shared: read Shared,
   // The role of each of the dictionary's heads.
   roles: List<Role?>,
-  // For each value and role, this is 0, or else one more than its position in `targets`.
-  memo: List<u32>,
-  targets: List<Targets> = [],
-  target_ids: List<ServerId> = [],
+  // For each role, the targets of each value that's remembered.
+  memo: List<Targets>,
+  value_count: Size,
+  lists: List<List<ServerId>> = [],
   ids: Interner = Interner.new(),
+}
+
+fn Finder.new(shared: Shared) -> Finder {
+  roles =
+    List.filled_by(shared.heads.strings.count(), head => role_of(Token.of_number(head), [], shared))
+  value_count = min(shared.values.strings.count(), remembered_values)
+  memo = List.filled(Role.all.size * value_count, Targets.not_yet_known)
+  Finder { shared, roles, memo, value_count }
+}
+
+fn role_of(head: Token, row: [u8], shared: Shared) -> Role? {
+  servers.role_of(text(shared.head(head, row).kind))
 }
 
 // Adds the servers of a template's fixed values, and returns a bit for each line that may have
 // others.
 fn Finder.add_fixed(edit self, template: Size, edit used: List<ServerId>) -> List<u8> {
-  lines = @table.shared.lines(template)
+  lines = @shared.lines(template)
   var bits = List.filled(lines.size / 8 + 8, u8(0))
   for line, (head, value) in lines {
     role = @roles[head] else continue
@@ -102,10 +127,6 @@ fn Finder.add_fixed(edit self, template: Size, edit used: List<ServerId>) -> Lis
   bits
 }
 
-inline fn bits_from(bits: [u8], line: Size) -> u32 {
-  u32.wrap(bits.load_le64(line / 8) >> (line % 8))
-}
-
 // Adds the servers of an ordinary domain that isn't a parent, in its own records and in the lines
 // of its template that are wanted.
 inline fn Finder.add_in_lines(
@@ -114,37 +135,37 @@ inline fn Finder.add_in_lines(
   wants: fn(Size, [u8]) -> u32,
   edit used: List<ServerId>,
 ) {
-  table = @table
-  table.shared.walk(Reader(zone.row), wants, (head, value) => {
-    role = (if head.number() is some(number) {
+  shared = @shared
+  shared.walk(Reader(zone.row), wants, (head, value) => {
+    known_role = if head.number() is some(number) {
       @roles[number]
     } else {
-      role_of(head, zone.row, table)
-    }) else return
+      role_of(head, zone.row, shared)
+    }
 
+    role = known_role else return
     if value.number() is some(number) and @add_remembered(role, number, edit used) { return }
-    servers.each_in_value(
-      role,
-      table.shared.value(value, zone.row, zone.domain),
-      zone.domain,
-      server => {
-        if not names.is_within(server, zone.domain) { used.push(@id_of(server)) }
-      },
-    )
+    @add_in_value(role, value, zone, edit used)
   })
 }
 
-// Adds the servers of any domain. An indexed zone's own hosts are included, since it would take
-// long to look for one among its records.
-fn Finder.add_plainly(edit self, zone: Zone, edit used: List<ServerId>) {
-  table = @table
-  lists_own = table.name_index(zone) is not none
-  for record in table.records(zone) {
-    servers.each_in(View.of(record), zone.domain, server => {
-      is_own = not lists_own
-        and names.is_within(server, zone.domain)
-        and (not zone.is_parent or table.closest(server)?.domain == zone.domain)
-      if not is_own { used.push(@id_of(server)) }
+fn Finder.add_in_value(edit self, role: Role, value: Token, zone: Zone, edit used: List<ServerId>) {
+  // A policy names each sender after a colon, so there's no need to take most keys out of the
+  // vault.
+  if role is :sender_policy and not values.may_have_colon(@shared.values.string(value, zone.row)) {
+    return
+  }
+
+  servers.each_in_value(role, @shared.value(value, zone.row, zone.domain), zone.domain, server => {
+    if not names.is_within(server, zone.domain) { used.push(@id_of(server)) }
+  })
+}
+
+// Adds the wanted servers of any domain.
+fn Finder.add_plainly(edit self, zone: Zone, wants: fn(Str) -> Bool, edit used: List<ServerId>) {
+  for record in @shared.records(Reader(zone.row), zone.domain) {
+    servers.each_in(View.of(record), zone.domain, server => if wants(server) {
+      used.push(@id_of(server))
     })
   }
 }
@@ -157,25 +178,28 @@ inline fn Finder.add_remembered(
   value: Size,
   edit used: List<ServerId>,
 ) -> Bool {
-  if value >= remembered_values { return false }
-  key = value * Role.all.size + Int(role)
-  if @memo[key] == 0 { @memo[key] = @remember(role, value) }
-  found = @targets[@memo[key] - 1]
-  for at in found.start..found.end { used.push(@target_ids[at]) }
-  not found.varies
-}
-
-fn Finder.remember(edit self, role: Role, value: Size) -> u32 {
-  start = @target_ids.size
-  table = @table
-  found = servers.in_pattern(role, table.shared.pattern(value))
-  for server in found else [] {
-    id = @id_of(server)
-    @target_ids.push(id)
+  if value >= @value_count { return false }
+  key = Int(role) * @value_count + value
+  if @memo[key] is :not_yet_known { @memo[key] = @targets_of(role, value) }
+  match @memo[key] {
+    :nothing => {}
+    :one(id) => used.push(id)
+    :several(list) => used.extend(@lists[list])
+    :not_yet_known | :vary_by_domain => return false
   }
 
-  @targets.push(Targets { start, end: @target_ids.size, varies: found is none })
-  u32(@targets.size)
+  true
+}
+
+fn Finder.targets_of(edit self, role: Role, value: Size) -> Targets {
+  found = servers.in_pattern(role, @shared.pattern(value)) else return :vary_by_domain
+  ids = found.map(server => @id_of(server))
+  if ids.size > 1 {
+    @lists.push(ids)
+    return :several(u32(@lists.size - 1))
+  }
+
+  if ids.first() is some(id) { :one(id) } else { :nothing }
 }
 
 fn Finder.id_of(edit self, server: Str) -> ServerId { @ids.intern(server, hash.of(server)) }

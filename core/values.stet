@@ -3,6 +3,7 @@
 //
 //   0xfd  the rest is the pattern, squeezed
 //   0xfe  two numbers follow, which are the offset and the size of the squeezed pattern in the vault
+//   0xfc  the same, for a pattern that has no colon
 //
 // The vault has the long values, such as signing keys. They're most of a reseller's bytes, and few
 // questions read them, so they're put there once as they're added, and never moved.
@@ -14,6 +15,7 @@ import ./wire { Reader, put_number }
 
 const squeezed_mark: u8 = 0xfd
 const vault_mark: u8 = 0xfe
+const colonless_mark: u8 = 0xfc
 
 // A value of this many bytes or more goes in the vault.
 pub const long_size = 128
@@ -30,11 +32,17 @@ pub data Deposits {
 }
 
 // Returns the id of the value that refers to the squeezed pattern.
-pub inline fn Deposits.add(edit self, squeezed: [u8], key: u64, edit values: Interner) -> Id {
+pub inline fn Deposits.add(
+  edit self,
+  squeezed: [u8],
+  key: u64,
+  has_colon: Bool,
+  edit values: Interner,
+) -> Id {
   offset = @squeezed.strings.byte_count()
   id = @squeezed.intern(squeezed, key)
   if id == @value_ids.size {
-    var reference: List<u8> = [vault_mark]
+    var reference: List<u8> = [if has_colon { vault_mark } else { colonless_mark }]
     reference.reserve(15)
     put_number(edit reference, offset)
     put_number(edit reference, squeezed.size)
@@ -52,7 +60,7 @@ pub fn Deposits.finish(take self) -> Long {
 }
 
 pub inline fn may_squeeze(value: [u8]) -> Bool {
-  value.size >= squeezing.shortest_value and value[0] != vault_mark
+  value.size >= squeezing.shortest_value and not is_in_vault(value)
 }
 
 // Sets `out` to the smaller form of a value that's to be kept in a row.
@@ -68,9 +76,15 @@ pub inline fn shorten(value: [u8], squeezer: Squeezer, edit out: List<u8>) {
   out.extend(value)
 }
 
+inline fn is_in_vault(kept: [u8]) -> Bool {
+  kept.first() is some(mark) and (mark == vault_mark or mark == colonless_mark)
+}
+
+pub inline fn may_have_colon(kept: [u8]) -> Bool { kept.first() != colonless_mark }
+
 // Where a kept value is in the vault, and its size there.
 pub inline fn place_in_vault(kept: [u8]) -> (Size, Size)? {
-  if kept.first() != vault_mark { return none }
+  if not is_in_vault(kept) { return none }
   var reader = Reader(kept[1..])
   offset = reader.number()
   (offset, reader.number())
@@ -86,7 +100,7 @@ pub inline fn Vault.prefetch(self, kept: [u8]) {
 
 pub inline fn Vault.expand(self, kept: [u8], domain: Str) -> Text {
   if kept.utf8() is some(whole) { return whole }
-  if kept[0] != squeezed_mark and kept[0] != vault_mark { return pattern.spliced(kept, domain) }
+  if kept[0] != squeezed_mark and not is_in_vault(kept) { return pattern.spliced(kept, domain) }
   @expand_squeezed(kept, domain)
 }
 

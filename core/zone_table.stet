@@ -3,6 +3,7 @@ import bitset { BitSet }
 import parallel
 import ./corpus { Corpus }
 import ./domain_table { DomainTable }
+import ./interner { Interner }
 import ./large_zones { LargeZones, NameIndex }
 import ./listing { Entry, Listing }
 import ./name_order
@@ -27,10 +28,15 @@ pub data Zone { domain: Str, is_parent: Bool, row: [u8] }
 
 pub fn Zone.template(self) -> Size? { rows.template_of(Reader(@row)) }
 
-// Also returns the runs of the table's listing.
-pub fn ZoneTable.build(zones: Corpus, take long: Long) -> (ZoneTable, List<List<u8>>) {
-  ((written, shared), order) =
-    parallel.both_complete(() => packing.pack(zones, long), () => name_order.sorted(zones.domains))
+// A table that has yet to be laid out. `runs` are its listing's, and `indexed` has the domains
+// whose zones are to be indexed.
+pub data Draft { size: Size, runs: List<List<u8>>, shared: Shared, indexed: Interner }
+
+pub fn Draft.new(zones: Corpus, take long: Long) -> Draft {
+  ((written, shared), order) = parallel.both_complete(
+    () => packing.pack(zones, edit long),
+    () => name_order.sorted(zones.domains),
+  )
   runs = listing.write(
     order.size,
     (first, end, edit run) => for position in first..end {
@@ -58,24 +64,16 @@ pub fn ZoneTable.build(zones: Corpus, take long: Long) -> (ZoneTable, List<List<
     }
   }
 
-  table = ZoneTable.of(Listing.of(order.size, runs), zones.depths, shared, large)
-  (table, runs)
+  Draft { size: order.size, runs, shared, indexed: Interner.of(large) }
 }
 
-// `large_domains` has the names of the zones to index.
-fn ZoneTable.of(
-  listed: Listing,
+pub fn ZoneTable.new(
+  take domains: DomainTable,
   take depths: BitSet,
   take shared: Shared,
-  large_domains: Packed,
+  take indexed: Interner,
 ) -> ZoneTable {
-  domains = DomainTable.new(listed)
-  large_rows = List.filled_by(large_domains.count(), index => {
-    entry = domains.find(large_domains.item(index)) else panic("a large zone is in the table")
-    (text(entry.domain), Reader(entry.row))
-  })
-
-  large = LargeZones.new(large_rows, shared)
+  large = LargeZones.new(indexed, domains, shared)
   ZoneTable { domains, depths, shared, large }
 }
 
@@ -91,7 +89,7 @@ pub fn ZoneTable.load(edit reader: Reader) -> ZoneTable {
   listed = Listing.load(edit reader)
   depths = BitSet.of(postings.decode(reader.string()))
   shared = Shared.load(edit reader)
-  ZoneTable.of(listed, depths, shared, Packed.load(edit reader))
+  ZoneTable(DomainTable(listed), depths, shared, Interner.of(Packed.load(edit reader)))
 }
 
 pub inline fn ZoneTable.find(self, domain: Str) -> Zone? {

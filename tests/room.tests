@@ -1,9 +1,9 @@
 // Weighs a finished table against the same records stored outright.
+import ../core/contents { Contents }
 import ../core/corpus { Collector }
 import ../core/dictionary
 import ../core/rows { Vocabulary }
 import ../core/wire
-import ../core/zone_table { ZoneTable }
 import ./fleet { FleetSize, fleet }
 
 test "a template makes each of its rows smaller, by more in all than it takes itself" (
@@ -12,9 +12,9 @@ test "a template makes each of its rows smaller, by more in all than it takes it
 ) {
   var collected = Collector.new()
   for one in fleet(seed, size) { collected.add(one.domain, one.records) }
+  table = Contents(copy collected).table
   (zones, long) = collected.finish()
   var squeezer = copy long.squeezer
-  (table, _) = ZoneTable.build(zones, long)
   tokens = Vocabulary {
     heads: dictionary.of_heads(zones.heads).1,
     values: dictionary.of_values(zones.values, edit squeezer).1,
