@@ -9,6 +9,7 @@ import ./core/contents { Contents }
 import ./core/corpus { Collector }
 import ./core/names
 import ./core/record
+import ./core/saving
 import ./core/servers
 
 pub type Record = record.Record
@@ -88,8 +89,8 @@ pub fn Store.footprint(self, domain: Str) -> Footprint? {
   Footprint { template: zone.template(), bytes: @contents.table.own_bytes(zone) }
 }
 
-// The whole store, for `open` to read. It's about as large as the store is in memory.
-pub fn Store.to_bytes(self) -> List<u8> { @contents.save() }
+// The whole store, for `open` to read. It's a little smaller than the store is in memory.
+pub fn Store.to_bytes(self) -> List<u8> { saving.save(@contents) }
 
 pub data Unreadable {}
 
@@ -102,5 +103,5 @@ Unreadable is Shown {
 // Opens what `to_bytes` returned. A checksum catches accidents but not forgeries, so don't open
 // bytes from strangers.
 pub fn open(saved: [u8]) -> Store fails Unreadable {
-  Store { contents: contents.load(saved) else fail Unreadable {} }
+  Store { contents: saving.load(saved) else fail Unreadable {} }
 }

@@ -34,6 +34,8 @@ const long_list = 1 << 15
 // starts.
 pub type DomainTable {
   pub readonly size: Size,
+  // The size of each run of the listing that the table was made from.
+  pub readonly run_sizes: List<Size>,
   bucket_count: Size,
   stride: Size,
   shifts: Numbers,
@@ -66,7 +68,16 @@ pub fn DomainTable.new(listed: Listing) -> DomainTable {
     })
   }
 
-  DomainTable { size: listed.size, bucket_count, stride, shifts, places, entries, long_rows }
+  DomainTable {
+    size: listed.size,
+    run_sizes: listed.runs.map(run => Size(run.size)),
+    bucket_count,
+    stride,
+    shifts,
+    places,
+    entries,
+    long_rows,
+  }
 }
 
 data Layout { stride: Size, shifts: Numbers, places: Numbers, end: Size }
@@ -202,9 +213,10 @@ simd fn listed(words: [u64]) -> List<u32> {
   positions
 }
 
-// The runs of the listing that the table was made from.
-pub fn DomainTable.runs(self) -> List<List<u8>> {
-  listing.write(
+// One of the runs of the listing that the table was made from.
+pub fn DomainTable.run(self, number: Int) -> List<u8> {
+  listing.write_run(
+    number,
     @size,
     (first, end, edit run) => for position in first..end {
       if position + lookahead < end { @prefetch(position + lookahead) }

@@ -36,7 +36,7 @@ fn expect_table(domains: [Text], universe: [Text]) {
 
   every_third = List.filled_by(domains.size / 3, n => Size(3 * n))
   expect table.domains_in(BitSet.of(every_third)) == every_third.map(position => domains[position])
-  expect table.runs() == runs
+  expect List.filled_by(runs.size, number => table.run(number)) == runs
 }
 
 test "a table has its own domains and no others" (seed: u16, has_long_stem: Bool) {

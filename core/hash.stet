@@ -1,4 +1,5 @@
-// A quick hash of some bytes, for tables in memory. Nothing that's saved depends on it.
+// A quick hash of some bytes, for tables in memory. Only the tags in owners.stet are saved, and
+// they depend on `step`.
 
 const first_key: u64 = 0x9e37_79b9_7f4a_7c15
 const second_key: u64 = 0xe703_7ed1_a0b4_28db

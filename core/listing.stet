@@ -31,13 +31,15 @@ pub inline fn Run.add(edit self, entry: Entry) {
   @previous.extend(rest)
 }
 
-// Writes the runs for `size` domains. `fill` adds those from one position up to another.
+// Writes one of the runs for `size` domains. `fill` adds those from one position up to another.
+pub inline fn write_run(number: Int, size: Size, fill: fn(Size, Size, edit Run)) -> List<u8> {
+  var run = Run {}
+  fill(number * run_size, min((number + 1) * run_size, size), edit run)
+  take run.bytes
+}
+
 pub inline fn write(size: Size, fill: pure fn(Size, Size, edit Run)) -> List<List<u8>> {
-  parallel.filled_by(size.ceil_div(run_size), number => {
-    var run = Run {}
-    fill(number * run_size, min((number + 1) * run_size, size), edit run)
-    take run.bytes
-  })
+  parallel.filled_by(size.ceil_div(run_size), number => write_run(number, size, fill))
 }
 
 pub fn Listing.of(size: Size, runs: [List<u8>]) -> Listing {
@@ -54,14 +56,4 @@ pub inline fn Listing.each_in(self, run: Int, visit: fn(Size, Entry)) {
     visit(position, Entry { domain, is_parent: code % 2 == 1, row: reader.string() })
     position += 1
   }
-}
-
-pub fn Listing.save(self, edit out: List<u8>) {
-  put_number(edit out, @size)
-  for run in @runs { put_string(edit out, run) }
-}
-
-pub fn Listing.load(edit reader: Reader) -> Listing {
-  size = reader.number()
-  Listing { size, runs: List.filled_by(size.ceil_div(run_size), _ => reader.string()) }
 }

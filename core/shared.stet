@@ -11,20 +11,19 @@ import ./wire { Reader, put_string }
 // A template's number is the position of its definition.
 pub data Shared { heads: Dictionary, values: Dictionary, definitions: Packed, vault: Vault }
 
-pub fn Shared.save(self, edit out: List<u8>) {
+pub fn Shared.save_all_but_vault_bytes(self, edit out: List<u8>) {
   @heads.strings.save(edit out)
   @values.strings.save(edit out)
   @definitions.save(edit out)
   @vault.bases.save(edit out)
-  put_string(edit out, @vault.bytes)
 }
 
-pub fn Shared.load(edit reader: Reader) -> Shared {
+pub fn Shared.load(edit reader: Reader, take vault_bytes: List<u8>) -> Shared {
   heads = Dictionary { strings: Packed.load(edit reader) }
   values = Dictionary { strings: Packed.load(edit reader) }
   definitions = Packed.load(edit reader)
   bases = Packed.load(edit reader)
-  Shared { heads, values, definitions, vault: Vault { bases, bytes: reader.string() } }
+  Shared { heads, values, definitions, vault: Vault { bases, bytes: vault_bytes } }
 }
 
 pub inline fn Shared.head(self, token: Token, row: [u8]) -> Head {

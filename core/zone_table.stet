@@ -10,7 +10,6 @@ import ./name_order
 import ./owners { Wanted }
 import ./packed { Packed }
 import ./packing
-import ./postings
 import ./record { Record }
 import ./rows
 import ./shared { Shared }
@@ -75,21 +74,6 @@ pub fn ZoneTable.new(
 ) -> ZoneTable {
   large = LargeZones.new(indexed, domains, shared)
   ZoneTable { domains, depths, shared, large }
-}
-
-pub fn ZoneTable.save(self, edit out: List<u8>) {
-  runs = @domains.runs()
-  Listing.of(@domains.size, runs).save(edit out)
-  put_string(edit out, postings.encode(@depths.list()))
-  @shared.save(edit out)
-  @large.domains.strings.save(edit out)
-}
-
-pub fn ZoneTable.load(edit reader: Reader) -> ZoneTable {
-  listed = Listing.load(edit reader)
-  depths = BitSet.of(postings.decode(reader.string()))
-  shared = Shared.load(edit reader)
-  ZoneTable(DomainTable(listed), depths, shared, Interner.of(Packed.load(edit reader)))
 }
 
 pub inline fn ZoneTable.find(self, domain: Str) -> Zone? {

@@ -1,0 +1,120 @@
+// How a store is saved: a tag, all of its small parts, the listing's runs, the vault's bytes, and a
+// checksum of everything before that.
+import bitset { BitSet }
+import crc
+import parallel
+import ./aliases { Aliases }
+import ./contents { Contents }
+import ./corpus { Collector }
+import ./domain_table { DomainTable }
+import ./interner { Interner }
+import ./listing { Listing }
+import ./packed { Packed }
+import ./postings
+import ./server_index { ServerIndex }
+import ./shared { Shared }
+import ./version_1
+import ./wire { Reader, put_number, put_string }
+import ./zone_table { ZoneTable }
+
+// Change the number along with the layout of any row or list, and keep a reader for the old one.
+// The tags in a template's definition are part of that layout.
+const tag = "lookalike zones 2\n"
+
+const checksum_size = 4
+
+// How many bytes are copied or summed by one pass of a parallel loop.
+const piece_size = 2 << 20
+
+pub fn save(contents: Contents) -> List<u8> {
+  table = contents.table
+  var parts = List<u8>()
+  put_string(edit parts, postings.encode(table.depths.list()))
+  table.shared.save_all_but_vault_bytes(edit parts)
+  table.large.domains.strings.save(edit parts)
+  contents.index.save(edit parts)
+  contents.aliases.by_target.save(edit parts)
+
+  var front = copy tag.bytes
+  put_number(edit front, parts.size)
+  put_number(edit front, table.domains.size)
+  for size in table.domains.run_sizes { put_number(edit front, size) }
+
+  var bounds: List<Int> = [front.size + parts.size]
+  for run, size in table.domains.run_sizes { bounds.push(bounds[run] + size) }
+  vault_start = bounds[bounds.size - 1]
+  end = vault_start + table.shared.vault.bytes.size
+
+  var out = List.filled(end + checksum_size, u8(0))
+  out[..front.size].copy_from(front)
+  copy_in_pieces(parts, edit out[front.size..bounds[0]])
+  parallel.parts(edit out, bounds, (run, edit room) => room.copy_from(table.domains.run(run)))
+  copy_in_pieces(table.shared.vault.bytes, edit out[vault_start..end])
+  out.store_le32(end, checksum(out[..end]))
+  out
+}
+
+// The result is none unless the bytes are a whole, undamaged store.
+pub fn load(saved: [u8]) -> Contents? {
+  checked = try saved.slice(0, saved.size - checksum_size)
+  stated = saved.le32(checked.size)
+  if checked.strip_prefix(version_1.tag) is some(old_store) {
+    return if stated == crc.crc32c(0, checked) { rebuilt(Reader(old_store)) } else { none }
+  }
+
+  var reader = Reader(try checked.strip_prefix(tag))
+  if stated != checksum(checked) { return none }
+  parts_size = reader.number()
+  size = reader.number()
+  run_sizes = List.filled_by(size.ceil_div(listing.run_size), _ => reader.number())
+  parts = Reader(reader.next_bytes(parts_size))
+  listed = Listing { size, runs: run_sizes.map(run_size => reader.next_bytes(run_size)) }
+
+  (domains, rest) =
+    parallel.both_complete(() => DomainTable(listed), () => Rest.load(parts, reader))
+  Rest { depths, shared, indexed, index, aliases } = take rest
+  Contents { table: ZoneTable(domains, depths, shared, indexed), index, aliases }
+}
+
+// All but the domains' table.
+type Rest {
+  depths: BitSet,
+  shared: Shared,
+  indexed: Interner,
+  index: ServerIndex,
+  aliases: Aliases,
+}
+
+fn Rest.load(take parts: Reader, vault: Reader) -> Rest {
+  var vault_bytes = List.filled(vault.rest().size, u8(0))
+  copy_in_pieces(vault.rest(), edit vault_bytes)
+  depths = BitSet.of(postings.decode(parts.string()))
+  shared = Shared.load(edit parts, vault_bytes)
+  indexed = Interner.of(Packed.load(edit parts))
+  index = ServerIndex.load(edit parts)
+  Rest { depths, shared, indexed, index, aliases: Aliases { by_target: Packed.load(edit parts) } }
+}
+
+fn rebuilt(old_store: Reader) -> Contents? {
+  var zones = Collector.new()
+  is_store = version_1.each_domain(old_store, (domain, records) => zones.add(domain, records))
+  if is_store { Contents(zones) } else { none }
+}
+
+// Most of a large copy's time goes on getting its pages, which threads can do side by side.
+fn copy_in_pieces(source: [u8], edit room: [u8]) {
+  require room.size == source.size
+
+  room.parallel_chunks(
+    piece_size,
+    (start, edit piece) => piece.copy_from(source[start..start + piece.size]),
+  )
+}
+
+// A CRC-32C of the CRC-32C of each piece.
+fn checksum(bytes: [u8]) -> u32 {
+  sums = parallel.map(bytes.chunks(piece_size).list(), piece => crc.crc32c(0, piece))
+  var total: u32 = 0
+  for sum in sums { total = crc.crc32c(total, sum.le_bytes()) }
+  total
+}
