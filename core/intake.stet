@@ -4,6 +4,7 @@
 // side: each string has its domain cut out, and is looked for among the known ones. Only those that
 // are new are left for one thread to number.
 import bitset { BitSet }
+import hint
 import ./hash
 import ./interner { Id, Interner }
 import ./memo { Key, Memo }
@@ -80,10 +81,10 @@ pub inline fn Tray.add(edit self, domain: Str, records: [Record]) {
   @zones.push(Span { start, records_start: start + domain.size, end, record_count: records.size })
 }
 
-inline fn store_zone(domain: Str, records: [Record], edit room: [u8], start: Size) -> Size {
+fn store_zone(domain: Str, records: [Record], edit room: [u8], start: Size) -> Size {
+  hint.no_inline()
   var at = store_bytes(edit room, start, domain)
   for one in records {
-    at = store_number(edit room, at, record.head_size(one))
     at = record.store_head(one, edit room, at)
     at = store_number(edit room, at, one.value.size)
     at = store_bytes(edit room, at, one.value)

@@ -43,8 +43,11 @@ inline fn after(slots: [u64], at: Size) -> Size {
 
 inline fn id_in(slot: u64) -> Id { u32.wrap(slot) - 1 }
 
-// Asks for the slot where a search will start.
-pub inline fn Interner.prefetch(self, key: u64) { @slots.prefetch(home(@slots, key)) }
+// Asks for the first few slots that a search will read.
+pub inline fn Interner.prefetch(self, key: u64) {
+  @slots.prefetch(home(@slots, key))
+  @slots.prefetch(home(@slots, key) + 4)
+}
 
 // The first string with much the same hash, which is nearly always the one that's wanted.
 pub inline fn Interner.guess(self, key: u64) -> Id? {
@@ -80,7 +83,7 @@ pub inline fn Interner.intern(edit self, string: [u8], key: u64) -> Id {
   @strings.push(string)
   @slots[at] = (key & top_half) | u64(Id(@count()))
   @used_slots += 1
-  if 4 * @used_slots > 3 * @slots.size { @grow() }
+  if 8 * @used_slots > 5 * @slots.size { @grow() }
   Id(@count() - 1)
 }
 

@@ -12,7 +12,9 @@ pub inline fn with_canonical<R: Owned, E>(name: Str, use: fn(Str) -> R fails E) 
 }
 
 // Whether a canonical name has no empty label.
-pub fn is_well_formed(name: Str) -> Bool { name.split('.').all(label => not label.is_empty()) }
+pub fn is_well_formed(name: Str) -> Bool {
+  not (name.is_empty() or name.starts_with(".") or name.ends_with(".") or name.contains(".."))
+}
 
 // Whether a canonical name is the domain or a name under it.
 pub fn is_within(name: Str, domain: Str) -> Bool {

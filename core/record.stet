@@ -18,16 +18,25 @@ pub inline fn View.of(record: Record) -> View {
 
 pub data Head { ttl: u32, kind: [u8], name: [u8] }
 
-pub inline fn head_size(record: Record) -> Size {
-  4 + wire.string_size(record.kind) + record.name.size
+// Writes a head as a string, still with the name as it was supplied, and returns where it ends.
+pub inline fn store_head(record: Record, edit room: [u8], start: Size) -> Size {
+  (kind, name) = (record.kind.bytes, record.name.bytes)
+  kind_start = if 5 + kind.size + name.size < 128 {
+    // Both sizes take one byte, so they and the TTL can be written at once.
+    sizes = u64(5 + kind.size + name.size) | (u64(kind.size) << 40)
+    room.store_le64(start, sizes | (u64(record.ttl) << 8))
+    start + 6
+  } else {
+    store_long_start(record, edit room, start)
+  }
+
+  store_bytes(edit room, store_bytes(edit room, kind_start, kind), name)
 }
 
-// Writes a head that still has the name as it was supplied, and returns where it ends.
-pub inline fn store_head(record: Record, edit room: [u8], start: Size) -> Size {
-  room.store_le32(start, record.ttl)
-  name_start =
-    store_bytes(edit room, store_number(edit room, start + 4, record.kind.size), record.kind)
-  store_bytes(edit room, name_start, record.name)
+fn store_long_start(record: Record, edit room: [u8], start: Size) -> Size {
+  ttl_start = store_number(edit room, start, 4 + wire.string_size(record.kind) + record.name.size)
+  room.store_le32(ttl_start, record.ttl)
+  store_number(edit room, ttl_start + 4, record.kind.size)
 }
 
 pub inline fn Head.read(take reader: Reader) -> Head {

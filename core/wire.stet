@@ -21,6 +21,11 @@ pub inline fn put_string(edit out: List<u8>, string: [u8]) {
 
 // Writes a number over some bytes, and returns where it ends.
 pub inline fn store_number(edit room: [u8], start: Size, number: Size) -> Size {
+  if number < 128 {
+    room[start] = u8(number)
+    return start + 1
+  }
+
   var at = start, rest = number
   while rest >= 128 {
     room[at] = u8(rest & 127) | 128

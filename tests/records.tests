@@ -74,3 +74,15 @@ test "records come back when there are too many for the trays, and some are refu
   store = builder.finish()
   for one in supplied { expect store.records(one.domain) == one.records }
 }
+
+test "a long name or kind is kept" {
+  long = Record {
+    name: "n".repeat(each(0, 119, 120, 300)),
+    ttl: 60,
+    kind: "K".repeat(each(3, 200)),
+    value: "a.com",
+  }
+
+  expect store_of([Zone { domain: "a.com", records: [long, long] }]).records("a.com")
+    == [long, long]
+}
