@@ -132,19 +132,23 @@ fn without(servers: [ServerId], others: [ServerId]) -> List<ServerId> {
 
 // Adds the domains of a server's entry to `found`.
 pub fn add_users(take entry: Reader, members: Packed, edit found: BitSet) {
-  var listed = List<Size>()
+  // No two sections have a domain in common, so one set does for all that they exclude.
+  var room = List<Size>(), excluded = BitSet.new()
+  nobody = BitSet.new()
   while not entry.is_at_end() {
     templates = postings.decode(entry.string())
-    postings.decode_into(Reader(entry.string()), edit listed)
-    excluded = BitSet.of(listed)
+    add_stored(entry.string(), nobody, edit excluded, edit room)
     for list in templates {
-      postings.decode_into(Reader(members.item(list)), edit listed)
-      add_listed(listed, excluded, edit found)
+      add_stored(members.item(list), excluded, edit found, edit room)
     }
 
-    postings.decode_into(Reader(entry.string()), edit listed)
-    add_listed(listed, BitSet.new(), edit found)
+    add_stored(entry.string(), nobody, edit found, edit room)
   }
+}
+
+inline fn add_stored(list: [u8], excluded: BitSet, edit found: BitSet, edit room: List<Size>) {
+  count = postings.decode_into(Reader(list), edit room)
+  add_listed(room[..count], excluded, edit found)
 }
 
 inline fn add_listed(listed: [Size], excluded: BitSet, edit found: BitSet) {
@@ -155,7 +159,8 @@ inline fn add_listed(listed: [Size], excluded: BitSet, edit found: BitSet) {
       == ((old found).has(domain) or (listed.has(domain) and not excluded.has(domain)))
   }
 
-  for domain in listed {
+  // Starting from the end, the set only has to grow once.
+  for domain in reverse listed {
     if not excluded.has(domain) { found.add(domain) }
   }
 }

@@ -18,23 +18,23 @@ pub fn encode(numbers: [Size]) -> List<u8> {
   take list.bytes
 }
 
-// Sets `numbers` to those of a stored list.
-pub inline fn decode_into(take reader: Reader, edit numbers: List<Size>) {
-  numbers.clear()
-  numbers.grow_by(reader.rest().size, 0)
+// Reads a stored list into the start of `room`, and returns how many numbers it has.
+pub inline fn decode_into(take reader: Reader, edit room: List<Size>) -> Size {
+  room.grow_to(reader.rest().size, 0)
   var count = 0, next = 0
   while not reader.is_at_end() {
     next += reader.mixed_number() + 1
-    numbers[count] = next - 1
+    room[count] = next - 1
     count += 1
   }
 
-  numbers.truncate(count)
+  count
 }
 
 pub fn decode(bytes: [u8]) -> List<Size> {
   var numbers = List<Size>()
-  decode_into(Reader(bytes), edit numbers)
+  count = decode_into(Reader(bytes), edit numbers)
+  numbers.truncate(count)
   numbers
 }
 
