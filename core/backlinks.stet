@@ -21,14 +21,12 @@ pub type Links {
   pub readonly members: List<Postings>,
   // The servers that each template stands for, in rising order, once they're known.
   inherited: List<List<ServerId>?>,
-  sections: List<Section> = [],
+  // Each server's direct users, and the other two lists of the few that a template stands for.
+  direct: List<Postings> = [],
+  heirs: Map<ServerId, Heirs> = Map(),
 }
 
-type Section {
-  templates: List<Size> = [],
-  excluded: Postings = Postings.new(),
-  direct: Postings = Postings.new(),
-}
+type Heirs { templates: List<Size> = [], excluded: Postings = Postings.new() }
 
 pub fn Links.new(first_list: Size, template_count: Size) -> Links {
   members = List.filled(template_count, Postings.new())
@@ -42,7 +40,7 @@ pub inline fn Links.knows(self, template: Size) -> Bool { @inherited[template] i
 pub fn Links.stand_for(edit self, template: Size, take servers: List<ServerId>) {
   sort_distinct(edit servers)
   for server in servers {
-    section_in(edit @sections, server).templates.push(@first_list + template)
+    @heirs.get_or_insert(server, Heirs {}).templates.push(@first_list + template)
   }
 
   @inherited[template] = servers
@@ -59,19 +57,19 @@ pub fn Links.add(edit self, domain: Size, template: Size?, edit used: List<Serve
   }
 
   Exceptions { excluded, direct } = exceptions(used, inherited)
-  for server in excluded { section_in(edit @sections, server).excluded.add(domain) }
-  for server in direct { section_in(edit @sections, server).direct.add(domain) }
+  for server in excluded { @heirs[server].excluded.add(domain) }
+  for server in direct { @add_direct(server, domain) }
 }
 
 // Adds a domain that uses all that its template stands for, and some other servers.
 pub inline fn Links.add_heir(edit self, domain: Size, template: Size, others: [ServerId]) {
   @members[template].add(domain)
-  for server in others { section_in(edit @sections, server).direct.add(domain) }
+  for server in others { @add_direct(server, domain) }
 }
 
-inline fn section_in(edit sections: List<Section>, server: ServerId) -> edit Section {
-  while sections.size <= server { sections.push(Section {}) }
-  sections[server]
+inline fn Links.add_direct(edit self, server: ServerId, domain: Size) {
+  while @direct.size <= server { @direct.push(Postings.new()) }
+  @direct[server].add(domain)
 }
 
 inline fn sort_distinct(edit servers: List<ServerId>) {
@@ -80,10 +78,14 @@ inline fn sort_distinct(edit servers: List<ServerId>) {
 }
 
 pub fn Links.put_section(self, server: ServerId, edit out: List<u8>) {
-  section = @sections.get(server) else return
-  put_string(edit out, postings.encode(section.templates.sorted()))
-  put_string(edit out, section.excluded.bytes)
-  put_string(edit out, section.direct.bytes)
+  if @heirs.get(server) is some(heirs) {
+    put_string(edit out, postings.encode(heirs.templates.sorted()))
+    put_string(edit out, heirs.excluded.bytes)
+  } else {
+    for _ in 0..2 { put_string(edit out, []) }
+  }
+
+  put_string(edit out, if @direct.get(server) is some(list) { list.bytes[..] } else { [] })
 }
 
 data Exceptions { excluded: List<ServerId>, direct: List<ServerId> }

@@ -1,7 +1,7 @@
 // All that a store holds, and how it's built.
 import parallel
 import ./aliases { Aliases }
-import ./corpus { Collector, Corpus }
+import ./corpus { Collected, Collector, Domains }
 import ./domain_table { DomainTable }
 import ./listing { Listing }
 import ./server_index { ServerIndex }
@@ -11,9 +11,9 @@ import ./zone_table { Draft, ZoneTable }
 pub data Contents { table: ZoneTable, index: ServerIndex, aliases: Aliases }
 
 pub fn Contents.new(take collected: Collector) -> Contents {
-  (zones, long) = collected.finish()
-  draft = Draft(zones, long)
-  Corpus { depths, children, .. } = take zones
+  Collected { domains: named, zones, long } = collected.finish()
+  draft = Draft(named, zones, long)
+  Domains { depths, children, .. } = take named
 
   listed = Listing.of(draft.size, draft.runs)
   source = Source { listed, shared: draft.shared, indexed: draft.indexed, children }

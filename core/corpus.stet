@@ -13,14 +13,19 @@ import ./record { Record }
 import ./values { Long }
 
 // A zone's number is the order in which it was added.
-pub data Corpus {
-  domains: Packed,
+pub data Collected { domains: Domains, zones: Corpus, long: Long }
+
+pub data Domains {
+  names: Packed,
   // How many labels each domain has.
   depths: BitSet,
   // The numbers of the zones that have another zone under them.
   parents: BitSet,
   // The domains that are under another.
   children: Interner,
+}
+
+pub data Corpus {
   heads: Strings,
   values: Strings,
   shapes: Packed,
@@ -128,8 +133,7 @@ fn Collector.empty_trays(edit self) {
   @open = 0
 }
 
-// Also returns the corpus's long values.
-pub fn Collector.finish(take self) -> (Corpus, Long) {
+pub fn Collector.finish(take self) -> Collected {
   @empty_trays()
   (parents, children) = nesting_of(@domains, @depths)
   Known { heads, values, shapes, long } = take @known
@@ -140,10 +144,6 @@ pub fn Collector.finish(take self) -> (Corpus, Long) {
 
   value_counts = tally(@value_ids, values.count())
   zones = Corpus {
-    domains: (take @domains).into_strings(),
-    depths: @depths,
-    parents,
-    children,
     heads: Strings { items: heads.into_strings(), counts: head_counts },
     values: Strings { items: values.into_strings(), counts: value_counts },
     shapes: shapes.into_strings(),
@@ -152,7 +152,8 @@ pub fn Collector.finish(take self) -> (Corpus, Long) {
     ends: @ends,
   }
 
-  (zones, long.finish())
+  domains = Domains { names: (take @domains).into_strings(), depths: @depths, parents, children }
+  Collected { domains, zones, long: long.finish() }
 }
 
 // How often each id below `count` occurs.

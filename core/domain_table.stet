@@ -96,13 +96,13 @@ fn lay_out(take requests: List<Request>, bucket_count: Size) -> Layout {
     next[bucket] = start
   }
 
-  var places = List.filled(requests.size, Size(0))
-  for position, request in requests {
-    places[position] = next[request.bucket]
+  places = Numbers.filled_by(requests.size, end, position => {
+    request = requests[position]
     next[request.bucket] += request.size
-  }
+    next[request.bucket] - request.size
+  })
 
-  Layout { stride, shifts: Numbers.of(shifts), places: Numbers.of(places), end }
+  Layout { stride, shifts: Numbers.of(shifts), places, end }
 }
 
 inline fn entry_size(entry: Entry) -> Int {

@@ -16,7 +16,7 @@ fn corpus_of(supplied: Supplied) -> Corpus {
     }))
   }
 
-  zones.finish().0
+  zones.finish().zones
 }
 
 // The values of the largest family's template, with each blank as "?" and its number.

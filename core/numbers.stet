@@ -6,9 +6,22 @@ pub type Numbers { bytes: List<u8>, width: Width, mask: u64 }
 type Width = Int where 0 <= it <= 8
 
 pub fn Numbers.of(numbers: [Size]) -> Numbers {
-  width = u64(numbers.max() else 0).bit_width().ceil_div(8)
-  var bytes = List.filled(numbers.size * width + 8, u8(0))
-  for index, number in numbers { bytes.store_le64(index * width, u64(number)) }
+  Numbers.filled_by(numbers.size, numbers.max() else 0, index => numbers[index])
+}
+
+pub inline fn Numbers.filled_by(
+  count: Size,
+  largest: Size,
+  number_at: fn(Size) -> Size,
+) -> Numbers {
+  width = u64(largest).bit_width().ceil_div(8)
+  var bytes = List.filled(count * width + 8, u8(0))
+  for index in 0..count {
+    number = number_at(index)
+    if number > largest { panic("no number is over the largest") }
+    bytes.store_le64(index * width, u64(number))
+  }
+
   Numbers { bytes, width, mask: if width == 0 { 0 } else { u64.max_value() >> (64 - 8 * width) } }
 }
 

@@ -3,6 +3,7 @@ import parallel
 import ./corpus { Corpus }
 import ./dictionary
 import ./discovery
+import ./large_zones
 import ./packed { Packed }
 import ./rows { Vocabulary, Writer }
 import ./shared { Shared }
@@ -12,8 +13,8 @@ import ./wire { Reader }
 // How many zones' rows are written by one pass of a parallel loop.
 const batch_size = 8192
 
-// Each zone's row, by the zone's number.
-pub type Rows { batches: List<Packed> }
+// Each zone's row, by the zone's number. `large` has the zones that are to be indexed.
+pub type Rows { batches: List<Packed>, pub readonly large: List<Size> }
 
 pub inline fn Rows.of(self, zone: Size) -> [u8] {
   @batches[zone / batch_size].item(zone % batch_size)
@@ -27,11 +28,12 @@ pub inline fn Rows.prefetch(self, zone: Size) {
   @batches[zone / batch_size].prefetch(zone % batch_size)
 }
 
-// Each template that's kept saves its zones more room than its own definition takes. The long
-// values are moved out.
-pub fn pack(zones: Corpus, edit long: Long) -> (Rows, Shared) {
+// Each template that's kept saves its zones more room than its own definition takes. The corpus
+// and the long values are emptied, each part as soon as it's done with.
+pub fn pack(edit zones: Corpus, edit long: Long) -> (Rows, Shared) {
   (heads, head_tokens) = dictionary.of_heads(zones.heads)
   (values, value_tokens) = dictionary.of_values(zones.values, edit long.squeezer)
+  zones.values.items = Packed.new()
   tokens = Vocabulary { heads: head_tokens, values: value_tokens }
   plan = discovery.discover(zones, tokens)
 
@@ -66,8 +68,16 @@ pub fn pack(zones: Corpus, edit long: Long) -> (Rows, Shared) {
     })
   }
 
+  var large = List<Size>()
+  for zone in 0..zones.zone_count() {
+    if zones.record_count(zone) < large_zones.fewest_records { continue }
+    row = batches[zone / batch_size].item(zone % batch_size)
+    if rows.template_of(Reader(row)) is none { large.push(zone) }
+  }
+
+  (zones.value_ids, zones.ends, zones.shapes) = ([], [], Packed.new())
   vault = Vault { bases: long.squeezer.bases, bytes: long.bytes.take() }
-  (Rows { batches }, Shared { heads, values, definitions, vault })
+  (Rows { batches, large }, Shared { heads, values, definitions, vault })
 }
 
 // A row whose template has no new number is stored outright. `first` is the first row's zone.

@@ -24,7 +24,7 @@ fn corpus_of(records: [Record]) -> (Corpus, Vocabulary, Shared) {
   var collected = Collector.new()
   collected.add("model.com", List.filled_by(9, n => record_of(n % 3, n % 3)))
   collected.add("a.com", records)
-  (zones, _) = collected.finish()
+  zones = collected.finish().zones
   var squeezer = Squeezer.new()
   (heads, head_tokens) = dictionary.of_heads(zones.heads)
   (values, value_tokens) = dictionary.of_values(zones.values, edit squeezer)

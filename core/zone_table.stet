@@ -1,7 +1,7 @@
 // Every domain's row, with what's needed to read one.
 import bitset { BitSet }
 import parallel
-import ./corpus { Corpus }
+import ./corpus { Corpus, Domains }
 import ./domain_table { DomainTable }
 import ./interner { Interner }
 import ./large_zones { LargeZones, NameIndex }
@@ -31,38 +31,32 @@ pub fn Zone.template(self) -> Size? { rows.template_of(Reader(@row)) }
 // whose zones are to be indexed.
 pub data Draft { size: Size, runs: List<List<u8>>, shared: Shared, indexed: Interner }
 
-pub fn Draft.new(zones: Corpus, take long: Long) -> Draft {
+pub fn Draft.new(domains: Domains, take zones: Corpus, take long: Long) -> Draft {
   ((written, shared), order) = parallel.both_complete(
-    () => packing.pack(zones, edit long),
-    () => name_order.sorted(zones.domains),
+    () => packing.pack(edit zones, edit long),
+    () => name_order.sorted(domains.names),
   )
   runs = listing.write(
     order.size,
     (first, end, edit run) => for position in first..end {
       if order.get(position + 2 * lookahead) is some(far) {
-        zones.domains.prefetch_end(far)
+        domains.names.prefetch_end(far)
         written.prefetch_end(far)
       }
 
       if order.get(position + lookahead) is some(near) {
-        zones.domains.prefetch(near)
+        domains.names.prefetch(near)
         written.prefetch(near)
       }
 
       zone = order[position]
-      is_parent = zones.parents.has(zone)
-      run.add(Entry { domain: zones.domains.item(zone), is_parent, row: written.of(zone) })
+      is_parent = domains.parents.has(zone)
+      run.add(Entry { domain: domains.names.item(zone), is_parent, row: written.of(zone) })
     },
   )
 
   var large = Packed.new()
-  for zone in 0..zones.zone_count() {
-    is_large = zones.record_count(zone) >= large_zones.fewest_records
-    if is_large and rows.template_of(Reader(written.of(zone))) is none {
-      large.push(zones.domains.item(zone))
-    }
-  }
-
+  for zone in written.large { large.push(domains.names.item(zone)) }
   Draft { size: order.size, runs, shared, indexed: Interner.of(large) }
 }
 

@@ -1,6 +1,6 @@
 // Weighs a finished table against the same records stored outright.
 import ../core/contents { Contents }
-import ../core/corpus { Collector }
+import ../core/corpus { Collected, Collector }
 import ../core/dictionary
 import ../core/rows { Vocabulary }
 import ../core/wire
@@ -13,7 +13,7 @@ test "a template makes each of its rows smaller, by more in all than it takes it
   var collected = Collector.new()
   for one in fleet(seed, size) { collected.add(one.domain, one.records) }
   table = Contents(copy collected).table
-  (zones, long) = collected.finish()
+  Collected { domains, zones, long } = collected.finish()
   var squeezer = copy long.squeezer
   tokens = Vocabulary {
     heads: dictionary.of_heads(zones.heads).1,
@@ -22,7 +22,7 @@ test "a template makes each of its rows smaller, by more in all than it takes it
 
   var savings = List.filled(table.shared.definitions.count(), 0)
   for zone in 0..zones.zone_count() {
-    stored = table.find(wire.text(zones.domains.item(zone))) else panic("every domain is stored")
+    stored = table.find(wire.text(domains.names.item(zone))) else panic("every domain is stored")
     outright = rows.outright(zones.records(zone), tokens)
     if stored.template() is some(number) {
       expect stored.row.size < outright.size
