@@ -156,7 +156,7 @@ inline fn add_stored(list: [u8], excluded: BitSet, edit found: BitSet, edit room
 inline fn add_listed(listed: [Size], excluded: BitSet, edit found: BitSet) {
   // Exactly the listed domains that aren't excluded are added, and none that was found earlier is
   // lost.
-  tested claim every domain: Size {
+  claim every domain: Size {
     found.has(domain)
       == ((old found).has(domain) or (listed.has(domain) and not excluded.has(domain)))
   }

@@ -117,12 +117,14 @@ fn Tokens.long_token(self, id: Id) -> [u8] {
 }
 
 pub inline fn Tokens.size_of(self, id: Id) -> Size {
-  size = u8.wrap(@words[id])
+  size = Size(@words[id] & 7)
   if size == 0 { @long_token(id).size } else { size }
 }
 
 pub inline fn Tokens.put(self, id: Id, edit out: List<u8>) {
-  size = u8.wrap(@words[id])
+  claim out.size == old out.size + @size_of(id)
+
+  size = Size(@words[id] & 7)
   if size == 0 { return out.extend(@long_token(id)) }
   end = out.size + size
   out.put_le64(@words[id] >> 8)

@@ -55,10 +55,14 @@ pub fn outright(records: Records, tokens: Vocabulary) -> List<u8> {
 }
 
 pub inline fn outright_size(records: Records, tokens: Vocabulary) -> Int {
-  tested claim result == outright(records, tokens).size
+  claim if outright(records, tokens) returns _ { result == outright(records, tokens).size }
 
   var size = 1
   for index, value in records.values {
+    invariant if outright(records, tokens) returns _ {
+      size == outright.given(records, tokens).after(index).out.size
+    }
+
     size += tokens.heads.size_of(records.head(index)) + tokens.values.size_of(value)
   }
 
@@ -89,7 +93,9 @@ pub fn Writer.write(
   tokens: Vocabulary,
 ) -> Int {
   // A template is applied only when it takes less room than storing the records outright.
-  tested claim @row == outright(records, tokens) or @row.size < outright(records, tokens).size
+  claim if outright(records, tokens) returns _ {
+    @row == outright(records, tokens) or @row.size < outright(records, tokens).size
+  }
 
   if choice is some(number) and templates[number].may_suit(records) {
     @write_templated(records, number, templates[number], tokens)
