@@ -101,7 +101,7 @@ Unreadable is Shown {
 }
 
 // Opens what `to_bytes` returned. A checksum catches accidents but not forgeries, so don't open
-// bytes from strangers.
+// bytes from strangers. A store that version 1 saved is built again, which takes far longer.
 pub fn open(saved: [u8]) -> Store fails Unreadable {
   Store { contents: saving.load(saved) else fail Unreadable {} }
 }

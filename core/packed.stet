@@ -1,5 +1,5 @@
 // A list of byte strings, laid end to end in one allocation.
-import ./wire { Reader, put_number, put_string }
+import ./wire { Reader, put_numbers, put_string }
 
 // What an item takes besides its own bytes.
 pub const bytes_per_item = 8
@@ -35,17 +35,17 @@ pub inline fn Packed.push(edit self, item: [u8]) {
 
 pub fn Packed.save(self, edit out: List<u8>) {
   put_string(edit out, @bytes)
-  put_number(edit out, @count())
-  for index in 0..@count() { put_number(edit out, @item(index).size) }
+  put_numbers(edit out, List.filled_by(@count(), index => Size(@item(index).size)))
 }
 
-pub fn Packed.load(edit reader: Reader) -> Packed {
-  bytes = copy reader.string()
-  var end: Size = 0
-  ends = List.filled_by(reader.number(), _ => {
-    end += reader.number()
-    end
-  })
+pub fn Packed.load(edit reader: Reader) -> Packed? {
+  bytes = try reader.checked_string()
+  var ends = try reader.checked_numbers(), total: Size = 0
+  for edit end in ends {
+    if end > bytes.size - total { return none }
+    total += end
+    end = total
+  }
 
-  Packed { bytes, ends }
+  if total == bytes.size { Packed { bytes, ends } } else { none }
 }

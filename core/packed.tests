@@ -4,3 +4,12 @@ test "items come back by their position" (items: List<List<u8>>) {
   expect packed.count() == items.size
   for index, item in items { expect packed.item(index) == item }
 }
+
+test "saved items come back, and a part of them is refused" (texts: List<Text>) {
+  var packed = Packed.new(), saved = List<u8>()
+  for text in texts { packed.push(text) }
+  packed.save(edit saved)
+  var whole = Reader(saved), part = Reader(saved[..saved.size - 1])
+  expect Packed.load(edit whole) == packed
+  expect Packed.load(edit part) is none
+}

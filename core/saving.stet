@@ -1,5 +1,6 @@
-// How a store is saved: a tag, all of its small parts, the listing's runs, the vault's bytes, and a
-// checksum of everything before that.
+// How a store is saved: a tag, the number of domains, the size of each section, the sections, and a
+// checksum of everything before that. The sections are all of the store's small parts, each of the
+// listing's runs, and the vault's bytes.
 import bitset { BitSet }
 import crc
 import parallel
@@ -10,11 +11,10 @@ import ./domain_table { DomainTable }
 import ./interner { Interner }
 import ./listing { Listing }
 import ./packed { Packed }
-import ./postings
 import ./server_index { ServerIndex }
 import ./shared { Shared }
 import ./version_1
-import ./wire { Reader, put_number, put_string }
+import ./wire { Reader, put_number, put_numbers }
 import ./zone_table { ZoneTable }
 
 // Change the number along with the layout of any row or list, and keep a reader for the old one.
@@ -29,16 +29,17 @@ const piece_size = 2 << 20
 pub fn save(contents: Contents) -> List<u8> {
   table = contents.table
   var parts = List<u8>()
-  put_string(edit parts, postings.encode(table.depths.list()))
+  put_numbers(edit parts, table.depths.list())
   table.shared.save_all_but_vault_bytes(edit parts)
   table.large.domains.strings.save(edit parts)
   contents.index.save(edit parts)
   contents.aliases.by_target.save(edit parts)
 
+  sizes =
+    [Size(parts.size)].list() + table.domains.run_sizes + [Size(table.shared.vault.bytes.size)]
   var front = copy tag.bytes
-  put_number(edit front, parts.size)
   put_number(edit front, table.domains.size)
-  for size in table.domains.run_sizes { put_number(edit front, size) }
+  put_numbers(edit front, sizes)
 
   var bounds: List<Int> = [front.size + parts.size]
   for run, size in table.domains.run_sizes { bounds.push(bounds[run] + size) }
@@ -64,15 +65,22 @@ pub fn load(saved: [u8]) -> Contents? {
 
   var reader = Reader(try checked.strip_prefix(tag))
   if stated != checksum(checked) { return none }
-  parts_size = reader.number()
-  size = reader.number()
-  run_sizes = List.filled_by(size.ceil_div(listing.run_size), _ => reader.number())
-  parts = Reader(reader.next_bytes(parts_size))
-  listed = Listing { size, runs: run_sizes.map(run_size => reader.next_bytes(run_size)) }
+  size = try reader.checked_number()
+  var sections = List<[u8]>()
+  for section_size in try reader.checked_numbers() {
+    if section_size > reader.rest().size { return none }
+    sections.push(reader.next_bytes(section_size))
+  }
 
-  (domains, rest) =
-    parallel.both_complete(() => DomainTable(listed), () => Rest.load(parts, reader))
-  Rest { depths, shared, indexed, index, aliases } = take rest
+  run_count = size.ceil_div(listing.run_size)
+  if not reader.is_at_end() or sections.size != run_count + 2 { return none }
+  listed = Listing { size, runs: sections[1..run_count + 1] }
+  (domains, rest) = parallel.both_complete(
+    () => DomainTable(listed),
+    () => Rest.load(Reader(sections[0]), Reader(sections[run_count + 1])),
+  )
+
+  Rest { depths, shared, indexed, index, aliases } = try take rest
   Contents { table: ZoneTable(domains, depths, shared, indexed), index, aliases }
 }
 
@@ -85,14 +93,20 @@ type Rest {
   aliases: Aliases,
 }
 
-fn Rest.load(take parts: Reader, vault: Reader) -> Rest {
+fn Rest.load(take parts: Reader, vault: Reader) -> Rest? {
   var vault_bytes = List.filled(vault.rest().size, u8(0))
   copy_in_pieces(vault.rest(), edit vault_bytes)
-  depths = BitSet.of(postings.decode(parts.string()))
-  shared = Shared.load(edit parts, vault_bytes)
-  indexed = Interner.of(Packed.load(edit parts))
-  index = ServerIndex.load(edit parts)
-  Rest { depths, shared, indexed, index, aliases: Aliases { by_target: Packed.load(edit parts) } }
+  depths = BitSet.of(try parts.checked_numbers())
+  shared = try Shared.load(edit parts, vault_bytes)
+  indexed = Interner.of(try Packed.load(edit parts))
+  index = try ServerIndex.load(edit parts)
+  Rest {
+    depths,
+    shared,
+    indexed,
+    index,
+    aliases: Aliases { by_target: try Packed.load(edit parts) },
+  }
 }
 
 fn rebuilt(old_store: Reader) -> Contents? {

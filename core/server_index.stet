@@ -62,10 +62,10 @@ pub fn ServerIndex.save(self, edit out: List<u8>) {
   @members.save(edit out)
 }
 
-pub fn ServerIndex.load(edit reader: Reader) -> ServerIndex {
-  ids = Interner.of(Packed.load(edit reader))
-  entries = Packed.load(edit reader)
-  ServerIndex { servers: ids, entries, members: Packed.load(edit reader) }
+pub fn ServerIndex.load(edit reader: Reader) -> ServerIndex? {
+  ids = Interner.of(try Packed.load(edit reader))
+  entries = try Packed.load(edit reader)
+  ServerIndex { servers: ids, entries, members: try Packed.load(edit reader) }
 }
 
 // The positions of the domains that have a record which points at a canonical server.

@@ -18,11 +18,11 @@ pub fn Shared.save_all_but_vault_bytes(self, edit out: List<u8>) {
   @vault.bases.save(edit out)
 }
 
-pub fn Shared.load(edit reader: Reader, take vault_bytes: List<u8>) -> Shared {
-  heads = Dictionary { strings: Packed.load(edit reader) }
-  values = Dictionary { strings: Packed.load(edit reader) }
-  definitions = Packed.load(edit reader)
-  bases = Packed.load(edit reader)
+pub fn Shared.load(edit reader: Reader, take vault_bytes: List<u8>) -> Shared? {
+  heads = Dictionary { strings: try Packed.load(edit reader) }
+  values = Dictionary { strings: try Packed.load(edit reader) }
+  definitions = try Packed.load(edit reader)
+  bases = try Packed.load(edit reader)
   Shared { heads, values, definitions, vault: Vault { bases, bytes: vault_bytes } }
 }
 

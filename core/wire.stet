@@ -1,7 +1,8 @@
 // Writes and reads the store's numbers and strings. A number is a LEB128 varint, and a string is
 // its size and then its bytes.
 //
-// The readers are only for bytes that this package wrote, so they panic where those run out.
+// Most of the readers are only for bytes that this package wrote, so they panic where those run
+// out. The checked ones return none.
 import hint
 import leb128
 
@@ -17,6 +18,11 @@ fn put_long_number(edit out: List<u8>, number: u64) {
 pub inline fn put_string(edit out: List<u8>, string: [u8]) {
   put_number(edit out, string.size)
   out.extend(string)
+}
+
+pub fn put_numbers(edit out: List<u8>, numbers: [Size]) {
+  put_number(edit out, numbers.size)
+  for number in numbers { put_number(edit out, number) }
 }
 
 // Writes a number over some bytes, and returns where it ends.
@@ -96,6 +102,20 @@ pub inline fn Reader.next_bytes(edit self, size: Size) -> [u8] {
 pub inline fn Reader.string(edit self) -> [u8] {
   size = @number()
   @next_bytes(size)
+}
+
+pub fn Reader.checked_number(edit self) -> Size? { Size.of(try leb128.read(@bytes, edit @at)) }
+
+pub fn Reader.checked_string(edit self) -> [u8]? {
+  size = try @checked_number()
+  if size > @rest().size { none } else { @next_bytes(size) }
+}
+
+// A count, and then that many numbers.
+pub fn Reader.checked_numbers(edit self) -> List<Size>? {
+  var numbers = List<Size>()
+  for _ in 0..try @checked_number() { numbers.push(try @checked_number()) }
+  numbers
 }
 
 pub inline fn Reader.skip(edit self, size: Size) { @at += size }
