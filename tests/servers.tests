@@ -1,4 +1,5 @@
 import zones { Record }
+import ../core/listing
 import ./fleet { FleetSize, fleet }
 import ./helpers { Zone, record, store_of, zone }
 import ./model
@@ -82,4 +83,18 @@ test "malformed records and questions get answers" (
   name = joined(question)
   expect (store.lookup(name) else []).all(found => records.has(found))
   expect store.domains_using(name).all(domain => store.affected_by_retiring(name).has(domain))
+}
+
+test "a list is whole when the domains fill several runs of the listing" {
+  set_time_limit(120s)
+  hosted = List.filled_by(2 * listing.run_size + 1, n => zone("d{n}.com", [
+    "@ NS ns.{if n % 7 == 0 { "elsewhere.org" } else { "host.net" }}.",
+    "@ A 192.0.2.{n % 5}",
+    "@ MX 10 mx.host.net.",
+  ]))
+
+  store = zones.open(store_of(hosted).to_bytes())
+  for server in ["ns.host.net", "ns.elsewhere.org", "192.0.2.3", "mx.host.net"] {
+    expect store.domains_using(server) == model.domains_using(hosted, server)
+  }
 }

@@ -1,6 +1,6 @@
 // A reseller's day: a million domains are added, built into a store, saved, opened again and asked
 // about. It prints how long the package took over each part, leaving out the making up of the
-// input, and a digest of the answers.
+// input, and checks a digest of the answers.
 import crc
 import random { Rng }
 import zones { Builder, Record, Store }
@@ -14,6 +14,9 @@ const reseller_record_count = 50_000
 
 // The first this many customers have a host of their own in the reseller's zone.
 const hosted_count = 49_000
+
+// What the plain first version of the package answered.
+const expected_digest: u32 = 4_026_930_775
 
 // Input is made up this many items at a time, while the clock is stopped.
 const batch_size = 25
@@ -249,4 +252,5 @@ fn main() {
   store = reopen(build(edit all), edit all)
   digest = ask(store, edit all)
   Console.print("in all   {"{all.total.ms()}".pad_start(6)} ms, with the digest {digest}")
+  if digest != expected_digest { panic("the answers have changed") }
 }
