@@ -1,6 +1,6 @@
 import zones { Store, Unreadable }
 import ./fleet { FleetSize, fleet }
-import ./helpers { store_of, zone }
+import ./helpers { record, store_of, zone }
 import ./model
 
 test "a reopened store gives the same answers" (seed: u64, size: FleetSize) {
@@ -60,4 +60,34 @@ test "a fleet that the first version saved, with every kind of edit, gives the s
     expect opened.lookup(name) == model.lookup(hosted, name)
     expect opened.domains_using(name) == model.domains_using(hosted, name)
   }
+}
+
+const version_2: [u8] = embed "golden/version-2.zones"
+
+test "a store that the second version saved still opens" {
+  var hosted = List.filled_by(20, n => zone("d{n}.com", [
+    "@ NS ns.host.net.",
+    "@ A 192.0.2.{n}",
+    "@ MX 10 mail.d{n}.com.",
+    "mail A 192.0.2.25",
+    "@ TXT a-site-verification-token={n}",
+  ]))
+
+  hosted[3].records[0].value = "ns.elsewhere.org."
+  for n in 0..20 by 5 {
+    hosted[n].records.push(record("default._domainkey TXT p={"Key{n}+".repeat(30)}"))
+  }
+
+  hosts = List.filled_by(130, n => "h{n} CNAME ns")
+  hosted.push(zone("host.net", [copy "ns A 192.0.2.53"].list() + hosts))
+
+  opened = zones.open(version_2)
+  for one in hosted { expect opened.records(one.domain) == one.records }
+  for name in model.names_to_try(hosted) {
+    expect opened.lookup(name) == model.lookup(hosted, name)
+    expect opened.domains_using(name) == model.domains_using(hosted, name)
+  }
+
+  expect opened.affected_by_retiring("192.0.2.53")
+    == opened.domains().filter(name => name != "d3.com")
 }
