@@ -6,7 +6,7 @@ import ./pattern
 import ./record { Head, Record }
 import ./rows { line_size }
 import ./values { Vault, place_in_vault }
-import ./wire { Reader, put_string }
+import ./wire { Reader }
 
 // A template's number is the position of its definition.
 pub data Shared { heads: Dictionary, values: Dictionary, definitions: Packed, vault: Vault }

@@ -14,7 +14,7 @@ const base64_bytes = ascii_set("ABCDEFGHIJKLMNOPQRSTUVWXYZabcdefghijklmnopqrstuv
 // A shorter run of base64 would save too little to be worth decoding.
 const shortest_run = 32
 
-// A value has to be this long to have a base.
+// A value has to be this long to be squeezed, since its clues are read from it.
 pub const shortest_value = 24
 
 // These bound the memory that learning takes, and how many bases compete for the cache.
@@ -37,6 +37,8 @@ inline fn clues(value: [u8]) -> [u64; 3] {
 
 // The value becomes a base if it has a clue that's been met before, and has none yet.
 pub fn Squeezer.learn(edit self, value: [u8]) {
+  require value.size >= shortest_value
+
   number = @bases.count()
   if number == most_bases or @by_clue.size >= most_clues { return }
   for clue in clues(value) {
@@ -60,6 +62,8 @@ inline fn Squeezer.base_for(self, value: [u8]) -> u32? {
 }
 
 pub fn Squeezer.put(self, value: [u8], edit out: List<u8>) {
+  require value.size >= shortest_value
+
   number = @base_for(value) else {
     out.push(0)
     return put_runs(value, edit out)

@@ -86,3 +86,13 @@ test "a long name or kind is kept" {
   expect store_of([Zone { domain: "a.com", records: [long, long] }]).records("a.com")
     == [long, long]
 }
+
+test "values of every size come back, on both sides of each way of keeping them" {
+  supplied = List.filled_by(200, size => zone("d{size}.com", [
+    "@ TXT {"d141com.".repeat(25)[..size]}",
+    "key TXT {"Key+".repeat(50)[..size]}",
+  ]))
+
+  store = store_of(supplied)
+  for one in supplied { expect store.records(one.domain) == one.records }
+}
