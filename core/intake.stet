@@ -4,7 +4,6 @@
 // side: each string has its domain cut out, and is looked for among the known ones. Only those that
 // are new are left for one thread to number.
 import bitset { BitSet }
-import hint
 import ./hash
 import ./interner { Id, Interner }
 import ./memo { Key, Memo }
@@ -82,7 +81,6 @@ pub inline fn Tray.add(edit self, domain: Str, records: [Record]) {
 }
 
 fn store_zone(domain: Str, records: [Record], edit room: [u8], start: Size) -> Size {
-  hint.no_inline()
   var at = store_bytes(edit room, start, domain)
   for one in records {
     at = record.store_head(one, edit room, at)

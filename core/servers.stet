@@ -73,6 +73,8 @@ const stand_in = "\u{1}.z"
 // The servers that a value's pattern points at for every ordinary domain, leaving out some that are
 // within the domain. The result is none if there could be others, which depend on the domain.
 pub fn in_pattern(role: Role, value: [u8]) -> List<Text>? {
+  require value.split(pattern.mark).all(piece => piece.utf8() is not none)
+
   // Text is only read as a policy if it starts with a "v", as a domain may.
   may_start_policy = role is :sender_policy and value.trim_chars(padding).first() == pattern.mark
   if may_start_policy or value.has(stand_in[0]) { return none }

@@ -3,17 +3,13 @@
 //
 // Most of the readers are only for bytes that this package wrote, so they panic where those run
 // out. The checked ones return none.
-import hint
 import leb128
 
 pub inline fn put_number(edit out: List<u8>, number: Int) {
   if 0 <= number < 128 { out.push(u8(number)) } else { put_long_number(edit out, u64(number)) }
 }
 
-fn put_long_number(edit out: List<u8>, number: u64) {
-  hint.no_inline()
-  leb128.put(edit out, number)
-}
+fn put_long_number(edit out: List<u8>, number: u64) { leb128.put(edit out, number) }
 
 pub inline fn put_string(edit out: List<u8>, string: [u8]) {
   put_number(edit out, string.size)
@@ -88,7 +84,6 @@ pub inline fn Reader.mixed_number(edit self) -> Size {
 }
 
 fn long_number_at(bytes: [u8], start: Int) -> (Size, Int) {
-  hint.no_inline()
   var at = start
   number = leb128.read(bytes, edit at) else panic("a stored number is complete")
   (Size(number), at)
