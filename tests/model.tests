@@ -1,5 +1,6 @@
-// The plain version of the store, which searches the zones as they were supplied. It knows the
-// kinds of record that a made-up fleet has.
+// The plain version of the store, which searches the zones as they were supplied. It's written from
+// NOTES.md, and shares no code with the package.
+import addr
 import zones { Record }
 import ./helpers { Zone }
 
@@ -22,19 +23,55 @@ pub fn lookup(hosted: [Zone], name: Str) -> List<Record>? {
   zone.records.filter(record => full_name(record.name, zone.domain) == name)
 }
 
+fn address(word: Str) -> Text? { addr.parse(plain(word)).map(found => "{found.unmapped()}") }
+
+// How a server is spelled, whether it's an address or a complete host name.
+pub fn server_named(word: Str) -> Text { address(word) else plain(word) }
+
 pub fn points_at(record: Record, domain: Str) -> List<Text> {
   words = record.value.words().list()
-  host = match record.kind.upper_ascii() {
-    "A" | "AAAA" => return [plain(record.value).replace(":0::", "::")]
-    "TXT" if words[0] == "v=spf1" => return [words[1].trim_prefix("ip4:")]
-    "TXT" => return []
-    "MX" => words[1]
-    "SRV" => words[3]
-    else => words[0]
+  if words.is_empty() { return [] }
+  match record.kind.upper_ascii() {
+    "A" | "AAAA" => [server_named(words[0])]
+    "SOA" => hosts(words[0], domain)
+    "NS" | "MX" | "CNAME" | "DNAME" | "ALIAS" | "ANAME" | "PTR" | "SRV" | "NAPTR" | "KX"
+      | "AFSDB" => hosts(words[words.size - 1], domain)
+    "HTTPS" | "SVCB" => hosts(words.get(1) else ".", domain) + words.flat_map(hints)
+    "TXT" | "SPF" => senders(record.value)
+    else => []
   }
+}
 
-  if host == "." { return [] }
-  if host.has('.') { [full_name(host, domain), plain(host)] } else { [full_name(host, domain)] }
+fn hosts(word: Str, domain: Str) -> List<Text> {
+  if word == "." { return [] }
+  if address(word) is some(found) { return [found] }
+  if word.has('.') { [full_name(word, domain), plain(word)] } else { [full_name(word, domain)] }
+}
+
+fn hints(parameter: Str) -> List<Text> {
+  [key, list] = parameter.split_n('=', 2) else return []
+  if key is not "ipv4hint" | "ipv6hint" { return [] }
+  list.trim_chars("\"").split(',').filter_map(address)
+}
+
+fn senders(value: Str) -> List<Text> {
+  // If the text has quotes, only what's inside each pair counts.
+  parts = value.lower_ascii().split('"').map(part => copy part)
+  quoted = List.filled_by(parts.size / 2, n => parts[2 * n + 1]).join("")
+  terms = (if parts.size == 1 { parts[0] } else { quoted }).words().map(term => copy term)
+  opening = value.trim_chars(ascii_set(" \t\"(")).lower_ascii()
+  if terms.first() != "v=spf1" or not opening.starts_with("v") { return [] }
+  terms.filter_map(term => sender(term.trim_prefix("+")))
+}
+
+fn sender(term: Str) -> Text? {
+  [mechanism, target] = term.split_n(':', 2) else return none
+  (host, length) = target.cut('/')
+  match (mechanism, length) {
+    ("a", _) | ("ip4" | "ip6", none) | ("ip4", some("32")) | ("ip6", some("128")) =>
+      server_named(host)
+    else => none
+  }
 }
 
 pub fn domains_using(hosted: [Zone], server: Str) -> List<Text> {
@@ -60,7 +97,7 @@ pub fn names_to_try(hosted: [Zone]) -> List<Text> {
 }
 
 // What a name resolves to in one step.
-fn resolve(hosted: [Zone], name: Str, targets: fn(Record, Str) -> List<Text>) -> List<Text> {
+fn resolve(hosted: [Zone], name: Str) -> List<Text> {
   zone = answering(hosted, name) else return []
   owners = zone.records.map(record => full_name(record.name, zone.domain)) + [zone.domain]
   var closest = name
@@ -69,19 +106,15 @@ fn resolve(hosted: [Zone], name: Str, targets: fn(Record, Str) -> List<Text>) ->
 
   zone.records
     .filter(record => full_name(record.name, zone.domain) == source)
-    .filter(record => record.kind.upper_ascii() is "A" | "AAAA" | "CNAME")
-    .flat_map(record => targets(record, zone.domain))
+    .filter(record => record.kind.upper_ascii() is "A" | "AAAA" | "CNAME" | "ALIAS" | "ANAME")
+    .flat_map(record => points_at(record, zone.domain))
 }
 
 // Everything that a zone's records point at, and all that those resolve to.
-pub fn depends_on(
-  hosted: [Zone],
-  zone: Zone,
-  targets: fn(Record, Str) -> List<Text>,
-) -> List<Text> {
-  var reached = zone.records.flat_map(record => targets(record, zone.domain)), done = 0
+pub fn depends_on(hosted: [Zone], zone: Zone) -> List<Text> {
+  var reached = zone.records.flat_map(record => points_at(record, zone.domain)), done = 0
   while done < reached.size {
-    for target in resolve(hosted, reached[done], targets) { reached.push_unique(target) }
+    for target in resolve(hosted, reached[done]) { reached.push_unique(target) }
     done += 1
   }
 

@@ -1,15 +1,11 @@
 // Compares the store with a plain search, on names and values that are made of awkward scraps. A
 // domain here may look like a number, a keyword or a part of another word, so cutting it out of a
 // record can change what the record seems to say.
-//
-// Unlike model.tests, this takes the package's word for which servers a whole record points at.
 import random { Rng }
 import zones { Record, Store }
 import ../core/large_zones
-import ../core/record { View }
-import ../core/servers
 import ./helpers { Zone, store_of }
-import ./model
+import ./model { points_at }
 
 const domains: List<Text> = [
   "a.com",
@@ -59,7 +55,7 @@ const value_scraps: List<Text> = [
   "Key+".repeat(40),
 ]
 
-const kinds: List<Text> = ["A", "CNAME", "cname", "MX", "SOA", "TXT", "HTTPS", "CAA", ""]
+const kinds: List<Text> = ["A", "CNAME", "cname", "ALIAS", "MX", "SOA", "TXT", "HTTPS", "CAA", ""]
 
 fn scraps(choices: [Text], most: Int, edit rng: Rng) -> Text {
   List.filled_by(1 + rng.below(most), _ => choices[rng.below(choices.size)]).join("")
@@ -99,13 +95,6 @@ fn awkward_fleet(seed: u64, large_count: Int) -> List<Zone> {
   })
 }
 
-fn points_at(record: Record, domain: Str) -> List<Text> {
-  var found = List<Text>()
-  view = View { name: record.name, ttl: record.ttl, kind: record.kind, value: record.value }
-  servers.each_in(view, domain, server => found.push(server))
-  found
-}
-
 // The question is spelled with a final dot, so that one which it already has is kept.
 fn expect_plain_answers(store: Store, hosted: [Zone]) {
   var owners = Set<Text>(), targets = Set<Text>()
@@ -122,9 +111,9 @@ fn expect_plain_answers(store: Store, hosted: [Zone]) {
     (zone.domain[..], zone.records.flat_map(record => points_at(record, zone.domain)))
   })
 
-  needs = sorted.map(zone => (zone.domain[..], model.depends_on(hosted, zone, points_at)))
+  needs = sorted.map(zone => (zone.domain[..], model.depends_on(hosted, zone)))
   for target in targets {
-    server = servers.canonical("{target}.")
+    server = model.server_named("{target}.")
     expect store.domains_using("{target}.") == having(uses, server)
     expect store.affected_by_retiring("{target}.") == having(needs, server)
   }

@@ -6,7 +6,7 @@ import ./model
 test "those affected are those whose records resolve to the server" (seed: u64, size: FleetSize) {
   hosted = fleet(seed, size).sorted_by(one => one.domain[..])
   store = store_of(hosted)
-  needs = hosted.map(one => (one.domain[..], model.depends_on(hosted, one, model.points_at)))
+  needs = hosted.map(one => (one.domain[..], model.depends_on(hosted, one)))
   for server in model.names_to_try(hosted) {
     expected = needs.filter(need => need.1.has(server)).map(need => copy need.0)
     expect store.affected_by_retiring(server) == expected
@@ -48,4 +48,16 @@ test "a wildcard answers only for names that don't exist" {
 
 test "a loop of aliases ends" {
   expect sample().affected_by_retiring("loop.a.com") == ["a.com", "host.net"]
+}
+
+test "an alias of any kind is followed, and no other record is" {
+  kind = each("CNAME", "ALIAS", "ANAME", "DNAME", "NS", "PTR")
+  spare = List.filled_by(each(0, 200), n => "spare{n} A 198.51.100.1")
+  store = store_of([
+    zone("host.net", spare + ["web {kind} box7", "box7 AAAA 2001:db8::7"]),
+    zone("a.com", ["www CNAME web.host.net."]),
+  ])
+
+  expect store.affected_by_retiring("2001:db8::7").has("a.com")
+    == (kind is "CNAME" | "ALIAS" | "ANAME")
 }

@@ -1,0 +1,128 @@
+// Writes every kind of record around servers that were chosen first, so which ones it points at is
+// known without reading it. That checks the model as well as the store.
+import random { Rng }
+import zones { Record }
+import ./helpers { Zone, store_of }
+import ./model
+
+// The first spelling of each server is the one that's asked for.
+type Spellings = List<Text>
+
+const hosts: List<Spellings> = [
+  ["d0.com", "D0.com"],
+  ["www.d0.com", "WWW.D0.COM"],
+  ["www.d1.com"],
+  ["any.d2.com"],
+  ["cdn.example", "Cdn.Example"],
+]
+
+const version_4: List<Spellings> = [["192.0.2.1"], ["192.0.2.10"], ["192.0.2.32"]]
+
+const version_6: List<Spellings> = [
+  ["2001:db8::1", "2001:DB8:0:0::01"],
+  ["2001:db8::128", "2001:0db8:0:0:0:0:0:0128"],
+  ["192.0.2.1", "::ffff:192.0.2.1", "::FFFF:c000:201"],
+]
+
+// A record, and the servers that were put in it for it to point at.
+data Planted { record: Record, servers: List<Text> }
+
+type Planter { rng: Rng, servers: List<Text> = [] }
+
+fn Planter.pick(edit self, choices: [Str]) -> Text { choices[@rng.below(choices.size)] }
+
+// Spells a server that the record points at.
+fn Planter.plant(edit self, choices: [Spellings]) -> Text {
+  spellings = choices[@rng.below(choices.size)]
+  @servers.push(spellings[0])
+  spellings[@rng.below(spellings.size)]
+}
+
+// Spells one that it only mentions.
+fn Planter.decoy(edit self, choices: [Spellings]) -> Text { choices[@rng.below(choices.size)][0] }
+
+fn Planter.host(edit self) -> Text { "{@plant(hosts)}." }
+
+fn Planter.service(edit self) -> Text {
+  var value = "1 {if @rng.chance(0.3) { "." } else { @host() }}"
+  for _ in 0..@rng.below(4) {
+    quote = @pick(["", "\""])
+    value.add(match @rng.below(4) {
+      0 => " ipv4hint={quote}{@plant(version_4)},{@plant(version_4)}{quote}"
+      1 => " ipv6hint={quote}{@plant(version_6)}{quote}"
+      2 => " key9={@decoy(version_4)}"
+      else => " alpn=h2,h3"
+    })
+  }
+
+  value
+}
+
+fn Planter.policy(edit self) -> Text {
+  var policy = @pick(["v=spf1", "V=SPF1"])
+  for _ in 0..@rng.below(12) {
+    policy.add(match @rng.below(8) {
+      0 => " {@pick(["ip4", "+IP4"])}:{@plant(version_4)}{@pick(["", "/32"])}"
+      1 => " {@pick(["ip6", "+ip6"])}:{@plant(version_6)}{@pick(["", "/128"])}"
+      2 => " {@pick(["a", "+A"])}:{@plant(hosts)}{@pick(["", ".", "/24"])}"
+      3 => " ip4:{@decoy(version_4)}/24"
+      4 => " ip6:{@decoy(version_6)}/32"
+      5 => " {@pick(["-", "~", "?"])}ip4:{@decoy(version_4)}"
+      6 => " {@pick(["include:", "mx:", "redirect="])}{@decoy(hosts)}"
+      else => " a mx"
+    })
+  }
+
+  // A zone file may cut it into quoted strings anywhere, even in the middle of an address.
+  cut = @rng.below(policy.size + 1)
+  match @rng.below(4) {
+    0 => policy
+    1 => "\"{policy}\""
+    2 => "\"{policy[..cut]}\" \"{policy[cut..]}\""
+    else => "( \"{policy[..cut]}\"\t\"{policy[cut..]}\" )"
+  }
+}
+
+fn Planter.record(edit self) -> Planted {
+  (kind, value) = match @rng.below(12) {
+    0 => (@pick(["A", "a"]), @plant(version_4))
+    1 => (@pick(["AAAA"]), @plant(version_6))
+    2 | 3 => (@pick(["CNAME", "ALIAS", "ANAME", "aname"]), @host())
+    4 => (@pick(["NS", "DNAME", "PTR"]), @host())
+    5 => (@pick(["MX", "KX", "AFSDB"]), "10 {@host()}")
+    6 => (@pick(["SRV"]), "0 5 443 {@host()}")
+    7 => (@pick(["NAPTR"]), "10 0 \"s\" \"SIP+D2U\" \"\" {@host()}")
+    8 => (@pick(["SOA"]), "{@host()} {@decoy(hosts)}. 1 7200 900 1209600 300")
+    9 => (@pick(["HTTPS", "SVCB"]), @service())
+    10 => (@pick(["TXT", "SPF"]), @policy())
+    else => (@pick(["TXT", "CAA", "URI"]), "{@decoy(version_4)} a:{@decoy(hosts)} {@decoy(hosts)}.")
+  }
+
+  record = Record { name: @pick(["@", "www", "*"]), ttl: 60, kind, value }
+  Planted { record, servers: @servers.take() }
+}
+
+test "each kind of record points at the servers that were put in it, and at no others" (seed: u64) {
+  var planter = Planter { rng: random.new(seed) }
+  plan = List.filled_by(5, _ => planter.record())
+  planted = List.filled_by(10, _ => plan.map(one => {
+    if planter.rng.chance(0.85) { one } else { planter.record() }
+  }))
+
+  hosted =
+    List.filled_by(10, n => Zone { domain: "d{n}.com", records: planted[n].map(one => one.record) })
+
+  store = store_of(hosted)
+  needs = hosted.map(zone => (zone.domain[..], model.depends_on(hosted, zone)))
+  for spellings in hosts + version_4 + version_6 {
+    server = spellings[0]
+    users = List
+      .filled_by(10, n => n)
+      .filter(n => planted[n].any(one => one.servers.has(server)))
+      .map(n => "d{n}.com")
+    expect model.domains_using(hosted, server) == users
+    for spelling in spellings { expect store.domains_using(spelling) == users }
+    expect store.affected_by_retiring(server)
+      == needs.filter(need => need.1.has(server)).map(need => copy need.0)
+  }
+}
