@@ -15,7 +15,7 @@ import ./wire { Reader, text }
 import ./zone_table { Zone, ZoneTable }
 
 // How many hosts are resolved by one pass of a parallel loop.
-const batch_size = 1024
+pub const batch_size = 1024
 
 // For each of an index's servers, this lists those that resolve to it in one step.
 pub data Aliases { by_target: Packed }

@@ -22,7 +22,7 @@ pub data Dictionary { strings: Packed }
 pub type Tokens { words: List<u64>, long: List<List<u8>> }
 
 // How many strings' tokens are written by one pass of a parallel loop.
-const batch_size = 1 << 14
+pub const batch_size = 1 << 14
 
 // How many values the squeezer is shown.
 const lesson_count = 1024

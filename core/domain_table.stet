@@ -28,7 +28,7 @@ const fetched_bytes = 320
 const lookahead = 24
 
 // A list of this many domains is worth other threads.
-const long_list = 1 << 15
+pub const long_list = 1 << 15
 
 // A domain's position is its rank among the names. `places` says where the entry at each one
 // starts.

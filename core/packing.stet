@@ -11,7 +11,7 @@ import ./values { Long, Vault }
 import ./wire { Reader }
 
 // How many zones' rows are written by one pass of a parallel loop.
-const batch_size = 8192
+pub const batch_size = 8192
 
 // Each zone's row, by the zone's number. `large` has the zones that are to be indexed.
 pub type Rows { batches: List<Packed>, pub readonly large: List<Size> }

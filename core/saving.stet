@@ -24,7 +24,7 @@ const tag = "lookalike zones 2\n"
 const checksum_size = 4
 
 // How many bytes are copied or summed by one pass of a parallel loop.
-const piece_size = 2 << 20
+pub const piece_size = 2 << 20
 
 pub fn save(contents: Contents) -> List<u8> {
   table = contents.table

@@ -16,7 +16,7 @@ import ./wire { Reader }
 import ./zone_table { ZoneTable }
 
 // The domains are cut into at most this many ranges, whose lists are made side by side.
-const most_ranges = 8
+pub const most_ranges = 8
 
 // `servers` has each one's canonical spelling, and `entries` its entry. See backlinks.stet.
 pub data ServerIndex { servers: Interner, entries: Packed, members: Packed }

@@ -18,7 +18,7 @@ import ./wire { Reader, text }
 import ./zone_table { Zone }
 
 // How many of the dictionary's values, from the commonest down, have their servers remembered.
-const remembered_values = 1 << 16
+pub const remembered_values = 1 << 16
 
 // `indexed` has the domains whose zones are indexed, and `children` those that are under another.
 pub data Source {

@@ -14,7 +14,7 @@ pub fn full_name(written: Str, domain: Str) -> Text {
   "{plain(written)}.{domain}"
 }
 
-fn answering(hosted: [Zone], name: Str) -> Zone? {
+pub fn answering(hosted: [Zone], name: Str) -> Zone? {
   hosted.filter(zone => is_under(name, zone.domain)).max_by(zone => zone.domain.size)
 }
 
@@ -97,7 +97,7 @@ pub fn names_to_try(hosted: [Zone]) -> List<Text> {
 }
 
 // What a name resolves to in one step.
-fn resolve(hosted: [Zone], name: Str) -> List<Text> {
+pub fn resolve(hosted: [Zone], name: Str) -> List<Text> {
   zone = answering(hosted, name) else return []
   owners = zone.records.map(record => full_name(record.name, zone.domain)) + [zone.domain]
   var closest = name

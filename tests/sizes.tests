@@ -1,0 +1,147 @@
+// The store takes another path at many sizes that a generated fleet never reaches. Each test here
+// goes past some of them, and checks every answer.
+import random
+import zones { Store }
+import ../core/aliases
+import ../core/dictionary
+import ../core/domain_table
+import ../core/listing
+import ../core/packing
+import ../core/saving
+import ../core/server_index
+import ../core/squeezing
+import ../core/uses
+import ./census { checked_store }
+import ./helpers { Zone, record, zone }
+
+fn address(n: Int) -> Text { "10.{n >> 16}.{(n >> 8) & 255}.{n & 255}" }
+
+fn templates_in(store: Store) -> Set<Size> {
+  Set.of(store.domains().filter_map(domain => store.footprint(domain)?.template))
+}
+
+test "a template's last line may be each domain's own, however many lines it has" {
+  shared_count = each(7, 8, 31, 32, 33, 39, 63, 64, 65, 127, 128, 300)
+  common = List.filled_by(shared_count, k => "h{k} A 192.0.2.{k % 200}")
+  store = checked_store(List.filled_by(100, n => zone("d{n}.com", common + ["own A {address(n)}"])))
+  expect store.footprint("d7.com")?.template == 0
+}
+
+test "a long template may have blanks, overrides, removals and repeats anywhere" (seed: u64) {
+  set_time_limit(120s)
+  var rng = random.new(seed)
+  is_own = List.filled_by(30 + rng.below(140), _ => rng.chance(0.2))
+  hosted = List.filled_by(12, n => {
+    var lines = List.filled_by(is_own.size, k => {
+      "h{k} A {address(if is_own[k] { 1000 * (n + 1) + k } else { k })}"
+    })
+
+    while rng.chance(0.4) {
+      at = rng.below(lines.size)
+      match rng.below(4) {
+        0 => lines[at] = "h{at} A 192.0.2.1"
+        1 => _ = lines.remove(at)
+        2 => lines.insert(at, "extra{n} A 192.0.2.2")
+        else => lines.push(lines[at])
+      }
+    }
+
+    zone("d{n}.com", lines)
+  })
+
+  expect not templates_in(checked_store(hosted)).is_empty()
+}
+
+test "there may be more templates than a byte can number, or than are offered to a family" {
+  set_time_limit(120s)
+  hosted = List.filled_by(600 * 24, n => {
+    plan = n % 600
+    var lines = List.filled_by(6, k => "p{plan}-{k} A {address(6 * plan + k)}")
+    if n % 7 == 0 { lines[n % 6] = "own A 192.0.2.{n % 100}" }
+    zone("d{n}.com", lines)
+  })
+
+  expect templates_in(checked_store(hosted)).size > 512
+}
+
+test "domains whose template is dropped keep their own records, in every batch of rows" {
+  set_time_limit(120s)
+
+  // Every 25th domain is in a small family, which is given a template on trial that doesn't pay.
+  // The others' templates are split by their host, and so are numbered after those at first.
+  hosted = List.filled_by(2 * packing.batch_size + 500, n => {
+    (family, host) = (n / 25 % 120, "host{n % 3}.net.")
+    zone(
+      "d{n}.com",
+      if n % 25 == 0 {
+        ["a{family % 12} A {address(n)}", "b{family / 12} A {address(n + 1)}"]
+      } else {
+        ["@ NS ns.{host}", "@ MX 10 mx.{host}", "www A {address(n % 1000)}"]
+          + if n % 7 == 0 { ["shop CNAME shops.example."] } else { [] }
+      },
+    )
+  })
+
+  store = checked_store(hosted)
+  expect store.footprint("d0.com") is some(odd) and odd.template is none
+  expect templates_in(store).keys().sorted() == [0, 1, 2, 3, 4, 5]
+}
+
+test "the dictionary may have more values than have their servers remembered" {
+  set_time_limit(120s)
+  count = uses.remembered_values + 4464
+  checked_store(List.filled_by(3 * count, n => zone("d{n}.com", ["@ A {address(n % count)}"])))
+}
+
+test "exceptions are kept when each range of domains has several runs, and a list is long" {
+  set_time_limit(120s)
+  count = max(server_index.most_ranges * listing.run_size, domain_table.long_list) + 5000
+  hosted = List.filled_by(count, n => zone("d{n}.com", [
+    "@ NS ns.{if n % 11 == 0 or n == 1 { "elsewhere.org" } else { "host.net" }}.",
+    "@ NS ns2.host.net.",
+    "@ MX 10 {if n % 19_000 == 5 { "rare.org." } else { "mx{n / 15_000}.host.net." }}",
+    "www A {address(n % 300)}",
+  ]))
+
+  checked_store(hosted)
+}
+
+test "there may be more hosted servers than are resolved in one batch" {
+  set_time_limit(120s)
+
+  // Some of the hosting zones are large enough to be indexed, and some answer by a wildcard.
+  var hosted = List<Zone>()
+  for hub in 0..16 {
+    hosts = List.filled_by(120 + hub, k => "c{k} {["CNAME", "ALIAS"][k % 2]} web{k % 5}")
+    boxes = List.filled_by(5, k => "web{k} A {address(5 * hub + k)}")
+    hosted.push(zone("hub{hub}.net", hosts + boxes + ["* A 192.0.2.{hub}"]))
+  }
+
+  hosted.extend(List.filled_by(2 * aliases.batch_size + 200, n => {
+    zone("d{n}.com", ["www CNAME c{n / 16}.hub{n % 16}.net."])
+  }))
+
+  checked_store(hosted)
+}
+
+test "long values may outnumber the squeezer's bases, and fill several pieces of a saved store" {
+  set_time_limit(120s)
+  var rng = random.new(1)
+  hosted = List.filled_by(dictionary.batch_size + 2000, n => {
+    key = List.filled_by(20, _ => rng.below(1 << 60).hex(15)).join("")
+    zone("d{n}.com", [
+      "@ TXT {(n * 7919 % squeezing.most_bases).zero_pad(8)}-token={key[..n % 90]}.d{n}.com",
+      "key TXT v=spf1 x={key} {if n % 3 == 0 { "ip4:{address(n)}" } else { "-all" }}",
+    ])
+  })
+
+  expect checked_store(hosted).to_bytes().size > 2 * saving.piece_size
+}
+
+test "a domain's name and its row may each be of any size" {
+  set_time_limit(120s)
+  checked_store(List.filled_by(160, size => Zone {
+    domain: "{"n".repeat(size + 1)}.com",
+    records: List.filled_by(size, k => record("h{k % 50} A {address(size + k)}")),
+  }))
+}
