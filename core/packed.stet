@@ -5,6 +5,14 @@ import ./wire { Reader, put_numbers, put_string }
 pub const bytes_per_item = 8
 
 pub type Packed { bytes: List<u8> = [], ends: List<Size> = [] }
+  claim every end in @ends { end <= @bytes.size }
+  claim (@ends.last() else 0) == @bytes.size
+
+// The item at any index, which is empty if there's none.
+pub spec fn Packed.at(self, index: Int) -> [u8] {
+  end = @ends.get(index) else return []
+  @bytes[min(@ends.get(index - 1) else 0, end)..end]
+}
 
 pub fn Packed.new() -> Packed { Packed {} }
 
@@ -15,6 +23,8 @@ pub inline fn Packed.byte_count(self) -> Size { @bytes.size }
 pub fn Packed.into_bytes(take self) -> List<u8> { take @bytes }
 
 pub inline fn Packed.item(self, index: Int) -> [u8] {
+  claim 0 <= index < @count() and result == @at(index)
+
   start = if index == 0 { 0 } else { @ends[index - 1] }
   @bytes[start..@ends[index]]
 }
@@ -29,6 +39,9 @@ pub inline fn Packed.prefetch(self, index: Int) {
 }
 
 pub inline fn Packed.push(edit self, item: [u8]) {
+  claim @count() == old @count() + 1 and @at(old @count()) == item
+  claim every index in 0..old @count() { @at(index) == (old self).at(index) }
+
   @bytes.extend(item)
   @ends.push(@bytes.size)
 }

@@ -5,13 +5,52 @@
 // out. The checked ones return none.
 import leb128
 
+part proofs/wire
+
+// What's written for a number, and for a string.
+pub spec fn number_bytes(number: Int) -> [u8] {
+  claim result.size >= 1
+
+  leb128.encoding(max(number, 0))
+}
+
+pub spec fn string_bytes(string: [u8]) -> [u8] { number_bytes(string.size) + string }
+
+// The number that some bytes start with, and what comes after it.
+pub spec fn first_number(bytes: [u8]) -> Int {
+  claim result >= 0
+
+  first = bytes.first() else return 0
+  if first < 128 { Int(first) } else { Int(first) - 128 + 128 * first_number(bytes[1..]) }
+}
+
+pub spec fn after_number(bytes: [u8]) -> [u8] {
+  claim result.size < bytes.size or (bytes.is_empty() and result.is_empty())
+
+  first = bytes.first() else return []
+  if first < 128 { bytes[1..] } else { after_number(bytes[1..]) }
+}
+
+// The same for a string. One that's cut short has the bytes that are there.
+pub spec fn first_string(bytes: [u8]) -> [u8] {
+  after_number(bytes)[..min(first_number(bytes), after_number(bytes).size)]
+}
+
+pub spec fn after_string(bytes: [u8]) -> [u8] {
+  after_number(bytes)[min(first_number(bytes), after_number(bytes).size)..]
+}
+
 pub inline fn put_number(edit out: List<u8>, number: Int) {
+  claim number >= 0 and out == old out + number_bytes(number)
+
   if 0 <= number < 128 { out.push(u8(number)) } else { put_long_number(edit out, u64(number)) }
 }
 
 fn put_long_number(edit out: List<u8>, number: u64) { leb128.put(edit out, number) }
 
 pub inline fn put_string(edit out: List<u8>, string: [u8]) {
+  claim out == old out + string_bytes(string)
+
   put_number(edit out, string.size)
   out.extend(string)
 }
@@ -57,12 +96,19 @@ pub inline fn number_size(number: Int) -> Int { ((u64(number) | 1).bit_width() +
 pub inline fn string_size(string: [u8]) -> Int { number_size(string.size) + string.size }
 
 pub type Reader { pub readonly bytes: [u8], pub readonly at: Int = 0 }
+  claim @at >= 0
 
-pub inline fn Reader.new(bytes: [u8], at: Int = 0) -> Reader { Reader { bytes, at } }
+pub inline fn Reader.new(bytes: [u8], at: Size = 0) -> Reader { Reader { bytes, at } }
+
+// The bytes that are left to read.
+pub spec fn Reader.left(self) -> [u8] { @bytes[min(@at, @bytes.size)..] }
 
 pub inline fn Reader.is_at_end(self) -> Bool { @at >= @bytes.size }
 
 pub inline fn Reader.number(edit self) -> Size {
+  claim result == first_number((old self).left()) and @left() == after_number((old self).left())
+  claim @bytes == old @bytes and old @at < @at <= @bytes.size
+
   first = @bytes[@at]
   if first < 128 {
     @at += 1
@@ -76,6 +122,9 @@ pub inline fn Reader.number(edit self) -> Size {
 
 // The same, for where a number is as likely to have two bytes as one. It doesn't branch on that.
 pub inline fn Reader.mixed_number(edit self) -> Size {
+  claim result == first_number((old self).left()) and @left() == after_number((old self).left())
+  claim @bytes == old @bytes and old @at < @at <= @bytes.size
+
   pair = Int(@bytes.le16(@at) else return @number())
   if pair & 0x8080 == 0x8080 { return @number() }
   extra = (pair >> 7) & 1
@@ -84,8 +133,13 @@ pub inline fn Reader.mixed_number(edit self) -> Size {
 }
 
 fn long_number_at(bytes: [u8], start: Int) -> (Size, Int) {
+  claim 0 <= start < result.1 <= bytes.size
+  claim result.0 == first_number(bytes[start..])
+    and bytes[result.1..] == after_number(bytes[start..])
+
   var at = start
   number = leb128.read(bytes, edit at) else panic("a stored number is complete")
+  proof leb128_agrees(bytes[start..], 0)
   (Size(number), at)
 }
 
@@ -95,6 +149,9 @@ pub inline fn Reader.next_bytes(edit self, size: Size) -> [u8] {
 }
 
 pub inline fn Reader.string(edit self) -> [u8] {
+  claim result == first_string((old self).left()) and @left() == after_string((old self).left())
+  claim @bytes == old @bytes and old @at < @at <= @bytes.size
+
   size = @number()
   @next_bytes(size)
 }
