@@ -73,7 +73,7 @@ pub inline fn each_head(shape: [u8], visit: fn(Id)) {
 }
 
 // How many trays are filled before they're worked on.
-const tray_count = 8
+pub const tray_count = 8
 
 // A corpus that's still being added to. The zones in `trays` come after those in `ends`.
 pub type Collector {

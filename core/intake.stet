@@ -13,7 +13,7 @@ import ./values { Deposits, long_size }
 import ./wire { Reader, store_bytes, store_number }
 
 // A tray is full once it has this many bytes.
-const tray_size = 512 * 1024
+pub const tray_size = 512 * 1024
 
 // How many of a tray's long values are learned from.
 const lesson_count = 2

@@ -18,7 +18,7 @@ const shortest_run = 32
 pub const shortest_value = 24
 
 // These bound the memory that learning takes, and how many bases compete for the cache.
-pub const most_bases = 1024
+const most_bases = 1024
 const most_clues = 1 << 14
 
 // Finds a base for a value, by three clues: a long start, a short start and a short end.

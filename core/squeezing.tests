@@ -28,6 +28,17 @@ test "any value is restored, whatever has been learned" (seed: u64) {
   }
 }
 
+test "values are restored from every base, and once no more bases are learned" {
+  var squeezer = Squeezer.new()
+  values = List.filled_by(most_bases + 50, n => "{n.zero_pad(8)}-is-a-value-{n.zero_pad(8)}")
+  for value in values {
+    for _ in 0..2 { squeezer.learn(value) }
+  }
+
+  expect squeezer.bases.count() == most_bases
+  for value in values { _ = squeezed("{value}, and more", squeezer) }
+}
+
 test "a key takes three quarters of the room of what's its own" {
   var rng = random.new(1), squeezer = Squeezer.new()
   keys = ["B", "C", "D"].map(

@@ -1,15 +1,16 @@
 // The store takes another path at many sizes that a generated fleet never reaches. Each test here
 // goes past some of them, and checks every answer.
 import random
-import zones { Store }
+import zones { Store, Unreadable }
 import ../core/aliases
+import ../core/corpus
 import ../core/dictionary
 import ../core/domain_table
+import ../core/intake
 import ../core/listing
 import ../core/packing
 import ../core/saving
 import ../core/server_index
-import ../core/squeezing
 import ../core/uses
 import ./census { checked_store }
 import ./helpers { Zone, record, zone }
@@ -61,7 +62,14 @@ test "there may be more templates than a byte can number, or than are offered to
     zone("d{n}.com", lines)
   })
 
-  expect templates_in(checked_store(hosted)).size > 512
+  // This family's template is split and then dropped, so all that come after it get new numbers.
+  largest = List.filled_by(3000, n => {
+    zone("e{n}.com", ["@ NS ns.host{n % 3}.net.", "@ MX 10 mx.host{n % 3}.net."])
+  })
+
+  store = checked_store(hosted + largest)
+  expect templates_in(store).size > 512
+  expect store.footprint("e0.com")?.template != store.footprint("e1.com")?.template
 }
 
 test "domains whose template is dropped keep their own records, in every batch of rows" {
@@ -85,6 +93,19 @@ test "domains whose template is dropped keep their own records, in every batch o
   store = checked_store(hosted)
   expect store.footprint("d0.com") is some(odd) and odd.template is none
   expect templates_in(store).keys().sorted() == [0, 1, 2, 3, 4, 5]
+}
+
+test "a large zone in a later batch of rows is indexed only if it's stored outright" {
+  set_time_limit(120s)
+  hosts = List.filled_by(200, k => "h{k} A {address(k)}")
+  store = checked_store(
+    List.filled_by(packing.batch_size, n => zone("d{n}.com", []))
+      + List.filled_by(20, n => zone("alike{n}.com", hosts))
+      + [zone("alone.com", hosts.map(line => "own-{line}"))]
+  )
+
+  expect store.footprint("alike0.com")?.template == 0
+  expect store.footprint("alone.com") is some(alone) and alone.template is none
 }
 
 test "the dictionary may have more values than have their servers remembered" {
@@ -124,18 +145,48 @@ test "there may be more hosted servers than are resolved in one batch" {
   checked_store(hosted)
 }
 
-test "long values may outnumber the squeezer's bases, and fill several pieces of a saved store" {
+test "squeezed values may fill several batches of tokens, and several pieces of a saved store" {
   set_time_limit(120s)
   var rng = random.new(1)
   hosted = List.filled_by(dictionary.batch_size + 2000, n => {
     key = List.filled_by(20, _ => rng.below(1 << 60).hex(15)).join("")
     zone("d{n}.com", [
-      "@ TXT {(n * 7919 % squeezing.most_bases).zero_pad(8)}-token={key[..n % 90]}.d{n}.com",
+      "@ TXT {(n * 7919 % 500).zero_pad(8)}-token={key[..n % 90]}.d{n}.com",
       "key TXT v=spf1 x={key} {if n % 3 == 0 { "ip4:{address(n)}" } else { "-all" }}",
     ])
   })
 
-  expect checked_store(hosted).to_bytes().size > 2 * saving.piece_size
+  var saved = checked_store(hosted).to_bytes()
+  expect saved.size > 2 * saving.piece_size
+  for at in saving.piece_size - 1..saved.size by saving.piece_size / 2 {
+    saved[at] ^= 1
+    expect zones.open(saved) fails Unreadable {}
+    saved[at] ^= 1
+  }
+}
+
+test "once the trays have been emptied, a zone may be known in any part and new in any other" {
+  set_time_limit(120s)
+  filler = "word ".repeat(intake.tray_size / 5)
+
+  // These differ only in their size or their last byte, on both sides of what a memo can hold.
+  texts = List.filled_by(140, n => "{"x".repeat(n / 2)}{["", "\0"][n % 2]}")
+  var rng = random.new(1), hosted = List<Zone>()
+  for round in 1..=3 {
+    for n in 0..1500 {
+      lines = List.filled_by(1 + n % 2, _ => {
+        "{texts[rng.below(45 * round)]} TXT {texts[rng.below(45 * round)]}"
+      })
+
+      hosted.push(zone("d{round}-{n}.com", lines))
+    }
+
+    hosted.extend(List.filled_by(corpus.tray_count, n => zone("filler{round}-{n}.com", [
+      "@ TXT {filler}",
+    ])))
+  }
+
+  checked_store(hosted)
 }
 
 test "a domain's name and its row may each be of any size" {
