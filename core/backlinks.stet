@@ -12,23 +12,59 @@ import ./packed { Packed }
 import ./postings { Postings }
 import ./wire { Reader, put_string }
 
+part proofs/backlinks
+
 pub type ServerId = u32
 
 // The lists for one range of domains, which have to be added in rising order.
 pub type Links {
   // The number for the first template's list of members.
-  first_list: Size,
+  pub readonly first_list: Size,
   pub readonly members: List<Postings>,
   // The servers that each template stands for, in rising order, once they're known.
   inherited: List<List<ServerId>?>,
   // Each server's direct users, and the other two lists of the few that a template stands for.
   direct: List<Postings> = [],
   heirs: Map<ServerId, Heirs> = Map(),
+  // Every domain so far is below this.
+  end: Size = 0,
+}
+  claim @members.size == @inherited.size
+  claim every server: ServerId {
+    every list: Int {
+      templates_for(@heirs, server).any(one => one == list)
+        == is_inherited(@inherited, list - @first_list, server)
+    }
+  }
+  claim every template, list in @members {
+    every domain: Int {
+      if list.has(domain) { domain < @end and @inherited.get(template) is some(some(_)) }
+    }
+  }
+  claim every server: ServerId {
+    every domain: Int {
+      if is_direct(@direct, server, domain) or is_excluded(@heirs, server, domain) { domain < @end }
+    }
+  }
+
+// Whether the domain is on the server's list.
+pub spec fn Links.lists(self, server: ServerId, domain: Int) -> Bool {
+  is_direct(@direct, server, domain)
+    or (not is_excluded(@heirs, server, domain)
+      and any template, list in @members { @stands_for(template, server) and list.has(domain) })
+}
+
+pub spec fn Links.stands_for(self, template: Int, server: ServerId) -> Bool {
+  is_inherited(@inherited, template, server)
 }
 
 type Heirs { templates: List<Size> = [], excluded: Postings = Postings.new() }
 
 pub fn Links.new(first_list: Size, template_count: Size) -> Links {
+  claim every server: ServerId {
+    every domain: Int { not result.lists(server, domain) }
+  }
+
   members = List.filled(template_count, Postings.new())
   Links { first_list, members, inherited: List.filled_by(template_count, _ => none) }
 }
@@ -38,8 +74,28 @@ pub inline fn Links.knows(self, template: Size) -> Bool { @inherited[template] i
 // This comes before the template's first member. Here and below, servers may be in any order, and
 // may repeat.
 pub fn Links.stand_for(edit self, template: Size, take servers: List<ServerId>) {
+  require not @knows(template)
+  claim every server: ServerId { @stands_for(template, server) == servers.has(server) }
+  claim every server: ServerId {
+    every domain: Int { @lists(server, domain) == (old self).lists(server, domain) }
+  }
+
   sort_distinct(edit servers)
-  for server in servers {
+  for done, server in servers {
+    invariant every other: ServerId {
+      every list: Int {
+        templates_for(@heirs, other).any(one => one == list)
+          == (templates_for(old @heirs, other).any(one => one == list)
+            or (list == @first_list + template and servers[..done].has(other)))
+      }
+    }
+
+    invariant every other: ServerId {
+      every domain: Int {
+        is_excluded(@heirs, other, domain) == is_excluded(old @heirs, other, domain)
+      }
+    }
+
     @heirs.get_or_insert(server, Heirs {}).templates.push(@first_list + template)
   }
 
@@ -48,7 +104,15 @@ pub fn Links.stand_for(edit self, template: Size, take servers: List<ServerId>) 
 
 // Adds a domain, with all of the servers that it uses.
 pub fn Links.add(edit self, domain: Size, template: Size?, edit used: List<ServerId>) {
+  require domain >= @end
+
+  // It's listed for exactly those servers, and so for none of its template's that it has
+  // overridden.
+  claim every server: ServerId { @lists(server, domain) == (old used).has(server) }
+  claim @only_adds(old self, domain)
+
   sort_distinct(edit used)
+  @end = domain + 1
   if template is some(number) { @members[number].add(domain) }
   inherited = if template is some(number) {
     (@inherited[number] else panic("a template is known before its members"))[..]
@@ -57,22 +121,65 @@ pub fn Links.add(edit self, domain: Size, template: Size?, edit used: List<Serve
   }
 
   Exceptions { excluded, direct } = exceptions(used, inherited)
-  for server in excluded { @heirs[server].excluded.add(domain) }
-  for server in direct { @add_direct(server, domain) }
+  add_excluded(edit @heirs, excluded, domain)
+  add_direct(edit @direct, direct, domain)
 }
 
 // Adds a domain that uses all that its template stands for, and some other servers.
 pub inline fn Links.add_heir(edit self, domain: Size, template: Size, others: [ServerId]) {
+  require domain >= @end, @knows(template)
+  claim every server: ServerId {
+    @lists(server, domain) == (@stands_for(template, server) or others.has(server))
+  }
+
+  claim @only_adds(old self, domain)
+
+  @end = domain + 1
   @members[template].add(domain)
-  for server in others { @add_direct(server, domain) }
+  add_direct(edit @direct, others, domain)
 }
 
-inline fn Links.add_direct(edit self, server: ServerId, domain: Size) {
-  while @direct.size <= server { @direct.push(Postings.new()) }
-  @direct[server].add(domain)
+// No other domain's servers have changed, and nor have any template's.
+spec fn Links.only_adds(self, before: Links, domain: Int) -> Bool {
+  @inherited == before.inherited and every server: ServerId {
+    every other: Int {
+      other == domain or @lists(server, other) == before.lists(server, other)
+    }
+  }
+}
+
+inline fn add_excluded(edit heirs: Map<ServerId, Heirs>, servers: [ServerId], domain: Size) {
+  claim every server: ServerId {
+    every other: Int {
+      is_excluded(heirs, server, other)
+        == (is_excluded(old heirs, server, other) or (other == domain and servers.has(server)))
+    }
+  }
+
+  claim every server: ServerId {
+    templates_for(heirs, server) == templates_for(old heirs, server)
+  }
+
+  for server in servers { heirs[server].excluded.add(domain) }
+}
+
+inline fn add_direct(edit direct: List<Postings>, servers: [ServerId], domain: Size) {
+  claim every server: ServerId {
+    every other: Int {
+      is_direct(direct, server, other)
+        == (is_direct(old direct, server, other) or (other == domain and servers.has(server)))
+    }
+  }
+
+  for server in servers {
+    while direct.size <= server { direct.push(Postings.new()) }
+    direct[server].add(domain)
+  }
 }
 
 inline fn sort_distinct(edit servers: List<ServerId>) {
+  claim every server: ServerId { servers.has(server) == (old servers).has(server) }
+
   servers.sort()
   servers.dedup()
 }
