@@ -9,8 +9,8 @@
 //   direct     the domains that use it in a blank or in a record of their own
 import bitset { BitSet }
 import ./packed { Packed }
-import ./postings { Postings }
-import ./wire { Reader, put_string }
+import ./postings { Postings, numbers_in }
+import ./wire { Reader, after_string, first_string, put_string, string_bytes }
 
 part proofs/backlinks
 
@@ -184,15 +184,79 @@ inline fn sort_distinct(edit servers: List<ServerId>) {
   servers.dedup()
 }
 
-pub fn Links.put_section(self, server: ServerId, edit out: List<u8>) {
-  if @heirs.get(server) is some(heirs) {
-    put_string(edit out, postings.encode(heirs.templates.sorted()))
-    put_string(edit out, heirs.excluded.bytes)
-  } else {
-    for _ in 0..2 { put_string(edit out, []) }
+// Whether a server's entry has the domain, given every template's lists of members.
+pub spec fn entry_lists(entry: [u8], members: Packed, domain: Int) -> Bool {
+  decreases entry.size
+
+  if entry.is_empty() { return false }
+  Section { templates, excluded, direct, rest } = first_section(entry)
+  is_member = any list in numbers_in(templates) { numbers_in(members.at(list)).has(domain) }
+  (is_member and not numbers_in(excluded).has(domain))
+    or numbers_in(direct).has(domain)
+    or entry_lists(rest, members, domain)
+}
+
+spec data Section { templates: [u8], excluded: [u8], direct: [u8], rest: [u8] }
+
+spec fn first_section(entry: [u8]) -> Section {
+  claim entry.is_empty() or result.rest.size < entry.size
+
+  second = after_string(entry)
+  third = after_string(second)
+  Section {
+    templates: first_string(entry),
+    excluded: first_string(second),
+    direct: first_string(third),
+    rest: after_string(third),
+  }
+}
+
+// Whether `members` has this range's lists, at their numbers.
+pub spec fn Links.is_stored_in(self, members: Packed) -> Bool {
+  every template, list in @members { members.at(@first_list + template) == list.bytes }
+}
+
+// Adds this range's section to a server's entry.
+pub fn Links.put_section(self, server: ServerId, edit entry: List<u8>) {
+  // The entry gains exactly the domains that are on the server's list here.
+  claim if has_whole_sections(old entry) {
+    has_whole_sections(entry) and every members: Packed {
+      every domain: Int {
+        if @is_stored_in(members) {
+          entry_lists(entry, members, domain)
+            == (entry_lists(old entry, members, domain) or @lists(server, domain))
+        }
+      }
+    }
   }
 
-  put_string(edit out, if @direct.get(server) is some(list) { list.bytes[..] } else { [] })
+  heirs = @heirs.get(server)
+  templates = if heirs is some(own) { postings.encode(own.templates.sorted()) } else { List<u8>() }
+  excluded = if heirs is some(own) { own.excluded.bytes[..] } else { [] }
+  direct = if @direct.get(server) is some(list) { list.bytes[..] } else { [] }
+  put_string(edit entry, templates)
+  put_string(edit entry, excluded)
+  put_string(edit entry, direct)
+
+  spec section = section_bytes(templates, excluded, direct)
+  prove entry == old entry + section
+  prove every list: Int {
+    numbers_in(templates).has(list) == @stands_for(list - @first_list, server)
+  }
+
+  proof section_reads_back(templates, excluded, direct, [])
+  proof if has_whole_sections(old entry) { sections_stay_whole(old entry, section) }
+  prove every members: Packed {
+    every domain: Int {
+      if @is_stored_in(members) and has_whole_sections(old entry) {
+        entry_lists(entry, members, domain)
+          == (entry_lists(old entry, members, domain) or @lists(server, domain))
+      }
+    }
+  } by {
+    sections_add_up(old entry, section, members, domain)
+    prove entry_lists(section, members, domain) == @lists(server, domain)
+  }
 }
 
 data Exceptions { excluded: List<ServerId>, direct: List<ServerId> }
@@ -241,21 +305,53 @@ fn without(servers: [ServerId], others: [ServerId]) -> List<ServerId> {
 
 // Adds the domains of a server's entry to `found`.
 pub fn add_users(take entry: Reader, members: Packed, edit found: BitSet) {
-  // No two sections have a domain in common, so one set does for all that they exclude.
+  // Exactly the entry's domains are added, and none that was found earlier is lost.
+  claim every domain: Size {
+    found.has(domain) == ((old found).has(domain) or entry_lists(entry.left(), members, domain))
+  }
+
+  spec whole = entry.left()
   var room = List<Size>(), excluded = BitSet.new()
   nobody = BitSet.new()
   while not entry.is_at_end() {
-    templates = postings.decode(entry.string())
-    add_stored(entry.string(), nobody, edit excluded, edit room)
-    for list in templates {
-      add_stored(members.item(list), excluded, edit found, edit room)
+    invariant every domain: Size {
+      (found.has(domain) or entry_lists(entry.left(), members, domain))
+        == ((old found).has(domain) or entry_lists(whole, members, domain))
     }
 
+    templates = postings.decode(entry.string())
+    excluded.clear()
+    add_stored(entry.string(), nobody, edit excluded, edit room)
+    add_members(templates, members, excluded, edit found, edit room)
     add_stored(entry.string(), nobody, edit found, edit room)
   }
 }
 
+inline fn add_members(
+  lists: [Size],
+  members: Packed,
+  excluded: BitSet,
+  edit found: BitSet,
+  edit room: List<Size>,
+) {
+  claim every domain: Size {
+    found.has(domain)
+      == ((old found).has(domain)
+        or (not excluded.has(domain)
+          and any list in lists { numbers_in(members.at(list)).has(domain) }))
+  }
+
+  for list in lists {
+    add_stored(members.item(list), excluded, edit found, edit room)
+  }
+}
+
 inline fn add_stored(list: [u8], excluded: BitSet, edit found: BitSet, edit room: List<Size>) {
+  claim every domain: Size {
+    found.has(domain)
+      == ((old found).has(domain) or (numbers_in(list).has(domain) and not excluded.has(domain)))
+  }
+
   count = postings.decode_into(Reader(list), edit room)
   add_listed(room[..count], excluded, edit found)
 }
