@@ -100,7 +100,13 @@ test "a large zone in a later batch of rows is indexed only if it's stored outri
   hosts = List.filled_by(200, k => "h{k} A {address(k)}")
   store = checked_store(
     List.filled_by(packing.batch_size, n => zone("d{n}.com", []))
-      + List.filled_by(20, n => zone("alike{n}.com", hosts))
+      + List.filled_by(
+        20,
+        n => zone(
+          "alike{n}.com",
+          hosts + ["@ TXT {n}".pad_end(70, '-'), "www TXT {n}".pad_end(70, '~')],
+        ),
+      )
       + [zone("alone.com", hosts.map(line => "own-{line}"))]
   )
 
