@@ -4,9 +4,9 @@
 
 pub module
 
-import bitset { BitSet }
 import ./core/contents { Contents }
 import ./core/corpus { Collector }
+import ./core/domain_set { DomainSet }
 import ./core/names
 import ./core/record
 import ./core/saving
@@ -46,7 +46,7 @@ pub type Store { contents: Contents }
 
 // Every domain, in lower case with no final dot, and in alphabetical order.
 pub fn Store.domains(self) -> List<Text> {
-  @contents.table.domains.domains_in(BitSet.new().complement(@contents.table.domains.size))
+  @contents.table.domains.domains_in(DomainSet.all_below(@contents.table.domains.size))
 }
 
 // A domain's records exactly as they were supplied, or none if it isn't in the store.

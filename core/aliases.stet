@@ -2,9 +2,9 @@
 // address hurts everyone who uses ns1.host.net, though their own records never mention it.
 //
 // Only the names that some other domain depends on are kept, and there are few of those.
-import bitset { BitSet }
 import parallel
 import ./backlinks { ServerId }
+import ./domain_set { DomainSet }
 import ./names
 import ./packed { Packed }
 import ./postings { Postings }
@@ -116,7 +116,7 @@ fn each_target(record: Record, domain: Str, visit: fn(Str)) {
 }
 
 // The positions of the domains that use a canonical server, or a name that leads to it.
-pub fn Aliases.affected(self, server: Str, table: ZoneTable, index: ServerIndex) -> BitSet {
+pub fn Aliases.affected(self, server: Str, table: ZoneTable, index: ServerIndex) -> DomainSet {
   var found = index.users(server, table), reached = Set<Size>(), done = 0
   reached.add(index.find(server) else return found)
   while done < reached.size {

@@ -7,7 +7,7 @@
 //   templates  the numbers of the lists of members, for the templates that stand for the server
 //   excluded   those members that don't use it, having overridden or removed it
 //   direct     the domains that use it in a blank or in a record of their own
-import bitset { BitSet }
+import ./domain_set { DomainSet }
 import ./packed { Packed }
 import ./postings { Postings, numbers_in }
 import ./wire { Reader, after_string, first_string, put_string, string_bytes }
@@ -304,15 +304,15 @@ fn without(servers: [ServerId], others: [ServerId]) -> List<ServerId> {
 }
 
 // Adds the domains of a server's entry to `found`.
-pub fn add_users(take entry: Reader, members: Packed, edit found: BitSet) {
+pub fn add_users(take entry: Reader, members: Packed, edit found: DomainSet) {
   // Exactly the entry's domains are added, and none that was found earlier is lost.
   claim every domain: Size {
     found.has(domain) == ((old found).has(domain) or entry_lists(entry.left(), members, domain))
   }
 
   spec whole = entry.left()
-  var room = List<Size>(), excluded = BitSet.new()
-  nobody = BitSet.new()
+  var room = List<Size>(), excluded = DomainSet.new()
+  nobody = DomainSet.new()
   while not entry.is_at_end() {
     invariant every domain: Size {
       (found.has(domain) or entry_lists(entry.left(), members, domain))
@@ -330,8 +330,8 @@ pub fn add_users(take entry: Reader, members: Packed, edit found: BitSet) {
 inline fn add_members(
   lists: [Size],
   members: Packed,
-  excluded: BitSet,
-  edit found: BitSet,
+  excluded: DomainSet,
+  edit found: DomainSet,
   edit room: List<Size>,
 ) {
   claim every domain: Size {
@@ -346,7 +346,12 @@ inline fn add_members(
   }
 }
 
-inline fn add_stored(list: [u8], excluded: BitSet, edit found: BitSet, edit room: List<Size>) {
+inline fn add_stored(
+  list: [u8],
+  excluded: DomainSet,
+  edit found: DomainSet,
+  edit room: List<Size>,
+) {
   claim every domain: Size {
     found.has(domain)
       == ((old found).has(domain) or (numbers_in(list).has(domain) and not excluded.has(domain)))
@@ -356,7 +361,7 @@ inline fn add_stored(list: [u8], excluded: BitSet, edit found: BitSet, edit room
   add_listed(room[..count], excluded, edit found)
 }
 
-inline fn add_listed(listed: [Size], excluded: BitSet, edit found: BitSet) {
+inline fn add_listed(listed: [Size], excluded: DomainSet, edit found: DomainSet) {
   // Exactly the listed domains that aren't excluded are added, and none that was found earlier is
   // lost.
   claim every domain: Size {

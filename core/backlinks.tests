@@ -1,4 +1,4 @@
-import bitset { BitSet }
+import ./domain_set { DomainSet }
 import ./packed { Packed }
 import ./wire { Reader }
 
@@ -39,9 +39,9 @@ fn backlinks_of(domains: [Domain], range_size: Int = 1000) -> Backlinks {
 }
 
 fn users(links: Backlinks, server: Int) -> List<Size> {
-  var found = BitSet.new()
+  var found = DomainSet.new()
   add_users(Reader(links.entries.item(server)), links.members, edit found)
-  found.list()
+  found.list().map(position => Size(position))
 }
 
 test "a server leads back to exactly the domains that use it" (domains: List<Domain>) {
@@ -65,7 +65,7 @@ test "being excluded from one server doesn't undo being found by another" {
   var domains = List.filled(3, Domain { template: 1, servers: [1] })
   domains[0].servers = [2]
   links = backlinks_of(domains)
-  var found = BitSet.new()
+  var found = DomainSet.new()
   for server in [2, 1] {
     add_users(Reader(links.entries.item(server)), links.members, edit found)
   }

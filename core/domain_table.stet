@@ -9,8 +9,8 @@
 //   bytes   the name
 //   number  the size of the row
 //   bytes   the row, or if it's long, eight bytes that say where it is in `long_rows`
-import bitset { BitSet }
 import parallel
+import ./domain_set { DomainSet }
 import ./hash
 import ./listing { Entry, Listing }
 import ./numbers { Numbers }
@@ -151,7 +151,16 @@ pub inline fn DomainTable.find(self, domain: [u8]) -> Entry? {
   }
 }
 
+// The domain at a position.
+pub spec fn DomainTable.name_at(self, position: Int) -> [u8] {
+  entry = @entries[min(@places.item(position), @entries.size)..]
+  name = wire.after_number(entry)
+  name[..min(wire.first_number(entry) / 2, name.size)]
+}
+
 inline fn DomainTable.domain_at(self, position: Size) -> [u8] {
+  claim result == @name_at(position)
+
   var reader = Reader(@entries[@places.at(position)..])
   size = reader.number() / 2
   reader.next_bytes(size)
@@ -159,12 +168,15 @@ inline fn DomainTable.domain_at(self, position: Size) -> [u8] {
 
 // The domain has to be in the table.
 pub fn DomainTable.position_of(self, domain: [u8]) -> Size {
+  claim @name_at(result) == domain
+
   var low = 0, high = @size
   while low < high {
     middle = (low + high) / 2
     if @domain_at(middle).less(domain) { low = middle + 1 } else { high = middle }
   }
 
+  if @domain_at(low) != domain { panic("the domain is in the table") }
   low
 }
 
@@ -175,8 +187,10 @@ inline fn DomainTable.prefetch(self, position: Size) {
 }
 
 // The domains at a set of positions, in order.
-pub fn DomainTable.domains_in(self, set: BitSet) -> List<Text> {
-  positions = listed(set.key())
+pub fn DomainTable.domains_in(self, set: DomainSet) -> List<Text> {
+  claim result.map(domain => domain.bytes) == set.list().map(position => @name_at(position))
+
+  positions = set.list()
   if positions.size < long_list {
     List.filled_by(positions.size, index => @nth_domain(positions, index))
   } else {
@@ -185,32 +199,11 @@ pub fn DomainTable.domains_in(self, set: BitSet) -> List<Text> {
 }
 
 inline fn DomainTable.nth_domain(self, positions: [u32], index: Int) -> Text {
+  claim 0 <= index < positions.size and result.bytes == @name_at(positions[index])
+
   if positions.get(index + 2 * lookahead) is some(far) { @places.prefetch(far) }
   if positions.get(index + lookahead) is some(near) { @prefetch(near) }
   text(@domain_at(positions[index]))
-}
-
-// The positions of the bits that are set. Whether a word has any is hard to predict, so those that
-// do are picked out first, without a branch.
-simd fn listed(words: [u64]) -> List<u32> {
-  var occupied = List.filled(words.size, u32(0)), count = 0, total = 0
-  for index, word in words {
-    occupied[count] = u32(index)
-    count += Int(word != 0)
-    total += word.count_ones()
-  }
-
-  var positions = List.filled(total, u32(0)), at = 0
-  for index in occupied[..count] {
-    var word = words[index]
-    while word != 0 {
-      positions[at] = 64 * index + u32(word.trailing_zeros())
-      word &= word - 1
-      at += 1
-    }
-  }
-
-  positions
 }
 
 // One of the runs of the listing that the table was made from.

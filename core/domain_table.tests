@@ -1,5 +1,5 @@
-import bitset { BitSet }
 import random
+import ./domain_set { DomainSet }
 import ./listing { Entry, Listing }
 
 // Every word of one to `length` letters after the stem, in order. A zero byte looks like padding.
@@ -35,7 +35,9 @@ fn expect_table(domains: [Text], universe: [Text]) {
   }
 
   every_third = List.filled_by(domains.size / 3, n => Size(3 * n))
-  expect table.domains_in(BitSet.of(every_third)) == every_third.map(position => domains[position])
+  var set = DomainSet.new()
+  for position in every_third { set.add(position) }
+  expect table.domains_in(set) == every_third.map(position => domains[position])
   expect List.filled_by(runs.size, number => table.run(number)) == runs
 }
 

@@ -25,7 +25,17 @@ pub inline fn Numbers.filled_by(
   Numbers { bytes, width, mask: if width == 0 { 0 } else { u64.max_value() >> (64 - 8 * width) } }
 }
 
+// The number at any index, which is 0 if there's none.
+pub spec fn Numbers.item(self, index: Int) -> Int {
+  claim result >= 0
+
+  start = index * @width
+  if 0 <= start <= @bytes.size - 8 { Int(@bytes.load_le64(start) & @mask) } else { 0 }
+}
+
 pub inline fn Numbers.at(self, index: Size) -> Size {
+  claim result == @item(index)
+
   Size(@bytes.load_le64(index * @width) & @mask)
 }
 

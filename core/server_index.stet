@@ -3,9 +3,9 @@
 // Nearly every domain has hosts of its own, such as mail.example.com, and listing those would take
 // more room than all the rows. So a domain's use of a host that it answers for needn't be listed,
 // and is read from that one domain's row instead. Only an indexed zone lists them all.
-import bitset { BitSet }
 import parallel
 import ./backlinks { ServerId }
+import ./domain_set { DomainSet }
 import ./hash
 import ./interner { Interner }
 import ./packed { Packed }
@@ -69,8 +69,8 @@ pub fn ServerIndex.load(edit reader: Reader) -> ServerIndex? {
 }
 
 // The positions of the domains that have a record which points at a canonical server.
-pub fn ServerIndex.users(self, server: Str, table: ZoneTable) -> BitSet {
-  var found = BitSet.new()
+pub fn ServerIndex.users(self, server: Str, table: ZoneTable) -> DomainSet {
+  var found = DomainSet.new()
   if @find(server) is some(id) { @add_listed_users(id, edit found) }
   if table.closest(server) is some(owner) and table.name_index(owner) is none {
     var is_used = false
@@ -85,7 +85,7 @@ pub fn ServerIndex.users(self, server: Str, table: ZoneTable) -> BitSet {
 }
 
 // May leave out the domain that answers for the server.
-pub inline fn ServerIndex.add_listed_users(self, server: Size, edit found: BitSet) {
+pub inline fn ServerIndex.add_listed_users(self, server: Size, edit found: DomainSet) {
   backlinks.add_users(Reader(@entries.item(server)), @members, edit found)
 }
 
