@@ -16,6 +16,17 @@ pub type Interner {
 
 const top_half: u64 = 0xffff_ffff_0000_0000
 
+// Whether the string has this id.
+pub spec fn Interner.names(self, id: Int, string: [u8]) -> Bool {
+  0 <= id < @count() and @strings.at(id) == string
+}
+
+// Whether every string that `earlier` has numbered still has its id.
+pub spec fn Interner.extends(self, earlier: Interner) -> Bool {
+  earlier.count() <= @count()
+    and every id in 0..earlier.count() { @strings.at(id) == earlier.strings.at(id) }
+}
+
 pub fn Interner.new() -> Interner { Interner {} }
 
 // The strings have to be distinct.
@@ -71,6 +82,8 @@ inline fn Interner.slot_for(self, string: [u8], key: u64) -> Size {
 }
 
 pub inline fn Interner.find(self, string: [u8], key: u64) -> Id? {
+  claim if result is some(id) { @names(id, string) }
+
   slot = @slots[@slot_for(string, key)]
   if slot == 0 { none } else { id_in(slot) }
 }
@@ -78,6 +91,9 @@ pub inline fn Interner.find(self, string: [u8], key: u64) -> Id? {
 pub fn Interner.has(self, string: [u8]) -> Bool { @find(string, hash.of(string)) is not none }
 
 pub inline fn Interner.intern(edit self, string: [u8], key: u64) -> Id {
+  claim @names(result, string) and @extends(old self)
+  claim @count() == old @count() or (result == old @count() and @count() == result + 1)
+
   at = @slot_for(string, key)
   if @slots[at] != 0 { return id_in(@slots[at]) }
   @strings.push(string)

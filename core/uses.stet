@@ -31,6 +31,11 @@ pub data Source {
 // The ids in `links` are those of `servers`.
 pub data Uses { servers: Interner, links: Links }
 
+// Whether the domain is on the list of a server with this spelling.
+pub spec fn Uses.lists(self, server: [u8], domain: Int) -> Bool {
+  any id: ServerId { @servers.names(id, server) and @links.lists(id, domain) }
+}
+
 // The uses of the domains in some runs. `first_list` is the number for template 0's list of
 // members.
 pub fn in_runs(source: Source, first: Int, end: Int, first_list: Size) -> Uses {
