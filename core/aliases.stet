@@ -8,7 +8,7 @@ import ./domain_set { DomainSet }
 import ./names
 import ./packed { Packed }
 import ./postings { Postings }
-import ./record { Record, View }
+import ./record { Record }
 import ./server_index { ServerIndex }
 import ./servers
 import ./wire { Reader, text }
@@ -111,7 +111,7 @@ fn has_wildcard_above(host: Str, zone: Zone, table: ZoneTable) -> Bool {
 // Visits what a record makes its name resolve to.
 fn each_target(record: Record, domain: Str, visit: fn(Str)) {
   if servers.role_of(record.kind) is some(:address | :alias) {
-    servers.each_in(View.of(record), domain, visit)
+    for target in servers.in_record(record, domain) { visit(target) }
   }
 }
 

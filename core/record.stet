@@ -9,13 +9,6 @@ import ./wire { Reader, store_bytes, store_number, text }
 // `Record { name: "www", ttl: 3600, kind: "CNAME", value: "example.com." }`.
 pub data Record { name: Text, ttl: u32, kind: Text, value: Text }
 
-// A record that borrows its text.
-pub data View { name: Str, ttl: u32, kind: Str, value: Str }
-
-pub inline fn View.of(record: Record) -> View {
-  View { name: record.name, ttl: record.ttl, kind: record.kind, value: record.value }
-}
-
 pub data Head { ttl: u32, kind: [u8], name: [u8] }
 
 // Writes a head as a string, still with the name as it was supplied, and returns where it ends.

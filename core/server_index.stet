@@ -10,7 +10,6 @@ import ./hash
 import ./interner { Interner }
 import ./packed { Packed }
 import ./postings { Postings }
-import ./record { View }
 import ./servers
 import ./uses { Source, Uses }
 import ./wire { Reader }
@@ -180,16 +179,18 @@ pub fn ServerIndex.load(edit reader: Reader) -> ServerIndex? {
 pub fn ServerIndex.users(self, server: Str, table: ZoneTable) -> DomainSet {
   var found = DomainSet.new()
   if @find(server) is some(id) { @add_listed_users(id, edit found) }
-  if table.closest(server) is some(owner) and table.name_index(owner) is none {
-    var is_used = false
-    for record in table.records(owner) {
-      servers.each_in(View.of(record), owner.domain, used => if used == server { is_used = true })
-    }
-
-    if is_used { found.add(table.domains.position_of(owner.domain)) }
-  }
-
+  if unlisted_user(server, table) is some(owner) { found.add(table.domains.position_of(owner)) }
   found
+}
+
+// The domain that answers for a server, if it has a record that points there and isn't indexed.
+pub fn unlisted_user(server: Str, table: ZoneTable) -> Str? {
+  from server, table
+
+  owner = try table.closest(server)
+  if table.name_index(owner) is not none { return none }
+  is_used = table.records(owner).any(record => servers.in_record(record, owner.domain).has(server))
+  if is_used { owner.domain } else { none }
 }
 
 // May leave out the domain that answers for the server.

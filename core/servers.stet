@@ -2,7 +2,7 @@
 import addr
 import ./names
 import ./pattern
-import ./record { View }
+import ./record { Record }
 
 // Where a kind of record has its servers.
 pub type Role = address | alias | first_word | last_word | service | sender_policy
@@ -41,18 +41,18 @@ pub fn canonical(server: Str) -> Text { address_in(server) else names.canonical(
 
 fn address_in(word: Str) -> Text? { "{(try addr.parse(word.trim_suffix("."))).unmapped()}" }
 
-// Visits the canonical spelling of each server in a record of the domain, maybe more than once.
-pub fn each_in(record: View, domain: Str, visit: fn(Str)) {
-  each_in_value(role_of(record.kind) else return, record.value, domain, visit)
+// The canonical spelling of each server in a record of the domain, maybe more than once.
+pub fn in_record(record: Record, domain: Str) -> List<Text> {
+  in_value(role_of(record.kind) else return [], record.value, domain)
 }
 
-pub fn each_in_value(role: Role, value: Str, domain: Str, visit: fn(Str)) {
+pub fn in_value(role: Role, value: Str, domain: Str) -> List<Text> {
   match role {
-    :address => if value.words().first() is some(word) { visit(canonical(word)) }
-    :first_word => each_reading(value.words().first(), domain, visit)
-    :alias | :last_word => each_reading(value.words().last(), domain, visit)
-    :service => each_in_service(value, domain, visit)
-    :sender_policy => each_in_policy(value, visit)
+    :address => if value.words().first() is some(word) { [canonical(word)] } else { [] }
+    :first_word => readings(value.words().first(), domain)
+    :alias | :last_word => readings(value.words().last(), domain)
+    :service => in_service(value, domain)
+    :sender_policy => in_policy(value)
   }
 }
 
@@ -79,42 +79,43 @@ pub fn in_pattern(role: Role, value: [u8]) -> List<Text>? {
   may_start_policy = role is :sender_policy and value.trim_chars(padding).first() == pattern.mark
   if may_start_policy or value.has(stand_in[0]) { return none }
 
-  var found = List<Text>()
-  each_in_value(role, pattern.expand(value, stand_in), stand_in, server => {
-    if not names.is_within(server, stand_in) { found.push(server) }
-  })
-
+  var found = in_value(role, pattern.expand(value, stand_in), stand_in)
+  found.retain(server => not names.is_within(server, stand_in))
   if found.any(server => server.has(stand_in[0])) { none } else { found }
 }
 
 // A host such as "ns.host.net" is relative by a zone file's rules, but complete in many exports.
 // It's read both ways, so that nobody is left off a list.
-fn each_reading(word: Str?, domain: Str, visit: fn(Str)) {
-  host = word else return
-  if host == "." { return }
-  if address_in(host) is some(address) { return visit(address) }
+fn readings(word: Str?, domain: Str) -> List<Text> {
+  host = word else return []
+  if host == "." { return [] }
+  if address_in(host) is some(address) { return [address] }
 
   var complete = ""
   names.complete(host, domain, edit complete)
-  visit(complete)
-  if host.has('.') and complete.size > host.size { visit(names.canonical(host)) }
+  is_ambiguous = host.has('.') and complete.size > host.size
+  if is_ambiguous { [complete, names.canonical(host)] } else { [complete] }
 }
 
 // The value is like `1 cdn.example. alpn=h2 ipv4hint=192.0.2.1,192.0.2.2`.
-fn each_in_service(value: Str, domain: Str, visit: fn(Str)) {
-  each_reading(value.words().get(1), domain, visit)
+fn in_service(value: Str, domain: Str) -> List<Text> {
+  var found = readings(value.words().get(1), domain)
   for word in value.words() {
     hints = word.strip_prefix("ipv4hint=") else word.strip_prefix("ipv6hint=") else continue
-    for hint in hints.trim_chars("\"").split(',') { visit(address_in(hint) else continue) }
+    for hint in hints.trim_chars("\"").split(',') { found.push(address_in(hint) else continue) }
   }
+
+  found
 }
 
 // The senders that an SPF policy allows one by one. A wider network isn't any one server. uses.stet
 // relies on text with no colon having none.
-fn each_in_policy(value: Str, visit: fn(Str)) {
-  if not value.trim_chars(padding).first_bytes(1).equals_no_case_ascii("v") { return }
+fn in_policy(value: Str) -> List<Text> {
+  if not value.trim_chars(padding).first_bytes(1).equals_no_case_ascii("v") { return [] }
   policy = unquoted(value).lower_ascii()
-  if policy.words().first() != "v=spf1" { return }
+  if policy.words().first() != "v=spf1" { return [] }
+
+  var found = List<Text>()
   for term in policy.words() {
     (mechanism, target) = term.trim_prefix("+").cut(':')
     sender = match mechanism {
@@ -124,8 +125,10 @@ fn each_in_policy(value: Str, visit: fn(Str)) {
       else => continue
     }
 
-    if not sender.has('/') { visit(canonical(sender)) }
+    if not sender.has('/') { found.push(canonical(sender)) }
   }
+
+  found
 }
 
 const padding = ascii_set(" \t\"(")

@@ -1,11 +1,9 @@
 import ./pattern
-import ./record { View }
+import ./record { Record }
 
 // The servers in a record of a.com, with a space between them.
 fn named(kind: Str, value: Str) -> Text {
-  var found = List<Text>()
-  each_in(View { name: "@", ttl: 60, kind, value }, "a.com", server => found.push(server))
-  found.join(" ")
+  in_record(Record { name: "@", ttl: 60, kind, value }, "a.com").join(" ")
 }
 
 test canonical {

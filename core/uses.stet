@@ -9,7 +9,6 @@ import ./hash
 import ./interner { Interner }
 import ./listing { Listing }
 import ./names
-import ./record { View }
 import ./rows
 import ./servers { Role }
 import ./shared { Shared, every_line }
@@ -161,17 +160,17 @@ fn Finder.add_in_value(edit self, role: Role, value: Token, zone: Zone, edit use
     return
   }
 
-  servers.each_in_value(role, @shared.value(value, zone.row, zone.domain), zone.domain, server => {
+  for server in servers.in_value(role, @shared.value(value, zone.row, zone.domain), zone.domain) {
     if not names.is_within(server, zone.domain) { used.push(@id_of(server)) }
-  })
+  }
 }
 
 // Adds the wanted servers of any domain.
 fn Finder.add_plainly(edit self, zone: Zone, wants: fn(Str) -> Bool, edit used: List<ServerId>) {
   for record in @shared.records(Reader(zone.row), zone.domain) {
-    servers.each_in(View.of(record), zone.domain, server => if wants(server) {
-      used.push(@id_of(server))
-    })
+    for server in servers.in_record(record, zone.domain) {
+      if wants(server) { used.push(@id_of(server)) }
+    }
   }
 }
 
