@@ -10,6 +10,7 @@ import ./core/domain_set { DomainSet }
 import ./core/names
 import ./core/record
 import ./core/saving
+import ./core/server_index
 import ./core/servers
 
 pub type Record = record.Record
@@ -66,6 +67,27 @@ pub fn Store.lookup(self, name: Str) -> List<Record>? {
 // The domains that have a record which points at a server, in alphabetical order. A server is an IP
 // address or a host name.
 pub fn Store.domains_using(self, server: Str) -> List<Text> {
+  spec wanted = servers.canonical(server)
+  spec index = @contents.index
+  spec table = @contents.table
+
+  // A domain is only listed if the index has it for this server, or if it answers for the server's
+  // name and one of its own records points there.
+  claim every domain in result {
+    server_index.unlisted_user(wanted, table) == domain or any position: Size {
+      index.lists(wanted, position) and table.domains.name_at(position) == domain.bytes
+    }
+  }
+
+  // Nobody in the server's entry is left out.
+  claim if index.find(wanted) is some(id) {
+    every position: Size {
+      if index.entry_has(id, position) {
+        any domain in result { table.domains.name_at(position) == domain.bytes }
+      }
+    }
+  }
+
   @contents.table.domains.domains_in(
     @contents.index.users(servers.canonical(server), @contents.table)
   )

@@ -22,6 +22,12 @@ pub data Aliases { by_target: Packed }
 
 // The index gains the servers that are only met on the way.
 pub fn Aliases.new(table: ZoneTable, edit index: ServerIndex) -> Aliases {
+  claim every server: List<u8> {
+    every domain: Int {
+      index.lists(server, domain) == (old index).lists(server, domain)
+    }
+  }
+
   var trees = Map<Text, Tree>(), steps = List<Step>(), done = 0
   while done < index.servers.count() {
     first = done

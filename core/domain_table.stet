@@ -188,7 +188,15 @@ inline fn DomainTable.prefetch(self, position: Size) {
 
 // The domains at a set of positions, in order.
 pub fn DomainTable.domains_in(self, set: DomainSet) -> List<Text> {
-  claim result.map(domain => domain.bytes) == set.list().map(position => @name_at(position))
+  claim every domain in result {
+    any position: Size { set.has(position) and @name_at(position) == domain.bytes }
+  }
+
+  claim every position: Size {
+    if set.has(position) {
+      any domain in result { @name_at(position) == domain.bytes }
+    }
+  }
 
   positions = set.list()
   if positions.size < long_list {

@@ -177,6 +177,20 @@ pub fn ServerIndex.load(edit reader: Reader) -> ServerIndex? {
 
 // The positions of the domains that have a record which points at a canonical server.
 pub fn ServerIndex.users(self, server: Str, table: ZoneTable) -> DomainSet {
+  claim every position: Size {
+    if result.has(position) {
+      @lists(server, position)
+        or (unlisted_user(server, table) is some(owner)
+          and table.domains.name_at(position) == owner)
+    }
+  }
+
+  claim if @find(server) is some(id) {
+    every position: Size {
+      if @entry_has(id, position) { result.has(position) }
+    }
+  }
+
   var found = DomainSet.new()
   if @find(server) is some(id) { @add_listed_users(id, edit found) }
   if unlisted_user(server, table) is some(owner) { found.add(table.domains.position_of(owner)) }
@@ -186,6 +200,11 @@ pub fn ServerIndex.users(self, server: Str, table: ZoneTable) -> DomainSet {
 // The domain that answers for a server, if it has a record that points there and isn't indexed.
 pub fn unlisted_user(server: Str, table: ZoneTable) -> Str? {
   from server, table
+  claim if result is some(domain) {
+    table.closest(server) is some(owner)
+      and owner.domain == domain
+      and table.records(owner).any(record => servers.in_record(record, domain).has(server))
+  }
 
   owner = try table.closest(server)
   if table.name_index(owner) is not none { return none }
