@@ -2,21 +2,51 @@
 // "mail.b.org." in b.org's are the same string.
 import ./wire
 
+part proofs/pattern
+
 // It stands for the domain's name. UTF-8 never has this byte, so text needs no escaping.
 pub const mark: u8 = 0xff
+
+// The text that a pattern stands for.
+pub spec fn expanded(pattern: [u8], domain: [u8]) -> [u8] {
+  pattern.flat_map(byte => if byte == mark { domain } else { [byte] })
+}
 
 // Turns strings into their patterns, in place. They lie in order in one run of bytes, since one
 // search of that is quicker than one for each.
 pub type Cutter {
-  domain: [u8],
+  pub readonly domain: [u8],
   // Where the run ends, and where the domain is next met, or else that end.
-  limit: Size,
+  pub readonly limit: Size,
   next: Size,
+}
+
+// Whether the cutter can go on to a string that lies here. It can't if a match that it has found
+// there has since been written over.
+pub spec fn Cutter.is_ready(self, bytes: [u8], start: Int) -> Bool {
+  not @domain.is_empty() and (@next < start or @next == @limit or appears_at(bytes, @domain, @next))
+}
+
+// Whether `bytes` has a pattern from `start` to `cut` for the text that `before` has up to `end`,
+// and is otherwise the same.
+pub spec fn is_cut(
+  before: [u8],
+  bytes: [u8],
+  start: Int,
+  cut: Int,
+  end: Int,
+  domain: [u8],
+) -> Bool {
+  0 <= start <= cut <= end <= before.size == bytes.size
+    and bytes[..start] == before[..start]
+    and bytes[end..] == before[end..]
+    and (before[start..end].has(mark) or expanded(bytes[start..cut], domain) == before[start..end])
 }
 
 pub inline fn Cutter.new(domain: [u8], bytes: [u8], start: Size, limit: Size) -> Cutter {
   from domain
   require not domain.is_empty()
+  claim result.is_ready(bytes, start) and result.domain == domain and result.limit == limit
 
   var cutter = Cutter { domain, limit, next: start }
   cutter.search(bytes, start)
@@ -24,6 +54,8 @@ pub inline fn Cutter.new(domain: [u8], bytes: [u8], start: Size, limit: Size) ->
 }
 
 inline fn Cutter.search(edit self, bytes: [u8], start: Size) {
+  claim start <= @next <= @limit and (@next == @limit or appears_at(bytes, @domain, @next))
+
   @next = start + (bytes[start..@limit].find_bytes(@domain) else (@limit - start))
 }
 
@@ -32,14 +64,37 @@ pub inline fn Cutter.has_match_before(self, end: Size) -> Bool { @next < end }
 
 // Cuts the domain out of the next string, and returns where its pattern ends.
 pub inline fn Cutter.cut(edit self, edit bytes: [u8], start: Size, end: Size) -> Size {
+  claim if (old self).is_ready(old bytes, start) and start <= end <= @limit <= bytes.size {
+    is_cut(old bytes, bytes, start, result, end, @domain) and @is_ready(bytes, end)
+  }
+
+  spec is_ready = (old self).is_ready(old bytes, start) and start <= end <= @limit <= bytes.size
+  spec text = old bytes
   if @next < start { @search(bytes, start) }
   var done = min(@next, end)
+  proof if is_ready { unmarked_is_kept(text[start..done], @domain) }
+  proof if is_ready { unmarked_is_kept(text[start..end], @domain) }
   while @next + @domain.size <= end {
+    invariant if is_ready {
+      start <= done
+        and (@next == @limit or appears_at(text, @domain, @next))
+        and (if @next + @domain.size <= end {
+          is_cut(text, bytes, start, done, @next, @domain)
+        } else {
+          bytes == text
+        })
+    }
+
     rest = @next + @domain.size
     @search(bytes, rest)
     run = (if @next + @domain.size <= end { @next } else { end }) - rest
+    spec before = bytes
     bytes[done] = mark
     bytes.copy_items(rest, done + 1, run)
+    proof if is_ready {
+      cut_goes_on(text, before, bytes, start, done, rest, run, @domain)
+    }
+
     done += 1 + run
     if rest + run == end { return done }
   }
@@ -49,24 +104,39 @@ pub inline fn Cutter.cut(edit self, edit bytes: [u8], start: Size, end: Size) ->
 
 // The same for a record's name, whose first label either starts with the mark or doesn't have it.
 pub fn Cutter.cut_name(edit self, edit bytes: [u8], start: Size, end: Size) -> Size {
+  claim if (old self).is_ready(old bytes, start) and start <= end <= @limit <= bytes.size {
+    is_cut(old bytes, bytes, start, result, end, @domain) and @is_ready(bytes, end)
+  }
+
   if @next < start { @search(bytes, start) }
   is_apart = @next == start or (@next < end and bytes[start..@next].has('.'))
+  proof if start <= end <= bytes.size { unmarked_is_kept(bytes[start..end], @domain) }
   if is_apart { @cut(edit bytes, start, end) } else { end }
 }
 
 pub inline fn expand(pattern: [u8], domain: Str) -> Text {
+  claim result.bytes == expanded(pattern, domain)
+
+  proof unmarked_is_kept(pattern, domain)
   if pattern.utf8() is some(whole) { whole } else { spliced(pattern, domain) }
 }
 
 pub inline fn spliced(pattern: [u8], domain: Str) -> Text {
+  claim result.bytes == expanded(pattern, domain)
+
   var out = "", rest = pattern
   out.reserve(pattern.size + domain.size)
   while rest.find(mark) is some(at) {
+    invariant out.bytes + expanded(rest, domain) == expanded(pattern, domain)
+
+    proof unmarked_is_kept(rest[..at], domain)
+    prove rest == rest[..at] + [mark] + rest[at + 1..]
     out.add(wire.text(rest[..at]))
     out.add(domain)
     rest = rest[at + 1..]
   }
 
+  proof unmarked_is_kept(rest, domain)
   out.add(wire.text(rest))
   out
 }
