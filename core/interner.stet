@@ -21,12 +21,6 @@ pub spec fn Interner.names(self, id: Int, string: [u8]) -> Bool {
   0 <= id < @count() and @strings.at(id) == string
 }
 
-// Whether every string that `earlier` has numbered still has its id.
-pub spec fn Interner.extends(self, earlier: Interner) -> Bool {
-  earlier.count() <= @count()
-    and every id in 0..earlier.count() { @strings.at(id) == earlier.strings.at(id) }
-}
-
 pub fn Interner.new() -> Interner { Interner {} }
 
 // The strings have to be distinct.
@@ -91,7 +85,7 @@ pub inline fn Interner.find(self, string: [u8], key: u64) -> Id? {
 pub fn Interner.has(self, string: [u8]) -> Bool { @find(string, hash.of(string)) is not none }
 
 pub inline fn Interner.intern(edit self, string: [u8], key: u64) -> Id {
-  claim @names(result, string) and @extends(old self)
+  claim @names(result, string) and @strings.extends(old @strings)
   claim @count() == old @count() or (result == old @count() and @count() == result + 1)
 
   at = @slot_for(string, key)

@@ -4,7 +4,7 @@ import ./wire { Reader, put_numbers, put_string }
 // What an item takes besides its own bytes.
 pub const bytes_per_item = 8
 
-pub type Packed { bytes: List<u8> = [], ends: List<Size> = [] }
+pub type Packed { pub readonly bytes: List<u8> = [], ends: List<Size> = [] }
   claim every end in @ends { end <= @bytes.size }
   claim (@ends.last() else 0) == @bytes.size
 
@@ -12,6 +12,12 @@ pub type Packed { bytes: List<u8> = [], ends: List<Size> = [] }
 pub spec fn Packed.at(self, index: Int) -> [u8] {
   end = @ends.get(index) else return []
   @bytes[min(@ends.get(index - 1) else 0, end)..end]
+}
+
+// Whether it starts with all of the other's items.
+pub spec fn Packed.extends(self, earlier: Packed) -> Bool {
+  earlier.count() <= @count()
+    and every index in 0..earlier.count() { @at(index) == earlier.at(index) }
 }
 
 pub fn Packed.new() -> Packed { Packed {} }
@@ -40,7 +46,7 @@ pub inline fn Packed.prefetch(self, index: Int) {
 
 pub inline fn Packed.push(edit self, item: [u8]) {
   claim @count() == old @count() + 1 and @at(old @count()) == item
-  claim every index in 0..old @count() { @at(index) == (old self).at(index) }
+  claim @extends(old self) and @bytes == old @bytes + item
 
   @bytes.extend(item)
   @ends.push(@bytes.size)

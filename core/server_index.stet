@@ -96,7 +96,7 @@ fn members_of(ranges: [Uses]) -> Packed {
 
 inline fn push_lists(lists: [Postings], edit members: Packed) {
   claim members.count() == old members.count() + lists.size
-  claim every index in 0..old members.count() { members.at(index) == (old members).at(index) }
+  claim members.extends(old members)
   claim every index, list in lists { members.at(old members.count() + index) == list.bytes }
 
   for list in lists { members.push(list.bytes) }
