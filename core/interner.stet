@@ -86,7 +86,10 @@ pub fn Interner.has(self, string: [u8]) -> Bool { @find(string, hash.of(string))
 
 pub inline fn Interner.intern(edit self, string: [u8], key: u64) -> Id {
   claim @names(result, string) and @strings.extends(old @strings)
-  claim @count() == old @count() or (result == old @count() and @count() == result + 1)
+  claim @strings == old @strings
+    or (result == old @count()
+      and @count() == result + 1
+      and @strings.bytes == old @strings.bytes + string)
 
   at = @slot_for(string, key)
   if @slots[at] != 0 { return id_in(@slots[at]) }

@@ -33,7 +33,7 @@ spec fn restored_runs(runs: [u8]) -> [u8] {
 
 spec fn base64_of(bytes: [u8]) -> [u8] { codec.base64_encoded(bytes, codec.base64_standard) }
 
-// Whether the value is restored with these bases, and with any more that are learned later.
+// Whether the value is restored with these bases, and so with any more that are learned later.
 pub spec fn restores(squeezed: [u8], bases: Packed, value: [u8]) -> Bool {
   first_number(squeezed) <= bases.count() and restored(squeezed, bases) == value
 }
