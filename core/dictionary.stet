@@ -9,17 +9,64 @@ import ./interner { Id }
 import ./packed { Packed }
 import ./squeezing { Squeezer }
 import ./values
-import ./wire { Reader, number_size, put_number, put_string }
+import ./wire {
+  Reader, after_number, first_number, number_bytes, number_size, put_number, put_string,
+}
+
+part proofs/dictionary
 
 pub const empty_token: u8 = 1
 
+// What a token says.
+pub spec type Term = numbered(Int) | spelled([u8])
+
+pub spec fn token_bytes(term: Term) -> [u8] {
+  claim result.size >= 1
+
+  match term {
+    :numbered(number) => number_bytes(2 * number)
+    :spelled(string) => number_bytes(2 * string.size + 1) + string
+  }
+}
+
+// The token that some bytes start with, and what comes after it.
+pub spec fn first_term(bytes: [u8]) -> Term {
+  claim is_valid(result)
+
+  (code, rest) = (first_number(bytes), after_number(bytes))
+  if code % 2 == 0 { :numbered(code / 2) } else { :spelled(rest[..min(code / 2, rest.size)]) }
+}
+
+pub spec fn after_term(bytes: [u8]) -> [u8] {
+  claim bytes.is_empty() or result.size < bytes.size
+
+  (code, rest) = (first_number(bytes), after_number(bytes))
+  if code % 2 == 0 { rest } else { rest[min(code / 2, rest.size)..] }
+}
+
 pub data Dictionary { strings: Packed }
+
+pub spec fn Dictionary.meaning(self, term: Term) -> [u8] {
+  match term {
+    :numbered(number) => @strings.at(number)
+    :spelled(string) => string
+  }
+}
 
 // The token for each of a corpus's heads, or each of its values.
 //
 // Each id has a word, with its token's size in the low byte. If the token is short, the rest of the
 // word has its bytes. Otherwise the low byte is 0, and the rest says where it is in `long`.
 pub type Tokens { words: List<u64>, long: List<List<u8>> }
+  claim every id in 0..@words.size { is_token(kept_token(@words, @long, id)) }
+
+pub spec fn Tokens.count(self) -> Int { @words.size }
+
+pub spec fn Tokens.term(self, id: Int) -> Term {
+  claim is_valid(result)
+
+  first_term(kept_token(@words, @long, id))
+}
 
 // How many strings' tokens are written by one pass of a parallel loop.
 pub const batch_size = 1 << 14
@@ -29,18 +76,25 @@ const lesson_count = 1024
 
 // Every head that's repeated is numbered, so that it can be a template's.
 pub fn of_heads(supplied: Strings) -> (Dictionary, Tokens) {
-  (strings, numbers) = choose(supplied, (_, _) => true)
-  tokens = write(supplied, numbers, (head, edit out) => {
-    out.clear()
-    out.extend(head)
-  })
+  // Each token stands for its head.
+  claim every id in 0..result.1.count() {
+    result.0.meaning(result.1.term(id)) == supplied.items.at(id)
+  }
 
-  (strings, tokens)
+  (strings, numbers) = choose(supplied, (_, _) => true)
+  (strings, write(supplied, numbers, none))
 }
 
 // A repeated value that's in the vault is numbered too, so those in a row are that domain's alone.
 // The values that aren't numbered are squeezed.
 pub fn of_values(supplied: Strings, edit squeezer: Squeezer) -> (Dictionary, Tokens) {
+  // Each token stands for its value, as it was or squeezed.
+  claim every id in 0..result.1.count() {
+    values.is_shortened(result.0.meaning(result.1.term(id)), supplied.items.at(id), squeezer.bases)
+  }
+
+  claim squeezer.bases.extends(old squeezer.bases)
+
   (strings, numbers) = choose(supplied, (value, saving) => {
     saving > value.size + packed.bytes_per_item or values.place_in_vault(value) is not none
   })
@@ -52,15 +106,14 @@ pub fn of_values(supplied: Strings, edit squeezer: Squeezer) -> (Dictionary, Tok
     if numbers[id] is none and values.may_squeeze(value) { squeezer.learn(value) }
   }
 
-  (
-    strings,
-    write(supplied, numbers, (value, edit out) => values.shorten(value, squeezer, edit out)),
-  )
+  (strings, write(supplied, numbers, squeezer))
 }
 
 // Numbers the repeated strings that are worth it, with the commonest first since they get the
 // shortest tokens. `is_worth` is given a string, and the bytes that its tokens would save in all.
 fn choose(supplied: Strings, is_worth: fn([u8], Int) -> Bool) -> (Dictionary, List<u32?>) {
+  claim is_numbering(result.1, result.0.strings, supplied.items)
+
   var repeated = List<Id>()
   for id, count in supplied.counts {
     if count > 1 { repeated.push(Id(id)) }
@@ -69,6 +122,8 @@ fn choose(supplied: Strings, is_worth: fn([u8], Int) -> Bool) -> (Dictionary, Li
   repeated.sort_by_int(id => -supplied.counts[id])
   var strings = Packed.new(), numbers = List<u32?>.filled(supplied.counts.size, none)
   for id in repeated {
+    invariant is_numbering(numbers, strings, supplied.items)
+
     string = supplied.items.item(id)
     saving = number_size(2 * string.size + 1) + string.size - number_size(2 * strings.count())
     if is_worth(string, saving * supplied.counts[id]) {
@@ -80,49 +135,146 @@ fn choose(supplied: Strings, is_worth: fn([u8], Int) -> Bool) -> (Dictionary, Li
   (Dictionary { strings }, numbers)
 }
 
-// `keep` sets a list to the form in which a string that has no number is kept.
-inline fn write(supplied: Strings, numbers: [u32?], keep: pure fn([u8], edit List<u8>)) -> Tokens {
+// A string that has no number is squeezed, if there's a squeezer.
+inline fn write(supplied: Strings, numbers: [u32?], squeezer: read Squeezer?) -> Tokens {
+  claim result.count() == numbers.size
+  claim every id, number in numbers {
+    is_written(result.term(id), number, supplied.items.at(id), squeezer)
+  }
+
   var words = List.filled(numbers.size, u64(0))
   var long = List.filled(numbers.size.ceil_div(batch_size), List<u8>())
   parallel.each_index(long.size, batch => {
-    var strings = List<u8>(), token = List<u8>(), kept = List<u8>()
-    for at, edit word in words.chunk_up_to(batch, batch_size) {
-      id = batch * batch_size + at
-      token.clear()
-      if numbers[id] is some(number) {
-        put_number(edit token, 2 * Int(number))
-      } else {
-        keep(supplied.items.item(id), edit kept)
-        put_number(edit token, 2 * kept.size + 1)
-        token.extend(kept)
-      }
-
-      if token.size < 8 {
-        word = (token.load_le64_padded() << 8) | u64(token.size)
-      } else {
-        word = u64(strings.size) << 8
-        put_string(edit strings, token)
-      }
+    invariant words.size == numbers.size and long.size == numbers.size.ceil_div(batch_size)
+    invariant every id in 0..min(batch * batch_size, numbers.size) {
+      is_token_for(kept_token(words, long, id), numbers[id], supplied.items.at(id), squeezer)
     }
 
-    long[batch] = strings
+    long[batch] = write_batch(
+      supplied,
+      numbers,
+      squeezer,
+      batch * batch_size,
+      edit words.chunk_up_to(batch, batch_size),
+    )
   })
 
   Tokens { words, long }
 }
 
+// Fills in the words for the ids from `first` on, and returns their long tokens.
+inline fn write_batch(
+  supplied: Strings,
+  numbers: [u32?],
+  squeezer: read Squeezer?,
+  first: Size,
+  edit words: [u64],
+) -> List<u8> {
+  claim every at, word in words {
+    first + at < numbers.size
+      and is_token_for(
+        token_in(word, result),
+        numbers[first + at],
+        supplied.items.at(first + at),
+        squeezer,
+      )
+  }
+
+  var long = List<u8>(), token = List<u8>(), kept = List<u8>()
+  for at in 0..words.size {
+    invariant every done in 0..at {
+      first + done < numbers.size
+        and is_settled(words[done], long)
+        and is_token_for(
+          token_in(words[done], long),
+          numbers[first + done],
+          supplied.items.at(first + done),
+          squeezer,
+        )
+    }
+
+    write_token(
+      numbers[first + at],
+      supplied.items.item(first + at),
+      squeezer,
+      edit kept,
+      edit token,
+    )
+    spec before = long
+    words[at] = word_for(token, edit long)
+    prove every done in 0..at {
+      is_settled(words[done], long) and token_in(words[done], long) == token_in(words[done], before)
+    } by {
+      settled_token_is_kept(words[done], before, long)
+    }
+  }
+
+  long
+}
+
+// Sets `token` to a string's. `kept` is scratch space.
+inline fn write_token(
+  number: u32?,
+  string: [u8],
+  squeezer: read Squeezer?,
+  edit kept: List<u8>,
+  edit token: List<u8>,
+) {
+  claim is_token_for(token, number, string, squeezer)
+
+  token.clear()
+  if number is some(known) {
+    put_number(edit token, 2 * Int(known))
+    proof term_reads_back(:numbered(known), [])
+    return
+  }
+
+  own = if squeezer is some(taught) {
+    values.shorten(string, taught, edit kept)
+    kept[..]
+  } else {
+    string
+  }
+
+  put_number(edit token, 2 * own.size + 1)
+  token.extend(own)
+  proof term_reads_back(:spelled(own), [])
+}
+
+inline fn word_for(token: [u8], edit long: List<u8>) -> u64 {
+  proved require not token.is_empty()
+  claim (old long).is_prefix_of(long)
+    and is_settled(result, long)
+    and token_in(result, long) == token
+
+  if token.size < 8 {
+    proof short_word_reads_back(token.load_le64_padded(), token.size)
+    return (token.load_le64_padded() << 8) | u64(token.size)
+  }
+
+  word = u64(long.size) << 8
+  put_string(edit long, token)
+  proof wire.string_reads_back(token, [])
+  prove long[old long.size..] == wire.string_bytes(token)
+  word
+}
+
 fn Tokens.long_token(self, id: Id) -> [u8] {
-  var reader = Reader(@long[id / batch_size], Int(@words[id] >> 8))
+  claim id < @count() and result == long_token_in(@words[id], @long.get(id / batch_size) else [])
+
+  var reader = Reader(@long[id / batch_size], Size(@words[id] >> 8))
   reader.string()
 }
 
 pub inline fn Tokens.size_of(self, id: Id) -> Size {
+  claim result == token_bytes(@term(id)).size
+
   size = Size(@words[id] & 7)
   if size == 0 { @long_token(id).size } else { size }
 }
 
 pub inline fn Tokens.put(self, id: Id, edit out: List<u8>) {
-  claim out.size == old out.size + @size_of(id)
+  claim id < @count() and out == old out + token_bytes(@term(id))
 
   size = Size(@words[id] & 7)
   if size == 0 { return out.extend(@long_token(id)) }
@@ -133,6 +285,9 @@ pub inline fn Tokens.put(self, id: Id, edit out: List<u8>) {
 
 // The string's number in the dictionary, if it's there.
 pub fn Tokens.number_of(self, id: Id) -> Size? {
+  claim if result is some(number) { id < @count() and @term(id) == :numbered(number) }
+
+  proof term_reads_back(@term(id), [])
   var token = List<u8>()
   @put(id, edit token)
   var reader = Reader(token)
@@ -142,9 +297,18 @@ pub fn Tokens.number_of(self, id: Id) -> Size? {
 // A token that's been read. If it has its own string, that ends at `end` in the row.
 pub data Token { code: Size, end: Int }
 
+pub spec fn Token.term(self, row: [u8]) -> Term {
+  if @code % 2 == 0 { return :numbered(@code / 2) }
+  :spelled(if @code / 2 <= @end <= row.size { row[@end - @code / 2..@end] } else { [] })
+}
+
 pub inline fn Token.read(edit row: Reader) -> Token {
+  claim result.term(row.bytes) == first_term((old row).left())
+    and row.left() == after_term((old row).left())
+  claim row.bytes == old row.bytes and result.end <= row.bytes.size
+
   code = row.mixed_number()
-  row.skip((code & 1) * (code >> 1))
+  _ = row.next_bytes((code & 1) * (code >> 1))
   Token { code, end: row.at }
 }
 
@@ -155,6 +319,8 @@ pub inline fn Token.number(self) -> Size? {
 }
 
 pub inline fn Dictionary.string(self, token: Token, row: [u8]) -> [u8] {
+  claim result == @meaning(token.term(row))
+
   if token.number() is some(number) {
     @strings.item(number)
   } else {

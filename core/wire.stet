@@ -170,10 +170,12 @@ pub fn Reader.checked_numbers(edit self) -> List<Size>? {
   numbers
 }
 
-pub inline fn Reader.skip(edit self, size: Size) { @at += size }
-
 // Passes over a string, and returns a reader of it whose offsets are this one's.
 pub inline fn Reader.part(edit self) -> Reader {
+  claim result.left() == first_string((old self).left())
+    and @left() == after_string((old self).left())
+  claim @bytes == old @bytes and @at <= @bytes.size and result.bytes == @bytes[..@at]
+
   size = @number()
   @at += size
   Reader { bytes: @bytes[..@at], at: @at - size }
