@@ -41,7 +41,13 @@ pub data Strings { items: Packed, counts: List<Size> }
 // One zone's records. Its shape has four bytes for each head's id.
 pub data Records { shape: [u8], values: [Id] }
 
-pub inline fn Records.head(self, index: Int) -> Id { @shape.load_le32(4 * index) }
+pub spec fn Records.head_at(self, index: Int) -> Id { @shape.le32(4 * index) else 0 }
+
+pub inline fn Records.head(self, index: Int) -> Id {
+  claim result == @head_at(index)
+
+  @shape.load_le32(4 * index)
+}
 
 pub inline fn Records.prefetch(self) {
   @shape.prefetch(0)
