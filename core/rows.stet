@@ -13,11 +13,17 @@
 // line has four bytes for its head's number, and four that are 2n for value n or 2n + 1 for blank
 // n.
 import ./corpus { Corpus, Records }
-import ./dictionary { Token, Tokens }
+import ./dictionary { Term, Token, Tokens, token_bytes }
+import ./interner { Id }
 import ./owners
 import ./record { Head }
-import ./template { Difference, Template }
-import ./wire { Reader, put_number, put_string }
+import ./row_meaning {
+  StoredLine, Terms, edited, outright_row, record_at, record_bytes, records_in, stores, template_in,
+}
+import ./template { Difference, Edit, Line, Source, Template }
+import ./wire { Reader, number_bytes, put_number, put_string }
+
+part proofs/rows
 
 pub const line_size = 8
 
@@ -26,21 +32,54 @@ const long_row = 1024
 
 pub data Vocabulary { heads: Tokens, values: Tokens }
 
-pub fn definition(template: Template, zones: Corpus, tokens: Vocabulary) -> List<u8> {
-  var out = List<u8>()
-  put_number(edit out, template.lines.size)
-  for line in template.lines {
-    out.push(owners.tag(Head.read(Reader(zones.heads.items.item(line.head))).name))
-  }
+// A zone's records, as the tokens for their heads and values.
+pub spec fn terms_of(records: Records, tokens: Vocabulary) -> [Terms] {
+  claim row_meaning.are_valid(result)
 
-  for line in template.lines {
-    out.put_le32(u32(tokens.heads.number_of(line.head) else panic("a line's head is repeated")))
-    out.put_le32(match line.value {
+  range_list(0, records.values.size).map(index => Terms {
+    head: tokens.heads.term(records.head_at(index)),
+    value: tokens.values.term(records.values[index]),
+  })
+}
+
+// The same for a template's lines.
+pub spec fn lines_of(template: Template, tokens: Vocabulary) -> [StoredLine] {
+  template.lines.map(line => stored_line(line, tokens))
+}
+
+spec fn stored_line(line: Line, tokens: Vocabulary) -> StoredLine {
+  head = tokens.heads.term(line.head)
+  match line.value {
+    :fixed(id) => StoredLine { head, value: :fixed(tokens.values.term(id)) }
+    :blank(blank) => StoredLine { head, value: :blank(blank) }
+  }
+}
+
+pub fn definition(template: Template, zones: Corpus, tokens: Vocabulary) -> List<u8> {
+  claim row_meaning.lines_in(result) == lines_of(template, tokens)
+
+  tags = template.lines.map(line => {
+    owners.tag(Head.read(Reader(zones.heads.items.item(line.head))).name)
+  })
+
+  var out = List<u8>(), lines = List<u8>()
+  for done, line in template.lines {
+    invariant lines.size == line_size * done
+    invariant every number in 0..done {
+      row_meaning.line_in(lines, number) == stored_line(template.lines[number], tokens)
+    }
+
+    lines.put_le32(u32(tokens.heads.number_of(line.head) else panic("a line's head is repeated")))
+    lines.put_le32(match line.value {
       :fixed(id) => 2 * u32(tokens.values.number_of(id) else panic("a fixed value has a number"))
       :blank(blank) => 2 * blank + 1
     })
   }
 
+  put_string(edit out, tags)
+  out.extend(lines)
+  prove out == number_bytes(tags.size) + (tags + lines)
+  proof wire.number_reads_back(tags.size, tags + lines)
   out
 }
 
@@ -49,19 +88,24 @@ pub fn definition_size(template: Template) -> Int {
 }
 
 pub fn outright(records: Records, tokens: Vocabulary) -> List<u8> {
+  claim result == outright_row(terms_of(records, tokens))
+
   var out: List<u8> = [0]
-  for index in 0..records.values.size { put_record(records, index, tokens, edit out) }
+  for index in 0..records.values.size {
+    invariant out == outright_row(terms_of(records, tokens)[..index])
+
+    put_record(records, index, tokens, edit out)
+  }
+
   out
 }
 
 pub inline fn outright_size(records: Records, tokens: Vocabulary) -> Int {
-  claim if outright(records, tokens) returns _ { result == outright(records, tokens).size }
+  claim result == outright_row(terms_of(records, tokens)).size
 
   var size = 1
   for index, value in records.values {
-    invariant if outright(records, tokens) returns _ {
-      size == outright.given(records, tokens).after(index).out.size
-    }
+    invariant size == outright_row(terms_of(records, tokens)[..index]).size
 
     size += tokens.heads.size_of(records.head(index)) + tokens.values.size_of(value)
   }
@@ -70,8 +114,19 @@ pub inline fn outright_size(records: Records, tokens: Vocabulary) -> Int {
 }
 
 inline fn put_record(records: Records, index: Int, tokens: Vocabulary, edit out: List<u8>) {
+  claim out == old out + record_bytes(record_at(terms_of(records, tokens), index))
+
   tokens.heads.put(records.head(index), edit out)
   tokens.values.put(records.values[index], edit out)
+}
+
+// The lines of a row's template, if it has one.
+pub spec fn lines_for(row: [u8], templates: [Template], tokens: Vocabulary) -> [StoredLine] {
+  if template_in(row) is some(number) and templates.get(number) is some(one) {
+    lines_of(one, tokens)
+  } else {
+    []
+  }
 }
 
 // Writes one row at a time, in scratch space that it keeps.
@@ -92,10 +147,10 @@ pub fn Writer.write(
   templates: [Template],
   tokens: Vocabulary,
 ) -> Int {
-  // A template is applied only when it takes less room than storing the records outright.
-  claim if outright(records, tokens) returns _ {
-    @row == outright(records, tokens) or @row.size < outright(records, tokens).size
-  }
+  // The row has exactly the records, and a template is applied only when it takes less room than
+  // storing them outright.
+  claim template_in(@row) is none or template_in(@row) == choice
+  claim stores(@row, terms_of(records, tokens), lines_for(@row, templates, tokens))
 
   if choice is some(number) and templates[number].may_suit(records) {
     @write_templated(records, number, templates[number], tokens)
@@ -106,6 +161,7 @@ pub fn Writer.write(
   }
 
   @row = outright(records, tokens)
+  proof row_meaning.outright_reads_back(terms_of(records, tokens))
   0
 }
 
@@ -116,34 +172,59 @@ pub inline fn Writer.write_templated(
   template: Template,
   tokens: Vocabulary,
 ) {
+  claim template_in(@row) == number
+  claim records_in(@row, lines_of(template, tokens)) == terms_of(records, tokens)
+
   template.fit(records, edit @difference)
   @edits.clear()
-  for one in @difference.edits {
-    match one.change {
-      :jump(line) => {
-        put_number(edit @edits, 2 * one.kept)
-        put_number(edit @edits, line)
-      }
-      :add(index) => {
-        put_number(edit @edits, 2 * one.kept + 1)
-        put_record(records, index, tokens, edit @edits)
-      }
-    }
-  }
+  put_edits(@difference.edits, records, tokens, edit @edits)
 
   @row.clear()
   put_number(edit @row, 2 * number + 1 + Int(not @edits.is_empty()))
   if not @edits.is_empty() { put_string(edit @row, @edits) }
-  for value in @difference.values {
+  put_blanks(@difference.values, tokens, edit @row)
+
+  prove @row == templated_row(number, @edits, blanks_bytes(@difference.values, tokens))
+  proof templated_row_reads_back(number, @edits, blanks_bytes(@difference.values, tokens))
+  proof difference_reads_back(template, @difference, records, tokens)
+}
+
+inline fn put_edits(edits: [Edit], records: Records, tokens: Vocabulary, edit out: List<u8>) {
+  claim out == old out + edits_bytes(edits, terms_of(records, tokens))
+
+  for done, one in edits {
+    invariant out == old out + edits_bytes(edits[..done], terms_of(records, tokens))
+
+    match one.change {
+      :jump(line) => {
+        put_number(edit out, 2 * one.kept)
+        put_number(edit out, line)
+      }
+      :add(index) => {
+        put_number(edit out, 2 * one.kept + 1)
+        put_record(records, index, tokens, edit out)
+      }
+    }
+  }
+}
+
+inline fn put_blanks(values: [Id?], tokens: Vocabulary, edit out: List<u8>) {
+  claim out == old out + blanks_bytes(values, tokens)
+
+  for done, value in values {
+    invariant out == old out + blanks_bytes(values[..done], tokens)
+
     if value is some(id) {
-      tokens.values.put(id, edit @row)
+      tokens.values.put(id, edit out)
     } else {
-      @row.push(dictionary.empty_token)
+      out.push(dictionary.empty_token)
     }
   }
 }
 
 pub inline fn template_of(take row: Reader) -> Size? {
+  claim result == template_in(row.left())
+
   code = row.number()
   if code == 0 { none } else { (code - 1) / 2 }
 }
