@@ -64,7 +64,18 @@ inline fn Corpus.values_of(self, zone: Int) -> [Id] {
 
 pub inline fn Corpus.record_count(self, zone: Int) -> Size { @values_of(zone).size }
 
+// Any zone's records, which are empty if there's no such zone.
+pub spec fn Corpus.records_at(self, zone: Int) -> Records {
+  end = min(@ends.get(zone) else 0, @value_ids.size)
+  Records {
+    shape: @shapes.at(@shape_ids.get(zone) else 0),
+    values: @value_ids[min(@ends.get(zone - 1) else 0, end)..end],
+  }
+}
+
 pub inline fn Corpus.records(self, zone: Int) -> Records {
+  claim result == @records_at(zone)
+
   Records { shape: @shapes.item(@shape_ids[zone]), values: @values_of(zone) }
 }
 

@@ -65,7 +65,7 @@ pub spec fn Tokens.count(self) -> Int { @words.size }
 pub spec fn Tokens.term(self, id: Int) -> Term {
   claim is_valid(result)
 
-  first_term(kept_token(@words, @long, id))
+  if 0 <= id < @count() { first_term(kept_token(@words, @long, id)) } else { :spelled([]) }
 }
 
 // How many strings' tokens are written by one pass of a parallel loop.
@@ -77,9 +77,7 @@ const lesson_count = 1024
 // Every head that's repeated is numbered, so that it can be a template's.
 pub fn of_heads(supplied: Strings) -> (Dictionary, Tokens) {
   // Each token stands for its head.
-  claim every id in 0..result.1.count() {
-    result.0.meaning(result.1.term(id)) == supplied.items.at(id)
-  }
+  claim every id: Id { result.0.meaning(result.1.term(id)) == supplied.items.at(id) }
 
   (strings, numbers) = choose(supplied, (_, _) => true)
   (strings, write(supplied, numbers, none))
@@ -89,7 +87,7 @@ pub fn of_heads(supplied: Strings) -> (Dictionary, Tokens) {
 // The values that aren't numbered are squeezed.
 pub fn of_values(supplied: Strings, edit squeezer: Squeezer) -> (Dictionary, Tokens) {
   // Each token stands for its value, as it was or squeezed.
-  claim every id in 0..result.1.count() {
+  claim every id: Id {
     values.is_shortened(result.0.meaning(result.1.term(id)), supplied.items.at(id), squeezer.bases)
   }
 
@@ -112,7 +110,8 @@ pub fn of_values(supplied: Strings, edit squeezer: Squeezer) -> (Dictionary, Tok
 // Numbers the repeated strings that are worth it, with the commonest first since they get the
 // shortest tokens. `is_worth` is given a string, and the bytes that its tokens would save in all.
 fn choose(supplied: Strings, is_worth: fn([u8], Int) -> Bool) -> (Dictionary, List<u32?>) {
-  claim is_numbering(result.1, result.0.strings, supplied.items)
+  claim result.1.size == supplied.items.count()
+    and is_numbering(result.1, result.0.strings, supplied.items)
 
   var repeated = List<Id>()
   for id, count in supplied.counts {
@@ -120,7 +119,7 @@ fn choose(supplied: Strings, is_worth: fn([u8], Int) -> Bool) -> (Dictionary, Li
   }
 
   repeated.sort_by_int(id => -supplied.counts[id])
-  var strings = Packed.new(), numbers = List<u32?>.filled(supplied.counts.size, none)
+  var strings = Packed.new(), numbers = List<u32?>.filled(supplied.items.count(), none)
   for id in repeated {
     invariant is_numbering(numbers, strings, supplied.items)
 

@@ -1,6 +1,7 @@
 // What a row's bytes say, for proofs. The writers in rows.stet and the readers in shared.stet are
 // each proved to agree with this. rows.stet describes the layout.
 import ./dictionary { Term, after_term, first_term, is_valid, token_bytes }
+import ./packed { Packed }
 import ./wire { after_number, after_string, first_number, first_string }
 
 part proofs/row_meaning
@@ -16,6 +17,11 @@ pub spec type Filling = fixed(Term) | blank(Int)
 // The number of a row's template, if it has one.
 pub spec fn template_in(row: [u8]) -> Int? {
   if first_number(row) == 0 { none } else { (first_number(row) - 1) / 2 }
+}
+
+// The lines of a row's template, given all of their definitions.
+pub spec fn template_lines(row: [u8], definitions: Packed) -> [StoredLine] {
+  if template_in(row) is some(number) { lines_in(definitions.at(number)) } else { [] }
 }
 
 // The lines of a template's definition.

@@ -241,8 +241,27 @@ pub inline fn has_jumps(take row: Reader) -> Bool {
   false
 }
 
+// Whether a row is a templated one with this number for its template. A smaller number can't make
+// it longer.
+spec fn is_renumbered(row: [u8], before: [u8], number: Int) -> Bool {
+  earlier = template_in(before) else return true
+  template_in(row) == number
+    and row_meaning.edits_in(row) == row_meaning.edits_in(before)
+    and row_meaning.blanks_in(row) == row_meaning.blanks_in(before)
+    and (number > earlier or row.size <= before.size)
+}
+
 // Appends a templated row, with another number for its template.
 pub fn put_renumbered(take row: Reader, number: Size, edit out: List<u8>) {
-  put_number(edit out, 2 * number + 1 + (row.number() - 1) % 2)
+  claim (old out).is_prefix_of(out) and is_renumbered(out[old out.size..], (old row).left(), number)
+
+  code = row.number()
+  renumbered = 2 * number + 1 + (code - 1) % 2
+  put_number(edit out, renumbered)
   out.extend(row.rest())
+
+  prove out[old out.size..] == number_bytes(renumbered) + row.left()
+  proof wire.number_reads_back(renumbered, row.left())
+  proof wire.no_number_is_shorter((old row).left())
+  proof if renumbered <= code { wire.smaller_numbers_are_no_longer(renumbered, code) }
 }

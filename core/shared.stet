@@ -1,15 +1,26 @@
 // What all the rows have in common, and how a row is read. rows.stet has the layout.
-import ./dictionary { Dictionary, Token }
+import ./dictionary { Dictionary, Term, Token }
 import ./owners { Wanted }
 import ./packed { Packed }
 import ./pattern
 import ./record { Head, Record }
+import ./row_meaning { Terms }
 import ./rows { line_size }
 import ./values { Vault, place_in_vault }
 import ./wire { Reader }
 
 // A template's number is the position of its definition.
 pub data Shared { heads: Dictionary, values: Dictionary, definitions: Packed, vault: Vault }
+
+// A row's records, as tokens.
+pub spec fn Shared.terms_in(self, row: [u8]) -> [Terms] {
+  row_meaning.records_in(row, row_meaning.template_lines(row, @definitions))
+}
+
+// The pattern that a value's token stands for.
+pub spec fn Shared.pattern_for(self, value: Term) -> [u8] {
+  values.pattern_of(@values.meaning(value), @vault.bases, @vault.bytes)
+}
 
 pub fn Shared.save_all_but_vault_bytes(self, edit out: List<u8>) {
   @heads.strings.save(edit out)

@@ -27,6 +27,14 @@ pub proof fn smaller_numbers_are_no_longer(small: Int, large: Int) {
   if small >= 128 { smaller_numbers_are_no_longer(small / 128, large / 128) }
 }
 
+// No bytes have a number in less room than `put_number` takes.
+pub proof fn no_number_is_shorter(bytes: [u8]) {
+  require not bytes.is_empty()
+  claim number_bytes(first_number(bytes)).size + after_number(bytes).size <= bytes.size
+
+  if bytes[0] >= 128 and bytes.size > 1 { no_number_is_shorter(bytes[1..]) }
+}
+
 // `leb128` reads what `first_number` does. It has `done` bytes behind it.
 proof fn leb128_agrees(bytes: [u8], done: Int) {
   require 0 <= done <= 9, leb128.end(bytes, done) > 0
