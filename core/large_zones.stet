@@ -10,7 +10,8 @@ import ./numbers { Numbers }
 import ./owners { Wanted }
 import ./pattern
 import ./record { Record }
-import ./shared { Kept, Shared }
+import ./shared { Shared }
+import ./walking { Kept }
 import ./wire { text, Reader, put_number }
 
 // A zone with fewer records is quick enough to read through.
@@ -69,8 +70,7 @@ pub fn NameIndex.records_of(self, wanted: Wanted, row: Reader, shared: Shared) -
   var found = List<Kept>()
   for at in @starts.at(bucket)..@starts.at(bucket + 1) {
     var reader = Reader(row.bytes, @offsets.at(at))
-    head = Token.read(edit reader)
-    shared.keep_if_likely(head, Token.read(edit reader), row.bytes, wanted, edit found)
+    found.push(Kept.read(edit reader))
   }
 
   shared.wanted_among(found, row.bytes, wanted)

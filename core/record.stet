@@ -32,7 +32,17 @@ fn store_long_start(record: Record, edit room: [u8], start: Size) -> Size {
   store_number(edit room, ttl_start + 4, record.kind.size)
 }
 
+// The fields of a head's bytes.
+pub spec fn ttl_in(head: [u8]) -> u32 { head.le32(0) else 0 }
+
+pub spec fn kind_in(head: [u8]) -> [u8] { wire.first_string(head[min(4, head.size)..]) }
+
+pub spec fn name_in(head: [u8]) -> [u8] { wire.after_string(head[min(4, head.size)..]) }
+
 pub inline fn Head.read(take reader: Reader) -> Head {
+  spec head = (old reader).left()
+  claim result.ttl == ttl_in(head) and result.kind == kind_in(head) and result.name == name_in(head)
+
   ttl = reader.next_bytes(4).load_le32(0)
   kind = reader.string()
   Head { ttl, kind, name: reader.rest() }

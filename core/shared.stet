@@ -7,6 +7,7 @@ import ./record { Head, Record }
 import ./row_meaning { Terms }
 import ./rows { line_size }
 import ./values { Vault, place_in_vault }
+import ./walking { Kept, walk }
 import ./wire { Reader }
 
 // A template's number is the position of its definition.
@@ -62,19 +63,19 @@ pub fn Shared.lines(self, template: Size) -> List<(Size, Size?)> {
 
 // How many bytes of the vault are one row's alone.
 pub fn Shared.bytes_in_vault(self, row: Reader) -> Size {
-  var total: Size = 0
-  @walk(row, every_line, (_, value) => if value.number() is none {
-    total += place_in_vault(@values.string(value, row.bytes))?.1 else 0
+  var found = List<Kept>()
+  walk(row, @definitions, :every_line, edit found)
+  found.sum(one => {
+    if one.value.number() is none {
+      place_in_vault(@values.string(one.value, row.bytes))?.1 else 0
+    } else {
+      0
+    }
   })
-
-  total
 }
 
-// A record as it's kept. Records are all found before any is read, so that their values are fetched
-// from memory together.
-pub type Kept { head: Token, value: Token }
-
-inline fn Shared.fetch(self, head: Token, value: Token, row: [u8]) -> Kept {
+// Records are all found before any is read, so that their values are fetched from memory together.
+inline fn Shared.prefetch(self, value: Token, row: [u8]) {
   kept = @values.string(value, row)
   if value.number() is none {
     @vault.prefetch(kept)
@@ -82,45 +83,54 @@ inline fn Shared.fetch(self, head: Token, value: Token, row: [u8]) -> Kept {
     kept.prefetch(0)
     kept.prefetch(kept.size - 1)
   }
-
-  Kept { head, value }
 }
 
 // All of a row's records, in the order that they were supplied.
 pub fn Shared.records(self, row: Reader, domain: Str) -> List<Record> {
+  spec terms = @terms_in(row.left())
+  claim result.size == terms.size
+  claim every index, one in result { @is_record(one, terms[index], domain) }
+
   var found = List<Kept>()
   found.reserve(32)
-  @walk(row, every_line, (head, value) => found.push(@fetch(head, value, row.bytes)))
-  found.map(one => {
-    head = @head(one.head, row.bytes)
-    head.record(pattern.expand(head.name, domain), @value(one.value, row.bytes, domain))
-  })
+  walk(row, @definitions, :every_line, edit found)
+  for one in found { @prefetch(one.value, row.bytes) }
+  found.map(one => @record(one, row.bytes, domain))
+}
+
+// Whether a record is what two tokens stand for in a domain's zone.
+pub spec fn Shared.is_record(self, one: Record, terms: Terms, domain: [u8]) -> Bool {
+  head = @heads.meaning(terms.head)
+  one.ttl == record.ttl_in(head)
+    and one.kind.bytes == record.kind_in(head)
+    and one.name.bytes == pattern.expanded(record.name_in(head), domain)
+    and one.value.bytes == pattern.expanded(@pattern_for(terms.value), domain)
+}
+
+inline fn Shared.record(self, one: Kept, row: [u8], domain: Str) -> Record {
+  claim @is_record(result, one.terms(row), domain)
+
+  head = @head(one.head, row)
+  head.record(pattern.expand(head.name, domain), @value(one.value, row, domain))
 }
 
 // Those of a row's records that belong to one name.
 pub inline fn Shared.records_of(self, wanted: Wanted, row: Reader) -> List<Record> {
   var found = List<Kept>()
   found.reserve(12)
-  @walk(
-    row,
-    (_, tags) => wanted.matches(tags),
-    (head, value) => @keep_if_likely(head, value, row.bytes, wanted, edit found),
-  )
+  walk(row, @definitions, :tagged(wanted), edit found)
   @wanted_among(found, row.bytes, wanted)
 }
 
-pub inline fn Shared.keep_if_likely(
+pub inline fn Shared.wanted_among(
   self,
-  head: Token,
-  value: Token,
+  take found: List<Kept>,
   row: [u8],
   wanted: Wanted,
-  edit found: List<Kept>,
-) {
-  if wanted.may_have(owners.tag(@head(head, row).name)) { found.push(@fetch(head, value, row)) }
-}
+) -> List<Record> {
+  found.retain(one => wanted.may_have(owners.tag(@head(one.head, row).name)))
+  for one in found { @prefetch(one.value, row) }
 
-pub inline fn Shared.wanted_among(self, found: [Kept], row: [u8], wanted: Wanted) -> List<Record> {
   var records = List<Record>()
   records.reserve_exact(found.size)
   for one in found {
@@ -132,60 +142,4 @@ pub inline fn Shared.wanted_among(self, found: [Kept], row: [u8], wanted: Wanted
   }
 
   records
-}
-
-pub inline fn every_line(_first: Size, _tags: [u8]) -> u32 { u32.max_value() }
-
-// Visits the head and value of each of a row's records, in order, but skips some of the template's
-// lines. `wants` is given a line's number and the bytes from its tag on, and returns a bit for each
-// of the 32 lines from there.
-pub inline fn Shared.walk(
-  self,
-  take row: Reader,
-  wants: fn(Size, [u8]) -> u32,
-  visit: fn(Token, Token),
-) {
-  code = row.number()
-  var line_count = 0, tags: [u8] = [], edits = Reader([])
-  if code > 0 {
-    var definition = Reader(@definitions.item((code - 1) / 2))
-    line_count = definition.number()
-    tags = definition.rest()
-    if code % 2 == 0 { edits = row.part() }
-  }
-
-  // The blanks are only read as far as they're needed.
-  lines = tags[line_count..]
-  var blanks = List<Token>(), next = 0
-  loop {
-    is_last = edits.is_at_end()
-    action = if is_last { 2 * (line_count - next) } else { edits.number() }
-    end = next + action / 2
-    for first in next..end by 32 {
-      var chosen = u64(wants(first, tags[first..])) & ((u64(1) << min(end - first, 32)) - 1)
-      while chosen != 0 {
-        line = lines.load_le64((first + chosen.trailing_zeros()) * line_size)
-        chosen &= chosen - 1
-        slot = Size(line >> 32)
-        if slot % 2 == 1 { blanks.reserve(12 - blanks.size) }
-        while slot % 2 == 1 and blanks.size <= slot / 2 { blanks.push(Token.read(edit row)) }
-        value = if slot % 2 == 1 { blanks[slot / 2] } else { Token.of_number(slot / 2) }
-        visit(Token.of_number(u32.wrap(line)), value)
-      }
-    }
-
-    if is_last { break }
-    next = end
-    if action % 2 == 0 {
-      next = edits.number()
-    } else {
-      head = Token.read(edit edits)
-      visit(head, Token.read(edit edits))
-    }
-  }
-
-  while code == 0 and not row.is_at_end() {
-    head = Token.read(edit row)
-    visit(head, Token.read(edit row))
-  }
 }

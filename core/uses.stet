@@ -11,8 +11,9 @@ import ./listing { Listing }
 import ./names
 import ./rows
 import ./servers { Role }
-import ./shared { Shared, every_line }
+import ./shared { Shared }
 import ./values
+import ./walking { Kept, walk }
 import ./wire { Reader, text }
 import ./zone_table { Zone }
 
@@ -41,6 +42,7 @@ pub fn in_runs(source: Source, first: Int, end: Int, first_list: Size) -> Uses {
   template_count = source.shared.definitions.count()
   var finder = Finder(source.shared), links = Links.new(first_list, template_count)
   var unsettled = List.filled(template_count, List<u8>()), used = List<ServerId>()
+  var found = List<Kept>()
   for run in first..end {
     source.listed.each_in(run, (position, entry) => {
       zone = Zone { domain: text(entry.domain), is_parent: entry.is_parent, row: entry.row }
@@ -62,10 +64,12 @@ pub fn in_runs(source: Source, first: Int, end: Int, first_list: Size) -> Uses {
         )
         links.add(position, template, edit used)
       } else if template is some(number) and not rows.has_jumps(Reader(zone.row)) {
-        finder.add_in_lines(zone, (line, _) => bits_from(unsettled[number], line), edit used)
+        walk(Reader(zone.row), source.shared.definitions, :marked(unsettled[number]), edit found)
+        finder.add_in_records(found, zone, edit used)
         links.add_heir(position, number, used)
       } else {
-        finder.add_in_lines(zone, every_line, edit used)
+        walk(Reader(zone.row), source.shared.definitions, :every_line, edit found)
+        finder.add_in_records(found, zone, edit used)
         links.add(position, template, edit used)
       }
     })
@@ -84,10 +88,6 @@ fn is_own(host: Str, zone: Zone, children: Interner) -> Bool {
   }
 
   true
-}
-
-inline fn bits_from(bits: [u8], line: Size) -> u32 {
-  u32.wrap(bits.load_le64(line / 8) >> (line % 8))
 }
 
 // What a value points at, apart from hosts that are within its domain. If there are several, this
@@ -131,26 +131,19 @@ fn Finder.add_fixed(edit self, template: Size, edit used: List<ServerId>) -> Lis
   bits
 }
 
-// Adds the servers of an ordinary domain that isn't a parent, in its own records and in the lines
-// of its template that are wanted.
-inline fn Finder.add_in_lines(
-  edit self,
-  zone: Zone,
-  wants: fn(Size, [u8]) -> u32,
-  edit used: List<ServerId>,
-) {
-  shared = @shared
-  shared.walk(Reader(zone.row), wants, (head, value) => {
-    known_role = if head.number() is some(number) {
+// Adds the servers in some records of an ordinary domain that isn't a parent.
+inline fn Finder.add_in_records(edit self, records: [Kept], zone: Zone, edit used: List<ServerId>) {
+  for one in records {
+    known_role = if one.head.number() is some(number) {
       @roles[number]
     } else {
-      role_of(head, zone.row, shared)
+      role_of(one.head, zone.row, @shared)
     }
 
-    role = known_role else return
-    if value.number() is some(number) and @add_remembered(role, number, edit used) { return }
-    @add_in_value(role, value, zone, edit used)
-  })
+    role = known_role else continue
+    if one.value.number() is some(number) and @add_remembered(role, number, edit used) { continue }
+    @add_in_value(role, one.value, zone, edit used)
+  }
 }
 
 fn Finder.add_in_value(edit self, role: Role, value: Token, zone: Zone, edit used: List<ServerId>) {

@@ -1,6 +1,6 @@
 part of domain_set
 
-spec fn has_bit(word: u64, bit: Int) -> Bool { 0 <= bit < 64 and (word >> bit) & 1 == 1 }
+pub spec fn has_bit(word: u64, bit: Int) -> Bool { 0 <= bit < 64 and (word >> bit) & 1 == 1 }
 
 spec fn is_set(words: [u64], position: Int) -> Bool {
   position >= 0 and words.get(position / 64) is some(word) and has_bit(word, position % 64)
@@ -19,7 +19,7 @@ proof fn one_bit_is_set(word: u64, bit: Int) {
   }
 }
 
-proof fn lowest_bit_is_cleared(word: u64) {
+pub proof fn lowest_bit_is_cleared(word: u64) {
   require word != 0
 
   spec lowest = word.trailing_zeros()
