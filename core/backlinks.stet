@@ -62,6 +62,10 @@ type Heirs { templates: List<Size> = [], excluded: Postings = Postings.new() }
 
 pub fn Links.new(first_list: Size, template_count: Size) -> Links {
   claim every server: ServerId {
+    every template: Int { not result.stands_for(template, server) }
+  }
+
+  claim every server: ServerId {
     every domain: Int { not result.lists(server, domain) }
   }
 
@@ -75,7 +79,17 @@ pub inline fn Links.knows(self, template: Size) -> Bool { @inherited[template] i
 // may repeat.
 pub fn Links.stand_for(edit self, template: Size, take servers: List<ServerId>) {
   require not @knows(template)
-  claim every server: ServerId { @stands_for(template, server) == servers.has(server) }
+  claim every server: ServerId {
+    every other: Int {
+      @stands_for(other, server)
+        == if other == template {
+          servers.has(server)
+        } else {
+          (old self).stands_for(other, server)
+        }
+    }
+  }
+
   claim every server: ServerId {
     every domain: Int { @lists(server, domain) == (old self).lists(server, domain) }
   }

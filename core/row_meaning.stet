@@ -100,6 +100,13 @@ pub spec fn edited(lines: [Terms], edits: [u8], next: Int) -> [Terms] {
   }
 }
 
+pub spec fn has_jump(edits: [u8]) -> Bool {
+  decreases edits.size
+
+  if edits.is_empty() { return false }
+  first_number(edits) % 2 == 0 or has_jump(after_record(after_number(edits)))
+}
+
 pub spec fn kept(lines: [Terms], start: Int, end: Int) -> [Terms] {
   range_list(start, max(start, end)).map(number => record_at(lines, number))
 }

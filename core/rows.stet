@@ -231,9 +231,14 @@ pub inline fn template_of(take row: Reader) -> Size? {
 
 // Whether a templated row leaves out, repeats or moves any of its template's lines.
 pub inline fn has_jumps(take row: Reader) -> Bool {
+  claim result == row_meaning.has_jump(row_meaning.edits_in((old row).left()))
+
   if row.number() % 2 == 1 { return false }
   var edits = Reader(row.string())
+  spec all = edits.left()
   while not edits.is_at_end() {
+    invariant row_meaning.has_jump(edits.left()) == row_meaning.has_jump(all)
+
     if edits.number() % 2 == 0 { return true }
     for _ in 0..2 { _ = Token.read(edit edits) }
   }

@@ -53,11 +53,22 @@ pub fn Shared.pattern(self, number: Size) -> List<u8> {
 
 // The number of each of a template's heads, and of its value unless that's a blank.
 pub fn Shared.lines(self, template: Size) -> List<(Size, Size?)> {
+  spec stored = row_meaning.lines_in(@definitions.at(template))
+  claim result.size == stored.size
+  claim every index, (head, value) in result {
+    stored[index].head == :numbered(head)
+      and if value is some(number) { stored[index].value == :fixed(:numbered(number)) }
+  }
+
   var definition = Reader(@definitions.item(template))
-  List.filled_by(definition.string().size, _ => {
-    line = definition.next_bytes(line_size)
-    slot = Size(line.load_le32(4))
-    (Size(line.load_le32(0)), if slot % 2 == 0 { some(Size(slot / 2)) } else { none })
+  count = definition.string().size
+  lines = definition.rest()
+  List.filled_by(count, index => {
+    slot = Size(lines.load_le32(index * line_size + 4))
+    (
+      Size(lines.load_le32(index * line_size)),
+      if slot % 2 == 0 { some(Size(slot / 2)) } else { none },
+    )
   })
 }
 

@@ -4,18 +4,23 @@
 // worked out once. And a domain that keeps all of its template's lines is only read where they have
 // blanks.
 import ./backlinks { Links, ServerId }
-import ./dictionary { Token }
+import ./dictionary { Term, Token }
 import ./hash
 import ./interner { Interner }
 import ./listing { Listing }
 import ./names
+import ./pattern
+import ./record
+import ./row_meaning { Terms }
 import ./rows
 import ./servers { Role }
 import ./shared { Shared }
 import ./values
-import ./walking { Kept, walk }
+import ./walking { Kept, Wants, walk }
 import ./wire { Reader, text }
 import ./zone_table { Zone }
+
+part proofs/uses
 
 // How many of the dictionary's values, from the commonest down, have their servers remembered.
 pub const remembered_values = 1 << 16
@@ -33,49 +38,153 @@ pub data Uses { servers: Interner, links: Links }
 
 // Whether the domain is on the list of a server with this spelling.
 pub spec fn Uses.lists(self, server: [u8], domain: Int) -> Bool {
-  any id: ServerId { @servers.names(id, server) and @links.lists(id, domain) }
+  is_listed(@servers, @links, server, domain)
+}
+
+spec fn is_listed(ids: Interner, links: Links, server: [u8], domain: Int) -> Bool {
+  any id: ServerId { ids.names(id, server) and links.lists(id, domain) }
+}
+
+// Whether a record points at the server, by its whole value or by its value's pattern.
+spec fn points_at(record: Terms, server: [u8], domain: Str, shared: Shared) -> Bool {
+  any role: Role {
+    has_role(record.head, role, shared)
+      and (is_in_value(server, role, record.value, domain, shared)
+        or is_in_pattern(server, role, record.value, shared))
+  }
+}
+
+spec fn has_role(head: Term, role: Role, shared: Shared) -> Bool {
+  any kind: Text {
+    kind.bytes == record.kind_in(shared.heads.meaning(head)) and servers.role_of(kind) == role
+  }
+}
+
+spec fn is_in_value(server: [u8], role: Role, value: Term, domain: Str, shared: Shared) -> Bool {
+  any whole: Text {
+    whole.bytes == pattern.expanded(shared.pattern_for(value), domain)
+      and servers.in_value(role, whole, domain) returns _
+      and servers.in_value(role, whole, domain).any(one => one.bytes == server)
+  }
+}
+
+spec fn is_in_pattern(server: [u8], role: Role, value: Term, shared: Shared) -> Bool {
+  any number: Size {
+    value == :numbered(number)
+      and servers_in_pattern(role, number, shared) is some(found)
+      and found.any(one => one.bytes == server)
+  }
 }
 
 // The uses of the domains in some runs. `first_list` is the number for template 0's list of
 // members.
 pub fn in_runs(source: Source, first: Int, end: Int, first_list: Size) -> Uses {
-  template_count = source.shared.definitions.count()
-  var finder = Finder(source.shared), links = Links.new(first_list, template_count)
-  var unsettled = List.filled(template_count, List<u8>()), used = List<ServerId>()
-  var found = List<Kept>()
+  var survey = Survey(source.shared, first_list)
   for run in first..end {
     source.listed.each_in(run, (position, entry) => {
       zone = Zone { domain: text(entry.domain), is_parent: entry.is_parent, row: entry.row }
-      template = zone.template()
-      if template is some(number) and not links.knows(number) {
-        used.clear()
-        unsettled[number] = finder.add_fixed(number, edit used)
-        links.stand_for(number, used)
-      }
-
-      used.clear()
-      is_indexed = template is none and source.indexed.has(zone.domain)
-      if is_indexed or zone.is_parent or not servers.is_ordinary(zone.domain) {
-        // It would take long to look for one of an indexed zone's own hosts among its records.
-        finder.add_plainly(
-          zone,
-          server => is_indexed or not is_own(server, zone, source.children),
-          edit used,
-        )
-        links.add(position, template, edit used)
-      } else if template is some(number) and not rows.has_jumps(Reader(zone.row)) {
-        walk(Reader(zone.row), source.shared.definitions, :marked(unsettled[number]), edit found)
-        finder.add_in_records(found, zone, edit used)
-        links.add_heir(position, number, used)
-      } else {
-        walk(Reader(zone.row), source.shared.definitions, :every_line, edit found)
-        finder.add_in_records(found, zone, edit used)
-        links.add(position, template, edit used)
-      }
+      survey.add(position, zone, source)
     })
   }
 
-  Uses { servers: finder.ids, links }
+  Uses { servers: take survey.finder.ids, links: take survey.links }
+}
+
+// The lists for the domains so far.
+type Survey {
+  finder: Finder,
+  links: Links,
+  // For each template that's known, a bit for each line that may have servers of its own.
+  unsettled: List<List<u8>>,
+  // These are scratch space.
+  found: List<Kept> = [],
+  used: List<ServerId> = [],
+}
+  // A template only stands for the servers of its own fixed values.
+  claim every id: ServerId {
+    every template: Int {
+      if @links.stands_for(template, id) { is_fixed_in(id, template, @finder.ids, @finder.shared) }
+    }
+  }
+  claim every id: ServerId {
+    every domain: Int {
+      if @links.lists(id, domain) { id < @finder.ids.count() }
+    }
+  }
+
+fn Survey.new(shared: Shared, first_list: Size) -> Survey {
+  count = shared.definitions.count()
+  Survey {
+    finder: Finder(shared),
+    links: Links.new(first_list, count),
+    unsettled: List.filled(count, List<u8>()),
+  }
+}
+
+inline fn Survey.add(edit self, position: Size, zone: Zone, source: Source) {
+  spec shared = old @finder.shared
+
+  // A domain is only listed for a server that one of its own records points at. So it's never
+  // listed for one that its template has in a line which it has overridden or removed.
+  claim every server: List<u8> {
+    if is_listed(@finder.ids, @links, server, position) {
+      any record in shared.terms_in(zone.row) { points_at(record, server, zone.domain, shared) }
+    }
+  }
+
+  // No other domain is put on a list, or taken off one.
+  claim every server: List<u8> {
+    every other: Int {
+      other == position
+        or is_listed(@finder.ids, @links, server, other)
+          == is_listed(old @finder.ids, old @links, server, other)
+    }
+  }
+
+  template = zone.template()
+  if template is some(number) and not @links.knows(number) {
+    @used.clear()
+    @unsettled[number] = @finder.add_fixed(number, edit @used)
+    @links.stand_for(number, @used)
+    proof templates_keep_their_servers(old @finder.ids, @finder.ids, shared)
+  }
+
+  spec known_ids = @finder.ids
+  prove every id: ServerId {
+    every number: Int {
+      if @links.stands_for(number, id) { is_fixed_in(id, number, known_ids, shared) }
+    }
+  }
+
+  spec records = shared.terms_in(zone.row)
+  is_indexed = template is none and source.indexed.has(zone.domain)
+  if is_indexed or zone.is_parent or not servers.is_ordinary(zone.domain) {
+    // It would take long to look for one of an indexed zone's own hosts among its records.
+    @finder.find_plainly(
+      zone,
+      server => is_indexed or not is_own(server, zone, source.children),
+      edit @used,
+    )
+    @links.add(position, template, edit @used)
+  } else if template is some(number) and not rows.has_jumps(Reader(zone.row)) {
+    @finder.find_in_lines(zone, :marked(@unsettled[number]), edit @found, edit @used)
+    proof templates_keep_their_servers(known_ids, @finder.ids, shared)
+    prove every id: ServerId {
+      if @links.stands_for(number, id) { is_used(id, records, zone.domain, @finder.ids, shared) }
+    } by {
+      heir_uses_fixed_server(id, number, zone.row, zone.domain, @finder.ids, shared)
+    }
+
+    @links.add_heir(position, number, @used)
+  } else {
+    @finder.find_in_lines(zone, :every_line, edit @found, edit @used)
+    @links.add(position, template, edit @used)
+  }
+
+  proof templates_keep_their_servers(known_ids, @finder.ids, shared)
+  prove every id: ServerId {
+    if @links.lists(id, position) { is_used(id, records, zone.domain, @finder.ids, shared) }
+  }
 }
 
 // Whether the zone is the one that answers for a host.
@@ -104,25 +213,48 @@ type Finder {
   lists: List<List<ServerId>> = [],
   ids: Interner = Interner.new(),
 }
+  claim every head, role in @roles {
+    if role is some(known) { has_role(:numbered(head), known, @shared) }
+  }
+  claim @memo.size == role_count * @value_count
+  claim every key, targets in @memo { are_right(targets, key, @lists, @ids, @shared) }
+  claim every method {
+    identical(@shared, old @shared) and @ids.strings.extends(old @ids.strings)
+  }
+
+const role_count = Role.all.size
+
+inline fn memo_key(role: Role, value: Size) -> Int { value * role_count + Int(role) }
 
 fn Finder.new(shared: Shared) -> Finder {
   roles =
     List.filled_by(shared.heads.strings.count(), head => role_of(Token.of_number(head), [], shared))
   value_count = min(shared.values.strings.count(), remembered_values)
-  memo = List.filled(Role.all.size * value_count, Targets.not_yet_known)
+  memo = List.filled(role_count * value_count, Targets.not_yet_known)
   Finder { shared, roles, memo, value_count }
 }
 
 fn role_of(head: Token, row: [u8], shared: Shared) -> Role? {
+  claim if result is some(role) { has_role(head.term(row), role, shared) }
+
   servers.role_of(text(shared.head(head, row).kind))
 }
 
 // Adds the servers of a template's fixed values, and returns a bit for each line that may have
 // others.
 fn Finder.add_fixed(edit self, template: Size, edit used: List<ServerId>) -> List<u8> {
+  claim every id in used {
+    (old used).has(id) or is_fixed_in(id, template, @ids, @shared)
+  }
+
   lines = @shared.lines(template)
   var bits = List.filled(lines.size / 8 + 8, u8(0))
   for line, (head, value) in lines {
+    invariant identical(@shared, old @shared) and @ids.strings.extends(old @ids.strings)
+    invariant every id in used {
+      (old used).has(id) or is_fixed_in(id, template, @ids, @shared)
+    }
+
     role = @roles[head] else continue
     is_settled = value is some(number) and @add_remembered(role, number, edit used)
     bits[line / 8] |= u8(Int(not is_settled)) << (line % 8)
@@ -131,39 +263,84 @@ fn Finder.add_fixed(edit self, template: Size, edit used: List<ServerId>) -> Lis
   bits
 }
 
-// Adds the servers in some records of an ordinary domain that isn't a parent.
-inline fn Finder.add_in_records(edit self, records: [Kept], zone: Zone, edit used: List<ServerId>) {
-  for one in records {
-    known_role = if one.head.number() is some(number) {
-      @roles[number]
-    } else {
-      role_of(one.head, zone.row, @shared)
-    }
+// Sets `used` to the servers of an ordinary domain that isn't a parent, in its own records and in
+// the lines of its template that are wanted. `found` is scratch space.
+inline fn Finder.find_in_lines(
+  edit self,
+  zone: Zone,
+  wants: Wants,
+  edit found: List<Kept>,
+  edit used: List<ServerId>,
+) {
+  spec records = (old @shared).terms_in(zone.row)
+  claim every id in used { is_used(id, records, zone.domain, @ids, @shared) }
 
-    role = known_role else continue
-    if one.value.number() is some(number) and @add_remembered(role, number, edit used) { continue }
-    @add_in_value(role, one.value, zone, edit used)
+  used.clear()
+  walk(Reader(zone.row), @shared.definitions, wants, edit found)
+  for at, one in found {
+    invariant identical(@shared, old @shared) and @ids.strings.extends(old @ids.strings)
+    invariant every id in used { is_used(id, records, zone.domain, @ids, @shared) }
+
+    prove walking.terms_of(found, zone.row)[at] == one.terms(zone.row)
+    @add_in_record(one, zone, edit used)
   }
 }
 
+inline fn Finder.add_in_record(edit self, one: Kept, zone: Zone, edit used: List<ServerId>) {
+  claim every id in used {
+    (old used).has(id)
+      or (id < @ids.count()
+        and points_at(one.terms(zone.row), @ids.strings.at(id), zone.domain, @shared))
+  }
+
+  known_role = if one.head.number() is some(number) {
+    @roles[number]
+  } else {
+    role_of(one.head, zone.row, @shared)
+  }
+
+  role = known_role else return
+  if one.value.number() is some(number) and @add_remembered(role, number, edit used) { return }
+  @add_in_value(role, one.value, zone, edit used)
+}
+
 fn Finder.add_in_value(edit self, role: Role, value: Token, zone: Zone, edit used: List<ServerId>) {
+  spec term = value.term(zone.row)
+  claim every id in used {
+    (old used).has(id)
+      or (id < @ids.count() and is_in_value(@ids.strings.at(id), role, term, zone.domain, @shared))
+  }
+
   // A policy names each sender after a colon, so there's no need to take most keys out of the
   // vault.
   if role is :sender_policy and not values.may_have_colon(@shared.values.string(value, zone.row)) {
     return
   }
 
-  for server in servers.in_value(role, @shared.value(value, zone.row, zone.domain), zone.domain) {
-    if not names.is_within(server, zone.domain) { used.push(@id_of(server)) }
-  }
+  whole = @shared.value(value, zone.row, zone.domain)
+  found = servers.in_value(role, whole, zone.domain)
+  @add_ids(found, server => not names.is_within(server, zone.domain), edit used)
 }
 
-// Adds the wanted servers of any domain.
-fn Finder.add_plainly(edit self, zone: Zone, wants: fn(Str) -> Bool, edit used: List<ServerId>) {
-  for record in @shared.records(Reader(zone.row), zone.domain) {
-    for server in servers.in_record(record, zone.domain) {
-      if wants(server) { used.push(@id_of(server)) }
-    }
+// Sets `used` to the wanted servers of any domain.
+fn Finder.find_plainly(
+  edit self,
+  zone: Zone,
+  wants: pure fn(Str) -> Bool,
+  edit used: List<ServerId>,
+) {
+  spec records = (old @shared).terms_in(zone.row)
+  claim every id in used { is_used(id, records, zone.domain, @ids, @shared) }
+
+  used.clear()
+  for at, one in @shared.records(Reader(zone.row), zone.domain) {
+    invariant identical(@shared, old @shared) and @ids.strings.extends(old @ids.strings)
+    invariant every id in used { is_used(id, records, zone.domain, @ids, @shared) }
+
+    role = servers.role_of(one.kind) else continue
+    found = servers.in_value(role, one.value, zone.domain)
+    prove every server in found { points_at(records[at], server, zone.domain, @shared) }
+    @add_ids(found, wants, edit used)
   }
 }
 
@@ -175,8 +352,12 @@ inline fn Finder.add_remembered(
   value: Size,
   edit used: List<ServerId>,
 ) -> Bool {
+  claim every id in used {
+    (old used).has(id) or is_target(id, role, value, @ids, @shared)
+  }
+
   if value >= @value_count { return false }
-  key = Int(role) * @value_count + value
+  key = memo_key(role, value)
   if @memo[key] is :not_yet_known { @memo[key] = @targets_of(role, value) }
   match @memo[key] {
     :nothing => {}
@@ -189,8 +370,11 @@ inline fn Finder.add_remembered(
 }
 
 fn Finder.targets_of(edit self, role: Role, value: Size) -> Targets {
-  found = servers.in_pattern(role, @shared.pattern(value)) else return :vary_by_domain
-  ids = found.map(server => @id_of(server))
+  claim are_right(result, value * role_count + Int(role), @lists, @ids, @shared)
+
+  found = servers_in_pattern(role, value, @shared) else return :vary_by_domain
+  var ids = List<ServerId>()
+  @add_ids(found, _ => true, edit ids)
   if ids.size > 1 {
     @lists.push(ids)
     return :several(u32(@lists.size - 1))
@@ -199,4 +383,26 @@ fn Finder.targets_of(edit self, role: Role, value: Size) -> Targets {
   if ids.first() is some(id) { :one(id) } else { :nothing }
 }
 
-fn Finder.id_of(edit self, server: Str) -> ServerId { @ids.intern(server, hash.of(server)) }
+fn servers_in_pattern(role: Role, value: Size, shared: Shared) -> List<Text>? {
+  servers.in_pattern(role, shared.pattern(value))
+}
+
+inline fn Finder.add_ids(
+  edit self,
+  found: [Text],
+  wants: pure fn(Str) -> Bool,
+  edit used: List<ServerId>,
+) {
+  claim every id in used {
+    (old used).has(id) or any server in found { @ids.names(id, server) }
+  }
+
+  for server in found {
+    invariant identical(@shared, old @shared) and @ids.strings.extends(old @ids.strings)
+    invariant every id in used {
+      (old used).has(id) or any one in found { @ids.names(id, one) }
+    }
+
+    if wants(server) { used.push(@ids.intern(server, hash.of(server))) }
+  }
+}

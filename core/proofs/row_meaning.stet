@@ -54,3 +54,17 @@ pub proof fn blank_reads_back(terms: [Term], blank: Int) {
     prove terms[blank..] == [terms[blank]] + terms[blank + 1..]
   }
 }
+
+// Edits that have no jump leave out none of the lines.
+pub proof fn line_is_kept(lines: [Terms], edits: [u8], next: Int, number: Int) {
+  require not has_jump(edits), 0 <= next <= number < lines.size
+  decreases edits.size
+  claim edited(lines, edits, next).has(lines[number])
+
+  spec end = if edits.is_empty() { lines.size } else { next + first_number(edits) / 2 }
+  if number < end {
+    prove kept(lines, next, end)[number - next] == lines[number]
+  } else {
+    line_is_kept(lines, after_record(after_number(edits)), end, number)
+  }
+}
