@@ -52,6 +52,15 @@ pub fn Store.domains(self) -> List<Text> {
 
 // A domain's records exactly as they were supplied, or none if it isn't in the store.
 pub fn Store.records(self, domain: Str) -> List<Record>? {
+  spec table = @contents.table
+  spec name = names.canonical(domain)
+
+  // They're exactly the records in the row that the table has for the domain.
+  claim match table.find(name) {
+    none => result is none
+    some(zone) => result is some(records) and table.shared.are_records(records, zone.row, name)
+  }
+
   names.with_canonical(
     domain,
     name => @contents.table.find(name).map(zone => @contents.table.records(zone)),

@@ -11,14 +11,27 @@ pub data Record { name: Text, ttl: u32, kind: Text, value: Text }
 
 pub data Head { ttl: u32, kind: [u8], name: [u8] }
 
+// A record's head, with the name as it was supplied.
+pub spec fn head_bytes(record: Record) -> [u8] {
+  record.ttl.le_bytes() + wire.string_bytes(record.kind) + record.name.bytes
+}
+
+pub proof fn head_reads_back(record: Record) {
+  spec head = head_bytes(record)
+  claim ttl_in(head) == record.ttl and kind_in(head) == record.kind and name_in(head) == record.name
+
+  prove head[4..] == wire.string_bytes(record.kind) + record.name.bytes
+  wire.string_reads_back(record.kind, record.name)
+}
+
 // Writes a head as a string, still with the name as it was supplied, and returns where it ends.
 pub inline fn store_head(record: Record, edit room: [u8], start: Size) -> Size {
+  claim result <= room.size
+    and room[..result] == (old room)[..start] + wire.string_bytes(head_bytes(record))
+
   (kind, name) = (record.kind.bytes, record.name.bytes)
   kind_start = if 5 + kind.size + name.size < 128 {
-    // Both sizes take one byte, so they and the TTL can be written at once.
-    sizes = u64(5 + kind.size + name.size) | (u64(kind.size) << 40)
-    room.store_le64(start, sizes | (u64(record.ttl) << 8))
-    start + 6
+    store_short_start(record, edit room, start)
   } else {
     store_long_start(record, edit room, start)
   }
@@ -26,7 +39,29 @@ pub inline fn store_head(record: Record, edit room: [u8], start: Size) -> Size {
   store_bytes(edit room, store_bytes(edit room, kind_start, kind), name)
 }
 
+// All that comes before the kind's bytes.
+spec fn head_start(record: Record) -> [u8] {
+  wire.number_bytes(head_bytes(record).size)
+    + record.ttl.le_bytes()
+    + wire.number_bytes(record.kind.size)
+}
+
+// Both sizes take one byte, so they and the TTL can be written at once.
+inline fn store_short_start(record: Record, edit room: [u8], start: Size) -> Size {
+  proved require 5 + record.kind.size + record.name.size < 128
+  claim result <= room.size and room[..result] == (old room)[..start] + head_start(record)
+
+  (size, kind_size) = (u8(5 + record.kind.size + record.name.size), u8(record.kind.size))
+  room.store_le64(start, u64(size) | (u64(record.ttl) << 8) | (u64(kind_size) << 40))
+  prove room[start] == size and room[start + 5] == kind_size
+  prove room[start + 1..start + 5] == record.ttl.le_bytes()
+  prove head_start(record) == [size] + record.ttl.le_bytes() + [kind_size]
+  start + 6
+}
+
 fn store_long_start(record: Record, edit room: [u8], start: Size) -> Size {
+  claim result <= room.size and room[..result] == (old room)[..start] + head_start(record)
+
   ttl_start = store_number(edit room, start, 4 + wire.string_size(record.kind) + record.name.size)
   room.store_le32(ttl_start, record.ttl)
   store_number(edit room, ttl_start + 4, record.kind.size)

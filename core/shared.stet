@@ -98,15 +98,19 @@ inline fn Shared.prefetch(self, value: Token, row: [u8]) {
 
 // All of a row's records, in the order that they were supplied.
 pub fn Shared.records(self, row: Reader, domain: Str) -> List<Record> {
-  spec terms = @terms_in(row.left())
-  claim result.size == terms.size
-  claim every index, one in result { @is_record(one, terms[index], domain) }
+  claim @are_records(result, row.left(), domain)
 
   var found = List<Kept>()
   found.reserve(32)
   walk(row, @definitions, :every_line, edit found)
   for one in found { @prefetch(one.value, row.bytes) }
   found.map(one => @record(one, row.bytes, domain))
+}
+
+pub spec fn Shared.are_records(self, records: [Record], row: [u8], domain: [u8]) -> Bool {
+  terms = @terms_in(row)
+  records.size == terms.size
+    and every index, one in records { @is_record(one, terms[index], domain) }
 }
 
 // Whether a record is what two tokens stand for in a domain's zone.

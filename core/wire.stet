@@ -62,6 +62,8 @@ pub fn put_numbers(edit out: List<u8>, numbers: [Size]) {
 
 // Writes a number over some bytes, and returns where it ends.
 pub inline fn store_number(edit room: [u8], start: Size, number: Size) -> Size {
+  claim result <= room.size and room[..result] == (old room)[..start] + number_bytes(number)
+
   if number < 128 {
     room[start] = u8(number)
     return start + 1
@@ -69,6 +71,10 @@ pub inline fn store_number(edit room: [u8], start: Size, number: Size) -> Size {
 
   var at = start, rest = number
   while rest >= 128 {
+    invariant start <= at and (at <= room.size or at == start)
+    invariant at > room.size
+      or room[..at] + number_bytes(rest) == (old room)[..start] + number_bytes(number)
+
     room[at] = u8(rest & 127) | 128
     rest >>= 7
     at += 1
@@ -80,6 +86,8 @@ pub inline fn store_number(edit room: [u8], start: Size, number: Size) -> Size {
 
 // Writes bytes over others, and returns where they end. It may also change up to seven after that.
 pub inline fn store_bytes(edit room: [u8], start: Size, bytes: [u8]) -> Size {
+  claim result <= room.size and room[..result] == (old room)[..start] + bytes
+
   if bytes.size < 8 {
     room.store_le64(start, bytes.load_le64_padded())
   } else {
@@ -90,7 +98,11 @@ pub inline fn store_bytes(edit room: [u8], start: Size, bytes: [u8]) -> Size {
 }
 
 // How many bytes put_number writes.
-pub inline fn number_size(number: Int) -> Int { ((u64(number) | 1).bit_width() + 6) / 7 }
+pub inline fn number_size(number: Int) -> Int {
+  claim result == number_bytes(number).size by { unfold leb128.encoding 10 }
+
+  ((u64(number) | 1).bit_width() + 6) / 7
+}
 
 // How many bytes put_string writes.
 pub inline fn string_size(string: [u8]) -> Int { number_size(string.size) + string.size }
