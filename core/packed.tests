@@ -13,3 +13,11 @@ test "saved items come back, and a part of them is refused" (texts: List<Text>) 
   expect Packed.load(edit whole) == packed
   expect Packed.load(edit part) is none
 }
+
+test "saved items are refused if their sizes don't add up to their bytes" {
+  var saved = List<u8>()
+  put_string(edit saved, "abc")
+  put_numbers(edit saved, [1, each(1, 3)])
+  var reader = Reader(saved)
+  expect Packed.load(edit reader) is none
+}
