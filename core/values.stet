@@ -13,6 +13,8 @@ import ./pattern
 import ./squeezing { Squeezer, restored, restores }
 import ./wire { Reader, after_number, first_number, put_number }
 
+part proofs/values
+
 const squeezed_mark: u8 = 0xfd
 const vault_mark: u8 = 0xfe
 const colonless_mark: u8 = 0xfc
