@@ -121,8 +121,6 @@ fn choose(supplied: Strings, is_worth: fn([u8], Int) -> Bool) -> (Dictionary, Li
   repeated.sort_by_int(id => -supplied.counts[id])
   var strings = Packed.new(), numbers = List<u32?>.filled(supplied.items.count(), none)
   for id in repeated {
-    invariant is_numbering(numbers, strings, supplied.items)
-
     string = supplied.items.item(id)
     saving = number_size(2 * string.size + 1) + string.size - number_size(2 * strings.count())
     if is_worth(string, saving * supplied.counts[id]) {
@@ -144,7 +142,6 @@ inline fn write(supplied: Strings, numbers: [u32?], squeezer: read Squeezer?) ->
   var words = List.filled(numbers.size, u64(0))
   var long = List.filled(numbers.size.ceil_div(batch_size), List<u8>())
   parallel.each_index(long.size, batch => {
-    invariant words.size == numbers.size and long.size == numbers.size.ceil_div(batch_size)
     invariant every id in 0..min(batch * batch_size, numbers.size) {
       is_token_for(kept_token(words, long, id), numbers[id], supplied.items.at(id), squeezer)
     }
@@ -181,17 +178,6 @@ inline fn write_batch(
 
   var long = List<u8>(), token = List<u8>(), kept = List<u8>()
   for at in 0..words.size {
-    invariant every done in 0..at {
-      first + done < numbers.size
-        and is_settled(words[done], long)
-        and is_token_for(
-          token_in(words[done], long),
-          numbers[first + done],
-          supplied.items.at(first + done),
-          squeezer,
-        )
-    }
-
     write_token(
       numbers[first + at],
       supplied.items.item(first + at),
@@ -224,7 +210,6 @@ inline fn write_token(
   token.clear()
   if number is some(known) {
     put_number(edit token, 2 * Int(known))
-    proof term_reads_back(:numbered(known), [])
     return
   }
 
@@ -254,7 +239,6 @@ inline fn word_for(token: [u8], edit long: List<u8>) -> u64 {
   word = u64(long.size) << 8
   put_string(edit long, token)
   proof wire.string_reads_back(token, [])
-  prove long[old long.size..] == wire.string_bytes(token)
   word
 }
 
@@ -286,7 +270,6 @@ pub inline fn Tokens.put(self, id: Id, edit out: List<u8>) {
 pub fn Tokens.number_of(self, id: Id) -> Size? {
   claim if result is some(number) { id < @count() and @term(id) == :numbered(number) }
 
-  proof term_reads_back(@term(id), [])
   var token = List<u8>()
   @put(id, edit token)
   var reader = Reader(token)

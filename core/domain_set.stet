@@ -27,7 +27,6 @@ pub inline fn DomainSet.add(edit self, position: Size) {
   claim every other: Size { @has(other) == ((old self).has(other) or other == position) }
 
   if position / 64 >= @words.size { @words.grow_to(position / 64 + 1, 0) }
-  proof one_bit_is_set(@words[position / 64], position % 64)
   @words[position / 64] |= u64(1) << (position % 64)
 }
 
@@ -46,7 +45,6 @@ pub simd fn DomainSet.list(self) -> List<u32> {
   words = @words[..]
   var occupied = List.filled(words.size, u32(0)), count = 0, total = 0
   for index, word in words {
-    invariant 0 <= count <= index and occupied.size == words.size
     invariant is_rising(occupied[..count]) and every one in occupied[..count] { one < index }
     invariant every at in 0..index { words[at] == 0 or occupied[..count].any(one => one == at) }
 
@@ -58,7 +56,6 @@ pub simd fn DomainSet.list(self) -> List<u32> {
   var positions = List.filled(total, u32(0)), at = 0
   spec indexes = occupied[..count]
   for done, index in occupied[..count] {
-    invariant 0 <= at <= positions.size and is_rising(positions[..at])
     invariant every one in positions[..at] { done > 0 and one / 64 <= indexes[done - 1] }
     invariant every position: Size {
       positions[..at].any(one => one == position)
@@ -84,8 +81,6 @@ inline fn store_bits(word: u64, index: u32, edit positions: [u32], start: Int) -
 
   var left = word, at = start
   while left != 0 {
-    invariant start <= at <= positions.size and positions[..start] == (old positions)[..start]
-    invariant is_rising(positions[start..at])
     invariant every bit in 0..64 {
       if has_bit(left, bit) { has_bit(word, bit) }
     }

@@ -132,9 +132,6 @@ fn first_batch(number: Size, zones: Corpus, plan: Plan, tokens: Vocabulary) -> (
   first = number * batch_size
   for index in 0..min(zones.zone_count() - first, batch_size) {
     invariant written.count() == index
-    invariant every done in 0..index {
-      is_first(written.at(done), first + done, plan.templates, zones, tokens)
-    }
 
     zone = first + index
     zones.prefetch_shapes_after(zone)

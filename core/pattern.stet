@@ -72,8 +72,6 @@ pub inline fn Cutter.cut(edit self, edit bytes: [u8], start: Size, end: Size) ->
   spec text = old bytes
   if @next < start { @search(bytes, start) }
   var done = min(@next, end)
-  proof if is_ready { unmarked_is_kept(text[start..done], @domain) }
-  proof if is_ready { unmarked_is_kept(text[start..end], @domain) }
   while @next + @domain.size <= end {
     invariant if is_ready {
       start <= done
@@ -110,7 +108,6 @@ pub fn Cutter.cut_name(edit self, edit bytes: [u8], start: Size, end: Size) -> S
 
   if @next < start { @search(bytes, start) }
   is_apart = @next == start or (@next < end and bytes[start..@next].has('.'))
-  proof if start <= end <= bytes.size { unmarked_is_kept(bytes[start..end], @domain) }
   if is_apart { @cut(edit bytes, start, end) } else { end }
 }
 
@@ -130,13 +127,11 @@ pub inline fn spliced(pattern: [u8], domain: Str) -> Text {
     invariant out.bytes + expanded(rest, domain) == expanded(pattern, domain)
 
     proof unmarked_is_kept(rest[..at], domain)
-    prove rest == rest[..at] + [mark] + rest[at + 1..]
     out.add(wire.text(rest[..at]))
     out.add(domain)
     rest = rest[at + 1..]
   }
 
-  proof unmarked_is_kept(rest, domain)
   out.add(wire.text(rest))
   out
 }

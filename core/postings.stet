@@ -39,11 +39,7 @@ pub fn encode(numbers: [Size]) -> List<u8> {
   }
 
   var list = Postings.new()
-  for done, number in numbers {
-    invariant every other: Int { list.has(other) == numbers[..done].any(one => one == other) }
-
-    list.add(number)
-  }
+  for number in numbers { list.add(number) }
 
   take list.bytes
 }

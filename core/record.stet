@@ -20,7 +20,6 @@ pub proof fn head_reads_back(record: Record) {
   spec head = head_bytes(record)
   claim ttl_in(head) == record.ttl and kind_in(head) == record.kind and name_in(head) == record.name
 
-  prove head[4..] == wire.string_bytes(record.kind) + record.name.bytes
   wire.string_reads_back(record.kind, record.name)
 }
 
@@ -53,9 +52,6 @@ inline fn store_short_start(record: Record, edit room: [u8], start: Size) -> Siz
 
   (size, kind_size) = (u8(5 + record.kind.size + record.name.size), u8(record.kind.size))
   room.store_le64(start, u64(size) | (u64(record.ttl) << 8) | (u64(kind_size) << 40))
-  prove room[start] == size and room[start + 5] == kind_size
-  prove room[start + 1..start + 5] == record.ttl.le_bytes()
-  prove head_start(record) == [size] + record.ttl.le_bytes() + [kind_size]
   start + 6
 }
 

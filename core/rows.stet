@@ -78,7 +78,6 @@ pub fn definition(template: Template, zones: Corpus, tokens: Vocabulary) -> List
 
   put_string(edit out, tags)
   out.extend(lines)
-  prove out == number_bytes(tags.size) + (tags + lines)
   proof wire.number_reads_back(tags.size, tags + lines)
   out
 }
@@ -91,11 +90,7 @@ pub fn outright(records: Records, tokens: Vocabulary) -> List<u8> {
   claim result == outright_row(terms_of(records, tokens))
 
   var out: List<u8> = [0]
-  for index in 0..records.values.size {
-    invariant out == outright_row(terms_of(records, tokens)[..index])
-
-    put_record(records, index, tokens, edit out)
-  }
+  for index in 0..records.values.size { put_record(records, index, tokens, edit out) }
 
   out
 }
@@ -184,6 +179,7 @@ pub inline fn Writer.write_templated(
   if not @edits.is_empty() { put_string(edit @row, @edits) }
   put_blanks(@difference.values, tokens, edit @row)
 
+  // The row's three parts read back, and the edits and the blanks give the records.
   prove @row == templated_row(number, @edits, blanks_bytes(@difference.values, tokens))
   proof templated_row_reads_back(number, @edits, blanks_bytes(@difference.values, tokens))
   proof difference_reads_back(template, @difference, records, tokens)
@@ -192,9 +188,7 @@ pub inline fn Writer.write_templated(
 inline fn put_edits(edits: [Edit], records: Records, tokens: Vocabulary, edit out: List<u8>) {
   claim out == old out + edits_bytes(edits, terms_of(records, tokens))
 
-  for done, one in edits {
-    invariant out == old out + edits_bytes(edits[..done], terms_of(records, tokens))
-
+  for one in edits {
     match one.change {
       :jump(line) => {
         put_number(edit out, 2 * one.kept)
@@ -265,7 +259,6 @@ pub fn put_renumbered(take row: Reader, number: Size, edit out: List<u8>) {
   put_number(edit out, renumbered)
   out.extend(row.rest())
 
-  prove out[old out.size..] == number_bytes(renumbered) + row.left()
   proof wire.number_reads_back(renumbered, row.left())
   proof wire.no_number_is_shorter((old row).left())
   proof if renumbered <= code { wire.smaller_numbers_are_no_longer(renumbered, code) }

@@ -111,9 +111,6 @@ fn sections_of(ranges: [Uses]) -> (Interner, List<Section>) {
 
   var ids = Interner.new(), sections = List<Section>()
   for range, found in ranges {
-    invariant every section in sections { is_named(section, ids, ranges) }
-    invariant every done in 0..range { has_sections(sections, done, ranges[done].servers.count()) }
-
     keys = List.filled_by(found.servers.count(), own_id => hash.of(found.servers.string(own_id)))
     for own_id in 0..found.servers.count() {
       invariant every section in sections { is_named(section, ids, ranges) }
@@ -140,12 +137,9 @@ fn entries_of(sections: [Section], server_count: Size, ranges: [Uses]) -> Packed
   var entries = Packed.new(), entry = List<u8>(), at = 0
   for server in 0..server_count {
     invariant entries.count() == server and 0 <= at <= sections.size
-    invariant every index, section in sections { (index < at) == (section.server < server) }
-    invariant every done in 0..server { is_entry(entries.at(done), done, sections, ranges) }
 
     entry.clear()
     while sections.get(at) is some(section) and section.server == server {
-      invariant 0 <= at <= sections.size
       invariant every index, one in sections {
         if index < at { one.server <= server } else { one.server >= server }
       }

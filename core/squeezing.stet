@@ -97,9 +97,7 @@ pub fn Squeezer.put(self, value: [u8], edit out: List<u8>) {
 
   number = @base_for(value) else {
     out.push(0)
-    put_runs(value, edit out)
-    prove out[old out.size..][1..] == out[old out.size + 1..]
-    return
+    return put_runs(value, edit out)
   }
 
   base = @bases.item(number)
@@ -110,8 +108,10 @@ pub fn Squeezer.put(self, value: [u8], edit out: List<u8>) {
   put_number(edit out, end)
   spec fields_end = out.size
   put_runs(value[start..value.size - end], edit out)
-  proof fields_read_back(out[old out.size..], number + 1, start, end, out[fields_end..])
+
+  // This is how `restore` puts the value together again.
   prove value == base[..start] + value[start..value.size - end] + base[base.size - end..]
+  proof fields_read_back(out[old out.size..], number + 1, start, end, out[fields_end..])
 }
 
 inline fn put_runs(bytes: [u8], edit out: List<u8>) {
@@ -119,8 +119,6 @@ inline fn put_runs(bytes: [u8], edit out: List<u8>) {
 
   var done = 0, at = 0
   while at + shortest_run <= bytes.size {
-    invariant 0 <= done <= at and done <= bytes.size and (old out).is_prefix_of(out)
-    invariant has_whole_pairs(out[old out.size..])
     invariant restored_runs(out[old out.size..]) == bytes[..done]
 
     end = bytes.skip(at, base64_bytes)
@@ -129,8 +127,6 @@ inline fn put_runs(bytes: [u8], edit out: List<u8>) {
       spec before = out
       put_pair(bytes[done..at], bytes[at..next], edit out)
       proof pairs_add_up(before[old out.size..], out[before.size..])
-      prove out[old out.size..] == before[old out.size..] + out[before.size..]
-      prove bytes[..next] == bytes[..done] + (bytes[done..at] + bytes[at..next])
       done = next
     }
 
@@ -160,7 +156,6 @@ inline fn put_pair(plain: [u8], encoded: [u8], edit out: List<u8>) {
 
   proof codec.base64_strict_is_unique(encoded, codec.base64_standard)
   proof pair_reads_back(plain, out[start..], [])
-  prove out[old out.size..] == pair_bytes(plain, out[start..])
 }
 
 pub fn restore(take squeezed: Reader, bases: Packed) -> List<u8> {

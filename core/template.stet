@@ -98,15 +98,10 @@ pub inline fn Template.fit(self, records: Records, edit difference: Difference) 
     invariant 0 <= kept and next == next_line(difference.edits) + kept
     invariant sources(difference.edits, next).size == index
     invariant @gives(sources(difference.edits, next), difference.values, records)
-    invariant next <= @lines.size
 
-    spec edits = difference.edits
-    spec given = sources(edits, next)
     found = @fill_nearest_line(next, records.head(index), value, edit difference.values) else {
       difference.edits.push(Edit { kept, change: :add(index) })
       kept = 0
-      prove difference.edits[..edits.size] == edits
-      prove sources(difference.edits, next) == given + [:addition(index)]
       continue
     }
 
@@ -117,15 +112,10 @@ pub inline fn Template.fit(self, records: Records, edit difference: Difference) 
 
     kept += 1
     next = found + 1
-    prove difference.edits[..edits.size] == edits
-    prove sources(difference.edits, next) == given + [:line(found)]
   }
 
-  spec edits = difference.edits
   if next < @lines.size {
     difference.edits.push(Edit { kept, change: :jump(@lines.size) })
-    prove difference.edits[..edits.size] == edits
-    prove sources(difference.edits, @lines.size) == sources(edits, next)
   }
 }
 

@@ -250,11 +250,6 @@ fn Finder.add_fixed(edit self, template: Size, edit used: List<ServerId>) -> Lis
   lines = @shared.lines(template)
   var bits = List.filled(lines.size / 8 + 8, u8(0))
   for line, (head, value) in lines {
-    invariant identical(@shared, old @shared) and @ids.strings.extends(old @ids.strings)
-    invariant every id in used {
-      (old used).has(id) or is_fixed_in(id, template, @ids, @shared)
-    }
-
     role = @roles[head] else continue
     is_settled = value is some(number) and @add_remembered(role, number, edit used)
     bits[line / 8] |= u8(Int(not is_settled)) << (line % 8)

@@ -86,7 +86,6 @@ pub inline fn Deposits.add(
     reference.reserve(15)
     put_number(edit reference, offset)
     put_number(edit reference, squeezed.size)
-    prove reference[1..] == wire.number_bytes(offset) + wire.number_bytes(squeezed.size)
     proof wire.number_reads_back(offset, wire.number_bytes(squeezed.size))
     proof wire.number_reads_back(squeezed.size, [])
     @value_ids.push(values.add_unsought(reference))
@@ -168,7 +167,6 @@ fn Vault.expand_squeezed(self, kept: [u8], domain: Str) -> Text {
 
   whole = @pattern(kept)
   if whole.has(pattern.mark) { return pattern.spliced(whole, domain) }
-  proof pattern.unmarked_is_kept(whole, domain)
   whole.into_text() else panic("stored text is UTF-8")
 }
 

@@ -56,7 +56,6 @@ pub inline fn walk(take row: Reader, definitions: Packed, wants: Wants, edit fou
   var lines = Lines(Reader(definitions.item((code - 1) / 2)), row), next: Size = 0
   spec filled = lines.filled()
   spec var passed: [Terms] = []
-  prove records == edited(filled, edits.left(), 0)
   loop {
     invariant lines.row.bytes == bytes
       and lines.filled() == filled
@@ -67,9 +66,7 @@ pub inline fn walk(take row: Reader, definitions: Packed, wants: Wants, edit fou
     is_last = edits.is_at_end()
     action = if is_last { 2 * max(lines.count - next, 0) } else { edits.number() }
     end = next + action / 2
-    spec before = found
     lines.add_wanted(next, end, wants, edit found)
-    prove found == before + found[before.size..]
     spec passed = passed + kept(filled, next, end)
     if is_last { break }
 
@@ -166,9 +163,7 @@ inline fn Lines.add_wanted(
     )
 
     count = min(end - first, 32)
-    spec before = found
     @add_chosen(first, count, wants.bits_from(first, @tags), edit found)
-    prove found[old found.size..] == before[old found.size..] + found[before.size..]
     prove kept(filled, start, first + count)
       == kept(filled, start, first) + kept(filled, first, first + count)
     first += count
@@ -190,16 +185,13 @@ inline fn Lines.add_chosen(
   claim is_part_of(terms_of(found[old found.size..], @row.bytes), all, is_whole)
 
   var left = u64(chosen) & ((u64(1) << count) - 1)
-  proof mask_has_low_bits(chosen, count)
   while left != 0 {
     spec done = found.size - old found.size
 
-    invariant @is_like(old self) and (old found).is_prefix_of(found)
     invariant every bit in 0..64 {
       if has_bit(left, bit) { bit < count }
     }
 
-    invariant every one in found[old found.size..] { all.has(one.terms(@row.bytes)) }
     invariant if is_whole {
       done <= count
         and (every bit in 0..64 { has_bit(left, bit) == (done <= bit < count) })
@@ -225,14 +217,7 @@ inline fn Lines.line(edit self, number: Size) -> Kept {
   if slot % 2 == 0 { return Kept { head, value: Token.of_number(slot / 2) } }
 
   @blanks.reserve(12 - @blanks.size)
-  while @blanks.size <= slot / 2 {
-    invariant @count == old @count
-      and @lines == old @lines
-      and @tokens == old @tokens
-      and @row.bytes == old @row.bytes
-
-    @blanks.push(Token.read(edit @row))
-  }
+  while @blanks.size <= slot / 2 { @blanks.push(Token.read(edit @row)) }
 
   Kept { head, value: @blanks[slot / 2] }
 }

@@ -71,10 +71,6 @@ pub inline fn store_number(edit room: [u8], start: Size, number: Size) -> Size {
 
   var at = start, rest = number
   while rest >= 128 {
-    invariant start <= at and (at <= room.size or at == start)
-    invariant at > room.size
-      or room[..at] + number_bytes(rest) == (old room)[..start] + number_bytes(number)
-
     room[at] = u8(rest & 127) | 128
     rest >>= 7
     at += 1
@@ -99,7 +95,7 @@ pub inline fn store_bytes(edit room: [u8], start: Size, bytes: [u8]) -> Size {
 
 // How many bytes put_number writes.
 pub inline fn number_size(number: Int) -> Int {
-  claim result == number_bytes(number).size by { unfold leb128.encoding 10 }
+  claim result == number_bytes(number).size
 
   ((u64(number) | 1).bit_width() + 6) / 7
 }

@@ -36,7 +36,6 @@ proof fn section_reads_back(templates: [u8], excluded: [u8], direct: [u8], rest:
 
   spec third = string_bytes(direct) + rest
   spec second = string_bytes(excluded) + third
-  prove section_bytes(templates, excluded, direct) + rest == string_bytes(templates) + second
   wire.string_reads_back(templates, second)
   wire.string_reads_back(excluded, third)
   wire.string_reads_back(direct, rest)

@@ -9,10 +9,7 @@ pub proof fn term_reads_back(term: Term, rest: [u8]) {
     and after_term(token_bytes(term) + rest) == rest
 
   if term is :numbered(number) { wire.number_reads_back(2 * number, rest) }
-  if term is :spelled(string) {
-    prove token_bytes(term) + rest == number_bytes(2 * string.size + 1) + (string + rest)
-    wire.number_reads_back(2 * string.size + 1, string + rest)
-  }
+  if term is :spelled(string) { wire.number_reads_back(2 * string.size + 1, string + rest) }
 }
 
 // Whether the bytes are one whole token.
@@ -44,7 +41,6 @@ proof fn settled_token_is_kept(word: u64, long: [u8], longer: [u8]) {
   if word & 7 == 0 {
     spec start = Int(word >> 8)
     spec written = wire.string_bytes(long_token_in(word, long))
-    prove longer[start..] == written + longer[start + written.size..]
     wire.string_reads_back(long_token_in(word, long), longer[start + written.size..])
   }
 }

@@ -12,13 +12,6 @@ pub spec fn is_rising(numbers: [u32]) -> Bool {
   }
 }
 
-proof fn one_bit_is_set(word: u64, bit: Int) {
-  require 0 <= bit < 64
-  claim every other in 0..64 {
-    has_bit(word | (u64(1) << bit), other) == (has_bit(word, other) or other == bit)
-  }
-}
-
 pub proof fn lowest_bit_is_cleared(word: u64) {
   require word != 0
 

@@ -22,7 +22,5 @@ proof fn cut_goes_on(
 
   spec moved = text[rest..rest + run]
   unmarked_is_kept(moved, domain)
-  prove before[rest..rest + run] == moved
   prove bytes[start..done + 1 + run] == before[start..done] + [mark] + moved
-  prove text[start..rest + run] == text[start..rest - domain.size] + domain + moved
 }

@@ -52,7 +52,5 @@ proof fn whole_number_is_kept(bytes: [u8], rest: [u8]) {
   claim first_number(bytes + rest) == first_number(bytes)
   claim after_number(bytes + rest) == after_number(bytes) + rest and is_whole(after_number(bytes))
 
-  prove (bytes + rest)[1..] == bytes[1..] + rest
-
   if bytes[0] >= 128 { whole_number_is_kept(bytes[1..], rest) }
 }

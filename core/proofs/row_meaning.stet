@@ -9,8 +9,6 @@ pub proof fn record_reads_back(record: Terms, rest: [u8]) {
   claim first_record(record_bytes(record) + rest) == record
   claim after_record(record_bytes(record) + rest) == rest
 
-  prove record_bytes(record) + rest == token_bytes(record.head) + (token_bytes(record.value) + rest)
-
   dictionary.term_reads_back(record.head, token_bytes(record.value) + rest)
   dictionary.term_reads_back(record.value, rest)
 }
@@ -33,7 +31,6 @@ pub proof fn outright_reads_back(records: [Terms]) {
   claim listed_records(after_number(outright_row(records))) == records
 
   records_read_back(records)
-  prove outright_row(records)[1..] == records.flat_map(one => record_bytes(one))
 }
 
 pub proof fn blank_reads_back(terms: [Term], blank: Int) {
@@ -46,12 +43,10 @@ pub proof fn blank_reads_back(terms: [Term], blank: Int) {
   if blank > 0 {
     blank_reads_back(terms, blank - 1)
     dictionary.term_reads_back(terms[blank - 1], terms[blank..].flat_map(term => token_bytes(term)))
-    prove terms[blank - 1..] == [terms[blank - 1]] + terms[blank..]
   }
 
   if blank < terms.size {
     dictionary.term_reads_back(terms[blank], terms[blank + 1..].flat_map(term => token_bytes(term)))
-    prove terms[blank..] == [terms[blank]] + terms[blank + 1..]
   }
 }
 

@@ -68,15 +68,12 @@ proof fn edit_reads_back(one: Edit, next: Int, rest: [u8], lines: [Terms], recor
   }
 
   if one.change is :jump(line) {
-    prove edit_bytes(one, records) + rest
-      == number_bytes(2 * one.kept) + (number_bytes(line) + rest)
     wire.number_reads_back(2 * one.kept, number_bytes(line) + rest)
     wire.number_reads_back(line, rest)
   }
 
   if one.change is :add(index) {
     spec added = record_bytes(record_at(records, index)) + rest
-    prove edit_bytes(one, records) + rest == number_bytes(2 * one.kept + 1) + added
     wire.number_reads_back(2 * one.kept + 1, added)
     row_meaning.record_reads_back(record_at(records, index), rest)
   }
@@ -117,9 +114,6 @@ proof fn difference_reads_back(
   claim edited(lines, edits_bytes(difference.edits, terms), 0) == terms
 
   edits_read_back(difference.edits, [], lines, terms)
-  lines_are_kept(template.next_line(difference.edits), model.lines.size, lines, terms)
-  prove edited(lines, edits_bytes(difference.edits, terms), 0)
-    == records_from(sources, lines, terms)
   prove every blank, value in difference.values {
     dictionary.first_term(row_meaning.after_terms(blanks, blank)) == blank_term(value, tokens)
   } by {

@@ -63,10 +63,5 @@ proof fn listing_is_kept(
     if ranges[range].servers.names(own_id, server) and ranges[range].links.lists(own_id, domain) {
       index.lists(server, domain)
     }
-  } by {
-    if sections.first_where(one => one.range == range and one.own_id == own_id) is some(section) {
-      prove index.servers.names(section.server, server)
-      prove index.entry_has(section.server, domain)
-    }
   }
 }

@@ -19,7 +19,6 @@ proof fn pair_reads_back(plain: [u8], decoded: [u8], rest: [u8]) {
   claim restored_runs(runs) == plain + base64_of(decoded) + restored_runs(rest)
   claim has_whole_pairs(runs) == has_whole_pairs(rest)
 
-  prove runs == wire.string_bytes(plain) + (wire.string_bytes(decoded) + rest)
   wire.string_reads_back(plain, wire.string_bytes(decoded) + rest)
   wire.string_reads_back(decoded, rest)
 }
@@ -34,9 +33,7 @@ proof fn pairs_add_up(runs: [u8], more: [u8]) {
     spec plain = first_string(runs)
     spec decoded = first_string(after_string(runs))
     spec rest = after_string(after_string(runs))
-    pair_reads_back(plain, decoded, rest)
     pair_reads_back(plain, decoded, rest + more)
-    prove runs + more == pair_bytes(plain, decoded) + (rest + more)
     pairs_add_up(rest, more)
   }
 }
@@ -51,7 +48,6 @@ proof fn fields_read_back(squeezed: [u8], base: Int, start: Int, end: Int, runs:
   claim first_number(after_number(fields)) == end and after_number(after_number(fields)) == runs
 
   spec last = wire.number_bytes(end) + runs
-  prove squeezed == wire.number_bytes(base) + (wire.number_bytes(start) + last)
   wire.number_reads_back(base, wire.number_bytes(start) + last)
   wire.number_reads_back(start, last)
   wire.number_reads_back(end, runs)

@@ -24,6 +24,4 @@ pub proof fn a_long_value_comes_back(
   require restores(squeezed, then.bases, value), refers_to(kept, then.bytes, squeezed)
   require now.bases.extends(then.bases), then.bytes.is_prefix_of(now.bytes)
   claim pattern_of(kept, now.bases, now.bytes) == value
-
-  prove squeezed_in(kept, now.bytes) == squeezed
 }

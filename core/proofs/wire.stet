@@ -6,10 +6,7 @@ pub proof fn number_reads_back(number: Int, rest: [u8]) {
   claim first_number(number_bytes(number) + rest) == number
   claim after_number(number_bytes(number) + rest) == rest
 
-  if number >= 128 {
-    number_reads_back(number / 128, rest)
-    prove (number_bytes(number) + rest)[1..] == number_bytes(number / 128) + rest
-  }
+  if number >= 128 { number_reads_back(number / 128, rest) }
 }
 
 pub proof fn string_reads_back(string: [u8], rest: [u8]) {
@@ -17,7 +14,6 @@ pub proof fn string_reads_back(string: [u8], rest: [u8]) {
   claim after_string(string_bytes(string) + rest) == rest
 
   number_reads_back(string.size, string + rest)
-  prove string_bytes(string) + rest == number_bytes(string.size) + (string + rest)
 }
 
 pub proof fn smaller_numbers_are_no_longer(small: Int, large: Int) {
@@ -45,14 +41,10 @@ proof fn leb128_agrees(bytes: [u8], done: Int) {
   claim bytes[leb128.end(bytes, done)..] == after_number(bytes[done..])
 
   or_is_addition(leb128.value(bytes, done), bytes[done], done)
-  prove bytes[done..][1..] == bytes[done + 1..]
-  cases done
   if bytes[done] >= 128 { leb128_agrees(bytes, done + 1) }
 }
 
 proof fn or_is_addition(low: u64, byte: u8, done: Int) {
   require 0 <= done <= 9, done < 9 or byte <= 1, low < 1 << (7 * done)
-  claim Int(low | (u64(byte & 127) <<% (7 * done))) == low + (1 << (7 * done)) * (byte % 128) by {
-    cases done
-  }
+  claim Int(low | (u64(byte & 127) <<% (7 * done))) == low + (1 << (7 * done)) * (byte % 128)
 }
