@@ -113,6 +113,11 @@ type Survey {
   }
 
 fn Survey.new(shared: Shared, first_list: Size) -> Survey {
+  claim identical(result.finder.shared, shared)
+  claim every id: ServerId {
+    every domain: Int { not result.links.lists(id, domain) }
+  }
+
   count = shared.definitions.count()
   Survey {
     finder: Finder(shared),
@@ -121,6 +126,7 @@ fn Survey.new(shared: Shared, first_list: Size) -> Survey {
   }
 }
 
+// Puts a domain on its servers' lists. Positions have to rise.
 inline fn Survey.add(edit self, position: Size, zone: Zone, source: Source) {
   spec shared = old @finder.shared
 
@@ -140,6 +146,8 @@ inline fn Survey.add(edit self, position: Size, zone: Zone, source: Source) {
           == is_listed(old @finder.ids, old @links, server, other)
     }
   }
+
+  claim identical(@finder.shared, shared)
 
   template = zone.template()
   if template is some(number) and not @links.knows(number) {
@@ -365,7 +373,7 @@ inline fn Finder.add_remembered(
 }
 
 fn Finder.targets_of(edit self, role: Role, value: Size) -> Targets {
-  claim are_right(result, value * role_count + Int(role), @lists, @ids, @shared)
+  claim are_right(result, memo_key(role, value), @lists, @ids, @shared)
 
   found = servers_in_pattern(role, value, @shared) else return :vary_by_domain
   var ids = List<ServerId>()
