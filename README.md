@@ -58,13 +58,30 @@ The store takes about 155 MB of memory. The run's peak is 340 MB, while it holds
 - The hash tables have no secret seed, so names or values that were made up to collide would slow them down. They wouldn't change an answer.
 
 ## What's proved, and what's tested
-These are proved:
-- The row that's first written for a domain is either its records outright, or smaller than that.
-- Given the servers that a domain uses and those that its template stands for, the exceptions that are noted for it are exact. A server that it has overridden is noted as excluded, and not as used.
-- Given one of a server's lists and the domains that are excluded from it, exactly the others are added to the answer, and none that was there is lost.
+Each proof is about calls that return, so none says that the store never panics. None reaches all the way from `add` to an answer, and each list below says where its proofs stop.
 
-The steps around those are only tested: finding templates, rewriting rows once the templates that don't pay have been dropped, finding the servers in a record, skipping the exceptions for a domain that keeps all of its template's lines, packing the lists and reading them back, pairing each with its exclusions, and adding the domain that answers for a hosted server's name.
+**A domain's records come back exactly as supplied.** These steps are proved:
+- A record's TTL, kind and name read back from the bytes that are written for them.
+- Cutting the domain's name out of a text, and putting it back, gives the same text.
+- A value comes back from each form that it's kept in: as it is, squeezed, in a dictionary or in the vault.
+- Once a zone's strings are numbered, the row that's stored for it has exactly those strings, in order. That covers its tokens, blanks and edits, the templates' definitions, and rewriting the rows after templates are dropped.
+- `records` gives exactly the records in the row that the table has for the domain.
 
-So is everything else. On generated fleets with overrides, removals, repeats and shuffles, and on others with awkward names and values, the tests check that records come back exactly, and compare lookups and both kinds of list with a plain search of the supplied zones. They also check that each template saves more than its own definition takes, and that a saved store gives the same answers or is refused if it's damaged. Only the scripts in test/ run on several cores, and one of them checks a digest of its answers against version 1's.
+Two stretches are only tested. One is the trays, which take each record through the first steps and number its strings. The other is sorting the rows by name, and placing and finding them in the table.
 
-Indexes, sums and the order of sorted lists are checked at run time, where they aren't proved.
+**A domain that overrides a template's server is never listed as using it.** These steps are proved:
+- A domain is only put on a server's list if a record in its own row points at that server. That holds whether it keeps all of its template's lines, changes some, or has no template.
+- A server's members, exclusions and direct users, taken together, give exactly the domains that were put on its list. That stays so when they're packed, merged across the ranges of domains, and read back.
+- `domains_using` gives nobody else, apart from the domain that answers for the server's name, if one of its own records points there. If it finds the server's list, it leaves out nobody on it.
+
+It's only tested which servers a value names, and that a value with its domain cut out names the same ones for every domain. So are handing each row to the first step, and that the table has each domain's name at its position. The converse, that every domain which uses a server is put on its list and that the list is found, is only tested too.
+
+**A template is applied only when it takes less room.** It's proved that each row which is stored, after any renumbering, either has no template or is smaller than the same records would be outright. It's only tested that templates are found at all, and that each saves more than its own definition takes.
+
+**Everything else is only tested,** including `lookup`, `affected_by_retiring`, the refusal of a domain, and saving and opening.
+- Generated fleets with overrides, removals, repeats and shuffles, and others with awkward names and values, are compared with a plain search that shares no code with the package. It reads every kind of record in NOTES.md for itself, and is checked on records that are written around known servers.
+- [tests/sizes.tests](tests/sizes.tests) goes past the sizes at which another path takes over, with up to 210,000 domains, 600 templates or 300 lines in a template. It checks every domain's records, every name that has one, and both lists for every server in use.
+- A saved store gives the same answers, or is refused if it's damaged.
+- Only the scripts in test/ run on several cores, and one of them checks a digest of its answers against version 1's.
+
+Indexes, sums and the order of sorted lists are checked at run time, where they aren't proved. So are that domains are put on the lists in rising order, and that the ranges number their lists in turn.
