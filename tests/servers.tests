@@ -60,6 +60,25 @@ test "a hosted name's list has its own domain, that domain's parent, and strange
   expect store.domains_using("mail.d8.com") == ["d8.com"]
 }
 
+test "a server that's only left in a comment isn't used, and the one before the comment is" {
+  var hosted = lookalikes()
+  hosted[1].records[0].value = "ns.elsewhere.org. ; was ns1.host.net."
+  store = store_of(hosted)
+  expect store.domains_using("ns.elsewhere.org") == ["d1.com"]
+  expect not store.domains_using("ns1.host.net").has("d1.com")
+}
+
+test "a value may be in brackets, and go over several lines" {
+  (line, server) = each(
+    ("@ TXT (\n  \"v=spf1 ip4:192.0.2.1 \"\n  \"-all\" )", "192.0.2.1"),
+    ("@ SOA ( ns.host.net. admin 1 7200 900 1209600 300 )", "ns.host.net"),
+    ("_sip._tcp SRV ( 0 5 5060\n  sip.host.net. )", "sip.host.net"),
+    ("@ HTTPS 1 . (ipv4hint=192.0.2.1)", "192.0.2.1"),
+  )
+
+  expect store_of([zone("a.com", [line])]).domains_using(server) == ["a.com"]
+}
+
 // Scraps that malformed names and values are made of.
 type Scrap = Int where 0 <= it < 12
 type Scraps = List<Scrap> where it.size <= 5
