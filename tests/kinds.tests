@@ -24,6 +24,9 @@ const version_6: List<Spellings> = [
   ["192.0.2.1", "::ffff:192.0.2.1", "::FFFF:c000:201"],
 ]
 
+// A semicolon that's quoted or escaped doesn't start a comment.
+const expressions: List<Text> = [`""`, `"!(.*)!sip:\\1;x!"`, `"\";\""`, `"x\\"`, `a\;b`]
+
 // A record, and the servers that were put in it for it to point at.
 data Planted { record: Record, servers: List<Text> }
 
@@ -83,6 +86,28 @@ fn Planter.policy(edit self) -> Text {
   }
 }
 
+// Lays a value out as a zone file may.
+fn Planter.laid_out(edit self, value: Str) -> Text {
+  comment = "; was {@decoy(hosts)}. ({@pick(["", "\""])} ip4:{@decoy(version_4)}"
+  gaps = [" ", "\t", "\n  ", "\r\n", "{comment}\n", " {comment}\r\n "]
+  var out = "", quote_count = 0, is_open = @rng.chance(0.3)
+  if is_open { out.add("({@pick([""] + gaps)}") }
+  for char in value.chars {
+    quote_count += Int(char == '"')
+    if char != ' ' or quote_count % 2 == 1 {
+      out.push_char(char)
+    } else if is_open {
+      out.add(@pick(gaps))
+    } else {
+      is_open = @rng.chance(0.3)
+      out.add(if is_open { @pick(["(", " ( ", " (\n"]) } else { " " })
+    }
+  }
+
+  if is_open { out.add("{@pick([""] + gaps)})") }
+  out + @pick(["", comment, " {comment}"])
+}
+
 fn Planter.record(edit self) -> Planted {
   (kind, value) = match @rng.below(12) {
     0 => (@pick(["A", "a"]), @plant(version_4))
@@ -91,14 +116,15 @@ fn Planter.record(edit self) -> Planted {
     4 => (@pick(["NS", "DNAME", "PTR"]), @host())
     5 => (@pick(["MX", "KX", "AFSDB"]), "10 {@host()}")
     6 => (@pick(["SRV"]), "0 5 443 {@host()}")
-    7 => (@pick(["NAPTR"]), "10 0 \"s\" \"SIP+D2U\" \"\" {@host()}")
+    7 => (@pick(["NAPTR"]), `10 0 "s" "SIP+D2U" ` + "{@pick(expressions)} {@host()}")
     8 => (@pick(["SOA"]), "{@host()} {@decoy(hosts)}. 1 7200 900 1209600 300")
     9 => (@pick(["HTTPS", "SVCB"]), @service())
     10 => (@pick(["TXT", "SPF"]), @policy())
     else => (@pick(["TXT", "CAA", "URI"]), "{@decoy(version_4)} a:{@decoy(hosts)} {@decoy(hosts)}.")
   }
 
-  record = Record { name: @pick(["@", "www", "*"]), ttl: 60, kind, value }
+  written = if @rng.chance(0.5) { value } else { @laid_out(value) }
+  record = Record { name: @pick(["@", "www", "*"]), ttl: 60, kind, value: written }
   Planted { record, servers: @servers.take() }
 }
 

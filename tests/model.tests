@@ -28,8 +28,36 @@ fn address(word: Str) -> Text? { addr.parse(plain(word)).map(found => "{found.un
 // How a server is spelled, whether it's an address or a complete host name.
 pub fn server_named(word: Str) -> Text { address(word) else plain(word) }
 
+// A value with a space for each of its brackets and comments.
+fn uncommented(value: Str) -> Text {
+  var kept = "", rest = value
+  while not rest.is_empty() {
+    size = piece_size(rest)
+    kept.add(if rest[0] is '(' | ')' | ';' { " " } else { rest[..size] })
+    rest = rest[size..]
+  }
+
+  kept
+}
+
+// The size of the comment, the quoted string or the one character that some text starts with.
+fn piece_size(text: Str) -> Int {
+  if text[0] == ';' { return text.find('\n') else text.size }
+  if text[0] != '"' { return character_size(text) }
+  var size = 1
+  while size < text.size and text[size] != '"' { size += character_size(text[size..]) }
+  min(size + 1, text.size)
+}
+
+// A backslash goes with the character after it.
+fn character_size(text: Str) -> Int {
+  start = Int(text[0] == '\\')
+  start + (text[start..].chars.first()?.utf8_size() else 0)
+}
+
 pub fn points_at(record: Record, domain: Str) -> List<Text> {
-  words = record.value.words().list()
+  value = uncommented(record.value)
+  words = value.words().list()
   if words.is_empty() { return [] }
   match record.kind.upper_ascii() {
     "A" | "AAAA" => [server_named(words[0])]
@@ -37,7 +65,7 @@ pub fn points_at(record: Record, domain: Str) -> List<Text> {
     "NS" | "MX" | "CNAME" | "DNAME" | "ALIAS" | "ANAME" | "PTR" | "SRV" | "NAPTR" | "KX"
       | "AFSDB" => hosts(words[words.size - 1], domain)
     "HTTPS" | "SVCB" => hosts(words.get(1) else ".", domain) + words.flat_map(hints)
-    "TXT" | "SPF" => senders(record.value)
+    "TXT" | "SPF" => senders(value)
     else => []
   }
 }
@@ -59,7 +87,7 @@ fn senders(value: Str) -> List<Text> {
   parts = value.lower_ascii().split('"').map(part => copy part)
   quoted = List.filled_by(parts.size / 2, n => parts[2 * n + 1]).join("")
   terms = (if parts.size == 1 { parts[0] } else { quoted }).words().map(term => copy term)
-  opening = value.trim_chars(ascii_set(" \t\"(")).lower_ascii()
+  opening = value.trim_chars(ascii_set(" \t\r\n\u{c}\"")).lower_ascii()
   if terms.first() != "v=spf1" or not opening.starts_with("v") { return [] }
   terms.filter_map(term => sender(term.trim_prefix("+")))
 }

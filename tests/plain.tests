@@ -34,6 +34,10 @@ const value_scraps: List<Text> = [
   " ",
   "\"",
   "/",
+  "(",
+  ";",
+  "\n",
+  "\\",
   "10 ",
   "x",
   "www",
