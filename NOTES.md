@@ -22,6 +22,7 @@
 
 **Servers**
 - These point at a server: A, AAAA, NS, MX, CNAME, DNAME, ALIAS, ANAME, PTR, SRV, NAPTR, KX, AFSDB, an SOA's primary, the target and address hints of HTTPS and SVCB, and the single senders that an SPF policy allows by `ip4:`, `ip6:` or `a:`. Other text, wider networks, `include:` and the null host "." don't.
+- A value may be laid out as in a zone file. Brackets are read as spaces, and a semicolon starts a comment that ends with its line, unless they're quoted or come after a backslash. Nothing in a comment is used.
 - An SPF policy's quoted strings are joined with nothing between them. A sender that's marked `-`, `~` or `?` isn't allowed by it, and so isn't used.
 - Addresses are compared by value, and an IPv4-mapped one is the IPv4 address.
 - A host such as "ns.host.net", with a dot inside but none at the end, counts both as complete and as relative.

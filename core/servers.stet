@@ -47,6 +47,28 @@ pub fn in_record(record: Record, domain: Str) -> List<Text> {
 }
 
 pub fn in_value(role: Role, value: Str, domain: Str) -> List<Text> {
+  if value.bytes.find_in(layout_bytes) is none { return in_fields(role, value, domain) }
+  in_fields(role, without_layout(value), domain)
+}
+
+const layout_bytes = ascii_set("();")
+
+// A zone file may put a value's fields in brackets, with a comment from a semicolon to the end of
+// any line. This turns those into spaces, unless they're quoted or come after a backslash.
+fn without_layout(value: Str) -> Text {
+  var out = "", is_comment = false, is_quoted = false, is_escaped = false
+  for char in value.chars {
+    is_bare = not (is_comment or is_quoted or is_escaped)
+    is_comment = if is_comment { char != '\n' } else { is_bare and char == ';' }
+    if not (is_comment or is_escaped) and char == '"' { is_quoted = not is_quoted }
+    is_escaped = not (is_comment or is_escaped) and char == '\\'
+    out.push_char(if is_comment or (is_bare and char is '(' | ')') { ' ' } else { char })
+  }
+
+  out
+}
+
+fn in_fields(role: Role, value: Str, domain: Str) -> List<Text> {
   match role {
     :address => if value.words().first() is some(word) { [canonical(word)] } else { [] }
     :first_word => readings(value.words().first(), domain)
@@ -75,11 +97,15 @@ const stand_in = "\u{1}.z"
 pub fn in_pattern(role: Role, value: [u8]) -> List<Text>? {
   require value.split(pattern.mark).all(piece => piece.utf8() is not none)
 
-  // Text is only read as a policy if it starts with a "v", as a domain may.
-  may_start_policy = role is :sender_policy and value.trim_chars(padding).first() == pattern.mark
-  if may_start_policy or value.has(stand_in[0]) { return none }
+  if value.has(stand_in[0]) { return none }
+  whole = pattern.expand(value, stand_in)
 
-  var found = in_value(role, pattern.expand(value, stand_in), stand_in)
+  // Text is only read as a policy if it starts with a "v", as a domain may.
+  if role is :sender_policy and without_layout(whole).trim_chars(padding).starts_with(stand_in) {
+    return none
+  }
+
+  var found = in_value(role, whole, stand_in)
   found.retain(server => not names.is_within(server, stand_in))
   if found.any(server => server.has(stand_in[0])) { none } else { found }
 }
@@ -131,7 +157,7 @@ fn in_policy(value: Str) -> List<Text> {
   found
 }
 
-const padding = ascii_set(" \t\"(")
+const padding = ascii_set(" \t\r\n\u{c}\"")
 
 // A zone file may give text as several quoted strings, which are joined with nothing between them.
 fn unquoted(value: Str) -> Text {
