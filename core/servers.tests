@@ -51,6 +51,11 @@ test "other text, a null host and an empty value name nothing" {
   expect named(each("A", "NS", "SOA", "HTTPS", "TXT"), each("", " ")) == ""
 }
 
+test "a null host isn't a server where an address or a sender should be" {
+  (kind, value) = each(("A", "."), ("TXT", "v=spf1 a:. -all"), ("TXT", "v=spf1 ip4: -all"))
+  expect in_record(Record { name: "@", ttl: 60, kind, value }, "a.com").is_empty()
+}
+
 // The servers in a value's pattern, where DOMAIN is the mark.
 fn named_for_all(role: Role, value: Str) -> Text? {
   in_pattern(role, value.bytes.replace("DOMAIN", [pattern.mark])).map(found => found.join(" "))
