@@ -47,6 +47,9 @@ pub fn in_record(record: Record, domain: Str) -> List<Text> {
 }
 
 pub fn in_value(role: Role, value: Str, domain: Str) -> List<Text> {
+  // The null host, whose canonical spelling is empty, is never a server.
+  claim every server in result { not server.is_empty() }
+
   if value.bytes.find_in(layout_bytes) is none { return in_fields(role, value, domain) }
   in_fields(role, without_layout(value), domain)
 }
