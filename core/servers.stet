@@ -50,8 +50,14 @@ pub fn in_value(role: Role, value: Str, domain: Str) -> List<Text> {
   // The null host, whose canonical spelling is empty, is never a server.
   claim every server in result { not server.is_empty() }
 
-  if value.bytes.find_in(layout_bytes) is none { return in_fields(role, value, domain) }
-  in_fields(role, without_layout(value), domain)
+  var found = if value.bytes.find_in(layout_bytes) is none {
+    in_fields(role, value, domain)
+  } else {
+    in_fields(role, without_layout(value), domain)
+  }
+
+  found.retain(server => not server.is_empty())
+  found
 }
 
 const layout_bytes = ascii_set("();")
@@ -117,7 +123,6 @@ pub fn in_pattern(role: Role, value: [u8]) -> List<Text>? {
 // It's read both ways, so that nobody is left off a list.
 fn readings(word: Str?, domain: Str) -> List<Text> {
   host = word else return []
-  if host == "." { return [] }
   if address_in(host) is some(address) { return [address] }
 
   var complete = ""

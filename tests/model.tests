@@ -60,7 +60,7 @@ pub fn points_at(record: Record, domain: Str) -> List<Text> {
   words = value.words().list()
   if words.is_empty() { return [] }
   match record.kind.upper_ascii() {
-    "A" | "AAAA" => [server_named(words[0])]
+    "A" | "AAAA" => if words[0] == "." { [] } else { [server_named(words[0])] }
     "SOA" => hosts(words[0], domain)
     "NS" | "MX" | "CNAME" | "DNAME" | "ALIAS" | "ANAME" | "PTR" | "SRV" | "NAPTR" | "KX"
       | "AFSDB" => hosts(words[words.size - 1], domain)
@@ -95,6 +95,7 @@ fn senders(value: Str) -> List<Text> {
 fn sender(term: Str) -> Text? {
   [mechanism, target] = term.split_n(':', 2) else return none
   (host, length) = target.cut('/')
+  if host is "" | "." { return none }
   match (mechanism, length) {
     ("a", _) | ("ip4" | "ip6", none) | ("ip4", some("32")) | ("ip6", some("128")) =>
       server_named(host)
