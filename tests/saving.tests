@@ -91,3 +91,13 @@ test "a store that the second version saved still opens" {
   expect opened.affected_by_retiring("192.0.2.53")
     == opened.domains().filter(name => name != "d3.com")
 }
+
+const version_2_kinds: [u8] = embed "golden/version-2-kinds.zones"
+
+test "a store that the second version saved isn't listed by the servers in its comments" {
+  opened = zones.open(version_2_kinds)
+  expect opened.lookup("d3.com") is some(found)
+    and found.has(record("@ NS ns.elsewhere.org. ; was ns2.host.net."))
+  expect opened.domains_using("ns.elsewhere.org") == ["d3.com"]
+  expect not opened.domains_using("ns2.host.net").has("d3.com")
+}
