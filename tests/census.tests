@@ -7,6 +7,11 @@ import ./model
 // Builds the store, saves it and opens it again.
 pub fn checked_store(hosted: [Zone]) -> ignorable Store {
   store = zones.open(store_of(hosted).to_bytes())
+  expect_answers(store, hosted)
+  store
+}
+
+pub fn expect_answers(store: Store, hosted: [Zone]) {
   by_domain = Map.of(hosted, zone => (copy zone.domain, copy zone))
   domains = by_domain.keys().sorted()
   expect store.domains() == domains
@@ -38,8 +43,6 @@ pub fn checked_store(hosted: [Zone]) -> ignorable Store {
     affected.dedup()
     expect store.affected_by_retiring(server) == affected
   }
-
-  store
 }
 
 fn closest(by_domain: Map<Text, Zone>, name: Str) -> Text? {

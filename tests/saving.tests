@@ -1,6 +1,7 @@
 import zones { Store, Unreadable }
+import ./census
 import ./fleet { FleetSize, fleet }
-import ./helpers { record, store_of, zone }
+import ./helpers { Zone, record, store_of, zone }
 import ./model
 
 test "a reopened store gives the same answers" (seed: u64, size: FleetSize) {
@@ -100,4 +101,17 @@ test "a store that the second version saved isn't listed by the servers in its c
     and found.has(record("@ NS ns.elsewhere.org. ; was ns2.host.net."))
   expect opened.domains_using("ns.elsewhere.org") == ["d3.com"]
   expect not opened.domains_using("ns2.host.net").has("d3.com")
+}
+
+const kept_stores = embed "golden/"
+
+// Lists are saved too, so this fails if records come to be read another way and old ones aren't
+// made again.
+test "every kept store, of any version, gives the answers that its own records call for" {
+  for (_, saved) in kept_stores {
+    opened = zones.open(saved)
+    census.expect_answers(opened, opened.domains().map(domain => {
+      Zone { domain, records: opened.records(domain) else panic("it's in the store") }
+    }))
+  }
 }
