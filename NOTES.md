@@ -33,4 +33,4 @@
 - A footprint's bytes are the domain's row, and any values of 128 bytes or more that it doesn't share.
 - A template is kept only if its domains together save more than its definition takes. In a large store, one that would save little may not be made at all, since lookups are quicker with few templates.
 - A domain whose row would be over 1 KB with its template is stored outright, unless the template more than halves it.
-- Which templates are found, and their numbers, can depend on the order in which domains are added. No record or list does. Footprints can also change when a store that version 1 saved is opened.
+- Which templates are found, and their numbers, can depend on the order in which domains are added. No record or list does. Footprints can also change when a store that an earlier version saved is opened.

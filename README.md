@@ -53,7 +53,7 @@ fn main() {
 The store takes about 155 MB of memory. The run's peak is 340 MB, while it holds both the store and its saved bytes. No real zone data was tried.
 
 - Adding, finishing, saving, opening and long lists use any idle cores. `STET_CORES=1` stops that, and the store is the same either way.
-- A store that version 1 of the package saved still opens, but it's built again, which takes 2.4 s at this size. Save it once more to avoid that. Version 1 can't open what this one saves.
+- A store that version 1 or 2 of the package saved still opens, but it's built again, which takes a few seconds at this size. Save it once more to avoid that. Those versions can't open what this one saves.
 - A zone with 128 records or more has an index of its names, unless it's stored against a template. A lookup in any other goes through its row.
 - The hash tables have no secret seed, so names or values that were made up to collide would slow them down. They wouldn't change an answer.
 
@@ -81,7 +81,7 @@ It's only tested which servers a value names, and that a value with its domain c
 **Everything else is only tested,** including `lookup`, `affected_by_retiring`, the refusal of a domain, and saving and opening.
 - Generated fleets with overrides, removals, repeats and shuffles, and others with awkward names and values, are compared with a plain search that shares no code with the package. It reads every kind of record in NOTES.md for itself, and is checked on records that are written around known servers.
 - [tests/sizes.tests](tests/sizes.tests) goes past the sizes at which another path takes over, with up to 210,000 domains, 600 templates or 300 lines in a template. It checks every domain's records, every name that has one, and both lists for every server in use.
-- A saved store gives the same answers, or is refused if it's damaged.
+- A saved store gives the same answers, or is refused if it's damaged. Stores that each version saved are kept in tests/golden, and compared with the plain search.
 - Only the scripts in test/ run on several cores, and one of them checks a digest of its answers against version 1's.
 
 Indexes, sums and the order of sorted lists are checked at run time, where they aren't proved. So are that domains are put on the lists in rising order, and that the ranges number their lists in turn.

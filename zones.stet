@@ -132,7 +132,8 @@ Unreadable is Shown {
 }
 
 // Opens what `to_bytes` returned. A checksum catches accidents but not forgeries, so don't open
-// bytes from strangers. A store that version 1 saved is built again, which takes far longer.
+// bytes from strangers. A store that an earlier version saved is built again, which takes far
+// longer.
 pub fn open(saved: [u8]) -> Store fails Unreadable {
   Store { contents: saving.load(saved) else fail Unreadable {} }
 }

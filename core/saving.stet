@@ -7,6 +7,7 @@ import parallel
 import ./aliases { Aliases }
 import ./contents { Contents }
 import ./corpus { Collector }
+import ./domain_set { DomainSet }
 import ./domain_table { DomainTable }
 import ./interner { Interner }
 import ./listing { Listing }
@@ -18,8 +19,12 @@ import ./wire { Reader, put_number, put_numbers }
 import ./zone_table { ZoneTable }
 
 // Change the number along with the layout of any row or list, and keep a reader for the old one.
-// The tags in a template's definition are part of that layout.
-const tag = "lookalike zones 2\n"
+// The tags in a template's definition are part of that layout, and so is which servers a record is
+// listed for.
+const tag = "lookalike zones 3\n"
+
+// Version 2 has the same layout, but its lists took brackets and comments for servers.
+const version_2_tag = "lookalike zones 2\n"
 
 const checksum_size = 4
 
@@ -63,8 +68,15 @@ pub fn load(saved: [u8]) -> Contents? {
     return if stated == crc.crc32c(0, checked) { rebuilt(Reader(old_store)) } else { none }
   }
 
-  var reader = Reader(try checked.strip_prefix(tag))
   if stated != checksum(checked) { return none }
+  if checked.strip_prefix(version_2_tag) is some(old_store) {
+    return relisted((try load_sections(Reader(old_store))).table)
+  }
+
+  load_sections(Reader(try checked.strip_prefix(tag)))
+}
+
+fn load_sections(take reader: Reader) -> Contents? {
   size = try reader.checked_number()
   var sections = List<[u8]>()
   for section_size in try reader.checked_numbers() {
@@ -113,6 +125,16 @@ fn rebuilt(old_store: Reader) -> Contents? {
   var zones = Collector.new()
   is_store = version_1.each_domain(old_store, (domain, records) => zones.add(domain, records))
   if is_store { Contents(zones) } else { none }
+}
+
+// Builds a store again from its own records.
+fn relisted(table: ZoneTable) -> Contents {
+  var zones = Collector.new()
+  for domain in table.domains.domains_in(DomainSet.all_below(table.domains.size)) {
+    zones.add(domain, table.records(table.find(domain) else panic("each domain has a row")))
+  }
+
+  Contents(zones)
 }
 
 // Most of a large copy's time goes on getting its pages, which threads can do side by side.
