@@ -61,3 +61,11 @@ test "an alias of any kind is followed, and no other record is" {
   expect store.affected_by_retiring("2001:db8::7").has("a.com")
     == (kind is "CNAME" | "ALIAS" | "ANAME")
 }
+
+test "a wildcard's records are kept once, however many hosts it answers for" {
+  wildcards = List.filled_by(1000, n => "* A 10.0.{n / 256}.{n % 256}")
+  users = List.filled_by(1000, n => "c{n} CNAME h{n}.host.net.")
+  store = store_of([zone("host.net", wildcards), zone("a.com", users)])
+  expect store.affected_by_retiring("10.0.3.7") == ["a.com", "host.net"]
+  expect store.to_bytes().size < 100 * (wildcards.size + users.size)
+}
