@@ -22,11 +22,7 @@ pub data Aliases { by_target: Packed }
 
 // The index gains the servers that are only met on the way.
 pub fn Aliases.new(table: ZoneTable, edit index: ServerIndex) -> Aliases {
-  claim every server: List<u8> {
-    every domain: Int {
-      index.lists(server, domain) == (old index).lists(server, domain)
-    }
-  }
+  claim index.lists_as(old index)
 
   var trees = Map<Text, Tree>(), steps = List<Step>(), done = 0
   while done < index.servers.count() {
@@ -45,9 +41,8 @@ pub fn Aliases.new(table: ZoneTable, edit index: ServerIndex) -> Aliases {
       for host in batch.unresolved {
         name = copy text(index.servers.string(host))
         zone = table.closest(name) else panic("an unresolved host is in a zone")
-        for target in trees.get_or_insert_by(zone.domain, () => Tree(table, zone)).resolve(name) {
-          steps.push(Step { host, target: index.id_of(target) })
-        }
+        tree = trees.get_or_insert_by(zone.domain, () => Tree(table, zone))
+        tree.add_steps(host, name, edit index, edit steps)
       }
     }
   }
@@ -162,17 +157,31 @@ fn Tree.new(table: ZoneTable, zone: Zone) -> Tree {
 }
 
 // As in DNS, a name that doesn't exist is answered by the wildcard under the closest one that does.
-fn Tree.resolve(self, host: Str) -> [Text] {
-  from self
+fn Tree.add_steps(
+  self,
+  host: ServerId,
+  name: Str,
+  edit index: ServerIndex,
+  edit steps: List<Step>,
+) {
+  claim index.lists_as(old index)
 
-  var closest = host
+  var closest = name, source = host
   while not @targets.has(closest) {
     closest = names.parent(closest) else panic("the domain is above each of its names")
   }
 
-  if @targets.get(if closest == host { host } else { "*.{closest}" }) is some(found) {
-    found
-  } else {
-    []
+  targets = @targets.get(if closest == name { name } else { "*.{closest}" }) else return
+  if closest != name {
+    // Hosts reach a wildcard's targets through a server that stands for it, so that those are only
+    // kept once. It ends in capitals, so nobody can ask for it, and it's within no domain.
+    count = index.servers.count()
+    source = index.id_of("{closest} WILDCARD")
+    steps.push(Step { host, target: source })
+    if source < count { return }
+  }
+
+  for target in targets {
+    steps.push(Step { host: source, target: index.id_of(target) })
   }
 }

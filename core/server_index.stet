@@ -33,6 +33,13 @@ pub spec fn ServerIndex.lists(self, server: [u8], domain: Int) -> Bool {
   any id in 0..@servers.count() { @servers.names(id, server) and @entry_has(id, domain) }
 }
 
+// Whether every server has the same domains in both.
+pub spec fn ServerIndex.lists_as(self, other: ServerIndex) -> Bool {
+  every server: List<u8> {
+    every domain: Int { @lists(server, domain) == other.lists(server, domain) }
+  }
+}
+
 pub spec fn ServerIndex.entry_has(self, id: Int, domain: Int) -> Bool {
   entry_lists(@entries.at(id), @members, domain)
 }
@@ -215,9 +222,7 @@ pub fn ServerIndex.find(self, server: Str) -> ServerId? { @servers.find(server, 
 
 // A new server has no listed users.
 pub fn ServerIndex.id_of(edit self, server: Str) -> ServerId {
-  claim every other: List<u8> {
-    every domain: Int { @lists(other, domain) == (old self).lists(other, domain) }
-  }
+  claim @lists_as(old self)
 
   id = @servers.intern(server, hash.of(server))
   if id == @entries.count() { @entries.push([]) }
