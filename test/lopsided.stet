@@ -26,11 +26,47 @@ fn is_answered(title: Str, hosted: [(Text, List<Record>)]) -> Bool {
   true
 }
 
-fn main() -> u8 {
-  is_right = is_answered("a name of 32,000 labels", [
-    ("host.net", [record("www", "A", "192.0.2.1"), record("{"x.".repeat(32_000)}y", "TXT", "x")]),
-    ("a.com", [record("www", "CNAME", "www.host.net.")]),
-  ])
+// What there's far too much of.
+type Excess = name_labels | host_labels | both_labels | domain_labels | wildcard_records
 
-  if is_right { 0 } else { 1 }
+// What else is done to the zone that's pointed at.
+type Hosting = as_it_is | indexed | parent
+
+const label_count = 500_000
+const record_count = 50_000
+
+// Every host in host.net resolves to the address, and a.com points at some of them.
+fn lopsided(excess: Excess, hosting: Hosting) -> List<(Text, List<Record>)> {
+  var own: List<Record> = [record("*", "A", "192.0.2.1")], hosts: List<Text> = ["www"]
+  var others = List<Text>()
+  deep = "{"x.".repeat(label_count)}y"
+  if excess is :name_labels | :both_labels { own.push(record(deep, "A", "192.0.2.1")) }
+  if excess is :host_labels | :both_labels { hosts = [deep] }
+  if excess is :domain_labels { others.push("{deep}.host.net") }
+  if excess is :wildcard_records {
+    own.extend(List.filled_by(record_count, n => record("*", "TXT", "{n}")))
+    hosts = List.filled_by(record_count, n => "h{n}")
+  }
+
+  if hosting is :indexed {
+    own.extend(List.filled_by(200, n => record("spare{n}", "TXT", "x")))
+  }
+
+  if hosting is :parent { others.push("child.host.net") }
+  pointers = hosts.map(host => record("@", "MX", "10 {host}.host.net."))
+  var hosted: List<(Text, List<Record>)> = [("host.net", own + pointers), ("a.com", pointers)]
+  for domain in others { hosted.push((domain, [])) }
+  hosted
+}
+
+fn main() -> u8 {
+  var failures = 0
+  for excess in Excess.all {
+    for hosting in Hosting.all {
+      title = "{excess.name}, {hosting.name}"
+      failures += Int(not is_answered(title, lopsided(excess, hosting)))
+    }
+  }
+
+  if failures == 0 { 0 } else { 1 }
 }
