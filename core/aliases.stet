@@ -5,6 +5,8 @@
 import parallel
 import ./backlinks { ServerId }
 import ./domain_set { DomainSet }
+import ./hash
+import ./interner { Id, Interner }
 import ./names
 import ./packed { Packed }
 import ./postings { Postings }
@@ -82,12 +84,13 @@ fn resolve_quickly(start: Int, end: Int, table: ZoneTable, index: ServerIndex) -
   for id in start..end {
     host = text(index.servers.string(id))
     zone = table.closest(host) else continue
-    is_indexed = table.name_index(zone) is not none
-    records = if is_indexed { table.records_of(host, zone) } else { List<Record>() }
-    if not is_indexed or (records.is_empty() and has_wildcard_above(host, zone, table)) {
+    name_index = table.name_index(zone) else {
       batch.unresolved.push(ServerId(id))
+      continue
     }
 
+    records = table.records_of(host, zone)
+    if records.is_empty() and name_index.has_wildcard { batch.unresolved.push(ServerId(id)) }
     for record in records {
       each_target(record, zone.domain, target => {
         batch.hosts.push(ServerId(id))
@@ -97,16 +100,6 @@ fn resolve_quickly(start: Int, end: Int, table: ZoneTable, index: ServerIndex) -
   }
 
   batch
-}
-
-fn has_wildcard_above(host: Str, zone: Zone, table: ZoneTable) -> Bool {
-  var name = host
-  while name.size > zone.domain.size {
-    name = names.parent(name) else panic("the domain is above each of its names")
-    if not table.records_of("*.{name}", zone).is_empty() { return true }
-  }
-
-  false
 }
 
 // Visits what a record makes its name resolve to.
@@ -135,28 +128,63 @@ pub fn Aliases.affected(self, server: Str, table: ZoneTable, index: ServerIndex)
 }
 
 // Every name that exists in one zone, with the addresses and hosts that it resolves to. A name
-// exists if it has a record, or if a name under it does.
-type Tree { targets: Map<Text, List<Text>> }
+// exists if it has a record, or if a name under it does. Each is kept as its parent's id and its
+// own first label, so that a name takes room in step with its size.
+type Tree { domain: Text, labels: Interner, targets: List<List<Text>> }
+
+// The id of the domain's own name, which has no parent.
+const apex: Id = 0
 
 fn Tree.new(table: ZoneTable, zone: Zone) -> Tree {
-  var targets = Map<Text, List<Text>>(), owner = ""
-  targets.put(zone.domain, [])
+  var labels = Interner.new(), targets: List<List<Text>> = [[]], owner = "", key = List<u8>()
+  _ = labels.add_unsought([])
   for record in table.records(zone) {
     names.complete(record.name, zone.domain, edit owner)
     if not names.is_within(owner, zone.domain) { continue }
-    var name = owner[..]
-    while not targets.has(name) {
-      targets.put(name, [])
-      name = names.parent(name) else panic("the domain is above each of its names")
+    var at = apex, rest = owner[..owner.size - zone.domain.size]
+    while not rest.is_empty() {
+      set_key(at, last_label(edit rest), edit key)
+      at = labels.intern(key, hash.of(key))
     }
 
-    each_target(record, zone.domain, target => targets[owner].push(target))
+    targets.grow_to(labels.count(), [])
+    each_target(record, zone.domain, target => targets[at].push(target))
   }
 
-  Tree { targets }
+  Tree { domain: zone.domain, labels, targets }
 }
 
-// As in DNS, a name that doesn't exist is answered by the wildcard under the closest one that does.
+// Takes the last of some labels, which each have a dot after them.
+inline fn last_label(edit labels: Str) -> Str {
+  start = (labels[..labels.size - 1].find_last('.') else -1) + 1
+  label = labels[start..labels.size - 1]
+  labels = labels[..start]
+  label
+}
+
+inline fn set_key(parent: Id, label: Str, edit key: List<u8>) {
+  key.clear()
+  key.put_le32(parent)
+  key.extend(label)
+}
+
+fn Tree.child(self, parent: Id, label: Str) -> Id? {
+  var key = List<u8>()
+  set_key(parent, label, edit key)
+  @labels.find(key, hash.of(key))
+}
+
+// The name that answers for a host, and whether that's a wildcard. As in DNS, a name that doesn't
+// exist is answered by the wildcard under the closest one that does.
+fn Tree.answering(self, host: Str) -> (Id, Bool)? {
+  var at = apex, rest = host[..host.size - @domain.size]
+  while not rest.is_empty() {
+    at = @child(at, last_label(edit rest)) else return (try @child(at, "*"), true)
+  }
+
+  (at, false)
+}
+
 fn Tree.add_steps(
   self,
   host: ServerId,
@@ -166,22 +194,18 @@ fn Tree.add_steps(
 ) {
   claim index.lists_as(old index)
 
-  var closest = name, source = host
-  while not @targets.has(closest) {
-    closest = names.parent(closest) else panic("the domain is above each of its names")
-  }
-
-  targets = @targets.get(if closest == name { name } else { "*.{closest}" }) else return
-  if closest != name {
+  (at, is_wildcard) = @answering(name) else return
+  var source = host
+  if is_wildcard {
     // Hosts reach a wildcard's targets through a server that stands for it, so that those are only
     // kept once. It ends in capitals, so nobody can ask for it, and it's within no domain.
     count = index.servers.count()
-    source = index.id_of("{closest} WILDCARD")
+    source = index.id_of("{@domain} {at} WILDCARD")
     steps.push(Step { host, target: source })
     if source < count { return }
   }
 
-  for target in targets {
+  for target in @targets[at] {
     steps.push(Step { host: source, target: index.id_of(target) })
   }
 }

@@ -16,7 +16,7 @@ pub fn Contents.new(take collected: Collector) -> Contents {
   Domains { depths, children, .. } = take named
 
   listed = Listing.of(draft.size, draft.runs)
-  source = Source { listed, shared: draft.shared, indexed: draft.indexed, children }
+  source = Source { listed, shared: draft.shared, indexed: draft.indexed, children, depths }
   var (index, domains) =
     parallel.both_complete(() => ServerIndex(source), () => DomainTable(listed))
   table = ZoneTable(domains, depths, take draft.shared, take draft.indexed)

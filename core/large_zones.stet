@@ -21,7 +21,12 @@ const records_per_bucket = 2
 
 // Each record's full name hashes to a bucket. `offsets` has where each bucket's records are in the
 // row, in the order that they were supplied, and `starts` has where each bucket is in `offsets`.
-pub type NameIndex { bucket_count: Size, starts: Numbers, offsets: Numbers }
+pub type NameIndex {
+  bucket_count: Size,
+  starts: Numbers,
+  offsets: Numbers,
+  pub readonly has_wildcard: Bool,
+}
 
 pub type LargeZones { pub readonly domains: Interner, indexes: List<NameIndex> }
 
@@ -42,7 +47,7 @@ pub inline fn LargeZones.find(self, domain: Str) -> read NameIndex? {
 
 fn NameIndex.new(domain: Str, take row: Reader, shared: Shared) -> NameIndex {
   _ = row.number()
-  var found = List<(u64, Size)>(), owner = ""
+  var found = List<(u64, Size)>(), owner = "", has_wildcard = false
   while not row.is_at_end() {
     offset = row.at
     token = Token.read(edit row)
@@ -50,6 +55,7 @@ fn NameIndex.new(domain: Str, take row: Reader, shared: Shared) -> NameIndex {
     _ = Token.read(edit row)
     names.complete(pattern.expand(head.name, domain), domain, edit owner)
     found.push((hash.of(owner), offset))
+    if owner.starts_with("*.") { has_wildcard = true }
   }
 
   bucket_count = found.size / records_per_bucket + 1
@@ -62,7 +68,7 @@ fn NameIndex.new(domain: Str, take row: Reader, shared: Shared) -> NameIndex {
     offsets[start] = offset
   }
 
-  NameIndex { bucket_count, starts: Numbers.of(starts), offsets: Numbers.of(offsets) }
+  NameIndex { bucket_count, starts: Numbers.of(starts), offsets: Numbers.of(offsets), has_wildcard }
 }
 
 pub fn NameIndex.records_of(self, wanted: Wanted, row: Reader, shared: Shared) -> List<Record> {

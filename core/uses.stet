@@ -3,6 +3,7 @@
 // Most values are in the dictionary, and point at the same servers whoever has them. Those are
 // worked out once. And a domain that keeps all of its template's lines is only read where they have
 // blanks.
+import bitset { BitSet }
 import ./backlinks { Links, ServerId }
 import ./dictionary { Term, Token }
 import ./hash
@@ -26,11 +27,13 @@ part proofs/uses
 pub const remembered_values = 1 << 16
 
 // `indexed` has the domains whose zones are indexed, and `children` those that are under another.
+// `depths` has how many labels each domain has.
 pub data Source {
   listed: Listing,
   shared: read Shared,
   indexed: read Interner,
   children: read Interner,
+  depths: read BitSet,
 }
 
 // The ids in `links` are those of `servers`.
@@ -168,11 +171,7 @@ inline fn Survey.add(edit self, position: Size, zone: Zone, source: Source) {
   is_indexed = template is none and source.indexed.has(zone.domain)
   if is_indexed or zone.is_parent or not servers.is_ordinary(zone.domain) {
     // It would take long to look for one of an indexed zone's own hosts among its records.
-    @finder.find_plainly(
-      zone,
-      server => is_indexed or not is_own(server, zone, source.children),
-      edit @used,
-    )
+    @finder.find_plainly(zone, server => is_indexed or not is_own(server, zone, source), edit @used)
     @links.add(position, template, edit @used)
   } else if template is some(number) and not rows.has_jumps(Reader(zone.row)) {
     @finder.find_in_lines(zone, :marked(@unsettled[number]), edit @found, edit @used)
@@ -196,12 +195,13 @@ inline fn Survey.add(edit self, position: Size, zone: Zone, source: Source) {
 }
 
 // Whether the zone is the one that answers for a host.
-fn is_own(host: Str, zone: Zone, children: Interner) -> Bool {
+fn is_own(host: Str, zone: Zone, source: Source) -> Bool {
   if not names.is_within(host, zone.domain) { return false }
-  var name = host
+  var name = host, depth = names.depth(host)
   while zone.is_parent and name.size > zone.domain.size {
-    if children.has(name) { return false }
+    if source.depths.has(depth) and source.children.has(name) { return false }
     name = names.parent(name) else panic("the domain is above each of its names")
+    depth -= 1
   }
 
   true

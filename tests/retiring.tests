@@ -67,6 +67,6 @@ test "a wildcard's records are kept once, however many hosts it answers for" {
   users = List.filled_by(1000, n => "c{n} CNAME h{n}.host.net.")
   store = store_of([zone("host.net", wildcards), zone("a.com", users)])
   expect store.affected_by_retiring("10.0.3.7") == ["a.com", "host.net"]
-  expect store.affected_by_retiring(each("*.host.net", "host.net WILDCARD")).is_empty()
+  expect store.affected_by_retiring(each("*.host.net", "host.net 1 WILDCARD")).is_empty()
   expect store.to_bytes().size < 100 * (wildcards.size + users.size)
 }
