@@ -1,3 +1,4 @@
+import tasks
 import zones { Record }
 import ../core/listing
 import ./fleet { FleetSize, fleet }
@@ -77,6 +78,16 @@ test "a value may be in brackets, and go over several lines" {
   )
 
   expect store_of([zone("a.com", [line])]).domains_using(server) == ["a.com"]
+}
+
+test "asking about a hosted server doesn't unpack the keys in its zone" {
+  keys = List.filled_by(100, n => "k{n}._domainkey TXT p={n}{"Key+".repeat(25_000)}")
+  store = store_of(lookalikes() + [zone("host.net", keys + ["@ NS ns1"])])
+  users = tasks.isolated(limits: tasks.Limits { memory: 1 << 20 }, () => {
+    store.domains_using("ns1.host.net")
+  })
+
+  expect users == store.domains()
 }
 
 // Scraps that malformed names and values are made of.
