@@ -12,6 +12,7 @@ import ./core/record
 import ./core/saving
 import ./core/server_index
 import ./core/servers
+import ./core/shared { Shared }
 
 pub type Record = record.Record
 
@@ -70,6 +71,9 @@ pub fn Store.records(self, domain: Str) -> List<Record>? {
 // The records of one name, such as "www.example.com", exactly as they were supplied. They come from
 // the longest domain that the name is within, and the result is none if there isn't one.
 pub fn Store.lookup(self, name: Str) -> List<Record>? {
+  // No question about a name or a server rebuilds a zone.
+  claim Shared.records never called
+
   names.with_canonical(name, wanted => @contents.table.lookup(wanted))
 }
 
@@ -79,6 +83,8 @@ pub fn Store.domains_using(self, server: Str) -> List<Text> {
   spec wanted = servers.canonical(server)
   spec index = @contents.index
   spec table = @contents.table
+
+  claim Shared.records never called
 
   // A domain is only listed if the index has it for this server, or if it answers for the server's
   // name and one of its own records points there.
@@ -105,6 +111,8 @@ pub fn Store.domains_using(self, server: Str) -> List<Text> {
 // The domains that use a server, along with those that use a name which resolves to it by the
 // store's own records. They're in alphabetical order.
 pub fn Store.affected_by_retiring(self, server: Str) -> List<Text> {
+  claim Shared.records never called
+
   @contents.table.domains.domains_in(
     @contents.aliases.affected(servers.canonical(server), @contents.table, @contents.index)
   )
