@@ -10,7 +10,6 @@ import ./hash
 import ./interner { Interner }
 import ./packed { Packed }
 import ./postings { Postings }
-import ./servers
 import ./uses { Source, Uses }
 import ./wire { Reader }
 import ./zone_table { ZoneTable }
@@ -204,13 +203,12 @@ pub fn unlisted_user(server: Str, table: ZoneTable) -> Str? {
   claim if result is some(domain) {
     table.closest(server) is some(owner)
       and owner.domain == domain
-      and table.records(owner).any(record => servers.in_record(record, domain).has(server))
+      and uses.has_pointer(owner, server, table.shared)
   }
 
   owner = try table.closest(server)
   if table.name_index(owner) is not none { return none }
-  is_used = table.records(owner).any(record => servers.in_record(record, owner.domain).has(server))
-  if is_used { owner.domain } else { none }
+  if uses.is_user(owner, server, table.shared) { owner.domain } else { none }
 }
 
 // May leave out the domain that answers for the server.

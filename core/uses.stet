@@ -79,6 +79,30 @@ spec fn is_in_pattern(server: [u8], role: Role, value: Term, shared: Shared) -> 
   }
 }
 
+// Whether one of the zone's records points at the server, by its whole value.
+pub spec fn has_pointer(zone: Zone, server: [u8], shared: Shared) -> Bool {
+  any record in shared.terms_in(zone.row) {
+    any role: Role {
+      has_role(record.head, role, shared)
+        and is_in_value(server, role, record.value, zone.domain, shared)
+    }
+  }
+}
+
+// Looks through one row for a canonical server, and only reads the values that could name it.
+pub fn is_user(zone: Zone, server: Str, shared: Shared) -> Bool {
+  claim if result { has_pointer(zone, server, shared) }
+
+  var found = List<Kept>()
+  walk(Reader(zone.row), shared.definitions, :every_line, edit found)
+  for one in found {
+    role = role_of(one.head, zone.row, shared) else continue
+    if servers_in_value(role, one.value, zone, shared).has(server) { return true }
+  }
+
+  false
+}
+
 // The uses of the domains in some runs. `first_list` is the number for template 0's list of
 // members.
 pub fn in_runs(source: Source, first: Int, end: Int, first_list: Size) -> Uses {
@@ -314,15 +338,22 @@ fn Finder.add_in_value(edit self, role: Role, value: Token, zone: Zone, edit use
       or (id < @ids.count() and is_in_value(@ids.strings.at(id), role, term, zone.domain, @shared))
   }
 
-  // A policy names each sender after a colon, so there's no need to take most keys out of the
-  // vault.
-  if role is :sender_policy and not values.may_have_colon(@shared.values.string(value, zone.row)) {
-    return
+  found = servers_in_value(role, value, zone, @shared)
+  @add_ids(found, server => not names.is_within(server, zone.domain), edit used)
+}
+
+inline fn servers_in_value(role: Role, value: Token, zone: Zone, shared: Shared) -> List<Text> {
+  claim every server in result {
+    is_in_value(server, role, value.term(zone.row), zone.domain, shared)
   }
 
-  whole = @shared.value(value, zone.row, zone.domain)
-  found = servers.in_value(role, whole, zone.domain)
-  @add_ids(found, server => not names.is_within(server, zone.domain), edit used)
+  // A policy names each sender after a colon, so there's no need to take most keys out of the
+  // vault.
+  if role is :sender_policy and not values.may_have_colon(shared.values.string(value, zone.row)) {
+    return []
+  }
+
+  servers.in_value(role, shared.value(value, zone.row, zone.domain), zone.domain)
 }
 
 // Sets `used` to the wanted servers of any domain.
