@@ -28,6 +28,12 @@ test "a template's last line may be each domain's own, however many lines it has
   expect store.footprint("d7.com")?.template == 0
 }
 
+test "a domain's only use of its own host may come after any number of its template's lines" {
+  common = List.filled_by(each(31, 32, 127, 128, 300), k => "h{k} A 192.0.2.{k % 200}")
+  store = checked_store(List.filled_by(20, n => zone("d{n}.com", common + ["@ MX 10 h{n}"])))
+  expect store.footprint("d7.com")?.template == 0
+}
+
 test "a long template may have blanks, overrides, removals and repeats anywhere" (seed: u64) {
   set_time_limit(120s)
   var rng = random.new(seed)
