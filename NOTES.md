@@ -30,7 +30,7 @@
 
 **Room**
 - Room is the bytes of the domains' rows and the templates' definitions. Names, the dictionaries of repeated strings, values of 128 bytes or more, which are kept apart, and the servers' lists aren't counted on either side. A tie is stored outright.
-- A footprint's bytes are the domain's row, and any values of 128 bytes or more that it doesn't share.
+- A footprint's bytes are the domain's row, and any values of 128 bytes or more that are kept for just one of its records. A value that's kept once for several records isn't counted, even if they're all one domain's.
 - A template is kept only if its domains together save more than its definition takes. In a large store, one that would save little may not be made at all, since lookups are quicker with few templates.
 - A domain whose row would be over 1 KB with its template is stored outright, unless the template more than halves it.
 - Which templates are found, and their numbers, can depend on the order in which domains are added. No record or list does. Footprints can also change when a store that an earlier version saved is opened.

@@ -32,7 +32,7 @@ fn main() {
 | `store.domains_using(server)` | The domains with a record that points at an IP address or a host name |
 | `store.affected_by_retiring(server)` | Those, and the domains that reach the server through names in the store |
 | `store.domains()` | Every domain |
-| `store.footprint(domain)` | A domain's template, if it has one, and the bytes that are its own |
+| `store.footprint(domain)` | A domain's template, if it has one, and the bytes that are kept for it alone, leaving out repeated strings |
 | `store.to_bytes()`, `zones.open(bytes)` | The store saved, and opened again. Don't open bytes from strangers: damage is refused, but a forgery can make this or a later call panic |
 
 [demo/main.stet](demo/main.stet) is a longer example, which `stet build demo/main.stet -o tmp/demo && tmp/demo` runs. [NOTES.md](NOTES.md) says which records count as using a server.

@@ -118,8 +118,8 @@ pub fn Store.affected_by_retiring(self, server: Str) -> List<Text> {
   )
 }
 
-// How a domain's records are stored. `bytes` leaves out its name, and whatever it shares with other
-// domains.
+// How a domain's records are stored. `bytes` leaves out its name, and whatever is kept once for
+// several records, whether they're its own or other domains'.
 pub data Footprint { template: Size?, bytes: Size }
 
 pub fn Store.footprint(self, domain: Str) -> Footprint? {

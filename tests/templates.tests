@@ -126,6 +126,15 @@ test "a long value counts in its domain's footprint, unless another domain has i
   expect store.footprint("d2.com") is some(alone) and 300 < alone.bytes < 330
 }
 
+test "a long value that a domain repeats isn't in its footprint, or kept for each record" {
+  keys = List.filled_by(10, n => "k{n} TXT p={"Ab0+".repeat(100)}")
+  twice = store_of([zone("a.com", keys[..2])])
+  expect twice.footprint("a.com") is some(own) and own.bytes < 40
+
+  // The value takes 300 bytes, once it's squeezed.
+  expect store_of([zone("a.com", keys)]).to_bytes().size - twice.to_bytes().size < 300
+}
+
 test "a serial number that's each domain's own costs little more than its digits" {
   var hosted = lookalikes(1000)
   for n, edit one in hosted {
