@@ -33,7 +33,7 @@ fn main() {
 | `store.affected_by_retiring(server)` | Those, and the domains that reach the server through names in the store |
 | `store.domains()` | Every domain |
 | `store.footprint(domain)` | A domain's template, if it has one, and the bytes that are kept for it alone, leaving out repeated strings |
-| `store.to_bytes()`, `zones.open(bytes)` | The store saved, and opened again. Don't open bytes from strangers: damage is refused, but a forgery can make this or a later call panic |
+| `store.to_bytes()`, `zones.open(bytes)` | The store saved, and opened again. Don't open bytes from strangers: damage is refused, but a forgery can give wrong answers, or make this or a later call panic |
 
 [demo/main.stet](demo/main.stet) is a longer example, which `stet build demo/main.stet -o tmp/demo && tmp/demo` runs. [NOTES.md](NOTES.md) says which records count as using a server.
 
@@ -53,8 +53,9 @@ fn main() {
 The store takes about 155 MB of memory. The run's peak is 340 MB, while it holds both the store and its saved bytes. No real zone data was tried.
 
 - Adding, finishing, saving, opening and long lists use any idle cores. `STET_CORES=1` stops that, and the store is the same either way.
-- A store that version 1 or 2 of the package saved still opens, but it's built again, which takes a few seconds at this size. Save it once more to avoid that. Those versions can't open what this one saves.
-- A zone with 128 records or more has an index of its names, unless it's stored against a template. A lookup in any other goes through its row.
+- A store that version 1 or 2 of the package saved still opens, but it's built again, which takes about 2.5 s at this size. Save it once more to avoid that. Those versions can't open what this one saves.
+- A zone with 128 records or more has an index of its names, unless it's stored against a template. A lookup in any other goes through its row, and so does a list for one of its hosts.
+- Finishing holds the names of each zone that another points at. With half of a million domains parked on the other half, it takes 2.5 s and peaks at 930 MB.
 - The hash tables have no secret seed, so names or values that were made up to collide would slow them down. They wouldn't change an answer.
 
 ## What's proved, and what's tested
@@ -74,14 +75,17 @@ Two stretches are only tested. One is the trays, which take each record through 
 - A server's members, exclusions and direct users, taken together, give exactly the domains that were put on its list. That stays so when they're packed, merged across the ranges of domains, and read back.
 - `domains_using` gives nobody else, apart from the domain that answers for the server's name, if one of its own records points there. If it finds the server's list, it leaves out nobody on it.
 
-It's only tested which servers a value names, and that a value with its domain cut out names the same ones for every domain. So are handing each row to the first step, and that the table has each domain's name at its position. The converse, that every domain which uses a server is put on its list and that the list is found, is only tested too.
+It's only tested how a server's name is spelled, which servers a value names (apart from never the null host), and that a value with its domain cut out names the same ones for every domain. So are handing each row to the first step, and that the table has each domain's name at its position. The converse, that every domain which uses a server is put on its list and that the list is found, is only tested too. So is that the domain which answers for a server is listed if it uses it, and that each domain comes once and in order.
 
 **A template is applied only when it takes less room.** It's proved that each row which is stored, after any renumbering, either has no template or is smaller than the same records would be outright. It's only tested that templates are found at all, and that each saves more than its own definition takes.
 
-**Everything else is only tested,** including `lookup`, `affected_by_retiring`, the refusal of a domain, and saving and opening.
-- Generated fleets with overrides, removals, repeats and shuffles, and others with awkward names and values, are compared with a plain search that shares no code with the package. It reads every kind of record in NOTES.md for itself, and is checked on records that are written around known servers.
+**A lookup or a list never rebuilds a zone.** It's proved that `lookup`, `domains_using` and `affected_by_retiring` never call the function that puts all of a zone's records together. How long they take isn't proved.
+
+**Everything else is only tested,** including the answers of `lookup` and `affected_by_retiring`, the refusal of a domain, and saving and opening.
+- Generated fleets with overrides, removals, repeats and shuffles, and others with awkward names and values, are compared with a plain search that shares no code with the package. It reads every kind of record in NOTES.md for itself, and is checked on records that are written around known servers, with brackets and comments too.
 - [tests/sizes.tests](tests/sizes.tests) goes past the sizes at which another path takes over, with up to 210,000 domains, 600 templates or 300 lines in a template. It checks every domain's records, every name that has one, and both lists for every server in use.
 - A saved store gives the same answers, or is refused if it's damaged. Stores that each version saved are kept in tests/golden, and compared with the plain search.
+- [tests/growth.tests](tests/growth.tests) bounds a store's size by its number of records, and [test/lopsided.stet](test/lopsided.stet) bounds the time and memory for huge names and wildcards.
 - Only the scripts in test/ run on several cores, and one of them checks a digest of its answers against version 1's.
 
 Indexes, sums and the order of sorted lists are checked at run time, where they aren't proved. So are that domains are put on the lists in rising order, and that the ranges number their lists in turn.
