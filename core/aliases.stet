@@ -5,14 +5,13 @@
 import parallel
 import ./backlinks { ServerId }
 import ./domain_set { DomainSet }
-import ./hash
-import ./interner { Id, Interner }
-import ./names
+import ./name_tree { Tree }
 import ./packed { Packed }
 import ./postings { Postings }
 import ./record { Record }
 import ./server_index { ServerIndex }
 import ./servers
+import ./shared { Shared }
 import ./wire { Reader, text }
 import ./zone_table { Zone, ZoneTable }
 
@@ -43,8 +42,8 @@ pub fn Aliases.new(table: ZoneTable, edit index: ServerIndex) -> Aliases {
       for host in batch.unresolved {
         name = copy text(index.servers.string(host))
         zone = table.closest(name) else panic("an unresolved host is in a zone")
-        tree = trees.get_or_insert_by(zone.domain, () => Tree(table, zone))
-        tree.add_steps(host, name, edit index, edit steps)
+        tree = trees.get_or_insert_by(zone.domain, () => Tree(zone, table.shared))
+        add_steps(host, tree, zone, table.shared, edit index, edit steps)
       }
     }
   }
@@ -104,9 +103,8 @@ fn resolve_quickly(start: Int, end: Int, table: ZoneTable, index: ServerIndex) -
 
 // Visits what a record makes its name resolve to.
 fn each_target(record: Record, domain: Str, visit: fn(Str)) {
-  if servers.role_of(record.kind) is some(:address | :alias) {
-    for target in servers.in_record(record, domain) { visit(target) }
-  }
+  if servers.followed_role(record.kind) is none { return }
+  for target in servers.in_record(record, domain) { visit(target) }
 }
 
 // The positions of the domains that use a canonical server, or a name that leads to it.
@@ -127,85 +125,28 @@ pub fn Aliases.affected(self, server: Str, table: ZoneTable, index: ServerIndex)
   found
 }
 
-// Every name that exists in one zone, with the addresses and hosts that it resolves to. A name
-// exists if it has a record, or if a name under it does. Each is kept as its parent's id and its
-// own first label, so that a name takes room in step with its size.
-type Tree { domain: Text, labels: Interner, targets: List<List<Text>> }
-
-// The id of the domain's own name, which has no parent.
-const apex: Id = 0
-
-fn Tree.new(table: ZoneTable, zone: Zone) -> Tree {
-  var labels = Interner.new(), targets: List<List<Text>> = [[]], owner = "", key = List<u8>()
-  _ = labels.add_unsought([])
-  for record in table.records(zone) {
-    names.complete(record.name, zone.domain, edit owner)
-    if not names.is_within(owner, zone.domain) { continue }
-    var at = apex, rest = owner[..owner.size - zone.domain.size]
-    while not rest.is_empty() {
-      set_key(at, last_label(edit rest), edit key)
-      at = labels.intern(key, hash.of(key))
-    }
-
-    targets.grow_to(labels.count(), [])
-    each_target(record, zone.domain, target => targets[at].push(target))
-  }
-
-  Tree { domain: zone.domain, labels, targets }
-}
-
-// Takes the last of some labels, which each have a dot after them.
-inline fn last_label(edit labels: Str) -> Str {
-  start = (labels[..labels.size - 1].find_last('.') else -1) + 1
-  label = labels[start..labels.size - 1]
-  labels = labels[..start]
-  label
-}
-
-inline fn set_key(parent: Id, label: Str, edit key: List<u8>) {
-  key.clear()
-  key.put_le32(parent)
-  key.extend(label)
-}
-
-fn Tree.child(self, parent: Id, label: Str) -> Id? {
-  var key = List<u8>()
-  set_key(parent, label, edit key)
-  @labels.find(key, hash.of(key))
-}
-
-// The name that answers for a host, and whether that's a wildcard. As in DNS, a name that doesn't
-// exist is answered by the wildcard under the closest one that does.
-fn Tree.answering(self, host: Str) -> (Id, Bool)? {
-  var at = apex, rest = host[..host.size - @domain.size]
-  while not rest.is_empty() {
-    at = @child(at, last_label(edit rest)) else return (try @child(at, "*"), true)
-  }
-
-  (at, false)
-}
-
-fn Tree.add_steps(
-  self,
+fn add_steps(
   host: ServerId,
-  name: Str,
+  tree: Tree,
+  zone: Zone,
+  shared: Shared,
   edit index: ServerIndex,
   edit steps: List<Step>,
 ) {
   claim index.lists_as(old index)
 
-  (at, is_wildcard) = @answering(name) else return
+  (at, is_wildcard) = tree.answering(text(index.servers.string(host)), zone) else return
   var source = host
   if is_wildcard {
-    // Hosts reach a wildcard's targets through a server that stands for it, so that those are only
-    // kept once. It ends in capitals, so nobody can ask for it, and it's within no domain.
     count = index.servers.count()
-    source = index.id_of("{@domain} {at} WILDCARD")
+    source = index.id_of(name_tree.stand_in(at, zone))
     steps.push(Step { host, target: source })
     if source < count { return }
   }
 
-  for target in @targets[at] {
-    steps.push(Step { host: source, target: index.id_of(target) })
+  for targets in tree.targets(at, zone, shared) {
+    for target in targets {
+      steps.push(Step { host: source, target: index.id_of(target) })
+    }
   }
 }

@@ -36,6 +36,12 @@ pub fn role_of(kind: Str) -> Role? {
   none
 }
 
+// The role of a kind of record that retiring follows, which makes its name resolve to its servers.
+pub fn followed_role(kind: Str) -> Role? {
+  role = try role_of(kind)
+  if role is :address | :alias { role } else { none }
+}
+
 // The one spelling of a server that the store compares.
 pub fn canonical(server: Str) -> Text { address_in(server) else names.canonical(server) }
 

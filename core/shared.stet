@@ -72,6 +72,14 @@ pub fn Shared.lines(self, template: Size) -> List<(Size, Size?)> {
   })
 }
 
+// A row's records as they're kept, so that a caller can read just the parts that it needs.
+pub fn Shared.kept_in(self, row: [u8]) -> List<Kept> {
+  var found = List<Kept>()
+  found.reserve(32)
+  walk(Reader(row), @definitions, :every_line, edit found)
+  found
+}
+
 // How many bytes of the vault are one row's alone.
 pub fn Shared.bytes_in_vault(self, row: Reader) -> Size {
   var found = List<Kept>()

@@ -342,7 +342,7 @@ fn Finder.add_in_value(edit self, role: Role, value: Token, zone: Zone, edit use
   @add_ids(found, server => not names.is_within(server, zone.domain), edit used)
 }
 
-inline fn servers_in_value(role: Role, value: Token, zone: Zone, shared: Shared) -> List<Text> {
+pub inline fn servers_in_value(role: Role, value: Token, zone: Zone, shared: Shared) -> List<Text> {
   claim every server in result {
     is_in_value(server, role, value.term(zone.row), zone.domain, shared)
   }

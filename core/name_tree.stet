@@ -1,0 +1,86 @@
+// Finds what a host resolves to in its zone, wildcards included, without rebuilding the zone.
+import ./dictionary { Token }
+import ./hash
+import ./interner { Id, Interner }
+import ./names
+import ./pattern
+import ./servers { Role }
+import ./shared { Shared }
+import ./uses
+import ./wire { text }
+import ./zone_table { Zone }
+
+// Every name that exists in one zone, with the records that retiring follows. A name exists if it
+// has a record, or if a name under it does. Each is kept as its parent's id and its own first
+// label, so that a name takes room in step with its size.
+pub type Tree { labels: Interner, followed: List<Followed> }
+
+// A record that makes a name resolve to its value. They're kept in the order of their names.
+data Followed { name: Id, role: Role, value: Token }
+
+// The id of the domain's own name, which has no parent.
+const apex: Id = 0
+
+pub fn Tree.new(zone: Zone, shared: Shared) -> Tree {
+  var labels = Interner.new(), followed = List<Followed>(), owner = "", key = List<u8>()
+  _ = labels.add_unsought([])
+  for one in shared.kept_in(zone.row) {
+    head = shared.head(one.head, zone.row)
+    names.complete(pattern.expand(head.name, zone.domain), zone.domain, edit owner)
+    if not names.is_within(owner, zone.domain) { continue }
+    var at = apex, rest = owner[..owner.size - zone.domain.size]
+    while not rest.is_empty() {
+      set_key(at, last_label(edit rest), edit key)
+      at = labels.intern(key, hash.of(key))
+    }
+
+    if servers.followed_role(text(head.kind)) is some(role) {
+      followed.push(Followed { name: at, role, value: one.value })
+    }
+  }
+
+  followed.sort_by_int(one => one.name)
+  Tree { labels, followed }
+}
+
+// Takes the last of some labels, which each have a dot after them.
+inline fn last_label(edit labels: Str) -> Str {
+  start = (labels[..labels.size - 1].find_last('.') else -1) + 1
+  label = labels[start..labels.size - 1]
+  labels = labels[..start]
+  label
+}
+
+inline fn set_key(parent: Id, label: Str, edit key: List<u8>) {
+  key.clear()
+  key.put_le32(parent)
+  key.extend(label)
+}
+
+fn Tree.child(self, parent: Id, label: Str) -> Id? {
+  var key = List<u8>()
+  set_key(parent, label, edit key)
+  @labels.find(key, hash.of(key))
+}
+
+// The name that answers for a host, and whether that's a wildcard. As in DNS, a name that doesn't
+// exist is answered by the wildcard under the closest one that does.
+pub fn Tree.answering(self, host: Str, zone: Zone) -> (Id, Bool)? {
+  var at = apex, rest = host[..host.size - zone.domain.size]
+  while not rest.is_empty() {
+    at = @child(at, last_label(edit rest)) else return (try @child(at, "*"), true)
+  }
+
+  (at, false)
+}
+
+// The servers of each record that makes a name resolve.
+pub fn Tree.targets(self, name: Id, zone: Zone, shared: Shared) -> List<List<Text>> {
+  start = @followed.partition_point(one => one.name < name)
+  end = @followed.partition_point(one => one.name <= name)
+  @followed[start..end].map(one => uses.servers_in_value(one.role, one.value, zone, shared))
+}
+
+// Hosts reach a wildcard's targets through a server that stands for it, so that those are only kept
+// once. It ends in capitals, so nobody can ask for it, and it's within no domain.
+pub fn stand_in(wildcard: Id, zone: Zone) -> Text { "{zone.domain} {wildcard} WILDCARD" }
