@@ -9,6 +9,7 @@ import ./core/corpus { Collector }
 import ./core/domain_set { DomainSet }
 import ./core/names
 import ./core/record
+import ./core/report
 import ./core/saving
 import ./core/server_index
 import ./core/servers
@@ -116,6 +117,19 @@ pub fn Store.affected_by_retiring(self, server: Str) -> List<Text> {
   @contents.table.domains.domains_in(
     @contents.aliases.affected(servers.canonical(server), @contents.table, @contents.index)
   )
+}
+
+// A `for` loop over a report gives each affected domain, in alphabetical order. Each is worked out
+// when it's reached, so a report borrows its store.
+pub type Report = report.Report
+pub type Affected = report.Affected
+pub type Finding = report.Finding
+
+// What would break if some servers all retired together, and why.
+pub fn Store.retirement_report(self, items: [Text]) -> Report {
+  claim Shared.records never called
+
+  report.start(Set.of(items.map(item => servers.canonical(item))), @contents)
 }
 
 // How a domain's records are stored. `bytes` leaves out its name, and whatever is kept once for

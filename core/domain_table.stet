@@ -158,7 +158,7 @@ pub spec fn DomainTable.name_at(self, position: Int) -> [u8] {
   name[..min(wire.first_number(entry) / 2, name.size)]
 }
 
-inline fn DomainTable.domain_at(self, position: Size) -> [u8] {
+pub inline fn DomainTable.domain_at(self, position: Size) -> [u8] {
   claim result == @name_at(position)
 
   var reader = Reader(@entries[@places.at(position)..])

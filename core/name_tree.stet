@@ -13,7 +13,7 @@ import ./zone_table { Zone }
 // Every name that exists in one zone, with the records that retiring follows. A name exists if it
 // has a record, or if a name under it does. Each is kept as its parent's id and its own first
 // label, so that a name takes room in step with its size.
-pub type Tree { labels: Interner, followed: List<Followed> }
+pub type Tree { pub readonly record_count: Size, labels: Interner, followed: List<Followed> }
 
 // A record that makes a name resolve to its value. They're kept in the order of their names.
 data Followed { name: Id, role: Role, value: Token }
@@ -24,7 +24,8 @@ const apex: Id = 0
 pub fn Tree.new(zone: Zone, shared: Shared) -> Tree {
   var labels = Interner.new(), followed = List<Followed>(), owner = "", key = List<u8>()
   _ = labels.add_unsought([])
-  for one in shared.kept_in(zone.row) {
+  records = shared.kept_in(zone.row)
+  for one in records {
     head = shared.head(one.head, zone.row)
     names.complete(pattern.expand(head.name, zone.domain), zone.domain, edit owner)
     if not names.is_within(owner, zone.domain) { continue }
@@ -40,7 +41,7 @@ pub fn Tree.new(zone: Zone, shared: Shared) -> Tree {
   }
 
   followed.sort_by_int(one => one.name)
-  Tree { labels, followed }
+  Tree { record_count: records.size, labels, followed }
 }
 
 // Takes the last of some labels, which each have a dot after them.
@@ -83,4 +84,15 @@ pub fn Tree.targets(self, name: Id, zone: Zone, shared: Shared) -> List<List<Tex
 
 // Hosts reach a wildcard's targets through a server that stands for it, so that those are only kept
 // once. It ends in capitals, so nobody can ask for it, and it's within no domain.
-pub fn stand_in(wildcard: Id, zone: Zone) -> Text { "{zone.domain} {wildcard} WILDCARD" }
+// Stand-ins are saved, so the way that a tree numbers its names is part of the saved layout.
+pub fn stand_in(wildcard: Id, zone: Zone) -> Text { "{zone.domain} {wildcard}{stand_in_ending}" }
+
+const stand_in_ending = " WILDCARD"
+
+pub fn is_stand_in(server: Str) -> Bool { server.ends_with(stand_in_ending) }
+
+// The domain and the wildcard that a server stands for, if it's a stand-in.
+pub fn wildcard_of(server: Str) -> (Str, Id)? {
+  (domain, number) = (try server.strip_suffix(stand_in_ending)).cut_last(' ')
+  (domain, Id((number else "").to_int() else panic("a stand-in has a number")))
+}

@@ -130,7 +130,7 @@ pub spec fn Shared.is_record(self, one: Record, terms: Terms, domain: [u8]) -> B
     and one.value.bytes == pattern.expanded(@pattern_for(terms.value), domain)
 }
 
-inline fn Shared.record(self, one: Kept, row: [u8], domain: Str) -> Record {
+pub inline fn Shared.record(self, one: Kept, row: [u8], domain: Str) -> Record {
   claim @is_record(result, one.terms(row), domain)
 
   head = @head(one.head, row)

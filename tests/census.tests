@@ -21,7 +21,7 @@ pub fn expect_answers(store: Store, hosted: [Zone]) {
     records = by_domain[domain].records
     expect store.records(domain) == records
     for name, own in records.group_by(record => model.full_name(record.name, domain)) {
-      if closest(by_domain, name) == domain { expect store.lookup(name) == own }
+      if model.closest(by_domain, name) == domain { expect store.lookup(name) == own }
     }
 
     for server in Set.of(records.flat_map(record => model.points_at(record, domain))) {
@@ -32,7 +32,7 @@ pub fn expect_answers(store: Store, hosted: [Zone]) {
   var hosts = Map<Text, List<Text>>()
   for server, expected in users {
     expect store.domains_using(server) == expected
-    domain = closest(by_domain, server) else continue
+    domain = model.closest(by_domain, server) else continue
     for target in model.resolve([by_domain[domain]], server) {
       hosts.get_or_insert(target, []).push(server)
     }
@@ -43,12 +43,6 @@ pub fn expect_answers(store: Store, hosted: [Zone]) {
     affected.dedup()
     expect store.affected_by_retiring(server) == affected
   }
-}
-
-fn closest(by_domain: Map<Text, Zone>, name: Str) -> Text? {
-  var rest = name
-  while not by_domain.has(rest) { rest = try rest.cut('.').1 }
-  rest
 }
 
 // The server and every host that resolves to it, given those that do so in one step.

@@ -18,6 +18,13 @@ pub fn answering(hosted: [Zone], name: Str) -> Zone? {
   hosted.filter(zone => is_under(name, zone.domain)).max_by(zone => zone.domain.size)
 }
 
+// The same among many zones.
+pub fn closest(by_domain: Map<Text, Zone>, name: Str) -> Text? {
+  var rest = name
+  while not by_domain.has(rest) { rest = try rest.cut('.').1 }
+  rest
+}
+
 pub fn lookup(hosted: [Zone], name: Str) -> List<Record>? {
   zone = try answering(hosted, name)
   zone.records.filter(record => full_name(record.name, zone.domain) == name)
@@ -129,9 +136,9 @@ pub fn names_to_try(hosted: [Zone]) -> List<Text> {
 pub fn resolve(hosted: [Zone], name: Str) -> List<Text> {
   zone = answering(hosted, name) else return []
   owners = zone.records.map(record => full_name(record.name, zone.domain)) + [zone.domain]
-  var closest = name
-  while not owners.any(owner => is_under(owner, closest)) { closest = closest.split_n('.', 2)[1] }
-  source = if closest == name { name } else { "*.{closest}" }
+  var nearest = name
+  while not owners.any(owner => is_under(owner, nearest)) { nearest = nearest.split_n('.', 2)[1] }
+  source = if nearest == name { name } else { "*.{nearest}" }
 
   zone.records
     .filter(record => full_name(record.name, zone.domain) == source)

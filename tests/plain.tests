@@ -6,6 +6,7 @@ import zones { Record, Store }
 import ../core/large_zones
 import ./helpers { Zone, store_of }
 import ./model { points_at }
+import ./report_model
 
 const domains: List<Text> = [
   "a.com",
@@ -121,6 +122,8 @@ fn expect_plain_answers(store: Store, hosted: [Zone]) {
     expect store.domains_using("{target}.") == having(uses, server)
     expect store.affected_by_retiring("{target}.") == having(needs, server)
   }
+
+  report_model.expect_reports(store, hosted, 6, u64(targets.size))
 }
 
 fn having(lists: [(Str, List<Text>)], server: Text) -> List<Text> {

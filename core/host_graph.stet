@@ -1,0 +1,113 @@
+// Numbers the servers that a report meets, and finds what each one resolves to.
+//
+// The index has every server that a domain points at, and all that those resolve to, apart from
+// most domains' own hosts. Its servers keep their ids. The others come after them, and are
+// forgotten when the report moves on to the next domain.
+import ./contents { Contents }
+import ./hash
+import ./interner { Interner }
+import ./large_zones
+import ./name_tree { Tree }
+import ./servers
+import ./wire { text }
+import ./zone_table { Zone }
+
+pub type Node = u32
+
+// The host resolves to the target by one record, or the target is the wildcard that answers for it.
+pub data Step { host: Node, target: Node }
+
+// Once the trees that are quick to make again are of this many records, they're dropped.
+pub const most_passing_records = 1 << 14
+
+pub type HostGraph {
+  contents: read Contents,
+  // The domain that's being reported on, and its servers that the index doesn't have.
+  domain: Text = "",
+  own: Interner = Interner.new(),
+  trees: Map<Text, HeldTree> = Map(),
+  passing_records: Size = 0,
+}
+
+// A large zone's tree lasts once another domain has needed it, since many more may.
+data HeldTree { tree: Tree, is_lasting: Bool }
+
+pub fn HostGraph.new(contents: Contents) -> HostGraph { HostGraph { contents } }
+
+pub fn HostGraph.start_domain(edit self, take domain: Text) {
+  @domain = domain
+  @own = Interner.new()
+  if @passing_records > most_passing_records {
+    @trees.retain((_, held) => held.is_lasting)
+    @passing_records = 0
+  }
+}
+
+pub fn HostGraph.listed_count(self) -> Size { @contents.index.servers.count() }
+
+pub fn HostGraph.count(self) -> Size { @listed_count() + @own.count() }
+
+pub fn HostGraph.node(edit self, server: Str) -> Node {
+  key = hash.of(server)
+  @contents.index.servers.find(server, key) else Node(@listed_count() + @own.intern(server, key))
+}
+
+pub fn HostGraph.name(self, node: Node) -> Str {
+  own_id = Int(node) - @listed_count()
+  text(if own_id < 0 { @contents.index.servers.string(node) } else { @own.string(own_id) })
+}
+
+pub fn HostGraph.is_wildcard(self, node: Node) -> Bool { name_tree.is_stand_in(@name(node)) }
+
+// Adds a step for each server that a host resolves to.
+pub fn HostGraph.add_steps(edit self, host: Node, edit steps: List<Step>) {
+  name = copy @name(host)
+  for found in @resolve(name) else [] {
+    for server in found { steps.push(Step { host, target: @node(server) }) }
+  }
+}
+
+// The servers of each record that answers for a name, or else the stand-in for its wildcard. The
+// result is none if it's outside every domain.
+fn HostGraph.resolve(edit self, name: Str) -> List<List<Text>>? {
+  table = @contents.table
+  if name_tree.wildcard_of(name) is some((domain, wildcard)) {
+    zone = table.find(domain) else panic("a wildcard is in a zone")
+    return @tree(zone).targets(wildcard, zone, table.shared)
+  }
+
+  // An indexed zone can answer for a host by itself, unless a wildcard may come into it.
+  zone = try table.closest(name)
+  if table.name_index(zone) is some(index) {
+    records = table.records_of(name, zone)
+    if not (records.is_empty() and index.has_wildcard) {
+      return records
+        .filter(record => servers.followed_role(record.kind) is not none)
+        .map(record => servers.in_record(record, zone.domain))
+    }
+  }
+
+  tree = @tree(zone)
+  (at, is_wildcard) = tree.answering(name, zone) else return []
+  if is_wildcard { [[name_tree.stand_in(at, zone)]] } else { tree.targets(at, zone, table.shared) }
+}
+
+fn HostGraph.tree(edit self, zone: Zone) -> edit Tree {
+  edit held = @trees.get_or_insert_by(zone.domain, () => {
+    tree = Tree(zone, @contents.table.shared)
+    @passing_records += tree.record_count
+    HeldTree { tree, is_lasting: false }
+  })
+
+  if zone.domain != @domain and held.tree.record_count >= large_zones.fewest_records {
+    held.is_lasting = true
+  }
+
+  held.tree
+}
+
+// The steps that lead to a node, out of some that are in the order of their targets.
+pub fn steps_to(target: Node, steps: [Step]) -> [Step] {
+  start = steps.partition_point(step => step.target < target)
+  steps[start..steps.partition_point(step => step.target <= target)]
+}
