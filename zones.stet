@@ -8,6 +8,7 @@ import ./core/contents { Contents }
 import ./core/corpus { Collector }
 import ./core/domain_set { DomainSet }
 import ./core/names
+import ./core/question { Question }
 import ./core/record
 import ./core/report
 import ./core/saving
@@ -125,11 +126,14 @@ pub type Report = report.Report
 pub type Affected = report.Affected
 pub type Finding = report.Finding
 
-// What would break if some servers all retired together, and why.
-pub fn Store.retirement_report(self, items: [Text]) -> Report {
+pub type BadNetwork = question.BadNetwork
+
+// What would break if some servers and networks, such as "192.0.2.0/24", all retired together. A
+// refusal names the first item that has a slash but isn't a network.
+pub fn Store.retirement_report(self, items: [Text]) -> Report fails BadNetwork {
   claim Shared.records never called
 
-  report.start(Set.of(items.map(item => servers.canonical(item))), @contents)
+  report.start(Question(items), @contents)
 }
 
 // How a domain's records are stored. `bytes` leaves out its name, and whatever is kept once for

@@ -14,6 +14,7 @@ import ./domain_set { DomainSet }
 import ./hash
 import ./listing { Entry, Listing }
 import ./numbers { Numbers }
+import ./servers
 import ./wire { Reader, number_size, store_number, text }
 
 const entries_per_bucket = 2
@@ -36,6 +37,8 @@ pub type DomainTable {
   pub readonly size: Size,
   // The size of each run of the listing that the table was made from.
   pub readonly run_sizes: List<Size>,
+  // The positions of the few domains that an address could be within.
+  pub readonly address_like: List<Size>,
   bucket_count: Size,
   stride: Size,
   shifts: Numbers,
@@ -58,19 +61,21 @@ pub fn DomainTable.new(listed: Listing) -> DomainTable {
   })
 
   Layout { stride, shifts, places, end } = lay_out(take requests, bucket_count)
-  var entries = List.filled(end, u8(0)), long_rows = List<u8>()
+  var entries = List.filled(end, u8(0)), long_rows = List<u8>(), address_like = List<Size>()
   for run in 0..listed.runs.size {
     listed.each_in(run, (position, entry) => {
       ahead = places.at(min(position + lookahead, listed.size - 1))
       entries.prefetch(ahead)
       entries.prefetch(ahead + 48)
       store(entry, edit entries[places.at(position)..], edit long_rows)
+      if servers.may_end_address(entry.domain) { address_like.push(position) }
     })
   }
 
   DomainTable {
     size: listed.size,
     run_sizes: listed.runs.map(run => Size(run.size)),
+    address_like,
     bucket_count,
     stride,
     shifts,

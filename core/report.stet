@@ -3,6 +3,7 @@
 import ./contents { Contents }
 import ./domain_set { DomainSet }
 import ./host_graph { HostGraph, Node }
+import ./question { Question }
 import ./record { Record }
 import ./routes { Routes }
 import ./servers
@@ -21,7 +22,7 @@ pub data Affected { domain: Text, findings: List<Finding> }
 
 pub type Report {
   contents: read Contents,
-  retiring: Set<Text>,
+  question: Question,
   graph: HostGraph,
   routes: Routes,
   // The positions of the domains that may be affected, and how many have been looked at.
@@ -29,23 +30,26 @@ pub type Report {
   done: Size = 0,
 }
 
-pub fn start(take retiring: Set<Text>, contents: Contents) -> Report {
+pub fn start(take question: Question, contents: Contents) -> Report {
   (table, index, graph) = (contents.table, contents.index, HostGraph(contents))
-  listed = retiring.filter_map(server => index.find(server))
-  (routes, reached) = Routes.new(listed, contents.aliases, graph)
+  (routes, reached) = Routes.new(question.listed_in(index), contents.aliases, graph)
 
   var found = DomainSet.new()
   for node in reached { index.add_listed_users(node, edit found) }
 
   // The lists may leave out the domain that answers for a retiring server. One that answers for a
   // host on the way points at the next, so it's been found already.
-  for server in retiring {
+  for server in question.named {
     if table.closest(server) is some(owner) and table.name_index(owner) is none {
       found.add(table.domains.position_of(owner.domain))
     }
   }
 
-  Report { contents, retiring, graph, routes, candidates: found.list() }
+  if question.has_networks() {
+    for position in table.domains.address_like { found.add(position) }
+  }
+
+  Report { contents, question, graph, routes, candidates: found.list() }
 }
 
 pub Report is Iterator {
@@ -74,7 +78,7 @@ fn Report.findings(edit self, zone: Zone) -> List<Finding> {
     Pointer { kept, targets: found.map(server => @graph.node(server)) }
   })
 
-  @routes.add_own(edit @graph, server => @retiring.has(server))
+  @routes.add_own(edit @graph, server => @question.covers(server))
   pointers.filter_map(pointer => {
     route = try @routes.best(pointer.targets, @graph)
     Finding { record: shared.record(pointer.kept, zone.row, zone.domain), route }

@@ -47,6 +47,21 @@ pub fn canonical(server: Str) -> Text { address_in(server) else names.canonical(
 
 fn address_in(word: Str) -> Text? { "{(try addr.parse(word.trim_suffix("."))).unmapped()}" }
 
+// The address that a canonical server is, unless it's a host. A relative host can be completed into
+// another spelling of an IPv6 address, and is still a host.
+pub fn as_address(server: Str) -> addr.Addr? {
+  address = try addr.parse(server)
+  if address is :v4(_) or "{address.unmapped()}" == server { address } else { none }
+}
+
+const address_bytes = ascii_set("0123456789abcdef.:")
+
+// Whether an address could be within a canonical domain, as 192.0.2.1 is within "2.1".
+pub inline fn may_end_address(domain: [u8]) -> Bool {
+  domain.skip(0, address_bytes) == domain.size
+    and (domain.has(':') or domain[domain.size - 1].is_digit())
+}
+
 // The canonical spelling of each server in a record of the domain, maybe more than once.
 pub fn in_record(record: Record, domain: Str) -> List<Text> {
   in_value(role_of(record.kind) else return [], record.value, domain)

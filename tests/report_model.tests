@@ -1,5 +1,6 @@
 // The plain version of a report, which searches forward from every record. It's written from
 // NOTES.md, and shares no code with the package.
+import addr
 import random { Rng }
 import zones { Affected, Finding, Store }
 import ./helpers { Zone }
@@ -25,7 +26,29 @@ pub fn World.new(hosted: [Zone]) -> World {
 
 // The mentioned servers that a question covers.
 pub fn World.covered(self, items: [Text]) -> Set<Text> {
-  Set.of(items.map(item => model.server_named(item)).filter(server => @servers.has(server)))
+  Set.of(items.flat_map(item => {
+    @servers.keys().filter(server => {
+      if item.has('/') { is_in_network(server, item) } else { server == model.server_named(item) }
+    })
+  }))
+}
+
+fn is_address(server: Str) -> Bool {
+  addr.parse(server) is not none and model.server_named(server) == server
+}
+
+// An address in binary, with an IPv4 one in its mapped form.
+fn bits(address: Str) -> Text {
+  whole = addr.parse(if address.has(':') { "{address}" } else { "::ffff:{address}" })
+  (whole else panic("it's an address")).bytes().map(byte => Int(byte).to_radix(2, 8)).join("")
+}
+
+fn is_in_network(server: Str, network: Str) -> Bool {
+  [first, length] = network.split_n('/', 2) else panic("a network has a slash")
+  size = (length.to_int() else panic("it has a length")) + if first.has(':') { 0 } else { 96 }
+  is_address(server)
+    and model.server_named(first).has(':') == server.has(':')
+    and bits(server)[..size] == bits(first)[..size]
 }
 
 pub fn World.report(self, items: [Text]) -> List<Affected> {
@@ -57,10 +80,24 @@ fn World.route(self, starts: [Text], retiring: Set<Text>) -> List<Text>? {
   none
 }
 
-// A few of the mentioned servers.
+// A few of the mentioned servers, or networks around them.
 pub fn World.any_question(self, edit rng: Rng) -> List<Text> {
   if @servers.is_empty() { return [] }
-  List.filled_by(1 + rng.below(4), _ => "{@servers.key_at(rng.below(@servers.size))}.")
+  List.filled_by(1 + rng.below(4), _ => {
+    server = @servers.key_at(rng.below(@servers.size))
+    if server.has('/') { return "nobody.example" }
+    if not is_address(server) or rng.chance(0.5) { return "{server}." }
+    (whole, width) = if server.has(':') {
+      (copy server, 128)
+    } else if rng.chance(0.5) {
+      (copy server, 32)
+    } else {
+      ("::ffff:{server}", 128)
+    }
+
+    length = width - [0, 1, 2, 8, 32][rng.below(5)]
+    "{addr.parse_net_masked("{whole}/{length}") else panic("it's a network")}"
+  })
 }
 
 // A report has to be the model's, and to have the domains on the store's own lists.

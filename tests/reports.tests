@@ -1,4 +1,4 @@
-import zones { Store }
+import zones { BadNetwork, Store }
 import ./fleet { FleetSize, fleet }
 import ./helpers { Zone, store_of, zone }
 import ./report_model
@@ -80,4 +80,59 @@ test "a wildcard doesn't make a route longer" {
 test "a route leaves a loop" {
   hosts: List<Text> = ["start CNAME a", "a CNAME start", "a AAAA 2001:DB8:0::01"]
   expect route_among(hosts, ["2001:db8::1"]) == "start > a > 2001:db8::1"
+}
+
+fn domains_in(store: Store, items: [Text]) -> Text {
+  store.retirement_report(items).map(one => one.domain).join(" ")
+}
+
+test "a network retires every address in it, and none of the other family" {
+  store = store_of([
+    zone("below.com", ["@ A 192.0.1.255"]),
+    zone("first.com", ["@ A 192.0.2.0"]),
+    zone("last.com", ["@ AAAA ::ffff:192.0.2.255"]),
+    zone("over.com", ["@ A 192.0.3.0"]),
+    zone("padded.com", ["@ A 192.000.002.001"]),
+    zone("six.com", ["@ AAAA 2001:db8:ffff::1"]),
+  ])
+
+  expect domains_in(store, [each("192.0.2.0/24", "::ffff:192.0.2.0/120", "::FFFF:c000:200/120")])
+    == "first.com last.com"
+  expect domains_in(store, [each("0.0.0.0/0", "::ffff:0:0/96")])
+    == "below.com first.com last.com over.com"
+  expect domains_in(store, ["::/0"]) == "six.com"
+  expect domains_in(store, ["::fffe:0:0/95"]) == ""
+  expect domains_in(store, ["192.0.2.0/31", "2001:DB8::/32", "192.0.2.0", "192.0.2.0/24"])
+    == "first.com last.com six.com"
+}
+
+test "a network finds a domain that's named like the address that it points at" {
+  (domain, address, network) = each(
+    ("192.0.2.1", "192.0.2.1", "192.0.2.0/24"),
+    ("1", "192.0.2.1", "192.0.2.0/24"),
+    ("2001:db8::a", "2001:db8::a", "2001:db8::/32"),
+  )
+
+  built = store_of([zone(domain, ["@ A {address}"]), zone("2", ["@ A 10.0.0.2"])])
+  expect domains_in(built, [network]) == domain
+  expect domains_in(zones.open(built.to_bytes()), [network]) == domain
+}
+
+test "a host that's completed into the look of an address isn't in its network" {
+  store = store_of([zone("2.1", ["@ CNAME ::ffff:192.0"])])
+  expect store.affected_by_retiring("192.0.2.1").is_empty()
+  expect domains_in(store, ["192.0.2.0/24"]) == ""
+}
+
+test "an item with a slash that isn't a network refuses the question, whatever the store has" {
+  item =
+    each("/", "/24", "192.0.2.1/24", "192.0.2.0/-1", "192.0.2.0/24/24", "::1/64", "::/129", "A/B")
+  store = store_of([])
+  _ = store.retirement_report(["10.0.0.0/8", item, "later/1"]) catch e {
+    expect e == BadNetwork { item }
+    expect "{e}" == "\"{item}\" isn't a network, or has bits set past its prefix"
+    return
+  }
+
+  panic("it wasn't refused")
 }
