@@ -125,6 +125,7 @@ pub fn Store.affected_by_retiring(self, server: Str) -> List<Text> {
 pub type Report = report.Report
 pub type Affected = report.Affected
 pub type Finding = report.Finding
+pub type Verdict = report.Verdict
 
 pub type BadNetwork = question.BadNetwork
 

@@ -14,8 +14,11 @@ import ./zone_table { Zone }
 
 pub type Node = u32
 
+// A server that a record points at. If it's one reading of a host that has two, this has the other.
+pub data Target { node: Node, other_reading: Node? }
+
 // The host resolves to the target by one record, or the target is the wildcard that answers for it.
-pub data Step { host: Node, target: Node }
+pub data Step { host: Node, target: Target }
 
 // Once the trees that are quick to make again are of this many records, they're dropped.
 pub const most_passing_records = 1 << 14
@@ -47,9 +50,20 @@ pub fn HostGraph.listed_count(self) -> Size { @contents.index.servers.count() }
 
 pub fn HostGraph.count(self) -> Size { @listed_count() + @own.count() }
 
-pub fn HostGraph.node(edit self, server: Str) -> Node {
+fn HostGraph.node(edit self, server: Str) -> Node {
   key = hash.of(server)
   @contents.index.servers.find(server, key) else Node(@listed_count() + @own.intern(server, key))
+}
+
+// `found` is one record's servers.
+pub fn HostGraph.targets(edit self, found: [Text]) -> List<Target> {
+  var targets = found.map(server => Target { node: @node(server), other_reading: none })
+  if servers.starts_with_two_readings(found) {
+    targets[0].other_reading = targets[1].node
+    targets[1].other_reading = targets[0].node
+  }
+
+  targets
 }
 
 pub fn HostGraph.name(self, node: Node) -> Str {
@@ -59,12 +73,15 @@ pub fn HostGraph.name(self, node: Node) -> Str {
 
 pub fn HostGraph.is_wildcard(self, node: Node) -> Bool { name_tree.is_stand_in(@name(node)) }
 
-// Adds a step for each server that a host resolves to.
-pub fn HostGraph.add_steps(edit self, host: Node, edit steps: List<Step>) {
+// Adds a step for each server that a host resolves to, or returns false if it's outside every
+// domain.
+pub fn HostGraph.add_steps(edit self, host: Node, edit steps: List<Step>) -> Bool {
   name = copy @name(host)
-  for found in @resolve(name) else [] {
-    for server in found { steps.push(Step { host, target: @node(server) }) }
+  for found in @resolve(name) else return false {
+    for target in @targets(found) { steps.push(Step { host, target }) }
   }
+
+  true
 }
 
 // The servers of each record that answers for a name, or else the stand-in for its wildcard. The
@@ -104,10 +121,4 @@ fn HostGraph.tree(edit self, zone: Zone) -> edit Tree {
   }
 
   held.tree
-}
-
-// The steps that lead to a node, out of some that are in the order of their targets.
-pub fn steps_to(target: Node, steps: [Step]) -> [Step] {
-  start = steps.partition_point(step => step.target < target)
-  steps[start..steps.partition_point(step => step.target <= target)]
 }

@@ -1,7 +1,7 @@
 // Each server's best route to a retiring one: the shortest, and among equals the first by bytes.
 // The rest of a best route is a best route too, so a server only has to know its next one.
 import ./aliases { Aliases }
-import ./host_graph { HostGraph, Node, Step, steps_to }
+import ./host_graph { HostGraph, Node, Step, Target }
 import ./postings
 
 // A route's length counts both of its ends, and is 0 if there's no route. A wildcard isn't a step,
@@ -28,13 +28,19 @@ pub fn Routes.add_own(edit self, edit graph: HostGraph, is_retiring: fn(Str) -> 
   while @hops.size < graph.count() {
     host = Node(@hops.size)
     @hops.push(Hop { length: u32(Int(is_retiring(graph.name(host)))) })
-    graph.add_steps(host, edit steps)
+    _ = graph.add_steps(host, edit steps)
   }
 
-  steps.sort_by_int(step => step.target)
-  var starts = steps.map(step => step.target).filter(target => @leads_to_retiring(target))
+  steps.sort_by_int(step => step.target.node)
+  var starts = steps.map(step => step.target.node).filter(target => @leads_to_retiring(target))
   starts.dedup()
-  _ = @spread(starts, graph, target => steps_to(target, steps).map(step => step.host))
+  _ = @spread(starts, graph, target => hosts_among(steps, target))
+}
+
+// The steps are in the order of their targets.
+fn hosts_among(steps: [Step], target: Node) -> List<Node> {
+  start = steps.partition_point(step => step.target.node < target)
+  steps[start..steps.partition_point(step => step.target.node <= target)].map(step => step.host)
 }
 
 // A node whose hop is to be passed on to its hosts. Lower ranks go first.
@@ -78,12 +84,15 @@ fn Routes.spread(
   reached
 }
 
+// A store that was saved before wildcards had stand-ins has no hop for one, and none ever retires.
+pub fn Routes.retires(self, node: Node) -> Bool { @hops.get(node)?.length == 1 }
+
 // Whether a server retires, or resolves to one that does in any number of steps.
 pub fn Routes.leads_to_retiring(self, node: Node) -> Bool { @hops[node].length > 0 }
 
 // The best route from any of a record's servers.
-pub fn Routes.best(self, targets: [Node], graph: HostGraph) -> List<Text>? {
-  starts = targets.filter(node => @leads_to_retiring(node))
+pub fn Routes.best(self, targets: [Target], graph: HostGraph) -> List<Text>? {
+  starts = targets.map(target => target.node).filter(node => @leads_to_retiring(node))
   var at = try starts.min_by(node => (@hops[node].length, graph.name(node)))
   var route: List<Text> = [graph.name(at)]
   while @hops[at].length > 1 {

@@ -152,6 +152,12 @@ fn readings(word: Str?, domain: Str) -> List<Text> {
   if is_ambiguous { [complete, names.canonical(host)] } else { [complete] }
 }
 
+// Whether the first two of a record's servers are the readings of one host. This is for any record
+// but a policy, since the others have one host at most, which comes before any address hints.
+pub fn starts_with_two_readings(found: [Text]) -> Bool {
+  found.get(1) is some(second) and as_address(second) is none
+}
+
 // The value is like `1 cdn.example. alpn=h2 ipv4hint=192.0.2.1,192.0.2.2`.
 fn in_service(value: Str, domain: Str) -> List<Text> {
   var found = readings(value.words().get(1), domain)

@@ -63,24 +63,33 @@ fn character_size(text: Str) -> Int {
 }
 
 pub fn points_at(record: Record, domain: Str) -> List<Text> {
+  readings(record, domain).flat_map(own => copy own)
+}
+
+// The one or two readings of each host or address in a record.
+pub fn readings(record: Record, domain: Str) -> List<List<Text>> {
   value = uncommented(record.value)
   words = value.words().list()
   if words.is_empty() { return [] }
   match record.kind.upper_ascii() {
-    "A" | "AAAA" => if words[0] == "." { [] } else { [server_named(words[0])] }
-    "SOA" => hosts(words[0], domain)
+    "A" | "AAAA" => if words[0] == "." { [] } else { [[server_named(words[0])]] }
+    "SOA" => [hosts(words[0], domain)]
     "NS" | "MX" | "CNAME" | "DNAME" | "ALIAS" | "ANAME" | "PTR" | "SRV" | "NAPTR" | "KX"
-      | "AFSDB" => hosts(words[words.size - 1], domain)
-    "HTTPS" | "SVCB" => hosts(words.get(1) else ".", domain) + words.flat_map(hints)
-    "TXT" | "SPF" => senders(value)
+      | "AFSDB" => [hosts(words[words.size - 1], domain)]
+    "HTTPS" | "SVCB" =>
+      [hosts(words.get(1) else ".", domain)].list() + singly(words.flat_map(hints))
+    "TXT" | "SPF" => singly(senders(value))
     else => []
   }
 }
 
+fn singly(servers: [Text]) -> List<List<Text>> { servers.map(server => [copy server].list()) }
+
 fn hosts(word: Str, domain: Str) -> List<Text> {
   if word == "." { return [] }
   if address(word) is some(found) { return [found] }
-  if word.has('.') { [full_name(word, domain), plain(word)] } else { [full_name(word, domain)] }
+  full = full_name(word, domain)
+  if word.has('.') and full != plain(word) { [full, plain(word)] } else { [full] }
 }
 
 fn hints(parameter: Str) -> List<Text> {
@@ -134,6 +143,10 @@ pub fn names_to_try(hosted: [Zone]) -> List<Text> {
 
 // What a name resolves to in one step.
 pub fn resolve(hosted: [Zone], name: Str) -> List<Text> {
+  resolve_readings(hosted, name).flat_map(own => copy own)
+}
+
+pub fn resolve_readings(hosted: [Zone], name: Str) -> List<List<Text>> {
   zone = answering(hosted, name) else return []
   owners = zone.records.map(record => full_name(record.name, zone.domain)) + [zone.domain]
   var nearest = name
@@ -143,7 +156,7 @@ pub fn resolve(hosted: [Zone], name: Str) -> List<Text> {
   zone.records
     .filter(record => full_name(record.name, zone.domain) == source)
     .filter(record => record.kind.upper_ascii() is "A" | "AAAA" | "CNAME" | "ALIAS" | "ANAME")
-    .flat_map(record => points_at(record, zone.domain))
+    .flat_map(record => readings(record, zone.domain))
 }
 
 // Everything that a zone's records point at, and all that those resolve to.

@@ -2,23 +2,23 @@
 // NOTES.md, and shares no code with the package.
 import addr
 import random { Rng }
-import zones { Affected, Finding, Store }
+import zones { Affected, Finding, Record, Store, Verdict }
 import ./helpers { Zone }
 import ./model
 
 // Some zones in order, with what each server that they mention resolves to, if it's hosted.
-pub type World { hosted: List<Zone>, servers: Set<Text>, targets: Map<Text, List<Text>> }
+pub type World { hosted: List<Zone>, servers: Set<Text>, targets: Map<Text, List<List<Text>>> }
 
 pub fn World.new(hosted: [Zone]) -> World {
   by_domain = Map.of(hosted, zone => (copy zone.domain, copy zone))
-  var servers = Set<Text>(), targets = Map<Text, List<Text>>()
+  var servers = Set<Text>(), targets = Map<Text, List<List<Text>>>()
   for zone in hosted {
     servers.extend(zone.records.flat_map(record => model.points_at(record, zone.domain)))
   }
 
   for server in servers {
     domain = model.closest(by_domain, server) else continue
-    targets[server] = model.resolve([by_domain[domain]], server)
+    targets[server] = model.resolve_readings([by_domain[domain]], server)
   }
 
   World { hosted: hosted.sorted_by(zone => zone.domain[..]), servers, targets }
@@ -55,11 +55,48 @@ pub fn World.report(self, items: [Text]) -> List<Affected> {
   retiring = @covered(items)
   @hosted.filter_map(zone => {
     findings = zone.records.filter_map(record => {
-      Finding { record, route: try @route(model.points_at(record, zone.domain), retiring) }
+      route = try @route(model.points_at(record, zone.domain), retiring)
+      Finding { record, route, verdict: @verdict(record, zone, retiring) }
     })
 
-    if findings.is_empty() { none } else { Affected { domain: zone.domain, findings } }
+    worst = try [Verdict.lost, :spare, :mention].first_where(verdict => {
+      findings.any(one => one.verdict == verdict)
+    })
+
+    Affected { domain: zone.domain, verdict: worst, findings }
   })
+}
+
+fn World.verdict(self, record: Record, zone: Zone, retiring: Set<Text>) -> Verdict {
+  if record.kind.upper_ascii() is "SOA" | "PTR" | "TXT" | "SPF" { return :mention }
+  name = model.full_name(record.name, zone.domain)
+  service = zone.records
+    .filter(other => other.kind.equals_no_case_ascii(record.kind))
+    .filter(other => model.full_name(other.name, zone.domain) == name)
+    .flat_map(other => model.readings(other, zone.domain))
+
+  had_ipv4 = @ends(service, Set()).any(end => is_address(end) and not end.has(':'))
+  has_spare =
+    @ends(service, retiring).any(end => not (had_ipv4 and is_address(end) and end.has(':')))
+  if has_spare { :spare } else { :lost }
+}
+
+// The addresses and outside hosts that some hosts reach, without touching a retiring server.
+fn World.ends(self, hosts: [List<Text>], retiring: Set<Text>) -> List<Text> {
+  var due = copy hosts, seen = Set<Text>(), ends = List<Text>()
+  while due.pop() is some(readings) {
+    if readings.size == 2 and @route(readings, retiring) is not none { continue }
+    for server in readings {
+      if retiring.has(server) or not seen.add(server) { continue }
+      if is_address(server) or not @targets.has(server) {
+        ends.push(server)
+      } else {
+        due.extend(@targets[server])
+      }
+    }
+  }
+
+  ends
 }
 
 // Tries the routes of each length in turn, in the order of their bytes.
@@ -71,7 +108,9 @@ fn World.route(self, starts: [Text], retiring: Set<Text>) -> List<Text>? {
       last = route[route.size - 1]
       if retiring.has(last) { return route }
       if not seen.add(last) { continue }
-      for target in @targets.get(last) else [] { longer.push(route + [target]) }
+      for readings in @targets.get(last) else [] {
+        for target in readings { longer.push(route + [target]) }
+      }
     }
 
     routes = longer

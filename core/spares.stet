@@ -1,0 +1,70 @@
+// Whether a service would still reach something that works, once the retiring servers are gone.
+import ./host_graph { HostGraph, Node, Step, Target }
+import ./reach { Passage, Reach }
+import ./routes { Routes }
+import ./servers
+
+// What each server reaches, for those that have been needed so far.
+pub type Spares { reaches: List<Reach> = [], is_known: List<Bool> = [] }
+
+pub fn Spares.new() -> Spares { Spares {} }
+
+// Forgets the last domain's own hosts.
+pub fn Spares.start_domain(edit self, graph: HostGraph) {
+  @reaches.truncate(graph.listed_count())
+  @is_known.truncate(graph.listed_count())
+}
+
+// `targets` are all that one service's records point at.
+pub fn Spares.has_spare(
+  edit self,
+  targets: [Target],
+  routes: Routes,
+  edit graph: HostGraph,
+) -> Bool {
+  @explore(targets.map(target => target.node), routes, edit graph)
+  var all = Reach {}
+  for target in targets {
+    all = all.joined(@reaches[target.node], is_trusted(target, routes))
+  }
+
+  all.is_spare()
+}
+
+// If a host is read both ways, only one reading is real, and it may be the one that's retiring.
+fn is_trusted(target: Target, routes: Routes) -> Bool {
+  other = target.other_reading else return true
+  not (routes.leads_to_retiring(target.node) or routes.leads_to_retiring(other))
+}
+
+// Works out what some servers reach, along with every server on the way.
+fn Spares.explore(edit self, take due: List<Node>, routes: Routes, edit graph: HostGraph) {
+  var steps = List<Step>()
+  while due.pop() is some(node) {
+    @reaches.grow_to(graph.count(), Reach {})
+    @is_known.grow_to(graph.count(), false)
+    if replace(edit @is_known[node], true) { continue }
+
+    (stays, first) = (not routes.retires(node), steps.size)
+    if servers.as_address(graph.name(node)) is some(address) {
+      @reaches[node] = if address is :v4(_) {
+        Reach { had_ipv4: true, keeps_ipv4_or_outside: stays }
+      } else {
+        Reach { keeps_ipv6: stays }
+      }
+    } else if graph.add_steps(node, edit steps) {
+      for step in steps[first..] { due.push(step.target.node) }
+    } else {
+      @reaches[node] = Reach { keeps_ipv4_or_outside: stays }
+    }
+  }
+
+  var passages = steps.map(step => Passage {
+    host: step.host,
+    target: step.target.node,
+    is_open: not routes.retires(step.host) and is_trusted(step.target, routes),
+  })
+
+  passages.sort_by_int(passage => passage.target)
+  reach.settle(passages, edit @reaches)
+}

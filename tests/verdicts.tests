@@ -1,0 +1,94 @@
+import ./helpers { store_of, zone }
+
+// The verdicts of a.com's records, with its hosts in another zone that may be indexed.
+fn verdicts(own: List<Text>, hosts: List<Text>, items: [Text]) -> Text {
+  padding = List.filled_by(each(0, 200), n => "pad{n} TXT {n}")
+  store = store_of([zone("a.com", own), zone("h.net", hosts + padding)])
+  affected = store.retirement_report(items).first() else panic("a.com is affected")
+  affected.findings.map(found => found.verdict.name).join(" ")
+}
+
+test "only an SOA, a PTR and an SPF policy are mentions" {
+  mention = each(
+    "@ soa old.org. admin 1",
+    "1 ptr old.org.",
+    "@ TXT v=spf1 a:old.org",
+    "@ SPF v=spf1 a:old.org",
+  )
+  expect verdicts([mention], [], ["old.org"]) == "mention"
+  kind = each(
+    "NS",
+    "MX",
+    "CNAME",
+    "DNAME",
+    "ALIAS",
+    "ANAME",
+    "SRV",
+    "NAPTR",
+    "KX",
+    "AFSDB",
+    "HTTPS",
+    "SVCB",
+  )
+  expect verdicts(["@ {kind} 1 old.org."], [], ["old.org"]) == "lost"
+}
+
+test "a spare has to have the same name and kind, however those are spelled" {
+  same = each("www cname", "WWW.A.COM. CNAME", "www.a.com Cname")
+  expect verdicts(["www CNAME old.org.", "{same} new.org."], [], ["old.org"]) == "spare"
+  other = each("www ALIAS", "www. CNAME", "x.www CNAME", "* CNAME")
+  expect verdicts(["www CNAME old.org.", "{other} new.org."], [], ["old.org"]) == "lost"
+}
+
+// The verdict of an MX for old.h.net, which retires, beside one for some other host.
+fn beside(other: Str, hosts: List<Text>) -> Text {
+  verdicts(["@ MX 10 old.h.net.", "@ MX 20 {other}"], hosts, ["old.h.net"]).cut(' ').0
+}
+
+test "a name with nothing to follow, or that only loops, is no spare" {
+  expect beside(each(".", "gone.h.net.", "gone", "t.h.net.", "a.h.net."), [
+    "t TXT hello", "t MX 10 new.org.", "a CNAME b", "b CNAME a",
+  ]) == "lost"
+}
+
+test "a loop with a way out is a spare, wherever it's entered" {
+  ring: List<Text> = ["a CNAME b", "b CNAME c", "c CNAME a", "b ALIAS new.org."]
+  expect beside(each("a.h.net.", "b.h.net.", "c.h.net."), ring) == "spare"
+}
+
+test "a way through a retiring host is no spare" {
+  expect beside("new.h.net.", ["new CNAME old", "old A 192.0.2.1"]) == "lost"
+}
+
+test "an IPv6 address is only a spare if no IPv4 address was reached before" {
+  new: List<Text> = ["new AAAA 2001:db8::1"]
+  expect beside("new.h.net.", new + ["old AAAA 2001:db8::2"]) == "spare"
+  expect beside("new.h.net.", new + ["old CNAME outside.org."]) == "spare"
+  expect beside("new.h.net.", new + ["old CNAME box", "box A 192.0.2.1"]) == "lost"
+  expect beside("new.h.net.", new + ["old AAAA ::ffff:192.0.2.1"]) == "lost"
+  expect beside("outside.org.", ["old A 192.0.2.1"]) == "spare"
+}
+
+test "a host that's read both ways is no spare if either reading leads to a retiring server" {
+  expect beside("new.org", []) == "spare"
+  both: List<Text> = ["both A 192.0.2.2", "both CNAME old"]
+  expect beside("both.h.net.", both) == "spare"
+  expect beside("both.h.net", both) == "lost"
+
+  // Here it's on the way, and the relative reading is the one that leads there.
+  expect beside("via.h.net.", ["via CNAME new.org.", "new.org CNAME old"]) == "spare"
+  expect beside("via.h.net.", ["via CNAME new.org", "new.org CNAME old"]) == "lost"
+  expect beside("x.w.h.net.", ["*.w CNAME new.org", "new.org CNAME old"]) == "lost"
+}
+
+test "two records that are spelled like one host's readings are still two" {
+  own: List<Text> = ["@ NS ns.old.org.a.com.", "@ NS ns.old.org.", "* A 192.0.2.1"]
+  expect verdicts(own, [], ["ns.old.org"]) == "spare"
+}
+
+test "an address hint isn't a reading of the host beside it" {
+  target = each("old.org", "old.org.")
+  expect verdicts(["@ HTTPS 1 {target} ipv4hint=192.0.2.1"], [], ["old.org"]) == "spare"
+  expect verdicts(["@ HTTPS 1 {target} ipv4hint=192.0.2.1"], [], ["192.0.2.1"]) == "spare"
+  expect verdicts(["@ HTTPS 1 . ipv4hint=192.0.2.1 ipv6hint=::1"], [], ["192.0.2.1"]) == "lost"
+}
