@@ -2,7 +2,7 @@
 
 ## Open questions
 - **Can an A or AAAA record whose value isn't an address be a spare?** The store reads such a value as a host's name, and outside hosts are taken to be working. So here `A 192.000.002.080` or `A pending` is a spare for its service, though a resolver might get nothing from it, or the retiring address. The alternative is to call that service lost.
-- **Should a host that's read both ways need both readings to work?** Here either can be the spare, so long as neither leads to a retiring server. So `NS gone.host.net`, which has no records, is a spare in a zone whose own wildcard answers for the relative reading.
+- **Should a host that's read both ways need both readings to work?** Here either can be the spare, so long as neither leads to a retiring server. So `NS gone.host.net`, which has no records, is a spare in a zone whose own wildcard answers for the relative reading. And `MX 20 mx.eu` is one even if the zone has no such name, since the complete reading is an outside host.
 
 ## Rules that must always hold
 1. My domain's records come back exactly as I supplied them: the same text, in the same order, repeats included.

@@ -1,8 +1,10 @@
 // Asks a store about every domain, name and server in some zones, and expects the model's answers.
-// The model is only shown the zones that matter to each question, so this suits a large store.
+// It also asks for one report. The model is only shown the zones that matter to each question, so
+// this suits a large store.
 import zones { Store }
 import ./helpers { Zone, store_of }
 import ./model
+import ./report_model
 
 // Builds the store, saves it and opens it again.
 pub fn checked_store(hosted: [Zone]) -> ignorable Store {
@@ -43,6 +45,8 @@ pub fn expect_answers(store: Store, hosted: [Zone]) {
     affected.dedup()
     expect store.affected_by_retiring(server) == affected
   }
+
+  report_model.expect_reports(store, hosted, 1, u64(hosted.size))
 }
 
 // The server and every host that resolves to it, given those that do so in one step.

@@ -7,7 +7,11 @@ import ./helpers { Zone }
 import ./model
 
 // Some zones in order, with what each server that they mention resolves to, if it's hosted.
-pub type World { hosted: List<Zone>, servers: Set<Text>, targets: Map<Text, List<List<Text>>> }
+pub type World {
+  hosted: List<Zone>,
+  pub readonly servers: Set<Text>,
+  targets: Map<Text, List<List<Text>>>,
+}
 
 pub fn World.new(hosted: [Zone]) -> World {
   by_domain = Map.of(hosted, zone => (copy zone.domain, copy zone))

@@ -3,6 +3,7 @@ import ./census
 import ./fleet { FleetSize, fleet }
 import ./helpers { Zone, record, store_of, zone }
 import ./model
+import ./report_model { World }
 
 test "a reopened store gives the same answers" (seed: u64, size: FleetSize) {
   hosted = fleet(seed, size)
@@ -110,8 +111,21 @@ const kept_stores = embed "golden/"
 test "every kept store, of any version, gives the answers that its own records call for" {
   for (_, saved) in kept_stores {
     opened = zones.open(saved)
-    census.expect_answers(opened, opened.domains().map(domain => {
-      Zone { domain, records: opened.records(domain) else panic("it's in the store") }
-    }))
+    census.expect_answers(opened, zones_in(opened))
   }
+}
+
+test "every kept store gives the model's report for each of its servers" {
+  set_time_limit(120s)
+  for (_, saved) in kept_stores {
+    opened = zones.open(saved)
+    world = World(zones_in(opened))
+    for item in world.servers.keys() + ["0.0.0.0/0", "::/0"] { world.expect_report(opened, [item]) }
+  }
+}
+
+fn zones_in(store: Store) -> List<Zone> {
+  store.domains().map(domain => {
+    Zone { domain, records: store.records(domain) else panic("it's in the store") }
+  })
 }

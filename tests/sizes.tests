@@ -6,14 +6,17 @@ import ../core/aliases
 import ../core/corpus
 import ../core/dictionary
 import ../core/domain_table
+import ../core/host_graph
 import ../core/intake
 import ../core/listing
 import ../core/packing
+import ../core/question
 import ../core/saving
 import ../core/server_index
 import ../core/uses
 import ./census { checked_store }
-import ./helpers { Zone, record, zone }
+import ./helpers { Zone, record, store_of, zone }
+import ./report_model { World }
 
 fn address(n: Int) -> Text { "10.{n >> 16}.{(n >> 8) & 255}.{n & 255}" }
 
@@ -207,4 +210,24 @@ test "a domain's name and its row may each be of any size" {
     domain: "{"n".repeat(size + 1)}.com",
     records: List.filled_by(size, k => record("h{k % 50} A {address(size + k)}")),
   }))
+}
+
+test "a report may try several batches of servers, and drop the trees of the zones behind it" {
+  set_time_limit(120s)
+
+  // Each domain has a host in a large zone, one in the next domain and one of its own.
+  count = max(question.batch_size, host_graph.most_passing_records) + 300
+  hosted = List.filled_by(count, n => zone("d{n}.com", [
+    "@ A {address(n)}",
+    "@ MX 10 h{n % 300}.hub.net.",
+    "www CNAME d{n + 1}.com.",
+    "www CNAME @",
+  ]))
+
+  hub = zone(
+    "hub.net",
+    List.filled_by(150, k => "h{k} A {address(7 * k)}") + ["* A 10.0.0.1", "* A 192.0.2.1"],
+  )
+  World(hosted + [hub])
+    .expect_report(store_of(hosted + [hub]), ["10.0.0.0/19", "10.0.64.0/24", "10.0.48.0/20"])
 }

@@ -70,7 +70,7 @@ test "an IPv6 address is only a spare if no IPv4 address was reached before" {
 }
 
 test "a host that's read both ways is no spare if either reading leads to a retiring server" {
-  expect beside("new.org", []) == "spare"
+  expect beside(each("new.org", "y.w"), []) == "spare"
   both: List<Text> = ["both A 192.0.2.2", "both CNAME old"]
   expect beside("both.h.net.", both) == "spare"
   expect beside("both.h.net", both) == "lost"

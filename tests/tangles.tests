@@ -1,0 +1,81 @@
+// A fleet's names seldom lead far. Here a few zones point at each other's names in every way, so
+// that there are long routes, ties, loops, wildcards and hosts with two readings.
+import addr
+import random { Rng }
+import ./helpers { Zone, store_of, zone }
+import ./model
+import ./report_model { World }
+
+const domains: List<Text> = ["a.com", "b.org", "c.a.com", "d.net"]
+const owners: List<Text> = ["@", "p", "P", "q", "r", "s", "*", "*.w", "p.b.org", "x.w"]
+const labels: List<Text> = ["p", "q", "r", "s", "gone", "x.w", "y.w"]
+
+fn pick(choices: [Text], edit rng: Rng) -> Text { choices[rng.below(choices.size)] }
+
+fn host(edit rng: Rng) -> Text {
+  label = pick(labels, edit rng)
+  match rng.below(12) {
+    0 => "{label}.outside.example."
+    1 | 2 => "{label}.{pick(domains, edit rng)}"
+    3..=7 => label
+    else => "{label}.{pick(domains, edit rng)}."
+  }
+}
+
+fn line(edit rng: Rng) -> Text {
+  rest = match rng.below(12) {
+    0 => "A 192.0.2.{8 + rng.below(4)}"
+    1 => "AAAA 2001:db8::{rng.below(3)}"
+    2 => "{pick(["MX 10", "PTR"], edit rng)} {host(edit rng)}"
+    3 => "HTTPS 1 {host(edit rng)} ipv6hint=2001:db8::{rng.below(3)}"
+    else => "{pick(["CNAME", "cname", "ALIAS"], edit rng)} {host(edit rng)}"
+  }
+
+  "{pick(owners, edit rng)} {rest}"
+}
+
+// With enough padding, a zone is indexed.
+fn tangle(edit rng: Rng) -> List<Zone> {
+  domains.map(domain => {
+    padding = List.filled_by(if rng.chance(0.2) { 130 } else { 0 }, n => "pad CAA {domain} {n}")
+    zone(domain, List.filled_by(rng.below(16), _ => line(edit rng)) + padding)
+  })
+}
+
+test "tangled zones get the model's reports" (seed: u64) {
+  set_time_limit(120s)
+  var rng = random.new(seed)
+  hosted = tangle(edit rng)
+  report_model.expect_reports(store_of(hosted), hosted, 12, seed)
+}
+
+// This doesn't look at the rule for a spare. It carries out the retirement, and sees what's left.
+test "a service with a spare still resolves once the servers are really gone" (seed: u64) {
+  set_time_limit(120s)
+  var rng = random.new(seed)
+  hosted = tangle(edit rng)
+  (store, world) = (store_of(hosted), World(hosted))
+  question = world.any_question(edit rng)
+  retiring = world.covered(question)
+  for affected in store.retirement_report(question) {
+    own = hosted.first_where(one => one.domain == affected.domain) else panic("it's hosted")
+    for found in affected.findings.filter(one => one.verdict is :spare) {
+      name = model.full_name(found.record.name, own.domain)
+      var due = own.records
+        .filter(record => record.kind.equals_no_case_ascii(found.record.kind))
+        .filter(record => model.full_name(record.name, own.domain) == name)
+        .flat_map(record => model.points_at(record, own.domain))
+
+      var left = Set<Text>()
+      while due.pop() is some(server) {
+        if not retiring.has(server) and left.add(server) {
+          due.extend(model.resolve(hosted, server))
+        }
+      }
+
+      expect left.any(
+        server => addr.parse(server) is not none or model.answering(hosted, server) is none
+      )
+    }
+  }
+}
