@@ -50,11 +50,12 @@ pub fn Question.listed_in(self, index: ServerIndex) -> List<ServerId> {
   if not @has_networks() { return found }
 
   // The index has no order, so every server is tried.
-  count = index.servers.count()
+  (count, sieve) = (index.servers.count(), Sieve(@networks.all.keys()))
   batches = parallel.filled_by(count.ceil_div(batch_size), number => {
     var inside = List<ServerId>()
     for id in number * batch_size..min((number + 1) * batch_size, count) {
-      if @is_in_network(text(index.servers.string(id))) { inside.push(ServerId(id)) }
+      server = index.servers.string(id)
+      if sieve.passes(server) and @is_in_network(text(server)) { inside.push(ServerId(id)) }
     }
 
     inside
@@ -62,4 +63,47 @@ pub fn Question.listed_in(self, index: ServerIndex) -> List<ServerId> {
 
   for batch in batches { found.extend(batch) }
   found
+}
+
+// Rules out most servers by their spelling, which is far quicker than parsing them. `ipv4_start` is
+// the leading numbers that all of the IPv4 networks' addresses have, if there are any such
+// networks.
+type Sieve { ipv4_start: List<u8>? = none, has_ipv6: Bool = false }
+
+fn Sieve.new(networks: [addr.Net]) -> Sieve {
+  var sieve = Sieve {}
+  for network in networks {
+    if network.first.unmapped() is not :v4(_) {
+      sieve.has_ipv6 = true
+      continue
+    }
+
+    for end in [network.first, network.last()] {
+      spelling = "{end.unmapped()}"
+      common = spelling.bytes.common_prefix(sieve.ipv4_start else spelling.bytes)
+      sieve.ipv4_start = copy common[..(common.find_last('.') else -1) + 1]
+    }
+  }
+
+  sieve
+}
+
+inline fn Sieve.passes(self, server: [u8]) -> Bool {
+  (@ipv4_start is some(start) and server.starts_with(start)) or (@has_ipv6 and server.has(':'))
+}
+
+test "the sieve passes every address in its networks" (addresses: List<(addr.Addr, u8)>) {
+  nearby = addresses.map(((address, length)) => {
+    (
+      address.unmapped(),
+      addr.Net.new(address, length % (8 * address.bytes().size + 1)) else panic("the length fits"),
+    )
+  })
+
+  for count in 0..=nearby.size {
+    sieve = Sieve(nearby[..count].map(one => one.1))
+    for (address, network) in nearby[..count] {
+      if network.contains(address) { expect sieve.passes("{address}") }
+    }
+  }
 }

@@ -80,6 +80,9 @@ pub Report is Iterator {
 // A record of a kind that points at servers.
 data Pointer { kept: Kept, role: Role, targets: List<Target> }
 
+// A record that has a route. A mention has no service.
+data Hit { kept: Kept, role: Role, route: List<Text>, service: Text? }
+
 fn Report.findings(edit self, zone: Zone) -> List<Finding> {
   shared = @contents.table.shared
   @graph.start_domain(zone.domain)
@@ -92,30 +95,58 @@ fn Report.findings(edit self, zone: Zone) -> List<Finding> {
 
   @routes.add_own(edit @graph, server => @question.covers(server))
 
-  // Only the services that the retirement touches are judged.
-  var affected = List<(Kept, List<Text>, Text?)>(), services = Map<Text, List<Target>>()
-  for pointer in pointers {
-    route = @routes.best(pointer.targets, @graph) else continue
-    service = service_of(pointer, zone, shared)
-    if service is some(key) { services[key] = [] }
-    affected.push((pointer.kept, route, service))
+  hits = pointers.filter_map(pointer => {
+    route = try @routes.best(pointer.targets, @graph)
+    Hit {
+      kept: pointer.kept,
+      role: pointer.role,
+      route,
+      service: service_of(pointer, zone, shared),
+    }
+  })
+
+  var verdicts = Map<Text, Verdict>()
+  for service, targets in targets_by_service(hits, pointers, zone, shared) {
+    verdicts[service] = if @spares.has_spare(targets, @routes, edit @graph) {
+      :spare
+    } else {
+      :lost
+    }
+  }
+
+  var findings = List<Finding>()
+  for hit in take hits {
+    findings.push(Finding {
+      record: shared.record(hit.kept, zone.row, zone.domain),
+      verdict: if hit.service is some(service) { verdicts[service] } else { :mention },
+      route: hit.route,
+    })
+  }
+
+  findings
+}
+
+// All that each service with a hit points at.
+fn targets_by_service(
+  hits: [Hit],
+  pointers: [Pointer],
+  zone: Zone,
+  shared: Shared,
+) -> Map<Text, List<Target>> {
+  var services = Map<Text, List<Target>>(), roles = List<Role>()
+  for hit in hits {
+    services[hit.service else continue] = []
+    roles.push_unique(hit.role)
   }
 
   for pointer in pointers {
+    // Spelling a service is slow, and most records are of some other kind.
+    if not roles.has(pointer.role) { continue }
     edit targets = services.get(service_of(pointer, zone, shared) else continue) else continue
     targets.extend(pointer.targets)
   }
 
-  var verdicts = Map<Text, Verdict>()
-  for key, targets in services {
-    verdicts[key] = if @spares.has_spare(targets, @routes, edit @graph) { :spare } else { :lost }
-  }
-
-  affected.map(((kept, route, service)) => Finding {
-    record: shared.record(kept, zone.row, zone.domain),
-    route,
-    verdict: if service is some(key) { verdicts[key] } else { :mention },
-  })
+  services
 }
 
 // One spelling of a record's kind and name, unless the record is only a mention.
