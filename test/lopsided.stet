@@ -3,7 +3,7 @@
 import tasks
 import zones { Builder, Record }
 
-// Each store takes a few hundredths of this time, and a small part of this memory.
+// Each store takes about a tenth of this time at most, and a small part of this memory.
 const limits = tasks.Limits { cpu: :total(3s), memory: 256 << 20 }
 
 fn record(name: Str, kind: Str, value: Str) -> Record { Record { name, ttl: 60, kind, value } }
@@ -11,11 +11,17 @@ fn record(name: Str, kind: Str, value: Str) -> Record { Record { name, ttl: 60, 
 fn affected(hosted: [(Text, List<Record>)]) -> List<Text> {
   var builder = Builder.new()
   for (domain, records) in hosted { builder.add(domain, records) }
-  builder.finish().affected_by_retiring("192.0.2.1")
+  store = builder.finish()
+  listed = store.affected_by_retiring("192.0.2.1")
+  if store.retirement_report(["192.0.2.0/24"]).map(one => one.domain) != listed {
+    panic("the report differs from the list")
+  }
+
+  listed
 }
 
-// Returns whether the store is built within the limits. Those keep it to one core, so it's then
-// built on all of them too.
+// Returns whether the store is built and asked within the limits. Those keep it to one core, so
+// it's then built on all of them too.
 fn is_answered(title: Str, hosted: [(Text, List<Record>)]) -> Bool {
   found = tasks.isolated(limits: limits, () => affected(hosted)) catch e {
     Log.line("{title}: {e}")
@@ -27,7 +33,14 @@ fn is_answered(title: Str, hosted: [(Text, List<Record>)]) -> Bool {
 }
 
 // What there's far too much of.
-type Excess = name_labels | host_labels | both_labels | domain_labels | wildcard_records
+type Excess =
+  | name_labels
+  | host_labels
+  | both_labels
+  | domain_labels
+  | wildcard_records
+  | wildcard_addresses
+  | spare_steps
 
 // What else is done to the zone that's pointed at.
 type Hosting = as_it_is | indexed | parent
@@ -46,6 +59,19 @@ fn lopsided(excess: Excess, hosting: Hosting) -> List<(Text, List<Record>)> {
   if excess is :wildcard_records {
     own.extend(List.filled_by(record_count, n => record("*", "TXT", "{n}")))
     hosts = List.filled_by(record_count, n => "h{n}")
+  }
+
+  if excess is :wildcard_addresses {
+    own.extend(List.filled_by(record_count, n => record("*", "A", "10.0.{n / 256}.{n % 256}")))
+    hosts = List.filled_by(record_count, n => "h{n}")
+  }
+
+  if excess is :spare_steps {
+    own.extend(
+      List.filled_by(record_count, n => record("h{n}", "CNAME", "h{(n + 1) % record_count}"))
+    )
+    own.push(record("h0", "A", "10.0.0.1"))
+    hosts.extend(List.filled_by(record_count, n => "h{n}"))
   }
 
   if hosting is :indexed {
