@@ -4,6 +4,7 @@
 
 pub module
 
+import addr
 import ./core/contents { Contents }
 import ./core/corpus { Collector }
 import ./core/domain_set { DomainSet }
@@ -133,6 +134,9 @@ pub type BadNetwork = question.BadNetwork
 // refusal names the first item that has a slash but isn't a network.
 pub fn Store.retirement_report(self, items: [Text]) -> Report fails BadNetwork {
   claim Shared.records never called
+
+  // It's refused if any item with a slash isn't a network, and not otherwise.
+  claim fails == items.any(item => item.has('/') and addr.parse_net(item) is none)
 
   report.start(Question(items), @contents)
 }

@@ -66,8 +66,25 @@ pub Report is Iterator {
   fn next(edit self) -> Affected? {
     claim Shared.records never called
 
+    // A domain never comes without a record, and its verdict is the worst of its records'.
+    claim if result is some(affected) {
+      affected.findings.any(one => one.verdict == affected.verdict)
+        and (affected.verdict is :lost or affected.findings.all(one => one.verdict is not :lost))
+        and (affected.verdict is not :mention
+          or affected.findings.all(one => one.verdict is :mention))
+    }
+
+    // Each record is in that domain's own row, so none is a template's that it has overridden.
+    claim if result is some(affected) {
+      @contents.table.find(affected.domain) is some(zone) and every found in affected.findings {
+        is_own_record(found.record, zone, @contents.table.shared)
+      }
+    }
+
     table = @contents.table
     loop {
+      invariant identical(@contents, old @contents)
+
       domain = text(table.domains.domain_at(try @candidates.get(@done)))
       @done += 1
       findings = @findings(table.find(domain) else panic("each domain has a row"))
@@ -84,26 +101,18 @@ data Pointer { kept: Kept, role: Role, targets: List<Target> }
 data Hit { kept: Kept, role: Role, route: List<Text>, service: Text? }
 
 fn Report.findings(edit self, zone: Zone) -> List<Finding> {
+  claim every found in result {
+    is_own_record(found.record, zone, (old @contents).table.shared)
+  }
+
+  claim identical(@contents, old @contents)
+
   shared = @contents.table.shared
   @graph.start_domain(zone.domain)
   @spares.start_domain(@graph)
-  pointers = shared.kept_in(zone.row).filter_map(kept => {
-    role = try servers.role_of(text(shared.head(kept.head, zone.row).kind))
-    found = uses.servers_in_value(role, kept.value, zone, shared)
-    Pointer { kept, role, targets: @graph.targets(found) }
-  })
-
+  pointers = pointers_in(zone, shared, edit @graph)
   @routes.add_own(edit @graph, server => @question.covers(server))
-
-  hits = pointers.filter_map(pointer => {
-    route = try @routes.best(pointer.targets, @graph)
-    Hit {
-      kept: pointer.kept,
-      role: pointer.role,
-      route,
-      service: service_of(pointer, zone, shared),
-    }
-  })
+  hits = hits_among(pointers, zone, shared, @routes, @graph)
 
   var verdicts = Map<Text, Verdict>()
   for service, targets in targets_by_service(hits, pointers, zone, shared) {
@@ -114,8 +123,66 @@ fn Report.findings(edit self, zone: Zone) -> List<Finding> {
     }
   }
 
+  findings_of(hits, verdicts, zone, shared)
+}
+
+spec fn is_in_row(kept: Kept, zone: Zone, shared: Shared) -> Bool {
+  shared.terms_in(zone.row).has(kept.terms(zone.row))
+}
+
+spec fn is_own_record(record: Record, zone: Zone, shared: Shared) -> Bool {
+  any terms in shared.terms_in(zone.row) { shared.is_record(record, terms, zone.domain) }
+}
+
+fn pointers_in(zone: Zone, shared: Shared, edit graph: HostGraph) -> List<Pointer> {
+  claim every pointer in result { is_in_row(pointer.kept, zone, shared) }
+
+  var pointers = List<Pointer>()
+  for at, kept in shared.kept_in(zone.row) {
+    invariant every pointer in pointers { is_in_row(pointer.kept, zone, shared) }
+
+    role = servers.role_of(text(shared.head(kept.head, zone.row).kind)) else continue
+    found = uses.servers_in_value(role, kept.value, zone, shared)
+    prove shared.terms_in(zone.row)[at] == kept.terms(zone.row)
+    pointers.push(Pointer { kept, role, targets: graph.targets(found) })
+  }
+
+  pointers
+}
+
+fn hits_among(
+  pointers: [Pointer],
+  zone: Zone,
+  shared: Shared,
+  routes: Routes,
+  graph: HostGraph,
+) -> List<Hit> {
+  claim every hit in result { pointers.any(pointer => pointer.kept == hit.kept) }
+
+  pointers.filter_map(pointer => {
+    route = try routes.best(pointer.targets, graph)
+    Hit {
+      kept: pointer.kept,
+      role: pointer.role,
+      route,
+      service: service_of(pointer, zone, shared),
+    }
+  })
+}
+
+fn findings_of(
+  take hits: List<Hit>,
+  verdicts: Map<Text, Verdict>,
+  zone: Zone,
+  shared: Shared,
+) -> List<Finding> {
+  proved require every hit in hits { is_in_row(hit.kept, zone, shared) }
+  claim every found in result { is_own_record(found.record, zone, shared) }
+
   var findings = List<Finding>()
   for hit in take hits {
+    invariant every found in findings { is_own_record(found.record, zone, shared) }
+
     findings.push(Finding {
       record: shared.record(hit.kept, zone.row, zone.domain),
       verdict: if hit.service is some(service) { verdicts[service] } else { :mention },

@@ -74,6 +74,8 @@ pub fn Shared.lines(self, template: Size) -> List<(Size, Size?)> {
 
 // A row's records as they're kept, so that a caller can read just the parts that it needs.
 pub fn Shared.kept_in(self, row: [u8]) -> List<Kept> {
+  claim walking.terms_of(result, row) == @terms_in(row)
+
   var found = List<Kept>()
   found.reserve(32)
   walk(Reader(row), @definitions, :every_line, edit found)
