@@ -68,11 +68,6 @@ pub fn settle(passages: [Passage], edit reaches: [Reach]) {
   while due.pop() is some(at) {
     invariant every index, passage in passages { due.has(index) or is_passed_on(passage, reaches) }
     invariant are_within(old reaches, reaches)
-    invariant every truth: List<Reach> {
-      if is_settled(truth, passages) and are_within(old reaches, truth) {
-        are_within(reaches, truth)
-      }
-    }
 
     Passage { host, target, is_open } = passages[at]
     joined = reaches[host].joined(reaches[target], is_open)

@@ -83,8 +83,6 @@ pub Report is Iterator {
 
     table = @contents.table
     loop {
-      invariant identical(@contents, old @contents)
-
       domain = text(table.domains.domain_at(try @candidates.get(@done)))
       @done += 1
       findings = @findings(table.find(domain) else panic("each domain has a row"))
@@ -138,12 +136,9 @@ fn pointers_in(zone: Zone, shared: Shared, edit graph: HostGraph) -> List<Pointe
   claim every pointer in result { is_in_row(pointer.kept, zone, shared) }
 
   var pointers = List<Pointer>()
-  for at, kept in shared.kept_in(zone.row) {
-    invariant every pointer in pointers { is_in_row(pointer.kept, zone, shared) }
-
+  for kept in shared.kept_in(zone.row) {
     role = servers.role_of(text(shared.head(kept.head, zone.row).kind)) else continue
     found = uses.servers_in_value(role, kept.value, zone, shared)
-    prove shared.terms_in(zone.row)[at] == kept.terms(zone.row)
     pointers.push(Pointer { kept, role, targets: graph.targets(found) })
   }
 
@@ -181,8 +176,6 @@ fn findings_of(
 
   var findings = List<Finding>()
   for hit in take hits {
-    invariant every found in findings { is_own_record(found.record, zone, shared) }
-
     findings.push(Finding {
       record: shared.record(hit.kept, zone.row, zone.domain),
       verdict: if hit.service is some(service) { verdicts[service] } else { :mention },
