@@ -43,15 +43,13 @@ fn hosts_among(steps: [Step], target: Node) -> List<Node> {
   steps[start..steps.partition_point(step => step.target.node <= target)].map(step => step.host)
 }
 
-// A node whose hop is to be passed on to its hosts. Lower ranks go first.
-data Turn { rank: Int, node: Node }
+// A node whose hop is to be passed on to its hosts. Shorter routes go first, so a hop is final by
+// its turn.
+data Turn { length: u32, node: Node }
 
-fn is_sooner(a: Turn, b: Turn) -> Bool { a.rank < b.rank }
+fn is_sooner(a: Turn, b: Turn) -> Bool { a.length < b.length }
 
-// A wildcard goes after its targets and before its hosts, so every hop is final by its turn.
-fn Routes.turn(self, node: Node, graph: HostGraph) -> Turn {
-  Turn { rank: 2 * Int(@hops[node].length) - Int(graph.is_wildcard(node)), node }
-}
+fn Routes.turn(self, node: Node) -> Turn { Turn { length: @hops[node].length, node } }
 
 // Works back from nodes that have routes, and returns them with all the others that it reaches.
 fn Routes.spread(
@@ -60,7 +58,7 @@ fn Routes.spread(
   graph: HostGraph,
   hosts_of: fn(Node) -> List<Node>,
 ) -> List<Node> {
-  var reached = List<Node>(), turns = Heap.of(starts.map(node => @turn(node, graph)), is_sooner)
+  var reached = List<Node>(), turns = Heap.of(starts.map(node => @turn(node)), is_sooner)
   while turns.pop(is_sooner) is some(Turn { node: target, .. }) {
     reached.push(target)
     own = @hops[target]
@@ -74,7 +72,7 @@ fn Routes.spread(
       held = @hops[host]
       if held.length == 0 {
         @hops[host] = offer
-        turns.push(@turn(host, graph), is_sooner)
+        turns.push(@turn(host), is_sooner)
       } else if held.length == offer.length and graph.name(offer.next) < graph.name(held.next) {
         @hops[host] = offer
       }
