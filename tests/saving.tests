@@ -124,6 +124,15 @@ test "every kept store gives the model's report for each of its servers" {
   }
 }
 
+const version_3_wildcards: [u8] = embed "golden/version-3-wildcards.zones"
+
+// A report looks for a wildcard's stand-in by its number, so a new one could be another wildcard's.
+test "wildcards are numbered as they are in a store that's been saved" {
+  saved = store_of(zones_in(zones.open(version_3_wildcards))).to_bytes()
+  stand_in = "host.net {each(3, 6, 8, 9)} WILDCARD"
+  expect version_3_wildcards.contains(stand_in) and saved.contains(stand_in)
+}
+
 fn zones_in(store: Store) -> List<Zone> {
   store.domains().map(domain => {
     Zone { domain, records: store.records(domain) else panic("it's in the store") }
