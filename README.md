@@ -1,6 +1,6 @@
 # A Million Lookalike Zones
 
-A read-only store of DNS zones. It discovers the templates that a reseller's domains share, and keeps each domain as a template number, a few filled-in values and its additions or removals. It answers name lookups, and lists who depends on a server.
+A read-only store of DNS zones. It discovers the templates that a reseller's domains share, and keeps each domain as a template number, a few filled-in values and its additions or removals. It answers name lookups, lists who depends on a server, and reports what retiring some would break.
 
 ## Using it
 Add the package with `stet add DIR dns/zones`, where DIR is this folder.
@@ -31,11 +31,53 @@ fn main() {
 | `store.lookup(name)` | One name's records |
 | `store.domains_using(server)` | The domains with a record that points at an IP address or a host name |
 | `store.affected_by_retiring(server)` | Those, and the domains that reach the server through names in the store |
+| `store.retirement_report(items)` | What would break if some servers and networks all retired together, and why |
 | `store.domains()` | Every domain |
 | `store.footprint(domain)` | A domain's template, if it has one, and the bytes that are kept for it alone, leaving out repeated strings |
 | `store.to_bytes()`, `zones.open(bytes)` | The store saved, and opened again. Don't open bytes from strangers: damage is refused, but a forgery can give wrong answers, or make this or a later call panic |
 
 [demo/main.stet](demo/main.stet) is a longer example, which `stet build demo/main.stet -o tmp/demo && tmp/demo` runs. [NOTES.md](NOTES.md) says which records count as using a server.
+
+## Retirement reports
+With the store above, this asks about a rack and a host together:
+
+```stet
+for affected in store.retirement_report(["192.0.2.48/28", "old.host.net"]) {
+  Console.print("{affected.domain}: {affected.verdict.name}")
+  for found in affected.findings {
+    (record, route) = (found.record, found.route.join(" > "))
+    Console.print("  {record.name} {record.kind} {record.value} ({route}): {found.verdict.name}")
+  }
+}
+```
+```text
+ann.com: lost
+  @ NS ns1.host.net. (ns1.host.net > 192.0.2.53): lost
+bo.org: lost
+  @ NS ns1.host.net. (ns1.host.net > 192.0.2.53): lost
+host.net: lost
+  ns1 A 192.0.2.53 (192.0.2.53): lost
+```
+
+Each finding is a record as it was supplied, its shortest route to a retiring server, and a verdict. A domain's verdict is the worst of its records'.
+
+| Verdict | What it means |
+|-|-|
+| `lost` | The record's service, which is its domain's records of the same name and kind, has no spare |
+| `spare` | The service still reaches an address, or a host outside every stored domain, without touching a retiring server. An IPv6 address is no spare for a service that had an IPv4 one |
+| `mention` | The record is an SOA, a PTR or an SPF policy |
+
+**Outside hosts are taken to be working.** The store can't see their records, so one is a spare even if it's dead, or is another name for a retiring machine.
+
+A report works out each domain as the loop comes to it, and `.list()` collects them all. An item with a slash that isn't a network, or has bits set past its prefix, fails the call with `BadNetwork`. [NOTES.md](NOTES.md) has the exact rules.
+
+## Limits
+- **Any record that points at a server uses it.** A domain that has moved its NS records is still listed if its SOA names the old server. A network in an SPF policy, or an `include:`, points at none.
+- **Retiring only follows hosted names,** by their A, AAAA, CNAME, ALIAS and ANAME records. A domain that reaches a server through someone else's zone isn't found.
+- **Saved bytes are trusted.** A forgery with the right checksum mostly opens, and gives wrong answers or panics.
+- **Hashing has no secret seed.** One zone of 100,000 values that were made up to collide takes 8 s to build, not 0.04 s. No answer changes.
+- **A huge zone may use a template,** and then has no index. With 50,000 records, a lookup in it takes up to 0.6 ms, and a list for one of its hosts takes 5 ms.
+- **Escapes and padded addresses aren't decoded.** `\052` isn't a wildcard, and 192.000.002.001 isn't 192.0.2.1, so a domain that's written so is missing from that server's lists and reports. Such an address is read as an outside host, and so can be a spare.
 
 ## Size and speed
 [test/reseller.stet](test/reseller.stet) makes up a million domains on 40 hosting plans, with 10 to 25 records each. A third of them stray from their plan, three in ten have a signing key, and the reseller's own zone has 50,000 records. These times are from a shared machine, and vary by a fifth from run to run:
@@ -55,8 +97,20 @@ The store takes about 155 MB of memory. The run's peak is 340 MB, while it holds
 - Adding, finishing, saving, opening and long lists use any idle cores. `STET_CORES=1` stops that, and the store is the same either way.
 - A store that version 1 or 2 of the package saved still opens, but it's built again, which takes about 2.5 s at this size. Save it once more to avoid that. Those versions can't open what this one saves.
 - A zone with 128 records or more has an index of its names, unless it's stored against a template. A lookup in any other goes through its row, and so does a list for one of its hosts.
-- Finishing holds the names of each zone that another points at. With half of a million domains parked on the other half, it takes 2.5 s and peaks at 930 MB.
-- The hash tables have no secret seed, so names or values that were made up to collide would slow them down. They wouldn't change an answer.
+- Finishing holds the names of each zone that another points at. With half of a million domains parked on the other half, it takes about 3 s and peaks at 730 MB.
+
+[test/reports.stet](test/reports.stet) times reports on another million domains, which have 12 records and an address of their own each. These are for one core, and are up to half as long again when the machine is busy:
+
+| A report on | Time |
+|-|-|
+| 256 domains in a network | 12 ms |
+| 335 domains, one of which has 50,000 records | 15 ms |
+| A zone of 50,000 records that uses a template | 25 ms |
+| Every domain, for one name server | 6 s |
+| Every domain, for every IPv4 address, with 10.6 million findings | 10 s |
+
+- A report adds nothing to a saved store, and each of those runs in under 128 MB beside the store. It keeps a few bytes for each server and domain, and the names of any large zone that it had to search for another domain's host.
+- Each route is given in full, so a chain of n aliases that are all affected takes about n² / 2 names.
 
 ## What's proved, and what's tested
 Each proof is about calls that return, so none says that the store never panics. None reaches all the way from `add` to an answer, and each list below says where its proofs stop.
@@ -79,13 +133,20 @@ It's only tested how a server's name is spelled, which servers a value names (ap
 
 **A template is applied only when it takes less room.** It's proved that each row which is stored, after any renumbering, either has no template or is smaller than the same records would be outright. It's only tested that templates are found at all, and that each saves more than its own definition takes.
 
-**A lookup or a list never rebuilds a zone.** It's proved that `lookup`, `domains_using` and `affected_by_retiring` never call the function that puts all of a zone's records together. How long they take isn't proved.
+**A report has exactly the domains on the lists, and exactly the records that put them there.** It's proved that each record in a report is one of that domain's own, as its row has it, and that no domain comes without a record. That the right domains and records are chosen, and their order and routes, are only tested.
+
+**I'm never told that I have a spare unless my service would still reach one.** It's proved that the step which passes what servers reach back along aliases misses nothing and makes nothing up, even in loops, and that a domain's verdict is the worst of its records'. Finding those aliases and a service's records, which ways the retirement closes, and the verdict that's drawn from them are only tested.
+
+**A question is refused just when an item with a slash isn't a network,** as the standard library reads one. That's proved. Which item is named is only tested.
+
+**A lookup, a list or a report never rebuilds a zone.** It's proved that `lookup`, `domains_using`, `affected_by_retiring`, `retirement_report` and each step through a report never call the function that puts all of a zone's records together. How long they take isn't proved.
 
 **Everything else is only tested,** including the answers of `lookup` and `affected_by_retiring`, the refusal of a domain, and saving and opening.
 - Generated fleets with overrides, removals, repeats and shuffles, and others with awkward names and values, are compared with a plain search that shares no code with the package. It reads every kind of record in NOTES.md for itself, and is checked on records that are written around known servers, with brackets and comments too.
-- [tests/sizes.tests](tests/sizes.tests) goes past the sizes at which another path takes over, with up to 210,000 domains, 600 templates or 300 lines in a template. It checks every domain's records, every name that has one, and both lists for every server in use.
-- A saved store gives the same answers, or is refused if it's damaged. Stores that each version saved are kept in tests/golden, and compared with the plain search.
-- [tests/growth.tests](tests/growth.tests) bounds a store's size by its number of records, and [test/lopsided.stet](test/lopsided.stet) bounds the time and memory for huge names and wildcards.
+- Reports on those fleets, and on zones that are tangled with aliases, are compared with a plain forward search and with the store's own lists. Another test carries out the retirement, and checks that each service with a spare still resolves.
+- [tests/sizes.tests](tests/sizes.tests) goes past the sizes at which another path takes over, with up to 210,000 domains, 600 templates or 300 lines in a template. It checks every domain's records, every name that has one, both lists for every server in use, and one report.
+- A saved store gives the same answers, or is refused if it's damaged. Stores that each version saved are kept in tests/golden, and compared with the plain search, reports included.
+- [tests/growth.tests](tests/growth.tests) bounds a store's size by its number of records, and [test/lopsided.stet](test/lopsided.stet) bounds the time and memory for huge names, wildcards and chains of aliases.
 - Only the scripts in test/ run on several cores, and one of them checks a digest of its answers against version 1's.
 
 Indexes, sums and the order of sorted lists are checked at run time, where they aren't proved. So are that domains are put on the lists in rising order, and that the ranges number their lists in turn.
