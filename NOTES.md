@@ -1,8 +1,7 @@
 # Notes
 
 ## Open questions
-- **Can an A or AAAA record whose value isn't an address be a spare?** The store reads such a value as a host's name, and outside hosts are taken to be working. So here `A 192.000.002.080` or `A pending` is a spare for its service, though a resolver might get nothing from it, or the retiring address. The alternative is to call that service lost.
-- **Should a host that's read both ways need both readings to work?** Here either can be the spare, so long as neither leads to a retiring server. So `NS gone.host.net`, which has no records, is a spare in a zone whose own wildcard answers for the relative reading. And `MX 20 mx.eu` is one even if the zone has no such name, since the complete reading is an outside host.
+- **Should a staying host be a spare even if it would resolve to nothing?** The ticket on staying servers says that a service which reaches one is spare. That clashes with rule 8 for a hosted name whose every way to an address retires, or that has no records to follow, or only loops. There rule 8 is kept, and the name is no spare. So retiring 192.0.2.1 with ns1.host.net staying, when that's its only address, loses a service that has only ns1.host.net. To keep it, say that the address is staying. The alternative is to take staff's word over the records, and reword rule 8.
 
 ## Rules that must always hold
 1. My domain's records come back exactly as I supplied them: the same text, in the same order, repeats included.
@@ -11,8 +10,9 @@
 4. If I've overridden a template's server, and none of my other records points at it, I'm not on its list.
 5. A template is applied only when it takes less room than storing the records outright.
 6. A lookup, a list or a report never rebuilds a zone.
-7. A report has exactly the domains on the retirement lists of the servers that it covers, and exactly the records that put them there.
+7. A report has exactly the domains on the retirement lists of the servers that retire, and exactly the records that put them there.
 8. I'm never told that I have a spare unless, by the store's records, my service would still reach one.
+9. A server that I've said is staying never ends a route.
 
 ## Other rules
 **Names**
@@ -33,16 +33,19 @@
 - Retiring follows the store's A, AAAA, CNAME, ALIAS and ANAME records, wildcards included, for any number of steps. `domains_using` follows none.
 
 **Reports**
-- A question is any number of servers and networks, which all retire together. Their order and repeats make no difference.
-- A network retires every address in it. ::ffff:192.0.2.0/120 is 192.0.2.0/24, but a network that's written with an unmapped IPv6 address holds no IPv4 ones.
-- An item with a slash that isn't a network, or has bits set past its prefix, refuses the whole question. The refusal names the first, as it was supplied.
+- A question has any number of retiring items, and any number of staying ones. Each is an address, a host or a network, and their order and repeats make no difference.
+- A server retires if a retiring item covers it and no staying item does, whichever is narrower. Those servers all retire together. A host covers only its own name, and not its addresses, so a staying host can be in the middle of a route.
+- A network covers every address in it. ::ffff:192.0.2.0/120 is 192.0.2.0/24, but a network that's written with an unmapped IPv6 address holds no IPv4 ones.
+- An item with a slash that isn't a network, or has bits set past its prefix, refuses the whole question. The refusal names the first such retiring item, or else the first staying one, as it was supplied.
 - Each affected domain comes once, spelled and ordered as in the lists. Under it is every record that points at a retiring server, or at a name that leads to one, the domain's own included. They come exactly as supplied, in order, repeats included.
 - A route is the servers from one that the record points at to a retiring one, both included. It's the shortest, and among equals the first by bytes, server by server. Hosts are in lower case with no final dot, and addresses in their standard short form. A host that a wildcard answers for appears under its own name, and the wildcard isn't a step.
 - A verdict is lost, spare or mention, worst first. A domain's is the worst of its records'. An SOA, a PTR or an SPF policy is only a mention.
 - Any other record belongs to a service, which is its domain's records of the same name and kind, however those are spelled. It's spare if one of those still reaches an address, or a host outside every stored domain, without touching a retiring server. Otherwise it's lost. Retiring the record's own name doesn't count against it.
 - A hosted name with no records to follow, or that only loops, reaches nothing.
+- A staying server is a spare on the same terms as any other that doesn't retire. So a staying address or outside host is one, within the limits below, and a staying hosted name is one if it still reaches either.
+- An A or AAAA record whose value isn't an address gives no spare, whether it's the service's own or on the way. It's still listed and routed, with its value read as a host.
 - An IPv6 address is no spare for a service that reached an IPv4 address before the retirement, by any record and either reading of a host.
-- A host that's read both as complete and as relative gives no spare, in any record on the way, if either reading retires or leads to a retiring server. An address hint in the same record still can.
+- A host that's read both as complete and as relative gives no spare, in any record on the way, if either reading retires or leads to a retiring server. An address hint in the same record still can. Otherwise either reading can be the spare, even if the other reaches nothing.
 
 **Saving and hashing**
 - A store can be turned into bytes and opened again, and the caller keeps the bytes. They're trusted: damage is refused, but a forgery with the right checksum may open.
