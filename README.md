@@ -64,7 +64,7 @@ Each finding is a record as it was supplied, its shortest route to a retiring se
 | Verdict | What it means |
 |-|-|
 | `lost` | The record's service, which is its domain's records of the same name and kind, has no spare |
-| `spare` | The service still reaches an address, or a host outside every stored domain, without touching a retiring server. An IPv6 address is no spare for a service that had an IPv4 one |
+| `spare` | The service still reaches an address, or a host outside every stored domain, without touching a retiring server. An IPv6 address is no spare for a service that had an IPv4 one, and an A or AAAA record whose value isn't an address gives none |
 | `mention` | The record is an SOA, a PTR or an SPF policy |
 
 **Outside hosts are taken to be working.** The store can't see their records, so one is a spare even if it's dead, or is another name for a retiring machine.
@@ -77,7 +77,8 @@ A report works out each domain as the loop comes to it, and `.list()` collects t
 - **Saved bytes are trusted.** A forgery with the right checksum mostly opens, and gives wrong answers or panics.
 - **Hashing has no secret seed.** One zone of 100,000 values that were made up to collide takes 8 s to build, not 0.04 s. No answer changes.
 - **A huge zone may use a template,** and then has no index. With 50,000 records, a lookup in it takes up to 0.6 ms, and a list for one of its hosts takes 5 ms.
-- **Escapes and padded addresses aren't decoded.** `\052` isn't a wildcard, and 192.000.002.001 isn't 192.0.2.1, so a domain that's written so is missing from that server's lists and reports. Such an address is read as an outside host, and so can be a spare.
+- **Escapes and padded addresses aren't decoded.** `\052` isn't a wildcard, and 192.000.002.001 isn't 192.0.2.1, so a domain that's written so is missing from that server's lists and reports.
+- **A host that's read both ways can be a spare by either reading,** so long as neither leads to a retiring server. `MX 20 mx.eu` is one even if the zone has no such name, since mx.eu is an outside host. So is `NS gone.host.net`, which has no records, in a zone whose own wildcard answers for the relative reading.
 
 ## Size and speed
 [test/reseller.stet](test/reseller.stet) makes up a million domains on 40 hosting plans, with 10 to 25 records each. A third of them stray from their plan, three in ten have a signing key, and the reseller's own zone has 50,000 records. These times are from a shared machine, and vary by a fifth from run to run:

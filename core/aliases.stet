@@ -144,8 +144,8 @@ fn add_steps(
     if source < count { return }
   }
 
-  for targets in tree.targets(at, zone, shared) {
-    for target in targets {
+  for answer in tree.answers(at, zone, shared) {
+    for target in answer.servers {
       steps.push(Step { host: source, target: index.id_of(target) })
     }
   }

@@ -7,15 +7,16 @@ import ./contents { Contents }
 import ./hash
 import ./interner { Interner }
 import ./large_zones
-import ./name_tree { Tree }
-import ./servers
+import ./name_tree { Answer, Tree }
+import ./servers { Role }
 import ./wire { text }
 import ./zone_table { Zone }
 
 pub type Node = u32
 
 // A server that a record points at. If it's one reading of a host that has two, this has the other.
-pub data Target { node: Node, other_reading: Node? }
+// An A or AAAA record's should be an address, but may be any text.
+pub data Target { node: Node, other_reading: Node?, should_be_address: Bool }
 
 // The host resolves to the target by one record, or the target is the wildcard that answers for it.
 pub data Step { host: Node, target: Target }
@@ -56,8 +57,11 @@ fn HostGraph.node(edit self, server: Str) -> Node {
 }
 
 // `found` is one record's servers.
-pub fn HostGraph.targets(edit self, found: [Text]) -> List<Target> {
-  var targets = found.map(server => Target { node: @node(server), other_reading: none })
+pub fn HostGraph.targets(edit self, role: Role, found: [Text]) -> List<Target> {
+  var targets = found.map(server => {
+    Target { node: @node(server), other_reading: none, should_be_address: role is :address }
+  })
+
   if servers.starts_with_two_readings(found) {
     targets[0].other_reading = targets[1].node
     targets[1].other_reading = targets[0].node
@@ -77,20 +81,20 @@ pub fn HostGraph.is_wildcard(self, node: Node) -> Bool { name_tree.is_stand_in(@
 // domain.
 pub fn HostGraph.add_steps(edit self, host: Node, edit steps: List<Step>) -> Bool {
   name = copy @name(host)
-  for found in @resolve(name) else return false {
-    for target in @targets(found) { steps.push(Step { host, target }) }
+  for answer in @resolve(name) else return false {
+    for target in @targets(answer.role, answer.servers) { steps.push(Step { host, target }) }
   }
 
   true
 }
 
-// The servers of each record that answers for a name, or else the stand-in for its wildcard. The
-// result is none if it's outside every domain.
-fn HostGraph.resolve(edit self, name: Str) -> List<List<Text>>? {
+// Each record that answers for a name, or else an alias for its wildcard's stand-in. The result is
+// none if it's outside every domain.
+fn HostGraph.resolve(edit self, name: Str) -> List<Answer>? {
   table = @contents.table
   if name_tree.wildcard_of(name) is some((domain, wildcard)) {
     zone = table.find(domain) else panic("a wildcard is in a zone")
-    return @tree(zone).targets(wildcard, zone, table.shared)
+    return @tree(zone).answers(wildcard, zone, table.shared)
   }
 
   // An indexed zone can answer for a host by itself, unless a wildcard may come into it.
@@ -98,15 +102,20 @@ fn HostGraph.resolve(edit self, name: Str) -> List<List<Text>>? {
   if table.name_index(zone) is some(index) {
     records = table.records_of(name, zone)
     if not (records.is_empty() and index.has_wildcard) {
-      return records
-        .filter(record => servers.followed_role(record.kind) is not none)
-        .map(record => servers.in_record(record, zone.domain))
+      return records.filter_map(record => {
+        role = try servers.followed_role(record.kind)
+        Answer { role, servers: servers.in_value(role, record.value, zone.domain) }
+      })
     }
   }
 
   tree = @tree(zone)
   (at, is_wildcard) = tree.answering(name, zone) else return []
-  if is_wildcard { [[name_tree.stand_in(at, zone)]] } else { tree.targets(at, zone, table.shared) }
+  if is_wildcard {
+    return [Answer { role: :alias, servers: [name_tree.stand_in(at, zone)] }]
+  }
+
+  tree.answers(at, zone, table.shared)
 }
 
 fn HostGraph.tree(edit self, zone: Zone) -> edit Tree {

@@ -75,11 +75,15 @@ pub fn Tree.answering(self, host: Str, zone: Zone) -> (Id, Bool)? {
   (at, false)
 }
 
-// The servers of each record that makes a name resolve.
-pub fn Tree.targets(self, name: Id, zone: Zone, shared: Shared) -> List<List<Text>> {
+// The servers that one record makes its name resolve to.
+pub data Answer { role: Role, servers: List<Text> }
+
+pub fn Tree.answers(self, name: Id, zone: Zone, shared: Shared) -> List<Answer> {
   start = @followed.partition_point(one => one.name < name)
   end = @followed.partition_point(one => one.name <= name)
-  @followed[start..end].map(one => uses.servers_in_value(one.role, one.value, zone, shared))
+  @followed[start..end].map(one => {
+    Answer { role: one.role, servers: uses.servers_in_value(one.role, one.value, zone, shared) }
+  })
 }
 
 // Hosts reach a wildcard's targets through a server that stands for it, so that those are only kept

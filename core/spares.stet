@@ -25,14 +25,19 @@ pub fn Spares.has_spare(
   @explore(targets.map(target => target.node), routes, edit graph)
   var all = Reach {}
   for target in targets {
-    all = all.joined(@reaches[target.node], is_trusted(target, routes))
+    all = all.joined(@reaches[target.node], is_trusted(target, routes, graph))
   }
 
   all.is_spare()
 }
 
-// If a host is read both ways, only one reading is real, and it may be the one that's retiring.
-fn is_trusted(target: Target, routes: Routes) -> Bool {
+// Whether a record can give a spare by way of this target.
+fn is_trusted(target: Target, routes: Routes, graph: HostGraph) -> Bool {
+  if target.should_be_address {
+    return servers.as_address(graph.name(target.node)) is not none
+  }
+
+  // If a host is read both ways, only one reading is real, and it may be the one that's retiring.
   other = target.other_reading else return true
   not (routes.leads_to_retiring(target.node) or routes.leads_to_retiring(other))
 }
@@ -62,7 +67,7 @@ fn Spares.explore(edit self, take due: List<Node>, routes: Routes, edit graph: H
   var passages = steps.map(step => Passage {
     host: step.host,
     target: step.target.node,
-    is_open: not routes.retires(step.host) and is_trusted(step.target, routes),
+    is_open: not routes.retires(step.host) and is_trusted(step.target, routes, graph),
   })
 
   passages.sort_by_int(passage => passage.target)

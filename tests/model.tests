@@ -143,11 +143,12 @@ pub fn names_to_try(hosted: [Zone]) -> List<Text> {
 
 // What a name resolves to in one step.
 pub fn resolve(hosted: [Zone], name: Str) -> List<Text> {
-  resolve_readings(hosted, name).flat_map(own => copy own)
+  zone = answering(hosted, name) else return []
+  followed(zone, name).flat_map(record => points_at(record, zone.domain))
 }
 
-pub fn resolve_readings(hosted: [Zone], name: Str) -> List<List<Text>> {
-  zone = answering(hosted, name) else return []
+// The records that make a name in a zone resolve.
+pub fn followed(zone: Zone, name: Str) -> List<Record> {
   owners = zone.records.map(record => full_name(record.name, zone.domain)) + [zone.domain]
   var nearest = name
   while not owners.any(owner => is_under(owner, nearest)) { nearest = nearest.split_n('.', 2)[1] }
@@ -156,7 +157,6 @@ pub fn resolve_readings(hosted: [Zone], name: Str) -> List<List<Text>> {
   zone.records
     .filter(record => full_name(record.name, zone.domain) == source)
     .filter(record => record.kind.upper_ascii() is "A" | "AAAA" | "CNAME" | "ALIAS" | "ANAME")
-    .flat_map(record => readings(record, zone.domain))
 }
 
 // Everything that a zone's records point at, and all that those resolve to.

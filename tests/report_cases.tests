@@ -192,3 +192,10 @@ test "domains that share a template are each judged by their own records" {
   expect lines(store, ["192.0.2.80"]) == expected
   expect lines(zones.open(store.to_bytes()), ["192.0.2.80"]) == expected
 }
+
+test "a padded address and a placeholder save nobody, but a real address does" {
+  own: List<Text> = ["@ A 192.0.2.80", "@ A 192.000.002.080", "@ A pending", "www CNAME @"]
+  expect lines(store_of([zone("cy.net", own)]), ["192.0.2.80"]) == without_web("cy.net", "lost")
+  expect lines(store_of([zone("cy.net", own + ["@ A 203.0.113.9"])]), ["192.0.2.80"])
+    == without_web("cy.net", "spare")
+}

@@ -10,19 +10,30 @@ import ./model
 pub type World {
   hosted: List<Zone>,
   pub readonly servers: Set<Text>,
-  targets: Map<Text, List<List<Text>>>,
+  targets: Map<Text, List<Way>>,
+}
+
+// The one or two readings of a host or an address in a record. It's malformed if the record is an A
+// or an AAAA, and this isn't an address.
+data Way { readings: List<Text>, is_malformed: Bool }
+
+fn ways(records: [Record], domain: Str) -> List<Way> {
+  records.flat_map(record => model.readings(record, domain).map(readings => Way {
+    readings,
+    is_malformed: record.kind.upper_ascii() is "A" | "AAAA" and not is_address(readings[0]),
+  }))
 }
 
 pub fn World.new(hosted: [Zone]) -> World {
   by_domain = Map.of(hosted, zone => (copy zone.domain, copy zone))
-  var servers = Set<Text>(), targets = Map<Text, List<List<Text>>>()
+  var servers = Set<Text>(), targets = Map<Text, List<Way>>()
   for zone in hosted {
     servers.extend(zone.records.flat_map(record => model.points_at(record, zone.domain)))
   }
 
   for server in servers {
     domain = model.closest(by_domain, server) else continue
-    targets[server] = model.resolve_readings([by_domain[domain]], server)
+    targets[server] = ways(model.followed(by_domain[domain], server), domain)
   }
 
   World { hosted: hosted.sorted_by(zone => zone.domain[..]), servers, targets }
@@ -74,23 +85,24 @@ pub fn World.report(self, items: [Text]) -> List<Affected> {
 fn World.verdict(self, record: Record, zone: Zone, retiring: Set<Text>) -> Verdict {
   if record.kind.upper_ascii() is "SOA" | "PTR" | "TXT" | "SPF" { return :mention }
   name = model.full_name(record.name, zone.domain)
-  service = zone.records
+  records = zone.records
     .filter(other => other.kind.equals_no_case_ascii(record.kind))
     .filter(other => model.full_name(other.name, zone.domain) == name)
-    .flat_map(other => model.readings(other, zone.domain))
 
-  had_ipv4 = @ends(service, Set()).any(end => is_address(end) and not end.has(':'))
-  has_spare =
-    @ends(service, retiring).any(end => not (had_ipv4 and is_address(end) and end.has(':')))
+  service = ways(records, zone.domain)
+  had_ipv4 = @ends(service, Set(), _ => true).any(end => is_address(end) and not end.has(':'))
+  has_spare = @ends(service, retiring, way => not way.is_malformed)
+    .any(end => not (had_ipv4 and is_address(end) and end.has(':')))
   if has_spare { :spare } else { :lost }
 }
 
-// The addresses and outside hosts that some hosts reach, without touching a retiring server.
-fn World.ends(self, hosts: [List<Text>], retiring: Set<Text>) -> List<Text> {
-  var due = copy hosts, seen = Set<Text>(), ends = List<Text>()
-  while due.pop() is some(readings) {
-    if readings.size == 2 and @route(readings, retiring) is not none { continue }
-    for server in readings {
+// The addresses and outside hosts that some ways reach, without touching a retiring server.
+fn World.ends(self, starts: [Way], retiring: Set<Text>, counts: fn(Way) -> Bool) -> List<Text> {
+  var due = copy starts, seen = Set<Text>(), ends = List<Text>()
+  while due.pop() is some(way) {
+    if not counts(way) { continue }
+    if way.readings.size == 2 and @route(way.readings, retiring) is not none { continue }
+    for server in way.readings {
       if retiring.has(server) or not seen.add(server) { continue }
       if is_address(server) or not @targets.has(server) {
         ends.push(server)
@@ -112,8 +124,8 @@ fn World.route(self, starts: [Text], retiring: Set<Text>) -> List<Text>? {
       last = route[route.size - 1]
       if retiring.has(last) { return route }
       if not seen.add(last) { continue }
-      for readings in @targets.get(last) else [] {
-        for target in readings { longer.push(route + [target]) }
+      for way in @targets.get(last) else [] {
+        for target in way.readings { longer.push(route + [target]) }
       }
     }
 

@@ -82,6 +82,11 @@ test "a route leaves a loop" {
   expect route_among(hosts, ["2001:db8::1"]) == "start > a > 2001:db8::1"
 }
 
+test "a route goes through an A record whose value is a host" {
+  hosts: List<Text> = ["start A box.h.net", "box A 10.0.0.1"]
+  expect route_among(hosts, ["10.0.0.1"]) == "start > box > 10.0.0.1"
+}
+
 fn domains_in(store: Store, items: [Text]) -> Text {
   store.retirement_report(items).map(one => one.domain).join(" ")
 }

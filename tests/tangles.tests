@@ -1,7 +1,9 @@
 // A fleet's names seldom lead far. Here a few zones point at each other's names in every way, so
-// that there are long routes, ties, loops, wildcards and hosts with two readings.
+// that there are long routes, ties, loops, wildcards, hosts with two readings, and A records that
+// have a host for an address.
 import addr
 import random { Rng }
+import zones { Record }
 import ./helpers { Zone, store_of, zone }
 import ./model
 import ./report_model { World }
@@ -23,11 +25,12 @@ fn host(edit rng: Rng) -> Text {
 }
 
 fn line(edit rng: Rng) -> Text {
-  rest = match rng.below(12) {
+  rest = match rng.below(13) {
     0 => "A 192.0.2.{8 + rng.below(4)}"
     1 => "AAAA 2001:db8::{rng.below(3)}"
     2 => "{pick(["MX 10", "PTR"], edit rng)} {host(edit rng)}"
     3 => "HTTPS 1 {host(edit rng)} ipv6hint=2001:db8::{rng.below(3)}"
+    4 => "{pick(["A", "aaaa"], edit rng)} {host(edit rng)}"
     else => "{pick(["CNAME", "cname", "ALIAS"], edit rng)} {host(edit rng)}"
   }
 
@@ -49,6 +52,13 @@ test "tangled zones get the model's reports" (seed: u64) {
   report_model.expect_reports(store_of(hosted), hosted, 12, seed)
 }
 
+// A resolver gets nothing but addresses from an A or AAAA record.
+fn usable(record: Record, domain: Str) -> List<Text> {
+  is_for_addresses = record.kind.upper_ascii() is "A" | "AAAA"
+  if is_for_addresses and addr.parse(record.value) is none { return [] }
+  model.points_at(record, domain)
+}
+
 // This doesn't look at the rule for a spare. It carries out the retirement, and sees what's left.
 test "a service with a spare still resolves once the servers are really gone" (seed: u64) {
   set_time_limit(120s)
@@ -64,13 +74,13 @@ test "a service with a spare still resolves once the servers are really gone" (s
       var due = own.records
         .filter(record => record.kind.equals_no_case_ascii(found.record.kind))
         .filter(record => model.full_name(record.name, own.domain) == name)
-        .flat_map(record => model.points_at(record, own.domain))
+        .flat_map(record => usable(record, own.domain))
 
       var left = Set<Text>()
       while due.pop() is some(server) {
-        if not retiring.has(server) and left.add(server) {
-          due.extend(model.resolve(hosted, server))
-        }
+        if retiring.has(server) or not left.add(server) { continue }
+        next = model.answering(hosted, server) else continue
+        due.extend(model.followed(next, server).flat_map(record => usable(record, next.domain)))
       }
 
       expect left.any(

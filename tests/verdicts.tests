@@ -92,3 +92,24 @@ test "an address hint isn't a reading of the host beside it" {
   expect verdicts(["@ HTTPS 1 {target} ipv4hint=192.0.2.1"], [], ["192.0.2.1"]) == "spare"
   expect verdicts(["@ HTTPS 1 . ipv4hint=192.0.2.1 ipv6hint=::1"], [], ["192.0.2.1"]) == "lost"
 }
+
+test "an A or AAAA record whose value isn't an address gives no spare" {
+  kind = each("A", "aaaa")
+  value = each("pending", "192.000.002.002", "new.org.", "good.h.net.")
+  good: List<Text> = ["good A 192.0.2.2"]
+  expect verdicts(["@ {kind} 192.0.2.1", "@ {kind} {value}"], good, ["192.0.2.1"]) == "lost"
+
+  // Here it's on the way.
+  expect beside("bad.h.net.", good + ["bad {kind} {value}"]) == "lost"
+  expect beside("x.w.h.net.", good + ["*.w {kind} {value}"]) == "lost"
+}
+
+test "such a record doesn't spoil another that has a spare" {
+  other = each("A 192.0.2.2", "CNAME new.org.")
+  expect beside("new.h.net.", ["new A new.org.", "new {other}"]) == "spare"
+}
+
+test "an IPv4 address that such a record led to still rules out an IPv6 spare" {
+  hosts: List<Text> = ["new AAAA 2001:db8::1", "new A box.h.net.", "box A 192.0.2.2"]
+  expect beside("new.h.net.", hosts) == "lost"
+}
