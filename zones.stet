@@ -130,15 +130,18 @@ pub type Verdict = report.Verdict
 
 pub type BadNetwork = question.BadNetwork
 
-// What would break if some servers and networks, such as "192.0.2.0/24", all retired together. A
-// refusal names the first item that has a slash but isn't a network.
-pub fn Store.retirement_report(self, items: [Text]) -> Report fails BadNetwork {
+// What would break if some servers and networks, such as "192.0.2.0/24", all retired together,
+// apart from any server that a staying item covers. A host covers only its name, and not its
+// addresses. A refusal names the first of `items` that has a slash but isn't a network, or else of
+// `staying`.
+pub fn Store.retirement_report(self, items: [Text], staying: [Text] = []) -> Report
+    fails BadNetwork {
   claim Shared.records never called
 
   // It's refused if any item with a slash isn't a network, and not otherwise.
-  claim fails == items.any(item => item.has('/') and addr.parse_net(item) is none)
+  claim fails == (items + staying).any(item => item.has('/') and addr.parse_net(item) is none)
 
-  report.start(Question(items), @contents)
+  report.start(Question(items, staying), @contents)
 }
 
 // How a domain's records are stored. `bytes` leaves out its name, and whatever is kept once for

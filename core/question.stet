@@ -1,4 +1,4 @@
-// The servers and networks that retire together.
+// Which servers retire together: those that a retiring item covers, and no staying item does.
 import addr
 import parallel
 import ./backlinks { ServerId }
@@ -18,10 +18,11 @@ BadNetwork is Shown {
   }
 }
 
-// `named` has the canonical spelling of each server that's asked for by itself.
-pub type Question { pub readonly named: Set<Text>, networks: addr.Table<Bool> }
+// The retiring or the staying items. `named` has the canonical spelling of each server that's given
+// by itself.
+type Items { named: Set<Text>, networks: addr.Table<Bool> }
 
-pub fn Question.new(items: [Text]) -> Question fails BadNetwork {
+fn Items.new(items: [Text]) -> Items fails BadNetwork {
   var named = Set<Text>(), networks = addr.Table<Bool>.new()
   for item in items {
     if item.has('/') {
@@ -31,31 +32,54 @@ pub fn Question.new(items: [Text]) -> Question fails BadNetwork {
     }
   }
 
-  Question { named, networks }
+  Items { named, networks }
 }
 
-pub fn Question.has_networks(self) -> Bool { not @networks.all.is_empty() }
+fn Items.has_networks(self) -> Bool { not @networks.all.is_empty() }
+
+fn Items.covers(self, server: Str) -> Bool { @named.has(server) or @is_in_network(server) }
+
+fn Items.is_in_network(self, server: Str) -> Bool {
+  @has_networks()
+    and servers.as_address(server) is some(address)
+    and @networks.longest_match(address) is not none
+}
+
+pub type Question { retiring: Items, staying: Items }
+
+pub fn Question.new(retiring: [Text], staying: [Text]) -> Question fails BadNetwork {
+  Question { retiring: Items(retiring), staying: Items(staying) }
+}
+
+pub fn Question.has_retiring_networks(self) -> Bool { @retiring.has_networks() }
 
 // Whether a canonical server retires.
-pub fn Question.covers(self, server: Str) -> Bool { @named.has(server) or @is_in_network(server) }
+pub fn Question.retires(self, server: Str) -> Bool {
+  @retiring.covers(server) and not @staying.covers(server)
+}
 
-fn Question.is_in_network(self, server: Str) -> Bool {
-  servers.as_address(server) is some(address) and @networks.longest_match(address) is not none
+// The servers that retire and are given by themselves.
+pub fn Question.named(self) -> Set<Text> {
+  @retiring.named.filter(server => not @staying.covers(server))
 }
 
 // Those of an index's servers that retire, each once.
 pub fn Question.listed_in(self, index: ServerIndex) -> List<ServerId> {
-  var found =
-    @named.filter_map(server => if @is_in_network(server) { none } else { index.find(server) })
-  if not @has_networks() { return found }
+  var found = @named().filter_map(server => {
+    if @retiring.is_in_network(server) { none } else { index.find(server) }
+  })
+
+  if not @has_retiring_networks() { return found }
 
   // The index has no order, so every server is tried.
-  (count, sieve) = (index.servers.count(), Sieve(@networks.all.keys()))
+  (count, sieve) = (index.servers.count(), Sieve(@retiring.networks.all.keys()))
   batches = parallel.filled_by(count.ceil_div(batch_size), number => {
     var inside = List<ServerId>()
     for id in number * batch_size..min((number + 1) * batch_size, count) {
       server = index.servers.string(id)
-      if sieve.passes(server) and @is_in_network(text(server)) { inside.push(ServerId(id)) }
+      if not sieve.passes(server) { continue }
+      name = text(server)
+      if @retiring.is_in_network(name) and not @staying.covers(name) { inside.push(ServerId(id)) }
     }
 
     inside

@@ -49,13 +49,13 @@ pub fn start(take question: Question, contents: Contents) -> Report {
 
   // The lists may leave out the domain that answers for a retiring server. One that answers for a
   // host on the way points at the next, so it's been found already.
-  for server in question.named {
+  for server in question.named() {
     if table.closest(server) is some(owner) and table.name_index(owner) is none {
       found.add(table.domains.position_of(owner.domain))
     }
   }
 
-  if question.has_networks() {
+  if question.has_retiring_networks() {
     for position in table.domains.address_like { found.add(position) }
   }
 
@@ -109,7 +109,7 @@ fn Report.findings(edit self, zone: Zone) -> List<Finding> {
   @graph.start_domain(zone.domain)
   @spares.start_domain(@graph)
   pointers = pointers_in(zone, shared, edit @graph)
-  @routes.add_own(edit @graph, server => @question.covers(server))
+  @routes.add_own(edit @graph, server => @question.retires(server))
   hits = hits_among(pointers, zone, shared, @routes, @graph)
 
   var verdicts = Map<Text, Verdict>()

@@ -50,9 +50,9 @@ fn sample() -> Store {
   ])
 }
 
-fn lines(store: Store, items: [Text]) -> List<Text> {
+pub fn lines(store: Store, items: [Text], staying: [Text] = []) -> List<Text> {
   var out = List<Text>()
-  for affected in store.retirement_report(items) {
+  for affected in store.retirement_report(items, staying) {
     out.push("{affected.domain}, {affected.verdict.name}")
     for found in affected.findings {
       (own, route) = (found.record, found.route.join(" > "))
@@ -167,8 +167,8 @@ test "a question that touches nobody gives an empty report" {
   expect lines(sample(), ["192.0.2.128/25", "nobody.example"]).is_empty()
 }
 
-fn refusal(store: Store, items: [Text]) -> BadNetwork? {
-  _ = store.retirement_report(items) catch e { return e }
+pub fn refusal(store: Store, items: [Text], staying: [Text] = []) -> BadNetwork? {
+  _ = store.retirement_report(items, staying) catch e { return e }
   none
 }
 

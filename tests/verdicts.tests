@@ -1,10 +1,10 @@
 import ./helpers { store_of, zone }
 
 // The verdicts of a.com's records, with its hosts in another zone that may be indexed.
-fn verdicts(own: List<Text>, hosts: List<Text>, items: [Text]) -> Text {
+fn verdicts(own: List<Text>, hosts: List<Text>, items: [Text], staying: [Text] = []) -> Text {
   padding = List.filled_by(each(0, 200), n => "pad{n} TXT {n}")
   store = store_of([zone("a.com", own), zone("h.net", hosts + padding)])
-  affected = store.retirement_report(items).first() else panic("a.com is affected")
+  affected = store.retirement_report(items, staying).first() else panic("a.com is affected")
   affected.findings.map(found => found.verdict.name).join(" ")
 }
 
@@ -112,4 +112,36 @@ test "such a record doesn't spoil another that has a spare" {
 test "an IPv4 address that such a record led to still rules out an IPv6 spare" {
   hosts: List<Text> = ["new AAAA 2001:db8::1", "new A box.h.net.", "box A 192.0.2.2"]
   expect beside("new.h.net.", hosts) == "lost"
+}
+
+// The verdict of an MX for old.h.net, which retires with a network, beside one for a staying host.
+fn beside_staying(host: Text, hosts: List<Text>) -> Text {
+  own: List<Text> = ["@ MX 10 old.h.net.", "@ MX 20 {host}"]
+  verdicts(own, hosts, ["old.h.net", "192.0.2.0/24", host], [host]).cut(' ').0
+}
+
+test "a staying server is a spare if it's an address or an outside host, or still reaches one" {
+  expect beside_staying(each("192.0.2.1", "new.org.", "a.h.net.", "b.h.net."), [
+    "a A 192.0.2.1", "a A 198.51.100.1", "b CNAME new.org.",
+  ]) == "spare"
+}
+
+// Rule 8 in NOTES.md outranks staff's word that the host will be there.
+test "a staying host that would resolve to nothing is no spare" {
+  expect beside_staying(each("a.h.net.", "b.h.net.", "gone.h.net.", "loop.h.net.", "bad.h.net."), [
+    "a A 192.0.2.1", "b CNAME old", "old A 198.51.100.1", "loop CNAME loop", "bad A pending",
+  ]) == "lost"
+}
+
+test "the limits on IPv6 and on two readings apply to a staying host" {
+  expect beside_staying("new.h.net.", ["new AAAA ::1", "old AAAA ::2"]) == "spare"
+  expect beside_staying("new.h.net.", ["new AAAA ::1", "old A 192.0.2.1"]) == "lost"
+  both: List<Text> = ["both A 198.51.100.1", "both A 192.0.2.1"]
+  expect beside_staying("both.h.net.", both) == "spare"
+  expect beside_staying("both.h.net", both) == "lost"
+}
+
+test "a staying server is no spare behind a retiring host, or as an A record's value" {
+  expect verdicts(["@ NS old.h.net."], ["old A 192.0.2.1"], ["old.h.net"], ["192.0.2.1"]) == "lost"
+  expect verdicts(["@ A 192.0.2.1", "@ A new.org."], [], ["192.0.2.1"], ["new.org"]) == "lost"
 }
