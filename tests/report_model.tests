@@ -39,13 +39,17 @@ pub fn World.new(hosted: [Zone]) -> World {
   World { hosted: hosted.sorted_by(zone => zone.domain[..]), servers, targets }
 }
 
-// The mentioned servers that a question covers.
+// The mentioned servers that some items cover.
 pub fn World.covered(self, items: [Text]) -> Set<Text> {
   Set.of(items.flat_map(item => {
     @servers.keys().filter(server => {
       if item.has('/') { is_in_network(server, item) } else { server == model.server_named(item) }
     })
   }))
+}
+
+pub fn World.retiring(self, items: [Text], staying: [Text]) -> Set<Text> {
+  @covered(items).difference(@covered(staying))
 }
 
 fn is_address(server: Str) -> Bool {
@@ -66,8 +70,7 @@ fn is_in_network(server: Str, network: Str) -> Bool {
     and bits(server)[..size] == bits(first)[..size]
 }
 
-pub fn World.report(self, items: [Text]) -> List<Affected> {
-  retiring = @covered(items)
+pub fn World.report(self, retiring: Set<Text>) -> List<Affected> {
   @hosted.filter_map(zone => {
     findings = zone.records.filter_map(record => {
       route = try @route(model.points_at(record, zone.domain), retiring)
@@ -136,10 +139,17 @@ fn World.route(self, starts: [Text], retiring: Set<Text>) -> List<Text>? {
 }
 
 // A few of the mentioned servers, or networks around them.
-pub fn World.any_question(self, edit rng: Rng) -> List<Text> {
-  if @servers.is_empty() { return [] }
-  List.filled_by(1 + rng.below(4), _ => {
-    server = @servers.key_at(rng.below(@servers.size))
+pub fn World.any_question(self, edit rng: Rng) -> List<Text> { any_items(@servers, 4, edit rng) }
+
+// Items that hold back some of what a question covers, and others that may not.
+pub fn World.any_staying(self, items: [Text], edit rng: Rng) -> List<Text> {
+  any_items(@covered(items), 1, edit rng) + any_items(@servers, 2, edit rng)
+}
+
+fn any_items(servers: Set<Text>, most: Int, edit rng: Rng) -> List<Text> {
+  if servers.is_empty() { return [] }
+  List.filled_by(1 + rng.below(most), _ => {
+    server = servers.key_at(rng.below(servers.size))
     if server.has('/') { return "nobody.example" }
     if not is_address(server) or rng.chance(0.5) { return "{server}." }
     (whole, width) = if server.has(':') {
@@ -156,16 +166,21 @@ pub fn World.any_question(self, edit rng: Rng) -> List<Text> {
 }
 
 // A report has to be the model's, and to have the domains on the store's own lists.
-pub fn World.expect_report(self, store: Store, items: [Text]) {
-  report = store.retirement_report(items).list()
-  expect report == @report(items)
+pub fn World.expect_report(self, store: Store, items: [Text], staying: [Text] = []) {
+  retiring = @retiring(items, staying)
+  report = store.retirement_report(items, staying).list()
+  expect report == @report(retiring)
 
-  lists = @covered(items).keys().flat_map(server => store.affected_by_retiring("{server}."))
+  lists = retiring.keys().flat_map(server => store.affected_by_retiring("{server}."))
   expect report.map(one => one.domain) == Set.of(lists).keys().sorted()
 }
 
 pub fn expect_reports(store: Store, hosted: [Zone], count: Int, seed: u64) {
   world = World(hosted)
   var rng = random.new(seed)
-  for _ in 0..count { world.expect_report(store, world.any_question(edit rng)) }
+  for _ in 0..count {
+    items = world.any_question(edit rng)
+    world.expect_report(store, items)
+    world.expect_report(store, items, world.any_staying(items, edit rng))
+  }
 }

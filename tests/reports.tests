@@ -87,8 +87,8 @@ test "a route goes through an A record whose value is a host" {
   expect route_among(hosts, ["10.0.0.1"]) == "start > box > 10.0.0.1"
 }
 
-fn domains_in(store: Store, items: [Text]) -> Text {
-  store.retirement_report(items).map(one => one.domain).join(" ")
+fn domains_in(store: Store, items: [Text], staying: [Text] = []) -> Text {
+  store.retirement_report(items, staying).map(one => one.domain).join(" ")
 }
 
 test "a network retires every address in it, and none of the other family" {
@@ -109,6 +109,13 @@ test "a network retires every address in it, and none of the other family" {
   expect domains_in(store, ["::fffe:0:0/95"]) == ""
   expect domains_in(store, ["192.0.2.0/31", "2001:DB8::/32", "192.0.2.0", "192.0.2.0/24"])
     == "first.com last.com six.com"
+
+  // A staying network holds the same addresses as a retiring one.
+  all: List<Text> = ["0.0.0.0/0", "::/0"]
+  expect domains_in(store, all, [each("192.0.2.0/24", "::ffff:192.0.2.0/120")])
+    == "below.com over.com six.com"
+  expect domains_in(store, all, ["::/0"]) == "below.com first.com last.com over.com"
+  expect domains_in(store, all, ["0.0.0.0/0"]) == "six.com"
 }
 
 test "a network finds a domain that's named like the address that it points at" {
@@ -121,6 +128,7 @@ test "a network finds a domain that's named like the address that it points at" 
   built = store_of([zone(domain, ["@ A {address}"]), zone("2", ["@ A 10.0.0.2"])])
   expect domains_in(built, [network]) == domain
   expect domains_in(zones.open(built.to_bytes()), [network]) == domain
+  expect domains_in(built, [network, address], [each(network, address)]) == ""
 }
 
 test "a host that's completed into the look of an address isn't in its network" {

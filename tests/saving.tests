@@ -120,7 +120,10 @@ test "every kept store gives the model's report for each of its servers" {
   for (_, saved) in kept_stores {
     opened = zones.open(saved)
     world = World(zones_in(opened))
-    for item in world.servers.keys() + ["0.0.0.0/0", "::/0"] { world.expect_report(opened, [item]) }
+    for item in world.servers.keys() + ["0.0.0.0/0", "::/0"] {
+      world.expect_report(opened, [item])
+      world.expect_report(opened, ["0.0.0.0/0", "::/0"], [item])
+    }
   }
 }
 

@@ -228,6 +228,8 @@ test "a report may try several batches of servers, and drop the trees of the zon
     "hub.net",
     List.filled_by(150, k => "h{k} A {address(7 * k)}") + ["* A 10.0.0.1", "* A 192.0.2.1"],
   )
-  World(hosted + [hub])
-    .expect_report(store_of(hosted + [hub]), ["10.0.0.0/19", "10.0.64.0/24", "10.0.48.0/20"])
+  (store, world) = (store_of(hosted + [hub]), World(hosted + [hub]))
+  racks: List<Text> = ["10.0.0.0/19", "10.0.64.0/24", "10.0.48.0/20"]
+  world.expect_report(store, racks)
+  world.expect_report(store, racks, ["10.0.0.1", "10.0.16.0/20", "10.0.64.128/25", "d7.com"])
 }

@@ -66,8 +66,9 @@ test "a service with a spare still resolves once the servers are really gone" (s
   hosted = tangle(edit rng)
   (store, world) = (store_of(hosted), World(hosted))
   question = world.any_question(edit rng)
-  retiring = world.covered(question)
-  for affected in store.retirement_report(question) {
+  staying = each(List<Text>(), world.any_staying(question, edit rng))
+  retiring = world.retiring(question, staying)
+  for affected in store.retirement_report(question, staying) {
     own = hosted.first_where(one => one.domain == affected.domain) else panic("it's hosted")
     for found in affected.findings.filter(one => one.verdict is :spare) {
       name = model.full_name(found.record.name, own.domain)
@@ -88,4 +89,21 @@ test "a service with a spare still resolves once the servers are really gone" (s
       )
     }
   }
+}
+
+test "a staying server never ends a route, whatever else retires" (seed: u64) {
+  set_time_limit(120s)
+  var rng = random.new(seed)
+  hosted = tangle(edit rng)
+  (store, world) = (store_of(hosted), World(hosted))
+  everything = world.servers.filter(_ => rng.chance(0.7)).keys() + ["0.0.0.0/0", "::/0"]
+  staying = world.any_staying(everything, edit rng) + world.any_question(edit rng)
+  (report, kept) = (store.retirement_report(everything, staying).list(), world.covered(staying))
+  for affected in report {
+    for found in affected.findings { expect not kept.has(found.route[found.route.size - 1]) }
+  }
+
+  // Order, repeats and items that no record leads to make no difference.
+  reworded = staying.reversed() + staying + ["nobody.example", "p.unused.a.com", "10.0.0.0/8"]
+  expect store.retirement_report(everything, reworded).list() == report
 }
