@@ -16,6 +16,8 @@ fn record(name: Str, kind: Str, value: Str) -> Record { Record { name, ttl: 3600
 
 fn web_address(server: Int) -> Text { "172.16.{server / 256}.{server % 256}" }
 
+fn mail_address(n: Int) -> Text { "10.{n >> 16}.{(n >> 8) & 255}.{n & 255}" }
+
 // Every domain has an address of its own, so that there are a million for a network to go through.
 fn customer(n: Int) -> List<Record> {
   web = n % web_server_count
@@ -27,7 +29,7 @@ fn customer(n: Int) -> List<Record> {
     record("www", "CNAME", "d{n}.com."),
     record("ftp", "CNAME", "web{web}.host.net."),
     record("panel", "CNAME", "d{n % 100_000}.panels.host.net."),
-    record("mail", "A", "10.{n >> 16}.{(n >> 8) & 255}.{n & 255}"),
+    record("mail", "A", mail_address(n)),
     record("@", "MX", "10 mail.d{n}.com."),
     record("@", "MX", "20 backup.other.example."),
     record("@", "TXT", "v=spf1 a mx ip4:{web_address(web)} ~all"),
@@ -74,9 +76,9 @@ fn build(customer_count: Int) -> Store {
 // How many domains a report has, and how many records with each verdict.
 data Tally { domains: Int = 0, lost: Int = 0, spare: Int = 0, mention: Int = 0 }
 
-fn tally(store: Store, items: [Text]) -> Tally {
+fn tally(store: Store, items: [Text], staying: [Text]) -> Tally {
   var total = Tally {}
-  for affected in store.retirement_report(items) {
+  for affected in store.retirement_report(items, staying) {
     total.domains += 1
     for found in affected.findings {
       match found.verdict {
@@ -90,16 +92,18 @@ fn tally(store: Store, items: [Text]) -> Tally {
   total
 }
 
-fn check(title: Str, store: Store, items: [Text], expected: Tally) {
+fn check(title: Str, store: Store, items: [Text], expected: Tally, staying: [Text] = []) {
   is_small = expected.domains < 1000
   limits = if is_small { few_limits } else { all_limits }
   start = Clock.monotonic()
-  found = tasks.isolated(limits: limits, () => tally(store, items))
+  found = tasks.isolated(limits: limits, () => tally(store, items, staying))
   Console.print("{title}: {found.domains.with_commas()} domains in {Clock.monotonic() - start}")
   if found != expected { panic("{title}: {found} should be {expected}") }
 
   // The limits keep a report to one core.
-  if is_small and tally(store, items) != expected { panic("{title} differs on several cores") }
+  if is_small and tally(store, items, staying) != expected {
+    panic("{title} differs on several cores")
+  }
 }
 
 fn check_twin(title: Str, store: Store) {
@@ -121,11 +125,13 @@ fn main() {
   web = Tally { domains: 335, lost: 3 * 334 + 17, mention: 334 }
   check("one web server", store, [web_address(7)], web)
   check("the same as a network", store, ["{web_address(7)}/32"], web)
-  check("a rack of mail servers", store, ["10.1.2.0/24"], Tally {
-    domains: 256,
-    lost: 256,
-    spare: 256,
-  })
+  rack = Tally { domains: 256, lost: 256, spare: 256 }
+  check("a rack of mail servers", store, ["10.1.2.0/24"], rack)
+  check("two racks, with one staying", store, ["10.1.2.0/23"], rack, ["10.1.3.0/24"])
+
+  // A million addresses are found to be staying, by networks of 16 sizes. Only 10.0.0.0/24 isn't.
+  rest = List.filled_by(16, n => "{mail_address(256 << n)}/{24 - n}")
+  check("all but a rack staying", store, ["10.0.0.0/8"], rack, rest)
 
   all = domain_count
   check("a name server", store, ["192.0.2.1"], Tally {
@@ -141,4 +147,16 @@ fn main() {
     spare: all,
     mention: 2 * all,
   })
+
+  // A name server stays, and so do the first 100,000 mail servers, which are given one by one.
+  kept = 100_000
+  staying = List.filled_by(kept, mail_address) + ["198.51.100.0/24"]
+  most = Tally {
+    domains: all + 1 + twin_count,
+    lost: 5 * all - kept + (1 + twin_count) * huge_size - 1,
+    spare: 2 * all - kept,
+    mention: 2 * all,
+  }
+
+  check("every address, with many staying", store, ["0.0.0.0/0"], most, staying)
 }
