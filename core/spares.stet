@@ -5,14 +5,16 @@ import ./routes { Routes }
 import ./servers
 
 // What each server reaches, for those that have been needed so far.
-pub type Spares { reaches: List<Reach> = [], is_known: List<Bool> = [] }
+pub type Spares { reaches: List<Reach> = [], kinds: List<Kind> = [] }
+
+type Kind = unexplored | address | host
 
 pub fn Spares.new() -> Spares { Spares {} }
 
 // Forgets the last domain's own hosts.
 pub fn Spares.start_domain(edit self, graph: HostGraph) {
   @reaches.truncate(graph.listed_count())
-  @is_known.truncate(graph.listed_count())
+  @kinds.truncate(graph.listed_count())
 }
 
 // `targets` are all that one service's records point at.
@@ -25,17 +27,15 @@ pub fn Spares.has_spare(
   @explore(targets.map(target => target.node), routes, edit graph)
   var all = Reach {}
   for target in targets {
-    all = all.joined(@reaches[target.node], is_trusted(target, routes, graph))
+    all = all.joined(@reaches[target.node], @is_trusted(target, routes))
   }
 
   all.is_spare()
 }
 
-// Whether a record can give a spare by way of this target.
-fn is_trusted(target: Target, routes: Routes, graph: HostGraph) -> Bool {
-  if target.should_be_address {
-    return servers.as_address(graph.name(target.node)) is not none
-  }
+// Whether a record can give a spare by way of a target, which has been explored.
+fn Spares.is_trusted(self, target: Target, routes: Routes) -> Bool {
+  if target.should_be_address { return @kinds[target.node] is :address }
 
   // If a host is read both ways, only one reading is real, and it may be the one that's retiring.
   other = target.other_reading else return true
@@ -47,11 +47,13 @@ fn Spares.explore(edit self, take due: List<Node>, routes: Routes, edit graph: H
   var steps = List<Step>()
   while due.pop() is some(node) {
     @reaches.grow_to(graph.count(), Reach {})
-    @is_known.grow_to(graph.count(), false)
-    if replace(edit @is_known[node], true) { continue }
+    @kinds.grow_to(graph.count(), :unexplored)
+    if @kinds[node] is not :unexplored { continue }
+    @kinds[node] = :host
 
     (stays, first) = (not routes.retires(node), steps.size)
     if servers.as_address(graph.name(node)) is some(address) {
+      @kinds[node] = :address
       @reaches[node] = if address is :v4(_) {
         Reach { had_ipv4: true, keeps_ipv4_or_outside: stays }
       } else {
@@ -67,7 +69,7 @@ fn Spares.explore(edit self, take due: List<Node>, routes: Routes, edit graph: H
   var passages = steps.map(step => Passage {
     host: step.host,
     target: step.target.node,
-    is_open: not routes.retires(step.host) and is_trusted(step.target, routes, graph),
+    is_open: not routes.retires(step.host) and @is_trusted(step.target, routes),
   })
 
   passages.sort_by_int(passage => passage.target)
