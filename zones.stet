@@ -141,6 +141,11 @@ pub fn Store.retirement_report(self, items: [Text], staying: [Text] = []) -> Rep
   // It's refused if any item with a slash isn't a network, and not otherwise.
   claim fails == (items + staying).any(item => item.has('/') and addr.parse_net(item) is none)
 
+  // It names the first, and takes the retiring items before the staying ones.
+  claim if fails BadNetwork { item: named } {
+    (items + staying).first_where(item => item.has('/') and addr.parse_net(item) is none) == named
+  }
+
   report.start(Question(items, staying), @contents)
 }
 

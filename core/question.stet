@@ -23,6 +23,12 @@ BadNetwork is Shown {
 type Items { named: Set<Text>, networks: addr.Table<Bool> }
 
 fn Items.new(items: [Text]) -> Items fails BadNetwork {
+  claim if succeeds {
+    every item in items { item.has('/') or result.named.has(servers.canonical(item)) }
+  }
+
+  claim if succeeds and items.is_empty() { result.named.is_empty() and not result.has_networks() }
+
   var named = Set<Text>(), networks = addr.Table<Bool>.new()
   for item in items {
     if item.has('/') {
@@ -48,6 +54,16 @@ fn Items.is_in_network(self, server: Str) -> Bool {
 pub type Question { retiring: Items, staying: Items }
 
 pub fn Question.new(retiring: [Text], staying: [Text]) -> Question fails BadNetwork {
+  // A host or an address that's given as staying never retires, whatever the retiring items are.
+  claim if succeeds {
+    every item in staying { item.has('/') or not result.retires(servers.canonical(item)) }
+  }
+
+  // With nothing staying, each host or address that's given does retire.
+  claim if succeeds and staying.is_empty() {
+    every item in retiring { item.has('/') or result.retires(servers.canonical(item)) }
+  }
+
   Question { retiring: Items(retiring), staying: Items(staying) }
 }
 
@@ -65,6 +81,9 @@ pub fn Question.named(self) -> Set<Text> {
 
 // Those of an index's servers that retire, each once.
 pub fn Question.listed_in(self, index: ServerIndex) -> List<ServerId> {
+  // Routes are found by working back from these.
+  claim every id in result { @retires(text(index.servers.string(id))) }
+
   var found = @named().filter_map(server => {
     if @retiring.is_in_network(server) { none } else { index.find(server) }
   })
@@ -76,6 +95,8 @@ pub fn Question.listed_in(self, index: ServerIndex) -> List<ServerId> {
   batches = parallel.filled_by(count.ceil_div(batch_size), number => {
     var inside = List<ServerId>()
     for id in number * batch_size..min((number + 1) * batch_size, count) {
+      invariant every one in inside { @retires(text(index.servers.string(one))) }
+
       server = index.servers.string(id)
       if not sieve.passes(server) { continue }
       name = text(server)
@@ -85,7 +106,12 @@ pub fn Question.listed_in(self, index: ServerIndex) -> List<ServerId> {
     inside
   })
 
-  for batch in batches { found.extend(batch) }
+  for batch in batches {
+    invariant every id in found { @retires(text(index.servers.string(id))) }
+
+    found.extend(batch)
+  }
+
   found
 }
 
