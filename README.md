@@ -31,7 +31,7 @@ fn main() {
 | `store.lookup(name)` | One name's records |
 | `store.domains_using(server)` | The domains with a record that points at an IP address or a host name |
 | `store.affected_by_retiring(server)` | Those, and the domains that reach the server through names in the store |
-| `store.retirement_report(items)` | What would break if some servers and networks all retired together, and why |
+| `store.retirement_report(items, staying)` | What would break if some servers and networks all retired together, and why. `staying` has any that are to be kept, and can be left out |
 | `store.domains()` | Every domain |
 | `store.footprint(domain)` | A domain's template, if it has one, and the bytes that are kept for it alone, leaving out repeated strings |
 | `store.to_bytes()`, `zones.open(bytes)` | The store saved, and opened again. Don't open bytes from strangers: damage is refused, but a forgery can give wrong answers, or make this or a later call panic |
@@ -69,7 +69,25 @@ Each finding is a record as it was supplied, its shortest route to a retiring se
 
 **Outside hosts are taken to be working.** The store can't see their records, so one is a spare even if it's dead, or is another name for a retiring machine.
 
-A report works out each domain as the loop comes to it, and `.list()` collects them all. An item with a slash that isn't a network, or has bits set past its prefix, fails the call with `BadNetwork`. [NOTES.md](NOTES.md) has the exact rules.
+### Servers that are staying
+A rack rarely goes whole. This retires one, apart from the name server in it:
+
+```stet
+for affected in store.retirement_report(["192.0.2.0/24"], staying: ["192.0.2.53"]) {
+  Console.print("{affected.domain}: {affected.findings.map(found => found.record.name).join(" ")}")
+}
+```
+```text
+ann.com: www
+bo.org: www
+```
+
+Staying items are addresses, hosts and networks too. A server retires if a retiring item covers it and no staying item does, whichever is narrower. What's staying can then be a spare, like any other server that doesn't retire.
+
+**A staying host doesn't keep its addresses.** With `staying: ["ns1.host.net"]` above, 192.0.2.53 would still retire, and the NS records would be lost, since the name would resolve to nothing. To keep a machine, give its address.
+
+### Going through a report
+A report works out each domain as the loop comes to it, and `.list()` collects them all. An item with a slash that isn't a network, or has bits set past its prefix, fails the call with `BadNetwork`, whether it's retiring or staying. [NOTES.md](NOTES.md) has the exact rules.
 
 ## Limits
 - **Any record that points at a server uses it.** A domain that has moved its NS records is still listed if its SOA names the old server. A network in an SPF policy, or an `include:`, points at none.
@@ -107,10 +125,13 @@ The store takes about 155 MB of memory. The run's peak is 340 MB, while it holds
 | 256 domains in a network | 12 ms |
 | 335 domains, one of which has 50,000 records | 15 ms |
 | A zone of 50,000 records that uses a template | 25 ms |
+| 256 domains, when a network of a million addresses retires and the rest are staying | 110 ms |
 | Every domain, for one name server | 6 s |
 | Every domain, for every IPv4 address, with 10.6 million findings | 10 s |
+| Every domain, for every IPv4 address but 100,000 staying ones | 10 s |
 
 - A report adds nothing to a saved store, and each of those runs in under 128 MB beside the store. It keeps a few bytes for each server and domain, and the names of any large zone that it had to search for another domain's host.
+- Each of the store's addresses in a retiring network is looked at, even if it's staying.
 - Each route is given in full, so a chain of n aliases that are all affected takes about n² / 2 names.
 
 ## What's proved, and what's tested
@@ -136,16 +157,18 @@ It's only tested how a server's name is spelled, which servers a value names (ap
 
 **A report has exactly the domains on the lists, and exactly the records that put them there.** It's proved that each record in a report is one of that domain's own, as its row has it, and that no domain comes without a record. That the right domains and records are chosen, and their order and routes, are only tested.
 
-**I'm never told that I have a spare unless my service would still reach one.** It's proved that the step which passes what servers reach back along aliases misses nothing and makes nothing up, even in loops, and that a domain's verdict is the worst of its records'. Finding those aliases and a service's records, which ways the retirement closes, and the verdict that's drawn from them are only tested.
+**I'm never told that I have a spare unless my service would still reach one.** It's proved that the step which passes what servers reach back along aliases misses nothing and makes nothing up, even in loops, and that a domain's verdict is the worst of its records'. Finding those aliases and a service's records, which ways the retirement closes, which A and AAAA records have no address, and the verdict that's drawn from them are only tested.
 
-**A question is refused just when an item with a slash isn't a network,** as the standard library reads one. That's proved. Which item is named is only tested.
+**A server that I've said is staying never ends a route.** It's proved that a host or an address that's given as staying never counts as retiring, and that a report only picks retiring servers from the store's lists to work back from. Which addresses a staying network holds is only tested, and so is that each route ends at a server which retires.
+
+**A question is refused just when an item with a slash isn't a network,** as the standard library reads one. That's proved, for retiring and staying items, and so is that the refusal names the first bad retiring item, or else the first bad staying one.
 
 **A lookup, a list or a report never rebuilds a zone.** It's proved that `lookup`, `domains_using`, `affected_by_retiring`, `retirement_report` and each step through a report never call the function that puts all of a zone's records together. How long they take isn't proved.
 
 **Everything else is only tested,** including the answers of `lookup` and `affected_by_retiring`, the refusal of a domain, and saving and opening.
 - Generated fleets with overrides, removals, repeats and shuffles, and others with awkward names and values, are compared with a plain search that shares no code with the package. It reads every kind of record in NOTES.md for itself, and is checked on records that are written around known servers, with brackets and comments too.
-- Reports on those fleets, and on zones that are tangled with aliases, are compared with a plain forward search and with the store's own lists. Another test carries out the retirement, and checks that each service with a spare still resolves.
-- [tests/sizes.tests](tests/sizes.tests) goes past the sizes at which another path takes over, with up to 210,000 domains, 600 templates or 300 lines in a template. It checks every domain's records, every name that has one, both lists for every server in use, and one report.
+- Reports on those fleets, and on zones that are tangled with aliases, are compared with a plain forward search and with the store's own lists, both with and without staying items. Another test carries out the retirement, and checks that each service with a spare still resolves.
+- [tests/sizes.tests](tests/sizes.tests) goes past the sizes at which another path takes over, with up to 210,000 domains, 600 templates or 300 lines in a template. It checks every domain's records, every name that has one, both lists for every server in use, and one report with staying items and one without.
 - A saved store gives the same answers, or is refused if it's damaged. Stores that each version saved are kept in tests/golden, and compared with the plain search, reports included.
 - [tests/growth.tests](tests/growth.tests) bounds a store's size by its number of records, and [test/lopsided.stet](test/lopsided.stet) bounds the time and memory for huge names, wildcards and chains of aliases.
 - Only the scripts in test/ run on several cores, and one of them checks a digest of its answers against version 1's.
