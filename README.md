@@ -135,37 +135,44 @@ The store takes about 155 MB of memory. The run's peak is 340 MB, while it holds
 - Each route is given in full, so a chain of n aliases that are all affected takes about n² / 2 names.
 
 ## What's proved, and what's tested
-Each proof is about calls that return, so none says that the store never panics. None reaches all the way from `add` to an answer, and each list below says where its proofs stop.
+The proofs cover steps along the way, and none reaches from `add` to an answer. So each rule below says which part of it is proved. They share these gaps:
+- No proof says that a call won't panic, or how long it takes.
+- It's only tested which servers a record points at, and that two spellings of a name or an address are taken as the same.
+- Sorting the domains and finding one by its name are only tested. So are saving and opening a store.
 
-**A domain's records come back exactly as supplied.** These steps are proved:
-- A record's TTL, kind and name read back from the bytes that are written for them.
-- Cutting the domain's name out of a text, and putting it back, gives the same text.
-- A value comes back from each form that it's kept in: as it is, squeezed, in a dictionary or in the vault.
-- Once a zone's strings are numbered, the row that's stored for it has exactly those strings, in order. That covers its tokens, blanks and edits, the templates' definitions, and rewriting the rows after templates are dropped.
-- `records` gives exactly the records in the row that the table has for the domain.
+**A domain's records come back exactly as supplied.**
+- Proved: each way of shortening a record gives the same text back. Storing a domain, with or without a template, keeps all of its records in order. `records` gives exactly what's stored.
+- Only tested: the code behind `add` that takes in the records, shortens them and hands them on to be stored.
 
-Two stretches are only tested. One is the trays, which take each record through the first steps and number its strings. The other is sorting the rows by name, and placing and finding them in the table.
+**A domain that overrides a template's server is never listed as using it,** unless another of its records points there.
+- Proved: a domain is only put on a server's list for a record that it really has, and never for a template's that it has changed or removed. Packing the lists adds nobody and loses nobody. `domains_using` gives everyone on the list that it finds. It adds only the domain that the server's name is in, if that has a record which points there.
+- Only tested: that every domain which uses a server is listed, once and in order. So is the code that feeds each domain to the lists under the right name, and a shortcut that works out a shared value's servers once for all domains.
 
-**A domain that overrides a template's server is never listed as using it.** These steps are proved:
-- A domain is only put on a server's list if a record in its own row points at that server. That holds whether it keeps all of its template's lines, changes some, or has no template.
-- A server's members, exclusions and direct users, taken together, give exactly the domains that were put on its list. That stays so when they're packed, merged across the ranges of domains, and read back.
-- `domains_using` gives nobody else, apart from the domain that answers for the server's name, if one of its own records points there. If it finds the server's list, it leaves out nobody on it.
+**A template is applied only when it takes less room.**
+- Proved: a domain that's stored with a template takes fewer bytes than it would without, not counting the template itself.
+- Only tested: that templates are found at all, and that each saves more room than it takes.
 
-It's only tested how a server's name is spelled, which servers a value names (apart from never the null host), and that a value with its domain cut out names the same ones for every domain. So are handing each row to the first step, and that the table has each domain's name at its position. The converse, that every domain which uses a server is put on its list and that the list is found, is only tested too. So is that the domain which answers for a server is listed if it uses it, and that each domain comes once and in order.
+**A report has exactly the domains that a retirement affects, and exactly the records that are the cause.**
+- Proved: each record in a report is one of that domain's own, and no domain comes without a record.
+- Only tested: that the right domains and records are chosen, and their order and routes.
 
-**A template is applied only when it takes less room.** It's proved that each row which is stored, after any renumbering, either has no template or is smaller than the same records would be outright. It's only tested that templates are found at all, and that each saves more than its own definition takes.
+**I'm never told that I have a spare unless my service would still reach one.**
+- Proved: once the aliases have been found, following them misses nothing and makes nothing up, even in loops. A domain's verdict is the worst of its records'.
+- Only tested: each record's verdict. That includes finding its service and those aliases, which of them still work after the retirement, and which A and AAAA values aren't addresses.
 
-**A report has exactly the domains on the lists, and exactly the records that put them there.** It's proved that each record in a report is one of that domain's own, as its row has it, and that no domain comes without a record. That the right domains and records are chosen, and their order and routes, are only tested.
+**A server that I've said is staying never ends a route.**
+- Proved: the check on whether a server retires says no for each host or address that's given as staying. Each server that a report picks from the store's lists as retiring has passed that check.
+- Only tested: that routes end only at servers which pass it, including a domain's own hosts, which mostly aren't on the lists. So is which addresses a network holds, and that a staying item keeps nothing else from retiring.
 
-**I'm never told that I have a spare unless my service would still reach one.** It's proved that the step which passes what servers reach back along aliases misses nothing and makes nothing up, even in loops, and that a domain's verdict is the worst of its records'. Finding those aliases and a service's records, which ways the retirement closes, which A and AAAA records have no address, and the verdict that's drawn from them are only tested.
+**A question is refused just when an item with a slash isn't a network,** as the standard library reads one.
+- Proved: all of it, for retiring and staying items. The refusal names the first bad retiring item, or else the first bad staying one.
 
-**A server that I've said is staying never ends a route.** It's proved that a host or an address that's given as staying never counts as retiring, and that a report only picks retiring servers from the store's lists to work back from. Which addresses a staying network holds is only tested, and so is that each route ends at a server which retires.
+**A lookup, a list or a report never rebuilds a zone.**
+- Proved: `lookup`, `domains_using`, `affected_by_retiring` and reports never call the function that puts all of a zone's records together. They may still look through every record in a zone, as a report does for each affected domain.
 
-**A question is refused just when an item with a slash isn't a network,** as the standard library reads one. That's proved, for retiring and staying items, and so is that the refusal names the first bad retiring item, or else the first bad staying one.
+**Everything else is only tested,** including the answers of `lookup` and `affected_by_retiring`, and the refusal of a domain.
 
-**A lookup, a list or a report never rebuilds a zone.** It's proved that `lookup`, `domains_using`, `affected_by_retiring`, `retirement_report` and each step through a report never call the function that puts all of a zone's records together. How long they take isn't proved.
-
-**Everything else is only tested,** including the answers of `lookup` and `affected_by_retiring`, the refusal of a domain, and saving and opening.
+### How it's tested
 - Generated fleets with overrides, removals, repeats and shuffles, and others with awkward names and values, are compared with a plain search that shares no code with the package. It reads every kind of record in NOTES.md for itself, and is checked on records that are written around known servers, with brackets and comments too.
 - Reports on those fleets, and on zones that are tangled with aliases, are compared with a plain forward search and with the store's own lists, both with and without staying items. Another test carries out the retirement, and checks that each service with a spare still resolves.
 - [tests/sizes.tests](tests/sizes.tests) goes past the sizes at which another path takes over, with up to 210,000 domains, 600 templates or 300 lines in a template. It checks every domain's records, every name that has one, both lists for every server in use, and one report with staying items and one without.
@@ -173,4 +180,4 @@ It's only tested how a server's name is spelled, which servers a value names (ap
 - [tests/growth.tests](tests/growth.tests) bounds a store's size by its number of records, and [test/lopsided.stet](test/lopsided.stet) bounds the time and memory for huge names, wildcards and chains of aliases.
 - Only the scripts in test/ run on several cores, and one of them checks a digest of its answers against version 1's.
 
-Indexes, sums and the order of sorted lists are checked at run time, where they aren't proved. So are that domains are put on the lists in rising order, and that the ranges number their lists in turn.
+Indexes, sums and the order of the store's lists are checked at run time where they aren't proved, and a failed check panics.
