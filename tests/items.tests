@@ -1,9 +1,13 @@
 // Which items a question may have.
+import random { Rng }
 import zones { Store }
-import ./helpers { store_of, zone }
+import ./helpers { Zone, store_of, zone }
 import ./report_cases { lines, refusal }
+import ./report_model { World }
 
-fn sample() -> Store { store_of([zone("ann.com", ["@ A 192.0.2.1"])]) }
+fn hosted() -> List<Zone> { [zone("ann.com", ["@ A 192.0.2.1"])] }
+
+fn sample() -> Store { store_of(hosted()) }
 
 const mistyped: List<Text> = [
   "192.0.2.1 ",
@@ -38,4 +42,43 @@ test "the lists take any text" {
 test "a mistyped item and a bad network are refused in the same order" {
   expect refusal(sample(), ["192.0.2.0/24"], ["192.0.2.*", "192.0.2/24"])?.item == "192.0.2.*"
   expect refusal(sample(), ["192.0.2/24", "192.0.2.*"], ["ns1..host.net"])?.item == "192.0.2/24"
+}
+
+const meant: List<Text> = ["192.0.2.1", "2001:db8::1", "192.0.2.0/24", "NS1.host.net.", "a.b", "x"]
+
+// An item with a few characters put in, changed or left out.
+fn typed(edit rng: Rng) -> Text {
+  var chars = meant[rng.below(meant.size)].char_list()
+  while rng.chance(0.5) {
+    at = rng.below(chars.size + 1)
+    if at < chars.size and rng.chance(0.5) { _ = chars.remove(at) }
+    if rng.chance(0.3) { continue }
+    chars.insert(at, [Char(u8(rng.below(128))), '.', '7', 'é'][rng.below(4)])
+  }
+
+  chars.map(char => "{char}").join("")
+}
+
+test "a question is refused for the first item that's no address, network or host" (seed: u64) {
+  var rng = random.new(seed)
+  (store, world) = (sample(), World(hosted()))
+  for _ in 0..20 {
+    items = List.filled_by(rng.below(3), _ => typed(edit rng))
+    world.expect_report(store, items, List.filled_by(rng.below(3), _ => typed(edit rng)))
+  }
+}
+
+// This doesn't look at the rule for a host. A digit could make it another address.
+test "a stray character in or after an address never reads as nothing breaking" {
+  store = sample()
+  for byte in 0..128 {
+    if u8(byte).is_digit() { continue }
+    for at in 0..=9 {
+      // 192.0.2.x1 is a well-formed host, which README.md gives as a limit.
+      if at == 8 and (u8(byte).is_letter() or u8(byte) is '-' | '_') { continue }
+      var item = "192.0.2.1"
+      item.insert(at, "{Char(u8(byte))}")
+      expect refusal(store, [item]) is not none or not lines(store, [item]).is_empty()
+    }
+  }
 }

@@ -5,6 +5,7 @@ import random { Rng }
 import zones { Affected, Finding, Record, Store, Verdict }
 import ./helpers { Zone }
 import ./model
+import ./report_cases { refusal }
 
 // Some zones in order, with what each server that they mention resolves to, if it's hosted.
 pub type World {
@@ -54,6 +55,22 @@ pub fn World.retiring(self, items: [Text], staying: [Text]) -> Set<Text> {
 
 fn is_address(server: Str) -> Bool {
   addr.parse(server) is not none and model.server_named(server) == server
+}
+
+// The name has no final dot.
+fn is_host(name: Str) -> Bool {
+  labels = name.split('.').list()
+  labels.all(label => not label.is_empty() and label.chars.all(is_label_char))
+    and not labels[labels.size - 1][0].is_digit()
+}
+
+fn is_label_char(char: Char) -> Bool {
+  Int(char) > 127 or char is 'a'..='z' | 'A'..='Z' | '0'..='9' | '-' | '_'
+}
+
+fn is_item(item: Str) -> Bool {
+  bare = item.trim_suffix(".")
+  addr.parse_net(item) is not none or addr.parse(bare) is not none or is_host(bare)
 }
 
 // An address in binary, with an IPv4 one in its mapped form.
@@ -165,8 +182,14 @@ fn any_items(servers: Set<Text>, most: Int, edit rng: Rng) -> List<Text> {
   })
 }
 
-// A report has to be the model's, and to have the domains on the store's own lists.
+// A report has to be the model's, and to have the domains on the store's own lists. A question with
+// bad items has to be refused, and is then asked without them.
 pub fn World.expect_report(self, store: Store, items: [Text], staying: [Text] = []) {
+  if (items + staying).first_where(item => not is_item(item)) is some(bad) {
+    expect refusal(store, items, staying)?.item == bad
+    return @expect_report(store, items.filter(is_item), staying.filter(is_item))
+  }
+
   retiring = @retiring(items, staying)
   report = store.retirement_report(items, staying).list()
   expect report == @report(retiring)
