@@ -36,7 +36,8 @@
 - A question has any number of retiring items, and any number of staying ones. Each is an address, a host or a network, and their order and repeats make no difference.
 - A server retires if a retiring item covers it and no staying item does, whichever is narrower. Those servers all retire together. A host covers only its own name, and not its addresses, so a staying host can be in the middle of a route.
 - A network covers every address in it. ::ffff:192.0.2.0/120 is 192.0.2.0/24, but a network that's written with an unmapped IPv6 address holds no IPv4 ones.
-- An item with a slash that isn't a network, or has bits set past its prefix, refuses the whole question. The refusal names the first such retiring item, or else the first staying one, as it was supplied.
+- A host is well formed if, apart from one final dot, it has no empty label, its only ASCII characters are letters, digits, hyphens, underscores and dots, and its last label doesn't start with a digit.
+- An item that isn't an address, a network or a well-formed host refuses the whole question, and so does a network with bits set past its prefix. The refusal names the first such retiring item, or else the first staying one, as it was supplied. The two lists take any text.
 - Each affected domain comes once, spelled and ordered as in the lists. Under it is every record that points at a retiring server, or at a name that leads to one, the domain's own included. They come exactly as supplied, in order, repeats included.
 - A route is the servers from one that the record points at to a retiring one, both included. It's the shortest, and among equals the first by bytes, server by server. Hosts are in lower case with no final dot, and addresses in their standard short form. A host that a wildcard answers for appears under its own name, and the wildcard isn't a step.
 - A verdict is lost, spare or mention, worst first. A domain's is the worst of its records'. An SOA, a PTR or an SPF policy is only a mention.

@@ -87,7 +87,7 @@ Staying items are addresses, hosts and networks too. A server retires if a retir
 **A staying host doesn't keep its addresses.** With `staying: ["ns1.host.net"]` above, 192.0.2.53 would still retire, and the NS records would be lost, since the name would resolve to nothing. To keep a machine, give its address.
 
 ### Going through a report
-A report works out each domain as the loop comes to it, and `.list()` collects them all. An item with a slash that isn't a network, or has bits set past its prefix, fails the call with `BadNetwork`, whether it's retiring or staying. [NOTES.md](NOTES.md) has the exact rules.
+A report works out each domain as the loop comes to it, and `.list()` collects them all. An item that isn't an address, a network or a well-formed host fails the call with `BadNetwork`, whether it's retiring or staying. So does a network with bits set past its prefix. [NOTES.md](NOTES.md) has the exact rules.
 
 ## Limits
 - **Any record that points at a server uses it.** A domain that has moved its NS records is still listed if its SOA names the old server. A network in an SPF policy, or an `include:`, points at none.
@@ -164,8 +164,9 @@ The proofs cover steps along the way, and none reaches from `add` to an answer. 
 - Proved: the check on whether a server retires says no for each host or address that's given as staying. Each server that a report picks from the store's lists as retiring has passed that check.
 - Only tested: that routes end only at servers which pass it, including a domain's own hosts, which mostly aren't on the lists. So is which addresses a network holds, and that a staying item keeps nothing else from retiring.
 
-**A question is refused just when an item with a slash isn't a network,** as the standard library reads one.
-- Proved: all of it, for retiring and staying items. The refusal names the first bad retiring item, or else the first bad staying one.
+**A question is refused just when an item isn't an address, a network or a well-formed host.**
+- Proved: it's refused just when a retiring or staying item fails the check for that, and an item with a slash passes just if the standard library reads it as a network. The refusal names the first bad retiring item, or else the first bad staying one.
+- Only tested: which items with no slash pass the check.
 
 **A lookup, a list or a report never rebuilds a zone.**
 - Proved: `lookup`, `domains_using`, `affected_by_retiring` and reports never call the function that puts all of a zone's records together. They may still look through every record in a zone, as a report does for each affected domain.

@@ -4,7 +4,6 @@
 
 pub module
 
-import addr
 import ./core/contents { Contents }
 import ./core/corpus { Collector }
 import ./core/domain_set { DomainSet }
@@ -132,18 +131,18 @@ pub type BadNetwork = question.BadNetwork
 
 // What would break if some servers and networks, such as "192.0.2.0/24", all retired together,
 // apart from any server that a staying item covers. A host covers only its name, and not its
-// addresses. A refusal names the first of `items` that has a slash but isn't a network, or else of
-// `staying`.
+// addresses. A refusal names the first of `items` that isn't an address, a network or a
+// well-formed host, or else of `staying`.
 pub fn Store.retirement_report(self, items: [Text], staying: [Text] = []) -> Report
     fails BadNetwork {
   claim Shared.records never called
 
-  // It's refused if any item with a slash isn't a network, and not otherwise.
-  claim fails == (items + staying).any(item => item.has('/') and addr.parse_net(item) is none)
+  // It's refused if any item is bad, and not otherwise.
+  claim fails == (items + staying).any(item => not question.is_item(item))
 
   // It names the first, and takes the retiring items before the staying ones.
   claim if fails BadNetwork { item: named } {
-    (items + staying).first_where(item => item.has('/') and addr.parse_net(item) is none) == named
+    (items + staying).first_where(item => not question.is_item(item)) == named
   }
 
   report.start(Question(items, staying), @contents)

@@ -16,6 +16,18 @@ pub fn is_well_formed(name: Str) -> Bool {
   not (name.is_empty() or name.starts_with(".") or name.ends_with(".") or name.contains(".."))
 }
 
+const stray_bytes = ascii_set_where(byte => {
+  not (byte.is_letter() or byte.is_digit() or byte is '-' | '_' | '.')
+})
+
+// Whether a canonical name is a well-formed host. A last label that starts with a digit is taken
+// for a mistyped address.
+pub fn is_host(name: Str) -> Bool {
+  is_well_formed(name)
+    and name.bytes.find_in(stray_bytes) is none
+    and not name[(name.find_last('.') else -1) + 1].is_digit()
+}
+
 // Whether a canonical name is the domain or a name under it.
 pub fn is_within(name: Str, domain: Str) -> Bool {
   before = name.strip_suffix(domain) else return false

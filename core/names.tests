@@ -15,3 +15,14 @@ test completed {
   "media.com"  => "media.com.a.com"
   "b.org."     => "b.org"
 }
+
+test is_host {
+  "ns1.host.net"  => true
+  "_sip.é.3com-x" => false
+  "3com._sip.é"   => true
+  "localhost"     => true
+  "host.net."     => false
+  "host.net:53"   => false
+  "192.0.2.256"   => false
+  ""              => false
+}

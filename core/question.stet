@@ -2,6 +2,7 @@
 import addr
 import parallel
 import ./backlinks { ServerId }
+import ./names
 import ./server_index { ServerIndex }
 import ./servers
 import ./wire { text }
@@ -9,12 +10,26 @@ import ./wire { text }
 // How many of the index's servers are tried against the networks by one pass of a parallel loop.
 pub const batch_size = 1 << 14
 
-// An item of a question, as it was supplied, that has a slash but isn't a network.
+// Whether a question may have the item, which has to be a network, an address or a well-formed
+// host.
+pub fn is_item(item: Str) -> Bool {
+  claim if item.has('/') { result == (addr.parse_net(item) is not none) }
+
+  if item.has('/') { return addr.parse_net(item) is not none }
+  name = names.canonical(item)
+  addr.parse(name) is not none or names.is_host(name)
+}
+
+// An item that a question may not have, as it was supplied. It needn't look like a network.
 pub data BadNetwork { item: Text }
 
 BadNetwork is Shown {
   fn text(self) -> Text {
-    "\"{@item}\" isn't a network, or has bits set past its prefix"
+    if @item.has('/') {
+      "\"{@item}\" isn't a network, or has bits set past its prefix"
+    } else {
+      "\"{@item}\" isn't an address, a network or a well-formed host"
+    }
   }
 }
 
@@ -31,8 +46,9 @@ fn Items.new(items: [Text]) -> Items fails BadNetwork {
 
   var named = Set<Text>(), networks = addr.Table<Bool>.new()
   for item in items {
+    if not is_item(item) { fail BadNetwork { item } }
     if item.has('/') {
-      _ = networks.put(addr.parse_net(item) else fail BadNetwork { item }, true)
+      _ = networks.put(addr.parse_net(item) else panic("an item with a slash is a network"), true)
     } else {
       named.add(servers.canonical(item))
     }

@@ -42,7 +42,8 @@ test "a domain's own hosts are followed, and its records come as supplied, repea
   ]
 
   expect routes_of("a.com", store, ["Web.A.com."]) == ["web.a.com", "web.a.com"]
-  expect lines(store, ["www.a.com", "*.pool.a.com", "a.com 2 WILDCARD"]).is_empty()
+  expect lines(store, ["www.a.com"]).is_empty()
+  expect store.retirement_report([each("*.pool.a.com", "a.com 2 WILDCARD")]) fails BadNetwork { .. }
 }
 
 // The first record's route, which starts at "start", in its own zone or from another.
