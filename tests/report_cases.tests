@@ -199,3 +199,40 @@ test "a padded address and a placeholder save nobody, but a real address does" {
   expect lines(store_of([zone("cy.net", own + ["@ A 203.0.113.9"])]), ["192.0.2.80"])
     == without_web("cy.net", "spare")
 }
+
+test "an A or AAAA record is a spare only if its whole value is an address of its kind" {
+  (other, verdict) = each(
+    ("A 203.0.113.9 pending", "lost"),
+    ("A 203.0.113.9.", "lost"),
+    ("AAAA 203.0.113.9", "lost"),
+    ("AAAA ::ffff:203.0.113.9", "lost"),
+    ("A 203.0.113.9 ; pending", "spare"),
+    ("A ( 203.0.113.9 )", "spare"),
+  )
+
+  store = store_of([zone("cy.net", ["@ A 192.0.2.80", "@ {other}", "www CNAME @"])])
+  expect lines(store, ["192.0.2.80"]) == without_web("cy.net", verdict)
+  expect store.domains_using("203.0.113.9") == ["cy.net"]
+  expect store.affected_by_retiring("203.0.113.9") == ["cy.net"]
+}
+
+test "an outside host is a spare only if it's well formed" {
+  (other, verdict) = each(
+    ("mx.host.net..", "lost"),
+    ("mx.host.net:25", "lost"),
+    ("192.000.002.025", "lost"),
+    ("mx.other.example.", "spare"),
+  )
+
+  store = store_of([
+    zone("host.net", ["mx A 192.0.2.25"]),
+    zone("ann.com", ["@ MX 10 mx.host.net.", "@ MX 20 {other}"]),
+  ])
+
+  expect lines(store, ["192.0.2.25"]) == [
+    "ann.com, {verdict}",
+    "@ MX 10 mx.host.net.: mx.host.net > 192.0.2.25, {verdict}",
+    "host.net, lost",
+    "mx A 192.0.2.25: 192.0.2.25, lost",
+  ]
+}
