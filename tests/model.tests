@@ -36,7 +36,7 @@ fn address(word: Str) -> Text? { addr.parse(plain(word)).map(found => "{found.un
 pub fn server_named(word: Str) -> Text { address(word) else plain(word) }
 
 // A value with a space for each of its brackets and comments.
-fn uncommented(value: Str) -> Text {
+pub fn uncommented(value: Str) -> Text {
   var kept = "", rest = value
   while not rest.is_empty() {
     size = piece_size(rest)

@@ -15,14 +15,21 @@ pub type World {
 }
 
 // The one or two readings of a host or an address in a record. It's malformed if the record is an A
-// or an AAAA, and this isn't an address.
+// or an AAAA, and its whole value isn't one address of that kind.
 data Way { readings: List<Text>, is_malformed: Bool }
 
 fn ways(records: [Record], domain: Str) -> List<Way> {
-  records.flat_map(record => model.readings(record, domain).map(readings => Way {
-    readings,
-    is_malformed: record.kind.upper_ascii() is "A" | "AAAA" and not is_address(readings[0]),
-  }))
+  records.flat_map(record => model.readings(record, domain)
+    .map(readings => Way { readings, is_malformed: is_malformed(record) }))
+}
+
+fn is_malformed(record: Record) -> Bool {
+  kind = record.kind.upper_ascii()
+  if kind is not "A" | "AAAA" { return false }
+  value = model.uncommented(record.value)
+  [word] = value.words().list() else return true
+  addr.parse(word) is none
+    or if kind == "A" { word.has(':') } else { not model.server_named(word).has(':') }
 }
 
 pub fn World.new(hosted: [Zone]) -> World {
@@ -68,7 +75,7 @@ fn is_label_char(char: Char) -> Bool {
   Int(char) > 127 or char is 'a'..='z' | 'A'..='Z' | '0'..='9' | '-' | '_'
 }
 
-fn is_item(item: Str) -> Bool {
+pub fn is_item(item: Str) -> Bool {
   bare = item.trim_suffix(".")
   addr.parse_net(item) is not none or addr.parse(bare) is not none or is_host(bare)
 }
@@ -112,7 +119,7 @@ fn World.verdict(self, record: Record, zone: Zone, retiring: Set<Text>) -> Verdi
   service = ways(records, zone.domain)
   had_ipv4 = @ends(service, Set(), _ => true).any(end => is_address(end) and not end.has(':'))
   has_spare = @ends(service, retiring, way => not way.is_malformed)
-    .any(end => not (had_ipv4 and is_address(end) and end.has(':')))
+    .any(end => if is_address(end) { not (had_ipv4 and end.has(':')) } else { is_host(end) })
   if has_spare { :spare } else { :lost }
 }
 

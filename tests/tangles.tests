@@ -1,12 +1,12 @@
 // A fleet's names seldom lead far. Here a few zones point at each other's names in every way, so
-// that there are long routes, ties, loops, wildcards, hosts with two readings, and A records that
-// have a host for an address.
+// that there are long routes, ties, loops, wildcards, hosts with two readings, A records that
+// have a host for an address, and values that have been spoiled.
 import addr
 import random { Rng }
 import zones { Record }
 import ./helpers { Zone, store_of, zone }
 import ./model
-import ./report_model { World }
+import ./report_model { World, is_item }
 
 const domains: List<Text> = ["a.com", "b.org", "c.a.com", "d.net"]
 const owners: List<Text> = ["@", "p", "P", "q", "r", "s", "*", "*.w", "p.b.org", "x.w"]
@@ -17,20 +17,38 @@ fn pick(choices: [Text], edit rng: Rng) -> Text { choices[rng.below(choices.size
 fn host(edit rng: Rng) -> Text {
   label = pick(labels, edit rng)
   match rng.below(12) {
-    0 => "{label}.outside.example."
+    0 => "{label}.outside.example{pick([".", "", ".", "..", ":25", ".9", "*."], edit rng)}"
     1 | 2 => "{label}.{pick(domains, edit rng)}"
     3..=7 => label
     else => "{label}.{pick(domains, edit rng)}."
   }
 }
 
+// The ways to write an address, at the #, that a name server would load, and some that it wouldn't.
+const layouts: List<Text> = ["#", "#", "#", " # ", "( # )", "#; pending"]
+const slips: List<Text> = ["# pending", "#.", "# #", "( # ) 9", "::ffff:#"]
+
+fn addresses(kind: Str) -> List<Text> {
+  if kind == "A" {
+    List.filled_by(4, n => "192.0.2.{8 + n}")
+  } else {
+    List.filled_by(3, n => "2001:db8::{n}")
+  }
+}
+
+fn address_record(kind: Str, edit rng: Rng) -> Text {
+  address = pick(addresses(kind), edit rng)
+  written = pick(if rng.chance(0.7) { layouts } else { slips }, edit rng).replace("#", address)
+  "{if rng.chance(0.8) { kind } else { pick(["a", "aaaa"], edit rng) }} {written}"
+}
+
 fn line(edit rng: Rng) -> Text {
-  rest = match rng.below(13) {
-    0 => "A 192.0.2.{8 + rng.below(4)}"
-    1 => "AAAA 2001:db8::{rng.below(3)}"
-    2 => "{pick(["MX 10", "PTR"], edit rng)} {host(edit rng)}"
-    3 => "HTTPS 1 {host(edit rng)} ipv6hint=2001:db8::{rng.below(3)}"
-    4 => "{pick(["A", "aaaa"], edit rng)} {host(edit rng)}"
+  rest = match rng.below(15) {
+    0 | 1 => address_record("A", edit rng)
+    2 | 3 => address_record("AAAA", edit rng)
+    4 => "{pick(["MX 10", "PTR"], edit rng)} {host(edit rng)}"
+    5 => "HTTPS 1 {host(edit rng)} ipv6hint=2001:db8::{rng.below(3)}"
+    6 => "{pick(["A", "aaaa"], edit rng)} {host(edit rng)}"
     else => "{pick(["CNAME", "cname", "ALIAS"], edit rng)} {host(edit rng)}"
   }
 
@@ -52,11 +70,17 @@ test "tangled zones get the model's reports" (seed: u64) {
   report_model.expect_reports(store_of(hosted), hosted, 12, seed)
 }
 
-// A resolver gets nothing but addresses from an A or AAAA record.
+// A resolver gets nothing from an A or AAAA record that wasn't written with a right address.
 fn usable(record: Record, domain: Str) -> List<Text> {
-  is_for_addresses = record.kind.upper_ascii() is "A" | "AAAA"
-  if is_for_addresses and addr.parse(record.value) is none { return [] }
+  kind = record.kind.upper_ascii()
+  right = addresses(kind).flat_map(address => layouts.map(layout => layout.replace("#", address)))
+  if kind is "A" | "AAAA" and not right.has(record.value) { return [] }
   model.points_at(record, domain)
+}
+
+// The outside hosts that were written right. A label with a dot may be read as complete.
+fn is_outside(server: Str) -> Bool {
+  labels.any(label => server == "{label}.outside.example" or server == label)
 }
 
 // This doesn't look at the rule for a spare. It carries out the retirement, and sees what's left.
@@ -65,8 +89,8 @@ test "a service with a spare still resolves once the servers are really gone" (s
   var rng = random.new(seed)
   hosted = tangle(edit rng)
   (store, world) = (store_of(hosted), World(hosted))
-  question = world.any_question(edit rng)
-  staying = each(List<Text>(), world.any_staying(question, edit rng))
+  question = world.any_question(edit rng).filter(is_item)
+  staying = each(List<Text>(), world.any_staying(question, edit rng).filter(is_item))
   retiring = world.retiring(question, staying)
   for affected in store.retirement_report(question, staying) {
     own = hosted.first_where(one => one.domain == affected.domain) else panic("it's hosted")
@@ -84,9 +108,7 @@ test "a service with a spare still resolves once the servers are really gone" (s
         due.extend(model.followed(next, server).flat_map(record => usable(record, next.domain)))
       }
 
-      expect left.any(
-        server => addr.parse(server) is not none or model.answering(hosted, server) is none
-      )
+      expect left.any(server => addr.parse(server) is not none or is_outside(server))
     }
   }
 }
@@ -96,8 +118,9 @@ test "a staying server never ends a route, whatever else retires" (seed: u64) {
   var rng = random.new(seed)
   hosted = tangle(edit rng)
   (store, world) = (store_of(hosted), World(hosted))
-  everything = world.servers.filter(_ => rng.chance(0.7)).keys() + ["0.0.0.0/0", "::/0"]
-  staying = world.any_staying(everything, edit rng) + world.any_question(edit rng)
+  everything = world.servers.keys().filter(server => is_item(server) and rng.chance(0.7))
+    + ["0.0.0.0/0", "::/0"]
+  staying = (world.any_staying(everything, edit rng) + world.any_question(edit rng)).filter(is_item)
   (report, kept) = (store.retirement_report(everything, staying).list(), world.covered(staying))
   for affected in report {
     for found in affected.findings { expect not kept.has(found.route[found.route.size - 1]) }
