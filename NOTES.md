@@ -11,7 +11,7 @@
 5. A template is applied only when it takes less room than storing the records outright.
 6. A lookup, a list or a report never rebuilds a zone.
 7. A report has exactly the domains on the retirement lists of the servers that retire, and exactly the records that put them there.
-8. I'm never told that I have a spare unless, by the store's records, my service would still reach one.
+8. I'm never told that I have a spare unless, by the store's records, my service would still reach one, and never through a value that can't work.
 9. A server that I've said is staying never ends a route.
 
 ## Other rules
@@ -41,10 +41,10 @@
 - Each affected domain comes once, spelled and ordered as in the lists. Under it is every record that points at a retiring server, or at a name that leads to one, the domain's own included. They come exactly as supplied, in order, repeats included.
 - A route is the servers from one that the record points at to a retiring one, both included. It's the shortest, and among equals the first by bytes, server by server. Hosts are in lower case with no final dot, and addresses in their standard short form. A host that a wildcard answers for appears under its own name, and the wildcard isn't a step.
 - A verdict is lost, spare or mention, worst first. A domain's is the worst of its records'. An SOA, a PTR or an SPF policy is only a mention.
-- Any other record belongs to a service, which is its domain's records of the same name and kind, however those are spelled. It's spare if one of those still reaches an address, or a host outside every stored domain, without touching a retiring server. Otherwise it's lost. Retiring the record's own name doesn't count against it.
+- Any other record belongs to a service, which is its domain's records of the same name and kind, however those are spelled. It's spare if one of those still reaches an address, or a well-formed host outside every stored domain, without touching a retiring server. Otherwise it's lost. Retiring the record's own name doesn't count against it.
 - A hosted name with no records to follow, or that only loops, reaches nothing.
 - A staying server is a spare on the same terms as any other that doesn't retire. So a staying address or outside host is one, within the limits below, and a staying hosted name is one if it still reaches either.
-- An A or AAAA record whose value isn't an address gives no spare, whether it's the service's own or on the way. It's still listed and routed, with its value read as a host.
+- An A or AAAA record gives a spare only if its whole value, apart from brackets, comments and surrounding spaces, is one address with no final dot. That's plain IPv4 in an A, and unmapped IPv6 in an AAAA. This holds for the service's own records and for those on the way. Any other is still listed and routed by its first word, which is read as a host if it isn't an address.
 - An IPv6 address is no spare for a service that reached an IPv4 address before the retirement, by any record and either reading of a host.
 - A host that's read both as complete and as relative gives no spare, in any record on the way, if either reading retires or leads to a retiring server. An address hint in the same record still can. Otherwise either reading can be the spare, even if the other reaches nothing.
 

@@ -64,7 +64,7 @@ Each finding is a record as it was supplied, its shortest route to a retiring se
 | Verdict | What it means |
 |-|-|
 | `lost` | The record's service, which is its domain's records of the same name and kind, has no spare |
-| `spare` | The service still reaches an address, or a host outside every stored domain, without touching a retiring server. An IPv6 address is no spare for a service that had an IPv4 one, and an A or AAAA record whose value isn't an address gives none |
+| `spare` | The service still reaches an address, or a well-formed host outside every stored domain, without touching a retiring server. An IPv6 address is no spare for a service that had an IPv4 one, and an A or AAAA record gives none unless its whole value is one address of that kind |
 | `mention` | The record is an SOA, a PTR or an SPF policy |
 
 **Outside hosts are taken to be working.** The store can't see their records, so one is a spare even if it's dead, or is another name for a retiring machine.
@@ -158,7 +158,7 @@ The proofs cover steps along the way, and none reaches from `add` to an answer. 
 
 **I'm never told that I have a spare unless my service would still reach one.**
 - Proved: once the aliases have been found, following them misses nothing and makes nothing up, even in loops. A domain's verdict is the worst of its records'.
-- Only tested: each record's verdict. That includes finding its service and those aliases, which of them still work after the retirement, and which A and AAAA values aren't addresses.
+- Only tested: each record's verdict. That includes finding its service and those aliases, which of them still work after the retirement, and which addresses and outside hosts are malformed.
 
 **A server that I've said is staying never ends a route.**
 - Proved: the check on whether a server retires says no for each host or address that's given as staying. Each server that a report picks from the store's lists as retiring has passed that check.

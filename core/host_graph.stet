@@ -7,16 +7,16 @@ import ./contents { Contents }
 import ./hash
 import ./interner { Interner }
 import ./large_zones
-import ./name_tree { Answer, Tree }
-import ./servers { Role }
+import ./name_tree { Tree }
+import ./servers { Answer }
 import ./wire { text }
 import ./zone_table { Zone }
 
 pub type Node = u32
 
 // A server that a record points at. If it's one reading of a host that has two, this has the other.
-// An A or AAAA record's should be an address, but may be any text.
-pub data Target { node: Node, other_reading: Node?, should_be_address: Bool }
+// `is_malformed` is about the record.
+pub data Target { node: Node, other_reading: Node?, is_malformed: Bool }
 
 // The host resolves to the target by one record, or the target is the wildcard that answers for it.
 pub data Step { host: Node, target: Target }
@@ -56,13 +56,12 @@ fn HostGraph.node(edit self, server: Str) -> Node {
   @contents.index.servers.find(server, key) else Node(@listed_count() + @own.intern(server, key))
 }
 
-// `found` is one record's servers.
-pub fn HostGraph.targets(edit self, role: Role, found: [Text]) -> List<Target> {
-  var targets = found.map(server => {
-    Target { node: @node(server), other_reading: none, should_be_address: role is :address }
+pub fn HostGraph.targets(edit self, answer: Answer) -> List<Target> {
+  var targets = answer.servers.map(server => {
+    Target { node: @node(server), other_reading: none, is_malformed: answer.is_malformed }
   })
 
-  if servers.starts_with_two_readings(found) {
+  if servers.starts_with_two_readings(answer.servers) {
     targets[0].other_reading = targets[1].node
     targets[1].other_reading = targets[0].node
   }
@@ -82,7 +81,7 @@ pub fn HostGraph.is_wildcard(self, node: Node) -> Bool { name_tree.is_stand_in(@
 pub fn HostGraph.add_steps(edit self, host: Node, edit steps: List<Step>) -> Bool {
   name = copy @name(host)
   for answer in @resolve(name) else return false {
-    for target in @targets(answer.role, answer.servers) { steps.push(Step { host, target }) }
+    for target in @targets(answer) { steps.push(Step { host, target }) }
   }
 
   true
@@ -103,8 +102,7 @@ fn HostGraph.resolve(edit self, name: Str) -> List<Answer>? {
     records = table.records_of(name, zone)
     if not (records.is_empty() and index.has_wildcard) {
       return records.filter_map(record => {
-        role = try servers.followed_role(record.kind)
-        Answer { role, servers: servers.in_value(role, record.value, zone.domain) }
+        Answer(try servers.followed_role(record.kind), record.value, zone.domain)
       })
     }
   }
@@ -112,7 +110,7 @@ fn HostGraph.resolve(edit self, name: Str) -> List<Answer>? {
   tree = @tree(zone)
   (at, is_wildcard) = tree.answering(name, zone) else return []
   if is_wildcard {
-    return [Answer { role: :alias, servers: [name_tree.stand_in(at, zone)] }]
+    return [Answer { servers: [name_tree.stand_in(at, zone)], is_malformed: false }]
   }
 
   tree.answers(at, zone, table.shared)

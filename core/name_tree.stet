@@ -4,7 +4,7 @@ import ./hash
 import ./interner { Id, Interner }
 import ./names
 import ./pattern
-import ./servers { Role }
+import ./servers { Answer, Role }
 import ./shared { Shared }
 import ./uses
 import ./wire { text }
@@ -75,15 +75,11 @@ pub fn Tree.answering(self, host: Str, zone: Zone) -> (Id, Bool)? {
   (at, false)
 }
 
-// The servers that one record makes its name resolve to.
-pub data Answer { role: Role, servers: List<Text> }
-
+// What each of a name's records makes it resolve to.
 pub fn Tree.answers(self, name: Id, zone: Zone, shared: Shared) -> List<Answer> {
   start = @followed.partition_point(one => one.name < name)
   end = @followed.partition_point(one => one.name <= name)
-  @followed[start..end].map(one => {
-    Answer { role: one.role, servers: uses.servers_in_value(one.role, one.value, zone, shared) }
-  })
+  @followed[start..end].map(one => uses.answer_in(one.role, one.value, zone, shared))
 }
 
 // Hosts reach a wildcard's targets through a server that stands for it, so that those are only kept

@@ -138,8 +138,8 @@ fn pointers_in(zone: Zone, shared: Shared, edit graph: HostGraph) -> List<Pointe
   var pointers = List<Pointer>()
   for kept in shared.kept_in(zone.row) {
     role = servers.role_of(text(shared.head(kept.head, zone.row).kind)) else continue
-    found = uses.servers_in_value(role, kept.value, zone, shared)
-    pointers.push(Pointer { kept, role, targets: graph.targets(role, found) })
+    answer = uses.answer_in(role, kept.value, zone, shared)
+    pointers.push(Pointer { kept, role, targets: graph.targets(answer) })
   }
 
   pointers

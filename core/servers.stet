@@ -5,16 +5,16 @@ import ./pattern
 import ./record { Record }
 
 // Where a kind of record has its servers.
-pub type Role = address | alias | first_word | last_word | service | sender_policy
+pub type Role = ipv4 | ipv6 | alias | first_word | last_word | service | sender_policy
 
 const roles: List<(Text, Role)> = [
-  ("A", :address),
+  ("A", :ipv4),
   ("NS", :last_word),
   ("MX", :last_word),
   ("TXT", :sender_policy),
   ("CNAME", :alias),
   ("SOA", :first_word),
-  ("AAAA", :address),
+  ("AAAA", :ipv6),
   ("SRV", :last_word),
   ("HTTPS", :service),
   ("SVCB", :service),
@@ -39,7 +39,7 @@ pub fn role_of(kind: Str) -> Role? {
 // The role of a kind of record that retiring follows, which makes its name resolve to its servers.
 pub fn followed_role(kind: Str) -> Role? {
   role = try role_of(kind)
-  if role is :address | :alias { role } else { none }
+  if role is :ipv4 | :ipv6 | :alias { role } else { none }
 }
 
 // The one spelling of a server that the store compares.
@@ -81,6 +81,21 @@ pub fn in_value(role: Role, value: Str, domain: Str) -> List<Text> {
   found
 }
 
+// What one record points at. A malformed one is listed and routed like any other, but can't work.
+pub data Answer { servers: List<Text>, is_malformed: Bool }
+
+pub fn Answer.new(role: Role, value: Str, domain: Str) -> Answer {
+  is_malformed = role is :ipv4 | :ipv6 and role_of_address(value) != role
+  Answer { servers: in_value(role, value, domain), is_malformed }
+}
+
+// Whether a whole value suits an A record or an AAAA record. A mapped address suits neither.
+fn role_of_address(value: Str) -> Role? {
+  address = try (addr.parse(value) else addr.parse(without_layout(value).trim()))
+  if address != address.unmapped() { return none }
+  if address is :v4(_) { :ipv4 } else { :ipv6 }
+}
+
 const layout_bytes = ascii_set("();")
 
 // A zone file may put a value's fields in brackets, with a comment from a semicolon to the end of
@@ -100,7 +115,7 @@ fn without_layout(value: Str) -> Text {
 
 fn in_fields(role: Role, value: Str, domain: Str) -> List<Text> {
   match role {
-    :address => if value.words().first() is some(word) { [canonical(word)] } else { [] }
+    :ipv4 | :ipv6 => if value.words().first() is some(word) { [canonical(word)] } else { [] }
     :first_word => readings(value.words().first(), domain)
     :alias | :last_word => readings(value.words().last(), domain)
     :service => in_service(value, domain)

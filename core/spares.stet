@@ -1,20 +1,19 @@
 // Whether a service would still reach something that works, once the retiring servers are gone.
 import ./host_graph { HostGraph, Node, Step, Target }
+import ./names
 import ./reach { Passage, Reach }
 import ./routes { Routes }
 import ./servers
 
 // What each server reaches, for those that have been needed so far.
-pub type Spares { reaches: List<Reach> = [], kinds: List<Kind> = [] }
-
-type Kind = unexplored | address | host
+pub type Spares { reaches: List<Reach> = [], is_explored: List<Bool> = [] }
 
 pub fn Spares.new() -> Spares { Spares {} }
 
 // Forgets the last domain's own hosts.
 pub fn Spares.start_domain(edit self, graph: HostGraph) {
   @reaches.truncate(graph.listed_count())
-  @kinds.truncate(graph.listed_count())
+  @is_explored.truncate(graph.listed_count())
 }
 
 // `targets` are all that one service's records point at.
@@ -27,15 +26,15 @@ pub fn Spares.has_spare(
   @explore(targets.map(target => target.node), routes, edit graph)
   var all = Reach {}
   for target in targets {
-    all = all.joined(@reaches[target.node], @is_trusted(target, routes))
+    all = all.joined(@reaches[target.node], is_trusted(target, routes))
   }
 
   all.is_spare()
 }
 
-// Whether a record can give a spare by way of a target, which has been explored.
-fn Spares.is_trusted(self, target: Target, routes: Routes) -> Bool {
-  if target.should_be_address { return @kinds[target.node] is :address }
+// Whether a record can give a spare by way of a target.
+fn is_trusted(target: Target, routes: Routes) -> Bool {
+  if target.is_malformed { return false }
 
   // If a host is read both ways, only one reading is real, and it may be the one that's retiring.
   other = target.other_reading else return true
@@ -47,13 +46,12 @@ fn Spares.explore(edit self, take due: List<Node>, routes: Routes, edit graph: H
   var steps = List<Step>()
   while due.pop() is some(node) {
     @reaches.grow_to(graph.count(), Reach {})
-    @kinds.grow_to(graph.count(), :unexplored)
-    if @kinds[node] is not :unexplored { continue }
-    @kinds[node] = :host
+    @is_explored.grow_to(graph.count(), false)
+    if @is_explored[node] { continue }
+    @is_explored[node] = true
 
     (stays, first) = (not routes.retires(node), steps.size)
     if servers.as_address(graph.name(node)) is some(address) {
-      @kinds[node] = :address
       @reaches[node] = if address is :v4(_) {
         Reach { had_ipv4: true, keeps_ipv4_or_outside: stays }
       } else {
@@ -62,14 +60,14 @@ fn Spares.explore(edit self, take due: List<Node>, routes: Routes, edit graph: H
     } else if graph.add_steps(node, edit steps) {
       for step in steps[first..] { due.push(step.target.node) }
     } else {
-      @reaches[node] = Reach { keeps_ipv4_or_outside: stays }
+      @reaches[node] = Reach { keeps_ipv4_or_outside: stays and names.is_host(graph.name(node)) }
     }
   }
 
   var passages = steps.map(step => Passage {
     host: step.host,
     target: step.target.node,
-    is_open: not routes.retires(step.host) and @is_trusted(step.target, routes),
+    is_open: not routes.retires(step.host) and is_trusted(step.target, routes),
   })
 
   passages.sort_by_int(passage => passage.target)

@@ -14,7 +14,7 @@ import ./pattern
 import ./record
 import ./row_meaning { Terms }
 import ./rows
-import ./servers { Role }
+import ./servers { Answer, Role }
 import ./shared { Shared }
 import ./values
 import ./walking { Kept, Wants, walk }
@@ -354,6 +354,15 @@ pub inline fn servers_in_value(role: Role, value: Token, zone: Zone, shared: Sha
   }
 
   servers.in_value(role, shared.value(value, zone.row, zone.domain), zone.domain)
+}
+
+// The same servers, and whether the record is malformed, as only an A or AAAA record can be.
+pub inline fn answer_in(role: Role, value: Token, zone: Zone, shared: Shared) -> Answer {
+  if role is :ipv4 | :ipv6 {
+    Answer(role, shared.value(value, zone.row, zone.domain), zone.domain)
+  } else {
+    Answer { servers: servers_in_value(role, value, zone, shared), is_malformed: false }
+  }
 }
 
 // Sets `used` to the wanted servers of any domain.

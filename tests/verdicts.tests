@@ -95,7 +95,8 @@ test "an address hint isn't a reading of the host beside it" {
 
 test "an A or AAAA record whose value isn't an address gives no spare" {
   kind = each("A", "aaaa")
-  value = each("pending", "192.000.002.002", "new.org.", "good.h.net.")
+  value =
+    each("pending", "192.000.002.002", "new.org.", "good.h.net.", "192.0.2.2 x", "::ffff:192.0.2.2")
   good: List<Text> = ["good A 192.0.2.2"]
   expect verdicts(["@ {kind} 192.0.2.1", "@ {kind} {value}"], good, ["192.0.2.1"]) == "lost"
 
@@ -112,6 +113,12 @@ test "such a record doesn't spoil another that has a spare" {
 test "an IPv4 address that such a record led to still rules out an IPv6 spare" {
   hosts: List<Text> = ["new AAAA 2001:db8::1", "new A box.h.net.", "box A 192.0.2.2"]
   expect beside("new.h.net.", hosts) == "lost"
+}
+
+test "a malformed outside host is no spare on the way" {
+  host = each("new.org..", "new.org:25", "192.0.2.256.")
+  expect beside(each("bad.h.net.", "x.w.h.net."), ["bad CNAME {host}", "*.w CNAME {host}"])
+    == "lost"
 }
 
 // The verdict of an MX for old.h.net, which retires with a network, beside one for a staying host.
