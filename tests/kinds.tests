@@ -76,14 +76,28 @@ fn Planter.policy(edit self) -> Text {
     })
   }
 
-  // A zone file may cut it into quoted strings anywhere, even in the middle of an address.
-  cut = @rng.below(policy.size + 1)
   match @rng.below(4) {
     0 => policy
     1 => "\"{policy}\""
-    2 => "\"{policy[..cut]}\" \"{policy[cut..]}\""
-    else => "( \"{policy[..cut]}\"\t\"{policy[cut..]}\" )"
+    2 => @in_strings(policy)
+    else => "( {@in_strings(policy)} )"
   }
+}
+
+// A zone file may cut text into strings anywhere, even in the middle of an address. One that's
+// between quoted ones needs no quotes, unless it has a space at either end.
+fn Planter.in_strings(edit self, text: Str) -> Text {
+  var out = "", rest = text, was_bare = false
+  while not rest.is_empty() {
+    string = rest[..@rng.below(rest.size + 1)]
+    rest = rest[string.size..]
+    is_bare = not was_bare and string == string.trim() and @rng.chance(0.6)
+    out.add(if is_bare { copy string } else { "\"{string}\"" })
+    out.add(@pick(["", " ", "\t"]))
+    was_bare = is_bare
+  }
+
+  out
 }
 
 // Lays a value out as a zone file may.

@@ -99,12 +99,11 @@ fn hints(parameter: Str) -> List<Text> {
 }
 
 fn senders(value: Str) -> List<Text> {
-  // If the text has quotes, only what's inside each pair counts.
+  // Every other part is outside quotes.
   parts = value.lower_ascii().split('"').map(part => copy part)
-  quoted = List.filled_by(parts.size / 2, n => parts[2 * n + 1]).join("")
-  terms = (if parts.size == 1 { parts[0] } else { quoted }).words().map(term => copy term)
-  opening = value.trim_chars(ascii_set(" \t\r\n\u{c}\"")).lower_ascii()
-  if terms.first() != "v=spf1" or not opening.starts_with("v") { return [] }
+  strings = List.filled_by(parts.size, n => if n % 2 == 0 { parts[n].trim() } else { parts[n][..] })
+  terms = strings.join("").words().map(term => copy term)
+  if terms.first() != "v=spf1" { return [] }
   terms.filter_map(term => sender(term.trim_prefix("+")))
 }
 
