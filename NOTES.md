@@ -26,7 +26,7 @@
 - A domain uses a server if any of its records points at it. So one that overrides its NS records but keeps the old server in its SOA is still listed.
 - These point at a server: A, AAAA, NS, MX, CNAME, DNAME, ALIAS, ANAME, PTR, SRV, NAPTR, KX, AFSDB, an SOA's primary, the target and address hints of HTTPS and SVCB, and the single senders that an SPF policy allows by `ip4:`, `ip6:` or `a:`. Other text, wider networks, `include:` and the null host "." don't.
 - A value may be laid out as in a zone file. Brackets are read as spaces, and a semicolon starts a comment that ends with its line, unless they're quoted or come after a backslash. Nothing in a comment is used.
-- An SPF policy's quoted strings are joined with nothing between them. A sender that's marked `-`, `~` or `?` isn't allowed by it, and so isn't used. One that comes after `all` still counts.
+- An SPF policy's strings are joined with nothing between them. Each stretch outside quotes is a string too, without the spaces at its ends. A sender that's marked `-`, `~` or `?` isn't allowed by it, and so isn't used. One that comes after `all` still counts.
 - Addresses are compared by value, and an IPv4-mapped one is the IPv4 address.
 - Escapes and padded addresses aren't decoded. `\052` isn't a wildcard, `\032` isn't a space in an SPF policy, and 192.000.002.001 isn't 192.0.2.1.
 - A host such as "ns.host.net", with a dot inside but none at the end, counts both as complete and as relative.

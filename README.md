@@ -114,7 +114,7 @@ A report works out each domain as the loop comes to it, and `.list()` collects t
 The store takes about 155 MB of memory. The run's peak is 340 MB, while it holds both the store and its saved bytes. No real zone data was tried.
 
 - Adding, finishing, saving, opening and long lists use any idle cores. `STET_CORES=1` stops that, and the store is the same either way.
-- A store that version 1 or 2 of the package saved still opens, but it's built again, which takes about 2.5 s at this size. Save it once more to avoid that. Those versions can't open what this one saves.
+- A store that version 1, 2 or 3 of the package saved still opens, but it's built again, which takes about 2.5 s at this size. Save it once more to avoid that. Those versions can't open what this one saves.
 - A zone with 128 records or more has an index of its names, unless it's stored against a template. A lookup in any other goes through its row, and so does a list for one of its hosts.
 - Finishing holds the names of each zone that another points at. With half of a million domains parked on the other half, it takes about 3 s and peaks at 730 MB.
 

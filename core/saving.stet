@@ -21,10 +21,10 @@ import ./zone_table { ZoneTable }
 // Change the number along with the layout of any row or list, and keep a reader for the old one.
 // The tags in a template's definition are part of that layout, and so is which servers a record is
 // listed for.
-const tag = "lookalike zones 3\n"
+const tag = "lookalike zones 4\n"
 
-// Version 2 has the same layout, but its lists took brackets and comments for servers.
-const version_2_tag = "lookalike zones 2\n"
+// These versions' records can be read in the same way, but their lists were made by other rules.
+const relisted_tags: List<Text> = ["lookalike zones 2\n", "lookalike zones 3\n"]
 
 const checksum_size = 4
 
@@ -69,7 +69,8 @@ pub fn load(saved: [u8]) -> Contents? {
   }
 
   if stated != checksum(checked) { return none }
-  if checked.strip_prefix(version_2_tag) is some(old_store) {
+  for old_tag in relisted_tags {
+    old_store = checked.strip_prefix(old_tag) else continue
     return relisted((try load_sections(Reader(old_store))).table)
   }
 

@@ -143,14 +143,7 @@ pub fn in_pattern(role: Role, value: [u8]) -> List<Text>? {
   require value.split(pattern.mark).all(piece => piece.utf8() is not none)
 
   if value.has(stand_in[0]) { return none }
-  whole = pattern.expand(value, stand_in)
-
-  // Text is only read as a policy if it starts with a "v", as a domain may.
-  if role is :sender_policy and without_layout(whole).trim_chars(padding).starts_with(stand_in) {
-    return none
-  }
-
-  var found = in_value(role, whole, stand_in)
+  var found = in_value(role, pattern.expand(value, stand_in), stand_in)
   found.retain(server => not names.is_within(server, stand_in))
   if found.any(server => server.has(stand_in[0])) { none } else { found }
 }
@@ -209,12 +202,13 @@ fn in_policy(value: Str) -> List<Text> {
 
 const padding = ascii_set(" \t\r\n\u{c}\"")
 
-// A zone file may give text as several quoted strings, which are joined with nothing between them.
+// A zone file may give text as several strings, which are joined with nothing between them. Each
+// stretch outside quotes is one too, without the spaces at its ends.
 fn unquoted(value: Str) -> Text {
   if not value.has('"') { return value }
   var joined = "", is_inside = false
   for part in value.split('"') {
-    if is_inside { joined.add(part) }
+    joined.add(if is_inside { part } else { part.trim() })
     is_inside = not is_inside
   }
 

@@ -66,8 +66,9 @@ test "a pattern's servers are known, unless they depend on the domain" {
   expect named_for_all(:last_word, "10 mx.host.net") == "mx.host.net"
   expect named_for_all(:alias, each("@", "mail", "mail.DOMAIN", "DOMAIN.")) == ""
   expect named_for_all(:alias, each("DOMAIN.cdn.net.", "myDOMAIN.", "\u{1}.z.")) is none
-  expect named_for_all(:sender_policy, `DOMAIN "v=spf1 ip4:192.0.2.1"`) is none
-  expect named_for_all(:sender_policy, "( ; note\n DOMAIN \"v=spf1 ip4:192.0.2.1\" )") is none
+  expect named_for_all(:sender_policy, `DOMAIN "v=spf1 ip4:192.0.2.1"`) == ""
+  expect named_for_all(:sender_policy, "( ; note\n DOMAIN \"v=spf1 ip4:192.0.2.1\" )") == ""
+  expect named_for_all(:sender_policy, `"v=spf1 a:" DOMAIN ".cdn.net"`) is none
 }
 
 test is_ordinary {
