@@ -35,6 +35,8 @@ fn address(word: Str) -> Text? { addr.parse(plain(word)).map(found => "{found.un
 // How a server is spelled, whether it's an address or a complete host name.
 pub fn server_named(word: Str) -> Text { address(word) else plain(word) }
 
+pub fn is_address(server: Str) -> Bool { address(server) == server }
+
 // A value with a space for each of its brackets and comments.
 pub fn uncommented(value: Str) -> Text {
   var kept = "", rest = value
@@ -146,8 +148,9 @@ pub fn resolve(hosted: [Zone], name: Str) -> List<Text> {
   followed(zone, name).flat_map(record => points_at(record, zone.domain))
 }
 
-// The records that make a name in a zone resolve.
+// The records that make a name in a zone resolve. Nobody looks an address up.
 pub fn followed(zone: Zone, name: Str) -> List<Record> {
+  if is_address(name) { return [] }
   owners = zone.records.map(record => full_name(record.name, zone.domain)) + [zone.domain]
   var nearest = name
   while not owners.any(owner => is_under(owner, nearest)) { nearest = nearest.split_n('.', 2)[1] }

@@ -4,7 +4,7 @@ import addr
 import random { Rng }
 import zones { Affected, Finding, Record, Store, Verdict }
 import ./helpers { Zone }
-import ./model
+import ./model { is_address }
 import ./report_cases { refusal }
 
 // Some zones in order, with what each server that they mention resolves to, if it's hosted.
@@ -58,10 +58,6 @@ pub fn World.covered(self, items: [Text]) -> Set<Text> {
 
 pub fn World.retiring(self, items: [Text], staying: [Text]) -> Set<Text> {
   @covered(items).difference(@covered(staying))
-}
-
-fn is_address(server: Str) -> Bool {
-  addr.parse(server) is not none and model.server_named(server) == server
 }
 
 // The name has no final dot.

@@ -130,3 +130,28 @@ test "a staying server never ends a route, whatever else retires" (seed: u64) {
   reworded = staying.reversed() + staying + ["nobody.example", "p.unused.a.com", "10.0.0.0/8"]
   expect store.retirement_report(everything, reworded).list() == report
 }
+
+// This doesn't look at the rule for what's followed. Nobody points at a name in the new domains.
+test "domains that are named like addresses change nobody else's lists or reports" (seed: u64) {
+  set_time_limit(120s)
+  var rng = random.new(seed)
+  hosted = tangle(edit rng)
+  named: List<Text> = ["192.0.2.8", "0.2.9", "10", "2001:db8::1"]
+  strays = named.map(domain => {
+    padding = List.filled_by(if rng.chance(0.2) { 130 } else { 0 }, n => "pad CAA {domain} {n}")
+    zone(domain, List.filled_by(8, _ => line(edit rng)) + padding)
+  })
+
+  (before, after, world) = (store_of(hosted), store_of(hosted + strays), World(hosted + strays))
+  for server in world.servers {
+    expect after.affected_by_retiring(server).filter(domain => not named.has(domain))
+      == before.affected_by_retiring(server)
+  }
+
+  for _ in 0..4 {
+    items = world.any_question(edit rng).filter(is_item)
+    expect after.retirement_report(items).filter(one => not named.has(one.domain))
+      == before.retirement_report(items).list()
+    world.expect_report(after, items)
+  }
+}
