@@ -31,6 +31,7 @@
 - Escapes and padded addresses aren't decoded. `\052` isn't a wildcard, `\032` isn't a space in an SPF policy, and 192.000.002.001 isn't 192.0.2.1.
 - A host such as "ns.host.net", with a dot inside but none at the end, counts both as complete and as relative.
 - Retiring follows the store's A, AAAA, CNAME, ALIAS and ANAME records, wildcards included, for any number of steps. `domains_using` follows none.
+- An address is never followed as if it were a name. A domain may still be named like one, and has its records and lookups. A host that comes out as an address, as "@" does in the domain 192.0.2.80, is that address.
 
 **Reports**
 - A question has any number of retiring items, and any number of staying ones. Each is an address, a host or a network, and their order and repeats make no difference.

@@ -41,7 +41,7 @@ pub fn Aliases.new(table: ZoneTable, edit index: ServerIndex) -> Aliases {
 
       for host in batch.unresolved {
         name = copy text(index.servers.string(host))
-        zone = table.closest(name) else panic("an unresolved host is in a zone")
+        zone = table.zone_to_follow(name) else panic("an unresolved host is in a zone")
         tree = trees.get_or_insert_by(zone.domain, () => Tree(zone, table.shared))
         add_steps(host, tree, zone, table.shared, edit index, edit steps)
       }
@@ -82,7 +82,7 @@ fn resolve_quickly(start: Int, end: Int, table: ZoneTable, index: ServerIndex) -
   var batch = Batch {}
   for id in start..end {
     host = text(index.servers.string(id))
-    zone = table.closest(host) else continue
+    zone = table.zone_to_follow(host) else continue
     name_index = table.name_index(zone) else {
       batch.unresolved.push(ServerId(id))
       continue

@@ -76,8 +76,8 @@ pub fn HostGraph.name(self, node: Node) -> Str {
 
 pub fn HostGraph.is_wildcard(self, node: Node) -> Bool { name_tree.is_stand_in(@name(node)) }
 
-// Adds a step for each server that a host resolves to, or returns false if it's outside every
-// domain.
+// Adds a step for each server that a host resolves to, or returns false if it's an address or is
+// outside every domain.
 pub fn HostGraph.add_steps(edit self, host: Node, edit steps: List<Step>) -> Bool {
   name = copy @name(host)
   for answer in @resolve(name) else return false {
@@ -88,7 +88,7 @@ pub fn HostGraph.add_steps(edit self, host: Node, edit steps: List<Step>) -> Boo
 }
 
 // Each record that answers for a name, or else an alias for its wildcard's stand-in. The result is
-// none if it's outside every domain.
+// none if it's an address or is outside every domain.
 fn HostGraph.resolve(edit self, name: Str) -> List<Answer>? {
   table = @contents.table
   if name_tree.wildcard_of(name) is some((domain, wildcard)) {
@@ -97,7 +97,7 @@ fn HostGraph.resolve(edit self, name: Str) -> List<Answer>? {
   }
 
   // An indexed zone can answer for a host by itself, unless a wildcard may come into it.
-  zone = try table.closest(name)
+  zone = try table.zone_to_follow(name)
   if table.name_index(zone) is some(index) {
     records = table.records_of(name, zone)
     if not (records.is_empty() and index.has_wildcard) {
