@@ -1,6 +1,9 @@
 // Zones that write their domain with capitals.
+import random
 import zones
-import ./helpers { Zone, store_of, zone }
+import ./census
+import ./fleet { FleetSize, fleet }
+import ./helpers { Zone, respelled, store_of, zone }
 
 // `apex` and `www` are the records' names.
 fn shop(domain: Str, spelling: Str, apex: Str, www: Str) -> Zone {
@@ -35,4 +38,27 @@ test "lookalike zones share a template, however they spell their domain and howe
       expect store.records(one.domain) == one.records
     }
   }
+}
+
+test "a fleet takes the same room in any spelling, apart from each spelling once" (
+  seed: u64,
+  size: FleetSize,
+) {
+  var rng = random.new(seed), hosted = fleet(seed, size), spelling_bytes = 0
+  lower = store_of(hosted)
+  for edit one in hosted {
+    spelling = respelled(one.domain, edit rng)
+    if spelling != one.domain { spelling_bytes += spelling.size }
+    for edit record in one.records {
+      record.name = record.name.replace(one.domain, spelling)
+      record.value = record.value.replace(one.domain, spelling)
+    }
+  }
+
+  store = census.checked_store(hosted)
+  for one in hosted {
+    expect store.footprint(one.domain) == lower.footprint(one.domain)
+  }
+
+  expect store.to_bytes().size <= lower.to_bytes().size + spelling_bytes
 }

@@ -1,3 +1,4 @@
+import random { Rng }
 import zones { Builder, Record, Store }
 
 pub data Zone { domain: Text, records: List<Record> }
@@ -16,4 +17,10 @@ pub fn store_of(supplied: [Zone]) -> Store {
   var builder = Builder.new()
   for one in supplied { builder.add(one.domain, one.records) }
   builder.finish()
+}
+
+// A name with none, some or all of its letters as capitals.
+pub fn respelled(name: Str, edit rng: Rng) -> Text {
+  share = [0.0, 0.3, 1.0][rng.below(3)]
+  name.chars.map(char => if rng.chance(share) { "{char}".upper_ascii() } else { "{char}" }).join("")
 }

@@ -4,7 +4,7 @@
 import random { Rng }
 import zones { Record, Store }
 import ../core/large_zones
-import ./helpers { Zone, store_of }
+import ./helpers { Zone, respelled, store_of }
 import ./model { points_at }
 import ./report_model
 
@@ -91,9 +91,11 @@ fn awkward_fleet(seed: u64, large_count: Int) -> List<Zone> {
       records.insert(rng.below(records.size + 1), any_record(edit rng))
     }
 
+    var spelling = respelled(domain, edit rng)
     for edit record in records {
-      record.name = record.name.replace("DOMAIN", domain)
-      record.value = record.value.replace("DOMAIN", domain)
+      record.name = record.name.replace("DOMAIN", spelling)
+      if rng.chance(0.05) { spelling = respelled(domain, edit rng) }
+      record.value = record.value.replace("DOMAIN", spelling)
     }
 
     Zone { domain, records }
