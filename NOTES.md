@@ -56,6 +56,7 @@
 
 **Room**
 - Room is the bytes of the domains' rows and the templates' definitions. Names, the dictionaries of repeated strings, values of 128 bytes or more, which are kept apart, and the servers' lists aren't counted on either side. A tie is stored outright.
+- A zone may write its domain with capitals, however the domain was added. One spelling is kept with its name, and isn't counted as room or in its footprint. If it has several, the others are kept like any other text.
 - A footprint's bytes are the domain's row, and any values of 128 bytes or more that are kept for just one of its records. A value that's kept once for several records isn't counted, even if they're all one domain's.
 - A template is kept only if its domains together save more than its definition takes. In a large store, one that would save little may not be made at all, since lookups are quicker with few templates.
 - A domain whose row would be over 1 KB with its template is stored outright, unless the template more than halves it. So a huge zone may use a template, and it then has no index.

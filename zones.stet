@@ -61,7 +61,8 @@ pub fn Store.records(self, domain: Str) -> List<Record>? {
   // They're exactly the records in the row that the table has for the domain.
   claim match table.find(name) {
     none => result is none
-    some(zone) => result is some(records) and table.shared.are_records(records, zone.row, name)
+    some(zone) =>
+      result is some(records) and table.shared.are_records(records, zone.row, zone.spelling)
   }
 
   names.with_canonical(

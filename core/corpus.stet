@@ -17,6 +17,8 @@ pub data Collected { domains: Domains, zones: Corpus, long: Long }
 
 pub data Domains {
   names: Packed,
+  // How a zone spells its domain, by the zone's number, if that's with capitals.
+  spellings: Map<Size, Text>,
   // How many labels each domain has.
   depths: BitSet,
   // The numbers of the zones that have another zone under them.
@@ -95,6 +97,7 @@ pub const tray_count = 8
 // A corpus that's still being added to. The zones in `trays` come after those in `ends`.
 pub type Collector {
   domains: Interner = Interner.new(),
+  spellings: Map<Size, Text> = Map(),
   depths: BitSet = BitSet.new(),
   known: Known = Known {},
   shape_ids: List<Id> = [],
@@ -136,6 +139,7 @@ fn Collector.empty_trays(edit self) {
   @trays.parallel_each((_, edit tray) => tray.look_up(@known))
   for edit tray in @trays {
     tray.number_the_rest(edit @known)
+    for (zone, spelling) in tray.spellings { @spellings[@ends.size + zone] = spelling }
     var end = @value_ids.size
     tray.each_record_count(count => {
       end += count
@@ -169,7 +173,14 @@ pub fn Collector.finish(take self) -> Collected {
     ends: @ends,
   }
 
-  domains = Domains { names: (take @domains).into_strings(), depths: @depths, parents, children }
+  domains = Domains {
+    names: (take @domains).into_strings(),
+    spellings: take @spellings,
+    depths: @depths,
+    parents,
+    children,
+  }
+
   Collected { domains, zones, long: long.finish() }
 }
 

@@ -5,8 +5,8 @@
 // `stride`. That lets a search fetch the bucket while it's still fetching how far the bucket was
 // shifted. An entry is:
 //
-//   number  twice the size of the name, and 1 more if it's a parent
-//   bytes   the name
+//   number  four times the size of the name, 2 more if it has a spelling, and 1 if it's a parent
+//   bytes   the name, and then any spelling, which has the same size
 //   number  the size of the row
 //   bytes   the row, or if it's long, eight bytes that say where it is in `long_rows`
 import parallel
@@ -112,13 +112,21 @@ fn lay_out(take requests: List<Request>, bucket_count: Size) -> Layout {
 
 inline fn entry_size(entry: Entry) -> Int {
   row_bytes = if entry.row.size > longest_inline_row { 8 } else { entry.row.size }
-  number_size(2 * entry.domain.size) + entry.domain.size + number_size(entry.row.size) + row_bytes
+  name_bytes = entry.domain.size + (entry.spelling?.size else 0)
+  number_size(4 * entry.domain.size) + name_bytes + number_size(entry.row.size) + row_bytes
 }
 
 inline fn store(entry: Entry, edit room: [u8], edit long_rows: List<u8>) {
-  name_at = store_number(edit room, 0, 2 * entry.domain.size + Int(entry.is_parent))
-  room[name_at..name_at + entry.domain.size].copy_from(entry.domain)
-  row_at = store_number(edit room, name_at + entry.domain.size, entry.row.size)
+  size = entry.domain.size
+  flags = 2 * Int(entry.spelling is not none) + Int(entry.is_parent)
+  var end = store_number(edit room, 0, 4 * size + flags) + size
+  room[end - size..end].copy_from(entry.domain)
+  if entry.spelling is some(spelling) {
+    room[end..end + size].copy_from(spelling)
+    end += size
+  }
+
+  row_at = store_number(edit room, end, entry.row.size)
   if entry.row.size > longest_inline_row {
     room.store_le64(row_at, u64(long_rows.size))
     long_rows.extend(entry.row)
@@ -131,7 +139,8 @@ inline fn store(entry: Entry, edit room: [u8], edit long_rows: List<u8>) {
 inline fn DomainTable.read(self, edit reader: Reader) -> Entry? {
   code = reader.number()
   if code == 0 { return none }
-  domain = reader.next_bytes(code / 2)
+  domain = reader.next_bytes(code / 4)
+  spelling = if code & 2 == 0 { none } else { some(reader.next_bytes(code / 4)) }
   size = reader.number()
   row = if size > longest_inline_row {
     @long_rows[Size(reader.next_bytes(8).load_le64(0))..][..size]
@@ -139,7 +148,7 @@ inline fn DomainTable.read(self, edit reader: Reader) -> Entry? {
     reader.next_bytes(size)
   }
 
-  Entry { domain, is_parent: code % 2 == 1, row }
+  Entry { domain, spelling, is_parent: code % 2 == 1, row }
 }
 
 pub inline fn DomainTable.find(self, domain: [u8]) -> Entry? {
@@ -160,14 +169,14 @@ pub inline fn DomainTable.find(self, domain: [u8]) -> Entry? {
 pub spec fn DomainTable.name_at(self, position: Int) -> [u8] {
   entry = @entries[min(@places.item(position), @entries.size)..]
   name = wire.after_number(entry)
-  name[..min(wire.first_number(entry) / 2, name.size)]
+  name[..min(wire.first_number(entry) / 4, name.size)]
 }
 
 pub inline fn DomainTable.domain_at(self, position: Size) -> [u8] {
   claim result == @name_at(position)
 
   var reader = Reader(@entries[@places.at(position)..])
-  size = reader.number() / 2
+  size = reader.number() / 4
   reader.next_bytes(size)
 }
 

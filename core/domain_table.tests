@@ -11,12 +11,21 @@ fn words(stem: Str, length: Int) -> List<Text> {
 // Some rows are too long to lie beside their names.
 fn row_of(domain: Str) -> Text { domain.repeat(8 * domain.count("b")) }
 
+fn spelling_of(domain: Str) -> Text? {
+  if domain.count("a") == 2 { domain.replace("a", "A") } else { none }
+}
+
 fn runs_of(domains: [Text]) -> List<List<u8>> {
   listing.write(
     domains.size,
     (first, end, edit run) => for domain in domains[first..end] {
-      row = row_of(domain)
-      run.add(Entry { domain, is_parent: domain.ends_with("a"), row })
+      (row, spelled) = (row_of(domain), spelling_of(domain))
+      run.add(Entry {
+        domain,
+        spelling: if spelled is some(own) { some(own.bytes) } else { none },
+        is_parent: domain.ends_with("a"),
+        row,
+      })
     },
   )
 }
@@ -30,6 +39,7 @@ fn expect_table(domains: [Text], universe: [Text]) {
     expect (entry is not none) == positions.has(domain)
     if entry is some(found) {
       expect found.row == row_of(domain).bytes and found.is_parent == domain.ends_with("a")
+      expect found.spelling.map(own => own.utf8_lossy()) == spelling_of(domain)
       expect table.position_of(domain) == positions[domain]
     }
   }

@@ -9,8 +9,9 @@ import ./interner { Id, Interner }
 import ./memo { Key, Memo }
 import ./pattern { Cutter }
 import ./record { Head, Record }
+import ./spelling
 import ./values { Deposits, long_size }
-import ./wire { Reader, store_bytes, store_number }
+import ./wire { Reader, store_bytes, store_number, text }
 
 // A tray is full once it has this many bytes.
 pub const tray_size = 512 * 1024
@@ -48,6 +49,8 @@ pub type Tray {
   shapes: List<u8> = [],
   pub readonly value_ids: List<Id> = [],
   pub readonly shape_ids: List<Id> = [],
+  // The position of each zone that spells its domain with capitals, and that spelling.
+  pub readonly spellings: List<(Size, Text)> = [],
   new_heads: List<Query> = [],
   new_values: List<Query> = [],
   new_shapes: List<Query> = [],
@@ -118,8 +121,16 @@ pub fn Tray.look_up(edit self, known: Known) {
     zone = copy @zones[number]
     domain.clear()
     domain.extend(@bytes[zone.start..zone.records_start])
+    var cutter = Cutter(domain, @bytes, zone.records_start, zone.end)
+    (records, found) = (@bytes[zone.records_start..zone.end], cutter.next - zone.records_start)
+    if spelling.with_capitals(domain, records, found) is some(own) {
+      @spellings.push((number, text(own)))
+      domain = own
+      cutter = Cutter(domain, @bytes, zone.records_start, zone.end)
+    }
+
     new_head_count = @new_heads.size
-    @read_zone(zone, domain, index, known, edit scratch)
+    @read_zone(zone, cutter, index, known, edit scratch)
 
     shape = query(number, @shapes, 4 * index, 4 * (index + zone.record_count), known.shapes)
     if @new_heads.size == new_head_count {
@@ -139,12 +150,12 @@ pub fn Tray.look_up(edit self, known: Known) {
 inline fn Tray.read_zone(
   edit self,
   zone: Span,
-  domain: [u8],
+  take cutter: Cutter,
   first: Size,
   known: Known,
   edit scratch: Scratch,
 ) {
-  var cutter = Cutter(domain, @bytes, zone.records_start, zone.end), at = zone.records_start
+  var at = zone.records_start
   for index in first..first + zone.record_count {
     var reader = Reader(@bytes, at)
     head = reader.part()
@@ -293,6 +304,7 @@ pub fn Tray.clear(edit self) {
   @shapes.clear()
   @value_ids.clear()
   @shape_ids.clear()
+  @spellings.clear()
   @new_heads.clear()
   @new_values.clear()
   @new_shapes.clear()

@@ -71,7 +71,13 @@ fn NameIndex.new(domain: Str, take row: Reader, shared: Shared) -> NameIndex {
   NameIndex { bucket_count, starts: Numbers.of(starts), offsets: Numbers.of(offsets), has_wildcard }
 }
 
-pub fn NameIndex.records_of(self, wanted: Wanted, row: Reader, shared: Shared) -> List<Record> {
+pub fn NameIndex.records_of(
+  self,
+  wanted: Wanted,
+  row: Reader,
+  spelling: Str,
+  shared: Shared,
+) -> List<Record> {
   bucket = hash.below(hash.of(wanted.name), @bucket_count)
   var found = List<Kept>()
   for at in @starts.at(bucket)..@starts.at(bucket + 1) {
@@ -79,5 +85,5 @@ pub fn NameIndex.records_of(self, wanted: Wanted, row: Reader, shared: Shared) -
     found.push(Kept.read(edit reader))
   }
 
-  shared.wanted_among(found, row.bytes, wanted)
+  shared.wanted_among(found, row.bytes, spelling, wanted)
 }

@@ -7,14 +7,18 @@
 //   number  twice the size of the rest of its name, and 1 more if it's a parent
 //   bytes   the rest of its name
 //   string  its row
+//
+// No name is a prefix of the one before it, so the rest is never empty. A size of 0 there says that
+// the whole name follows as a string, with the capitals that its zone gives it.
 import parallel
 import ./wire { Reader, put_number, put_string }
 
 // How many entries each run has, apart from the last.
 pub const run_size = 4096
 
-// A parent is a domain with another domain under it.
-pub data Entry { domain: [u8], is_parent: Bool, row: [u8] }
+// A parent is a domain with another domain under it. `spelling` is how the zone spells its domain,
+// if that's with capitals.
+pub data Entry { domain: [u8], spelling: [u8]?, is_parent: Bool, row: [u8] }
 
 pub data Listing { size: Size, runs: List<[u8]> }
 
@@ -23,9 +27,16 @@ pub type Run { bytes: List<u8> = [], previous: List<u8> = [] }
 pub inline fn Run.add(edit self, entry: Entry) {
   shared = entry.domain.common_prefix(@previous).size
   rest = entry.domain[shared..]
-  put_number(edit @bytes, shared)
-  put_number(edit @bytes, 2 * rest.size + Int(entry.is_parent))
-  @bytes.extend(rest)
+  if entry.spelling is some(spelling) {
+    put_number(edit @bytes, 0)
+    put_number(edit @bytes, Int(entry.is_parent))
+    put_string(edit @bytes, spelling)
+  } else {
+    put_number(edit @bytes, shared)
+    put_number(edit @bytes, 2 * rest.size + Int(entry.is_parent))
+    @bytes.extend(rest)
+  }
+
   put_string(edit @bytes, entry.row)
   @previous.truncate(shared)
   @previous.extend(rest)
@@ -53,7 +64,9 @@ pub inline fn Listing.each_in(self, run: Int, visit: fn(Size, Entry)) {
     domain.truncate(reader.number())
     code = reader.number()
     domain.extend(reader.next_bytes(code / 2))
-    visit(position, Entry { domain, is_parent: code % 2 == 1, row: reader.string() })
+    spelling = if code / 2 == 0 { some(reader.string()) } else { none }
+    if spelling is some(own) { domain = own.lower_ascii() }
+    visit(position, Entry { domain, spelling, is_parent: code % 2 == 1, row: reader.string() })
     position += 1
   }
 }

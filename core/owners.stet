@@ -25,7 +25,7 @@ inline fn label_tag(name: [u8]) -> u8 {
 }
 
 // A canonical name that's within a domain. Its records have one of the two tags.
-pub type Wanted { pub readonly name: Str, pub readonly domain: Str, tags: [u8; 2] }
+pub type Wanted { pub readonly name: Str, domain: Str, tags: [u8; 2] }
 
 pub inline fn Wanted.new(name: Str, domain: Str) -> Wanted {
   own = label_tag(name)

@@ -18,7 +18,7 @@ pub type Cutter {
   pub readonly domain: [u8],
   // Where the run ends, and where the domain is next met, or else that end.
   pub readonly limit: Size,
-  next: Size,
+  pub readonly next: Size,
 }
 
 // Whether the cutter can go on to a string that lies here. It can't if a match that it has found

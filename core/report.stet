@@ -129,7 +129,7 @@ spec fn is_in_row(kept: Kept, zone: Zone, shared: Shared) -> Bool {
 }
 
 spec fn is_own_record(record: Record, zone: Zone, shared: Shared) -> Bool {
-  any terms in shared.terms_in(zone.row) { shared.is_record(record, terms, zone.domain) }
+  any terms in shared.terms_in(zone.row) { shared.is_record(record, terms, zone.spelling) }
 }
 
 fn pointers_in(zone: Zone, shared: Shared, edit graph: HostGraph) -> List<Pointer> {
@@ -177,7 +177,7 @@ fn findings_of(
   var findings = List<Finding>()
   for hit in take hits {
     findings.push(Finding {
-      record: shared.record(hit.kept, zone.row, zone.domain),
+      record: shared.record(hit.kept, zone.row, zone.spelling),
       verdict: if hit.service is some(service) { verdicts[service] } else { :mention },
       route: hit.route,
     })

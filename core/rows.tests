@@ -65,7 +65,7 @@ fn round_trip(lines: List<(Digit, Mark)>, supplied: List<(Digit, Digit)>) -> Lis
 
   writer.write_templated(zones.records(1), 0, model, tokens)
   expect shared.records(Reader(writer.row), "a.com") == records
-  expect shared.records_of(Wanted("n1.a.com", "a.com"), Reader(writer.row))
+  expect shared.records_of(Wanted("n1.a.com", "a.com"), Reader(writer.row), "a.com")
     == records.filter(record => record.name == "n1")
   writer.difference.edits
 }

@@ -1,4 +1,5 @@
 // What all the rows have in common, and how a row is read. rows.stet has the layout.
+// `spelling` is always how the row's zone spells its domain.
 import ./dictionary { Dictionary, Term, Token }
 import ./owners { Wanted }
 import ./packed { Packed }
@@ -42,8 +43,8 @@ pub inline fn Shared.head(self, token: Token, row: [u8]) -> Head {
   Head.read(Reader(@heads.string(token, row)))
 }
 
-pub inline fn Shared.value(self, token: Token, row: [u8], domain: Str) -> Text {
-  @vault.expand(@values.string(token, row), domain)
+pub inline fn Shared.value(self, token: Token, row: [u8], spelling: Str) -> Text {
+  @vault.expand(@values.string(token, row), spelling)
 }
 
 // The pattern of one of the dictionary's values.
@@ -107,50 +108,51 @@ inline fn Shared.prefetch(self, value: Token, row: [u8]) {
 }
 
 // All of a row's records, in the order that they were supplied.
-pub fn Shared.records(self, row: Reader, domain: Str) -> List<Record> {
-  claim @are_records(result, row.left(), domain)
+pub fn Shared.records(self, row: Reader, spelling: Str) -> List<Record> {
+  claim @are_records(result, row.left(), spelling)
 
   var found = List<Kept>()
   found.reserve(32)
   walk(row, @definitions, :every_line, edit found)
   for one in found { @prefetch(one.value, row.bytes) }
-  found.map(one => @record(one, row.bytes, domain))
+  found.map(one => @record(one, row.bytes, spelling))
 }
 
-pub spec fn Shared.are_records(self, records: [Record], row: [u8], domain: [u8]) -> Bool {
+pub spec fn Shared.are_records(self, records: [Record], row: [u8], spelling: [u8]) -> Bool {
   terms = @terms_in(row)
   records.size == terms.size
-    and every index, one in records { @is_record(one, terms[index], domain) }
+    and every index, one in records { @is_record(one, terms[index], spelling) }
 }
 
-// Whether a record is what two tokens stand for in a domain's zone.
-pub spec fn Shared.is_record(self, one: Record, terms: Terms, domain: [u8]) -> Bool {
+// Whether a record is what two tokens stand for in a zone that spells its domain this way.
+pub spec fn Shared.is_record(self, one: Record, terms: Terms, spelling: [u8]) -> Bool {
   head = @heads.meaning(terms.head)
   one.ttl == record.ttl_in(head)
     and one.kind.bytes == record.kind_in(head)
-    and one.name.bytes == pattern.expanded(record.name_in(head), domain)
-    and one.value.bytes == pattern.expanded(@pattern_for(terms.value), domain)
+    and one.name.bytes == pattern.expanded(record.name_in(head), spelling)
+    and one.value.bytes == pattern.expanded(@pattern_for(terms.value), spelling)
 }
 
-pub inline fn Shared.record(self, one: Kept, row: [u8], domain: Str) -> Record {
-  claim @is_record(result, one.terms(row), domain)
+pub inline fn Shared.record(self, one: Kept, row: [u8], spelling: Str) -> Record {
+  claim @is_record(result, one.terms(row), spelling)
 
   head = @head(one.head, row)
-  head.record(pattern.expand(head.name, domain), @value(one.value, row, domain))
+  head.record(pattern.expand(head.name, spelling), @value(one.value, row, spelling))
 }
 
 // Those of a row's records that belong to one name.
-pub inline fn Shared.records_of(self, wanted: Wanted, row: Reader) -> List<Record> {
+pub inline fn Shared.records_of(self, wanted: Wanted, row: Reader, spelling: Str) -> List<Record> {
   var found = List<Kept>()
   found.reserve(12)
   walk(row, @definitions, :tagged(wanted), edit found)
-  @wanted_among(found, row.bytes, wanted)
+  @wanted_among(found, row.bytes, spelling, wanted)
 }
 
 pub inline fn Shared.wanted_among(
   self,
   take found: List<Kept>,
   row: [u8],
+  spelling: Str,
   wanted: Wanted,
 ) -> List<Record> {
   found.retain(one => wanted.may_have(owners.tag(@head(one.head, row).name)))
@@ -160,9 +162,9 @@ pub inline fn Shared.wanted_among(
   records.reserve_exact(found.size)
   for one in found {
     head = @head(one.head, row)
-    name = pattern.expand(head.name, wanted.domain)
+    name = pattern.expand(head.name, spelling)
     if wanted.is_written_as(name) {
-      records.push(head.record(name, @value(one.value, row, wanted.domain)))
+      records.push(head.record(name, @value(one.value, row, spelling)))
     }
   }
 

@@ -49,10 +49,10 @@ spec fn is_listed(ids: Interner, links: Links, server: [u8], domain: Int) -> Boo
 }
 
 // Whether a record points at the server, by its whole value or by its value's pattern.
-spec fn points_at(record: Terms, server: [u8], domain: Str, shared: Shared) -> Bool {
+spec fn points_at(record: Terms, server: [u8], zone: Zone, shared: Shared) -> Bool {
   any role: Role {
     has_role(record.head, role, shared)
-      and (is_in_value(server, role, record.value, domain, shared)
+      and (is_in_value(server, role, record.value, zone, shared)
         or is_in_pattern(server, role, record.value, shared))
   }
 }
@@ -63,11 +63,11 @@ spec fn has_role(head: Term, role: Role, shared: Shared) -> Bool {
   }
 }
 
-spec fn is_in_value(server: [u8], role: Role, value: Term, domain: Str, shared: Shared) -> Bool {
+spec fn is_in_value(server: [u8], role: Role, value: Term, zone: Zone, shared: Shared) -> Bool {
   any whole: Text {
-    whole.bytes == pattern.expanded(shared.pattern_for(value), domain)
-      and servers.in_value(role, whole, domain) returns _
-      and servers.in_value(role, whole, domain).any(one => one.bytes == server)
+    whole.bytes == pattern.expanded(shared.pattern_for(value), zone.spelling)
+      and servers.in_value(role, whole, zone.domain) returns _
+      and servers.in_value(role, whole, zone.domain).any(one => one.bytes == server)
   }
 }
 
@@ -83,8 +83,7 @@ spec fn is_in_pattern(server: [u8], role: Role, value: Term, shared: Shared) -> 
 pub spec fn has_pointer(zone: Zone, server: [u8], shared: Shared) -> Bool {
   any record in shared.terms_in(zone.row) {
     any role: Role {
-      has_role(record.head, role, shared)
-        and is_in_value(server, role, record.value, zone.domain, shared)
+      has_role(record.head, role, shared) and is_in_value(server, role, record.value, zone, shared)
     }
   }
 }
@@ -109,7 +108,7 @@ pub fn in_runs(source: Source, first: Int, end: Int, first_list: Size) -> Uses {
   var survey = Survey(source.shared, first_list)
   for run in first..end {
     source.listed.each_in(run, (position, entry) => {
-      zone = Zone { domain: text(entry.domain), is_parent: entry.is_parent, row: entry.row }
+      zone = Zone(text(entry.domain), entry)
       survey.add(position, zone, source)
     })
   }
@@ -161,7 +160,7 @@ inline fn Survey.add(edit self, position: Size, zone: Zone, source: Source) {
   // listed for one that its template has in a line which it has overridden or removed.
   claim every server: List<u8> {
     if is_listed(@finder.ids, @links, server, position) {
-      any record in shared.terms_in(zone.row) { points_at(record, server, zone.domain, shared) }
+      any record in shared.terms_in(zone.row) { points_at(record, server, zone, shared) }
     }
   }
 
@@ -201,9 +200,9 @@ inline fn Survey.add(edit self, position: Size, zone: Zone, source: Source) {
     @finder.find_in_lines(zone, :marked(@unsettled[number]), edit @found, edit @used)
     proof templates_keep_their_servers(known_ids, @finder.ids, shared)
     prove every id: ServerId {
-      if @links.stands_for(number, id) { is_used(id, records, zone.domain, @finder.ids, shared) }
+      if @links.stands_for(number, id) { is_used(id, records, zone, @finder.ids, shared) }
     } by {
-      heir_uses_fixed_server(id, number, zone.row, zone.domain, @finder.ids, shared)
+      heir_uses_fixed_server(id, number, zone, @finder.ids, shared)
     }
 
     @links.add_heir(position, number, @used)
@@ -214,7 +213,7 @@ inline fn Survey.add(edit self, position: Size, zone: Zone, source: Source) {
 
   proof templates_keep_their_servers(known_ids, @finder.ids, shared)
   prove every id: ServerId {
-    if @links.lists(id, position) { is_used(id, records, zone.domain, @finder.ids, shared) }
+    if @links.lists(id, position) { is_used(id, records, zone, @finder.ids, shared) }
   }
 }
 
@@ -300,13 +299,13 @@ inline fn Finder.find_in_lines(
   edit used: List<ServerId>,
 ) {
   spec records = (old @shared).terms_in(zone.row)
-  claim every id in used { is_used(id, records, zone.domain, @ids, @shared) }
+  claim every id in used { is_used(id, records, zone, @ids, @shared) }
 
   used.clear()
   walk(Reader(zone.row), @shared.definitions, wants, edit found)
   for at, one in found {
     invariant identical(@shared, old @shared) and @ids.strings.extends(old @ids.strings)
-    invariant every id in used { is_used(id, records, zone.domain, @ids, @shared) }
+    invariant every id in used { is_used(id, records, zone, @ids, @shared) }
 
     prove walking.terms_of(found, zone.row)[at] == one.terms(zone.row)
     @add_in_record(one, zone, edit used)
@@ -316,8 +315,7 @@ inline fn Finder.find_in_lines(
 inline fn Finder.add_in_record(edit self, one: Kept, zone: Zone, edit used: List<ServerId>) {
   claim every id in used {
     (old used).has(id)
-      or (id < @ids.count()
-        and points_at(one.terms(zone.row), @ids.strings.at(id), zone.domain, @shared))
+      or (id < @ids.count() and points_at(one.terms(zone.row), @ids.strings.at(id), zone, @shared))
   }
 
   known_role = if one.head.number() is some(number) {
@@ -335,7 +333,7 @@ fn Finder.add_in_value(edit self, role: Role, value: Token, zone: Zone, edit use
   spec term = value.term(zone.row)
   claim every id in used {
     (old used).has(id)
-      or (id < @ids.count() and is_in_value(@ids.strings.at(id), role, term, zone.domain, @shared))
+      or (id < @ids.count() and is_in_value(@ids.strings.at(id), role, term, zone, @shared))
   }
 
   found = servers_in_value(role, value, zone, @shared)
@@ -344,7 +342,7 @@ fn Finder.add_in_value(edit self, role: Role, value: Token, zone: Zone, edit use
 
 pub inline fn servers_in_value(role: Role, value: Token, zone: Zone, shared: Shared) -> List<Text> {
   claim every server in result {
-    is_in_value(server, role, value.term(zone.row), zone.domain, shared)
+    is_in_value(server, role, value.term(zone.row), zone, shared)
   }
 
   // A policy names each sender after a colon, so there's no need to take most keys out of the
@@ -353,13 +351,13 @@ pub inline fn servers_in_value(role: Role, value: Token, zone: Zone, shared: Sha
     return []
   }
 
-  servers.in_value(role, shared.value(value, zone.row, zone.domain), zone.domain)
+  servers.in_value(role, shared.value(value, zone.row, zone.spelling), zone.domain)
 }
 
 // The same servers, and whether the record is malformed, as only an A or AAAA record can be.
 pub inline fn answer_in(role: Role, value: Token, zone: Zone, shared: Shared) -> Answer {
   if role is :ipv4 | :ipv6 {
-    Answer(role, shared.value(value, zone.row, zone.domain), zone.domain)
+    Answer(role, shared.value(value, zone.row, zone.spelling), zone.domain)
   } else {
     Answer { servers: servers_in_value(role, value, zone, shared), is_malformed: false }
   }
@@ -373,16 +371,16 @@ fn Finder.find_plainly(
   edit used: List<ServerId>,
 ) {
   spec records = (old @shared).terms_in(zone.row)
-  claim every id in used { is_used(id, records, zone.domain, @ids, @shared) }
+  claim every id in used { is_used(id, records, zone, @ids, @shared) }
 
   used.clear()
-  for at, one in @shared.records(Reader(zone.row), zone.domain) {
+  for at, one in @shared.records(Reader(zone.row), zone.spelling) {
     invariant identical(@shared, old @shared) and @ids.strings.extends(old @ids.strings)
-    invariant every id in used { is_used(id, records, zone.domain, @ids, @shared) }
+    invariant every id in used { is_used(id, records, zone, @ids, @shared) }
 
     role = servers.role_of(one.kind) else continue
     found = servers.in_value(role, one.value, zone.domain)
-    prove every server in found { points_at(records[at], server, zone.domain, @shared) }
+    prove every server in found { points_at(records[at], server, zone, @shared) }
     @add_ids(found, wants, edit used)
   }
 }

@@ -23,8 +23,15 @@ const lookahead = 8
 // `depths` has how many labels each domain has, so that a search needn't try any other number.
 pub data ZoneTable { domains: DomainTable, depths: BitSet, shared: Shared, large: LargeZones }
 
-// One domain in the table.
-pub data Zone { domain: Str, is_parent: Bool, row: [u8] }
+// One domain in the table. `spelling` is what the marks in its patterns stand for, which is the
+// canonical domain, maybe with capitals.
+pub data Zone { domain: Str, spelling: Str, is_parent: Bool, row: [u8] }
+
+// `domain` is the entry's, as text.
+pub inline fn Zone.new(domain: Str, entry: Entry) -> Zone {
+  spelling = if entry.spelling is some(own) { text(own) } else { domain }
+  Zone { domain, spelling, is_parent: entry.is_parent, row: entry.row }
+}
 
 pub fn Zone.template(self) -> Size? { rows.template_of(Reader(@row)) }
 
@@ -52,7 +59,13 @@ pub fn Draft.new(domains: Domains, take zones: Corpus, take long: Long) -> Draft
 
       zone = order[position]
       is_parent = domains.parents.has(zone)
-      run.add(Entry { domain: domains.names.item(zone), is_parent, row: written.of(zone) })
+      spelling = if domains.spellings.get(zone) is some(own) { some(own.bytes) } else { none }
+      run.add(Entry {
+        domain: domains.names.item(zone),
+        spelling,
+        is_parent,
+        row: written.of(zone),
+      })
     },
   )
 
@@ -71,10 +84,7 @@ pub fn ZoneTable.new(
   ZoneTable { domains, depths, shared, large }
 }
 
-pub inline fn ZoneTable.find(self, domain: Str) -> Zone? {
-  entry = try @domains.find(domain)
-  Zone { domain, is_parent: entry.is_parent, row: entry.row }
-}
+pub inline fn ZoneTable.find(self, domain: Str) -> Zone? { Zone(domain, try @domains.find(domain)) }
 
 // The zone that answers for a canonical name, which is that of the longest domain that it's within.
 // Short candidates go first, since those that aren't domains, such as "co.uk", stay in the cache.
@@ -104,16 +114,16 @@ pub fn ZoneTable.own_bytes(self, zone: Zone) -> Size {
 }
 
 pub fn ZoneTable.records(self, zone: Zone) -> List<Record> {
-  @shared.records(Reader(zone.row), zone.domain)
+  @shared.records(Reader(zone.row), zone.spelling)
 }
 
 // The records of a canonical name that's within the zone.
 pub inline fn ZoneTable.records_of(self, name: Str, zone: Zone) -> List<Record> {
   wanted = Wanted(name, zone.domain)
   if @name_index(zone) is some(index) {
-    index.records_of(wanted, Reader(zone.row), @shared)
+    index.records_of(wanted, Reader(zone.row), zone.spelling, @shared)
   } else {
-    @shared.records_of(wanted, Reader(zone.row))
+    @shared.records_of(wanted, Reader(zone.row), zone.spelling)
   }
 }
 

@@ -62,3 +62,23 @@ test "a fleet takes the same room in any spelling, apart from each spelling once
 
   expect store.to_bytes().size <= lower.to_bytes().size + spelling_bytes
 }
+
+test "a zone that spells its domain in several ways gets each record back as it was" {
+  padding = List.filled_by(each(0, 200), n => "pad{n}.Shop.com. TXT {n}")
+  mixed = zone(
+    "shop.com",
+    padding + [
+      "WWW.Shop.com. CNAME SHOP.COM.",
+      "www.Shop.com TXT Shop.com shop.com {"Shop.com ".repeat(20)}",
+      "Shop.com. A 192.0.2.1",
+    ],
+  )
+
+  expect census.checked_store([mixed]).affected_by_retiring("192.0.2.1") == ["shop.com"]
+}
+
+test "a keyword that has the domain in it is read as it was written" {
+  expect store_of([zone("t", ["T. HTTPS 1 . ipv4hinT=192.0.2.1"])])
+    .domains_using("192.0.2.1")
+    .is_empty()
+}

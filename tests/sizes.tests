@@ -204,6 +204,15 @@ test "once the trays have been emptied, a zone may be known in any part and new 
   checked_store(hosted)
 }
 
+test "zones keep their own spellings in every tray, and at both ends of a run" {
+  set_time_limit(120s)
+  filler = "word ".repeat(corpus.tray_count * intake.tray_size / listing.run_size / 5)
+  checked_store(List.filled_by(2 * listing.run_size + 1, n => {
+    spelling = ["D{n}.com", "d{n}.COM", "d{n}.com"][n % 3]
+    zone("d{n}.com", ["www.{spelling}. CNAME {spelling}.", "@ CAA {filler}"])
+  }))
+}
+
 test "a domain's name and its row may each be of any size" {
   set_time_limit(120s)
   checked_store(List.filled_by(160, size => Zone {

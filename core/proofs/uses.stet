@@ -1,14 +1,8 @@
 part of uses
 
 // Whether one of the records points at the server with this id.
-spec fn is_used(
-  id: ServerId,
-  records: [Terms],
-  domain: Str,
-  ids: Interner,
-  shared: Shared,
-) -> Bool {
-  id < ids.count() and any one in records { points_at(one, ids.strings.at(id), domain, shared) }
+spec fn is_used(id: ServerId, records: [Terms], zone: Zone, ids: Interner, shared: Shared) -> Bool {
+  id < ids.count() and any one in records { points_at(one, ids.strings.at(id), zone, shared) }
 }
 
 // Whether one of the dictionary's values points at it, whoever has that value.
@@ -58,22 +52,23 @@ proof fn templates_keep_their_servers(earlier: Interner, ids: Interner, shared: 
 proof fn heir_uses_fixed_server(
   id: ServerId,
   template: Int,
-  row: [u8],
-  domain: Str,
+  zone: Zone,
   ids: Interner,
   shared: Shared,
 ) {
-  require row_meaning.template_in(row) == template,
-    not row_meaning.has_jump(row_meaning.edits_in(row))
+  require row_meaning.template_in(zone.row) == template,
+    not row_meaning.has_jump(row_meaning.edits_in(zone.row))
   claim if is_fixed_in(id, template, ids, shared) {
-    is_used(id, shared.terms_in(row), domain, ids, shared)
+    is_used(id, shared.terms_in(zone.row), zone, ids, shared)
   }
 
   spec lines = row_meaning.lines_in(shared.definitions.at(template))
-  spec filled = row_meaning.filled(lines, row_meaning.blanks_in(row))
+  spec filled = row_meaning.filled(lines, row_meaning.blanks_in(zone.row))
   prove every number, line in lines {
-    if line.value is :fixed(value) { shared.terms_in(row).has(Terms { head: line.head, value }) }
+    if line.value is :fixed(value) {
+      shared.terms_in(zone.row).has(Terms { head: line.head, value })
+    }
   } by {
-    row_meaning.line_is_kept(filled, row_meaning.edits_in(row), 0, number)
+    row_meaning.line_is_kept(filled, row_meaning.edits_in(zone.row), 0, number)
   }
 }
