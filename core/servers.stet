@@ -85,15 +85,20 @@ pub fn in_value(role: Role, value: Str, domain: Str) -> List<Text> {
 pub data Answer { servers: List<Text>, is_malformed: Bool }
 
 pub fn Answer.new(role: Role, value: Str, domain: Str) -> Answer {
-  is_malformed = role is :ipv4 | :ipv6 and role_of_address(value) != role
-  Answer { servers: in_value(role, value, domain), is_malformed }
+  if role is not :ipv4 | :ipv6 {
+    return Answer { servers: in_value(role, value, domain), is_malformed: false }
+  }
+
+  address = whole_address(role, value)
+    else return Answer { servers: in_value(role, value, domain), is_malformed: true }
+  Answer { servers: ["{address}"], is_malformed: false }
 }
 
-// Whether a whole value suits an A record or an AAAA record. A mapped address suits neither.
-fn role_of_address(value: Str) -> Role? {
+// The address that's the whole of a value, if it's of the record's kind. A mapped one never is.
+fn whole_address(role: Role, value: Str) -> addr.Addr? {
   address = try (addr.parse(value) else addr.parse(without_layout(value).trim()))
-  if address != address.unmapped() { return none }
-  if address is :v4(_) { :ipv4 } else { :ipv6 }
+  is_right = address == address.unmapped() and (address is :v4(_)) == (role is :ipv4)
+  if is_right { address } else { none }
 }
 
 const layout_bytes = ascii_set("();")
