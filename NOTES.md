@@ -1,12 +1,13 @@
 # Notes
 
 ## Open questions
-- **Should a staying host be a spare even if it would resolve to nothing?** The ticket on staying servers says that a service which reaches one is spare. That clashes with rule 8 for a hosted name whose every way to an address retires, or that has no records to follow, or only loops. There rule 8 is kept, and the name is no spare. So retiring 192.0.2.1 with ns1.host.net staying, when that's its only address, loses a service that has only ns1.host.net. To keep it, say that the address is staying. The alternative is to take staff's word over the records, and reword rule 8.
+- **Should a malformed host be a spare if it's hosted?** Only an outside host has to be well formed. So `MX 20 mx.host.net:25` is still a spare in a zone whose own wildcard answers for its relative reading, as it would in a zone file. Ruling that out would also rule out hosted names such as `1.0/25.2.0.192.in-addr.arpa`.
+- **Should an address outside an A or AAAA record be held to the same rule?** `MX 20 203.0.113.9`, `ipv4hint=203.0.113.9.` and `ipv6hint=203.0.113.9` are still spares, since any address is taken to be working. A mail server or a browser may not accept them, which would break rule 8.
 
 ## Rules that must always hold
-1. My domain's records come back exactly as I supplied them: the same text, in the same order, repeats included.
+1. My domain's records come back exactly as I supplied them: the same text, capitals included, in the same order, repeats included.
 2. A lookup gives me that name's records, and never another domain's.
-3. If my domain uses a server, I'm on that server's list, once.
+3. If my domain uses a server, I'm on that server's list, once, whenever the store was saved.
 4. If I've overridden a template's server, and none of my other records points at it, I'm not on its list.
 5. A template is applied only when it takes less room than storing the records outright.
 6. A lookup, a list or a report never rebuilds a zone.
@@ -44,14 +45,14 @@
 - A verdict is lost, spare or mention, worst first. A domain's is the worst of its records'. An SOA, a PTR or an SPF policy is only a mention.
 - Any other record belongs to a service, which is its domain's records of the same name and kind, however those are spelled. It's spare if one of those still reaches an address, or a well-formed host outside every stored domain, without touching a retiring server. Otherwise it's lost. Retiring the record's own name doesn't count against it.
 - A hosted name with no records to follow, or that only loops, reaches nothing.
-- A staying server is a spare on the same terms as any other that doesn't retire. So a staying address or outside host is one, within the limits below, and a staying hosted name is one if it still reaches either.
+- A staying server is a spare on the same terms as any other that doesn't retire. So a staying address or outside host is one, within the limits below, and a staying hosted name is one only if it still reaches either.
 - An A or AAAA record gives a spare only if its whole value, apart from brackets, comments and surrounding spaces, is one address with no final dot. That's plain IPv4 in an A, and unmapped IPv6 in an AAAA. This holds for the service's own records and for those on the way. Any other is still listed and routed by its first word, which is read as a host if it isn't an address.
 - An IPv6 address is no spare for a service that reached an IPv4 address before the retirement, by any record and either reading of a host.
 - A host that's read both as complete and as relative gives no spare, in any record on the way, if either reading retires or leads to a retiring server. An address hint in the same record still can. Otherwise either reading can be the spare, even if the other reaches nothing.
 
 **Saving and hashing**
 - A store can be turned into bytes and opened again, and the caller keeps the bytes. They're trusted: damage is refused, but a forgery with the right checksum may open.
-- A store that any earlier version saved gives the same records, lists and reports.
+- A store that any earlier version saved gives the same records, lists and reports as one that's built today.
 - Hashing has no secret seed.
 
 **Room**

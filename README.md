@@ -92,11 +92,16 @@ A report works out each domain as the loop comes to it, and `.list()` collects t
 ## Limits
 - **Any record that points at a server uses it.** A domain that has moved its NS records is still listed if its SOA names the old server. A network in an SPF policy, or an `include:`, points at none.
 - **Retiring only follows hosted names,** by their A, AAAA, CNAME, ALIAS and ANAME records. A domain that reaches a server through someone else's zone isn't found.
+- **Name servers, delegations, glue and DNAMEs aren't followed.** So a host can be a spare though its domain loses every name server. An HTTPS target of "." isn't followed either.
+- **Any address is taken to be working,** even 0.0.0.0.
+- **A typo that's still a well-formed host isn't noticed,** and a report can't ask about a host with a slash.
+- **A policy whose quotes are misplaced may be misread.** Each stretch outside quotes is taken for a string, and the strings are joined with nothing between them.
+- **A wildcard can raise a false alarm for a host with no final dot.** Beside `* A 192.0.2.80`, retiring that address loses `MX 10 mx.outside.com` by its relative reading.
 - **Saved bytes are trusted.** A forgery with the right checksum mostly opens, and gives wrong answers or panics.
 - **Hashing has no secret seed.** One zone of 100,000 values that were made up to collide takes 8 s to build, not 0.04 s. No answer changes.
 - **A huge zone may use a template,** and then has no index. With 50,000 records, a lookup in it takes up to 0.6 ms, and a list for one of its hosts takes 5 ms.
 - **Escapes and padded addresses aren't decoded.** `\052` isn't a wildcard, and 192.000.002.001 isn't 192.0.2.1, so a domain that's written so is missing from that server's lists and reports.
-- **A host that's read both ways can be a spare by either reading,** so long as neither leads to a retiring server. `MX 20 mx.eu` is one even if the zone has no such name, since mx.eu is an outside host. So is `NS gone.host.net`, which has no records, in a zone whose own wildcard answers for the relative reading.
+- **A host that's read both ways can be a spare by either reading,** so long as neither leads to a retiring server. `MX 20 mx.eu` is one even if the zone has no such name, since mx.eu is an outside host. So are `NS gone.host.net`, which has no records, and `MX 20 mx.host.net:25`, in a zone whose own wildcard answers for the relative reading.
 
 ## Size and speed
 [test/reseller.stet](test/reseller.stet) makes up a million domains on 40 hosting plans, with 10 to 25 records each. A third of them stray from their plan, three in ten have a signing key, and the reseller's own zone has 50,000 records. These times are from a shared machine, and vary by a fifth from run to run:
@@ -115,6 +120,7 @@ The store takes about 155 MB of memory. The run's peak is 340 MB, while it holds
 
 - Adding, finishing, saving, opening and long lists use any idle cores. `STET_CORES=1` stops that, and the store is the same either way.
 - A store that version 1, 2 or 3 of the package saved still opens, but it's built again, which takes about 2.5 s at this size. Save it once more to avoid that. Those versions can't open what this one saves.
+- Zones that write their domain with capitals share templates like any others, and each keeps its spelling once. 20,000 from Shop0.com on save as 0.37 MB, against 0.2 MB in lower case.
 - A zone with 128 records or more has an index of its names, unless it's stored against a template. A lookup in any other goes through its row, and so does a list for one of its hosts.
 - Finishing holds the names of each zone that another points at. With half of a million domains parked on the other half, it takes about 3 s and peaks at 730 MB.
 
@@ -141,8 +147,8 @@ The proofs cover steps along the way, and none reaches from `add` to an answer. 
 - Sorting the domains and finding one by its name are only tested. So are saving and opening a store.
 
 **A domain's records come back exactly as supplied.**
-- Proved: each way of shortening a record gives the same text back. Storing a domain, with or without a template, keeps all of its records in order. `records` gives exactly what's stored.
-- Only tested: the code behind `add` that takes in the records, shortens them and hands them on to be stored.
+- Proved: each way of shortening a record gives the same text back. Storing a domain, with or without a template, keeps all of its records in order. `records` gives exactly what's stored, with the zone's stored spelling of its domain put back in.
+- Only tested: the code behind `add` that takes in the records, shortens them and hands them on to be stored. So is that the stored spelling is the one that was cut out.
 
 **A domain that overrides a template's server is never listed as using it,** unless another of its records points there.
 - Proved: a domain is only put on a server's list for a record that it really has, and never for a template's that it has changed or removed. Packing the lists adds nobody and loses nobody. `domains_using` gives everyone on the list that it finds. It adds only the domain that the server's name is in, if that has a record which points there.
@@ -154,7 +160,7 @@ The proofs cover steps along the way, and none reaches from `add` to an answer. 
 
 **A report has exactly the domains that a retirement affects, and exactly the records that are the cause.**
 - Proved: each record in a report is one of that domain's own, and no domain comes without a record.
-- Only tested: that the right domains and records are chosen, and their order and routes.
+- Only tested: that the right domains and records are chosen, and their order and routes. So is that an address is never followed as a name.
 
 **I'm never told that I have a spare unless my service would still reach one.**
 - Proved: once the aliases have been found, following them misses nothing and makes nothing up, even in loops. A domain's verdict is the worst of its records'.
@@ -174,8 +180,9 @@ The proofs cover steps along the way, and none reaches from `add` to an answer. 
 **Everything else is only tested,** including the answers of `lookup` and `affected_by_retiring`, and the refusal of a domain.
 
 ### How it's tested
-- Generated fleets with overrides, removals, repeats and shuffles, and others with awkward names and values, are compared with a plain search that shares no code with the package. It reads every kind of record in NOTES.md for itself, and is checked on records that are written around known servers, with brackets and comments too.
-- Reports on those fleets, and on zones that are tangled with aliases, are compared with a plain forward search and with the store's own lists, both with and without staying items. Another test carries out the retirement, and checks that each service with a spare still resolves.
+- Generated fleets with overrides, removals, repeats and shuffles, and others with awkward names and values, are compared with a plain search that shares no code with the package. It reads every kind of record in NOTES.md for itself, and is checked on records that are written around known servers, with brackets, comments and partly quoted policies too.
+- Reports on those fleets, and on zones that are tangled with aliases, are compared with a plain forward search and with the store's own lists, both with and without staying items. Another test carries out the retirement, and checks that each service with a spare still resolves, among values that have been spoiled.
+- Mistyped items are drawn and have to be refused. Adding domains that are named like addresses has to leave everyone else's answers alone, and respelling a fleet's domains has to leave its footprints alone.
 - [tests/sizes.tests](tests/sizes.tests) goes past the sizes at which another path takes over, with up to 210,000 domains, 600 templates or 300 lines in a template. It checks every domain's records, every name that has one, both lists for every server in use, and one report with staying items and one without.
 - A saved store gives the same answers, or is refused if it's damaged. Stores that each version saved are kept in tests/golden, and compared with the plain search, reports included.
 - [tests/growth.tests](tests/growth.tests) bounds a store's size by its number of records, and [test/lopsided.stet](test/lopsided.stet) bounds the time and memory for huge names, wildcards and chains of aliases.
