@@ -5,6 +5,8 @@ import masks
 // The spelling to use, unless it's the canonical domain. `records` is all of the zone's bytes in a
 // tray, and `found` is where they first have the canonical domain, or else their size.
 pub inline fn with_capitals(domain: [u8], records: [u8], found: Int) -> List<u8>? {
+  require not domain.is_empty(), 0 <= found <= records.size
+
   // Most zones write their domain in lower case, or not at all.
   if is_canonical_at(found, domain, records) or not may_have(domain, records) { return none }
   vote(domain, records)
