@@ -78,8 +78,8 @@ pub fn readings(record: Record, domain: Str) -> List<List<Text>> {
     "SOA" => [hosts(words[0], domain)]
     "NS" | "MX" | "CNAME" | "DNAME" | "ALIAS" | "ANAME" | "PTR" | "SRV" | "NAPTR" | "KX"
       | "AFSDB" => [hosts(words[words.size - 1], domain)]
-    "HTTPS" | "SVCB" =>
-      [hosts(words.get(1) else ".", domain)].list() + singly(words.flat_map(hints))
+    "HTTPS" | "SVCB" => [hosts(words.get(1) else ".", domain)].list()
+      + singly(words.flat_map(hints).filter_map(((_, hint)) => address(hint)))
     "TXT" | "SPF" => singly(senders(value))
     else => []
   }
@@ -94,10 +94,11 @@ fn hosts(word: Str, domain: Str) -> List<Text> {
   if word.has('.') and full != plain(word) { [full, plain(word)] } else { [full] }
 }
 
-fn hints(parameter: Str) -> List<Text> {
+// Each of a parameter's hints as it's written, after its key.
+pub fn hints(parameter: Str) -> List<(Text, Text)> {
   [key, list] = parameter.split_n('=', 2) else return []
   if key is not "ipv4hint" | "ipv6hint" { return [] }
-  list.trim_chars("\"").split(',').filter_map(address)
+  list.trim_chars("\"").split(',').map(hint => (copy key, copy hint))
 }
 
 fn senders(value: Str) -> List<Text> {

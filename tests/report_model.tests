@@ -14,22 +14,31 @@ pub type World {
   targets: Map<Text, List<Way>>,
 }
 
-// The one or two readings of a host or an address in a record. It's malformed if the record is an A
-// or an AAAA, and its whole value isn't one address of that kind.
-data Way { readings: List<Text>, is_malformed: Bool }
+// The one or two readings of a host or an address in a record, and those that could give a spare.
+data Way { readings: List<Text>, usable: List<Text> }
 
 fn ways(records: [Record], domain: Str) -> List<Way> {
   records.flat_map(record => model.readings(record, domain)
-    .map(readings => Way { readings, is_malformed: is_malformed(record) }))
+    .map(readings => Way { readings, usable: readings.filter(one => is_usable(one, record)) }))
 }
 
-fn is_malformed(record: Record) -> Bool {
-  kind = record.kind.upper_ascii()
-  if kind is not "A" | "AAAA" { return false }
-  value = model.uncommented(record.value)
-  [word] = value.words().list() else return true
-  addr.parse(word) is none
-    or if kind == "A" { word.has(':') } else { not model.server_named(word).has(':') }
+fn is_usable(server: Str, record: Record) -> Bool {
+  (kind, value) = (record.kind.upper_ascii(), model.uncommented(record.value))
+  words = value.words().list()
+  if kind is "A" | "AAAA" {
+    return words.size == 1 and is_of_family(words[0], kind == "A")
+  }
+
+  if not is_address(server) { return true }
+  kind is "HTTPS" | "SVCB" and words.flat_map(model.hints).any(((key, hint)) => {
+    model.server_named(hint) == server and is_of_family(hint, key == "ipv4hint")
+  })
+}
+
+// Whether a word is plain IPv4, or else unmapped IPv6, as it's meant to be.
+fn is_of_family(word: Str, is_ipv4: Bool) -> Bool {
+  addr.parse(word) is not none
+    and if is_ipv4 { not word.has(':') } else { model.server_named(word).has(':') }
 }
 
 pub fn World.new(hosted: [Zone]) -> World {
@@ -113,19 +122,24 @@ fn World.verdict(self, record: Record, zone: Zone, retiring: Set<Text>) -> Verdi
     .filter(other => model.full_name(other.name, zone.domain) == name)
 
   service = ways(records, zone.domain)
-  had_ipv4 = @ends(service, Set(), _ => true).any(end => is_address(end) and not end.has(':'))
-  has_spare = @ends(service, retiring, way => not way.is_malformed)
+  had_ipv4 =
+    @ends(service, Set(), way => way.readings).any(end => is_address(end) and not end.has(':'))
+  has_spare = @ends(service, retiring, way => way.usable)
     .any(end => if is_address(end) { not (had_ipv4 and end.has(':')) } else { is_host(end) })
   if has_spare { :spare } else { :lost }
 }
 
 // The addresses and outside hosts that some ways reach, without touching a retiring server.
-fn World.ends(self, starts: [Way], retiring: Set<Text>, counts: fn(Way) -> Bool) -> List<Text> {
+fn World.ends(
+  self,
+  starts: [Way],
+  retiring: Set<Text>,
+  counted: fn(Way) -> List<Text>,
+) -> List<Text> {
   var due = copy starts, seen = Set<Text>(), ends = List<Text>()
   while due.pop() is some(way) {
-    if not counts(way) { continue }
     if way.readings.size == 2 and @route(way.readings, retiring) is not none { continue }
-    for server in way.readings {
+    for server in counted(way) {
       if retiring.has(server) or not seen.add(server) { continue }
       if is_address(server) or not @targets.has(server) {
         ends.push(server)

@@ -1,6 +1,6 @@
 // A fleet's names seldom lead far. Here a few zones point at each other's names in every way, so
 // that there are long routes, ties, loops, wildcards, hosts with two readings, A records that
-// have a host for an address, and values that have been spoiled.
+// have a host for an address, hosts that are addresses, and values that have been spoiled.
 import addr
 import random { Rng }
 import zones { Record }
@@ -16,10 +16,11 @@ fn pick(choices: [Text], edit rng: Rng) -> Text { choices[rng.below(choices.size
 
 fn host(edit rng: Rng) -> Text {
   label = pick(labels, edit rng)
-  match rng.below(12) {
+  match rng.below(13) {
     0 => "{label}.outside.example{pick([".", "", ".", "..", ":25", ".9", "*."], edit rng)}"
     1 | 2 => "{label}.{pick(domains, edit rng)}"
     3..=7 => label
+    8 => any_address(edit rng)
     else => "{label}.{pick(domains, edit rng)}."
   }
 }
@@ -36,6 +37,27 @@ fn addresses(kind: Str) -> List<Text> {
   }
 }
 
+// An address of either family, which may be mapped or have a final dot.
+fn any_address(edit rng: Rng) -> Text {
+  address = pick(addresses("A") + addresses("AAAA"), edit rng)
+  pick(["#", "#", "#.", "::ffff:#"], edit rng).replace("#", address)
+}
+
+// The hint for each kind of address.
+const hint_keys: List<(Text, Text)> = [("A", "ipv4hint"), ("AAAA", "ipv6hint")]
+
+fn hints(edit rng: Rng) -> Text {
+  hint_keys
+    .map(((kind, key)) => {
+      list = List.filled_by(rng.below(3), _ => {
+        if rng.chance(0.3) { pick(addresses(kind), edit rng) } else { any_address(edit rng) }
+      })
+
+      " {key}={list.join(",")}"
+    })
+    .join("")
+}
+
 fn address_record(kind: Str, edit rng: Rng) -> Text {
   address = pick(addresses(kind), edit rng)
   written = pick(if rng.chance(0.7) { layouts } else { slips }, edit rng).replace("#", address)
@@ -47,7 +69,7 @@ fn line(edit rng: Rng) -> Text {
     0 | 1 => address_record("A", edit rng)
     2 | 3 => address_record("AAAA", edit rng)
     4 => "{pick(["MX 10", "PTR"], edit rng)} {host(edit rng)}"
-    5 => "HTTPS 1 {host(edit rng)} ipv6hint=2001:db8::{rng.below(3)}"
+    5 => "HTTPS 1 {host(edit rng)}{hints(edit rng)}"
     6 => "{pick(["A", "aaaa"], edit rng)} {host(edit rng)}"
     else => "{pick(["CNAME", "cname", "ALIAS"], edit rng)} {host(edit rng)}"
   }
@@ -70,12 +92,21 @@ test "tangled zones get the model's reports" (seed: u64) {
   report_model.expect_reports(store_of(hosted), hosted, 12, seed)
 }
 
-// A resolver gets nothing from an A or AAAA record that wasn't written with a right address.
+// A resolver gets nothing from an A or AAAA record that wasn't written with a right address. From
+// any other record, it only gets an address that was written right in the hint for its kind.
 fn usable(record: Record, domain: Str) -> List<Text> {
   kind = record.kind.upper_ascii()
-  right = addresses(kind).flat_map(address => layouts.map(layout => layout.replace("#", address)))
-  if kind is "A" | "AAAA" and not right.has(record.value) { return [] }
-  model.points_at(record, domain)
+  if kind is "A" | "AAAA" {
+    right = addresses(kind).flat_map(address => layouts.map(layout => layout.replace("#", address)))
+    return if right.has(record.value) { model.points_at(record, domain) } else { [] }
+  }
+
+  hinted = hint_keys.flat_map(((family, key)) => {
+    list = record.value.cut_text("{key}=").1 else ""
+    addresses(family).filter(address => list.cut(' ').0.split(',').has(address))
+  })
+
+  model.points_at(record, domain).filter(server => addr.parse(server) is none) + hinted
 }
 
 // The outside hosts that were written right. A label with a dot may be read as complete.

@@ -1,4 +1,5 @@
 import ./helpers { store_of, zone }
+import ./report_cases { lines }
 
 // The verdicts of a.com's records, with its hosts in another zone that may be indexed.
 fn verdicts(own: List<Text>, hosts: List<Text>, items: [Text], staying: [Text] = []) -> Text {
@@ -8,6 +9,11 @@ fn verdicts(own: List<Text>, hosts: List<Text>, items: [Text], staying: [Text] =
   affected.findings.map(found => found.verdict.name).join(" ")
 }
 
+// The kinds of service whose records have a host.
+const host_kinds: List<Text> = [
+  "NS", "MX", "CNAME", "DNAME", "ALIAS", "ANAME", "SRV", "NAPTR", "KX", "AFSDB", "HTTPS", "SVCB",
+]
+
 test "only an SOA, a PTR and an SPF policy are mentions" {
   mention = each(
     "@ soa old.org. admin 1",
@@ -16,21 +22,7 @@ test "only an SOA, a PTR and an SPF policy are mentions" {
     "@ SPF v=spf1 a:old.org",
   )
   expect verdicts([mention], [], ["old.org"]) == "mention"
-  kind = each(
-    "NS",
-    "MX",
-    "CNAME",
-    "DNAME",
-    "ALIAS",
-    "ANAME",
-    "SRV",
-    "NAPTR",
-    "KX",
-    "AFSDB",
-    "HTTPS",
-    "SVCB",
-  )
-  expect verdicts(["@ {kind} 1 old.org."], [], ["old.org"]) == "lost"
+  expect verdicts(["@ {each(host_kinds)} 1 old.org."], [], ["old.org"]) == "lost"
 }
 
 test "a spare has to have the same name and kind, however those are spelled" {
@@ -121,16 +113,55 @@ test "a malformed outside host is no spare on the way" {
     == "lost"
 }
 
+test "an address in any kind of record's place for a host is no spare, however it's written" {
+  // The last one comes out as an address in this domain.
+  address = each("192.0.2.1", "192.0.2.1.", "::ffff:192.0.2.1", "( 2001:DB8::1 )", "192")
+  kind = each(host_kinds)
+  store = store_of([zone("0.2.1", ["@ {kind} 1 old.org.", "@ {kind} 2 {address}"])])
+  expect lines(store, ["old.org"]) == ["0.2.1, lost", "@ {kind} 1 old.org.: old.org, lost"]
+}
+
+test "nor is one on the way, though it spoils no other record for the same address" {
+  (kind, host) = (each("CNAME", "ALIAS", "ANAME"), each("bad.h.net.", "x.w.h.net."))
+  (right, address) = each(("A", "192.0.2.2"), ("AAAA", "2001:db8::2"))
+  hosts: List<Text> = ["bad {kind} {address}", "*.w {kind} {address}", "good {right} {address}"]
+  expect beside(host, hosts) == "lost"
+  expect beside(host, hosts + ["bad {right} {address}", "*.w CNAME good"]) == "spare"
+}
+
+test "a hint is a spare only if it's an address of its own family, with no final dot" {
+  (hint, verdict) = each(
+    ("ipv4hint=192.0.2.1", "spare"),
+    ("ipv4hint=192.0.2.1,192.0.2.1.", "spare"),
+    ("ipv4hint=2001:db8::1", "lost"),
+    ("ipv4hint=192.0.2.1. ; ipv4hint=192.0.2.1", "lost"),
+    ("( ipv6hint=2001:DB8:0::1 )", "spare"),
+    ("ipv6hint=2001:db8::1.", "lost"),
+    ("ipv6hint=::ffff:192.0.2.1", "lost"),
+    ("ipv6hint=2001:db8::1,192.0.2.1", "lost"),
+  )
+
+  record = "@ {each("HTTPS", "SVCB")} 1 old.org. {hint}"
+  expect verdicts([record], [], ["old.org"]) == verdict
+}
+
 // The verdict of an MX for old.h.net, which retires with a network, beside one for a staying host.
 fn beside_staying(host: Text, hosts: List<Text>) -> Text {
   own: List<Text> = ["@ MX 10 old.h.net.", "@ MX 20 {host}"]
   verdicts(own, hosts, ["old.h.net", "192.0.2.0/24", host], [host]).cut(' ').0
 }
 
-test "a staying server is a spare if it's an address or an outside host, or still reaches one" {
-  expect beside_staying(each("192.0.2.1", "new.org.", "a.h.net.", "b.h.net."), [
+test "a staying host is a spare if it's outside, or still reaches an address or an outside host" {
+  expect beside_staying(each("new.org.", "a.h.net.", "b.h.net."), [
     "a A 192.0.2.1", "a A 198.51.100.1", "b CNAME new.org.",
   ]) == "spare"
+}
+
+test "a staying address is a spare only where an address belongs" {
+  expect beside_staying("192.0.2.1", []) == "lost"
+  start = each("@ A ", "@ HTTPS 1 . ipv4hint=")
+  own: List<Text> = ["{start}192.0.2.2", "{start}192.0.2.1"]
+  expect verdicts(own, [], ["192.0.2.0/24"], ["192.0.2.1"]) == "spare"
 }
 
 // Rule 8 in NOTES.md outranks staff's word that the host will be there.
