@@ -1,8 +1,7 @@
 # Notes
 
 ## Open questions
-- **Should a malformed host be a spare if it's hosted?** Only an outside host has to be well formed. So `MX 20 mx.host.net:25` is still a spare in a zone whose own wildcard answers for its relative reading, as it would in a zone file. Ruling that out would also rule out hosted names such as `1.0/25.2.0.192.in-addr.arpa`.
-- **Should an address outside an A or AAAA record be held to the same rule?** `MX 20 203.0.113.9`, `ipv4hint=203.0.113.9.` and `ipv6hint=203.0.113.9` are still spares, since any address is taken to be working. A mail server or a browser may not accept them, which would break rule 8.
+None.
 
 ## Rules that must always hold
 1. My domain's records come back exactly as I supplied them: the same text, capitals included, in the same order, repeats included.
@@ -12,7 +11,7 @@
 5. A template is applied only when it takes less room than storing the records outright.
 6. A lookup, a list or a report never rebuilds a zone.
 7. A report has exactly the domains on the retirement lists of the servers that retire, and exactly the records that put them there.
-8. I'm never told that I have a spare unless, by the store's records, my service would still reach one, and never through a value that can't work.
+8. I'm never told that I have a spare unless, by the store's records, my service would still reach an address or a well-formed outside host. It's never through a malformed A or AAAA record, or an address that's in the wrong place or of the wrong family.
 9. A server that I've said is staying never ends a route.
 
 ## Other rules
@@ -44,10 +43,12 @@
 - A route is the servers from one that the record points at to a retiring one, both included. It's the shortest, and among equals the first by bytes, server by server. Hosts are in lower case with no final dot, and addresses in their standard short form. A host that a wildcard answers for appears under its own name, and the wildcard isn't a step.
 - A verdict is lost, spare or mention, worst first. A domain's is the worst of its records'. An SOA, a PTR or an SPF policy is only a mention.
 - Any other record belongs to a service, which is its domain's records of the same name and kind, however those are spelled. It's spare if one of those still reaches an address, or a well-formed host outside every stored domain, without touching a retiring server. Otherwise it's lost. Retiring the record's own name doesn't count against it.
-- A hosted name with no records to follow, or that only loops, reaches nothing.
+- A hosted name is judged by the records that answer for it, however it's spelled. One with no records to follow, or that only loops, reaches nothing.
 - A staying server is a spare on the same terms as any other that doesn't retire. So a staying address or outside host is one, within the limits below, and a staying hosted name is one only if it still reaches either.
 - An A or AAAA record gives a spare only if its whole value, apart from brackets, comments and surrounding spaces, is one address with no final dot. That's plain IPv4 in an A, and unmapped IPv6 in an AAAA. This holds for the service's own records and for those on the way. Any other is still listed and routed by its first word, which is read as a host if it isn't an address.
-- An IPv6 address is no spare for a service that reached an IPv4 address before the retirement, by any record and either reading of a host.
+- The only other address that gives a spare is a hint in an HTTPS or SVCB record. That's plain IPv4 in an `ipv4hint`, and unmapped IPv6 in an `ipv6hint`, with no final dot. Each address in a hint is judged by itself, and so is the record's host.
+- So an address where a record should have a host gives none, in any kind of record, even if it's staying or is on the way. Nor does a host that comes out as an address. Those, and the hints that give none, are still listed and routed.
+- An IPv6 address is no spare for a service that reached an IPv4 address before the retirement, by any record and either reading of a host, even if that address could give no spare itself.
 - A host that's read both as complete and as relative gives no spare, in any record on the way, if either reading retires or leads to a retiring server. An address hint in the same record still can. Otherwise either reading can be the spare, even if the other reaches nothing.
 
 **Saving and hashing**

@@ -64,7 +64,7 @@ Each finding is a record as it was supplied, its shortest route to a retiring se
 | Verdict | What it means |
 |-|-|
 | `lost` | The record's service, which is its domain's records of the same name and kind, has no spare |
-| `spare` | The service still reaches an address, or a well-formed host outside every stored domain, without touching a retiring server. An IPv6 address is no spare for a service that had an IPv4 one, and an A or AAAA record gives none unless its whole value is one address of that kind |
+| `spare` | The service still reaches an address, or a well-formed host outside every stored domain, without touching a retiring server. The address has to be the whole value of an A or AAAA record, or be in an `ipv4hint` or `ipv6hint`, and be of that family with no final dot. An IPv6 address is no spare for a service that had an IPv4 one |
 | `mention` | The record is an SOA, a PTR or an SPF policy |
 
 **Outside hosts are taken to be working.** The store can't see their records, so one is a spare even if it's dead, or is another name for a retiring machine.
@@ -93,7 +93,9 @@ A report works out each domain as the loop comes to it, and `.list()` collects t
 - **Any record that points at a server uses it.** A domain that has moved its NS records is still listed if its SOA names the old server. A network in an SPF policy, or an `include:`, points at none.
 - **Retiring only follows hosted names,** by their A, AAAA, CNAME, ALIAS and ANAME records. A domain that reaches a server through someone else's zone isn't found.
 - **Name servers, delegations, glue and DNAMEs aren't followed.** So a host can be a spare though its domain loses every name server. An HTTPS target of "." isn't followed either.
-- **Any address is taken to be working,** even 0.0.0.0.
+- **Any address in the right place is taken to be working,** even 0.0.0.0.
+- **Only a value's hosts and addresses are checked,** and not a priority, a port or a missing field. So `MX high mx.other.example.`, `SRV 0 5 99999 sip.other.example.` and `MX mx.other.example.` can each be a spare, though no name server would load them.
+- **A hosted name is judged by the records that answer for it,** however it's spelled. Only an outside host has to be well formed.
 - **A typo that's still a well-formed host isn't noticed,** and a report can't ask about a host with a slash.
 - **A policy whose quotes are misplaced may be misread.** Each stretch outside quotes is taken for a string, and the strings are joined with nothing between them.
 - **A wildcard can raise a false alarm for a host with no final dot.** Beside `* A 192.0.2.80`, retiring that address loses `MX 10 mx.outside.com` by its relative reading.
@@ -162,9 +164,9 @@ The proofs cover steps along the way, and none reaches from `add` to an answer. 
 - Proved: each record in a report is one of that domain's own, and no domain comes without a record.
 - Only tested: that the right domains and records are chosen, and their order and routes. So is that an address is never followed as a name.
 
-**I'm never told that I have a spare unless my service would still reach one.**
+**I'm never told that I have a spare unless, by the store's records, my service would still reach an address or a well-formed outside host.**
 - Proved: once the aliases have been found, following them misses nothing and makes nothing up, even in loops. A domain's verdict is the worst of its records'.
-- Only tested: each record's verdict. That includes finding its service and those aliases, which of them still work after the retirement, and which addresses and outside hosts are malformed.
+- Only tested: each record's verdict. That includes finding its service and those aliases, which of them still work after the retirement, and which addresses and outside hosts are malformed. So is that no spare comes through an address that's in the wrong place or of the wrong family.
 
 **A server that I've said is staying never ends a route.**
 - Proved: the check on whether a server retires says no for each host or address that's given as staying. Each server that a report picks from the store's lists as retiring has passed that check.
@@ -181,7 +183,7 @@ The proofs cover steps along the way, and none reaches from `add` to an answer. 
 
 ### How it's tested
 - Generated fleets with overrides, removals, repeats and shuffles, and others with awkward names and values, are compared with a plain search that shares no code with the package. It reads every kind of record in NOTES.md for itself, and is checked on records that are written around known servers, with brackets, comments and partly quoted policies too.
-- Reports on those fleets, and on zones that are tangled with aliases, are compared with a plain forward search and with the store's own lists, both with and without staying items. Another test carries out the retirement, and checks that each service with a spare still resolves, among values that have been spoiled.
+- Reports on those fleets, and on zones that are tangled with aliases, are compared with a plain forward search and with the store's own lists, both with and without staying items. Another test carries out the retirement, and checks that each service with a spare still resolves, among values that have been spoiled and addresses that have been misplaced.
 - Mistyped items are drawn and have to be refused. Adding domains that are named like addresses has to leave everyone else's answers alone, and respelling a fleet's domains has to leave its footprints alone.
 - [tests/sizes.tests](tests/sizes.tests) goes past the sizes at which another path takes over, with up to 210,000 domains, 600 templates or 300 lines in a template. It checks every domain's records, every name that has one, both lists for every server in use, and one report with staying items and one without.
 - A saved store gives the same answers, or is refused if it's damaged. Stores that each version saved are kept in tests/golden, and compared with the plain search, reports included.

@@ -15,8 +15,8 @@ import ./zone_table { Zone }
 pub type Node = u32
 
 // A server that a record points at. If it's one reading of a host that has two, this has the other.
-// `is_malformed` is about the record.
-pub data Target { node: Node, other_reading: Node?, is_malformed: Bool }
+// It's usable if it could give a spare, as the record has it.
+pub data Target { node: Node, other_reading: Node?, is_usable: Bool }
 
 // The host resolves to the target by one record, or the target is the wildcard that answers for it.
 pub data Step { host: Node, target: Target }
@@ -57,8 +57,12 @@ fn HostGraph.node(edit self, server: Str) -> Node {
 }
 
 pub fn HostGraph.targets(edit self, answer: Answer) -> List<Target> {
-  var targets = answer.servers.map(server => {
-    Target { node: @node(server), other_reading: none, is_malformed: answer.is_malformed }
+  var targets = List.filled_by(answer.servers.size, at => {
+    Target {
+      node: @node(answer.servers[at]),
+      other_reading: none,
+      is_usable: not answer.unusable.has(at),
+    }
   })
 
   if servers.starts_with_two_readings(answer.servers) {
@@ -109,10 +113,7 @@ fn HostGraph.resolve(edit self, name: Str) -> List<Answer>? {
 
   tree = @tree(zone)
   (at, is_wildcard) = tree.answering(name, zone) else return []
-  if is_wildcard {
-    return [Answer { servers: [name_tree.stand_in(at, zone)], is_malformed: false }]
-  }
-
+  if is_wildcard { return [Answer { servers: [name_tree.stand_in(at, zone)] }] }
   tree.answers(at, zone, table.shared)
 }
 

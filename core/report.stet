@@ -17,8 +17,9 @@ import ./wire { text }
 import ./zone_table { Zone }
 
 // What a retirement does to a record, worst first. A record's service is its domain's records of
-// the same name and kind. That's lost unless it has a spare, which is an address or a well-formed
-// outside host that it still reaches. An SOA, a PTR or an SPF policy is only a mention.
+// the same name and kind. That's lost unless it has a spare, which is a well-formed outside host
+// that it still reaches, or an address in an A or AAAA record or a hint of the right family. An
+// SOA, a PTR or an SPF policy is only a mention.
 pub type Verdict = lost | spare | mention
 
 // A record that depends on a retiring server. Its route is the servers from one that it points at

@@ -1,5 +1,6 @@
 // Which servers a record points at. A server is an IP address or a host name.
 import addr
+import bitset { BitSet }
 import ./names
 import ./pattern
 import ./record { Record }
@@ -71,37 +72,51 @@ pub fn in_value(role: Role, value: Str, domain: Str) -> List<Text> {
   // The null host, whose canonical spelling is empty, is never a server.
   claim every server in result { not server.is_empty() }
 
-  var found = if value.bytes.find_in(layout_bytes) is none {
-    in_fields(role, value, domain)
-  } else {
-    in_fields(role, without_layout(value), domain)
-  }
-
+  var found = with_fields(value, fields => in_fields(role, fields, domain))
   found.retain(server => not server.is_empty())
   found
 }
 
-// What one record points at. A malformed one is listed and routed like any other, but can't work.
-pub data Answer { servers: List<Text>, is_malformed: Bool }
+// What one record points at. `unusable` has the positions of the servers that can't give a spare,
+// as the record has them. They're listed and routed like any others.
+pub data Answer { servers: List<Text>, unusable: BitSet = BitSet.new() }
 
 pub fn Answer.new(role: Role, value: Str, domain: Str) -> Answer {
-  if role is not :ipv4 | :ipv6 {
-    return Answer { servers: in_value(role, value, domain), is_malformed: false }
+  match role {
+    :ipv4 | :ipv6 => {
+      address = address_of(role, value)
+        else address_of(role, without_layout(value).trim())
+        else return Answer { servers: in_value(role, value, domain), unusable: BitSet.of([0]) }
+      Answer { servers: [address] }
+    }
+    :service => with_fields(value, fields => in_service(fields, domain))
+    else => Answer.of_hosts(in_value(role, value, domain))
   }
-
-  address = whole_address(role, value)
-    else return Answer { servers: in_value(role, value, domain), is_malformed: true }
-  Answer { servers: ["{address}"], is_malformed: false }
 }
 
-// The address that's the whole of a value, if it's of the record's kind. A mapped one never is.
-fn whole_address(role: Role, value: Str) -> addr.Addr? {
-  address = try (addr.parse(value) else addr.parse(without_layout(value).trim()))
-  is_right = address == address.unmapped() and (address is :v4(_)) == (role is :ipv4)
-  if is_right { address } else { none }
+// No resolver uses an address where a record should have a host.
+fn Answer.of_hosts(take hosts: List<Text>) -> Answer {
+  var unusable = BitSet.new()
+  for at, host in hosts {
+    if as_address(host) is not none { unusable.add(at) }
+  }
+
+  Answer { servers: hosts, unusable }
+}
+
+// The canonical address, if the whole of some text is one of this family. A mapped one never is.
+fn address_of(family: Role, written: Str) -> Text? {
+  address = try addr.parse(written)
+  is_right = address == address.unmapped() and (address is :v4(_)) == (family is :ipv4)
+  if is_right { "{address}" } else { none }
 }
 
 const layout_bytes = ascii_set("();")
+
+// Passes a value to `use` without its layout, and doesn't copy it if it has none.
+inline fn with_fields<R: Owned>(value: Str, use: fn(Str) -> R) -> R {
+  if value.bytes.find_in(layout_bytes) is none { use(value) } else { use(without_layout(value)) }
+}
 
 // A zone file may put a value's fields in brackets, with a comment from a semicolon to the end of
 // any line. This turns those into spaces, unless they're quoted or come after a backslash.
@@ -123,7 +138,7 @@ fn in_fields(role: Role, value: Str, domain: Str) -> List<Text> {
     :ipv4 | :ipv6 => if value.words().first() is some(word) { [canonical(word)] } else { [] }
     :first_word => readings(value.words().first(), domain)
     :alias | :last_word => readings(value.words().last(), domain)
-    :service => in_service(value, domain)
+    :service => in_service(value, domain).servers
     :sender_policy => in_policy(value)
   }
 }
@@ -157,6 +172,7 @@ pub fn in_pattern(role: Role, value: [u8]) -> List<Text>? {
 // It's read both ways, so that nobody is left off a list.
 fn readings(word: Str?, domain: Str) -> List<Text> {
   host = word else return []
+  if host == "." { return [] }
   if address_in(host) is some(address) { return [address] }
 
   var complete = ""
@@ -172,11 +188,19 @@ pub fn starts_with_two_readings(found: [Text]) -> Bool {
 }
 
 // The value is like `1 cdn.example. alpn=h2 ipv4hint=192.0.2.1,192.0.2.2`.
-fn in_service(value: Str, domain: Str) -> List<Text> {
-  var found = readings(value.words().get(1), domain)
+fn in_service(value: Str, domain: Str) -> Answer {
+  var found = Answer.of_hosts(readings(value.words().get(1), domain))
   for word in value.words() {
     hints = word.strip_prefix("ipv4hint=") else word.strip_prefix("ipv6hint=") else continue
-    for hint in hints.trim_chars("\"").split(',') { found.push(address_in(hint) else continue) }
+    family: Role = if word.starts_with("ipv4") { :ipv4 } else { :ipv6 }
+    for hint in hints.trim_chars("\"").split(',') {
+      if address_of(family, hint) is some(address) {
+        found.servers.push(address)
+      } else if address_in(hint) is some(address) {
+        found.unusable.add(found.servers.size)
+        found.servers.push(address)
+      }
+    }
   }
 
   found

@@ -34,7 +34,7 @@ pub fn Spares.has_spare(
 
 // Whether a record can give a spare by way of a target.
 fn is_trusted(target: Target, routes: Routes) -> Bool {
-  if target.is_malformed { return false }
+  if not target.is_usable { return false }
 
   // If a host is read both ways, only one reading is real, and it may be the one that's retiring.
   other = target.other_reading else return true

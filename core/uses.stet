@@ -354,12 +354,12 @@ pub inline fn servers_in_value(role: Role, value: Token, zone: Zone, shared: Sha
   servers.in_value(role, shared.value(value, zone.row, zone.spelling), zone.domain)
 }
 
-// The same servers, and whether the record is malformed, as only an A or AAAA record can be.
+// The same servers, and which can't give a spare. That's never asked of a policy.
 pub inline fn answer_in(role: Role, value: Token, zone: Zone, shared: Shared) -> Answer {
-  if role is :ipv4 | :ipv6 {
-    Answer(role, shared.value(value, zone.row, zone.spelling), zone.domain)
+  if role is :sender_policy {
+    Answer { servers: servers_in_value(role, value, zone, shared) }
   } else {
-    Answer { servers: servers_in_value(role, value, zone, shared), is_malformed: false }
+    Answer(role, shared.value(value, zone.row, zone.spelling), zone.domain)
   }
 }
 

@@ -145,6 +145,19 @@ test "a hint is a spare only if it's an address of its own family, with no final
   expect verdicts([record], [], ["old.org"]) == verdict
 }
 
+test "nothing else about a value is checked" {
+  (kind, value) = each(
+    ("MX", "high new.org."),
+    ("MX", "new.org."),
+    ("SRV", "0 5 99999 new.org."),
+    ("HTTPS", "ipv4hint=192.0.2.1"),
+    ("MX", "20 mx.h.net:25"),
+  )
+
+  own: List<Text> = ["@ {kind} 1 old.org.", "@ {kind} {value}", "* A 192.0.2.2"]
+  expect verdicts(own, [], ["old.org"]) == "spare"
+}
+
 // The verdict of an MX for old.h.net, which retires with a network, beside one for a staying host.
 fn beside_staying(host: Text, hosts: List<Text>) -> Text {
   own: List<Text> = ["@ MX 10 old.h.net.", "@ MX 20 {host}"]
