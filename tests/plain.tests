@@ -4,9 +4,10 @@
 import random { Rng }
 import zones { Record, Store }
 import ../core/large_zones
-import ./helpers { Zone, respelled, store_of }
+import ../core/values
+import ./helpers { Zone, record, respelled, store_of }
 import ./model { points_at }
-import ./report_model
+import ./report_model { World }
 
 const domains: List<Text> = [
   "a.com",
@@ -141,4 +142,48 @@ test "so do zones that are large enough to be indexed" (seed: u64) {
   set_time_limit(120s)
   hosted = awkward_fleet(seed, 2)
   expect_plain_answers(zones.open(store_of(hosted).to_bytes()), hosted)
+}
+
+// Between them, these have each keyword and mark that decides what a record points at.
+const telling_lines: List<Text> = [
+  "@ TXT v=spf1 a:x.com",
+  "@ TXT v=spf1 a:x.com.a:x.com",
+  `@ TXT "v=spf1 +ip4:192." "0.2.1/32"`,
+  "@ SPF V=SPF1 IP6:2001:DB8::1",
+  `@ HTTPS 1 . ipv4hint="192.0.2.1,192.0.2.2"`,
+  "@ SVCB 1 www.x.com ipv6hint=2001:db8::1",
+  "@ MX ( 10 mail.x.com. ) ; old.x.com.",
+  "@ SOA ns.x.com. admin 1",
+  "www.x.com CNAME @",
+  "*.x.com. ALIAS www",
+  "www A 192.0.2.1",
+  "* AAAA 2001:db8::1",
+]
+
+// Each zone is named after a piece of one of its own records, so that piece is cut out of it. Half
+// of the values are long enough for the vault.
+fn self_named_fleet(seed: u64) -> List<Zone> {
+  var rng = random.new(seed), hosted = Map<Text, Zone>()
+  plan = List.filled_by(1 + rng.below(5), _ => {
+    padding = " ".repeat(2 * values.long_size * rng.below(2))
+    record(telling_lines[rng.below(telling_lines.size)] + padding)
+  })
+
+  for _ in 0..8 {
+    one = plan[rng.below(plan.size)]
+    source = if rng.chance(0.2) { one.name[..] } else { one.value.trim() }
+    start = rng.below(source.size)
+    domain = source[start..start + 1 + rng.below(source.size - start)].trim_chars(".").lower_ascii()
+    if not domain.is_empty() { hosted[domain] = Zone { domain, records: plan } }
+  }
+
+  hosted.values()
+}
+
+test "a report has the domains on the lists, whatever they're called" (seed: u64) {
+  set_time_limit(120s)
+  hosted = self_named_fleet(seed)
+  (store, world) = (zones.open(store_of(hosted).to_bytes()), World(hosted))
+  for item in world.servers.keys() + ["0.0.0.0/0", "::/0"] { world.expect_report(store, [item]) }
+  expect_plain_answers(store, hosted)
 }
