@@ -10,7 +10,7 @@ None.
 4. If I've overridden a template's server, and none of my other records points at it, I'm not on its list.
 5. A template is applied only when it takes less room than storing the records outright.
 6. A lookup, a list or a report never rebuilds a zone.
-7. A report has exactly the domains on the retirement lists of the servers that retire, and exactly the records that put them there.
+7. A report has exactly the domains on the retirement lists of the servers that retire, whatever those domains are called, and exactly the records that put them there.
 8. I'm never told that I have a spare unless, by the store's records, my service would still reach an address or a well-formed outside host. It's never through a malformed A or AAAA record, or an address that's in the wrong place or of the wrong family.
 9. A server that I've said is staying never ends a route.
 

@@ -184,7 +184,7 @@ The proofs cover steps along the way, and none reaches from `add` to an answer. 
 ### How it's tested
 - Generated fleets with overrides, removals, repeats and shuffles, and others with awkward names and values, are compared with a plain search that shares no code with the package. It reads every kind of record in NOTES.md for itself, and is checked on records that are written around known servers, with brackets, comments and partly quoted policies too.
 - Reports on those fleets, and on zones that are tangled with aliases, are compared with a plain forward search and with the store's own lists, both with and without staying items. Another test carries out the retirement, and checks that each service with a spare still resolves, among values that have been spoiled and addresses that have been misplaced.
-- Mistyped items are drawn and have to be refused. Adding domains that are named like addresses has to leave everyone else's answers alone, and respelling a fleet's domains has to leave its footprints alone.
+- Mistyped items are drawn and have to be refused. Domains that are named after pieces of their own records have to be in the reports that their lists call for. Adding domains that are named like addresses has to leave everyone else's answers alone, and respelling a fleet's domains has to leave its footprints alone.
 - [tests/sizes.tests](tests/sizes.tests) goes past the sizes at which another path takes over, with up to 210,000 domains, 600 templates or 300 lines in a template. It checks every domain's records, every name that has one, both lists for every server in use, and one report with staying items and one without.
 - A saved store gives the same answers, or is refused if it's damaged. Stores that each version saved are kept in tests/golden, and compared with the plain search, reports included.
 - [tests/growth.tests](tests/growth.tests) bounds a store's size by its number of records, and [test/lopsided.stet](test/lopsided.stet) bounds the time and memory for huge names, wildcards and chains of aliases.

@@ -347,7 +347,8 @@ pub inline fn servers_in_value(role: Role, value: Token, zone: Zone, shared: Sha
 
   // A policy names each sender after a colon, so there's no need to take most keys out of the
   // vault.
-  if role is :sender_policy and not values.may_have_colon(shared.values.string(value, zone.row)) {
+  if role is :sender_policy
+      and not values.may_have_colon(shared.values.string(value, zone.row), zone.spelling) {
     return []
   }
 

@@ -135,7 +135,10 @@ inline fn is_in_vault(kept: [u8]) -> Bool {
   kept.first() is some(mark) and (mark == vault_mark or mark == colonless_mark)
 }
 
-pub inline fn may_have_colon(kept: [u8]) -> Bool { kept.first() != colonless_mark }
+// Whether a kept value may have a colon once its domain has been put back in.
+pub inline fn may_have_colon(kept: [u8], domain: Str) -> Bool {
+  kept.first() != colonless_mark or domain.has(':')
+}
 
 // Where a kept value is in the vault, and its size there.
 pub inline fn place_in_vault(kept: [u8]) -> (Size, Size)? {
