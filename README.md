@@ -94,7 +94,7 @@ A report works out each domain as the loop comes to it, and `.list()` collects t
 - **Retiring only follows hosted names,** by their A, AAAA, CNAME, ALIAS and ANAME records. A domain that reaches a server through someone else's zone isn't found.
 - **Name servers, delegations, glue and DNAMEs aren't followed.** So a host can be a spare though its domain loses every name server. An HTTPS target of "." isn't followed either.
 - **Any address in the right place is taken to be working,** even 0.0.0.0.
-- **Only a value's hosts and addresses are checked,** and not a priority, a port or a missing field. So `MX high mx.other.example.`, `SRV 0 5 99999 sip.other.example.` and `MX mx.other.example.` can each be a spare, though no name server would load them.
+- **A spare's record may still be invalid.** Beyond what the table of verdicts says, nothing about a value is checked, such as a priority, a port or a missing field. So `MX high mx.other.example.`, `SRV 0 5 99999 sip.other.example.` and `MX mx.other.example.` can each be a spare, though no name server would load them.
 - **A hosted name is judged by the records that answer for it,** however it's spelled. Only an outside host has to be well formed.
 - **A typo that's still a well-formed host isn't noticed,** and a report can't ask about a host with a slash.
 - **A policy whose quotes are misplaced may be misread.** Each stretch outside quotes is taken for a string, and the strings are joined with nothing between them.
