@@ -2,6 +2,7 @@
 // or memory than its size calls for. A record is never refused, so one customer could supply these.
 import tasks
 import zones { Builder, Record }
+import ../core/large_zones
 
 // Each store takes about a tenth of this time at most, and a small part of this memory.
 const limits = tasks.Limits { cpu: :total(3s), memory: 256 << 20 }
@@ -75,7 +76,7 @@ fn lopsided(excess: Excess, hosting: Hosting) -> List<(Text, List<Record>)> {
   }
 
   if hosting is :indexed {
-    own.extend(List.filled_by(200, n => record("spare{n}", "TXT", "x")))
+    own.extend(List.filled_by(large_zones.fewest_records, n => record("pad{n}", "TXT", "x")))
   }
 
   if hosting is :parent { others.push("child.host.net") }

@@ -1,9 +1,8 @@
 // Domains that are named like an address, or like the end of one.
 import zones
-import ./helpers { Zone, store_of, zone }
-import ./report_cases { lines }
+import ./helpers { Zone, each_padding, lines, store_of, zone }
 
-const version_3: [u8] = embed "golden/version-3-addresses.zones"
+const version_3_addresses: [u8] = embed "golden/version-3-addresses.zones"
 
 test "an address isn't followed as a name, even in a store that was saved earlier" {
   hosted: List<Zone> = [
@@ -13,7 +12,7 @@ test "an address isn't followed as a name, even in a store that was saved earlie
     zone("bo.org", ["@ A 203.0.113.1"]),
   ]
 
-  store = each(store_of(hosted), zones.open(version_3))
+  store = each(store_of(hosted), zones.open(version_3_addresses))
   expect store.affected_by_retiring("198.51.100.7") == ["1", "192.0.2.80"]
   expect lines(store, ["198.51.100.7"]) == [
     "1, lost",
@@ -28,7 +27,6 @@ test "an address isn't followed as a name, even in a store that was saved earlie
 }
 
 test "nor is one that only its own domain points at" {
-  padding = List.filled_by(each(0, 200), n => "pad{n} TXT {n}")
-  store = store_of([zone("1", padding + ["* A 198.51.100.7", "www A 192.0.2.1"])])
+  store = store_of([zone("1", each_padding() + ["* A 198.51.100.7", "www A 192.0.2.1"])])
   expect lines(store, ["198.51.100.7"]) == ["1, lost", "* A 198.51.100.7: 198.51.100.7, lost"]
 }

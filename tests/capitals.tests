@@ -3,7 +3,7 @@ import random
 import zones
 import ./census
 import ./fleet { FleetSize, fleet }
-import ./helpers { Zone, respelled, store_of, zone }
+import ./helpers { Zone, each_padding, respelled, store_of, zone }
 
 // `apex` and `www` are the records' names.
 fn shop(domain: Str, spelling: Str, apex: Str, www: Str) -> Zone {
@@ -64,10 +64,9 @@ test "a fleet takes the same room in any spelling, apart from each spelling once
 }
 
 test "a zone that spells its domain in several ways gets each record back as it was" {
-  padding = List.filled_by(each(0, 200), n => "pad{n}.Shop.com. TXT {n}")
   mixed = zone(
     "shop.com",
-    padding + [
+    each_padding("pad#.Shop.com. TXT #") + [
       "WWW.Shop.com. CNAME SHOP.COM.",
       "www.Shop.com TXT Shop.com shop.com {"Shop.com ".repeat(20)}",
       "Shop.com. A 192.0.2.1",

@@ -1,9 +1,8 @@
 // Policies whose only colons are in their own domain's name.
 import zones
-import ./helpers { Zone, store_of, zone }
-import ./report_cases { lines }
+import ./helpers { Zone, lines, store_of, zone }
 
-const version_4: [u8] = embed "golden/version-4-colons.zones"
+const version_4_colons: [u8] = embed "golden/version-4-colons.zones"
 
 fn policy(sender: Str, length: Int) -> Text { "@ TXT v=spf1 a:{sender}{" mx".repeat(length)}" }
 
@@ -14,7 +13,7 @@ fn hosted(length: Int) -> List<Zone> {
 
 test "a listed domain is in the report, however long its policy is and whenever it was saved" {
   (store, length) =
-    each((store_of(hosted(3)), 3), (store_of(hosted(50)), 50), (zones.open(version_4), 50))
+    each((store_of(hosted(3)), 3), (store_of(hosted(50)), 50), (zones.open(version_4_colons), 50))
   expect store.domains_using("x.com") == ["a:x.com"]
   expect store.affected_by_retiring("x.com") == ["a:x.com"]
   expect lines(store, ["x.com"])
@@ -22,7 +21,7 @@ test "a listed domain is in the report, however long its policy is and whenever 
 }
 
 test "such a domain is on the lists for a sender of its own" {
-  store = each(store_of(hosted(3)), store_of(hosted(50)), zones.open(version_4))
+  store = each(store_of(hosted(3)), store_of(hosted(50)), zones.open(version_4_colons))
   expect store.domains_using("y.com.a:y.com") == ["a:y.com"]
   expect store.affected_by_retiring("y.com.a:y.com") == ["a:y.com"]
 }

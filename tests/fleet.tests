@@ -1,7 +1,7 @@
 // Makes up a reseller's domains. They follow a few plans, and stray from them in every way. Names
 // and addresses come from short lists, so that domains often meet.
 import random { Rng }
-import ./helpers { Zone, zone }
+import ./helpers { Zone, pick, zone }
 
 pub type FleetSize = Int where 0 <= it <= 60
 
@@ -66,5 +66,3 @@ fn host(edit rng: Rng) -> Text {
   other = pick(["ns.host.net.", "NS.Host.Net", "d0.com.", "mail.d1.com.", "www.d0.com."], edit rng)
   if rng.below(2) == 0 { own } else { other }
 }
-
-fn pick(choices: [Str], edit rng: Rng) -> Text { choices[rng.below(choices.size)] }

@@ -1,7 +1,7 @@
 // Repeats a few drawn lines many times over, so that records meet in every way: many at one name,
 // many pointing at one host, or each with its own. No such way may make a store outgrow its input.
-import random { Rng }
-import ./helpers { Zone, record, store_of }
+import random
+import ./helpers { Zone, pick, record, store_of }
 
 const repeats = 1000
 
@@ -9,8 +9,6 @@ const repeats = 1000
 const domains: List<Text> = ["a.com", "a.com", "b.org", "d#.a.com"]
 const names: List<Text> = ["@", "*", "*", "h#", "*.h#"]
 const values: List<Text> = ["AAAA ::1:#", "CNAME h#.a.com.", "CNAME x#.a.com.", "CNAME x.h#.b.org."]
-
-fn pick(choices: [Text], edit rng: Rng) -> Text { choices[rng.below(choices.size)] }
 
 test "a store's size keeps in step with its number of records" (seed: u64) {
   set_time_limit(120s)

@@ -1,8 +1,7 @@
 // Which items a question may have.
 import random { Rng }
 import zones { Store }
-import ./helpers { Zone, store_of, zone }
-import ./report_cases { lines, refusal }
+import ./helpers { Zone, lines, refusal, store_of, zone }
 import ./report_model { World }
 
 fn hosted() -> List<Zone> { [zone("ann.com", ["@ A 192.0.2.1"])] }

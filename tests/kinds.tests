@@ -16,9 +16,9 @@ const hosts: List<Spellings> = [
   ["cdn.example", "Cdn.Example"],
 ]
 
-const version_4: List<Spellings> = [["192.0.2.1"], ["192.0.2.10"], ["192.0.2.32"]]
+const ipv4_addresses: List<Spellings> = [["192.0.2.1"], ["192.0.2.10"], ["192.0.2.32"]]
 
-const version_6: List<Spellings> = [
+const ipv6_addresses: List<Spellings> = [
   ["2001:db8::1", "2001:DB8:0:0::01"],
   ["2001:db8::128", "2001:0db8:0:0:0:0:0:0128"],
   ["192.0.2.1", "::ffff:192.0.2.1", "::FFFF:c000:201"],
@@ -32,7 +32,7 @@ data Planted { record: Record, servers: List<Text> }
 
 type Planter { rng: Rng, servers: List<Text> = [] }
 
-fn Planter.pick(edit self, choices: [Str]) -> Text { choices[@rng.below(choices.size)] }
+fn Planter.pick(edit self, choices: [Str]) -> Text { helpers.pick(choices, edit @rng) }
 
 // Spells a server that the record points at.
 fn Planter.plant(edit self, choices: [Spellings]) -> Text {
@@ -51,9 +51,9 @@ fn Planter.service(edit self) -> Text {
   for _ in 0..@rng.below(4) {
     quote = @pick(["", "\""])
     value.add(match @rng.below(4) {
-      0 => " ipv4hint={quote}{@plant(version_4)},{@plant(version_4)}{quote}"
-      1 => " ipv6hint={quote}{@plant(version_6)}{quote}"
-      2 => " key9={@decoy(version_4)}"
+      0 => " ipv4hint={quote}{@plant(ipv4_addresses)},{@plant(ipv4_addresses)}{quote}"
+      1 => " ipv6hint={quote}{@plant(ipv6_addresses)}{quote}"
+      2 => " key9={@decoy(ipv4_addresses)}"
       else => " alpn=h2,h3"
     })
   }
@@ -65,12 +65,12 @@ fn Planter.policy(edit self) -> Text {
   var policy = @pick(["v=spf1", "V=SPF1"])
   for _ in 0..@rng.below(12) {
     policy.add(match @rng.below(8) {
-      0 => " {@pick(["ip4", "+IP4"])}:{@plant(version_4)}{@pick(["", "/32"])}"
-      1 => " {@pick(["ip6", "+ip6"])}:{@plant(version_6)}{@pick(["", "/128"])}"
+      0 => " {@pick(["ip4", "+IP4"])}:{@plant(ipv4_addresses)}{@pick(["", "/32"])}"
+      1 => " {@pick(["ip6", "+ip6"])}:{@plant(ipv6_addresses)}{@pick(["", "/128"])}"
       2 => " {@pick(["a", "+A"])}:{@plant(hosts)}{@pick(["", ".", "/24"])}"
-      3 => " ip4:{@decoy(version_4)}/24"
-      4 => " ip6:{@decoy(version_6)}/32"
-      5 => " {@pick(["-", "~", "?"])}ip4:{@decoy(version_4)}"
+      3 => " ip4:{@decoy(ipv4_addresses)}/24"
+      4 => " ip6:{@decoy(ipv6_addresses)}/32"
+      5 => " {@pick(["-", "~", "?"])}ip4:{@decoy(ipv4_addresses)}"
       6 => " {@pick(["include:", "mx:", "redirect="])}{@decoy(hosts)}"
       else => " a mx"
     })
@@ -102,7 +102,7 @@ fn Planter.in_strings(edit self, text: Str) -> Text {
 
 // Lays a value out as a zone file may.
 fn Planter.laid_out(edit self, value: Str) -> Text {
-  comment = "; was {@decoy(hosts)}. ({@pick(["", "\""])} ip4:{@decoy(version_4)}"
+  comment = "; was {@decoy(hosts)}. ({@pick(["", "\""])} ip4:{@decoy(ipv4_addresses)}"
   gaps = [" ", "\t", "\n  ", "\r\n", "{comment}\n", " {comment}\r\n "]
   var out = "", quote_count = 0, is_open = @rng.chance(0.3)
   if is_open { out.add("({@pick([""] + gaps)}") }
@@ -124,8 +124,8 @@ fn Planter.laid_out(edit self, value: Str) -> Text {
 
 fn Planter.record(edit self) -> Planted {
   (kind, value) = match @rng.below(12) {
-    0 => (@pick(["A", "a"]), @plant(version_4))
-    1 => (@pick(["AAAA"]), @plant(version_6))
+    0 => (@pick(["A", "a"]), @plant(ipv4_addresses))
+    1 => (@pick(["AAAA"]), @plant(ipv6_addresses))
     2 | 3 => (@pick(["CNAME", "ALIAS", "ANAME", "aname"]), @host())
     4 => (@pick(["NS", "DNAME", "PTR"]), @host())
     5 => (@pick(["MX", "KX", "AFSDB"]), "10 {@host()}")
@@ -134,7 +134,8 @@ fn Planter.record(edit self) -> Planted {
     8 => (@pick(["SOA"]), "{@host()} {@decoy(hosts)}. 1 7200 900 1209600 300")
     9 => (@pick(["HTTPS", "SVCB"]), @service())
     10 => (@pick(["TXT", "SPF"]), @policy())
-    else => (@pick(["TXT", "CAA", "URI"]), "{@decoy(version_4)} a:{@decoy(hosts)} {@decoy(hosts)}.")
+    else =>
+      (@pick(["TXT", "CAA", "URI"]), "{@decoy(ipv4_addresses)} a:{@decoy(hosts)} {@decoy(hosts)}.")
   }
 
   written = if @rng.chance(0.5) { value } else { @laid_out(value) }
@@ -154,7 +155,7 @@ test "each kind of record points at the servers that were put in it, and at no o
 
   store = store_of(hosted)
   needs = hosted.map(zone => (zone.domain[..], model.depends_on(hosted, zone)))
-  for spellings in hosts + version_4 + version_6 {
+  for spellings in hosts + ipv4_addresses + ipv6_addresses {
     server = spellings[0]
     users = List
       .filled_by(10, n => n)

@@ -1,7 +1,6 @@
 // The owner's examples of an address that's in the wrong place, or of the wrong family.
 import zones { Store }
-import ./helpers { Zone, store_of, zone }
-import ./report_cases { lines }
+import ./helpers { Zone, lines, store_of, zone }
 
 fn name_servers(other: Str) -> List<Zone> {
   [zone("host.net", ["ns1 A 192.0.2.1"]), zone("ann.com", ["@ NS ns1.host.net.", "@ NS {other}"])]
@@ -24,10 +23,10 @@ test "an address in an NS record is no spare, even if it's staying" {
   expect lines(store, ["192.0.2.1"], ["203.0.113.9"]) == without_ns1(verdict)
 }
 
-const version_4: [u8] = embed "golden/version-4-misplaced.zones"
+const version_4_misplaced: [u8] = embed "golden/version-4-misplaced.zones"
 
 test "nor is it one in a store that was saved earlier" {
-  expect lines(zones.open(version_4), ["192.0.2.1"]) == without_ns1("lost")
+  expect lines(zones.open(version_4_misplaced), ["192.0.2.1"]) == without_ns1("lost")
 }
 
 fn expect_only_user(store: Store, server: Str, domain: Text) {
@@ -36,7 +35,7 @@ fn expect_only_user(store: Store, server: Str, domain: Text) {
 }
 
 test "such an address is still listed and routed" {
-  store = each(store_of(name_servers("203.0.113.9")), zones.open(version_4))
+  store = each(store_of(name_servers("203.0.113.9")), zones.open(version_4_misplaced))
   expect_only_user(store, "203.0.113.9", "ann.com")
   expect lines(store, ["203.0.113.9"]) == ["ann.com, spare", "@ NS 203.0.113.9: 203.0.113.9, spare"]
 }

@@ -1,6 +1,6 @@
 // The owner's examples of a report, each given whole.
-import zones { BadNetwork, Store }
-import ./helpers { Zone, record, store_of, zone }
+import zones { Store }
+import ./helpers { Zone, lines, record, refusal, store_of, zone }
 
 fn host_net() -> Zone {
   zone("host.net", [
@@ -48,20 +48,6 @@ fn sample() -> Store {
       "* A 203.0.113.9",
     ]),
   ])
-}
-
-pub fn lines(store: Store, items: [Text], staying: [Text] = []) -> List<Text> {
-  var out = List<Text>()
-  for affected in store.retirement_report(items, staying) {
-    out.push("{affected.domain}, {affected.verdict.name}")
-    for found in affected.findings {
-      (own, route) = (found.record, found.route.join(" > "))
-      expect own.ttl == 3600
-      out.push("{own.name} {own.kind} {own.value}: {route}, {found.verdict.name}")
-    }
-  }
-
-  out
 }
 
 const bo_and_cy_without_ns1: List<Text> = [
@@ -165,11 +151,6 @@ test "an IPv4 address is a spare for an IPv6 one" {
 test "a question that touches nobody gives an empty report" {
   expect lines(sample(), []).is_empty()
   expect lines(sample(), ["192.0.2.128/25", "nobody.example"]).is_empty()
-}
-
-pub fn refusal(store: Store, items: [Text], staying: [Text] = []) -> BadNetwork? {
-  _ = store.retirement_report(items, staying) catch e { return e }
-  none
 }
 
 test "a refusal names the first item that isn't a network" {

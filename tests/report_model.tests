@@ -3,9 +3,8 @@
 import addr
 import random { Rng }
 import zones { Affected, Finding, Record, Store, Verdict }
-import ./helpers { Zone }
+import ./helpers { Zone, refusal }
 import ./model { is_address }
-import ./report_cases { refusal }
 
 // Some zones in order, with what each server that they mention resolves to, if it's hosted.
 pub type World {

@@ -1,24 +1,7 @@
 import zones { BadNetwork, Store }
 import ./fleet { FleetSize, fleet }
-import ./helpers { Zone, store_of, zone }
+import ./helpers { Zone, each_padding, lines, store_of, zone }
 import ./report_model
-
-// Each domain, followed by each of its records with its route.
-fn lines(store: Store, items: [Text]) -> List<Text> {
-  var out = List<Text>()
-  for affected in store.retirement_report(items) {
-    out.push(affected.domain)
-    for found in affected.findings {
-      record = found.record
-      out.push("  {record.name} {record.kind} {record.value}: {found.route.join(" > ")}")
-    }
-  }
-
-  out
-}
-
-// With enough padding, a zone is indexed.
-fn padding() -> List<Text> { List.filled_by(each(0, 200), n => "pad{n} TXT {n}") }
 
 fn routes_of(domain: Str, store: Store, items: [Text]) -> List<Text> {
   affected = store.retirement_report(items).first_where(one => one.domain == domain) else return []
@@ -32,13 +15,13 @@ test "a fleet's reports are the model's" (seed: u64, size: FleetSize) {
 
 test "a domain's own hosts are followed, and its records come as supplied, repeats included" {
   own: List<Text> = ["WWW cname Web", "web CNAME x.pool", "*.pool A 192.0.2.1", "WWW cname Web"]
-  store = store_of([zone("A.com.", own + padding())])
+  store = store_of([zone("A.com.", own + each_padding())])
   expect lines(store, ["192.0.2.1"]) == [
-    "a.com",
-    "  WWW cname Web: web.a.com > x.pool.a.com > 192.0.2.1",
-    "  web CNAME x.pool: x.pool.a.com > 192.0.2.1",
-    "  *.pool A 192.0.2.1: 192.0.2.1",
-    "  WWW cname Web: web.a.com > x.pool.a.com > 192.0.2.1",
+    "a.com, lost",
+    "WWW cname Web: web.a.com > x.pool.a.com > 192.0.2.1, lost",
+    "web CNAME x.pool: x.pool.a.com > 192.0.2.1, lost",
+    "*.pool A 192.0.2.1: 192.0.2.1, lost",
+    "WWW cname Web: web.a.com > x.pool.a.com > 192.0.2.1, lost",
   ]
 
   expect routes_of("a.com", store, ["Web.A.com."]) == ["web.a.com", "web.a.com"]
@@ -51,9 +34,9 @@ fn route_among(hosts: List<Text>, items: [Text]) -> Text {
   domain = each("h.net", "user.com")
   start: List<Text> = ["www CNAME start.h.net."]
   hosted: List<Zone> = if domain == "h.net" {
-    [zone("h.net", start + hosts + padding())]
+    [zone("h.net", start + hosts + each_padding())]
   } else {
-    [zone(domain, start), zone("h.net", hosts + padding())]
+    [zone(domain, start), zone("h.net", hosts + each_padding())]
   }
 
   routes_of(domain, store_of(hosted), items)[0].replace(".h.net", "")

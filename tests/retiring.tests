@@ -1,6 +1,6 @@
 import zones { Store }
 import ./fleet { FleetSize, fleet }
-import ./helpers { store_of, zone }
+import ./helpers { each_padding, store_of, zone }
 import ./model
 
 test "those affected are those whose records resolve to the server" (seed: u64, size: FleetSize) {
@@ -13,13 +13,11 @@ test "those affected are those whose records resolve to the server" (seed: u64, 
   }
 }
 
-// With enough spare hosts, host.net is indexed.
 fn sample() -> Store {
-  spare = List.filled_by(each(0, 200), n => "spare{n} A 198.51.100.1")
   store_of([
     zone(
       "host.net",
-      spare + [
+      each_padding("pad# A 198.51.100.1") + [
         "ns1 A 192.0.2.53",
         "web CNAME box7",
         "box7 A 192.0.2.7",
@@ -52,9 +50,11 @@ test "a loop of aliases ends" {
 
 test "an alias of any kind is followed, and no other record is" {
   kind = each("CNAME", "ALIAS", "ANAME", "DNAME", "NS", "PTR")
-  spare = List.filled_by(each(0, 200), n => "spare{n} A 198.51.100.1")
   store = store_of([
-    zone("host.net", spare + ["web {kind} box7", "box7 AAAA 2001:db8::7"]),
+    zone(
+      "host.net",
+      each_padding("pad# A 198.51.100.1") + ["web {kind} box7", "box7 AAAA 2001:db8::7"],
+    ),
     zone("a.com", ["www CNAME web.host.net."]),
   ])
 

@@ -104,10 +104,10 @@ test "a store that the second version saved isn't listed by the servers in its c
   expect not opened.domains_using("ns2.host.net").has("d3.com")
 }
 
-const version_4: [u8] = embed "golden/version-4.zones"
+const version_4_capitals: [u8] = embed "golden/version-4.zones"
 
 test "a store that the fourth version saved keeps each zone's capitals" {
-  opened = zones.open(version_4)
+  opened = zones.open(version_4_capitals)
   for spelling in ["Shop0.com", "SHOP1.COM", "shop2.com", "Shop3.com"] {
     expect opened.lookup("www.{spelling}") == [record("www.{spelling}. CNAME {spelling}.")]
   }

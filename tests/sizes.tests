@@ -3,6 +3,7 @@
 import random
 import zones { Store, Unreadable }
 import ../core/aliases
+import ../core/contents { Contents }
 import ../core/corpus
 import ../core/dictionary
 import ../core/domain_table
@@ -15,7 +16,7 @@ import ../core/saving
 import ../core/server_index
 import ../core/uses
 import ./census { checked_store }
-import ./helpers { Zone, record, store_of, zone }
+import ./helpers { Zone, padding, record, store_of, zone }
 import ./report_model { World }
 
 fn address(n: Int) -> Text { "10.{n >> 16}.{(n >> 8) & 255}.{n & 255}" }
@@ -102,6 +103,13 @@ test "domains whose template is dropped keep their own records, in every batch o
   store = checked_store(hosted)
   expect store.footprint("d0.com") is some(odd) and odd.template is none
   expect templates_in(store).keys().sorted() == [0, 1, 2, 3, 4, 5]
+}
+
+test "the padding that other tests use is enough to get a zone indexed" {
+  var collected = corpus.Collector.new()
+  collected.add("a.com", padding().map(line => record(line)))
+  table = Contents(collected).table
+  expect table.find("a.com") is some(padded) and table.name_index(padded) is not none
 }
 
 test "a large zone in a later batch of rows is indexed only if it's stored outright" {

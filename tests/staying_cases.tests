@@ -1,7 +1,6 @@
 // The owner's examples of a question with staying items, each report given whole.
 import zones { Store }
-import ./helpers { store_of, zone }
-import ./report_cases { lines, refusal }
+import ./helpers { lines, refusal, store_of, zone }
 
 fn sample() -> Store {
   store_of([

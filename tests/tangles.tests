@@ -4,15 +4,13 @@
 import addr
 import random { Rng }
 import zones { Record }
-import ./helpers { Zone, store_of, zone }
+import ./helpers { Zone, padding, pick, store_of, zone }
 import ./model
 import ./report_model { World, is_item }
 
 const domains: List<Text> = ["a.com", "b.org", "c.a.com", "d.net"]
 const owners: List<Text> = ["@", "p", "P", "q", "r", "s", "*", "*.w", "p.b.org", "x.w"]
 const labels: List<Text> = ["p", "q", "r", "s", "gone", "x.w", "y.w"]
-
-fn pick(choices: [Text], edit rng: Rng) -> Text { choices[rng.below(choices.size)] }
 
 fn host(edit rng: Rng) -> Text {
   label = pick(labels, edit rng)
@@ -77,11 +75,15 @@ fn line(edit rng: Rng) -> Text {
   "{pick(owners, edit rng)} {rest}"
 }
 
-// With enough padding, a zone is indexed.
+// One zone in five is padded.
+fn some_padding(domain: Str, edit rng: Rng) -> List<Text> {
+  if rng.chance(0.2) { padding("pad CAA {domain} #") } else { [] }
+}
+
 fn tangle(edit rng: Rng) -> List<Zone> {
   domains.map(domain => {
-    padding = List.filled_by(if rng.chance(0.2) { 130 } else { 0 }, n => "pad CAA {domain} {n}")
-    zone(domain, List.filled_by(rng.below(16), _ => line(edit rng)) + padding)
+    filler = some_padding(domain, edit rng)
+    zone(domain, List.filled_by(rng.below(16), _ => line(edit rng)) + filler)
   })
 }
 
@@ -169,8 +171,8 @@ test "domains that are named like addresses change nobody else's lists or report
   hosted = tangle(edit rng)
   named: List<Text> = ["192.0.2.8", "0.2.9", "10", "2001:db8::1"]
   strays = named.map(domain => {
-    padding = List.filled_by(if rng.chance(0.2) { 130 } else { 0 }, n => "pad CAA {domain} {n}")
-    zone(domain, List.filled_by(8, _ => line(edit rng)) + padding)
+    filler = some_padding(domain, edit rng)
+    zone(domain, List.filled_by(8, _ => line(edit rng)) + filler)
   })
 
   (before, after, world) = (store_of(hosted), store_of(hosted + strays), World(hosted + strays))

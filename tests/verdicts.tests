@@ -1,10 +1,8 @@
-import ./helpers { store_of, zone }
-import ./report_cases { lines }
+import ./helpers { each_padding, lines, store_of, zone }
 
 // The verdicts of a.com's records, with its hosts in another zone that may be indexed.
 fn verdicts(own: List<Text>, hosts: List<Text>, items: [Text], staying: [Text] = []) -> Text {
-  padding = List.filled_by(each(0, 200), n => "pad{n} TXT {n}")
-  store = store_of([zone("a.com", own), zone("h.net", hosts + padding)])
+  store = store_of([zone("a.com", own), zone("h.net", hosts + each_padding())])
   affected = store.retirement_report(items, staying).first() else panic("a.com is affected")
   affected.findings.map(found => found.verdict.name).join(" ")
 }
