@@ -1,4 +1,7 @@
-import ./helpers { each_padding, lines, store_of, zone }
+// Each record's verdict, and what counts as a spare. tangles.tests checks the same on drawn zones.
+import zones { Store }
+import ./helpers { Zone, each_padding, lines, store_of, zone }
+import ./samples { policy, rack, reseller, soa, without_web }
 
 // The verdicts of a.com's records, with its hosts in another zone that may be indexed.
 fn verdicts(own: List<Text>, hosts: List<Text>, items: [Text], staying: [Text] = []) -> Text {
@@ -30,6 +33,34 @@ test "a spare has to have the same name and kind, however those are spelled" {
   expect verdicts(["www CNAME old.org.", "{other} new.org."], [], ["old.org"]) == "lost"
 }
 
+const bo_and_cy_without_ns1: List<Text> = [
+  "bo.org, mention",
+  "{soa}: ns1.host.net, mention",
+  "cy.net, lost",
+  "@ NS ns1.host.net: ns1.host.net, lost",
+]
+
+test "a host with no records, a loop and a retiring host's other reading save nobody" {
+  ann: List<Text> = [
+    "ann.com, spare",
+    "{soa}: ns1.host.net, mention",
+    "@ NS ns1.host.net.: ns1.host.net, spare",
+  ]
+  expect lines(reseller(), ["ns1.host.net"]) == ann + bo_and_cy_without_ns1
+}
+
+test "servers that were each other's spare retire together" {
+  ann: List<Text> = [
+    "ann.com, lost",
+    "{soa}: ns1.host.net, mention",
+    "@ NS ns1.host.net.: ns1.host.net, lost",
+    "@ NS ns2.host.net.: ns2.host.net > 198.51.100.2, lost",
+  ]
+
+  expect lines(reseller(), ["NS1.host.net.", "198.51.100.2", "ns1.host.net"])
+    == ann + bo_and_cy_without_ns1 + ["host.net, lost", "ns2 A 198.51.100.2: 198.51.100.2, lost"]
+}
+
 // The verdict of an MX for old.h.net, which retires, beside one for some other host.
 fn beside(other: Str, hosts: List<Text>) -> Text {
   verdicts(["@ MX 10 old.h.net.", "@ MX 20 {other}"], hosts, ["old.h.net"]).cut(' ').0
@@ -59,6 +90,29 @@ test "an IPv6 address is only a spare if no IPv4 address was reached before" {
   expect beside("outside.org.", ["old A 192.0.2.1"]) == "spare"
 }
 
+test "an IPv6 address is no spare for an IPv4 one" {
+  expect lines(reseller(), ["192.0.2.25"]) == [
+    "ann.com, lost",
+    "@ MX 10 mx.host.net.: mx.host.net > 192.0.2.25, lost",
+    "{policy}: 192.0.2.25, mention",
+    "bo.org, spare",
+    "@ MX 10 mx.host.net.: mx.host.net > 192.0.2.25, spare",
+    "host.net, lost",
+    "mx A 192.0.2.25: 192.0.2.25, lost",
+  ]
+}
+
+test "an IPv4 address is a spare for an IPv6 one" {
+  expect lines(reseller(), [each("2001:DB8:0::25", "::/0")]) == [
+    "ann.com, spare",
+    "@ MX 10 mx.host.net.: mx.host.net > 2001:db8::25, spare",
+    "bo.org, spare",
+    "@ MX 10 mx.host.net.: mx.host.net > 2001:db8::25, spare",
+    "host.net, lost",
+    "mx AAAA 2001:db8::25: 2001:db8::25, lost",
+  ]
+}
+
 test "a host that's read both ways is no spare if either reading leads to a retiring server" {
   expect beside(each("new.org", "y.w"), []) == "spare"
   both: List<Text> = ["both A 192.0.2.2", "both CNAME old"]
@@ -83,6 +137,29 @@ test "an address hint isn't a reading of the host beside it" {
   expect verdicts(["@ HTTPS 1 . ipv4hint=192.0.2.1 ipv6hint=::1"], [], ["192.0.2.1"]) == "lost"
 }
 
+test "a padded address and a placeholder save nobody, but a real address does" {
+  own: List<Text> = ["@ A 192.0.2.80", "@ A 192.000.002.080", "@ A pending", "www CNAME @"]
+  expect lines(store_of([zone("cy.net", own)]), ["192.0.2.80"]) == without_web("cy.net", "lost")
+  expect lines(store_of([zone("cy.net", own + ["@ A 203.0.113.9"])]), ["192.0.2.80"])
+    == without_web("cy.net", "spare")
+}
+
+test "an A or AAAA record is a spare only if its whole value is an address of its kind" {
+  (other, verdict) = each(
+    ("A 203.0.113.9 pending", "lost"),
+    ("A 203.0.113.9.", "lost"),
+    ("AAAA 203.0.113.9", "lost"),
+    ("AAAA ::ffff:203.0.113.9", "lost"),
+    ("A 203.0.113.9 ; pending", "spare"),
+    ("A ( 203.0.113.9 )", "spare"),
+  )
+
+  store = store_of([zone("cy.net", ["@ A 192.0.2.80", "@ {other}", "www CNAME @"])])
+  expect lines(store, ["192.0.2.80"]) == without_web("cy.net", verdict)
+  expect store.domains_using("203.0.113.9") == ["cy.net"]
+  expect store.affected_by_retiring("203.0.113.9") == ["cy.net"]
+}
+
 test "an A or AAAA record whose value isn't an address gives no spare" {
   kind = each("A", "aaaa")
   value =
@@ -105,10 +182,76 @@ test "an IPv4 address that such a record led to still rules out an IPv6 spare" {
   expect beside("new.h.net.", hosts) == "lost"
 }
 
+test "an outside host is a spare only if it's well formed" {
+  (other, verdict) = each(
+    ("mx.host.net..", "lost"),
+    ("mx.host.net:25", "lost"),
+    ("192.000.002.025", "lost"),
+    ("mx.other.example.", "spare"),
+  )
+
+  store = store_of([
+    zone("host.net", ["mx A 192.0.2.25"]),
+    zone("ann.com", ["@ MX 10 mx.host.net.", "@ MX 20 {other}"]),
+  ])
+
+  expect lines(store, ["192.0.2.25"]) == [
+    "ann.com, {verdict}",
+    "@ MX 10 mx.host.net.: mx.host.net > 192.0.2.25, {verdict}",
+    "host.net, lost",
+    "mx A 192.0.2.25: 192.0.2.25, lost",
+  ]
+}
+
 test "a malformed outside host is no spare on the way" {
   host = each("new.org..", "new.org:25", "192.0.2.256.")
   expect beside(each("bad.h.net.", "x.w.h.net."), ["bad CNAME {host}", "*.w CNAME {host}"])
     == "lost"
+}
+
+fn name_servers(other: Str) -> List<Zone> {
+  [zone("host.net", ["ns1 A 192.0.2.1"]), zone("ann.com", ["@ NS ns1.host.net.", "@ NS {other}"])]
+}
+
+fn without_ns1(verdict: Str) -> List<Text> {
+  [
+    "ann.com, {verdict}",
+    "@ NS ns1.host.net.: ns1.host.net > 192.0.2.1, {verdict}",
+    "host.net, lost",
+    "ns1 A 192.0.2.1: 192.0.2.1, lost",
+  ]
+}
+
+test "an address in an NS record is no spare, even if it's staying" {
+  (other, verdict) =
+    each(("203.0.113.9", "lost"), ("203.0.113.9.", "lost"), ("ns.other.example.", "spare"))
+  store = store_of(name_servers(other))
+  expect lines(store, ["192.0.2.1"]) == without_ns1(verdict)
+  expect lines(store, ["192.0.2.1"], ["203.0.113.9"]) == without_ns1(verdict)
+}
+
+const version_4_misplaced: [u8] = embed "golden/version-4-misplaced.zones"
+
+test "nor is it one in a store that was saved earlier" {
+  expect lines(zones.open(version_4_misplaced), ["192.0.2.1"]) == without_ns1("lost")
+}
+
+fn expect_only_user(store: Store, server: Str, domain: Text) {
+  expect store.domains_using(server) == [domain]
+  expect store.affected_by_retiring(server) == [domain]
+}
+
+test "such an address is still listed and routed" {
+  store = each(store_of(name_servers("203.0.113.9")), zones.open(version_4_misplaced))
+  expect_only_user(store, "203.0.113.9", "ann.com")
+  expect lines(store, ["203.0.113.9"]) == ["ann.com, spare", "@ NS 203.0.113.9: 203.0.113.9, spare"]
+}
+
+test "a misplaced IPv4 address still rules out an IPv6 spare" {
+  own: List<Text> = ["@ MX 10 old.example.", "@ MX 20 six", "six AAAA 2001:db8::25"]
+  (records, verdict) = each((own, "spare"), (own + ["@ MX 30 203.0.113.9"], "lost"))
+  expect lines(store_of([zone("ann.com", records)]), ["old.example"])
+    == ["ann.com, {verdict}", "@ MX 10 old.example.: old.example, {verdict}"]
 }
 
 test "an address in any kind of record's place for a host is no spare, however it's written" {
@@ -125,6 +268,39 @@ test "nor is one on the way, though it spoils no other record for the same addre
   hosts: List<Text> = ["bad {kind} {address}", "*.w {kind} {address}", "good {right} {address}"]
   expect beside(host, hosts) == "lost"
   expect beside(host, hosts + ["bad {right} {address}", "*.w CNAME good"]) == "spare"
+}
+
+test "an address in an alias on the way is no spare" {
+  (kind, verdict) = each(("CNAME", "lost"), ("ALIAS", "lost"), ("A", "spare"))
+  store = store_of([
+    zone("host.net", ["mx A 192.0.2.25"]),
+    zone("bo.org", ["@ MX 10 mx.host.net.", "@ MX 20 backup", "backup {kind} 203.0.113.9"]),
+  ])
+
+  expect lines(store, ["192.0.2.25"]) == [
+    "bo.org, {verdict}",
+    "@ MX 10 mx.host.net.: mx.host.net > 192.0.2.25, {verdict}",
+    "host.net, lost",
+    "mx A 192.0.2.25: 192.0.2.25, lost",
+  ]
+}
+
+test "an HTTPS record's host and each of its hints are judged by themselves" {
+  (other, verdict) = each(
+    ("2 203.0.113.9", "lost"),
+    ("2 . ipv6hint=203.0.113.9", "lost"),
+    ("2 . ipv4hint=203.0.113.9.", "lost"),
+    ("2 . ipv4hint=::ffff:203.0.113.9", "lost"),
+    ("2 . ipv4hint=203.0.113.9", "spare"),
+    (`2 . ipv4hint="203.0.113.8.,203.0.113.9"`, "spare"),
+    ("2 203.0.113.9 ipv4hint=203.0.113.9", "spare"),
+    ("2 cdn.example. ipv6hint=203.0.113.9", "spare"),
+  )
+
+  first = "@ HTTPS 1 . ipv4hint=192.0.2.80"
+  store = store_of([zone("cy.net", [first, "@ HTTPS {other}"])])
+  expect lines(store, ["192.0.2.80"]) == ["cy.net, {verdict}", "{first}: 192.0.2.80, {verdict}"]
+  expect_only_user(store, "203.0.113.9", "cy.net")
 }
 
 test "a hint is a spare only if it's an address of its own family, with no final dot" {
@@ -180,6 +356,15 @@ test "a staying host that would resolve to nothing is no spare" {
   expect beside_staying(each("a.h.net.", "b.h.net.", "gone.h.net.", "loop.h.net.", "bad.h.net."), [
     "a A 192.0.2.1", "b CNAME old", "old A 198.51.100.1", "loop CNAME loop", "bad A pending",
   ]) == "lost"
+}
+
+test "a staying IPv6 address is no spare for an IPv4 one" {
+  expect lines(rack(), ["192.0.2.25", "2001:db8::/32"], ["2001:DB8:0::25"]) == [
+    "ann.com, lost",
+    "@ MX 10 mx.host.net.: mx.host.net > 192.0.2.25, lost",
+    "host.net, lost",
+    "mx A 192.0.2.25: 192.0.2.25, lost",
+  ]
 }
 
 test "the limits on IPv6 and on two readings apply to a staying host" {

@@ -1,69 +1,0 @@
-// The owner's examples of a question with staying items, each report given whole.
-import zones { Store }
-import ./helpers { lines, refusal, store_of, zone }
-
-fn sample() -> Store {
-  store_of([
-    zone("host.net", [
-      "ns1 A 192.0.2.1",
-      "ns2 A 192.0.2.2",
-      "mx A 192.0.2.25",
-      "mx AAAA 2001:db8::25",
-      "lb A 192.0.2.80",
-      "lb A 192.0.2.81",
-    ]),
-    zone("ann.com", ["@ NS ns1.host.net.", "@ NS ns2.host.net.", "@ MX 10 mx.host.net."]),
-    zone("bo.org", ["www CNAME lb.host.net."]),
-  ])
-}
-
-test "one address stays in a retiring network" {
-  staying = each("192.0.2.2", "::ffff:192.0.2.2", "192.0.2.2/31", "192.0.2.2 nobody.example")
-  expect lines(sample(), ["192.0.2.0/28"], staying.words().map(item => copy item)) == [
-    "ann.com, spare",
-    "@ NS ns1.host.net.: ns1.host.net > 192.0.2.1, spare",
-    "host.net, lost",
-    "ns1 A 192.0.2.1: 192.0.2.1, lost",
-  ]
-}
-
-const without_first_lb: List<Text> = [
-  "bo.org, spare",
-  "www CNAME lb.host.net.: lb.host.net > 192.0.2.80, spare",
-  "host.net, spare",
-  "lb A 192.0.2.80: 192.0.2.80, spare",
-]
-
-test "a network and an address stay in a wider network" {
-  expect lines(sample(), ["192.0.2.0/24"], ["192.0.2.0/26", "192.0.2.81"]) == without_first_lb
-}
-
-test "a route goes on through a staying host" {
-  expect lines(sample(), ["lb.host.net", "192.0.2.80"], ["lb.host.net"]) == without_first_lb
-}
-
-test "a staying host is compared as a retiring one is" {
-  expect lines(sample(), ["ns1.host.net", "ns2.host.net"], ["NS2.host.net."])
-    == ["ann.com, spare", "@ NS ns1.host.net.: ns1.host.net, spare"]
-}
-
-test "nothing retires if it's all staying, even by a wider item" {
-  expect lines(sample(), ["192.0.2.1"], ["192.0.2.0/24"]).is_empty()
-  expect lines(sample(), [], ["192.0.2.1"]).is_empty()
-}
-
-test "a staying IPv6 address is no spare for an IPv4 one" {
-  expect lines(sample(), ["192.0.2.25", "2001:db8::/32"], ["2001:DB8:0::25"]) == [
-    "ann.com, lost",
-    "@ MX 10 mx.host.net.: mx.host.net > 192.0.2.25, lost",
-    "host.net, lost",
-    "mx A 192.0.2.25: 192.0.2.25, lost",
-  ]
-}
-
-test "a refusal names the first bad retiring item, or else the first bad staying one" {
-  staying: List<Text> = ["192.0.2.2", "192.0.2.81/28", "host.net/24"]
-  expect refusal(sample(), ["192.0.2.0/24"], staying)?.item == "192.0.2.81/28"
-  expect refusal(sample(), ["192.0.2/24"], staying)?.item == "192.0.2/24"
-  expect refusal(sample(), [], staying)?.item == "192.0.2.81/28"
-}
