@@ -1,8 +1,9 @@
 // Which items a question may have.
 import random { Rng }
-import zones { Store }
+import zones { BadNetwork, Store }
 import ./helpers { Zone, lines, refusal, store_of, zone }
 import ./report_model { World }
+import ./samples { rack, reseller }
 
 fn hosted() -> List<Zone> { [zone("ann.com", ["@ A 192.0.2.1"])] }
 
@@ -36,6 +37,33 @@ test "an address or a well-formed host is accepted, even if nobody uses it" {
 test "the lists take any text" {
   item = each(mistyped)
   expect sample().domains_using(item).is_empty() and sample().affected_by_retiring(item).is_empty()
+}
+
+test "an item with a slash that isn't a network refuses the question, whatever the store has" {
+  item =
+    each("/", "/24", "192.0.2.1/24", "192.0.2.0/-1", "192.0.2.0/24/24", "::1/64", "::/129", "A/B")
+  store = store_of([])
+  _ = store.retirement_report(["10.0.0.0/8", item, "later/1"]) catch e {
+    expect e == BadNetwork { item }
+    expect "{e}" == "\"{item}\" isn't a network, or has bits set past its prefix"
+    return
+  }
+
+  panic("it wasn't refused")
+}
+
+test "a refusal names the first item that isn't a network" {
+  expect refusal(reseller(), ["ns1.host.net", "192.0.2.80/24", "192.0.2/24"])?.item
+    == "192.0.2.80/24"
+  item = each("192.0.2/24", "192.0.2.0/33", "192.0.2.0/", "host.net/24")
+  expect refusal(reseller(), [item])?.item == item
+}
+
+test "a refusal names the first bad retiring item, or else the first bad staying one" {
+  staying: List<Text> = ["192.0.2.2", "192.0.2.81/28", "host.net/24"]
+  expect refusal(rack(), ["192.0.2.0/24"], staying)?.item == "192.0.2.81/28"
+  expect refusal(rack(), ["192.0.2/24"], staying)?.item == "192.0.2/24"
+  expect refusal(rack(), [], staying)?.item == "192.0.2.81/28"
 }
 
 test "a mistyped item and a bad network are refused in the same order" {

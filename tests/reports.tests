@@ -1,7 +1,9 @@
+// Which domains and records a report has, and their routes.
 import zones { BadNetwork, Store }
 import ./fleet { FleetSize, fleet }
-import ./helpers { Zone, each_padding, lines, store_of, zone }
+import ./helpers { Zone, each_padding, lines, record, store_of, zone }
 import ./report_model
+import ./samples { host_net, like_ann, reseller, without_web }
 
 fn routes_of(domain: Str, store: Store, items: [Text]) -> List<Text> {
   affected = store.retirement_report(items).first_where(one => one.domain == domain) else return []
@@ -11,6 +13,65 @@ fn routes_of(domain: Str, store: Store, items: [Text]) -> List<Text> {
 test "a fleet's reports are the model's" (seed: u64, size: FleetSize) {
   hosted = fleet(seed, size)
   report_model.expect_reports(store_of(hosted), hosted, 8, seed)
+}
+
+const host_without_web: List<Text> = [
+  "host.net, spare",
+  "lb A 192.0.2.80: 192.0.2.80, spare",
+  "*.pool CNAME lb: lb.host.net > 192.0.2.80, spare",
+]
+
+test "an address retires by itself, or in a network" {
+  bo: List<Text> = [
+    "bo.org, spare",
+    "www CNAME b7.pool.host.net.: b7.pool.host.net > lb.host.net > 192.0.2.80, spare",
+  ]
+
+  expect lines(reseller(), [each("192.0.2.80", "192.0.2.64/26", "::ffff:192.0.2.64/122")])
+    == without_web("ann.com", "lost") + bo + host_without_web
+}
+
+test "two routes tie" {
+  expect lines(reseller(), ["198.51.100.80", "192.0.2.80/32"])
+    == without_web("ann.com", "lost") + [
+      "bo.org, lost",
+      "www CNAME b7.pool.host.net.: b7.pool.host.net > lb.host.net > 192.0.2.80, lost",
+      "host.net, lost",
+      "lb A 198.51.100.80: 198.51.100.80, lost",
+      "lb A 192.0.2.80: 192.0.2.80, lost",
+      "*.pool CNAME lb: lb.host.net > 192.0.2.80, lost",
+    ]
+}
+
+test "a route ends at the first retiring server, and a record's own name is no part of it" {
+  expect lines(reseller(), ["192.0.2.80", "lb.host.net"])
+    == without_web("ann.com", "lost") + [
+      "bo.org, lost",
+      "www CNAME b7.pool.host.net.: b7.pool.host.net > lb.host.net, lost",
+      "host.net, lost",
+      "lb A 192.0.2.80: 192.0.2.80, spare",
+      "*.pool CNAME lb: lb.host.net, lost",
+    ]
+}
+
+test "a question that touches nobody gives an empty report" {
+  expect lines(reseller(), []).is_empty()
+  expect lines(reseller(), ["192.0.2.128/25", "nobody.example"]).is_empty()
+}
+
+test "domains that share a template are each judged by their own records" {
+  var hosted = List.filled_by(1000, n => like_ann("d{n}.com"))
+  hosted[7].records[3].value = "203.0.113.7"
+  hosted[8].records.push(record("@ A 203.0.113.8"))
+  store = store_of(hosted + [host_net()])
+  expect ["d0.com", "d7.com", "d8.com"].all(domain => store.footprint(domain)?.template == 0)
+
+  affected = hosted.map(one => one.domain).filter(domain => domain != "d7.com").sorted()
+  expected = affected.flat_map(
+    domain => without_web(domain, if domain == "d8.com" { "spare" } else { "lost" })
+  ) + host_without_web
+  expect lines(store, ["192.0.2.80"]) == expected
+  expect lines(zones.open(store.to_bytes()), ["192.0.2.80"]) == expected
 }
 
 test "a domain's own hosts are followed, and its records come as supplied, repeats included" {
@@ -119,17 +180,4 @@ test "a host that's completed into the look of an address isn't in its network" 
   store = store_of([zone("2.1", ["@ CNAME ::ffff:192.0"])])
   expect store.affected_by_retiring("192.0.2.1").is_empty()
   expect domains_in(store, ["192.0.2.0/24"]) == ""
-}
-
-test "an item with a slash that isn't a network refuses the question, whatever the store has" {
-  item =
-    each("/", "/24", "192.0.2.1/24", "192.0.2.0/-1", "192.0.2.0/24/24", "::1/64", "::/129", "A/B")
-  store = store_of([])
-  _ = store.retirement_report(["10.0.0.0/8", item, "later/1"]) catch e {
-    expect e == BadNetwork { item }
-    expect "{e}" == "\"{item}\" isn't a network, or has bits set past its prefix"
-    return
-  }
-
-  panic("it wasn't refused")
 }

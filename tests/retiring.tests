@@ -1,6 +1,7 @@
+// Which names are followed when a server retires.
 import zones { Store }
 import ./fleet { FleetSize, fleet }
-import ./helpers { each_padding, store_of, zone }
+import ./helpers { Zone, each_padding, lines, store_of, zone }
 import ./model
 
 test "those affected are those whose records resolve to the server" (seed: u64, size: FleetSize) {
@@ -69,4 +70,33 @@ test "a wildcard's records are kept once, however many hosts it answers for" {
   expect store.affected_by_retiring("10.0.3.7") == ["a.com", "host.net"]
   expect store.affected_by_retiring(each("*.host.net", "host.net 1 WILDCARD")).is_empty()
   expect store.to_bytes().size < 100 * (wildcards.size + users.size)
+}
+
+const version_3_addresses: [u8] = embed "golden/version-3-addresses.zones"
+
+test "an address isn't followed as a name, even in a store that was saved earlier" {
+  hosted: List<Zone> = [
+    zone("192.0.2.80", ["@ A 198.51.100.7"]),
+    zone("1", ["* A 198.51.100.7"]),
+    zone("ann.com", ["@ A 192.0.2.80"]),
+    zone("bo.org", ["@ A 203.0.113.1"]),
+  ]
+
+  store = each(store_of(hosted), zones.open(version_3_addresses))
+  expect store.affected_by_retiring("198.51.100.7") == ["1", "192.0.2.80"]
+  expect lines(store, ["198.51.100.7"]) == [
+    "1, lost",
+    "* A 198.51.100.7: 198.51.100.7, lost",
+    "192.0.2.80, lost",
+    "@ A 198.51.100.7: 198.51.100.7, lost",
+  ]
+
+  expect store.affected_by_retiring("192.0.2.80") == ["ann.com"]
+  expect store.records("192.0.2.80") == hosted[0].records
+  expect store.lookup("192.0.2.80") == hosted[0].records
+}
+
+test "nor is an address that only its own domain points at" {
+  store = store_of([zone("1", each_padding() + ["* A 198.51.100.7", "www A 192.0.2.1"])])
+  expect lines(store, ["198.51.100.7"]) == ["1, lost", "* A 198.51.100.7: 198.51.100.7, lost"]
 }

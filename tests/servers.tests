@@ -1,8 +1,9 @@
+// Which servers a domain is listed for.
 import tasks
 import zones { Record }
 import ../core/listing
 import ./fleet { FleetSize, fleet }
-import ./helpers { Zone, record, store_of, zone }
+import ./helpers { Zone, lines, record, store_of, zone }
 import ./model
 
 test "a server's list is what a search of every record finds" (seed: u64, size: FleetSize) {
@@ -78,6 +79,74 @@ test "a value may be in brackets, and go over several lines" {
   )
 
   expect store_of([zone("a.com", [line])]).domains_using(server) == ["a.com"]
+}
+
+// These are only partly in quotes.
+const ann_policy = `@ TXT "v=spf1 " ip4:192.0.2.25 " -all"`
+const bo_policy = `@ TXT v=spf1 ip4:192.0.2.25 " "ip4:192.0.2.26 -all`
+const cy_policy = `@ TXT "v=spf1 ip4:192.0.2.2" 5 " -all"`
+
+const version_3_policies: [u8] = embed "golden/version-3-policies.zones"
+
+test "a stretch outside quotes is a part of the policy, even in a store that was saved earlier" {
+  hosted: List<Zone> = [
+    zone("ann.com", [ann_policy]),
+    zone("bo.org", [bo_policy]),
+    zone("cy.net", [cy_policy]),
+  ]
+  store = each(store_of(hosted), zones.open(version_3_policies))
+  for (sender, users) in [
+    ("192.0.2.25", "ann.com bo.org cy.net"),
+    ("192.0.2.26", "bo.org"),
+    ("192.0.2.2", ""),
+  ] {
+    expect store.domains_using(sender).join(" ") == users
+    expect store.affected_by_retiring(sender).join(" ") == users
+  }
+
+  expect lines(store, ["192.0.2.25"]) == [
+    "ann.com, mention",
+    "{ann_policy}: 192.0.2.25, mention",
+    "bo.org, mention",
+    "{bo_policy}: 192.0.2.25, mention",
+    "cy.net, mention",
+    "{cy_policy}: 192.0.2.25, mention",
+  ]
+}
+
+fn long_policy(sender: Str, length: Int) -> Text { "@ TXT v=spf1 a:{sender}{" mx".repeat(length)}" }
+
+// Each policy's only colons are in its own domain's name. The second one's sender is a host of its
+// own.
+fn named_with_colons(length: Int) -> List<Zone> {
+  [
+    zone("a:x.com", [long_policy("x.com", length)]),
+    zone("a:y.com", [long_policy("y.com.a:y.com", length)]),
+  ]
+}
+
+const version_4_colons: [u8] = embed "golden/version-4-colons.zones"
+
+test "a listed domain is in the report, however long its policy is and whenever it was saved" {
+  (store, length) = each(
+    (store_of(named_with_colons(3)), 3),
+    (store_of(named_with_colons(50)), 50),
+    (zones.open(version_4_colons), 50),
+  )
+  expect store.domains_using("x.com") == ["a:x.com"]
+  expect store.affected_by_retiring("x.com") == ["a:x.com"]
+  expect lines(store, ["x.com"])
+    == ["a:x.com, mention", "{long_policy("x.com", length)}: x.com, mention"]
+}
+
+test "such a domain is on the lists for a sender of its own" {
+  store = each(
+    store_of(named_with_colons(3)),
+    store_of(named_with_colons(50)),
+    zones.open(version_4_colons),
+  )
+  expect store.domains_using("y.com.a:y.com") == ["a:y.com"]
+  expect store.affected_by_retiring("y.com.a:y.com") == ["a:y.com"]
 }
 
 test "asking about a hosted server doesn't unpack the keys in its zone" {

@@ -1,5 +1,5 @@
 // Which servers retire when a question has staying items. spares.tests says when one is a spare.
-import ./helpers { lines, refusal }
+import ./helpers { lines }
 import ./samples { rack }
 
 test "one address stays in a retiring network" {
@@ -35,11 +35,4 @@ test "a staying host is compared as a retiring one is" {
 test "nothing retires if it's all staying, even by a wider item" {
   expect lines(rack(), ["192.0.2.1"], ["192.0.2.0/24"]).is_empty()
   expect lines(rack(), [], ["192.0.2.1"]).is_empty()
-}
-
-test "a refusal names the first bad retiring item, or else the first bad staying one" {
-  staying: List<Text> = ["192.0.2.2", "192.0.2.81/28", "host.net/24"]
-  expect refusal(rack(), ["192.0.2.0/24"], staying)?.item == "192.0.2.81/28"
-  expect refusal(rack(), ["192.0.2/24"], staying)?.item == "192.0.2/24"
-  expect refusal(rack(), [], staying)?.item == "192.0.2.81/28"
 }
