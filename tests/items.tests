@@ -52,6 +52,14 @@ test "an item with a slash that isn't a network refuses the question, whatever t
   panic("it wasn't refused")
 }
 
+test "a host with a slash has its lists, but a report on it is refused" {
+  (domain, host) = ("2.0.192.in-addr.arpa", "1.0/25.2.0.192.in-addr.arpa")
+  store = store_of([zone(domain, ["1 CNAME {host}."])])
+  expect store.domains_using(host) == [domain]
+  expect store.affected_by_retiring(host) == [domain]
+  expect refusal(store, [host])?.item == host
+}
+
 test "a refusal names the first item that isn't a network" {
   expect refusal(reseller(), ["ns1.host.net", "192.0.2.80/24", "192.0.2/24"])?.item
     == "192.0.2.80/24"

@@ -90,6 +90,17 @@ test "a domain's own hosts are followed, and its records come as supplied, repea
   expect store.retirement_report([each("*.pool.a.com", "a.com 2 WILDCARD")]) fails BadNetwork { .. }
 }
 
+test "a wildcard raises a false alarm for a host with no final dot, even one that's staying" {
+  staying = each(List<Text>(), ["mx.outside.com"])
+  wildcard: List<Text> = ["ann.com, lost", "* A 192.0.2.80: 192.0.2.80, lost"]
+  dotless = store_of([zone("ann.com", ["* A 192.0.2.80", "@ MX 10 mx.outside.com"])])
+  expect lines(dotless, ["192.0.2.80"], staying)
+    == wildcard + ["@ MX 10 mx.outside.com: mx.outside.com.ann.com > 192.0.2.80, lost"]
+
+  dotted = store_of([zone("ann.com", ["* A 192.0.2.80", "@ MX 10 mx.outside.com."])])
+  expect lines(dotted, ["192.0.2.80"], staying) == wildcard
+}
+
 // The first record's route, which starts at "start", in its own zone or from another.
 fn route_among(hosts: List<Text>, items: [Text]) -> Text {
   domain = each("h.net", "user.com")

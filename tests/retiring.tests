@@ -45,6 +45,29 @@ test "a wildcard answers only for names that don't exist" {
   expect sample().affected_by_retiring("192.0.2.80") == ["c.com", "host.net"]
 }
 
+fn pool(name: Str) -> Store {
+  store_of([
+    zone("host.net", ["{name} A 192.0.2.80"]),
+    zone("bo.org", ["www CNAME a.pool.host.net."]),
+  ])
+}
+
+test "an escaped star isn't a wildcard" {
+  escaped = pool(`\052.pool`)
+  expect escaped.affected_by_retiring("192.0.2.80") == ["host.net"]
+  expect lines(escaped, ["192.0.2.80"])
+    == ["host.net, lost", `\052.pool A 192.0.2.80: 192.0.2.80, lost`]
+
+  plain = pool("*.pool")
+  expect plain.affected_by_retiring("192.0.2.80") == ["bo.org", "host.net"]
+  expect lines(plain, ["192.0.2.80"]) == [
+    "bo.org, lost",
+    "www CNAME a.pool.host.net.: a.pool.host.net > 192.0.2.80, lost",
+    "host.net, lost",
+    "*.pool A 192.0.2.80: 192.0.2.80, lost",
+  ]
+}
+
 test "a loop of aliases ends" {
   expect sample().affected_by_retiring("loop.a.com") == ["a.com", "host.net"]
 }

@@ -81,6 +81,17 @@ test "a value may be in brackets, and go over several lines" {
   expect store_of([zone("a.com", [line])]).domains_using(server) == ["a.com"]
 }
 
+test "a policy uses no network and no sender that it doesn't allow, but does use one after all" {
+  policy = "@ TXT v=spf1 ip4:192.0.2.0/28 ~ip4:192.0.2.2 -all ip4:192.0.2.3"
+  store = store_of([zone("ann.com", [policy])])
+  for (sender, users) in [("192.0.2.0", ""), ("192.0.2.2", ""), ("192.0.2.3", "ann.com")] {
+    expect store.domains_using(sender).join(" ") == users
+    expect store.affected_by_retiring(sender).join(" ") == users
+  }
+
+  expect lines(store, ["192.0.2.0/24"]) == ["ann.com, mention", "{policy}: 192.0.2.3, mention"]
+}
+
 // These are only partly in quotes.
 const ann_policy = `@ TXT "v=spf1 " ip4:192.0.2.25 " -all"`
 const bo_policy = `@ TXT v=spf1 ip4:192.0.2.25 " "ip4:192.0.2.26 -all`

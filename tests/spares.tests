@@ -332,6 +332,29 @@ test "nothing else about a value is checked" {
   expect verdicts(own, [], ["old.org"]) == "spare"
 }
 
+test "a host is a spare though its domain loses every name server" {
+  store = store_of([
+    zone("host.net", ["@ NS ns1", "ns1 A 192.0.2.1", "mx A 192.0.2.25", "mx2 A 203.0.113.9"]),
+    zone("ann.com", ["@ MX 10 mx.host.net.", "@ MX 20 mx2.host.net."]),
+    zone("bo.org", ["www CNAME mx2.host.net."]),
+  ])
+
+  expect lines(store, ["192.0.2.0/24"]) == [
+    "ann.com, spare",
+    "@ MX 10 mx.host.net.: mx.host.net > 192.0.2.25, spare",
+    "host.net, lost",
+    "@ NS ns1: ns1.host.net > 192.0.2.1, lost",
+    "ns1 A 192.0.2.1: 192.0.2.1, lost",
+    "mx A 192.0.2.25: 192.0.2.25, lost",
+  ]
+}
+
+test "a useless address is a spare, and an HTTPS record's null target isn't followed" {
+  other = each("0.0.0.0", "127.0.0.1")
+  store = store_of([zone("cy.net", ["@ A 192.0.2.80", "@ A {other}", "@ HTTPS 1 . alpn=h2"])])
+  expect lines(store, ["192.0.2.80"]) == ["cy.net, spare", "@ A 192.0.2.80: 192.0.2.80, spare"]
+}
+
 // The verdict of an MX for old.h.net, which retires with a network, beside one for a staying host.
 fn beside_staying(host: Text, hosts: List<Text>) -> Text {
   own: List<Text> = ["@ MX 10 old.h.net.", "@ MX 20 {host}"]
