@@ -4,9 +4,9 @@ import ./hash
 import ./interner { Id, Interner }
 import ./names
 import ./pattern
+import ./pointing
 import ./servers { Answer, Role }
 import ./shared { Shared }
-import ./uses
 import ./wire { text }
 import ./zone_table { Zone }
 
@@ -79,7 +79,7 @@ pub fn Tree.answering(self, host: Str, zone: Zone) -> (Id, Bool)? {
 pub fn Tree.answers(self, name: Id, zone: Zone, shared: Shared) -> List<Answer> {
   start = @followed.partition_point(one => one.name < name)
   end = @followed.partition_point(one => one.name <= name)
-  @followed[start..end].map(one => uses.answer_in(one.role, one.value, zone, shared))
+  @followed[start..end].map(one => pointing.answer_in(one.role, one.value, zone, shared))
 }
 
 // Hosts reach a wildcard's targets through a server that stands for it, so that those are only kept

@@ -5,13 +5,13 @@ import ./domain_set { DomainSet }
 import ./host_graph { HostGraph, Target }
 import ./names
 import ./pattern
+import ./pointing
 import ./question { Question }
 import ./record { Record }
 import ./routes { Routes }
 import ./servers { Role }
 import ./shared { Shared }
 import ./spares { Spares }
-import ./uses
 import ./walking { Kept }
 import ./wire { text }
 import ./zone_table { Zone }
@@ -138,8 +138,8 @@ fn pointers_in(zone: Zone, shared: Shared, edit graph: HostGraph) -> List<Pointe
 
   var pointers = List<Pointer>()
   for kept in shared.kept_in(zone.row) {
-    role = servers.role_of(text(shared.head(kept.head, zone.row).kind)) else continue
-    answer = uses.answer_in(role, kept.value, zone, shared)
+    role = pointing.role_of(kept.head, zone.row, shared) else continue
+    answer = pointing.answer_in(role, kept.value, zone, shared)
     pointers.push(Pointer { kept, role, targets: graph.targets(answer) })
   }
 

@@ -9,6 +9,7 @@ import ./domain_set { DomainSet }
 import ./hash
 import ./interner { Interner }
 import ./packed { Packed }
+import ./pointing
 import ./postings { Postings }
 import ./uses { Source, Uses }
 import ./wire { Reader }
@@ -203,12 +204,12 @@ pub fn unlisted_user(server: Str, table: ZoneTable) -> Str? {
   claim if result is some(domain) {
     table.closest(server) is some(owner)
       and owner.domain == domain
-      and uses.has_pointer(owner, server, table.shared)
+      and pointing.has_pointer(owner, server, table.shared)
   }
 
   owner = try table.closest(server)
   if table.name_index(owner) is not none { return none }
-  if uses.is_user(owner, server, table.shared) { owner.domain } else { none }
+  if pointing.is_user(owner, server, table.shared) { owner.domain } else { none }
 }
 
 // May leave out the domain that answers for the server.

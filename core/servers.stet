@@ -206,8 +206,8 @@ fn in_service(value: Str, domain: Str) -> Answer {
   found
 }
 
-// The senders that an SPF policy allows one by one. A wider network isn't any one server. uses.stet
-// relies on text with no colon having none.
+// The senders that an SPF policy allows one by one. A wider network isn't any one server.
+// pointing.stet relies on text with no colon having none.
 fn in_policy(value: Str) -> List<Text> {
   if not value.trim_chars(padding).first_bytes(1).equals_no_case_ascii("v") { return [] }
   policy = unquoted(value).lower_ascii()

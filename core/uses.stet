@@ -10,13 +10,11 @@ import ./hash
 import ./interner { Interner }
 import ./listing { Listing }
 import ./names
-import ./pattern
-import ./record
+import ./pointing { has_role, is_in_value }
 import ./row_meaning { Terms }
 import ./rows
-import ./servers { Answer, Role }
+import ./servers { Role }
 import ./shared { Shared }
-import ./values
 import ./walking { Kept, Wants, walk }
 import ./wire { Reader, text }
 import ./zone_table { Zone }
@@ -57,49 +55,12 @@ spec fn points_at(record: Terms, server: [u8], zone: Zone, shared: Shared) -> Bo
   }
 }
 
-spec fn has_role(head: Term, role: Role, shared: Shared) -> Bool {
-  any kind: Text {
-    kind.bytes == record.kind_in(shared.heads.meaning(head)) and servers.role_of(kind) == role
-  }
-}
-
-spec fn is_in_value(server: [u8], role: Role, value: Term, zone: Zone, shared: Shared) -> Bool {
-  any whole: Text {
-    whole.bytes == pattern.expanded(shared.pattern_for(value), zone.spelling)
-      and servers.in_value(role, whole, zone.domain) returns _
-      and servers.in_value(role, whole, zone.domain).any(one => one.bytes == server)
-  }
-}
-
 spec fn is_in_pattern(server: [u8], role: Role, value: Term, shared: Shared) -> Bool {
   any number: Size {
     value == :numbered(number)
       and servers_in_pattern(role, number, shared) is some(found)
       and found.any(one => one.bytes == server)
   }
-}
-
-// Whether one of the zone's records points at the server, by its whole value.
-pub spec fn has_pointer(zone: Zone, server: [u8], shared: Shared) -> Bool {
-  any record in shared.terms_in(zone.row) {
-    any role: Role {
-      has_role(record.head, role, shared) and is_in_value(server, role, record.value, zone, shared)
-    }
-  }
-}
-
-// Looks through one row for a canonical server, and only reads the values that could name it.
-pub fn is_user(zone: Zone, server: Str, shared: Shared) -> Bool {
-  claim if result { has_pointer(zone, server, shared) }
-
-  var found = List<Kept>()
-  walk(Reader(zone.row), shared.definitions, :every_line, edit found)
-  for one in found {
-    role = role_of(one.head, zone.row, shared) else continue
-    if servers_in_value(role, one.value, zone, shared).has(server) { return true }
-  }
-
-  false
 }
 
 // The uses of the domains in some runs. `first_list` is the number for template 0's list of
@@ -258,17 +219,13 @@ const role_count = Role.all.size
 inline fn memo_key(role: Role, value: Size) -> Int { value * role_count + Int(role) }
 
 fn Finder.new(shared: Shared) -> Finder {
-  roles =
-    List.filled_by(shared.heads.strings.count(), head => role_of(Token.of_number(head), [], shared))
+  roles = List.filled_by(
+    shared.heads.strings.count(),
+    head => pointing.role_of(Token.of_number(head), [], shared),
+  )
   value_count = min(shared.values.strings.count(), remembered_values)
   memo = List.filled(role_count * value_count, Targets.not_yet_known)
   Finder { shared, roles, memo, value_count }
-}
-
-fn role_of(head: Token, row: [u8], shared: Shared) -> Role? {
-  claim if result is some(role) { has_role(head.term(row), role, shared) }
-
-  servers.role_of(text(shared.head(head, row).kind))
 }
 
 // Adds the servers of a template's fixed values, and returns a bit for each line that may have
@@ -321,7 +278,7 @@ inline fn Finder.add_in_record(edit self, one: Kept, zone: Zone, edit used: List
   known_role = if one.head.number() is some(number) {
     @roles[number]
   } else {
-    role_of(one.head, zone.row, @shared)
+    pointing.role_of(one.head, zone.row, @shared)
   }
 
   role = known_role else return
@@ -336,32 +293,8 @@ fn Finder.add_in_value(edit self, role: Role, value: Token, zone: Zone, edit use
       or (id < @ids.count() and is_in_value(@ids.strings.at(id), role, term, zone, @shared))
   }
 
-  found = servers_in_value(role, value, zone, @shared)
+  found = pointing.servers_in_value(role, value, zone, @shared)
   @add_ids(found, server => not names.is_within(server, zone.domain), edit used)
-}
-
-pub inline fn servers_in_value(role: Role, value: Token, zone: Zone, shared: Shared) -> List<Text> {
-  claim every server in result {
-    is_in_value(server, role, value.term(zone.row), zone, shared)
-  }
-
-  // A policy names each sender after a colon, so there's no need to take most keys out of the
-  // vault.
-  if role is :sender_policy
-      and not values.may_have_colon(shared.values.string(value, zone.row), zone.spelling) {
-    return []
-  }
-
-  servers.in_value(role, shared.value(value, zone.row, zone.spelling), zone.domain)
-}
-
-// The same servers, and which can't give a spare. That's never asked of a policy.
-pub inline fn answer_in(role: Role, value: Token, zone: Zone, shared: Shared) -> Answer {
-  if role is :sender_policy {
-    Answer { servers: servers_in_value(role, value, zone, shared) }
-  } else {
-    Answer(role, shared.value(value, zone.row, zone.spelling), zone.domain)
-  }
 }
 
 // Sets `used` to the wanted servers of any domain.
