@@ -103,8 +103,8 @@ fn resolve_quickly(start: Int, end: Int, table: ZoneTable, index: ServerIndex) -
 
 // Visits what a record makes its name resolve to.
 fn each_target(record: Record, domain: Str, visit: fn(Str)) {
-  if servers.followed_role(record.kind) is none { return }
-  for target in servers.in_record(record, domain) { visit(target) }
+  role = servers.followed_role(record.kind) else return
+  for pointee in servers.in_value(role, record.value, domain) { pointee.each_server(visit) }
 }
 
 // The positions of the domains that use a canonical server, or a name that leads to it.
@@ -144,9 +144,7 @@ fn add_steps(
     if source < count { return }
   }
 
-  for answer in tree.answers(at, zone, shared) {
-    for target in answer.servers {
-      steps.push(Step { host: source, target: index.id_of(target) })
-    }
+  for pointee in tree.answers(at, zone, shared) {
+    pointee.each_server(target => steps.push(Step { host: source, target: index.id_of(target) }))
   }
 }

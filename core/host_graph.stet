@@ -8,7 +8,7 @@ import ./hash
 import ./interner { Interner }
 import ./large_zones
 import ./name_tree { Tree }
-import ./servers { Answer }
+import ./servers { Pointee }
 import ./wire { text }
 import ./zone_table { Zone }
 
@@ -56,18 +56,16 @@ fn HostGraph.node(edit self, server: Str) -> Node {
   @contents.index.servers.find(server, key) else Node(@listed_count() + @own.intern(server, key))
 }
 
-pub fn HostGraph.targets(edit self, answer: Answer) -> List<Target> {
-  var targets = List.filled_by(answer.servers.size, at => {
-    Target {
-      node: @node(answer.servers[at]),
-      other_reading: none,
-      is_usable: not answer.unusable.has(at),
+// A target for each reading of each pointee.
+pub fn HostGraph.targets(edit self, pointees: [Pointee]) -> List<Target> {
+  var targets = List<Target>()
+  for pointee in pointees {
+    node = @node(pointee.server)
+    other_reading = pointee.other_reading.map(server => @node(server))
+    targets.push(Target { node, other_reading, is_usable: pointee.is_usable })
+    if other_reading is some(other) {
+      targets.push(Target { node: other, other_reading: node, is_usable: true })
     }
-  })
-
-  if servers.starts_with_two_readings(answer.servers) {
-    targets[0].other_reading = targets[1].node
-    targets[1].other_reading = targets[0].node
   }
 
   targets
@@ -84,16 +82,14 @@ pub fn HostGraph.is_wildcard(self, node: Node) -> Bool { name_tree.is_stand_in(@
 // outside every domain.
 pub fn HostGraph.add_steps(edit self, host: Node, edit steps: List<Step>) -> Bool {
   name = copy @name(host)
-  for answer in @resolve(name) else return false {
-    for target in @targets(answer) { steps.push(Step { host, target }) }
-  }
-
+  pointees = @resolve(name) else return false
+  for target in @targets(pointees) { steps.push(Step { host, target }) }
   true
 }
 
-// Each record that answers for a name, or else an alias for its wildcard's stand-in. The result is
+// What the records that answer for a name point at, or else its wildcard's stand-in. The result is
 // none if it's an address or is outside every domain.
-fn HostGraph.resolve(edit self, name: Str) -> List<Answer>? {
+fn HostGraph.resolve(edit self, name: Str) -> List<Pointee>? {
   table = @contents.table
   if name_tree.wildcard_of(name) is some((domain, wildcard)) {
     zone = table.find(domain) else panic("a wildcard is in a zone")
@@ -105,15 +101,22 @@ fn HostGraph.resolve(edit self, name: Str) -> List<Answer>? {
   if table.name_index(zone) is some(index) {
     records = table.records_of(name, zone)
     if not (records.is_empty() and index.has_wildcard) {
-      return records.filter_map(record => {
-        Answer(try servers.followed_role(record.kind), record.value, zone.domain)
+      return records.flat_map(record => {
+        servers.in_value(
+          servers.followed_role(record.kind) else return [],
+          record.value,
+          zone.domain,
+        )
       })
     }
   }
 
   tree = @tree(zone)
   (at, is_wildcard) = tree.answering(name, zone) else return []
-  if is_wildcard { return [Answer { servers: [name_tree.stand_in(at, zone)] }] }
+  if is_wildcard {
+    return [Pointee { server: name_tree.stand_in(at, zone), is_usable: true }]
+  }
+
   tree.answers(at, zone, table.shared)
 }
 

@@ -5,7 +5,7 @@ import ./interner { Id, Interner }
 import ./names
 import ./pattern
 import ./pointing
-import ./servers { Answer, Role }
+import ./servers { Pointee, Role }
 import ./shared { Shared }
 import ./wire { text }
 import ./zone_table { Zone }
@@ -75,11 +75,11 @@ pub fn Tree.answering(self, host: Str, zone: Zone) -> (Id, Bool)? {
   (at, false)
 }
 
-// What each of a name's records makes it resolve to.
-pub fn Tree.answers(self, name: Id, zone: Zone, shared: Shared) -> List<Answer> {
+// What a name's records make it resolve to.
+pub fn Tree.answers(self, name: Id, zone: Zone, shared: Shared) -> List<Pointee> {
   start = @followed.partition_point(one => one.name < name)
   end = @followed.partition_point(one => one.name <= name)
-  @followed[start..end].map(one => pointing.answer_in(one.role, one.value, zone, shared))
+  @followed[start..end].flat_map(one => pointing.in_value(one.role, one.value, zone, shared))
 }
 
 // Hosts reach a wildcard's targets through a server that stands for it, so that those are only kept

@@ -2,7 +2,7 @@
 import ./dictionary { Term, Token }
 import ./pattern
 import ./record
-import ./servers { Answer, Role }
+import ./servers { Pointee, Role, is_among }
 import ./shared { Shared }
 import ./values
 import ./walking { Kept, walk }
@@ -19,7 +19,7 @@ pub spec fn is_in_value(server: [u8], role: Role, value: Term, zone: Zone, share
   any whole: Text {
     whole.bytes == pattern.expanded(shared.pattern_for(value), zone.spelling)
       and servers.in_value(role, whole, zone.domain) returns _
-      and servers.in_value(role, whole, zone.domain).any(one => one.bytes == server)
+      and is_among(server, servers.in_value(role, whole, zone.domain))
   }
 }
 
@@ -38,9 +38,11 @@ pub fn role_of(head: Token, row: [u8], shared: Shared) -> Role? {
   servers.role_of(text(shared.head(head, row).kind))
 }
 
-pub inline fn servers_in_value(role: Role, value: Token, zone: Zone, shared: Shared) -> List<Text> {
-  claim every server in result {
-    is_in_value(server, role, value.term(zone.row), zone, shared)
+pub inline fn in_value(role: Role, value: Token, zone: Zone, shared: Shared) -> List<Pointee> {
+  claim every server: List<u8> {
+    if is_among(server, result) {
+      is_in_value(server, role, value.term(zone.row), zone, shared)
+    }
   }
 
   // A policy names each sender after a colon, so there's no need to take most keys out of the
@@ -53,15 +55,6 @@ pub inline fn servers_in_value(role: Role, value: Token, zone: Zone, shared: Sha
   servers.in_value(role, shared.value(value, zone.row, zone.spelling), zone.domain)
 }
 
-// The same servers, and which can't give a spare. That's never asked of a policy.
-pub inline fn answer_in(role: Role, value: Token, zone: Zone, shared: Shared) -> Answer {
-  if role is :sender_policy {
-    Answer { servers: servers_in_value(role, value, zone, shared) }
-  } else {
-    Answer(role, shared.value(value, zone.row, zone.spelling), zone.domain)
-  }
-}
-
 // Looks through one row for a canonical server, and only reads the values that could name it.
 pub fn is_user(zone: Zone, server: Str, shared: Shared) -> Bool {
   claim if result { has_pointer(zone, server, shared) }
@@ -70,7 +63,7 @@ pub fn is_user(zone: Zone, server: Str, shared: Shared) -> Bool {
   walk(Reader(zone.row), shared.definitions, :every_line, edit found)
   for one in found {
     role = role_of(one.head, zone.row, shared) else continue
-    if servers_in_value(role, one.value, zone, shared).has(server) { return true }
+    if in_value(role, one.value, zone, shared).any(pointee => pointee.has(server)) { return true }
   }
 
   false

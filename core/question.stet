@@ -63,7 +63,7 @@ fn Items.covers(self, server: Str) -> Bool { @named.has(server) or @is_in_networ
 
 fn Items.is_in_network(self, server: Str) -> Bool {
   @has_networks()
-    and servers.as_address(server) is some(address)
+    and servers.address_from_canonical(server) is some(address)
     and @networks.longest_match(address) is not none
 }
 

@@ -139,8 +139,8 @@ fn pointers_in(zone: Zone, shared: Shared, edit graph: HostGraph) -> List<Pointe
   var pointers = List<Pointer>()
   for kept in shared.kept_in(zone.row) {
     role = pointing.role_of(kept.head, zone.row, shared) else continue
-    answer = pointing.answer_in(role, kept.value, zone, shared)
-    pointers.push(Pointer { kept, role, targets: graph.targets(answer) })
+    pointees = pointing.in_value(role, kept.value, zone, shared)
+    pointers.push(Pointer { kept, role, targets: graph.targets(pointees) })
   }
 
   pointers

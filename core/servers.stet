@@ -1,9 +1,7 @@
 // Which servers a record points at. A server is an IP address or a host name.
 import addr
-import bitset { BitSet }
 import ./names
 import ./pattern
-import ./record { Record }
 
 // Where a kind of record has its servers.
 pub type Role = ipv4 | ipv6 | alias | first_word | last_word | service | sender_policy
@@ -44,71 +42,79 @@ pub fn followed_role(kind: Str) -> Role? {
 }
 
 // The one spelling of a server that the store compares.
-pub fn canonical(server: Str) -> Text { address_in(server) else names.canonical(server) }
+pub fn canonical(server: Str) -> Text { loose_address(server) else names.canonical(server) }
 
-fn address_in(word: Str) -> Text? { "{(try addr.parse(word.trim_suffix("."))).unmapped()}" }
+// The canonical spelling of any word that means an address, even if it's mapped or has a final dot.
+inline fn loose_address(word: Str) -> Text? {
+  bare = word.trim_suffix(".")
+  if ends_like_address(bare) { "{(try addr.parse(bare)).unmapped()}" } else { none }
+}
+
+// The same, but only for text that's exactly an address of this family. A mapped one never is.
+fn strict_address(written: Str, family: Role) -> Text? {
+  address = try addr.parse(written)
+  is_right = address == address.unmapped() and (address is :v4(_)) == (family is :ipv4)
+  if is_right { "{address}" } else { none }
+}
 
 // The address that a canonical server is, unless it's a host. A relative host can be completed into
 // another spelling of an IPv6 address, and is still a host.
-pub fn as_address(server: Str) -> addr.Addr? {
+pub fn address_from_canonical(server: Str) -> addr.Addr? {
   address = try addr.parse(server)
   if address is :v4(_) or "{address.unmapped()}" == server { address } else { none }
 }
+
+// This rules out nearly every host, far more quickly than parsing it would.
+inline fn ends_like_address(name: [u8]) -> Bool { name.last() is some('0'..='9') or name.has(':') }
 
 const address_bytes = ascii_set("0123456789abcdef.:")
 
 // Whether an address could be within a canonical domain, as 192.0.2.1 is within "2.1".
 pub inline fn may_end_address(domain: [u8]) -> Bool {
-  domain.skip(0, address_bytes) == domain.size
-    and (domain.has(':') or domain[domain.size - 1].is_digit())
+  domain.skip(0, address_bytes) == domain.size and ends_like_address(domain)
 }
 
-// The canonical spelling of each server in a record of the domain, maybe more than once.
-pub fn in_record(record: Record, domain: Str) -> List<Text> {
-  in_value(role_of(record.kind) else return [], record.value, domain)
+// Whether a canonical server that's within the domain is an address.
+pub inline fn is_address_within(server: Str, domain: Str) -> Bool {
+  may_end_address(domain) and address_from_canonical(server) is not none
 }
 
-pub fn in_value(role: Role, value: Str, domain: Str) -> List<Text> {
+// One host or address that a record points at, in its canonical spelling.
+pub data Pointee {
+  server: Text,
+  // Whether `server` could give a spare, as the record has it. It's listed and routed either way.
+  is_usable: Bool,
+  // If a host is read both ways, `server` is its relative reading and this is its complete one.
+  // That's never an address, so it's always usable.
+  other_reading: Text? = none,
+}
+
+// Whether a server with this spelling is among them, by any reading.
+pub spec fn is_among(server: [u8], pointees: [Pointee]) -> Bool {
+  any pointee in pointees {
+    pointee.server.bytes == server
+      or (pointee.other_reading is some(other) and other.bytes == server)
+  }
+}
+
+// Whether either reading is this server.
+pub inline fn Pointee.has(self, server: [u8]) -> Bool {
+  @server.bytes == server or (@other_reading is some(other) and other.bytes == server)
+}
+
+pub inline fn Pointee.each_server(self, visit: fn(Str)) {
+  visit(@server)
+  if @other_reading is some(other) { visit(other) }
+}
+
+// What a value in the domain's zone points at. A server may come more than once.
+pub fn in_value(role: Role, value: Str, domain: Str) -> List<Pointee> {
   // The null host, whose canonical spelling is empty, is never a server.
-  claim every server in result { not server.is_empty() }
+  claim not is_among([], result)
 
   var found = with_fields(value, fields => in_fields(role, fields, domain))
-  found.retain(server => not server.is_empty())
+  found.retain(pointee => not pointee.has(""))
   found
-}
-
-// What one record points at. `unusable` has the positions of the servers that can't give a spare,
-// as the record has them. They're listed and routed like any others.
-pub data Answer { servers: List<Text>, unusable: BitSet = BitSet.new() }
-
-pub fn Answer.new(role: Role, value: Str, domain: Str) -> Answer {
-  match role {
-    :ipv4 | :ipv6 => {
-      address = address_of(role, value)
-        else address_of(role, without_layout(value).trim())
-        else return Answer { servers: in_value(role, value, domain), unusable: BitSet.of([0]) }
-      Answer { servers: [address] }
-    }
-    :service => with_fields(value, fields => in_service(fields, domain))
-    else => Answer.of_hosts(in_value(role, value, domain))
-  }
-}
-
-// No resolver uses an address where a record should have a host.
-fn Answer.of_hosts(take hosts: List<Text>) -> Answer {
-  var unusable = BitSet.new()
-  for at, host in hosts {
-    if as_address(host) is not none { unusable.add(at) }
-  }
-
-  Answer { servers: hosts, unusable }
-}
-
-// The canonical address, if the whole of some text is one of this family. A mapped one never is.
-fn address_of(family: Role, written: Str) -> Text? {
-  address = try addr.parse(written)
-  is_right = address == address.unmapped() and (address is :v4(_)) == (family is :ipv4)
-  if is_right { "{address}" } else { none }
 }
 
 const layout_bytes = ascii_set("();")
@@ -133,14 +139,100 @@ fn without_layout(value: Str) -> Text {
   out
 }
 
-fn in_fields(role: Role, value: Str, domain: Str) -> List<Text> {
+fn in_fields(role: Role, value: Str, domain: Str) -> List<Pointee> {
   match role {
-    :ipv4 | :ipv6 => if value.words().first() is some(word) { [canonical(word)] } else { [] }
-    :first_word => readings(value.words().first(), domain)
-    :alias | :last_word => readings(value.words().last(), domain)
-    :service => in_service(value, domain).servers
+    :ipv4 | :ipv6 => in_address_record(value, role)
+    :first_word => in_host(value.words().first(), domain)
+    :alias | :last_word => in_host(value.words().last(), domain)
+    :service => in_service(value, domain)
     :sender_policy => in_policy(value)
   }
+}
+
+// A value that's anything but one address of its family still points at its first word.
+fn in_address_record(value: Str, family: Role) -> List<Pointee> {
+  if strict_address(value.trim(), family) is some(server) {
+    return [Pointee { server, is_usable: true }]
+  }
+
+  [Pointee { server: canonical(value.words().first() else return []), is_usable: false }]
+}
+
+// No resolver uses an address where a record should have a host, so that's never usable.
+fn in_host(word: Str?, domain: Str) -> List<Pointee> {
+  host = word else return []
+  if host == "." { return [] }
+  if loose_address(host) is some(server) { return [Pointee { server, is_usable: false }] }
+
+  var server = ""
+  names.complete(host, domain, edit server)
+
+  // By now it can only be an address if it's had the domain added, as "192" has in "0.2.1".
+  is_usable = not is_address_within(server, domain)
+
+  // A host such as "ns.host.net" is relative by a zone file's rules, but complete in many exports.
+  // It's read both ways, so that nobody is left off a list.
+  is_ambiguous = host.has('.') and server.size > host.size
+  other_reading = if is_ambiguous { some(names.canonical(host)) } else { none }
+  [Pointee { server, is_usable, other_reading }]
+}
+
+// The value is like `1 cdn.example. alpn=h2 ipv4hint=192.0.2.1,192.0.2.2`.
+fn in_service(value: Str, domain: Str) -> List<Pointee> {
+  var found = in_host(value.words().get(1), domain)
+  for word in value.words() {
+    hints = word.strip_prefix("ipv4hint=") else word.strip_prefix("ipv6hint=") else continue
+    family: Role = if word.starts_with("ipv4") { :ipv4 } else { :ipv6 }
+    for hint in hints.trim_chars("\"").split(',') {
+      if strict_address(hint, family) is some(server) {
+        found.push(Pointee { server, is_usable: true })
+      } else if loose_address(hint) is some(server) {
+        found.push(Pointee { server, is_usable: false })
+      }
+    }
+  }
+
+  found
+}
+
+// The senders that an SPF policy allows one by one. A wider network isn't any one server.
+// pointing.stet relies on text with no colon having none.
+fn in_policy(value: Str) -> List<Pointee> {
+  if not value.trim_chars(padding).first_bytes(1).equals_no_case_ascii("v") { return [] }
+  policy = unquoted(value).lower_ascii()
+  if policy.words().first() != "v=spf1" { return [] }
+
+  var found = List<Pointee>()
+  for term in policy.words() {
+    (mechanism, target) = term.trim_prefix("+").cut(':')
+    sender = match mechanism {
+      "a" => (target else continue).cut('/').0
+      "ip4" => (target else continue).trim_suffix("/32")
+      "ip6" => (target else continue).trim_suffix("/128")
+      else => continue
+    }
+
+    if not sender.has('/') {
+      found.push(Pointee { server: canonical(sender), is_usable: false })
+    }
+  }
+
+  found
+}
+
+const padding = ascii_set(" \t\r\n\u{c}\"")
+
+// A zone file may give text as several strings, which are joined with nothing between them. Each
+// stretch outside quotes is one too, without the spaces at its ends.
+fn unquoted(value: Str) -> Text {
+  if not value.has('"') { return value }
+  var joined = "", is_inside = false
+  for part in value.split('"') {
+    joined.add(if is_inside { part } else { part.trim() })
+    is_inside = not is_inside
+  }
+
+  joined
 }
 
 const ordinary_bytes = ascii_set("abcdefghijklmnopqrstuvwxyz0123456789-_.")
@@ -163,83 +255,10 @@ pub fn in_pattern(role: Role, value: [u8]) -> List<Text>? {
   require value.split(pattern.mark).all(piece => piece.utf8() is not none)
 
   if value.has(stand_in[0]) { return none }
-  var found = in_value(role, pattern.expand(value, stand_in), stand_in)
-  found.retain(server => not names.is_within(server, stand_in))
-  if found.any(server => server.has(stand_in[0])) { none } else { found }
-}
-
-// A host such as "ns.host.net" is relative by a zone file's rules, but complete in many exports.
-// It's read both ways, so that nobody is left off a list.
-fn readings(word: Str?, domain: Str) -> List<Text> {
-  host = word else return []
-  if host == "." { return [] }
-  if address_in(host) is some(address) { return [address] }
-
-  var complete = ""
-  names.complete(host, domain, edit complete)
-  is_ambiguous = host.has('.') and complete.size > host.size
-  if is_ambiguous { [complete, names.canonical(host)] } else { [complete] }
-}
-
-// Whether the first two of a record's servers are the readings of one host. This is for any record
-// but a policy, since the others have one host at most, which comes before any address hints.
-pub fn starts_with_two_readings(found: [Text]) -> Bool {
-  found.get(1) is some(second) and as_address(second) is none
-}
-
-// The value is like `1 cdn.example. alpn=h2 ipv4hint=192.0.2.1,192.0.2.2`.
-fn in_service(value: Str, domain: Str) -> Answer {
-  var found = Answer.of_hosts(readings(value.words().get(1), domain))
-  for word in value.words() {
-    hints = word.strip_prefix("ipv4hint=") else word.strip_prefix("ipv6hint=") else continue
-    family: Role = if word.starts_with("ipv4") { :ipv4 } else { :ipv6 }
-    for hint in hints.trim_chars("\"").split(',') {
-      if address_of(family, hint) is some(address) {
-        found.servers.push(address)
-      } else if address_in(hint) is some(address) {
-        found.unusable.add(found.servers.size)
-        found.servers.push(address)
-      }
-    }
-  }
-
-  found
-}
-
-// The senders that an SPF policy allows one by one. A wider network isn't any one server.
-// pointing.stet relies on text with no colon having none.
-fn in_policy(value: Str) -> List<Text> {
-  if not value.trim_chars(padding).first_bytes(1).equals_no_case_ascii("v") { return [] }
-  policy = unquoted(value).lower_ascii()
-  if policy.words().first() != "v=spf1" { return [] }
-
   var found = List<Text>()
-  for term in policy.words() {
-    (mechanism, target) = term.trim_prefix("+").cut(':')
-    sender = match mechanism {
-      "a" => (target else continue).cut('/').0
-      "ip4" => (target else continue).trim_suffix("/32")
-      "ip6" => (target else continue).trim_suffix("/128")
-      else => continue
-    }
-
-    if not sender.has('/') { found.push(canonical(sender)) }
+  for pointee in in_value(role, pattern.expand(value, stand_in), stand_in) {
+    pointee.each_server(server => if not names.is_within(server, stand_in) { found.push(server) })
   }
 
-  found
-}
-
-const padding = ascii_set(" \t\r\n\u{c}\"")
-
-// A zone file may give text as several strings, which are joined with nothing between them. Each
-// stretch outside quotes is one too, without the spaces at its ends.
-fn unquoted(value: Str) -> Text {
-  if not value.has('"') { return value }
-  var joined = "", is_inside = false
-  for part in value.split('"') {
-    joined.add(if is_inside { part } else { part.trim() })
-    is_inside = not is_inside
-  }
-
-  joined
+  if found.any(server => server.has(stand_in[0])) { none } else { found }
 }

@@ -1,9 +1,15 @@
 import ./pattern
-import ./record { Record }
 
-// The servers in a record of a.com, with a space between them.
+// What a record of a.com points at.
+fn pointees(kind: Str, value: Str) -> List<Pointee> {
+  in_value(role_of(kind) else return [], value, "a.com")
+}
+
+// Its servers, with a space between them.
 fn named(kind: Str, value: Str) -> Text {
-  in_record(Record { name: "@", ttl: 60, kind, value }, "a.com").join(" ")
+  var found = List<Text>()
+  for pointee in pointees(kind, value) { pointee.each_server(server => found.push(server)) }
+  found.join(" ")
 }
 
 test canonical {
@@ -37,6 +43,14 @@ test "a host with no final dot is relative, and may be complete too" {
   expect named("NS", "ns.host.net") == "ns.host.net.a.com ns.host.net"
 }
 
+test "a host keeps its two readings together, apart from the hints beside it" {
+  expect pointees("HTTPS", "1 x.net ipv4hint=192.0.2.1,192.0.2.2.") == [
+    Pointee { server: "x.net.a.com", is_usable: true, other_reading: "x.net" },
+    Pointee { server: "192.0.2.1", is_usable: true },
+    Pointee { server: "192.0.2.2", is_usable: false },
+  ]
+}
+
 test "an SPF policy names the single senders that it allows" {
   expect named("TXT", "v=spf1 ip4:192.0.2.1 +IP6:2001:db8::1/128 a:Out.x.net/24 mx ~all")
     == "192.0.2.1 2001:db8::1 out.x.net"
@@ -53,7 +67,7 @@ test "other text, a null host and an empty value name nothing" {
 
 test "a null host isn't a server where an address or a sender should be" {
   (kind, value) = each(("A", "."), ("TXT", "v=spf1 a:. -all"), ("TXT", "v=spf1 ip4: -all"))
-  expect in_record(Record { name: "@", ttl: 60, kind, value }, "a.com").is_empty()
+  expect pointees(kind, value).is_empty()
 }
 
 // The servers in a value's pattern, where DOMAIN is the mark.

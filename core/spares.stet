@@ -51,7 +51,7 @@ fn Spares.explore(edit self, take due: List<Node>, routes: Routes, edit graph: H
     @is_explored[node] = true
 
     (stays, first) = (not routes.retires(node), steps.size)
-    if servers.as_address(graph.name(node)) is some(address) {
+    if servers.address_from_canonical(graph.name(node)) is some(address) {
       @reaches[node] = if address is :v4(_) {
         Reach { had_ipv4: true, keeps_ipv4_or_outside: stays }
       } else {

@@ -13,7 +13,7 @@ import ./names
 import ./pointing { has_role, is_in_value }
 import ./row_meaning { Terms }
 import ./rows
-import ./servers { Role }
+import ./servers { Pointee, Role, is_among }
 import ./shared { Shared }
 import ./walking { Kept, Wants, walk }
 import ./wire { Reader, text }
@@ -293,7 +293,7 @@ fn Finder.add_in_value(edit self, role: Role, value: Token, zone: Zone, edit use
       or (id < @ids.count() and is_in_value(@ids.strings.at(id), role, term, zone, @shared))
   }
 
-  found = pointing.servers_in_value(role, value, zone, @shared)
+  found = pointing.in_value(role, value, zone, @shared)
   @add_ids(found, server => not names.is_within(server, zone.domain), edit used)
 }
 
@@ -314,7 +314,10 @@ fn Finder.find_plainly(
 
     role = servers.role_of(one.kind) else continue
     found = servers.in_value(role, one.value, zone.domain)
-    prove every server in found { points_at(records[at], server, zone, @shared) }
+    prove every server: List<u8> {
+      if is_among(server, found) { points_at(records[at], server, zone, @shared) }
+    }
+
     @add_ids(found, wants, edit used)
   }
 }
@@ -348,8 +351,7 @@ fn Finder.targets_of(edit self, role: Role, value: Size) -> Targets {
   claim are_right(result, memo_key(role, value), @lists, @ids, @shared)
 
   found = servers_in_pattern(role, value, @shared) else return :vary_by_domain
-  var ids = List<ServerId>()
-  @add_ids(found, _ => true, edit ids)
+  ids = found.map(server => @ids.intern(server, hash.of(server)))
   if ids.size > 1 {
     @lists.push(ids)
     return :several(u32(@lists.size - 1))
@@ -364,20 +366,22 @@ fn servers_in_pattern(role: Role, value: Size, shared: Shared) -> List<Text>? {
 
 inline fn Finder.add_ids(
   edit self,
-  found: [Text],
+  found: [Pointee],
   wants: pure fn(Str) -> Bool,
   edit used: List<ServerId>,
 ) {
   claim every id in used {
-    (old used).has(id) or any server in found { @ids.names(id, server) }
+    (old used).has(id) or (id < @ids.count() and is_among(@ids.strings.at(id), found))
   }
 
-  for server in found {
+  for pointee in found {
     invariant identical(@shared, old @shared) and @ids.strings.extends(old @ids.strings)
     invariant every id in used {
-      (old used).has(id) or any one in found { @ids.names(id, one) }
+      (old used).has(id) or (id < @ids.count() and is_among(@ids.strings.at(id), found))
     }
 
-    if wants(server) { used.push(@ids.intern(server, hash.of(server))) }
+    pointee.each_server(server => if wants(server) {
+      used.push(@ids.intern(server, hash.of(server)))
+    })
   }
 }

@@ -106,8 +106,7 @@ pub inline fn ZoneTable.closest(self, name: Str) -> Zone? {
 // spelled like a name in one.
 pub inline fn ZoneTable.zone_to_follow(self, server: Str) -> Zone? {
   zone = try @closest(server)
-  is_address = servers.may_end_address(zone.domain) and servers.as_address(server) is not none
-  if is_address { none } else { zone }
+  if servers.is_address_within(server, zone.domain) { none } else { zone }
 }
 
 pub fn ZoneTable.own_bytes(self, zone: Zone) -> Size {
