@@ -8,9 +8,8 @@ import ./domain_set { DomainSet }
 import ./name_tree { Tree }
 import ./packed { Packed }
 import ./postings { Postings }
-import ./record { Record }
+import ./resolving { Step }
 import ./server_index { ServerIndex }
-import ./servers
 import ./shared { Shared }
 import ./wire { Reader, text }
 import ./zone_table { Zone, ZoneTable }
@@ -21,7 +20,7 @@ pub const batch_size = 1024
 // For each of an index's servers, this lists those that resolve to it in one step.
 pub data Aliases { by_target: Packed }
 
-// The index gains the servers that are only met on the way.
+// The index gains the servers that are only met on the way, and those are resolved in their turn.
 pub fn Aliases.new(table: ZoneTable, edit index: ServerIndex) -> Aliases {
   claim index.lists_as(old index)
 
@@ -31,7 +30,7 @@ pub fn Aliases.new(table: ZoneTable, edit index: ServerIndex) -> Aliases {
     done = index.servers.count()
     batches = parallel.filled_by((done - first).ceil_div(batch_size), number => {
       start = first + number * batch_size
-      resolve_quickly(start, min(start + batch_size, done), table, index)
+      resolve_batch(start, min(start + batch_size, done), table, index)
     })
 
     for batch in batches {
@@ -41,17 +40,15 @@ pub fn Aliases.new(table: ZoneTable, edit index: ServerIndex) -> Aliases {
 
       for host in batch.unresolved {
         name = copy text(index.servers.string(host))
-        zone = table.zone_to_follow(name) else panic("an unresolved host is in a zone")
+        zone = resolving.zone_of(name, table) else panic("an unresolved host is in a zone")
         tree = trees.get_or_insert_by(zone.domain, () => Tree(zone, table.shared))
-        add_steps(host, tree, zone, table.shared, edit index, edit steps)
+        add_steps_by_tree(host, zone, tree, table.shared, edit index, edit steps)
       }
     }
   }
 
   Aliases { by_target: lists_of(steps, index.servers.count()) }
 }
-
-data Step { host: ServerId, target: ServerId }
 
 fn lists_of(take steps: List<Step>, server_count: Size) -> Packed {
   steps.sort_by_int(step => step.host)
@@ -77,21 +74,20 @@ type Batch {
   unresolved: List<ServerId> = [],
 }
 
-// An indexed zone can answer for a host by itself, unless a wildcard may come into it.
-fn resolve_quickly(start: Int, end: Int, table: ZoneTable, index: ServerIndex) -> Batch {
+// Resolves the hosts that need no tree, which can be done side by side.
+fn resolve_batch(start: Int, end: Int, table: ZoneTable, index: ServerIndex) -> Batch {
   var batch = Batch {}
   for id in start..end {
     host = text(index.servers.string(id))
-    zone = table.zone_to_follow(host) else continue
-    name_index = table.name_index(zone) else {
+    if name_tree.is_stand_in(host) { continue }
+    zone = resolving.zone_of(host, table) else continue
+    pointees = resolving.by_index(host, zone, table) else {
       batch.unresolved.push(ServerId(id))
       continue
     }
 
-    records = table.records_of(host, zone)
-    if records.is_empty() and name_index.has_wildcard { batch.unresolved.push(ServerId(id)) }
-    for record in records {
-      each_target(record, zone.domain, target => {
+    for pointee in pointees {
+      pointee.each_server(target => {
         batch.hosts.push(ServerId(id))
         batch.targets.push(target)
       })
@@ -101,10 +97,30 @@ fn resolve_quickly(start: Int, end: Int, table: ZoneTable, index: ServerIndex) -
   batch
 }
 
-// Visits what a record makes its name resolve to.
-fn each_target(record: Record, domain: Str, visit: fn(Str)) {
-  role = servers.followed_role(record.kind) else return
-  for pointee in servers.in_value(role, record.value, domain) { pointee.each_server(visit) }
+// Resolves a host, and then its wildcard's stand-in if that's new, while the tree is at hand. So
+// batches skip the stand-ins.
+fn add_steps_by_tree(
+  first: ServerId,
+  zone: Zone,
+  tree: Tree,
+  shared: Shared,
+  edit index: ServerIndex,
+  edit steps: List<Step>,
+) {
+  claim index.lists_as(old index)
+
+  var due = some(first)
+  while due.take() is some(host) {
+    pointees = resolving.by_tree(text(index.servers.string(host)), zone, tree, shared)
+    for pointee in pointees {
+      pointee.each_server(server => {
+        new_id = index.servers.count()
+        target = index.id_of(server)
+        steps.push(Step { host, target })
+        if target == new_id and name_tree.is_stand_in(server) { due = target }
+      })
+    }
+  }
 }
 
 // The positions of the domains that use a canonical server, or a name that leads to it.
@@ -123,28 +139,4 @@ pub fn Aliases.affected(self, server: Str, table: ZoneTable, index: ServerIndex)
   }
 
   found
-}
-
-fn add_steps(
-  host: ServerId,
-  tree: Tree,
-  zone: Zone,
-  shared: Shared,
-  edit index: ServerIndex,
-  edit steps: List<Step>,
-) {
-  claim index.lists_as(old index)
-
-  (at, is_wildcard) = tree.answering(text(index.servers.string(host)), zone) else return
-  var source = host
-  if is_wildcard {
-    count = index.servers.count()
-    source = index.id_of(name_tree.stand_in(at, zone))
-    steps.push(Step { host, target: source })
-    if source < count { return }
-  }
-
-  for pointee in tree.answers(at, zone, shared) {
-    pointee.each_server(target => steps.push(Step { host: source, target: index.id_of(target) }))
-  }
 }

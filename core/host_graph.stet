@@ -8,6 +8,7 @@ import ./hash
 import ./interner { Interner }
 import ./large_zones
 import ./name_tree { Tree }
+import ./resolving
 import ./servers { Pointee }
 import ./wire { text }
 import ./zone_table { Zone }
@@ -17,9 +18,6 @@ pub type Node = u32
 // A server that a record points at. If it's one reading of a host that has two, this has the other.
 // It's usable if it could give a spare, as the record has it.
 pub data Target { node: Node, other_reading: Node?, is_usable: Bool }
-
-// The host resolves to the target by one record, or the target is the wildcard that answers for it.
-pub data Step { host: Node, target: Target }
 
 // Once the trees that are quick to make again are of this many records, they're dropped.
 pub const most_passing_records = 1 << 14
@@ -78,46 +76,13 @@ pub fn HostGraph.name(self, node: Node) -> Str {
 
 pub fn HostGraph.is_wildcard(self, node: Node) -> Bool { name_tree.is_stand_in(@name(node)) }
 
-// Adds a step for each server that a host resolves to, or returns false if it's an address or is
-// outside every domain.
-pub fn HostGraph.add_steps(edit self, host: Node, edit steps: List<Step>) -> Bool {
-  name = copy @name(host)
-  pointees = @resolve(name) else return false
-  for target in @targets(pointees) { steps.push(Step { host, target }) }
-  true
-}
-
-// What the records that answer for a name point at, or else its wildcard's stand-in. The result is
-// none if it's an address or is outside every domain.
-fn HostGraph.resolve(edit self, name: Str) -> List<Pointee>? {
-  table = @contents.table
-  if name_tree.wildcard_of(name) is some((domain, wildcard)) {
-    zone = table.find(domain) else panic("a wildcard is in a zone")
-    return @tree(zone).answers(wildcard, zone, table.shared)
-  }
-
-  // An indexed zone can answer for a host by itself, unless a wildcard may come into it.
-  zone = try table.zone_to_follow(name)
-  if table.name_index(zone) is some(index) {
-    records = table.records_of(name, zone)
-    if not (records.is_empty() and index.has_wildcard) {
-      return records.flat_map(record => {
-        servers.in_value(
-          servers.followed_role(record.kind) else return [],
-          record.value,
-          zone.domain,
-        )
-      })
-    }
-  }
-
-  tree = @tree(zone)
-  (at, is_wildcard) = tree.answering(name, zone) else return []
-  if is_wildcard {
-    return [Pointee { server: name_tree.stand_in(at, zone), is_usable: true }]
-  }
-
-  tree.answers(at, zone, table.shared)
+// What a host resolves to in one step, or none if it's an address or is outside every domain.
+pub fn HostGraph.resolve(edit self, host: Node) -> List<Target>? {
+  (name, table) = (copy @name(host), @contents.table)
+  zone = try resolving.zone_of(name, table)
+  pointees = resolving.by_index(name, zone, table)
+    else resolving.by_tree(name, zone, @tree(zone), table.shared)
+  @targets(pointees)
 }
 
 fn HostGraph.tree(edit self, zone: Zone) -> edit Tree {

@@ -76,7 +76,7 @@ pub fn Tree.answering(self, host: Str, zone: Zone) -> (Id, Bool)? {
 }
 
 // What a name's records make it resolve to.
-pub fn Tree.answers(self, name: Id, zone: Zone, shared: Shared) -> List<Pointee> {
+pub fn Tree.pointees(self, name: Id, zone: Zone, shared: Shared) -> List<Pointee> {
   start = @followed.partition_point(one => one.name < name)
   end = @followed.partition_point(one => one.name <= name)
   @followed[start..end].flat_map(one => pointing.in_value(one.role, one.value, zone, shared))

@@ -1,8 +1,9 @@
 // Each server's best route to a retiring one: the shortest, and among equals the first by bytes.
 // The rest of a best route is a best route too, so a server only has to know its next one.
 import ./aliases { Aliases }
-import ./host_graph { HostGraph, Node, Step, Target }
+import ./host_graph { HostGraph, Node, Target }
 import ./postings
+import ./resolving { Step }
 
 // A route's length counts both of its ends, and is 0 if there's no route. A wildcard isn't a step,
 // so it has the hop that it gives to its hosts.
@@ -28,19 +29,19 @@ pub fn Routes.add_own(edit self, edit graph: HostGraph, is_retiring: fn(Str) -> 
   while @hops.size < graph.count() {
     host = Node(@hops.size)
     @hops.push(Hop { length: u32(Int(is_retiring(graph.name(host)))) })
-    _ = graph.add_steps(host, edit steps)
+    for target in graph.resolve(host) else [] { steps.push(Step { host, target: target.node }) }
   }
 
-  steps.sort_by_int(step => step.target.node)
-  var starts = steps.map(step => step.target.node).filter(target => @leads_to_retiring(target))
+  steps.sort_by_int(step => step.target)
+  var starts = steps.map(step => step.target).filter(target => @leads_to_retiring(target))
   starts.dedup()
   _ = @spread(starts, graph, target => hosts_among(steps, target))
 }
 
 // The steps are in the order of their targets.
 fn hosts_among(steps: [Step], target: Node) -> List<Node> {
-  start = steps.partition_point(step => step.target.node < target)
-  steps[start..steps.partition_point(step => step.target.node <= target)].map(step => step.host)
+  start = steps.partition_point(step => step.target < target)
+  steps[start..steps.partition_point(step => step.target <= target)].map(step => step.host)
 }
 
 // A node whose hop is to be passed on to its hosts. Shorter routes go first, so a hop is final by

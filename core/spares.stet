@@ -1,5 +1,5 @@
 // Whether a service would still reach something that works, once the retiring servers are gone.
-import ./host_graph { HostGraph, Node, Step, Target }
+import ./host_graph { HostGraph, Node, Target }
 import ./names
 import ./reach { Passage, Reach }
 import ./routes { Routes }
@@ -43,32 +43,30 @@ fn is_trusted(target: Target, routes: Routes) -> Bool {
 
 // Works out what some servers reach, along with every server on the way.
 fn Spares.explore(edit self, take due: List<Node>, routes: Routes, edit graph: HostGraph) {
-  var steps = List<Step>()
+  var passages = List<Passage>()
   while due.pop() is some(node) {
     @reaches.grow_to(graph.count(), Reach {})
     @is_explored.grow_to(graph.count(), false)
     if @is_explored[node] { continue }
     @is_explored[node] = true
 
-    (stays, first) = (not routes.retires(node), steps.size)
+    stays = not routes.retires(node)
     if servers.address_from_canonical(graph.name(node)) is some(address) {
       @reaches[node] = if address is :v4(_) {
         Reach { had_ipv4: true, keeps_ipv4_or_outside: stays }
       } else {
         Reach { keeps_ipv6: stays }
       }
-    } else if graph.add_steps(node, edit steps) {
-      for step in steps[first..] { due.push(step.target.node) }
+    } else if graph.resolve(node) is some(targets) {
+      for target in targets {
+        is_open = stays and is_trusted(target, routes)
+        passages.push(Passage { host: node, target: target.node, is_open })
+        due.push(target.node)
+      }
     } else {
       @reaches[node] = Reach { keeps_ipv4_or_outside: stays and names.is_host(graph.name(node)) }
     }
   }
-
-  var passages = steps.map(step => Passage {
-    host: step.host,
-    target: step.target.node,
-    is_open: not routes.retires(step.host) and is_trusted(step.target, routes),
-  })
 
   passages.sort_by_int(passage => passage.target)
   reach.settle(passages, edit @reaches)

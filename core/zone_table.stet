@@ -12,7 +12,6 @@ import ./packed { Packed }
 import ./packing
 import ./record { Record }
 import ./rows
-import ./servers
 import ./shared { Shared }
 import ./values { Long }
 import ./wire { Reader, put_string, text }
@@ -100,13 +99,6 @@ pub inline fn ZoneTable.closest(self, name: Str) -> Zone? {
 
     rest = rest[..dot else return found]
   }
-}
-
-// The zone whose records say what a canonical server resolves to. An address has none, even if it's
-// spelled like a name in one.
-pub inline fn ZoneTable.zone_to_follow(self, server: Str) -> Zone? {
-  zone = try @closest(server)
-  if servers.is_address_within(server, zone.domain) { none } else { zone }
 }
 
 pub fn ZoneTable.own_bytes(self, zone: Zone) -> Size {
