@@ -116,17 +116,18 @@ pub fn Tray.look_up(edit self, known: Known) {
     recent_values: Memo(min(record_count + 1, remembered_values)),
   }
 
-  var domain = List<u8>(), index = 0
+  // A zone's spelling is its canonical domain, unless its records turn out to prefer capitals.
+  var zone_spelling = List<u8>(), index = 0
   for number in 0..@zones.size {
     zone = copy @zones[number]
-    domain.clear()
-    domain.extend(@bytes[zone.start..zone.records_start])
-    var cutter = Cutter(domain, @bytes, zone.records_start, zone.end)
+    zone_spelling.clear()
+    zone_spelling.extend(@bytes[zone.start..zone.records_start])
+    var cutter = Cutter(zone_spelling, @bytes, zone.records_start, zone.end)
     (records, found) = (@bytes[zone.records_start..zone.end], cutter.next - zone.records_start)
-    if spelling.with_capitals(domain, records, found) is some(own) {
+    if spelling.with_capitals(zone_spelling, records, found) is some(own) {
       @spellings.push((number, text(own)))
-      domain = own
-      cutter = Cutter(domain, @bytes, zone.records_start, zone.end)
+      zone_spelling = own
+      cutter = Cutter(zone_spelling, @bytes, zone.records_start, zone.end)
     }
 
     new_head_count = @new_heads.size

@@ -5,10 +5,8 @@ import ./dictionary { Token }
 import ./domain_table { DomainTable }
 import ./hash
 import ./interner { Interner }
-import ./names
 import ./numbers { Numbers }
 import ./owners { Wanted }
-import ./pattern
 import ./record { Record }
 import ./shared { Shared }
 import ./walking { Kept }
@@ -53,7 +51,7 @@ fn NameIndex.new(domain: Str, take row: Reader, shared: Shared) -> NameIndex {
     token = Token.read(edit row)
     head = shared.head(token, row.bytes)
     _ = Token.read(edit row)
-    names.complete(pattern.expand(head.name, domain), domain, edit owner)
+    owners.full_name(head.name, domain, edit owner)
     found.push((hash.of(owner), offset))
     if owner.starts_with("*.") { has_wildcard = true }
   }

@@ -3,7 +3,7 @@ import ./dictionary { Token }
 import ./hash
 import ./interner { Id, Interner }
 import ./names
-import ./pattern
+import ./owners
 import ./pointing
 import ./servers { Pointee, Role }
 import ./shared { Shared }
@@ -27,7 +27,7 @@ pub fn Tree.new(zone: Zone, shared: Shared) -> Tree {
   records = shared.kept_in(zone.row)
   for one in records {
     head = shared.head(one.head, zone.row)
-    names.complete(pattern.expand(head.name, zone.domain), zone.domain, edit owner)
+    owners.full_name(head.name, zone.domain, edit owner)
     if not names.is_within(owner, zone.domain) { continue }
     var at = apex, rest = owner[..owner.size - zone.domain.size]
     while not rest.is_empty() {

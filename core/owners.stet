@@ -24,6 +24,12 @@ inline fn label_tag(name: [u8]) -> u8 {
   u8(hash.below(hash.step(0, label.load_le64_padded() | case_bits, last | case_bits), 255) + 1)
 }
 
+// Sets `out` to a record's canonical name, given the pattern in its head. The canonical domain can
+// stand in for the zone's spelling here, since they differ only in case, and the result is lowered.
+pub inline fn full_name(name: [u8], domain: Str, edit out: Text) {
+  names.complete(pattern.expand(name, domain), domain, edit out)
+}
+
 // A canonical name that's within a domain. Its records have one of the two tags.
 pub type Wanted { pub readonly name: Str, domain: Str, tags: [u8; 2] }
 

@@ -26,3 +26,14 @@ test "a record is wanted if its full name is, and then its tag matches" (
     expect asked != full or wanted.may_have(tag(cut[..size]))
   }
 }
+
+test "a full name doesn't depend on which spelling was cut out of it" (written: Scraps) {
+  (domain, spelling) = each(("a.com", "a.com"), ("a.com", "A.Com"), ("b", "B"))
+  name = joined(written)
+  var expected = "", found = "", cut = copy name.bytes
+  names.complete(name, domain, edit expected)
+  var cutter = pattern.Cutter(spelling, cut, 0, name.size)
+  size = cutter.cut_name(edit cut, 0, name.size)
+  full_name(cut[..size], domain, edit found)
+  expect found == expected
+}

@@ -3,8 +3,7 @@
 import ./contents { Contents }
 import ./domain_set { DomainSet }
 import ./host_graph { HostGraph, Target }
-import ./names
-import ./pattern
+import ./owners
 import ./pointing
 import ./question { Question }
 import ./record { Record }
@@ -216,6 +215,6 @@ fn service_of(pointer: Pointer, zone: Zone, shared: Shared) -> Text? {
   kind = text(head.kind).upper_ascii()
   if pointer.role is :sender_policy or kind is "SOA" | "PTR" { return none }
   var owner = ""
-  names.complete(pattern.expand(head.name, zone.domain), zone.domain, edit owner)
+  owners.full_name(head.name, zone.domain, edit owner)
   "{kind} {owner}"
 }

@@ -135,9 +135,9 @@ inline fn is_in_vault(kept: [u8]) -> Bool {
   kept.first() is some(mark) and (mark == vault_mark or mark == colonless_mark)
 }
 
-// Whether a kept value may have a colon once its domain has been put back in.
-pub inline fn may_have_colon(kept: [u8], domain: Str) -> Bool {
-  kept.first() != colonless_mark or domain.has(':')
+// Whether a kept value may have a colon once its zone's spelling has been put back in.
+pub inline fn may_have_colon(kept: [u8], spelling: Str) -> Bool {
+  kept.first() != colonless_mark or spelling.has(':')
 }
 
 // Where a kept value is in the vault, and its size there.
@@ -156,20 +156,20 @@ pub inline fn Vault.prefetch(self, kept: [u8]) {
   for at in offset..offset + min(size, prefetched_bytes) + 63 by 64 { @bytes.prefetch(at) }
 }
 
-pub inline fn Vault.expand(self, kept: [u8], domain: Str) -> Text {
-  claim result.bytes == pattern.expanded(pattern_of(kept, @bases, @bytes), domain)
+pub inline fn Vault.expand(self, kept: [u8], spelling: Str) -> Text {
+  claim result.bytes == pattern.expanded(pattern_of(kept, @bases, @bytes), spelling)
 
-  proof pattern.unmarked_is_kept(kept, domain)
+  proof pattern.unmarked_is_kept(kept, spelling)
   if kept.utf8() is some(whole) { return whole }
-  if is_plain(kept) { return pattern.spliced(kept, domain) }
-  @expand_squeezed(kept, domain)
+  if is_plain(kept) { return pattern.spliced(kept, spelling) }
+  @expand_squeezed(kept, spelling)
 }
 
-fn Vault.expand_squeezed(self, kept: [u8], domain: Str) -> Text {
-  claim result.bytes == pattern.expanded(pattern_of(kept, @bases, @bytes), domain)
+fn Vault.expand_squeezed(self, kept: [u8], spelling: Str) -> Text {
+  claim result.bytes == pattern.expanded(pattern_of(kept, @bases, @bytes), spelling)
 
   whole = @pattern(kept)
-  if whole.has(pattern.mark) { return pattern.spliced(whole, domain) }
+  if whole.has(pattern.mark) { return pattern.spliced(whole, spelling) }
   whole.into_text() else panic("stored text is UTF-8")
 }
 

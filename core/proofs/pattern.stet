@@ -1,7 +1,7 @@
 part of pattern
 
-pub proof fn unmarked_is_kept(text: [u8], domain: [u8]) {
-  claim text.has(mark) or expanded(text, domain) == text
+pub proof fn unmarked_is_kept(text: [u8], spelling: [u8]) {
+  claim text.has(mark) or expanded(text, spelling) == text
 }
 
 // A match that ends at `rest` becomes a mark, and the `run` bytes after it are moved down.
@@ -13,14 +13,14 @@ proof fn cut_goes_on(
   done: Int,
   rest: Int,
   run: Int,
-  domain: [u8],
+  spelling: [u8],
 ) {
-  require domain.size > 0, is_cut(text, before, start, done, rest - domain.size, domain)
-  require appears_at(text, domain, rest - domain.size), 0 <= run, rest + run <= text.size
+  require spelling.size > 0, is_cut(text, before, start, done, rest - spelling.size, spelling)
+  require appears_at(text, spelling, rest - spelling.size), 0 <= run, rest + run <= text.size
   require bytes == before[..done] + [mark] + before[rest..rest + run] + before[done + 1 + run..]
-  claim is_cut(text, bytes, start, done + 1 + run, rest + run, domain)
+  claim is_cut(text, bytes, start, done + 1 + run, rest + run, spelling)
 
   spec moved = text[rest..rest + run]
-  unmarked_is_kept(moved, domain)
+  unmarked_is_kept(moved, spelling)
   prove bytes[start..done + 1 + run] == before[start..done] + [mark] + moved
 }

@@ -3,9 +3,9 @@ part of values
 // These join up the claims on the steps that a value takes as it's added.
 
 // A text's pattern is never mistaken for one of the other forms.
-pub proof fn a_short_value_comes_back(text: Str, cut: [u8], domain: Str, vault: Vault) {
-  require pattern.expanded(cut, domain) == text.bytes
-  claim pattern.expanded(pattern_of(cut, vault.bases, vault.bytes), domain) == text.bytes
+pub proof fn a_short_value_comes_back(text: Str, cut: [u8], spelling: Str, vault: Vault) {
+  require pattern.expanded(cut, spelling) == text.bytes
+  claim pattern.expanded(pattern_of(cut, vault.bases, vault.bytes), spelling) == text.bytes
 
   if cut.first() is some(first) and first != pattern.mark {
     prove cut == [first] + cut[1..]
