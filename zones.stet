@@ -48,7 +48,7 @@ pub fn Builder.finish(take self) -> Store { Store { contents: Contents.new(take 
 
 pub type Store { contents: Contents }
 
-// Every domain, in lower case with no final dot, and in alphabetical order.
+// Every domain, in lower case with no final dot, and in the order of their bytes.
 pub fn Store.domains(self) -> List<Text> {
   @contents.table.domains.domains_in(DomainSet.all_below(@contents.table.domains.size))
 }
@@ -80,8 +80,8 @@ pub fn Store.lookup(self, name: Str) -> List<Record>? {
   names.with_canonical(name, wanted => @contents.table.lookup(wanted))
 }
 
-// The domains that have a record which points at a server, in alphabetical order. A server is an IP
-// address or a host name.
+// The domains that have a record which points at a server, in the order of their bytes. A server is
+// an IP address or a host name.
 pub fn Store.domains_using(self, server: Str) -> List<Text> {
   spec wanted = servers.canonical(server)
   spec index = @contents.index
@@ -112,7 +112,7 @@ pub fn Store.domains_using(self, server: Str) -> List<Text> {
 }
 
 // The domains that use a server, along with those that use a name which resolves to it by the
-// store's own records. They're in alphabetical order.
+// store's own records. They're in the order of their bytes.
 pub fn Store.affected_by_retiring(self, server: Str) -> List<Text> {
   claim Shared.records never called
 
@@ -121,8 +121,8 @@ pub fn Store.affected_by_retiring(self, server: Str) -> List<Text> {
   )
 }
 
-// A `for` loop over a report gives each affected domain, in alphabetical order. Each is worked out
-// when it's reached, so a report borrows its store.
+// A `for` loop over a report gives each affected domain, in the order of their bytes. Each is
+// worked out when it's reached, so a report borrows its store.
 pub type Report = report.Report
 pub type Affected = report.Affected
 pub type Finding = report.Finding

@@ -83,8 +83,7 @@ fn Routes.spread(
   reached
 }
 
-// A store that was saved before wildcards had stand-ins has no hop for one, and none ever retires.
-pub fn Routes.retires(self, node: Node) -> Bool { @hops.get(node)?.length == 1 }
+pub fn Routes.retires(self, node: Node) -> Bool { @hops[node].length == 1 }
 
 // Whether a server retires, or resolves to one that does in any number of steps.
 pub fn Routes.leads_to_retiring(self, node: Node) -> Bool { @hops[node].length > 0 }

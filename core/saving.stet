@@ -24,7 +24,7 @@ import ./zone_table { ZoneTable }
 const tag = "lookalike zones 4\n"
 
 // These versions' records can be read in the same way, but their lists were made by other rules.
-const relisted_tags: List<Text> = ["lookalike zones 2\n", "lookalike zones 3\n"]
+const stale_list_tags: List<Text> = ["lookalike zones 2\n", "lookalike zones 3\n"]
 
 const checksum_size = 4
 
@@ -65,13 +65,17 @@ pub fn load(saved: [u8]) -> Contents? {
   checked = try saved.slice(0, saved.size - checksum_size)
   stated = saved.le32(checked.size)
   if checked.strip_prefix(version_1.tag) is some(old_store) {
-    return if stated == crc.crc32c(0, checked) { rebuilt(Reader(old_store)) } else { none }
+    return if stated == crc.crc32c(0, checked) {
+      rebuilt_from_version_1(Reader(old_store))
+    } else {
+      none
+    }
   }
 
   if stated != checksum(checked) { return none }
-  for old_tag in relisted_tags {
+  for old_tag in stale_list_tags {
     old_store = checked.strip_prefix(old_tag) else continue
-    return relisted((try load_sections(Reader(old_store))).table)
+    return rebuilt_for_fresh_lists((try load_sections(Reader(old_store))).table)
   }
 
   load_sections(Reader(try checked.strip_prefix(tag)))
@@ -122,14 +126,15 @@ fn Rest.load(take parts: Reader, vault: Reader) -> Rest? {
   }
 }
 
-fn rebuilt(old_store: Reader) -> Contents? {
+// Version 1 had another layout altogether, so its own reader gets the records out.
+fn rebuilt_from_version_1(old_store: Reader) -> Contents? {
   var zones = Collector.new()
   is_store = version_1.each_domain(old_store, (domain, records) => zones.add(domain, records))
   if is_store { Contents(zones) } else { none }
 }
 
-// Builds a store again from its own records.
-fn relisted(table: ZoneTable) -> Contents {
+// For a store whose table can be read as it is, but whose lists are stale.
+fn rebuilt_for_fresh_lists(table: ZoneTable) -> Contents {
   var zones = Collector.new()
   for domain in table.domains.domains_in(DomainSet.all_below(table.domains.size)) {
     zones.add(domain, table.records(table.find(domain) else panic("each domain has a row")))
