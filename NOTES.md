@@ -24,7 +24,6 @@
 - A malformed record still points at its server. An A or AAAA record points at the first word of its value, which is a host if it isn't an address. An address counts even in a host's place, or in the other family's hint.
 - A value may be laid out as in a zone file. Brackets are read as spaces, and a semicolon starts a comment that ends with its line, unless they're quoted or come after a backslash. Nothing in a comment is used.
 - In an SPF policy, a stretch outside quotes loses the spaces at its ends. A sender that's marked `-`, `~` or `?` isn't allowed by the policy, and so isn't used. One that comes after `all` still counts.
-- A host such as "ns.host.net", with a dot inside but none at the end, counts both as complete and as relative.
 - Retiring follows hosted names for any number of steps, and a wildcard answers for a name that doesn't exist, as in DNS. `domains_using` follows none.
 - Addresses are compared by value, and an IPv4-mapped one is the IPv4 address.
 - An address is never followed as if it were a name. A domain may still be named like one, and has its records and lookups. A host that comes out as an address, as "@" does in the domain 192.0.2.80, is that address.

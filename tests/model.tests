@@ -1,5 +1,5 @@
 // The plain version of the store, which searches the zones as they were supplied. It's written from
-// NOTES.md, and shares no code with the package.
+// NOTES.md and README.md, and shares no code with the package.
 import addr
 import zones { Record }
 import ./helpers { Zone }

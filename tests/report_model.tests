@@ -1,5 +1,5 @@
 // The plain version of a report, which searches forward from every record. It's written from
-// NOTES.md, and shares no code with the package.
+// NOTES.md and README.md, and shares no code with the package.
 import addr
 import random { Rng }
 import zones { Affected, Finding, Record, Store, Verdict }
