@@ -67,6 +67,8 @@ pub fn settle(passages: [Passage], edit reaches: [Reach]) {
   var due = List.filled_by(passages.size, at => at)
   while due.pop() is some(at) {
     invariant every index, passage in passages { due.has(index) or is_passed_on(passage, reaches) }
+
+    // A server only ever gains.
     invariant are_within(old reaches, reaches)
 
     Passage { host, target, is_open } = passages[at]

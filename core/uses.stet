@@ -261,7 +261,6 @@ inline fn Finder.find_in_lines(
   used.clear()
   walk(Reader(zone.row), @shared.definitions, wants, edit found)
   for at, one in found {
-    invariant identical(@shared, old @shared) and @ids.strings.extends(old @ids.strings)
     invariant every id in used { is_used(id, records, zone, @ids, @shared) }
 
     prove walking.terms_of(found, zone.row)[at] == one.terms(zone.row)

@@ -199,7 +199,6 @@ inline fn Lines.add_chosen(
     }
 
     proof domain_set.lowest_bit_is_cleared(left)
-    prove if is_whole { has_bit(left, found.size - old found.size) }
     one = @line(first + left.trailing_zeros())
     prove one.terms(@row.bytes) == all[left.trailing_zeros()]
     found.push(one)
